@@ -1,0 +1,3 @@
+# safeview
+
+Shows strangers' files in a terminal viewer without letting them control the terminal.

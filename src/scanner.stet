@@ -1,0 +1,80 @@
+// Splits a viewer's output into characters and control sequences, without judging them.
+
+// The most that one sequence may take, and so the most text that it can ever hold back.
+pub const max_sequence_bytes = 1024
+
+pub const escape: u8 = 0x1b
+pub const bell: u8 = 0x07
+
+pub type Token =
+  | character(Char)
+  | sequence    // a complete sequence, from its ESC to its terminator
+  | unfinished  // the ESC of a sequence that never ends. What follows it is scanned as text
+  | invalid     // one byte that isn't UTF-8
+
+// How far a sequence goes.
+type Extent = ends(Size) | broken | needs_more
+
+// Returns the first token of `bytes` and its size, or none if that depends on bytes that are still
+// to come. With `is_final`, no more are coming.
+pub fn first_token(bytes: [u8], is_final: Bool) -> (Token, Size)? {
+  require bytes.size > 0
+
+  // Little is held back while more may come, and nothing at the end.
+  claim if result is none { not is_final and bytes.size < max_sequence_bytes }
+  claim if result is some((_, size)) { 1 <= size <= min(bytes.size, max_sequence_bytes) }
+
+  // Giving up on a sequence takes its ESC, and none of the text after it.
+  claim if result is some((:unfinished | :invalid, size)) { size == 1 }
+
+  // A sequence never takes text from a second line.
+  claim if result is some((:sequence, size)) {
+    size >= 2 and bytes[0] == escape and every i in 0..size { bytes[i] != '\n' }
+  }
+
+  if bytes[0] == escape {
+    return match extent(bytes.first_items(max_sequence_bytes)) {
+      :ends(size) => (:sequence, size)
+      :needs_more if not is_final and bytes.size < max_sequence_bytes => none
+      :needs_more | :broken => (:unfinished, 1)
+    }
+  }
+
+  if bytes.decode_char(0) is some((character, size)) { return (:character(character), size) }
+  if not is_final and bytes.trim_partial_char().is_empty() { return none }
+  (:invalid, 1)
+}
+
+// Whether an ESC and this byte begin a string: OSC, DCS, SOS, PM or APC.
+pub fn begins_string(byte: u8) -> Bool { byte is ']' | 'P' | 'X' | '^' | '_' }
+
+// The syntax is ECMA-48's, except that a control character breaks any sequence that it's in.
+fn extent(bytes: [u8]) -> Extent {
+  if bytes.size < 2 { return :needs_more }
+  if begins_string(bytes[1]) { return string_extent(bytes) }
+  if bytes[1] == '[' { extent_to_final(bytes, 2, '@') } else { extent_to_final(bytes, 1, '0') }
+}
+
+// Finds the final byte of a sequence whose other bytes are all below `lowest_final`.
+fn extent_to_final(bytes: [u8], start: Size, lowest_final: u8) -> Extent {
+  for at in start..bytes.size {
+    if not ' ' <= bytes[at] <= '~' { return :broken }
+    if bytes[at] >= lowest_final { return :ends(at + 1) }
+  }
+
+  :needs_more
+}
+
+fn string_extent(bytes: [u8]) -> Extent {
+  for at in 2..bytes.size {
+    if bytes[at] == bell { return :ends(at + 1) }
+    if bytes[at] == escape {
+      next = bytes.get(at + 1) else return :needs_more
+      return if next == '\\' { :ends(at + 2) } else { :broken }
+    }
+
+    if bytes[at] < ' ' { return :broken }
+  }
+
+  :needs_more
+}
