@@ -1,0 +1,120 @@
+// Writes the bytes for the real terminal. A viewer's sequences are never copied: each is written
+// afresh from a Command, so nothing that was removed can leave a piece behind.
+import ./drawing { Command, Mode, Number }
+import ./permitted { Parameters, is_safe, parser_after, step }
+
+pub type Output { pub readonly bytes: List<u8> = [] }
+  claim is_safe(@bytes)
+
+pub fn Output.new() -> Output { Output {} }
+
+// Forgets the bytes, once they've been sent.
+pub fn Output.clear(edit self) { @bytes.clear() }
+
+pub fn Output.print(edit self, character: Char) {
+  proved require not character.is_unsafe_to_print()
+
+  put_character(edit @bytes, character)
+}
+
+pub fn Output.draw(edit self, command: Command) {
+  edit bytes = @bytes
+  match command {
+    :control(control) => put(edit bytes, control.byte)
+    :move(motion, count) => put_sequence(edit bytes, count, motion.final)
+    :move_to(row, column) => put_pair(edit bytes, row, column, 'H')
+    :reverse_line_feed => put_escape(edit bytes, 'M')
+    :save_cursor => put_escape(edit bytes, '7')
+    :restore_cursor => put_escape(edit bytes, '8')
+    :change(change, count) => put_sequence(edit bytes, count, change.final)
+    :erase_line(part) => put_sequence(edit bytes, part.number, 'K')
+    :erase_screen(part) => put_sequence(edit bytes, part.number, 'J')
+    :scroll_within(top, some(bottom)) => put_pair(edit bytes, top, bottom, 'r')
+    :scroll_within(top, none) => put_sequence(edit bytes, top, 'r')
+    :switch(mode, is_on) => put_mode(edit bytes, mode, is_on)
+  }
+}
+
+fn put_mode(edit bytes: List<u8>, mode: Mode, is_on: Bool) {
+  claim if is_safe(old bytes) { is_safe(bytes) }
+
+  final: u8 = if is_on { 'h' } else { 'l' }
+  match mode {
+    :keypad => put_escape(edit bytes, if is_on { '=' } else { '>' })
+    :inserting => put_sequence(edit bytes, 4, final)
+    :cursor_keys => put_private(edit bytes, 1, final)
+    :wrapping => put_private(edit bytes, 7, final)
+    :visible_cursor => put_private(edit bytes, 25, final)
+    :alternate_screen => put_private(edit bytes, 1049, final)
+    :bracketed_paste => put_private(edit bytes, 2004, final)
+  }
+}
+
+fn put_sequence(edit bytes: List<u8>, number: Number, final: u8) {
+  put_escape(edit bytes, '[')
+  put_number(edit bytes, number)
+  put(edit bytes, final)
+}
+
+fn put_private(edit bytes: List<u8>, number: Number, final: u8) {
+  put_escape(edit bytes, '[')
+  put(edit bytes, '?')
+  put_number(edit bytes, number)
+  put(edit bytes, final)
+}
+
+fn put_pair(edit bytes: List<u8>, first: Number, second: Number, final: u8) {
+  put_escape(edit bytes, '[')
+  put_number(edit bytes, first)
+  put(edit bytes, ';')
+  put_number(edit bytes, second)
+  put(edit bytes, final)
+}
+
+fn put_escape(edit bytes: List<u8>, byte: u8) {
+  put(edit bytes, 0x1b)
+  put(edit bytes, byte)
+}
+
+fn put_number(edit bytes: List<u8>, number: Number) {
+  claim if parser_after(old bytes) is :in_parameters(before) and before.last == 0 {
+    parser_after(bytes) == :in_parameters(Parameters {
+      ..before,
+      count: max(before.count, 1),
+      first: if before.count <= 1 { number } else { before.first },
+      last: number,
+    })
+  }
+
+  if number >= 1000 { put(edit bytes, '0' + u8(number / 1000)) }
+  if number >= 100 { put(edit bytes, '0' + u8(number / 100 % 10)) }
+  if number >= 10 { put(edit bytes, '0' + u8(number / 10 % 10)) }
+  put(edit bytes, '0' + u8(number % 10))
+}
+
+fn put_character(edit bytes: List<u8>, character: Char) {
+  claim if is_safe(old bytes) and not character.is_unsafe_to_print() { is_safe(bytes) }
+
+  code = Int(character)
+  if code < 0x80 { return put(edit bytes, u8(code)) }
+  if code < 0x800 {
+    put(edit bytes, u8(0xc0 + code / 64))
+  } else {
+    if code < 0x10000 {
+      put(edit bytes, u8(0xe0 + code / 4096))
+    } else {
+      put(edit bytes, u8(0xf0 + code / 262144))
+      put(edit bytes, u8(0x80 + code / 4096 % 64))
+    }
+
+    put(edit bytes, u8(0x80 + code / 64 % 64))
+  }
+
+  put(edit bytes, u8(0x80 + code % 64))
+}
+
+fn put(edit bytes: List<u8>, byte: u8) {
+  claim parser_after(bytes) == step(parser_after(old bytes), byte)
+
+  bytes.push(byte)
+}

@@ -1,0 +1,97 @@
+// Says what the real terminal may be sent, by following a terminal's parser a byte at a time.
+// Only claims use this module, and it shares nothing with the code that they judge.
+
+pub spec type Parser =
+  | ready
+  | in_character(Int, Int)  // the bits of a character so far, and how many bytes are missing
+  | after_escape
+  | in_parameters(Parameters)
+  | refused  // it has been sent something that isn't permitted
+
+// The numbers of a control sequence so far, of which only the first and the last matter.
+pub spec data Parameters { is_private: Bool, count: Int, first: Int, last: Int }
+
+// Whether the bytes are all whole characters and whole, permitted sequences.
+pub spec fn is_safe(bytes: [u8]) -> Bool { parser_after(bytes) is :ready }
+
+pub spec fn parser_after(bytes: [u8]) -> Parser {
+  last = bytes.last() else return :ready
+  step(parser_after(bytes[..bytes.size - 1]), last)
+}
+
+// However the output is divided into writes, no two of them can form anything new.
+pub proof fn safe_writes_stay_safe(earlier: [u8], later: [u8]) {
+  require is_safe(earlier)
+  claim parser_after(earlier + later) == parser_after(later)
+}
+
+pub spec fn step(parser: Parser, byte: Int) -> Parser {
+  match parser {
+    :ready => {
+      if byte == 0x1b { return :after_escape }
+      if byte < 0x80 { return after_character(byte) }
+      if 0xc2 <= byte < 0xe0 { return :in_character(byte - 0xc0, 1) }
+      if 0xe0 <= byte < 0xf0 { return :in_character(byte - 0xe0, 2) }
+      if 0xf0 <= byte < 0xf5 { :in_character(byte - 0xf0, 3) } else { :refused }
+    }
+    :in_character(bits, missing) => {
+      if not 0x80 <= byte < 0xc0 { return :refused }
+      code = bits * 64 + byte - 0x80
+      if missing > 1 { :in_character(code, missing - 1) } else { after_character(code) }
+    }
+    :after_escape => {
+      if byte == '[' {
+        return :in_parameters(Parameters { is_private: false, count: 0, first: 0, last: 0 })
+      }
+
+      // These save and restore the cursor, set the keypad's mode, and move up a line.
+      if byte is '7' | '8' | '=' | '>' | 'M' { :ready } else { :refused }
+    }
+    :in_parameters(so_far) => step_in_parameters(so_far, byte)
+    :refused => :refused
+  }
+}
+
+spec fn after_character(code: Int) -> Parser {
+  is_layout = code is 0x07 | 0x08 | 0x09 | 0x0a | 0x0d
+  is_control = code < 0x20 or 0x7f <= code <= 0x9f
+  sets_direction = code is 0x061c | 0x200e | 0x200f | 0x202a..=0x202e | 0x2066..=0x2069
+  if is_layout or not (is_control or sets_direction) { :ready } else { :refused }
+}
+
+spec fn step_in_parameters(so_far: Parameters, byte: Int) -> Parser {
+  if byte == '?' and so_far.count == 0 and not so_far.is_private {
+    return :in_parameters(Parameters { ..so_far, is_private: true })
+  }
+
+  if '0' <= byte <= '9' {
+    last = so_far.last * 10 + byte - '0'
+    first = if so_far.count <= 1 { last } else { so_far.first }
+    return :in_parameters(Parameters { ..so_far, count: max(so_far.count, 1), first, last })
+  }
+
+  if byte == ';' {
+    return :in_parameters(Parameters { ..so_far, count: max(so_far.count, 1) + 1, last: 0 })
+  }
+
+  if is_permitted(so_far, byte) { :ready } else { :refused }
+}
+
+// None of these makes a terminal reply, or reaches its clipboard, title, palette or scrollback.
+spec fn is_permitted(numbers: Parameters, final: Int) -> Bool {
+  (count, first) = (numbers.count, numbers.first)
+
+  // These are the cursor keys, wrapping, the cursor, the alternate screen and bracketed paste.
+  if numbers.is_private {
+    return final is 'h' | 'l' and count == 1 and first is 1 | 7 | 25 | 1049 | 2004
+  }
+
+  match final {
+    'A'..='G' | 'd' | 'I' | 'Z' => count == 1              // moving the cursor
+    '@' | 'P' | 'X' | 'L' | 'M' | 'S' | 'T' => count == 1  // inserting, deleting and scrolling
+    'H' | 'r' => count <= 2                                // a position, and the scrolling region
+    'J' | 'K' => count == 1 and first <= 2                 // erasing, but not the scrollback
+    'h' | 'l' => count == 1 and first == 4                 // insert mode
+    else => false
+  }
+}
