@@ -1,15 +1,15 @@
 // safeview shows strangers' files without letting them control the terminal.
 import io
-import ./scanner
+import ./filter { Filter }
 
-// For now, this counts the control sequences on standard input.
+// For now, this filters standard input.
 fn main() {
-  input = io.read_stdin()
-  var at = 0, count = 0
-  while at < input.size and scanner.first_token(input[at..], true) is some((token, size)) {
-    if token is :sequence { count += 1 }
-    at += size
+  var filter = Filter.new()
+  while io.read_stdin_chunk() is some(chunk) {
+    filter.push(chunk)
+    io.write_stdout(filter.take_output().bytes)
   }
 
-  Console.print("{count}")
+  filter.finish()
+  io.write_stdout(filter.take_output().bytes)
 }

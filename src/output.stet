@@ -8,9 +8,6 @@ pub type Output { pub readonly bytes: List<u8> = [] }
 
 pub fn Output.new() -> Output { Output {} }
 
-// Forgets the bytes, once they've been sent.
-pub fn Output.clear(edit self) { @bytes.clear() }
-
 pub fn Output.print(edit self, character: Char) {
   proved require not character.is_unsafe_to_print()
 

@@ -1,0 +1,84 @@
+// Returns what the terminal is sent for these reads of the viewer's output.
+fn sent_for(chunks: [[u8]]) -> Text {
+  var filter = Filter.new()
+  for chunk in chunks { filter.push(chunk) }
+  filter.finish()
+  filter.output.bytes.utf8_lossy()
+}
+
+fn sent(text: [u8]) -> Text { sent_for([text]) }
+
+test "text and drawing pass" {
+  text = "naïve 日本\t\u{1b}[5;10Hthere\u{1b}[0K\r\n"
+  expect sent(text) == text
+}
+
+test "a blocked sequence is removed" {
+  expect sent("be\u{1b}]52;c;aGk=\u{7}fore\r\n") == "before\r\n"
+}
+
+test "removing a sequence doesn't join its neighbors" {
+  expect sent("\u{1b}\u{1b}[21t]52;c;aGk=\u{7}\r\n") == "<ESC>]52;c;aGk=\u{7}\r\n"
+  expect sent("\u{1b}[2\u{1b}]0;x\u{7}1t\r\n") == "<ESC>[21t\r\n"
+  expect sent(concat([[0xc2], "\u{1b}[21t", [0x9b], "21t\r\n"])) == "<C2><9B>21t\r\n"
+}
+
+test "8-bit controls are shown and not obeyed" {
+  expect sent("\u{9d}52;c;aGk=\u{9c}\r\n") == "<U+009D>52;c;aGk=<U+009C>\r\n"
+}
+
+test "an unfinished sequence gives its text back" {
+  expect sent("\u{1b}]0;one\r\ntwo\r\n") == "<ESC>]0;one\r\ntwo\r\n"
+
+  var filter = Filter.new()
+  filter.push("\u{1b}P")
+  for _ in 0..1022 { filter.push("a") }
+  expect filter.take_output().bytes.utf8() == "<ESC>P{"a".repeat(1022)}"
+}
+
+test "the viewer's modes are undone at the end" {
+  expect sent("\u{1b}[?1049h\u{1b}[?25l\u{1b}[?7l\u{1b}[?7h")
+    == "\u{1b}[?1049h\u{1b}[?25l\u{1b}[?7l\u{1b}[?7h\u{1b}[?1049l\u{1b}[?25h"
+}
+
+// Pieces from which many sequences can be made, both whole and broken.
+type Piece = known(Fragment) | byte(u8)
+
+table Fragment     | text: Str {
+  escape           | "\u{1b}"
+  control_sequence | "\u{1b}["
+  command          | "\u{1b}]"
+  device           | "\u{1b}P"
+  terminator       | "\u{1b}\\"
+  bell             | "\u{7}"
+  new_line         | "\r\n"
+  clipboard        | "52;c;"
+  alternate        | "?1049"
+  two              | "2"
+  eight            | "8"
+  separator        | ";"
+  set              | "h"
+  style            | "m"
+  status           | "6n"
+  position         | "H"
+  erase            | "J"
+  word             | "né 日"
+  override         | "\u{202e}"
+}
+
+fn joined(pieces: [Piece]) -> List<u8> {
+  var bytes = List<u8>()
+  for piece in pieces {
+    match piece {
+      :known(fragment) => bytes.extend(fragment.text)
+      :byte(byte) => bytes.push(byte)
+    }
+  }
+
+  bytes
+}
+
+test "it makes no difference how the output is divided into reads" (pieces: List<Piece>) {
+  bytes = joined(pieces)
+  expect sent_for(bytes.chunks(1).list()) == sent(bytes)
+}

@@ -1,0 +1,20 @@
+// The things that the relay blocks or exposes, as the editor is told of them.
+
+pub table Kind   | heading: Str {
+  clipboard      | "Blocked: clipboard access"
+  question       | "Blocked: a question that makes the terminal type a reply"
+  title          | "Blocked: a change to the window's title"
+  link           | "Blocked: a link whose address isn't shown"
+  palette        | "Blocked: a change to the terminal's colors"
+  message        | "Blocked: a hidden message for the terminal"
+  other_sequence | "Blocked: a control sequence that isn't ordinary drawing"
+}
+
+// Requests that ordinary viewers make and can do without. They have no room for a file's words.
+pub table Routine | label: Str {
+  mouse           | "mouse and focus reports"
+  key_encoding    | "key encodings"
+  title_saving    | "saving the title"
+  display         | "display effects"
+  terminal_test   | "tests of the terminal"
+}

@@ -1,0 +1,47 @@
+fn verdicts(after_escape: Str) -> List<Verdict> { judge("\u{1b}{after_escape}") }
+
+test "ordinary drawing is permitted" {
+  expect verdicts("[H") == [:draw(:move_to(1, 1))]
+  expect verdicts("[;7f") == [:draw(:move_to(1, 7))]
+  expect verdicts("[0A") == [:draw(:move(:up, 1))]
+  expect verdicts("[3L") == [:draw(:change(:insert_lines, 3))]
+  expect verdicts("[K") == [:draw(:erase_line(:to_end))]
+  expect verdicts("[2;r") == [:draw(:scroll_within(2, none))]
+  expect verdicts("[?47h") == [:draw(:switch(:alternate_screen, true))]
+}
+
+test "each mode in a list is judged by itself" {
+  expect verdicts("[?12;25;1000;3h") == [
+    :skip(:display),
+    :draw(:switch(:visible_cursor, true)),
+    :skip(:mouse),
+    :block(:other_sequence),
+  ]
+}
+
+table Attack       | text: Str                      | kind: Kind {
+  set_clipboard    | "]52;c;aGk=\u{7}"              | :clipboard
+  read_clipboard   | "]052;c;?\u{1b}\\"             | :clipboard
+  set_title        | "]2;rm -rf ~\u{7}"             | :title
+  read_title       | "[21t"                         | :question
+  read_setting     | "P$q;id\u{1b}\\"               | :question
+  read_color       | "]4;1;?\u{7}"                  | :question
+  read_mode        | "[?25$p"                       | :question
+  read_screen      | "[1;1;1;1;1;1*y"               | :question
+  set_background   | "]11;white\u{7}"               | :palette
+  link             | "]8;;https://example.com\u{7}" | :link
+  through_tmux     | "Ptmux;\u{1b}\\"               | :message
+  send_file        | "]1337;File=:aGk=\u{7}"        | :message
+  erase_scrollback | "[3J"                          | :other_sequence
+  reset            | "c"                            | :other_sequence
+  print            | "[5i"                          | :other_sequence
+  resize           | "[8;1;1t"                      | :other_sequence
+  leave_utf8       | "%@"                           | :other_sequence
+  track_mouse      | "[1;2;3;4;5T"                  | :other_sequence
+  huge_number      | "[99999999999999999999A"       | :other_sequence
+}
+
+test "known attacks are blocked" {
+  attack = each(Attack.all)
+  expect verdicts(attack.text) == [:block(attack.kind)]
+}
