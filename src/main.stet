@@ -1,15 +1,49 @@
 // safeview shows strangers' files without letting them control the terminal.
+import cli
+import exec
 import io
+import sockets
+import system
 import ./filter { Filter }
+import ./permitted { is_safe }
+import ./relay
 
-// For now, this filters standard input.
-fn main() {
+// Every write to the terminal is whole characters and whole, permitted sequences.
+claim before io.write_stdout(bytes) { is_safe(bytes) }
+claim never uses Stdout except [io.write_stdout, cli.read, cli.report]  // These print the help.
+
+// Runs a viewer, such as `less -R story.txt`, and keeps the files that it shows from controlling
+// the terminal.
+data Options { viewer: cli.Setting, arguments: cli.Rest }
+
+Options is cli.Cli { viewer as "VIEWER", arguments as "ARGUMENT" }
+
+// The exit codes are those of env and timeout, so that they're seldom taken for a viewer's.
+const relay_failed: u8 = 125
+const not_runnable: u8 = 126
+const not_found: u8 = 127
+
+fn main() -> u8 {
+  options = cli.read<Options>("safeview") catch e { return cli.report(e) }
+  viewer = exec.any_program(options.viewer.setting(), options.arguments.texts())
   var filter = Filter.new()
-  while io.read_stdin_chunk() is some(chunk) {
-    filter.push(chunk)
-    io.write_stdout(filter.take_output().bytes)
+  (ending, signal) = sockets.until_signal([:term, :int, :hup, :quit], 5s, () => {
+    relay.run(viewer, edit filter)
+  }) catch e {
+    name = options.viewer.text()
+    return match e {
+      relay.Failure(:not_found) => io.report(not_found, "safeview: can't find {name}")
+      relay.Failure(:not_runnable) => io.report(not_runnable, "safeview: can't run {name}")
+      relay.Failure(:system(task, cause)) =>
+        io.report(relay_failed, "safeview: can't {task}: {cause}")
+      io.Error(cause) => io.report(relay_failed, "safeview: output was lost: {cause}")
+    }
   }
 
-  filter.finish()
-  io.write_stdout(filter.take_output().bytes)
+  if signal is some(kind) { return kind.exit_code() }
+  match ending {
+    :exited(code) => u8(code)
+    :killed(number) => u8(128 + number)
+    :gone | :timed_out => io.report(relay_failed, "safeview: the viewer didn't end")
+  }
 }

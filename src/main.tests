@@ -1,0 +1,52 @@
+// These tests run the real main on a simulated machine, with a viewer that follows a script.
+import exec { Script, ScriptStep }
+import server/scenarios { HostProcess, becomes_true, run_command, start_command }
+
+with scenarios
+
+fn with_viewer(steps: List<ScriptStep>, code: Int, scene: fn()) {
+  scenarios.run(main, autostart: false, () => {
+    Exec.only_scripts = true
+    Exec.register("viewer", Script { steps, code })
+    scene()
+  })
+}
+
+fn shows(process: HostProcess, text: Str) -> Bool {
+  becomes_true(5s, () => process.terminal_output().contains(text))
+}
+
+test "the viewer gets its arguments, and its exit code is passed on" {
+  with_viewer([:stdout("a\u{1b}]52;c;aGk=\u{7}b\r\n")], 3, () => {
+    result = run_command("viewer --help -R story.txt")
+    expect (result.exit_code, result.stdout) == (3, "ab\r\n")
+    expect Exec.calls == [["viewer", "--help", "-R", "story.txt"]]
+  })
+}
+
+test "a viewer that's missing is named" {
+  with_viewer([], 0, () => {
+    result = run_command("absent")
+    expect (result.exit_code, result.stderr) == (127, "safeview: can't find absent\n")
+    expect run_command("").exit_code == 2
+  })
+}
+
+test "text isn't held back while the viewer waits for a key" {
+  with_viewer([:stdout("\u{1b}]0;--More--"), :read_until("q")], 0, () => {
+    process = start_command("viewer", has_terminal: true)
+    expect shows(process, "<ESC>]0;--More--")
+    process.type_text("q")
+    expect process.wait_for_exit(5s) == 0
+  })
+}
+
+test "a signal stops the viewer and restores the terminal" {
+  with_viewer([:stdout("\u{1b}[?1049hpage"), :sleep(1h)], 0, () => {
+    process = start_command("viewer", has_terminal: true)
+    expect shows(process, "page")
+    process.signal(:term)
+    expect process.wait_for_exit(5s) == 143
+    expect shows(process, "page\u{1b}[?1049l")
+  })
+}

@@ -1,0 +1,223 @@
+// Runs a viewer on a pseudo-terminal, and carries its output to the editor and their keys to it.
+import exec
+import io
+import net
+import sockets
+import system
+import tasks
+import terminal
+import unix
+import ./filter { Filter }
+
+const read_bytes = 16 << 10
+
+// How long the viewer has to be silent to count as having stopped.
+const quiet_time = 1s
+
+// How soon to offer input again to a viewer that couldn't take it.
+const retry_time = 10ms
+
+// This is far more than a pseudo-terminal can hold.
+const max_bytes_after_exit = 1 << 20
+
+pub type Failure = not_found | not_runnable | system(Literal, system.FsError)
+
+// Runs the viewer until it exits or this task is canceled, and returns how it ended.
+pub fn run(viewer: Command, edit filter: Filter) -> exec.StopResult {
+  keyboard = find_keyboard()
+  _raw_mode = if keyboard.is_present { some(RawMode.enter()) } else { none }
+  child = start(viewer, keyboard.viewer_input)
+  first_on_terminal: exec.Stream = if keyboard.viewer_input is :terminal { :input } else { :output }
+  var session = Session {
+    viewer: Exec.stream(child, first_on_terminal) else panic("the viewer has a terminal"),
+    has_keyboard: keyboard.is_present,
+  }
+
+  ending = sockets.receive_signals([:winch, :cont], signals => {
+    session.relay(child, signals, edit filter)
+  }) catch e {
+    finish(edit filter)
+    fail e
+  }
+
+  finish(edit filter)
+  ending
+}
+
+fn finish(edit filter: Filter) {
+  filter.finish()
+  send(edit filter)
+}
+
+// Keys reach the viewer as they're typed, for as long as this lives.
+unique type RawMode {} cleanup Terminal.set_input_mode(:normal)
+
+fn RawMode.enter() -> RawMode {
+  if Terminal.set_input_mode(:raw) is :failed(cause) {
+    fail Failure.system("set up the terminal", cause)
+  }
+
+  RawMode {}
+}
+
+data Keyboard { is_present: Bool, viewer_input: exec.Stdio }
+
+// Piped input may be a stranger's, so the viewer gets it as data and never as keys. The viewer is
+// never handed the real terminal, since it could write to that.
+fn find_keyboard() -> Keyboard {
+  is_piped = not Terminal.is_terminal(:input)
+  absent = Keyboard { is_present: false, viewer_input: if is_piped { :inherit } else { :discard } }
+  if not Terminal.is_terminal(:output) { return absent }
+  if not is_piped {
+    return Keyboard { is_present: true, viewer_input: :terminal }
+  }
+
+  original = terminal.take_over_input() catch e {
+    match e {
+      terminal.NoTerminal(_) => return absent
+      system.FsError(cause) => fail Failure.system("read the keyboard", cause)
+    }
+  }
+
+  Keyboard { is_present: true, viewer_input: :conn(original.stream) }
+}
+
+// Returns the columns and rows of the real terminal, or the usual ones if there's none.
+fn window_size() -> (Int, Int) {
+  if Terminal.size(:output) is :ok(columns, rows) and columns > 0 and rows > 0 {
+    (columns, rows)
+  } else {
+    (80, 24)
+  }
+}
+
+fn start(viewer: Command, input: exec.Stdio) -> exec.Child {
+  (columns, rows) = window_size()
+  options = exec.Start { input, output: :terminal, error: :terminal, rows, columns }
+  match exec.start(viewer, options) {
+    :started(child) => child
+    :failed(:missing) => fail Failure.not_found
+    :not_runnable | :failed(:denied) => fail Failure.not_runnable
+    :failed(cause) => fail Failure.system("start the viewer", cause)
+  }
+}
+
+// Writes even in a canceled task, since the filter counts on all of its output arriving.
+fn send(edit filter: Filter) {
+  output = filter.take_output()
+  if not output.bytes.is_empty() {
+    tasks.uncanceled(forever, () => io.write_stdout(output.bytes))
+  }
+}
+
+type Session {
+  viewer: net.ConnId,
+  has_keyboard: Bool,
+  is_open: Bool = true,   // whether the viewer may print more
+  is_quiet: Bool = true,  // whether it has printed nothing since it last stopped
+  unsent: List<u8> = [],  // input that the viewer hasn't had room for
+}
+
+fn Session.relay(
+  edit self,
+  child: exec.Child,
+  signals: sockets.SignalQueue,
+  edit filter: Filter,
+) -> exec.StopResult {
+  var printed = List<u8>()
+  while not tasks.is_canceled() {
+    printed.clear()
+    (is_open, keys, signal, ending, timer) = tasks.race(
+      () => @read_viewer(edit printed),
+      () => @read_keys(),
+      () => signals.next(),
+      () => exec.wait_for_end(child),
+      () => tasks.sleep(@time_to_wait()),
+    )
+
+    @is_open = is_open
+    if not printed.is_empty() {
+      @is_quiet = false
+      filter.push(printed)
+    } else if timer is :woke and @unsent.is_empty() {
+      @is_quiet = true
+      filter.release()
+    }
+
+    match keys {
+      some(typed) => @unsent.extend(typed)
+      none => @has_keyboard = false
+    }
+
+    if signal is some(kind) { @handle_signal(kind) }
+    send(edit filter)
+    if ending is not :timed_out {
+      @drain(edit filter)
+      return ending
+    }
+
+    @write_viewer()
+  }
+
+  exec.stop(child, :hup, 1s)
+}
+
+fn Session.time_to_wait(self) -> Duration {
+  if not @unsent.is_empty() { retry_time } else if @is_quiet { forever } else { quiet_time }
+}
+
+// Returns whether the viewer may print more.
+fn Session.read_viewer(self, edit printed: List<u8>) -> Bool {
+  if @is_open {
+    return not Net.read(@viewer, edit printed, read_bytes) is :closed | :malformed
+  }
+
+  _ = tasks.sleep(forever)
+  false
+}
+
+// Returns none once the keyboard has gone. Keys stay unread while the viewer is far behind.
+fn Session.read_keys(self) -> List<u8>? {
+  if not @has_keyboard or @unsent.size >= read_bytes {
+    _ = tasks.sleep(forever)
+    return []
+  }
+
+  match Stdin.read(read_bytes) {
+    :ok(keys) => keys
+    :timed_out | :canceled => []
+    :closed | :failed(_) | :malformed => none
+  }
+}
+
+// This never waits, since the viewer may itself be waiting for its output to be read.
+fn Session.write_viewer(edit self) {
+  if @unsent.is_empty() { return }
+  match Net.write_some(@viewer, @unsent) {
+    :sent(count) => @unsent.remove_range(0, count)
+    :closed | :secured => @unsent.clear()
+  }
+}
+
+fn Session.handle_signal(edit self, kind: unix.SignalKind) {
+  // The shell resets the terminal when it stops a job, and the size may have changed meanwhile.
+  // A terminal that hangs up sends this signal too, and then has no mode to set.
+  if kind is :cont and @has_keyboard { @has_keyboard = Terminal.set_input_mode(:raw) is :done(_) }
+  (columns, rows) = window_size()
+  if Exec.resize(@viewer, rows, columns) is :failed(cause) and @is_open {
+    fail Failure.system("resize the viewer's terminal", cause)
+  }
+}
+
+// Reads what the viewer printed before it exited, without following a process that it left behind.
+fn Session.drain(self, edit filter: Filter) {
+  var total = 0
+  while total < max_bytes_after_exit {
+    var printed = List<u8>()
+    :ok(count) = Net.read_some(@viewer, edit printed, read_bytes) else return
+    if count == 0 { return }
+    total += count
+    filter.push(printed)
+    send(edit filter)
+  }
+}

@@ -1,0 +1,71 @@
+"""Runs the built program on a pseudo-terminal, and plays the editor's terminal."""
+import fcntl
+import os
+import select
+import struct
+import subprocess
+import termios
+import time
+
+PROGRAM = os.environ["PROGRAM"]
+
+
+class Terminal:
+    def __init__(self, *arguments, stdin=None):
+        self.master, self.slave = os.openpty()
+        self.resize(24, 80)
+        self.modes_at_start = termios.tcgetattr(self.slave)
+        self.received = b""
+        self.matched = 0
+        self.process = subprocess.Popen(
+            [PROGRAM, *arguments],
+            stdin=self.slave if stdin is None else stdin,
+            stdout=self.slave,
+            stderr=self.slave,
+            env={"PATH": os.environ["PATH"], "TERM": "xterm-256color", "LANG": "C.UTF-8"},
+            start_new_session=True,
+            preexec_fn=lambda: fcntl.ioctl(1, termios.TIOCSCTTY, 0),
+        )
+
+    def resize(self, rows, columns):
+        fcntl.ioctl(self.master, termios.TIOCSWINSZ, struct.pack("HHHH", rows, columns, 0, 0))
+
+    def type(self, keys):
+        os.write(self.master, keys)
+
+    def read(self, seconds):
+        if not select.select([self.master], [], [], seconds)[0]:
+            return False
+        self.received += os.read(self.master, 1 << 16)
+        return True
+
+    def read_until(self, is_done):
+        deadline = time.monotonic() + 30
+        while not is_done():
+            if time.monotonic() > deadline:
+                self.process.kill()
+                raise AssertionError(f"timed out after {self.received[-2000:]!r}")
+            self.read(0.02)
+
+    def expect(self, text):
+        """Waits for text that comes after the last that was expected."""
+        self.read_until(lambda: self.received.find(text, self.matched) >= 0)
+        self.matched = self.received.find(text, self.matched) + len(text)
+
+    def finish(self, exit_code=0):
+        """Waits for the exit, checks that the terminal's modes are back, and returns the output."""
+        self.read_until(lambda: self.process.poll() is not None)
+        while self.read(0):
+            pass
+        assert self.process.returncode == exit_code, (self.process.returncode, self.received[-2000:])
+        assert termios.tcgetattr(self.slave) == self.modes_at_start
+        os.close(self.master)
+        os.close(self.slave)
+        return self.received
+
+
+def run_tests(names):
+    for name, test in list(names.items()):
+        if name.startswith("test_"):
+            print(name, flush=True)
+            test()

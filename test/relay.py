@@ -1,0 +1,97 @@
+#!/usr/bin/env python3
+"""Tests what only a real kernel shows: terminals, signals, pipes and full buffers."""
+import os
+import signal
+import subprocess
+import sys
+
+sys.dont_write_bytecode = True
+from fake_terminal import PROGRAM, Terminal, run_tests
+
+
+def test_the_viewer_has_its_own_terminal():
+    terminal = Terminal("sh", "-c", r"tty; printf 'a\033]52;c;aGk=\007b' > /dev/tty; exit 7")
+    real = os.ttyname(terminal.slave).encode()
+    received = terminal.finish(7)
+    assert b"/dev/pts/" in received and real + b"\r" not in received
+    assert b"ab" in received and b"\033]52" not in received
+
+
+def test_the_size_follows_the_window():
+    terminal = Terminal("sh", "-c", "trap 'stty size; exit' WINCH; stty size; while sleep 0.1; do :; done")
+    terminal.expect(b"24 80")
+    terminal.resize(50, 132)
+    terminal.expect(b"50 132")
+    terminal.finish()
+
+
+def test_ctrl_c_gets_through_a_flood():
+    terminal = Terminal("yes")
+    terminal.expect(b"y\r\n" * 1000)
+    terminal.type(b"\x03")
+    terminal.finish(130)
+
+
+def test_piped_input_is_data_and_not_keys():
+    reader, writer = os.pipe()
+    os.write(writer, b"piped \x03 text\n")
+    os.close(writer)
+    terminal = Terminal("sh", "-c", 'cat; read key < /dev/tty; echo "got $key"', stdin=reader)
+    terminal.expect(b"<03>")
+    terminal.type(b"typed\r")
+    terminal.expect(b"got typed")
+    terminal.finish()
+
+
+def test_a_long_paste_reaches_a_viewer_that_is_busy_printing():
+    terminal = Terminal("sh", "-c", "stty raw -echo; echo ready; seq 200000; head -c 300000 | wc -c")
+    terminal.expect(b"ready")
+    os.set_blocking(terminal.master, False)
+    left = 300000
+
+    def type_more():
+        nonlocal left
+        try:
+            left -= os.write(terminal.master, b"k" * left)
+        except BlockingIOError:
+            pass
+        return left == 0
+
+    terminal.read_until(type_more)
+    terminal.expect(b"300000")
+    terminal.finish()
+
+
+def test_a_signal_restores_the_terminal():
+    terminal = Terminal("sh", "-c", r"printf '\033[?1049hpage'; exec sleep 60")
+    terminal.expect(b"page")
+    terminal.process.send_signal(signal.SIGTERM)
+    terminal.expect(b"\033[?1049l")
+    terminal.finish(143)
+
+
+def test_closing_the_window_ends_the_relay_and_the_viewer():
+    terminal = Terminal("sh", "-c", "echo $$ > pid; echo ready; exec sleep 60")
+    terminal.expect(b"ready")
+    os.close(terminal.master)
+    assert terminal.process.wait(30) == 129
+    assert not os.path.exists(f"/proc/{open('pid').read().strip()}")
+
+
+def test_a_process_left_behind_does_not_keep_the_relay():
+    Terminal("sh", "-c", "trap '' HUP; timeout 40 yes & sleep 0.2").finish()
+
+
+def test_it_works_without_a_terminal():
+    text = b"".join(b"%d\n" % number for number in range(100000))
+    result = subprocess.run([PROGRAM, "cat"], input=text, capture_output=True, timeout=30)
+    assert (result.returncode, result.stdout) == (0, text.replace(b"\n", b"\r\n"))
+
+
+def test_a_viewer_that_cannot_start():
+    open("plain", "w").close()
+    assert b"can't find" in Terminal("./absent").finish(127)
+    assert b"can't run" in Terminal("./plain").finish(126)
+
+
+run_tests(globals())
