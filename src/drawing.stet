@@ -17,6 +17,10 @@ pub type Command =
   | scroll_within(top: Count, bottom: Count?)
   | switch(Mode, is_on: Bool)
 
+pub fn Command.separates_words(self) -> Bool {
+  self is :control(:tab | :line_feed | :carriage_return) | :move(_, _) | :move_to(_, _)
+}
+
 pub table Control | byte: u8 {
   bell            | 0x07
   backspace       | 0x08

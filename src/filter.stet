@@ -1,16 +1,22 @@
 // Turns what a viewer prints into what the real terminal is sent.
 import ./drawing { Command, Control, Mode }
+import ./findings { Kind }
+import ./journal { Journal }
+import ./markers
 import ./output { Output }
 import ./policy
 import ./scanner
 
 pub type Filter {
   pub readonly output: Output = Output.new(),
+  pub readonly journal: Journal,
   pub readonly held: List<u8> = [],  // the start of a sequence or a character that hasn't ended
   changed_modes: List<Mode> = [],
 }
 
-pub fn Filter.new() -> Filter { Filter {} }
+pub fn Filter.new(limit_per_kind: Size) -> Filter {
+  Filter { journal: Journal.new(limit_per_kind) }
+}
 
 pub fn Filter.push(edit self, bytes: [u8]) {
   // However long a sequence goes on, only this much of the viewer's output is still held back.
@@ -32,6 +38,7 @@ pub fn Filter.release(edit self) {
 pub fn Filter.finish(edit self) {
   @release()
   for mode in copy @changed_modes { @draw(:switch(mode, mode.starts_on)) }
+  @journal.finish()
 }
 
 // Returns the bytes for the terminal that have built up since the last call.
@@ -49,7 +56,8 @@ fn Filter.scan(edit self, input: [u8], is_final: Bool) -> Size {
     match token {
       :character(character) => @handle_character(character)
       :sequence => @handle_sequence(input[at..at + size])
-      :unfinished | :invalid => @show_marker(byte_marker(input[at]))
+      :unfinished => @show_marker(:unfinished, markers.for_byte(input[at]))
+      :invalid => @show_marker(:stray, markers.for_byte(input[at]))
     }
 
     at += size
@@ -59,7 +67,11 @@ fn Filter.scan(edit self, input: [u8], is_final: Bool) -> Size {
 }
 
 fn Filter.handle_character(edit self, character: Char) {
-  if not character.is_unsafe_to_print() { return @output.print(character) }
+  if not character.is_unsafe_to_print() {
+    @journal.add_character(character)
+    return @output.print(character)
+  }
+
   if Control.all.first_where(each => each.byte == Int(character)) is some(control) {
     return @draw(:control(control))
   }
@@ -67,7 +79,7 @@ fn Filter.handle_character(edit self, character: Char) {
   match character {
     '\u{b}' | '\u{c}' => @draw(:control(:line_feed))  // A terminal treats VT and FF as line feeds.
     '\u{0}' => {}                                     // This is padding.
-    else => @show_marker(character_marker(character))
+    else => @show_marker(:stray, markers.for_character(character))
   }
 }
 
@@ -75,7 +87,8 @@ fn Filter.handle_sequence(edit self, sequence: [u8]) {
   for verdict in policy.judge(sequence) {
     match verdict {
       :draw(command) => @draw(command)
-      :skip(_) | :block(_) => {}
+      :skip(routine) => @journal.add_routine(routine)
+      :block(kind) => @journal.add_removed(kind, markers.spell_out(sequence))
     }
   }
 }
@@ -87,18 +100,11 @@ fn Filter.draw(edit self, command: Command) {
     if is_on != mode.starts_on { @changed_modes.push(mode) }
   }
 
+  if command.separates_words() { @journal.add_character(' ') }
   @output.draw(command)
 }
 
-fn Filter.show_marker(edit self, marker: Str) {
-  for character in marker.chars { @handle_character(character) }
-}
-
-fn byte_marker(byte: u8) -> Text {
-  if byte == scanner.escape { "<ESC>" } else { "<{Int(byte).hex(2).upper_ascii()}>" }
-}
-
-fn character_marker(character: Char) -> Text {
-  code = Int(character)
-  if code < 0x80 { byte_marker(u8(code)) } else { "<U+{code.hex(4).upper_ascii()}>" }
+fn Filter.show_marker(edit self, kind: Kind, marker: Str) {
+  @journal.add_exposed(kind, marker)
+  for character in marker.chars { @output.print(character) }
 }

@@ -1,6 +1,6 @@
 // Returns what the terminal is sent for these reads of the viewer's output.
 fn sent_for(chunks: [[u8]]) -> Text {
-  var filter = Filter.new()
+  var filter = Filter.new(20)
   for chunk in chunks { filter.push(chunk) }
   filter.finish()
   filter.output.bytes.utf8_lossy()
@@ -30,7 +30,7 @@ test "8-bit controls are shown and not obeyed" {
 test "an unfinished sequence gives its text back" {
   expect sent("\u{1b}]0;one\r\ntwo\r\n") == "<ESC>]0;one\r\ntwo\r\n"
 
-  var filter = Filter.new()
+  var filter = Filter.new(20)
   filter.push("\u{1b}P")
   for _ in 0..1022 { filter.push("a") }
   expect filter.take_output().bytes.utf8() == "<ESC>P{"a".repeat(1022)}"

@@ -8,6 +8,8 @@ pub table Kind   | heading: Str {
   palette        | "Blocked: a change to the terminal's colors"
   message        | "Blocked: a hidden message for the terminal"
   other_sequence | "Blocked: a control sequence that isn't ordinary drawing"
+  unfinished     | "Exposed: a control sequence that never ended"
+  stray          | "Exposed: control characters, or bytes that aren't UTF-8"
 }
 
 // Requests that ordinary viewers make and can do without. They have no room for a file's words.

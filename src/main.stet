@@ -7,6 +7,7 @@ import system
 import ./filter { Filter }
 import ./permitted { is_safe }
 import ./relay
+import ./report
 
 // Every write to the terminal is whole characters and whole, permitted sequences.
 claim before io.write_stdout(bytes) { is_safe(bytes) }
@@ -14,7 +15,11 @@ claim never uses Stdout except [io.write_stdout, cli.read, cli.report]  // These
 
 // Runs a viewer, such as `less -R story.txt`, and keeps the files that it shows from controlling
 // the terminal.
-data Options { viewer: cli.Setting, arguments: cli.Rest }
+data Options {
+  limit: Size = 20,  // how many findings of each kind to list
+  viewer: cli.Setting,
+  arguments: cli.Rest,
+}
 
 Options is cli.Cli { viewer as "VIEWER", arguments as "ARGUMENT" }
 
@@ -26,7 +31,7 @@ const not_found: u8 = 127
 fn main() -> u8 {
   options = cli.read<Options>("safeview") catch e { return cli.report(e) }
   viewer = exec.any_program(options.viewer.setting(), options.arguments.texts())
-  var filter = Filter.new()
+  var filter = Filter.new(options.limit)
   (ending, signal) = sockets.until_signal([:term, :int, :hup, :quit], 5s, () => {
     relay.run(viewer, edit filter)
   }) catch e {
@@ -40,10 +45,18 @@ fn main() -> u8 {
     }
   }
 
+  print_report(filter)
   if signal is some(kind) { return kind.exit_code() }
   match ending {
     :exited(code) => u8(code)
     :killed(number) => u8(128 + number)
     :gone | :timed_out => io.report(relay_failed, "safeview: the viewer didn't end")
   }
+}
+
+fn print_report(filter: Filter) {
+  claim before Stderr.write(bytes) { is_safe(bytes) }
+
+  // If this fails, there's nowhere left to say so.
+  _ = Stderr.write(report.render(filter.journal).bytes)
 }

@@ -20,6 +20,7 @@ test "the viewer gets its arguments, and its exit code is passed on" {
   with_viewer([:stdout("a\u{1b}]52;c;aGk=\u{7}b\r\n")], 3, () => {
     result = run_command("viewer --help -R story.txt")
     expect (result.exit_code, result.stdout) == (3, "ab\r\n")
+    expect result.stderr.contains("<ESC>]52;c;aGk=<BEL>\n    at: a[HERE]b\n")
     expect Exec.calls == [["viewer", "--help", "-R", "story.txt"]]
   })
 }

@@ -3,16 +3,14 @@
 import ./drawing { Command, Mode, Number }
 import ./permitted { Parameters, is_safe, parser_after, step }
 
+pub type Printable = Char where not it.is_unsafe_to_print()
+
 pub type Output { pub readonly bytes: List<u8> = [] }
   claim is_safe(@bytes)
 
 pub fn Output.new() -> Output { Output {} }
 
-pub fn Output.print(edit self, character: Char) {
-  proved require not character.is_unsafe_to_print()
-
-  put_character(edit @bytes, character)
-}
+pub fn Output.print(edit self, character: Printable) { put_character(edit @bytes, character) }
 
 pub fn Output.draw(edit self, command: Command) {
   edit bytes = @bytes

@@ -1,0 +1,110 @@
+// Keeps what was blocked or exposed, with the words around it.
+import ./findings { Kind, Routine }
+
+// How much of the text on each side of a finding is kept.
+const context_bytes = 48
+
+// A run of exposed text that's longer than this is continued in another finding.
+const max_run_bytes = 1024
+
+// `before` and `after` begin and end with an ellipsis if there was more.
+pub data Finding { kind: Kind, what: Text, before: Text, after: Text }
+
+// How many findings of a kind are listed, waiting for the words after them, and only counted.
+data Tally { listed: Int = 0, open: Int = 0, omitted: Int = 0 }
+
+// Each kind has its own limit, so that a flood of one can't push another out of the report.
+pub type Journal {
+  limit_per_kind: Size,
+  pub readonly findings: Map<Finding, Int> = Map(),  // how often each was seen
+  pub readonly routines: List<Routine> = [],
+  tallies: List<Tally>,
+  open: Deque<Finding> = Deque(),
+  recent: Text = "",  // the latest words on the screen, with one space between them
+}
+
+pub fn Journal.new(limit_per_kind: Size) -> Journal {
+  Journal { limit_per_kind, tallies: List.filled(Kind.all.size, Tally {}) }
+}
+
+pub fn Journal.omitted(self, kind: Kind) -> Int { @tallies[Int(kind)].omitted }
+
+// Notes a character that was shown.
+pub fn Journal.add_character(edit self, character: Char) {
+  if character == ' ' and (@recent.is_empty() or @recent.ends_with(" ")) { return }
+  if @recent.size > 64 * context_bytes { @recent = copy @recent.last_bytes(2 * context_bytes) }
+  @recent.push_char(character)
+  for at in 0..@open.size { @open[at].after.push_char(character) }
+  while @open.first() is some(oldest) and oldest.after.size > context_bytes { @close_oldest() }
+}
+
+pub fn Journal.add_routine(edit self, routine: Routine) { @routines.push_unique(routine) }
+
+// Notes something that isn't on the screen.
+pub fn Journal.add_removed(edit self, kind: Kind, what: Str) { @begin(kind, what, @words_before()) }
+
+// Notes text that was put on the screen to expose it. It joins a run of the same kind.
+pub fn Journal.add_exposed(edit self, kind: Kind, text: Str) {
+  var run: Finding? = none
+  if @open.last() is some(last)
+      and last.kind == kind
+      and last.after.is_blank()
+      and last.what.size < max_run_bytes {
+    run = @open.pop_back()
+  }
+
+  before = if run is none { @words_before() } else { "" }
+  for character in text.chars { @add_character(character) }
+  match take run {
+    some(earlier) =>
+      @open.push_back(Finding { ..earlier, what: "{earlier.what}{earlier.after}{text}", after: "" })
+    none => @begin(kind, text, before)
+  }
+}
+
+// Stops waiting for the words after the latest findings.
+pub fn Journal.finish(edit self) {
+  while not @open.is_empty() { @close_oldest() }
+}
+
+fn Journal.begin(edit self, kind: Kind, what: Str, take before: Text) {
+  edit tally = @tallies[Int(kind)]
+
+  // Findings only pile up like this when there are no words between them.
+  if tally.open - context_bytes >= @limit_per_kind {
+    tally.omitted += 1
+    return
+  }
+
+  tally.open += 1
+  @open.push_back(Finding { kind, what, before, after: "" })
+}
+
+fn Journal.close_oldest(edit self) {
+  var finding = @open.pop_front() else panic("a finding is open")
+  if finding.after.size > context_bytes {
+    (whole_words, _) = finding.after.cut_last(' ')
+    finding.after = "{if whole_words.is_blank() { finding.after } else { whole_words }}…"
+  }
+
+  edit tally = @tallies[Int(finding.kind)]
+  tally.open -= 1
+  if edit @findings.get(finding) is some(count) {
+    count += 1
+  } else if tally.listed < @limit_per_kind {
+    tally.listed += 1
+    @findings.put(finding, 1)
+  } else {
+    tally.omitted += 1
+  }
+}
+
+fn Journal.words_before(self) -> Text {
+  if @recent.size <= context_bytes { return @recent }
+  tail = @recent.last_bytes(context_bytes)
+  if tail.cut(' ') is (_, some(whole_words)) and not whole_words.is_empty() {
+    "…{whole_words}"
+  } else {
+    "…{tail}"
+  }
+}

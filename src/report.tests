@@ -1,0 +1,55 @@
+import ./filter { Filter }
+
+fn report_for(printed: [u8], limit: Size = 20) -> Text {
+  var filter = Filter.new(limit)
+  filter.push(printed)
+  filter.finish()
+  render(filter.journal).bytes.utf8_lossy()
+}
+
+expect report_for("plain text") == "safeview: nothing suspicious was found.\n"
+
+test "a blocked sequence is spelled out between its neighbors" {
+  expect report_for("The mayor\r\n\tsaid \u{1b}]52;c;aGk=\u{7}no.\r\n") == """
+    Blocked: clipboard access
+      <ESC>]52;c;aGk=<BEL>
+        at: The mayor said [HERE]no.
+
+    safeview: 1 thing was blocked or exposed.
+
+    """
+}
+
+test "long surroundings are cut at a word" {
+  words = "alpha beta gamma delta ".repeat(200)
+  expect report_for("{words}\u{1b}[21t{words}").contains(
+    "at: …alpha beta gamma delta alpha beta gamma delta [HERE]alpha beta gamma delta alpha beta gamma delta…\n"
+  )
+}
+
+test "a page that's drawn again isn't listed again" {
+  page = "{"word ".repeat(12)}\u{1b}[21t{"text ".repeat(12)}\r\n"
+  expect report_for(page.repeat(3)).contains("<ESC>[21t  (3 times)\n")
+}
+
+test "stray bytes in a row are one finding" {
+  expect report_for(concat(["a", [1, 0xff], "b"])).contains("  <01><FF>\n    at: a[HERE]b\n")
+}
+
+test "routine requests are named, and aren't suspicious" {
+  expect report_for("\u{1b}[22;0;0t\u{1b}[?1000h\u{1b}[23;0;0t") == """
+    safeview: routine requests that were skipped: saving the title, mouse and focus reports.
+    safeview: nothing suspicious was found.
+
+    """
+}
+
+test "a flood is counted in full, and doesn't push out another kind" {
+  gap = each("", "word ")
+  var flood = ""
+  for number in 0..1000 { flood.add("\u{1b}]0;{number}\u{7}{gap}") }
+  report = report_for("{flood}\u{1b}]52;c;aGk=\u{7}", limit: 2)
+  expect report.contains("<ESC>]52;c;aGk=<BEL>") and report.contains("<ESC>]0;1<BEL>")
+  expect report.contains("and 998 more")
+    and report.ends_with("1,001 things were blocked or exposed.\n")
+}
