@@ -6,11 +6,14 @@ import ./markers
 import ./output { Output }
 import ./policy
 import ./scanner
+import ./styles { Pen }
 
 pub type Filter {
-  pub readonly output: Output = Output.new(),
+  output: Output = Output.new(),
   pub readonly journal: Journal,
   pub readonly held: List<u8> = [],  // the start of a sequence or a character that hasn't ended
+  pen: Pen = Pen {},
+  saved_pen: Pen = Pen {},
   changed_modes: List<Mode> = [],
 }
 
@@ -38,11 +41,12 @@ pub fn Filter.release(edit self) {
 pub fn Filter.finish(edit self) {
   @release()
   for mode in copy @changed_modes { @draw(:switch(mode, mode.starts_on)) }
+  @output.set_style(styles.Style {})
   @journal.finish()
 }
 
 // Returns the bytes for the terminal that have built up since the last call.
-pub fn Filter.take_output(edit self) -> Output { replace(edit @output, Output.new()) }
+pub fn Filter.take_output(edit self) -> List<u8> { @output.take_bytes() }
 
 // Handles each token of `input`, and returns how many bytes they took.
 fn Filter.scan(edit self, input: [u8], is_final: Bool) -> Size {
@@ -69,7 +73,7 @@ fn Filter.scan(edit self, input: [u8], is_final: Bool) -> Size {
 fn Filter.handle_character(edit self, character: Char) {
   if not character.is_unsafe_to_print() {
     @journal.add_character(character)
-    return @output.print(character)
+    return @print(character)
   }
 
   if Control.all.first_where(each => each.byte == Int(character)) is some(control) {
@@ -87,6 +91,7 @@ fn Filter.handle_sequence(edit self, sequence: [u8]) {
   for verdict in policy.judge(sequence) {
     match verdict {
       :draw(command) => @draw(command)
+      :restyle(change) => @pen.apply(change)
       :skip(routine) => @journal.add_routine(routine)
       :block(kind) => @journal.add_removed(kind, markers.spell_out(sequence))
     }
@@ -101,10 +106,23 @@ fn Filter.draw(edit self, command: Command) {
   }
 
   if command.separates_words() { @journal.add_character(' ') }
+
+  // Erasing and scrolling fill cells with the background's color.
+  @output.set_style(@pen.style)
   @output.draw(command)
+  match command {
+    :save_cursor | :switch(:alternate_screen, true) => @saved_pen = @pen
+    :restore_cursor | :switch(:alternate_screen, false) => @pen = @saved_pen
+    else => {}
+  }
 }
 
 fn Filter.show_marker(edit self, kind: Kind, marker: Str) {
   @journal.add_exposed(kind, marker)
-  for character in marker.chars { @output.print(character) }
+  for character in marker.chars { @print(character) }
+}
+
+fn Filter.print(edit self, character: output.Printable) {
+  @output.set_style(@pen.style)
+  @output.print(character)
 }

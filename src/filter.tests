@@ -3,7 +3,7 @@ fn sent_for(chunks: [[u8]]) -> Text {
   var filter = Filter.new(20)
   for chunk in chunks { filter.push(chunk) }
   filter.finish()
-  filter.output.bytes.utf8_lossy()
+  filter.take_output().utf8_lossy()
 }
 
 fn sent(text: [u8]) -> Text { sent_for([text]) }
@@ -11,6 +11,11 @@ fn sent(text: [u8]) -> Text { sent_for([text]) }
 test "text and drawing pass" {
   text = "naïve 日本\t\u{1b}[5;10Hthere\u{1b}[0K\r\n"
   expect sent(text) == text
+}
+
+test "colors pass, and are turned off at the end" {
+  expect sent("\u{1b}[1;31mred\u{1b}[m plain \u{1b}[32mgreen\r\n")
+    == "\u{1b}[1m\u{1b}[31mred\u{1b}[0m plain \u{1b}[32mgreen\r\n\u{1b}[0m"
 }
 
 test "a blocked sequence is removed" {
@@ -33,12 +38,12 @@ test "an unfinished sequence gives its text back" {
   var filter = Filter.new(20)
   filter.push("\u{1b}P")
   for _ in 0..1022 { filter.push("a") }
-  expect filter.take_output().bytes.utf8() == "<ESC>P{"a".repeat(1022)}"
+  expect filter.take_output().utf8() == "<ESC>P{"a".repeat(1022)}"
 }
 
 test "the viewer's modes are undone at the end" {
   expect sent("\u{1b}[?1049h\u{1b}[?25l\u{1b}[?7l\u{1b}[?7h")
-    == "\u{1b}[?1049h\u{1b}[?25l\u{1b}[?7l\u{1b}[?7h\u{1b}[?1049l\u{1b}[?25h"
+    == "\u{1b}[?1049h\u{1b}[?25l\u{1b}[?7l\u{1b}[?7h\u{1b}[?1049l\u{1b}[0m\u{1b}[?25h"
 }
 
 // Pieces from which many sequences can be made, both whole and broken.

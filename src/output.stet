@@ -2,17 +2,35 @@
 // afresh from a Command, so nothing that was removed can leave a piece behind.
 import ./drawing { Command, Mode, Number }
 import ./permitted { Parameters, is_safe, parser_after, step }
+import ./styles { Color, Style }
 
 pub type Printable = Char where not it.is_unsafe_to_print()
 
-pub type Output { pub readonly bytes: List<u8> = [] }
+pub type Output {
+  pub readonly bytes: List<u8> = [],
+  style: Style? = Style {},  // the terminal's style once it has read the bytes, if that's known
+}
   claim is_safe(@bytes)
 
 pub fn Output.new() -> Output { Output {} }
 
+// Returns the bytes that have built up since the last call.
+pub fn Output.take_bytes(edit self) -> List<u8> {
+  claim is_safe(result)
+
+  replace(edit @bytes, [])
+}
+
 pub fn Output.print(edit self, character: Printable) { put_character(edit @bytes, character) }
 
+pub fn Output.set_style(edit self, style: Style) {
+  if @style != style { put_style(edit @bytes, @style, style) }
+  @style = style
+}
+
 pub fn Output.draw(edit self, command: Command) {
+  // These bring back a style that the terminal saved.
+  if command is :restore_cursor | :switch(:alternate_screen, false) { @style = none }
   edit bytes = @bytes
   match command {
     :control(control) => put(edit bytes, control.byte)
@@ -27,6 +45,46 @@ pub fn Output.draw(edit self, command: Command) {
     :scroll_within(top, some(bottom)) => put_pair(edit bytes, top, bottom, 'r')
     :scroll_within(top, none) => put_sequence(edit bytes, top, 'r')
     :switch(mode, is_on) => put_mode(edit bytes, mode, is_on)
+  }
+}
+
+fn put_style(edit bytes: List<u8>, current: Style?, wanted: Style) {
+  claim if is_safe(old bytes) { is_safe(bytes) }
+
+  if current != Style {} { put_sequence(edit bytes, 0, 'm') }
+  if wanted.bold { put_sequence(edit bytes, 1, 'm') }
+  if wanted.faint { put_sequence(edit bytes, 2, 'm') }
+  if wanted.italic { put_sequence(edit bytes, 3, 'm') }
+  if wanted.underline { put_sequence(edit bytes, 4, 'm') }
+  if wanted.reverse { put_sequence(edit bytes, 7, 'm') }
+  if wanted.strike { put_sequence(edit bytes, 9, 'm') }
+  put_color(edit bytes, 30, wanted.foreground)
+  put_color(edit bytes, 40, wanted.background)
+}
+
+// `black` is the code for black, from which the other codes are counted.
+fn put_color(edit bytes: List<u8>, black: Number, color: Color) {
+  require black is 30 | 40
+  claim if is_safe(old bytes) { is_safe(bytes) }
+
+  match color {
+    :default => {}
+    :indexed(index) if index < 8 => put_sequence(edit bytes, black + index, 'm')
+    :indexed(index) if index < 16 => put_sequence(edit bytes, black + 60 + index - 8, 'm')
+    :indexed(index) => {
+      put_pair(edit bytes, black + 8, 5, ';')
+      put_number(edit bytes, index)
+      put(edit bytes, 'm')
+    }
+    :direct(shade) => {
+      put_pair(edit bytes, black + 8, 2, ';')
+      put_number(edit bytes, shade.red)
+      put(edit bytes, ';')
+      put_number(edit bytes, shade.green)
+      put(edit bytes, ';')
+      put_number(edit bytes, shade.blue)
+      put(edit bytes, 'm')
+    }
   }
 }
 

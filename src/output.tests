@@ -21,3 +21,15 @@ test "a character is written as UTF-8" (generated: Char) {
     expect output.bytes.utf8() == "{character}"
   }
 }
+
+test "a style reads back as itself, whatever came before" (earlier: Style, style: Style) {
+  var output = Output.new(), pen = styles.Pen {}
+  output.set_style(earlier)
+  output.set_style(style)
+  for sequence in output.bytes.split('m') {
+    parameters = sequence.strip_prefix("\u{1b}[") else continue
+    for change in styles.parse_changes(parameters) else [] { pen.apply(change) }
+  }
+
+  expect pen == styles.Pen { style }
+}

@@ -92,6 +92,13 @@ spec fn is_permitted(numbers: Parameters, final: Int) -> Bool {
     'H' | 'r' => count <= 2                                // a position, and the scrolling region
     'J' | 'K' => count == 1 and first <= 2                 // erasing, but not the scrollback
     'h' | 'l' => count == 1 and first == 4                 // insert mode
+    'm' => is_permitted_style(count, first)
     else => false
   }
+}
+
+// Each sequence sets one effect or one color, and 8, which conceals text, isn't among them.
+spec fn is_permitted_style(count: Int, first: Int) -> Bool {
+  if first is 38 | 48 { return count is 3 | 5 }
+  count == 1 and first is 0..=4 | 7 | 9 | 30..=37 | 40..=47 | 90..=97 | 100..=107
 }

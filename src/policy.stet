@@ -2,8 +2,9 @@
 import ./drawing { Command, Count, Mode, Number, Part }
 import ./findings { Kind, Routine }
 import ./scanner
+import ./styles { PenChange }
 
-pub type Verdict = draw(Command) | skip(Routine) | block(Kind)
+pub type Verdict = draw(Command) | restyle(PenChange) | skip(Routine) | block(Kind)
 
 // Takes a sequence that the scanner found. One sequence may ask for several things.
 pub fn judge(sequence: [u8]) -> List<Verdict> {
@@ -60,6 +61,10 @@ fn judge_control_sequence(body: [u8]) -> List<Verdict> {
   final = body.last() else panic("a complete sequence has a final byte")
   parameters = body[..body.size - 1]
   if final is 'h' | 'l' { return judge_modes(parameters, final == 'h') }
+  if final == 'm' and styles.parse_changes(parameters) is some(changes) {
+    return changes.map(change => Verdict.restyle(change))
+  }
+
   if numbers_in(parameters) is some(numbers) and command_for(numbers, final) is some(command) {
     return [:draw(command)]
   }

@@ -105,9 +105,7 @@ fn start(viewer: Command, input: exec.Stdio) -> exec.Child {
 // Writes even in a canceled task, since the filter counts on all of its output arriving.
 fn send(edit filter: Filter) {
   output = filter.take_output()
-  if not output.bytes.is_empty() {
-    tasks.uncanceled(forever, () => io.write_stdout(output.bytes))
-  }
+  if not output.is_empty() { tasks.uncanceled(forever, () => io.write_stdout(output)) }
 }
 
 type Session {
