@@ -1,6 +1,7 @@
 // Turns what a viewer prints into what the real terminal is sent.
 import ./drawing { Command, Control, Mode }
 import ./findings { Kind }
+import ./ink { Ink }
 import ./journal { Journal }
 import ./markers
 import ./output { Output }
@@ -12,7 +13,7 @@ pub type Filter {
   output: Output = Output.new(),
   pub readonly journal: Journal,
   pub readonly held: List<u8> = [],  // the start of a sequence or a character that hasn't ended
-  pen: Pen = Pen {},
+  ink: Ink = Ink.plain(),
   saved_pen: Pen = Pen {},
   changed_modes: List<Mode> = [],
 }
@@ -72,7 +73,12 @@ fn Filter.scan(edit self, input: [u8], is_final: Bool) -> Size {
 
 fn Filter.handle_character(edit self, character: Char) {
   if not character.is_unsafe_to_print() {
-    @journal.add_character(character)
+    if character != ' ' and @ink.exposes is some(kind) {
+      @journal.add_exposed(kind, "{character}")
+    } else {
+      @journal.add_character(character)
+    }
+
     return @print(character)
   }
 
@@ -91,12 +97,18 @@ fn Filter.handle_sequence(edit self, sequence: [u8]) {
   for verdict in policy.judge(sequence) {
     match verdict {
       :draw(command) => @draw(command)
-      :restyle(change) => @pen.apply(change)
+      :restyle(change) => {
+        var pen = copy @ink.pen
+        pen.apply(change)
+        @set_pen(pen)
+      }
       :skip(routine) => @journal.add_routine(routine)
       :block(kind) => @journal.add_removed(kind, markers.spell_out(sequence))
     }
   }
 }
+
+fn Filter.set_pen(edit self, pen: Pen) { @ink = Ink.new(@ink.palette, pen) }
 
 fn Filter.draw(edit self, command: Command) {
   if command is :switch(mode, is_on) {
@@ -108,11 +120,11 @@ fn Filter.draw(edit self, command: Command) {
   if command.separates_words() { @journal.add_character(' ') }
 
   // Erasing and scrolling fill cells with the background's color.
-  @output.set_style(@pen.style)
+  @output.set_style(@ink.pen.style)
   @output.draw(command)
   match command {
-    :save_cursor | :switch(:alternate_screen, true) => @saved_pen = @pen
-    :restore_cursor | :switch(:alternate_screen, false) => @pen = @saved_pen
+    :save_cursor | :switch(:alternate_screen, true) => @saved_pen = @ink.pen
+    :restore_cursor | :switch(:alternate_screen, false) => @set_pen(@saved_pen)
     else => {}
   }
 }
@@ -122,7 +134,4 @@ fn Filter.show_marker(edit self, kind: Kind, marker: Str) {
   for character in marker.chars { @print(character) }
 }
 
-fn Filter.print(edit self, character: output.Printable) {
-  @output.set_style(@pen.style)
-  @output.print(character)
-}
+fn Filter.print(edit self, character: output.Printable) { @output.print(character, @ink) }

@@ -18,6 +18,12 @@ test "colors pass, and are turned off at the end" {
     == "\u{1b}[1m\u{1b}[31mred\u{1b}[0m plain \u{1b}[32mgreen\r\n\u{1b}[0m"
 }
 
+test "hidden text is highlighted, even if its colors come back with the cursor" {
+  highlighted = "\u{1b}[0m\u{1b}[38;5;16m\u{1b}[48;5;226mhid"
+  expect sent("\u{1b}[31;41m\u{1b}7\u{1b}[m\u{1b}8hid").contains(highlighted)
+  expect sent("\u{1b}[8m\u{1b}[?1049h\u{1b}[m\u{1b}[?1049lhid").contains(highlighted)
+}
+
 test "a blocked sequence is removed" {
   expect sent("be\u{1b}]52;c;aGk=\u{7}fore\r\n") == "before\r\n"
 }

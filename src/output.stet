@@ -1,6 +1,7 @@
 // Writes the bytes for the real terminal. A viewer's sequences are never copied: each is written
 // afresh from a Command, so nothing that was removed can leave a piece behind.
 import ./drawing { Command, Mode, Number }
+import ./ink { Ink }
 import ./permitted { Parameters, is_safe, parser_after, step }
 import ./styles { Color, Style }
 
@@ -21,7 +22,13 @@ pub fn Output.take_bytes(edit self) -> List<u8> {
   replace(edit @bytes, [])
 }
 
-pub fn Output.print(edit self, character: Printable) { put_character(edit @bytes, character) }
+pub fn Output.print(edit self, character: Printable, ink: Ink) {
+  // This is the only way to print, and an Ink's style for text is always visible.
+  claim character == ' ' or @style == ink.text_style
+
+  @set_style(if character == ' ' { ink.space_style } else { ink.text_style })
+  put_character(edit @bytes, character)
+}
 
 pub fn Output.set_style(edit self, style: Style) {
   if @style != style { put_style(edit @bytes, @style, style) }

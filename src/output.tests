@@ -17,7 +17,7 @@ test "a character is written as UTF-8" (generated: Char) {
   for character in [generated, 'a', 'é', '\u{7ff}', '\u{800}', '€', '\u{ffff}', '\u{10000}', '😀'] {
     if character.is_unsafe_to_print() { continue }
     var output = Output.new()
-    output.print(character)
+    output.print(character, Ink.plain())
     expect output.bytes.utf8() == "{character}"
   }
 }

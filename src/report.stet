@@ -1,12 +1,14 @@
 // Words the report that the editor sees once the viewer has ended.
 import ./findings { Kind }
+import ./ink { Ink }
 import ./journal { Journal }
 import ./output { Output }
 
 pub fn render(journal: Journal) -> Output {
   var output = Output.new()
+  ink = Ink.plain()
   for line in lines(journal) {
-    for character in line.chars { output.print(character) }
+    for character in line.chars { output.print(character, ink) }
     output.draw(:control(:line_feed))
   }
 

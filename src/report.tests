@@ -53,3 +53,11 @@ test "a flood is counted in full, and doesn't push out another kind" {
   expect report.contains("and 998 more")
     and report.ends_with("1,001 things were blocked or exposed.\n")
 }
+
+test "hidden words are quoted together" {
+  (code, heading) = each(("8", "marked as concealed"), ("31;41", "color of its background"))
+  expect report_for("Pay \u{1b}[{code}mhalf of\u{1b}[m it")
+    .contains("{heading}\n  half of\n    at: Pay [HERE] it\n")
+}
+
+expect report_for("\u{1b}[31;41m    \u{1b}[m") == "safeview: nothing suspicious was found.\n"

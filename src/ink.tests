@@ -1,0 +1,65 @@
+import arrays
+
+fn rgb(hex: Int) -> Rgb {
+  Rgb { red: u8(hex >> 16), green: u8((hex >> 8) & 255), blue: u8(hex & 255) }
+}
+
+// These are the colors of Ubuntu's terminal, with the default ones that are given.
+fn tango(foreground: Int, background: Int) -> Palette {
+  theme = [
+    0x2e3436, 0xcc0000, 0x4e9a06, 0xc4a000, 0x3465a4, 0x75507b, 0x06989a, 0xd3d7cf,
+    0x555753, 0xef2929, 0x8ae234, 0xfce94f, 0x729fcf, 0xad7fa8, 0x34e2e2, 0xeeeeec,
+  ]
+
+  Palette {
+    foreground: rgb(foreground),
+    background: rgb(background),
+    theme: arrays.map(theme, rgb),
+  }
+}
+
+fn dark() -> Palette { tango(0xffffff, 0x300a24) }
+fn light() -> Palette { tango(0x000000, 0xffffff) }
+
+fn ink_for(palette: Palette, parameters: Str) -> Ink {
+  var pen = Pen {}
+  for change in styles.parse_changes(parameters) else panic("a test's style is valid") {
+    pen.apply(change)
+  }
+
+  Ink.new(palette, pen)
+}
+
+test "the same color is caught however it's spelled" {
+  ink = ink_for(
+    each(dark(), light(), Palette {}),
+    each("31;41", "7;31;41", "38;5;1;41", "38;5;196;48;2;255;0;0", "38;2;9;9;9;48;2;10;9;8"),
+  )
+
+  expect ink.exposes == :matching_colors and ink.text_style == highlight
+}
+
+test "the terminal's own colors count" {
+  expect ink_for(dark(), each("38;2;48;10;36", "107", "38;2;204;0;0;41")).exposes is not none
+  expect ink_for(light(), each("97", "48;5;16", "7;38;5;231")).exposes is not none
+  expect ink_for(light(), "30").exposes is none and ink_for(dark(), "97").exposes is none
+}
+
+test "bold and faint can't close the gap" {
+  expect ink_for(dark(), "34;104").exposes is none
+  expect ink_for(dark(), each("1;34;104", "1;7;94;44")).exposes == :matching_colors
+  expect not ink_for(dark(), "2;38;2;200;200;200;48;2;100;100;100").text_style.faint
+}
+
+test "ordinary colors are left alone" {
+  ink = ink_for(each(dark(), light(), Palette {}), each("0", "1", "2", "7", "1;31", "32", "4;94"))
+  expect ink.exposes is none and ink.text_style == ink.pen.style
+}
+
+test "on an unknown terminal, any other color is paired with a known one" {
+  expect ink_for(Palette {}, "97").text_style
+    == Style { foreground: :indexed(231), background: :indexed(16) }
+  expect ink_for(Palette {}, "44").text_style
+    == Style { foreground: :indexed(252), background: :indexed(21) }
+  expect ink_for(Palette {}, "30").exposes == :matching_colors
+}
