@@ -1,10 +1,11 @@
 // Turns what a viewer prints into what the real terminal is sent.
-import ./drawing { Command, Control, Mode }
+import ./characters
+import ./drawing { Command, Mode }
 import ./findings { Kind }
-import ./ink { Ink }
+import ./ink { Ink, highlight }
 import ./journal { Journal }
 import ./markers
-import ./output { Output }
+import ./output { Output, Printable }
 import ./policy
 import ./scanner
 import ./styles { Pen }
@@ -15,6 +16,7 @@ pub type Filter {
   pub readonly held: List<u8> = [],  // the start of a sequence or a character that hasn't ended
   ink: Ink = Ink.plain(),
   saved_pen: Pen = Pen {},
+  previous: Char? = none,  // the last character that was printed
   changed_modes: List<Mode> = [],
 }
 
@@ -72,24 +74,11 @@ fn Filter.scan(edit self, input: [u8], is_final: Bool) -> Size {
 }
 
 fn Filter.handle_character(edit self, character: Char) {
-  if not character.is_unsafe_to_print() {
-    if character != ' ' and @ink.exposes is some(kind) {
-      @journal.add_exposed(kind, "{character}")
-    } else {
-      @journal.add_character(character)
-    }
-
-    return @print(character)
-  }
-
-  if Control.all.first_where(each => each.byte == Int(character)) is some(control) {
-    return @draw(:control(control))
-  }
-
-  match character {
-    '\u{b}' | '\u{c}' => @draw(:control(:line_feed))  // A terminal treats VT and FF as line feeds.
-    '\u{0}' => {}                                     // This is padding.
-    else => @show_marker(:stray, markers.for_character(character))
+  match characters.treatment(character, @previous) {
+    :print(printable) => @show_text(printable)
+    :obey(control) => @draw(:control(control))
+    :mark(kind) => @show_marker(kind, markers.for_character(character))
+    :drop => {}
   }
 }
 
@@ -129,9 +118,23 @@ fn Filter.draw(edit self, command: Command) {
   }
 }
 
-fn Filter.show_marker(edit self, kind: Kind, marker: Str) {
-  @journal.add_exposed(kind, marker)
-  for character in marker.chars { @print(character) }
+fn Filter.show_text(edit self, character: Printable) {
+  if character != ' ' and @ink.exposes is some(kind) {
+    @journal.add_exposed(kind, "{character}")
+  } else {
+    @journal.add_character(character)
+  }
+
+  @print(character, @ink)
 }
 
-fn Filter.print(edit self, character: output.Printable) { @output.print(character, @ink) }
+fn Filter.show_marker(edit self, kind: Kind, marker: Str) {
+  @journal.add_exposed(kind, marker)
+  marker_ink = Ink.new(@ink.palette, Pen { style: highlight })
+  for character in marker.chars { @print(character, marker_ink) }
+}
+
+fn Filter.print(edit self, character: Printable, ink: Ink) {
+  @previous = character
+  @output.print(character, ink)
+}

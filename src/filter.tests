@@ -8,6 +8,13 @@ fn sent_for(chunks: [[u8]]) -> Text {
 
 fn sent(text: [u8]) -> Text { sent_for([text]) }
 
+// Returns what's sent with each highlighted stretch between ⟦ and ⟧.
+fn marked(text: [u8]) -> Text { with_brackets(sent(text)) }
+
+fn with_brackets(text: Str) -> Text {
+  text.replace("\u{1b}[38;5;16m\u{1b}[48;5;226m", "⟦").replace("\u{1b}[0m", "⟧")
+}
+
 test "text and drawing pass" {
   text = "naïve 日本\t\u{1b}[5;10Hthere\u{1b}[0K\r\n"
   expect sent(text) == text
@@ -29,22 +36,37 @@ test "a blocked sequence is removed" {
 }
 
 test "removing a sequence doesn't join its neighbors" {
-  expect sent("\u{1b}\u{1b}[21t]52;c;aGk=\u{7}\r\n") == "<ESC>]52;c;aGk=\u{7}\r\n"
-  expect sent("\u{1b}[2\u{1b}]0;x\u{7}1t\r\n") == "<ESC>[21t\r\n"
-  expect sent(concat([[0xc2], "\u{1b}[21t", [0x9b], "21t\r\n"])) == "<C2><9B>21t\r\n"
+  expect marked("\u{1b}\u{1b}[21t]52;c;aGk=\u{7}\r\n") == "⟦<ESC>⟧]52;c;aGk=\u{7}\r\n"
+  expect marked("\u{1b}[2\u{1b}]0;x\u{7}1t\r\n") == "⟦<ESC>⟧[21t\r\n"
+  expect marked(concat([[0xc2], "\u{1b}[21t", [0x9b], "21t\r\n"])) == "⟦<C2><9B>⟧21t\r\n"
 }
 
 test "8-bit controls are shown and not obeyed" {
-  expect sent("\u{9d}52;c;aGk=\u{9c}\r\n") == "<U+009D>52;c;aGk=<U+009C>\r\n"
+  expect marked("\u{9d}52;c;aGk=\u{9c}\r\n") == "⟦<U+009D>⟧52;c;aGk=⟦<U+009C>⟧\r\n"
+}
+
+test "characters that reverse the reading order are shown" {
+  expect marked("pay \u{202e}001\u{202c} now\r\n") == "pay ⟦<U+202E>⟧001⟦<U+202C>⟧ now\r\n"
+}
+
+test "invisible characters are shown" {
+  expect marked("a\u{200b}b\u{200d}c\u{feff}\r\n") == "a⟦<U+200B>⟧b⟦<U+200D>⟧c⟦<U+FEFF>⟧\r\n"
+  expect marked("😀\u{e0068}\u{e0100}\r\n") == "😀⟦<U+E0068><U+E0100>⟧\r\n"
+  expect marked("é\u{200c}\u{200d}\r\n") == "é\u{200c}⟦<U+200D>⟧\r\n"
+}
+
+test "writing that needs invisible characters keeps them" {
+  text = each("می\u{200c}خواهم", "❤\u{fe0f}\u{200d}🔥", "1\u{fe0f}\u{20e3}", "שלום", "e\u{301}")
+  expect sent("\u{feff}{text}\r\n") == "{text}\r\n"
 }
 
 test "an unfinished sequence gives its text back" {
-  expect sent("\u{1b}]0;one\r\ntwo\r\n") == "<ESC>]0;one\r\ntwo\r\n"
+  expect marked("\u{1b}]0;one\r\ntwo\r\n") == "⟦<ESC>⟧]0;one\r\ntwo\r\n"
 
   var filter = Filter.new(20)
   filter.push("\u{1b}P")
   for _ in 0..1022 { filter.push("a") }
-  expect filter.take_output().utf8() == "<ESC>P{"a".repeat(1022)}"
+  expect with_brackets(filter.take_output().utf8_lossy()) == "⟦<ESC>⟧P{"a".repeat(1022)}"
 }
 
 test "the viewer's modes are undone at the end" {

@@ -13,7 +13,7 @@ pub type Ink {
   claim is_visible(@palette, @text_style)
 
 // No theme changes these two colors, which are black and yellow.
-const highlight = Style { foreground: :indexed(16), background: :indexed(226) }
+pub const highlight = Style { foreground: :indexed(16), background: :indexed(226) }
 
 // How far apart two colors have to be. This is about 36 steps of gray, out of 255.
 const min_distance = 320

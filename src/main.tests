@@ -36,7 +36,7 @@ test "a viewer that's missing is named" {
 test "text isn't held back while the viewer waits for a key" {
   with_viewer([:stdout("\u{1b}]0;--More--"), :read_until("q")], 0, () => {
     process = start_command("viewer", has_terminal: true)
-    expect shows(process, "<ESC>]0;--More--")
+    expect shows(process, "<ESC>\u{1b}[0m]0;--More--")
     process.type_text("q")
     expect process.wait_for_exit(5s) == 0
   })

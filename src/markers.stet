@@ -1,5 +1,5 @@
 // Visible stand-ins, such as <ESC> and <U+202E>, for what can't be shown as itself.
-import unicode
+import ./characters
 import ./scanner
 
 pub fn for_byte(byte: u8) -> Text {
@@ -25,7 +25,7 @@ pub fn spell_out(bytes: [u8]) -> Text {
       continue
     }
 
-    if character.is_unsafe_to_print() or unicode.is_default_ignorable(character) {
+    if character.is_unsafe_to_print() or characters.is_invisible(character) {
       text.add(for_character(character))
     } else {
       text.push_char(character)

@@ -1,0 +1,55 @@
+// Decides what becomes of each character outside a control sequence.
+import unicode
+import ./drawing { Control }
+import ./findings { Kind }
+import ./output { Printable }
+
+pub type Treatment = print(Printable) | obey(Control) | mark(Kind) | drop
+
+// `previous` is the last character that was printed, if there has been one.
+pub fn treatment(character: Char, previous: Char?) -> Treatment {
+  claim if result is :print(printed) { printed == character }
+  claim if ' ' <= character <= '~' { result is :print(_) }
+  claim if result is :drop { character is '\u{0}' | '\u{feff}' }
+  claim if Int(character) is 0x061c | 0x200e | 0x200f | 0x202a..=0x202e | 0x2066..=0x2069 {
+    result == :mark(:direction)
+  }
+
+  match character {
+    ' '..='~' => :print(character)
+    '\n' | '\u{b}' | '\u{c}' => :obey(:line_feed)
+    '\r' => :obey(:carriage_return)
+    '\t' => :obey(:tab)
+    '\u{8}' => :obey(:backspace)
+    '\u{7}' => :obey(:bell)
+    '\u{0}' => :drop                         // This is padding.
+    '\u{feff}' if previous is none => :drop  // This is a file's byte-order mark.
+    '\u{61c}' | '\u{200e}' | '\u{200f}' | '\u{202a}'..='\u{202e}' | '\u{2066}'..='\u{2069}' =>
+      :mark(:direction)
+    else => {
+      printable = Printable.of(character) else return :mark(:stray)
+      if is_invisible(character) and not shapes(character, previous) {
+        :mark(:invisible)
+      } else {
+        :print(printable)
+      }
+    }
+  }
+}
+
+// Whether a terminal draws nothing for this character, though it isn't a control character.
+pub fn is_invisible(character: Char) -> Bool {
+  unicode.is_default_ignorable(character) or character is '\u{fff9}'..='\u{fffb}'
+}
+
+// Persian, the scripts of India and emoji all need invisible characters that shape the one before.
+// They're only let through there, since a run of them could spell a message.
+fn shapes(character: Char, previous: Char?) -> Bool {
+  base = previous else return false
+  is_foreign = base > '~' and not is_invisible(base)
+  match character {
+    '\u{200c}' | '\u{200d}' => is_foreign or base == '\u{fe0f}'
+    '\u{fe0e}' | '\u{fe0f}' => is_foreign or base is '0'..='9' | '#' | '*'
+    else => false
+  }
+}
