@@ -1,6 +1,6 @@
 // Turns what a viewer prints into what the real terminal is sent.
 import ./characters
-import ./drawing { Command, Mode }
+import ./drawing { Command }
 import ./findings { Kind }
 import ./ink { Ink, highlight }
 import ./journal { Journal }
@@ -8,6 +8,7 @@ import ./markers
 import ./output { Output, Printable }
 import ./policy
 import ./scanner
+import ./screen { Length, Screen }
 import ./styles { Pen }
 
 pub type Filter {
@@ -17,12 +18,14 @@ pub type Filter {
   ink: Ink = Ink.plain(),
   saved_pen: Pen = Pen {},
   previous: Char? = none,  // the last character that was printed
-  changed_modes: List<Mode> = [],
+  screen: Screen,
 }
 
-pub fn Filter.new(limit_per_kind: Size) -> Filter {
-  Filter { journal: Journal.new(limit_per_kind) }
+pub fn Filter.new(columns: Length, rows: Length, limit_per_kind: Size) -> Filter {
+  Filter { journal: Journal.new(limit_per_kind), screen: Screen.new(columns, rows) }
 }
+
+pub fn Filter.resize(edit self, columns: Length, rows: Length) { @screen.resize(columns, rows) }
 
 pub fn Filter.push(edit self, bytes: [u8]) {
   // However long a sequence goes on, only this much of the viewer's output is still held back.
@@ -43,7 +46,7 @@ pub fn Filter.release(edit self) {
 // Shows what's held back, and undoes the viewer's changes to the terminal.
 pub fn Filter.finish(edit self) {
   @release()
-  for mode in copy @changed_modes { @draw(:switch(mode, mode.starts_on)) }
+  for command in @screen.restoring_commands() { @draw(command) }
   @output.set_style(styles.Style {})
   @journal.finish()
 }
@@ -100,17 +103,14 @@ fn Filter.handle_sequence(edit self, sequence: [u8]) {
 fn Filter.set_pen(edit self, pen: Pen) { @ink = Ink.new(@ink.palette, pen) }
 
 fn Filter.draw(edit self, command: Command) {
-  if command is :switch(mode, is_on) {
-    if @changed_modes.has(mode) == (is_on != mode.starts_on) { return }
-    @changed_modes.retain(each => each != mode)
-    if is_on != mode.starts_on { @changed_modes.push(mode) }
-  }
-
+  if @screen.ignores(command) { return }
+  if @screen.preparation(command) is some(first) { @draw(first) }
   if command.separates_words() { @journal.add_character(' ') }
 
   // Erasing and scrolling fill cells with the background's color.
   @output.set_style(@ink.pen.style)
   @output.draw(command)
+  @screen.apply(command)
   match command {
     :save_cursor | :switch(:alternate_screen, true) => @saved_pen = @ink.pen
     :restore_cursor | :switch(:alternate_screen, false) => @set_pen(@saved_pen)
@@ -136,5 +136,6 @@ fn Filter.show_marker(edit self, kind: Kind, marker: Str) {
 
 fn Filter.print(edit self, character: Printable, ink: Ink) {
   @previous = character
+  @screen.print(character)
   @output.print(character, ink)
 }

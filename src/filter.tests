@@ -1,6 +1,6 @@
 // Returns what the terminal is sent for these reads of the viewer's output.
 fn sent_for(chunks: [[u8]]) -> Text {
-  var filter = Filter.new(20)
+  var filter = Filter.new(80, 24, 20)
   for chunk in chunks { filter.push(chunk) }
   filter.finish()
   filter.take_output().utf8_lossy()
@@ -63,7 +63,7 @@ test "writing that needs invisible characters keeps them" {
 test "an unfinished sequence gives its text back" {
   expect marked("\u{1b}]0;one\r\ntwo\r\n") == "⟦<ESC>⟧]0;one\r\ntwo\r\n"
 
-  var filter = Filter.new(20)
+  var filter = Filter.new(80, 24, 20)
   filter.push("\u{1b}P")
   for _ in 0..1022 { filter.push("a") }
   expect with_brackets(filter.take_output().utf8_lossy()) == "⟦<ESC>⟧P{"a".repeat(1022)}"
@@ -72,6 +72,14 @@ test "an unfinished sequence gives its text back" {
 test "the viewer's modes are undone at the end" {
   expect sent("\u{1b}[?1049h\u{1b}[?25l\u{1b}[?7l\u{1b}[?7h")
     == "\u{1b}[?1049h\u{1b}[?25l\u{1b}[?7l\u{1b}[?7h\u{1b}[?1049l\u{1b}[0m\u{1b}[?25h"
+}
+
+test "a scrolling region is undone at the end" {
+  expect sent("\u{1b}[2;5r") == "\u{1b}[2;5r\u{1b}7\u{1b}[1r\u{1b}8\u{1b}[0m"
+}
+
+test "nothing that an earlier program saved is brought back" {
+  expect sent("\u{1b}8\u{1b}[?1049l") == ""
 }
 
 // Pieces from which many sequences can be made, both whole and broken.

@@ -31,7 +31,8 @@ const not_found: u8 = 127
 fn main() -> u8 {
   options = cli.read<Options>("safeview") catch e { return cli.report(e) }
   viewer = exec.any_program(options.viewer.setting(), options.arguments.texts())
-  var filter = Filter.new(options.limit)
+  (columns, rows) = relay.window_size()
+  var filter = Filter.new(columns, rows, options.limit)
   (ending, signal) = sockets.until_signal([:term, :int, :hup, :quit], 5s, () => {
     relay.run(viewer, edit filter)
   }) catch e {

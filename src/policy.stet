@@ -8,7 +8,7 @@ pub type Verdict = draw(Command) | restyle(PenChange) | skip(Routine) | block(Ki
 
 // Takes a sequence that the scanner found. One sequence may ask for several things.
 pub fn judge(sequence: [u8]) -> List<Verdict> {
-  require sequence.size >= 2
+  require sequence.size >= 2 and sequence[1..] != "[".bytes
 
   if routine_request(sequence) is some(routine) { return [:skip(routine)] }
   if sequence[1] == '[' { return judge_control_sequence(sequence[2..]) }
@@ -58,8 +58,7 @@ const digits = ascii_set("0123456789")
 
 // Takes what follows "ESC [".
 fn judge_control_sequence(body: [u8]) -> List<Verdict> {
-  final = body.last() else panic("a complete sequence has a final byte")
-  parameters = body[..body.size - 1]
+  (parameters, final) = (body[..body.size - 1], body[body.size - 1])
   if final is 'h' | 'l' { return judge_modes(parameters, final == 'h') }
   if final == 'm' and styles.parse_changes(parameters) is some(changes) {
     return changes.map(change => Verdict.restyle(change))

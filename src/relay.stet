@@ -8,6 +8,7 @@ import tasks
 import terminal
 import unix
 import ./filter { Filter }
+import ./screen { Length }
 
 const read_bytes = 16 << 10
 
@@ -83,7 +84,7 @@ fn find_keyboard() -> Keyboard {
 }
 
 // Returns the columns and rows of the real terminal, or the usual ones if there's none.
-fn window_size() -> (Int, Int) {
+pub fn window_size() -> (Length, Length) {
   if Terminal.size(:output) is :ok(columns, rows) and columns > 0 and rows > 0 {
     (columns, rows)
   } else {
@@ -147,7 +148,7 @@ fn Session.relay(
       none => @has_keyboard = false
     }
 
-    if signal is some(kind) { @handle_signal(kind) }
+    if signal is some(kind) { @handle_signal(kind, edit filter) }
     send(edit filter)
     if ending is not :timed_out {
       @drain(edit filter)
@@ -197,11 +198,12 @@ fn Session.write_viewer(edit self) {
   }
 }
 
-fn Session.handle_signal(edit self, kind: unix.SignalKind) {
+fn Session.handle_signal(edit self, kind: unix.SignalKind, edit filter: Filter) {
   // The shell resets the terminal when it stops a job, and the size may have changed meanwhile.
   // A terminal that hangs up sends this signal too, and then has no mode to set.
   if kind is :cont and @has_keyboard { @has_keyboard = Terminal.set_input_mode(:raw) is :done(_) }
   (columns, rows) = window_size()
+  filter.resize(columns, rows)
   if Exec.resize(@viewer, rows, columns) is :failed(cause) and @is_open {
     fail Failure.system("resize the viewer's terminal", cause)
   }

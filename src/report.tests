@@ -1,7 +1,7 @@
 import ./filter { Filter }
 
 fn report_for(printed: [u8], limit: Size = 20) -> Text {
-  var filter = Filter.new(limit)
+  var filter = Filter.new(80, 24, limit)
   filter.push(printed)
   filter.finish()
   render(filter.journal).bytes.utf8_lossy()

@@ -1,0 +1,68 @@
+import extra/tui
+import ./ink { Ink }
+import ./output { Output }
+
+type Small = Int where 1 <= it <= 12
+
+type Step =
+  | letter
+  | wide
+  | accent
+  | line(Small)
+  | go(Small, Small)
+  | region(Small, Small)
+  | nudge(Motion, Small)
+  | control(drawing.Control)
+  | any(Command)
+
+fn Step.command(self) -> Command? {
+  match self {
+    :letter | :wide | :accent | :line(_) => none
+    :go(row, column) => :move_to(row, column)
+    :region(top, bottom) => :scroll_within(top, bottom)
+    :nudge(motion, count) => :move(motion, count)
+    :control(control) => :control(control)
+    :any(command) => command
+  }
+}
+
+fn Step.text(self) -> Text {
+  match self {
+    :letter => "a"
+    :wide => "日"
+    :accent => "e\u{301}"
+    :line(length) => "x".repeat(length)
+    else => ""
+  }
+}
+
+test "the cursor is where another terminal emulator puts it" (steps: List<Step>) {
+  var screen = Screen.new(10, 6), pane = tui.Pane.new(10, 6, 0), output = Output.new()
+  for step in steps {
+    if step.command() is some(command) and not screen.ignores(command) {
+      if screen.preparation(command) is some(first) {
+        screen.apply(first)
+        output.draw(first)
+      }
+
+      screen.apply(command)
+      output.draw(command)
+    }
+
+    for character in step.text().chars {
+      screen.print(character)
+      output.print(character, Ink.plain())
+    }
+
+    expect pane.push(output.take_bytes() + "\u{1b}[6n".bytes)
+      == "\u{1b}[{screen.cursor.row + 1};{screen.cursor.column + 1}R"
+  }
+}
+
+test "a smaller window keeps the cursor inside" {
+  var screen = Screen.new(80, 24)
+  screen.apply(:move_to(24, 80))
+  screen.resize(1, 1)
+  screen.print('日')
+  expect screen.cursor == Position {}
+}
