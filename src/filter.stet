@@ -1,4 +1,5 @@
 // Turns what a viewer prints into what the real terminal is sent.
+import ./answers { Question }
 import ./characters
 import ./drawing { Command }
 import ./findings { Kind }
@@ -11,6 +12,10 @@ import ./scanner
 import ./screen { Length, Screen }
 import ./styles { Pen }
 
+// A pager may take an answer for a command to redraw, and so ask again without end. This is how
+// many answers it gets before the editor presses a key or the viewer stops.
+const max_answers_in_a_row = 16
+
 pub type Filter {
   output: Output = Output.new(),
   pub readonly journal: Journal,
@@ -19,6 +24,8 @@ pub type Filter {
   saved_pen: Pen = Pen {},
   previous: Char? = none,  // the last character that was printed
   screen: Screen,
+  answers: List<u8> = [],
+  answers_in_a_row: Int = 0,
 }
 
 pub fn Filter.new(columns: Length, rows: Length, limit_per_kind: Size) -> Filter {
@@ -35,8 +42,18 @@ pub fn Filter.push(edit self, bytes: [u8]) {
   @held = copy input[@scan(input, false)..]
 }
 
+pub fn Filter.note_keys(edit self) { @answers_in_a_row = 0 }
+
+// The viewer has stopped printing for a while.
+pub fn Filter.note_pause(edit self) {
+  claim @held.is_empty()
+
+  @answers_in_a_row = 0
+  @release()
+}
+
 // Gives up on a sequence that hasn't ended, and shows its text.
-pub fn Filter.release(edit self) {
+fn Filter.release(edit self) {
   claim @held.is_empty()
 
   input = replace(edit @held, [])
@@ -53,6 +70,9 @@ pub fn Filter.finish(edit self) {
 
 // Returns the bytes for the terminal that have built up since the last call.
 pub fn Filter.take_output(edit self) -> List<u8> { @output.take_bytes() }
+
+// Returns the answers for the viewer that have built up since the last call.
+pub fn Filter.take_answers(edit self) -> List<u8> { replace(edit @answers, []) }
 
 // Handles each token of `input`, and returns how many bytes they took.
 fn Filter.scan(edit self, input: [u8], is_final: Bool) -> Size {
@@ -94,10 +114,21 @@ fn Filter.handle_sequence(edit self, sequence: [u8]) {
         pen.apply(change)
         @set_pen(pen)
       }
+      :answer(question) => @answer(question, sequence)
       :skip(routine) => @journal.add_routine(routine)
       :block(kind) => @journal.add_removed(kind, markers.spell_out(sequence))
     }
   }
+}
+
+fn Filter.answer(edit self, question: Question, sequence: [u8]) {
+  if @answers_in_a_row >= max_answers_in_a_row {
+    return @journal.add_removed(:question, markers.spell_out(sequence))
+  }
+
+  @answers_in_a_row += 1
+  @answers.append(answers.answer(question, @screen))
+  @journal.add_routine(:harmless_question)
 }
 
 fn Filter.set_pen(edit self, pen: Pen) { @ink = Ink.new(@ink.palette, pen) }

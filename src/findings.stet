@@ -17,10 +17,11 @@ pub table Kind    | heading: Str {
 }
 
 // Requests that ordinary viewers make and can do without. They have no room for a file's words.
-pub table Routine | label: Str {
-  mouse           | "mouse and focus reports"
-  key_encoding    | "key encodings"
-  title_saving    | "saving the title"
-  display         | "display effects"
-  terminal_test   | "tests of the terminal"
+pub table Routine   | label: Str {
+  mouse             | "mouse and focus reports"
+  key_encoding      | "key encodings"
+  title_saving      | "saving the title"
+  display           | "display effects"
+  harmless_question | "harmless questions"
+  terminal_test     | "tests of the terminal"
 }

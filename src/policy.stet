@@ -1,10 +1,16 @@
 // Decides what becomes of each complete control sequence. Whatever isn't named here is blocked.
+import ./answers { Question }
 import ./drawing { Command, Count, Mode, Number, Part }
 import ./findings { Kind, Routine }
 import ./scanner
 import ./styles { PenChange }
 
-pub type Verdict = draw(Command) | restyle(PenChange) | skip(Routine) | block(Kind)
+pub type Verdict =
+  | draw(Command)
+  | restyle(PenChange)
+  | answer(Question)
+  | skip(Routine)
+  | block(Kind)
 
 // Takes a sequence that the scanner found. One sequence may ask for several things.
 pub fn judge(sequence: [u8]) -> List<Verdict> {
@@ -59,6 +65,7 @@ const digits = ascii_set("0123456789")
 // Takes what follows "ESC [".
 fn judge_control_sequence(body: [u8]) -> List<Verdict> {
   (parameters, final) = (body[..body.size - 1], body[body.size - 1])
+  if answers.question_in(body) is some(question) { return [:answer(question)] }
   if final is 'h' | 'l' { return judge_modes(parameters, final == 'h') }
   if final == 'm' and styles.parse_changes(parameters) is some(changes) {
     return changes.map(change => Verdict.restyle(change))

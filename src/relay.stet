@@ -112,9 +112,10 @@ fn send(edit filter: Filter) {
 type Session {
   viewer: net.ConnId,
   has_keyboard: Bool,
-  is_open: Bool = true,   // whether the viewer may print more
-  is_quiet: Bool = true,  // whether it has printed nothing since it last stopped
-  unsent: List<u8> = [],  // input that the viewer hasn't had room for
+  is_open: Bool = true,             // whether the viewer may print more
+  quiet_at: MonotonicTime? = none,  // when the viewer will count as having stopped
+  unsent: List<u8> = [],            // input that the viewer hasn't had room for
+  answers: List<u8> = [],           // answers that the viewer hasn't been ready for
 }
 
 fn Session.relay(
@@ -126,7 +127,7 @@ fn Session.relay(
   var printed = List<u8>()
   while not tasks.is_canceled() {
     printed.clear()
-    (is_open, keys, signal, ending, timer) = tasks.race(
+    (is_open, keys, signal, ending, _) = tasks.race(
       () => @read_viewer(edit printed),
       () => @read_keys(),
       () => signals.next(),
@@ -135,21 +136,17 @@ fn Session.relay(
     )
 
     @is_open = is_open
-    if not printed.is_empty() {
-      @is_quiet = false
-      filter.push(printed)
-    } else if timer is :woke and @unsent.is_empty() {
-      @is_quiet = true
-      filter.release()
-    }
-
+    @handle_output(printed, edit filter)
     match keys {
-      some(typed) => @unsent.extend(typed)
+      some([]) => {}
+      some(typed) => {
+        filter.note_keys()
+        @unsent.extend(typed)
+      }
       none => @has_keyboard = false
     }
 
     if signal is some(kind) { @handle_signal(kind, edit filter) }
-    send(edit filter)
     if ending is not :timed_out {
       @drain(edit filter)
       return ending
@@ -162,7 +159,24 @@ fn Session.relay(
 }
 
 fn Session.time_to_wait(self) -> Duration {
-  if not @unsent.is_empty() { retry_time } else if @is_quiet { forever } else { quiet_time }
+  if not (@unsent.is_empty() and @answers.is_empty()) { return retry_time }
+  if @quiet_at is some(time) { time - Clock.monotonic() } else { forever }
+}
+
+fn Session.handle_output(edit self, printed: [u8], edit filter: Filter) {
+  if not printed.is_empty() {
+    filter.push(printed)
+    @answers.append(filter.take_answers())
+    send(edit filter)
+
+    // The wait begins now, since a slow terminal mustn't make the viewer seem silent.
+    @quiet_at = Clock.monotonic() + quiet_time
+  } else if @quiet_at is some(time) and Clock.monotonic() >= time {
+    filter.note_pause()
+    send(edit filter)
+    @answers.clear()
+    @quiet_at = none
+  }
 }
 
 // Returns whether the viewer may print more.
@@ -191,11 +205,18 @@ fn Session.read_keys(self) -> List<u8>? {
 
 // This never waits, since the viewer may itself be waiting for its output to be read.
 fn Session.write_viewer(edit self) {
+  if not @answers.is_empty() and @is_listening() { @unsent.append(replace(edit @answers, [])) }
   if @unsent.is_empty() { return }
   match Net.write_some(@viewer, @unsent) {
     :sent(count) => @unsent.remove_range(0, count)
     :closed | :secured => @unsent.clear()
   }
+}
+
+// A program that expects an answer reads its input key by key. Given to one such as cat, an answer
+// would be echoed, and would become the start of the next line that's typed.
+fn Session.is_listening(self) -> Bool {
+  @unsent.size < read_bytes and Exec.modes(@viewer) is :ok(modes) and not modes.has(:icanon)
 }
 
 fn Session.handle_signal(edit self, kind: unix.SignalKind, edit filter: Filter) {

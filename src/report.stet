@@ -37,7 +37,7 @@ fn lines(journal: Journal) -> List<Text> {
 
   if not journal.routines.is_empty() {
     labels = journal.routines.map(routine => routine.label)
-    lines.push("safeview: routine requests that were skipped: {labels.join(", ")}.")
+    lines.push("safeview: routine requests kept from the terminal: {labels.join(", ")}.")
   }
 
   lines.push(match total {

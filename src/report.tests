@@ -38,7 +38,7 @@ test "stray bytes in a row are one finding" {
 
 test "routine requests are named, and aren't suspicious" {
   expect report_for("\u{1b}[22;0;0t\u{1b}[?1000h\u{1b}[23;0;0t") == """
-    safeview: routine requests that were skipped: saving the title, mouse and focus reports.
+    safeview: routine requests kept from the terminal: saving the title, mouse and focus reports.
     safeview: nothing suspicious was found.
 
     """

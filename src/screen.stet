@@ -3,9 +3,10 @@ import unicode
 import ./drawing { Command, Mode, Motion }
 
 pub type Length = Int where 1 <= it <= 0xffff
+pub type Offset = Int where 0 <= it < 0xffff
 
 // Rows and columns count from 0.
-pub data Position { row: Size = 0, column: Size = 0 }
+pub data Position { row: Offset = 0, column: Offset = 0 }
 
 const tab_width = 8
 

@@ -62,6 +62,20 @@ def test_a_long_paste_reaches_a_viewer_that_is_busy_printing():
     terminal.finish()
 
 
+def test_a_question_is_answered_by_the_relay():
+    script = r"printf 'ab\033[6n'; sleep 0.1; stty raw -echo; head -c 6 | tr '\033' E"
+    received = Terminal("sh", "-c", script).finish()
+    assert b"abE[1;3R" in received
+
+
+def test_a_viewer_that_is_not_listening_gets_no_answer():
+    terminal = Terminal("sh", "-c", r"""printf 'a\033[cb\n'; read line; echo "<$line>" """)
+    terminal.expect(b"ab\r\n")
+    terminal.type(b"typed\r")
+    terminal.expect(b"<typed>")
+    assert b"1;2c" not in terminal.finish()
+
+
 def test_a_signal_restores_the_terminal():
     terminal = Terminal("sh", "-c", r"printf '\033[?1049hpage'; exec sleep 60")
     terminal.expect(b"page")
