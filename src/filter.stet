@@ -1,6 +1,7 @@
 // Turns what a viewer prints into what the real terminal is sent.
 import ./answers { Question }
 import ./characters
+import ./chatter { Chatter }
 import ./drawing { Command }
 import ./findings { Kind }
 import ./ink { Ink, highlight }
@@ -24,6 +25,7 @@ pub type Filter {
   saved_pen: Pen = Pen {},
   previous: Char? = none,  // the last character that was printed
   screen: Screen,
+  chatter: Chatter = Chatter.new(),
   answers: List<u8> = [],
   answers_in_a_row: Int = 0,
 }
@@ -42,13 +44,19 @@ pub fn Filter.push(edit self, bytes: [u8]) {
   @held = copy input[@scan(input, false)..]
 }
 
-pub fn Filter.note_keys(edit self) { @answers_in_a_row = 0 }
+// The editor has typed, and so has had their chance to read the screen.
+pub fn Filter.note_keys(edit self, keys: [u8]) {
+  @answers_in_a_row = 0
+  @screen.mark_read()
+  @chatter.note_keys(keys)
+}
 
-// The viewer has stopped printing for a while.
+// The viewer has stopped printing for long enough that the screen can be read.
 pub fn Filter.note_pause(edit self) {
   claim @held.is_empty()
 
   @answers_in_a_row = 0
+  @screen.mark_read()
   @release()
 }
 
@@ -64,6 +72,8 @@ fn Filter.release(edit self) {
 pub fn Filter.finish(edit self) {
   @release()
   for command in @screen.restoring_commands() { @draw(command) }
+  @set_pen(Pen {})
+  for command in @screen.leaving_commands() { @draw(command) }
   @output.set_style(styles.Style {})
   @journal.finish()
 }
@@ -142,6 +152,7 @@ fn Filter.draw(edit self, command: Command) {
   @output.set_style(@ink.pen.style)
   @output.draw(command)
   @screen.apply(command)
+  @note_erased()
   match command {
     :save_cursor | :switch(:alternate_screen, true) => @saved_pen = @ink.pen
     :restore_cursor | :switch(:alternate_screen, false) => @set_pen(@saved_pen)
@@ -150,23 +161,35 @@ fn Filter.draw(edit self, command: Command) {
 }
 
 fn Filter.show_text(edit self, character: Printable) {
+  @print(character, @ink)
   if character != ' ' and @ink.exposes is some(kind) {
     @journal.add_exposed(kind, "{character}")
   } else {
     @journal.add_character(character)
   }
-
-  @print(character, @ink)
 }
 
 fn Filter.show_marker(edit self, kind: Kind, marker: Str) {
-  @journal.add_exposed(kind, marker)
   marker_ink = Ink.new(@ink.palette, Pen { style: highlight })
   for character in marker.chars { @print(character, marker_ink) }
+  @journal.add_exposed(kind, marker)
 }
 
 fn Filter.print(edit self, character: Printable, ink: Ink) {
+  if @screen.would_pile_up(character) {
+    @draw(:control(:carriage_return))
+    @draw(:control(:line_feed))
+  }
+
   @previous = character
-  @screen.print(character)
   @output.print(character, ink)
+  @screen.print(character)
+  @note_erased()
+}
+
+fn Filter.note_erased(edit self) {
+  if not @screen.has_erased() { return }
+  for line in @screen.take_erased() {
+    if not @chatter.explains(line) { @journal.add_removed(:erased, line) }
+  }
 }

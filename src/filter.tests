@@ -95,7 +95,7 @@ test "a flood of questions gets few answers until a key is pressed" {
   for _ in 0..2 {
     filter.push("\u{1b}[5n".repeat(1000))
     expect filter.take_answers().utf8() == "\u{1b}[0n".repeat(16)
-    filter.note_keys()
+    filter.note_keys("j")
   }
 }
 

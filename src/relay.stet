@@ -140,7 +140,7 @@ fn Session.relay(
     match keys {
       some([]) => {}
       some(typed) => {
-        filter.note_keys()
+        filter.note_keys(typed)
         @unsent.extend(typed)
       }
       none => @has_keyboard = false

@@ -1,6 +1,8 @@
-// Follows the real terminal's cursor and modes, and keeps it from doing what can't be followed.
+// Follows the real terminal's cursor, modes and unread text, and keeps it from doing what can't be
+// followed.
 import unicode
-import ./drawing { Command, Mode, Motion }
+import ./drawing { Change, Command, Count, Mode, Motion, Part }
+import ./unread { Unread }
 
 pub type Length = Int where 1 <= it <= 0xffff
 pub type Offset = Int where 0 <= it < 0xffff
@@ -20,17 +22,27 @@ pub type Screen {
   saved: Position? = none,
   main_cursor: Position = Position {},  // where the cursor was before the alternate screen
   changed_modes: List<Mode> = [],
+  unread: Unread,
+  covered: Unread,  // the screen that isn't showing
 }
 
 pub fn Screen.new(columns: Length, rows: Length) -> Screen {
-  Screen { rows, columns, bottom: rows - 1 }
+  Screen { rows, columns, bottom: rows - 1, unread: Unread.new(rows), covered: Unread.new(rows) }
 }
 
 pub fn Screen.resize(edit self, columns: Length, rows: Length) {
   if (columns, rows) == (@columns, @rows) { return }
   (@columns, @rows, @top, @bottom) = (columns, rows, 0, rows - 1)
+  (@unread, @covered) = (Unread.new(rows), Unread.new(rows))
   @move_to(@cursor.row, @cursor.column)
 }
+
+pub fn Screen.mark_read(edit self) { @unread.mark_read() }
+
+pub fn Screen.has_erased(self) -> Bool { @unread.has_erased() }
+
+// Returns the rows of unread text that have been erased since the last call.
+pub fn Screen.take_erased(edit self) -> List<Text> { @unread.take_erased() }
 
 // A terminal stops its cursor at the edges.
 pub fn Screen.move_to(edit self, row: Int, column: Int) {
@@ -39,6 +51,8 @@ pub fn Screen.move_to(edit self, row: Int, column: Int) {
 }
 
 fn Screen.is_on(self, mode: Mode) -> Bool { @changed_modes.has(mode) != mode.starts_on }
+
+fn Screen.has_region(self) -> Bool { (@top, @bottom) != (0, @rows - 1) }
 
 // Whether the command should do nothing, though some terminals would act on it. They might bring
 // back what an earlier program saved, or erase the character that has just filled a line.
@@ -70,24 +84,48 @@ pub fn Screen.restoring_commands(self) -> List<Command> {
   var commands = @changed_modes.map(mode => Command.switch(mode, mode.starts_on))
 
   // Setting the region moves the cursor.
-  if (@top, @bottom) != (0, @rows - 1) {
+  if @has_region() {
     commands.append([:save_cursor, :scroll_within(1, none), :restore_cursor])
   }
 
   commands
 }
 
+// Returns the commands that put the cursor on a fresh line, where nothing will cover unread text.
+pub fn Screen.leaving_commands(self) -> List<Command> {
+  last = @unread.last_row() else -1
+  if last < @cursor.row and @cursor.column == 0 { return [] }
+  line_feeds = List.filled(max(last - @cursor.row, 0) + 1, Command.control(:line_feed))
+  [Command.control(:carriage_return)] + line_feeds
+}
+
+// Whether the character would land on the one before it, since the viewer has turned wrapping off.
+pub fn Screen.would_pile_up(self, character: Char) -> Bool {
+  not @is_on(:wrapping) and @is_past_edge(@width(character))
+}
+
+fn Screen.is_past_edge(self, width: Size) -> Bool {
+  width > 0 and (@is_line_full or @cursor.column + width > @columns)
+}
+
+fn Screen.width(self, character: Char) -> Size {
+  if character <= '~' { 1 } else { min(unicode.char_width(character), @columns) }
+}
+
+// Takes a character that wouldn't pile up.
 pub fn Screen.print(edit self, character: Char) {
-  width = if character <= '~' { 1 } else { min(unicode.char_width(character), @columns) }
+  width = @width(character)
   if width == 0 { return }
-  if @is_on(:wrapping) and (@is_line_full or @cursor.column + width > @columns) {
-    @cursor.column = 0
+  if @is_past_edge(width) {
+    @move(:to_column, 1)
     @line_feed()
   }
 
-  end = min(@cursor.column + width, @columns)
-  @is_line_full = end == @columns
-  @cursor.column = min(end, @columns - 1)
+  (row, column) = (@cursor.row, @cursor.column)
+  if @is_on(:inserting) { @unread.insert_blanks(row, column, width, @columns) }
+  @unread.write(row, column, character, width)
+  @is_line_full = column + width == @columns
+  @cursor.column = min(column + width, @columns - 1)
 }
 
 // Takes a command that isn't ignored, after its preparation.
@@ -100,10 +138,12 @@ pub fn Screen.apply(edit self, command: Command) {
     :control(:carriage_return) => @move(:to_column, 1)
     :move(motion, count) => @move(motion, count)
     :move_to(row, column) => @move_to(row - 1, column - 1)
-    :reverse_line_feed => @move(:up, 1)
+    :reverse_line_feed => @reverse_line_feed()
     :save_cursor => @saved = @cursor
     :restore_cursor => if @saved is some(saved) { @move_to(saved.row, saved.column) }
-    :change(_, _) | :erase_line(_) | :erase_screen(_) => {}
+    :change(change, count) => @change(change, count)
+    :erase_line(part) => @erase_line(part)
+    :erase_screen(part) => @erase_screen(part)
     :scroll_within(top, bottom) => {
       (@top, @bottom) = (top - 1, min(bottom else @rows, @rows) - 1)
       @move_to(0, 0)
@@ -112,9 +152,45 @@ pub fn Screen.apply(edit self, command: Command) {
   }
 }
 
-fn Screen.line_feed(edit self) { @move(:down, 1) }
+fn Screen.line_feed(edit self) {
+  if @cursor.row != @bottom { return @move(:down, 1) }
+  if @has_region() or @is_on(:alternate_screen) {
+    @unread.scroll_up(@top, @bottom, 1)
+  } else {
+    @unread.scroll_into_history()
+  }
+}
 
-fn Screen.move(edit self, motion: Motion, count: drawing.Count) {
+fn Screen.reverse_line_feed(edit self) {
+  if @cursor.row == @top { @unread.scroll_down(@top, @bottom, 1) } else { @move(:up, 1) }
+}
+
+fn Screen.change(edit self, change: Change, count: Count) {
+  (row, column) = (@cursor.row, @cursor.column)
+  match change {
+    :insert_blanks => @unread.insert_blanks(row, column, count, @columns)
+    :delete_characters => @unread.delete(row, column, count)
+    :erase_characters => @unread.erase(row, column, column + count)
+    :insert_lines => @unread.scroll_down(row, @bottom, count)
+    :delete_lines => @unread.scroll_up(row, @bottom, count)
+    :scroll_up => @unread.scroll_up(@top, @bottom, count)
+    :scroll_down => @unread.scroll_down(@top, @bottom, count)
+  }
+}
+
+fn Screen.erase_line(edit self, part: Part) {
+  start = if part is :to_end { @cursor.column } else { 0 }
+  end = if part is :from_start { @cursor.column + 1 } else { @columns }
+  @unread.erase(@cursor.row, start, end)
+}
+
+fn Screen.erase_screen(edit self, part: Part) {
+  if part is not :to_end { @unread.erase_rows(0, @cursor.row) }
+  @erase_line(part)
+  if part is not :from_start { @unread.erase_rows(@cursor.row + 1, @rows) }
+}
+
+fn Screen.move(edit self, motion: Motion, count: Count) {
   (row, column) = (@cursor.row, @cursor.column)
 
   // The cursor can enter the scrolling region this way, but can't pass its far edge.
@@ -141,5 +217,12 @@ fn Screen.switch(edit self, mode: Mode, is_on: Bool) {
 
   // Terminals differ on whether the two screens share a saved cursor.
   @saved = none
-  if is_on { @main_cursor = @cursor } else { @move_to(@main_cursor.row, @main_cursor.column) }
+  if is_on {
+    @main_cursor = @cursor
+    @covered = replace(edit @unread, Unread.new(@rows))
+  } else {
+    @move_to(@main_cursor.row, @main_cursor.column)
+    @unread.erase_rows(0, @rows)
+    @unread.uncover(replace(edit @covered, Unread.new(@rows)))
+  }
 }
