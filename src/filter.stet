@@ -8,6 +8,7 @@ import ./ink { Ink, highlight }
 import ./journal { Journal }
 import ./markers
 import ./output { Output, Printable }
+import ./palette { Palette }
 import ./policy
 import ./scanner
 import ./screen { Length, Screen }
@@ -32,6 +33,13 @@ pub type Filter {
 
 pub fn Filter.new(columns: Length, rows: Length, limit_per_kind: Size) -> Filter {
   Filter { journal: Journal.new(limit_per_kind), screen: Screen.new(columns, rows) }
+}
+
+pub fn Filter.set_palette(edit self, palette: Palette) { @ink = Ink.new(palette, @ink.pen) }
+
+// The row and the column count from 1.
+pub fn Filter.set_cursor(edit self, row: u16, column: u16) {
+  @screen.move_to(Int(row) - 1, Int(column) - 1)
 }
 
 pub fn Filter.resize(edit self, columns: Length, rows: Length) { @screen.resize(columns, rows) }

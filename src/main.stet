@@ -8,9 +8,14 @@ import ./filter { Filter }
 import ./permitted { is_safe }
 import ./relay
 import ./report
+import ./survey
 
-// Every write to the terminal is whole characters and whole, permitted sequences.
-claim before io.write_stdout(bytes) { is_safe(bytes) }
+// Every write to the terminal is whole characters and whole, permitted sequences, apart from the
+// relay's own fixed questions before the viewer starts.
+claim before io.write_stdout(bytes) {
+  is_safe(bytes) or bytes == survey.questions.bytes and not exec.start called
+}
+
 claim never uses Stdout except [io.write_stdout, cli.read, cli.report]  // These print the help.
 
 // Runs a viewer, such as `less -R story.txt`, and keeps the files that it shows from controlling

@@ -9,6 +9,7 @@ import terminal
 import unix
 import ./filter { Filter }
 import ./screen { Length }
+import ./survey { Survey }
 
 const read_bytes = 16 << 10
 
@@ -17,6 +18,9 @@ const quiet_time = 1s
 
 // How soon to offer input again to a viewer that couldn't take it.
 const retry_time = 10ms
+
+// How long the real terminal gets to say what its colors are.
+const survey_time = 1s
 
 // This is far more than a pseudo-terminal can hold.
 const max_bytes_after_exit = 1 << 20
@@ -27,12 +31,24 @@ pub type Failure = not_found | not_runnable | system(Literal, system.FsError)
 pub fn run(viewer: Command, edit filter: Filter) -> exec.StopResult {
   keyboard = find_keyboard()
   _raw_mode = if keyboard.is_present { some(RawMode.enter()) } else { none }
+  (survey, typed_ahead) = if keyboard.is_present {
+    ask_terminal()
+  } else {
+    (Survey.not_asked(), [])
+  }
+
+  filter.set_palette(survey.palette())
+  if survey.cursor is some((row, column)) { filter.set_cursor(row, column) }
+
   child = start(viewer, keyboard.viewer_input)
   first_on_terminal: exec.Stream = if keyboard.viewer_input is :terminal { :input } else { :output }
   var session = Session {
     viewer: Exec.stream(child, first_on_terminal) else panic("the viewer has a terminal"),
     has_keyboard: keyboard.is_present,
+    survey,
   }
+
+  session.handle_keys(typed_ahead, edit filter)
 
   ending = sockets.receive_signals([:winch, :cont], signals => {
     session.relay(child, signals, edit filter)
@@ -83,6 +99,19 @@ fn find_keyboard() -> Keyboard {
   Keyboard { is_present: true, viewer_input: :conn(original.stream) }
 }
 
+// Also returns the keys that were typed meanwhile.
+fn ask_terminal() -> (Survey, List<u8>) {
+  io.write_stdout(survey.questions)
+  var replies = Survey.asked(), keys = List<u8>()
+  tasks.limit_waits(survey_time, () => {
+    while replies.is_waiting and Stdin.read(read_bytes) is :ok(bytes) {
+      keys.append(replies.keys_in(bytes, false))
+    }
+  })
+
+  (replies, keys)
+}
+
 // Returns the columns and rows of the real terminal, or the usual ones if there's none.
 pub fn window_size() -> (Length, Length) {
   if Terminal.size(:output) is :ok(columns, rows) and columns > 0 and rows > 0 {
@@ -110,6 +139,7 @@ fn send(edit filter: Filter) {
 }
 
 type Session {
+  survey: Survey,  // It goes on taking out replies that come late.
   viewer: net.ConnId,
   has_keyboard: Bool,
   is_open: Bool = true,             // whether the viewer may print more
@@ -139,10 +169,7 @@ fn Session.relay(
     @handle_output(printed, edit filter)
     match keys {
       some([]) => {}
-      some(typed) => {
-        filter.note_keys(typed)
-        @unsent.extend(typed)
-      }
+      some(bytes) => @handle_keys(@survey.keys_in(bytes, true), edit filter)
       none => @has_keyboard = false
     }
 
@@ -161,6 +188,12 @@ fn Session.relay(
 fn Session.time_to_wait(self) -> Duration {
   if not (@unsent.is_empty() and @answers.is_empty()) { return retry_time }
   if @quiet_at is some(time) { time - Clock.monotonic() } else { forever }
+}
+
+fn Session.handle_keys(edit self, keys: [u8], edit filter: Filter) {
+  if keys.is_empty() { return }
+  filter.note_keys(keys)
+  @unsent.extend(keys)
 }
 
 fn Session.handle_output(edit self, printed: [u8], edit filter: Filter) {

@@ -9,9 +9,16 @@ import time
 
 PROGRAM = os.environ["PROGRAM"]
 
+LAST_QUESTION = b"\033[6n\033[c"
+REPLIES = (
+    b"\033]10;rgb:0000/0000/0000\033\\\033]11;rgb:fdfd/f6f6/e3e3\033\\"
+    + b"".join(b"\033]4;%d;rgb:%x/40/40\033\\" % (index, index) for index in range(16))
+    + b"\033[1;1R\033[?62c"
+)
+
 
 class Terminal:
-    def __init__(self, *arguments, stdin=None):
+    def __init__(self, *arguments, stdin=None, replies=REPLIES):
         self.master, self.slave = os.openpty()
         self.resize(24, 80)
         self.modes_at_start = termios.tcgetattr(self.slave)
@@ -26,6 +33,9 @@ class Terminal:
             start_new_session=True,
             preexec_fn=lambda: fcntl.ioctl(1, termios.TIOCSCTTY, 0),
         )
+        self.expect(LAST_QUESTION)
+        self.received, self.matched = self.received[self.matched :], 0
+        self.type(replies)
 
     def resize(self, rows, columns):
         fcntl.ioctl(self.master, termios.TIOCSWINSZ, struct.pack("HHHH", rows, columns, 0, 0))

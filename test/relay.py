@@ -6,7 +6,7 @@ import subprocess
 import sys
 
 sys.dont_write_bytecode = True
-from fake_terminal import PROGRAM, Terminal, run_tests
+from fake_terminal import PROGRAM, REPLIES, Terminal, run_tests
 
 
 def test_the_viewer_has_its_own_terminal():
@@ -74,6 +74,20 @@ def test_a_viewer_that_is_not_listening_gets_no_answer():
     terminal.type(b"typed\r")
     terminal.expect(b"<typed>")
     assert b"1;2c" not in terminal.finish()
+
+
+def test_text_in_the_color_of_this_terminal_is_exposed():
+    received = Terminal("printf", r"\033[30mblack \033[38;2;253;246;227mcream").finish()
+    assert b"\033[30mblack " in received
+    assert b"\033[48;5;226mcream" in received and b"its background\r\n  cream\r\n" in received
+
+
+def test_late_replies_are_not_taken_for_keys():
+    terminal = Terminal("sh", "-c", 'echo ready; read line; echo "<$line>"', replies=b"early ")
+    terminal.expect(b"ready")
+    terminal.type(REPLIES + b"late\r")
+    terminal.expect(b"<early late>")
+    terminal.finish()
 
 
 def test_a_signal_restores_the_terminal():
