@@ -4,7 +4,7 @@ import ./drawing { Control }
 import ./findings { Kind }
 import ./output { Printable }
 
-pub type Treatment = print(Printable) | obey(Control) | mark(Kind) | drop
+pub type Treatment = print(Printable) | obey(Control) | shift(to_second: Bool) | mark(Kind) | drop
 
 // `previous` is the last character that was printed, if there has been one.
 pub fn treatment(character: Char, previous: Char?) -> Treatment {
@@ -22,6 +22,7 @@ pub fn treatment(character: Char, previous: Char?) -> Treatment {
     '\t' => :obey(:tab)
     '\u{8}' => :obey(:backspace)
     '\u{7}' => :obey(:bell)
+    '\u{e}' | '\u{f}' => :shift(character == '\u{e}')
     '\u{0}' => :drop                         // This is padding.
     '\u{feff}' if previous is none => :drop  // This is a file's byte-order mark.
     '\u{61c}' | '\u{200e}' | '\u{200f}' | '\u{202a}'..='\u{202e}' | '\u{2066}'..='\u{2069}' =>

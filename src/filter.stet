@@ -1,6 +1,7 @@
 // Turns what a viewer prints into what the real terminal is sent.
 import ./answers { Question }
 import ./characters
+import ./charsets { Charsets }
 import ./chatter { Chatter }
 import ./drawing { Command }
 import ./findings { Kind }
@@ -24,6 +25,7 @@ pub type Filter {
   pub readonly held: List<u8> = [],  // the start of a sequence or a character that hasn't ended
   ink: Ink = Ink.plain(),
   saved_pen: Pen = Pen {},
+  charsets: Charsets = Charsets {},
   previous: Char? = none,  // the last character that was printed
   screen: Screen,
   chatter: Chatter = Chatter.new(),
@@ -116,8 +118,9 @@ fn Filter.scan(edit self, input: [u8], is_final: Bool) -> Size {
 
 fn Filter.handle_character(edit self, character: Char) {
   match characters.treatment(character, @previous) {
-    :print(printable) => @show_text(printable)
+    :print(printable) => @show_text(@charsets.translate(printable))
     :obey(control) => @draw(:control(control))
+    :shift(to_second) => @charsets.apply(:shift(to_second))
     :mark(kind) => @show_marker(kind, markers.for_character(character))
     :drop => {}
   }
@@ -132,10 +135,21 @@ fn Filter.handle_sequence(edit self, sequence: [u8]) {
         pen.apply(change)
         @set_pen(pen)
       }
+      :charset(change) => @charsets.apply(change)
+      :repeat(count) => @repeat(count, sequence)
       :answer(question) => @answer(question, sequence)
       :skip(routine) => @journal.add_routine(routine)
       :block(kind) => @journal.add_removed(kind, markers.spell_out(sequence))
     }
+  }
+}
+
+// Prints the last character again. A viewer only does that within one line.
+fn Filter.repeat(edit self, count: Size, sequence: [u8]) {
+  if @previous is some(character) and count < @screen.columns {
+    for _ in 0..count { @handle_character(character) }
+  } else {
+    @journal.add_removed(:other_sequence, markers.spell_out(sequence))
   }
 }
 

@@ -31,6 +31,13 @@ test "hidden text is highlighted, even if its colors come back with the cursor" 
   expect sent("\u{1b}[8m\u{1b}[?1049h\u{1b}[m\u{1b}[?1049lhid").contains(highlighted)
 }
 
+test "boxes are drawn without switching the terminal's character set" {
+  expect sent("\u{1b}(0lq\u{1b}[2bk\u{1b}(B ok\r\n") == "┌───┐ ok\r\n"
+  expect sent("\u{1b})0x\u{e}x fiords\u{f}x\r\n") == "x│ fiordsx\r\n"
+}
+
+test "a repeat can't fill the screen" { expect sent("a\u{1b}[9999b\r\n") == "a\r\n" }
+
 test "a blocked sequence is removed" {
   expect sent("be\u{1b}]52;c;aGk=\u{7}fore\r\n") == "before\r\n"
 }

@@ -1,5 +1,6 @@
 // Decides what becomes of each complete control sequence. Whatever isn't named here is blocked.
 import ./answers { Question }
+import ./charsets { CharsetChange }
 import ./drawing { Command, Count, Mode, Number, Part }
 import ./findings { Kind, Routine }
 import ./scanner
@@ -8,6 +9,8 @@ import ./styles { PenChange }
 pub type Verdict =
   | draw(Command)
   | restyle(PenChange)
+  | charset(CharsetChange)
+  | repeat(Count)
   | answer(Question)
   | skip(Routine)
   | block(Kind)
@@ -27,6 +30,8 @@ pub fn judge(sequence: [u8]) -> List<Verdict> {
     ['D'] => [:draw(:control(:line_feed))]
     ['E'] => [:draw(:control(:carriage_return)), :draw(:control(:line_feed))]
     ['M'] => [:draw(:reverse_line_feed)]
+    ['(', set] if set is '0' | 'B' => [:charset(:first(set == '0'))]
+    [')', set] if set is '0' | 'B' => [:charset(:second(set == '0'))]
     ['Z'] => [:block(:question)]
     else => [:block(:other_sequence)]
   }
@@ -71,8 +76,9 @@ fn judge_control_sequence(body: [u8]) -> List<Verdict> {
     return changes.map(change => Verdict.restyle(change))
   }
 
-  if numbers_in(parameters) is some(numbers) and command_for(numbers, final) is some(command) {
-    return [:draw(command)]
+  if numbers_in(parameters) is some(numbers) {
+    if command_for(numbers, final) is some(command) { return [:draw(command)] }
+    if final == 'b' and numbers is [number] { return [:repeat(count_from(number))] }
   }
 
   [:block(if is_question(body) { :question } else { :other_sequence })]
