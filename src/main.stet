@@ -35,6 +35,13 @@ const not_found: u8 = 127
 
 fn main() -> u8 {
   options = cli.read<Options>("safeview") catch e { return cli.report(e) }
+  if not expects_utf8(locale()) {
+    return io.report(
+      relay_failed,
+      "safeview: this needs a UTF-8 terminal, and the locale isn't one",
+    )
+  }
+
   viewer = exec.any_program(options.viewer.setting(), options.arguments.texts())
   (columns, rows) = relay.window_size()
   var filter = Filter.new(columns, rows, options.limit)
@@ -58,6 +65,22 @@ fn main() -> u8 {
     :killed(number) => u8(128 + number)
     :gone | :timed_out => io.report(relay_failed, "safeview: the viewer didn't end")
   }
+}
+
+fn locale() -> Text {
+  for value in [Env.get("LC_ALL"), Env.get("LC_CTYPE"), Env.get("LANG")] {
+    if value is some(name) and not name.is_empty() { return "{name}" }
+  }
+
+  "C"
+}
+
+// In another encoding, a terminal may take a part of a character for a control code. A locale that
+// names no encoding, such as C, says nothing about the terminal.
+fn expects_utf8(locale_name: Str) -> Bool {
+  (_, some(rest)) = locale_name.cut('.') else return true
+  (encoding, _) = rest.cut('@')
+  encoding.lower_ascii() is "utf-8" | "utf8"
 }
 
 fn print_report(filter: Filter) {

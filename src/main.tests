@@ -51,3 +51,8 @@ test "a signal stops the viewer and restores the terminal" {
     expect shows(process, "page\u{1b}[?1049l")
   })
 }
+
+test "only a locale that names another encoding is refused" {
+  expect expects_utf8(each("C", "C.UTF-8", "en_GB.utf8", "ca_ES.UTF-8@valencia"))
+  expect not expects_utf8(each("de_DE.ISO-8859-1", "ja_JP.eucJP"))
+}

@@ -122,4 +122,10 @@ def test_a_viewer_that_cannot_start():
     assert b"can't run" in Terminal("./plain").finish(126)
 
 
+def test_another_encoding_is_refused():
+    env = {**os.environ, "LC_ALL": "de_DE.ISO-8859-1"}
+    result = subprocess.run([PROGRAM, "echo", "text"], env=env, capture_output=True, timeout=30)
+    assert (result.returncode, result.stdout) == (125, b"")
+
+
 run_tests(globals())
