@@ -79,8 +79,8 @@ fn RawMode.enter() -> RawMode {
 
 data Keyboard { is_present: Bool, viewer_input: exec.Stdio }
 
-// Piped input may be a stranger's, so the viewer gets it as data and never as keys. The viewer is
-// never handed the real terminal, since it could write to that.
+// Piped input may be a stranger's, so the viewer gets it as data and never as keys. None of the
+// viewer's streams is the real terminal, since it could write to that.
 fn find_keyboard() -> Keyboard {
   is_piped = not Terminal.is_terminal(:input)
   absent = Keyboard { is_present: false, viewer_input: if is_piped { :inherit } else { :discard } }
@@ -123,7 +123,15 @@ pub fn window_size() -> (Length, Length) {
 
 fn start(viewer: Command, input: exec.Stdio) -> exec.Child {
   (columns, rows) = window_size()
-  options = exec.Start { input, output: :terminal, error: :terminal, rows, columns }
+  options = exec.Start {
+    input,
+    output: :terminal,
+    error: :terminal,
+    rows,
+    columns,
+    passes_inherited_fds: true,  // This is for files such as <(curl …).
+  }
+
   match exec.start(viewer, options) {
     :started(child) => child
     :failed(:missing) => fail Failure.not_found
@@ -161,7 +169,7 @@ fn Session.relay(
       () => @read_viewer(edit printed),
       () => @read_keys(),
       () => signals.next(),
-      () => exec.wait_for_end(child),
+      () => wait_for_exit(child),
       () => tasks.sleep(@time_to_wait()),
     )
 
@@ -183,6 +191,22 @@ fn Session.relay(
   }
 
   exec.stop(child, :hup, 1s)
+}
+
+// Returns :timed_out if the wait is canceled.
+fn wait_for_exit(child: exec.Child) -> exec.StopResult {
+  loop {
+    match Exec.wait(child) {
+      :exited(code) => return :exited(code)
+      :killed(signal) => return :killed(signal)
+      :closed | :malformed => return :gone
+      :timed_out | :canceled => return :timed_out
+
+      // Some viewers stop themselves at Ctrl-Z, and their terminal has no shell to resume them.
+      // The signal only fails if the viewer has ended, which the next wait reports.
+      :stopped(_) => _ = Exec.signal(child, :cont, true)
+    }
+  }
 }
 
 fn Session.time_to_wait(self) -> Duration {

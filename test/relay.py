@@ -90,6 +90,15 @@ def test_late_replies_are_not_taken_for_keys():
     terminal.finish()
 
 
+def test_a_viewer_that_stops_itself_is_resumed():
+    assert b"resumed" in Terminal("sh", "-c", "kill -STOP 0; echo resumed").finish()
+
+
+def test_a_file_from_process_substitution_can_be_read():
+    result = subprocess.run(["bash", "-c", '"$PROGRAM" cat <(echo text)'], capture_output=True, timeout=30)
+    assert result.stdout == b"text\r\n"
+
+
 def test_a_signal_restores_the_terminal():
     terminal = Terminal("sh", "-c", r"printf '\033[?1049hpage'; exec sleep 60")
     terminal.expect(b"page")
