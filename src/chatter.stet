@@ -1,5 +1,5 @@
 // Recognizes what viewers themselves print and at once erase, which isn't worth reporting. A file
-// that imitates it can hide only these fixed notices, or what the editor has just typed.
+// that imitates it can hide only these fixed notices, a ruler, or what the editor has just typed.
 
 const notices: List<Text> = [
   ":",
@@ -32,5 +32,28 @@ pub fn Chatter.note_keys(edit self, keys: [u8]) {
 }
 
 pub fn Chatter.explains(self, erased: Str) -> Bool {
-  notices.has(erased) or @typed.contains(erased.trim_prefix(":"))
+  rest = without_ruler(erased)
+  notices.has(rest) or @typed.contains(rest.trim_prefix(":"))
+}
+
+const position_characters = ascii_set("0123456789,-")
+
+// Removes vim's ruler, such as "12,1 Top" or "40,7-9 35%", from the end of a line.
+fn without_ruler(line: Str) -> Str {
+  (start, some(share)) = line.cut_last(' ') else return line
+  is_share = share is "Top" | "Bot" | "All" or share.size <= 3 and share.ends_with("%")
+  (rest, position) = match start.cut_last(' ') {
+    (words, some(last)) => (words, last)
+    (_, none) => (start[..0], start)
+  }
+
+  is_position = position.has(',') and position.skip(0, position_characters) == position.size
+  if is_share and is_position { rest } else { line }
+}
+
+test "only notices, rulers and echoes are explained" {
+  var chatter = Chatter.new()
+  chatter.note_keys("\u{1b}[6~\u{6}/of")
+  expect chatter.explains(each("(END)", "ESC[6~", "^F", ":/of", "of 200,17 Bot", "3,0-1 5%"))
+  expect not chatter.explains(each("off", "paid 200,17 Bot", "(END) note", "up 5%"))
 }

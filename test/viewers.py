@@ -1,0 +1,99 @@
+#!/usr/bin/env python3
+"""Runs real viewers through the relay, with tmux as the real terminal."""
+import os
+import shutil
+import subprocess
+import sys
+import time
+
+sys.dont_write_bytecode = True
+from fake_terminal import PROGRAM, run_tests
+
+missing = [name for name in ("tmux", "less", "vim") if not shutil.which(name)]
+if missing:
+    with open(os.environ["SKIP_FILE"], "w") as reason:
+        reason.write(f"this needs {', '.join(missing)}")
+    sys.exit(0)
+
+CLEAN = "nothing suspicious was found"
+ENVIRONMENT = {"PATH": os.environ["PATH"], "HOME": os.getcwd(), "LANG": "C.UTF-8", "PROGRAM": PROGRAM}
+
+with open("story.txt", "w") as story:
+    story.writelines(f"line {number} is \033[32mgreen\033[m\n" for number in range(1, 201))
+with open("plain.txt", "w") as story:
+    story.writelines(f"line {number} is plain\n" for number in range(1, 201))
+with open("hostile.txt", "w") as story:
+    story.write("He said \033]52;c;aGk=\007nothing\033[6n\033[c.\nShe paid \033[8mtwice\033[m.\n")
+
+
+class Window:
+    """Runs a shell command in a tmux server of its own."""
+
+    count = 0
+
+    def __init__(self, command):
+        Window.count += 1
+        self.socket = f"socket{Window.count}"
+        self.tmux("start", ";", "set", "-s", "set-clipboard", "on", ";",
+                  "new", "-d", "-x", "80", "-y", "24", f"{command}; sleep 60")
+
+    def tmux(self, *arguments):
+        command = ["tmux", "-u", "-f", "/dev/null", "-S", self.socket, *arguments]
+        return subprocess.run(command, env=ENVIRONMENT, capture_output=True, text=True, check=True).stdout
+
+    def expect(self, *texts):
+        """Waits for the texts, in the screen's words or in its words with their colors."""
+        deadline = time.monotonic() + 30
+        while True:
+            screen = self.tmux("capture-pane", "-p", ";", "capture-pane", "-p", "-e")
+            if all(text in screen for text in texts):
+                return screen
+            assert time.monotonic() < deadline, f"no {texts!r} in\n{screen}"
+            time.sleep(0.05)
+
+    def press(self, key, *texts):
+        self.tmux("send-keys", key)
+        return self.expect(*texts)
+
+    def __enter__(self):
+        return self
+
+    def __exit__(self, *_):
+        self.tmux("kill-server")
+
+
+def test_the_hostile_file_does_its_harm_without_the_relay():
+    with Window('cat hostile.txt; read reply; echo "typed $reply" | cat -v') as window:
+        window.expect("She paid", "^[[?1;2c")
+        window.press("Enter", "typed ^[[1;16R")
+        assert "hi" in window.tmux("list-buffers")
+
+
+def test_it_does_none_through_the_relay():
+    with Window('"$PROGRAM" cat hostile.txt; read reply; echo "typed <$reply>"') as window:
+        screen = window.expect("\033[48;5;226mtwice", "at: He said [HERE]nothing.", "2 things were")
+        assert "\033[8m" not in screen
+        window.press("Enter", "typed <>")
+        assert window.tmux("list-buffers") == ""
+
+
+def test_less_pages_in_color():
+    with Window('echo before; "$PROGRAM" less -R story.txt') as window:
+        window.expect("line 23 is \033[32mgreen", "story.txt")
+        window.press("Down", "line 24 ", "\n:")
+        window.press("NPage", "line 47 ", "\n:")
+        window.press("G", "line 200 ", "(END)")
+        window.press("b", "line 155 ", "\n:")
+        assert "line" not in window.press("q", "before", CLEAN)
+
+
+def test_vim_pages():
+    with Window('"$PROGRAM" vim --clean -n -R plain.txt') as window:
+        window.expect("line 23 ", "Top")
+        window.press("G", "line 200 ", "Bot")
+        window.press(":", "\n:")
+        window.press("q", "\n:q")
+        window.press("Enter", CLEAN)
+
+
+run_tests(globals())
