@@ -48,7 +48,7 @@ pub fn Filter.resize(edit self, columns: Length, rows: Length) { @screen.resize(
 
 pub fn Filter.push(edit self, bytes: [u8]) {
   // However long a sequence goes on, only this much of the viewer's output is still held back.
-  claim @held.size < scanner.max_sequence_bytes
+  claim @held.size < 1024
 
   input = concat([@held, bytes])
   @held = copy input[@scan(input, false)..]

@@ -1,3 +1,6 @@
+import extra/tui
+import ./report
+
 // Returns what the terminal is sent for these reads of the viewer's output.
 fn sent_for(chunks: [[u8]]) -> Text {
   var filter = Filter.new(80, 24, 20)
@@ -147,3 +150,54 @@ test "it makes no difference how the output is divided into reads" (pieces: List
   bytes = joined(pieces)
   expect sent_for(bytes.chunks(1).list()) == sent(bytes)
 }
+
+// The last question shows that the emulator does answer, and wasn't left inside a sequence.
+test "another emulator finds nothing to answer in the output or the report" (
+  pages: List<(List<Piece>, Tiny, Tiny)>,
+) {
+  var filter = Filter.new(80, 24, 20), pane = tui.Pane.new(80, 24, 0)
+  for (pieces, columns, rows) in pages {
+    filter.push(joined(pieces))
+    expect pane.push(filter.take_output()) == ""
+    filter.resize(columns, rows)
+  }
+
+  filter.finish()
+  expect pane.push(filter.take_output() + report.render(filter.journal).bytes) == ""
+  expect pane.push("\u{1b}[5n") == "\u{1b}[0n"
+}
+
+type Tiny = Int where 1 <= it <= 5
+
+// Several of these are one color in different words.
+table Styling  | text: Str {
+  reset        | "[m"
+  conceal      | "[8m"
+  reverse      | "[7m"
+  red          | "[31m"
+  red_by_index | "[38:5:1m"
+  on_red       | "[41m"
+  bright       | "[38;5;196m"
+  on_bright    | "[48;2;255;0;0m"
+  on_default   | "[49m"
+  save         | "7"
+  restore      | "8"
+  alternate    | "[?1049h"
+  main         | "[?1049l"
+  repeat       | "[b"
+}
+
+test "another emulator never draws a letter in its background's color" (steps: List<Styling?>) {
+  var filter = Filter.new(80, 4, 20), pane = tui.Pane.new(80, 4, 0)
+  for step in steps {
+    filter.push(if step is some(styling) { "\u{1b}{styling.text}" } else { "x" })
+    _ = pane.push(filter.take_output())
+    for run in pane.row(pane.lines_scrolled) {
+      if not run.text.is_blank() {
+        expect not is_red(run.style.color) or not is_red(run.style.background)
+      }
+    }
+  }
+}
+
+fn is_red(color: tui.Color) -> Bool { color is :red | :numbered(1 | 160 | 196) | :rgb(255, 0, 0) }

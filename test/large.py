@@ -1,0 +1,37 @@
+#!/usr/bin/env python3
+"""Sends megabytes of hostile input through the built program, and checks every byte that comes out."""
+import os
+import random
+import re
+import subprocess
+
+SIZE = 4 << 20
+
+PERMITTED = re.compile(
+    r"\x1b(?:[78=>M]|\[(?:\d+[A-GdIZ@PXLMST]|\d+(?:;\d+)?[Hr]|[012][JK]|(?:4|\?(?:1|7|25|1049|2004))[hl]"
+    r"|(?:[0-479]|(?:3|4|9|10)[0-7]|[34]8;5;\d+|[34]8;2;\d+;\d+;\d+)m))"
+)
+FORBIDDEN = re.compile("[\x00-\x06\x0b\x0c\x0e-\x1f\x7f-\x9f\u061c\u200e\u200f\u202a-\u202e\u2066-\u2069]")
+
+
+def view(data):
+    """Returns what's shown, without its permitted sequences, and the report."""
+    result = subprocess.run([os.environ["PROGRAM"], "cat"], input=data, capture_output=True, check=True)
+    shown, report = PERMITTED.sub("", result.stdout.decode()), result.stderr.decode()
+    assert not FORBIDDEN.search(shown) and not FORBIDDEN.search(report)
+    assert len(report) < 1 << 20
+    return shown, report
+
+
+generator = random.Random(1)
+view(generator.randbytes(SIZE))
+
+pieces = [b"\x1b", b"\x1b[", b"\x1b]", b"\x1bP", b"\x1b\\", b"\x07", b"\n", b"52;", b"?", b"1049", b"3", b"8",
+          b";", b"\xc2", b"\x9b", b"\xe2\x80", b"\xae", b"word ", *(bytes([c]) for c in b"hlmnrtcHJL@b")]
+view(b"".join(generator.choices(pieces, k=SIZE // 2)))
+
+shown, _ = view(b"\x1b]52;c;" + b"a" * SIZE + b"\x07")
+assert shown.count("a") == SIZE
+
+shown, report = view(b"".join(b"\x1b]0;%d\x07word " % number for number in range(300000)))
+assert shown.count("word") == 300000 and "300,000 things" in report
