@@ -17,3 +17,32 @@
 5. A character that reverses the reading order is shown to me, and never obeyed.
 6. Afterward I see what was blocked and the words around it, and that report is safe to print.
 7. Ordinary paging and color still work, and I get my terminal back as it was.
+
+## Other rules
+- A blocked sequence leaves no mark on the screen, so the viewer's layout is kept. Invisible
+  characters, stray control characters and bytes that aren't UTF-8 are shown as `<U+202E>` or `<9B>`,
+  which may make a line longer than the viewer expects.
+- A sequence is given up on after 1,024 bytes, at a control character such as a line's end, or when
+  the viewer has been silent for a second. It's then shown as `<ESC>` and its text.
+- Colors match if 3, 4 and 2 times their differences in red, green and blue add up to less than 320.
+  Spaces in matching colors aren't reported.
+- The terminal gets a second to say what its colors are. Those that it doesn't give are taken to be a
+  dark theme's, and are replaced by fixed colors wherever the pair could otherwise match unnoticed.
+- Blinking and underline colors are dropped. So is faint, except in the default colors, and so is
+  bold in the default color on any other background.
+- Text counts as read once a key is pressed, the window is resized or the viewer has been silent for
+  a second. Text that scrolls into the scrollback isn't erased. Typing ahead of a slow viewer can get
+  a page reported that was only skipped.
+- A viewer's own notices, rulers and echoes of keys aren't reported as erased.
+- With wrapping turned off, a long line wraps anyway, so that its end isn't lost.
+- One joiner or emoji selector is let through after a character that it can shape. A byte-order mark
+  at the start, and NUL bytes, are dropped without a report.
+- The relay answers questions about status, identity, the cursor's position and the window's size,
+  only to a viewer that reads key by key, and only 16 times between keys or pauses.
+- Links, titles, mouse reports and cursor shapes never reach the terminal. Requests that ordinary
+  viewers make are named in one line of the report, and don't count as suspicious.
+- Piped input is the viewer's data, and keys then come from the terminal. If the output isn't a
+  terminal, the viewer gets 80 columns, 24 rows and no keys, and its lines end with CR LF.
+- Ctrl-Z doesn't suspend the viewer. When the viewer exits, so does the relay, even if the viewer
+  left other processes running.
+- A locale that names an encoding other than UTF-8 is refused.
