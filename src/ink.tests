@@ -1,21 +1,17 @@
-import arrays
-
 fn rgb(hex: Int) -> Rgb {
   Rgb { red: u8(hex >> 16), green: u8((hex >> 8) & 255), blue: u8(hex & 255) }
 }
 
 // These are the colors of Ubuntu's terminal, with the default ones that are given.
 fn tango(foreground: Int, background: Int) -> Palette {
-  theme = [
+  codes = [
     0x2e3436, 0xcc0000, 0x4e9a06, 0xc4a000, 0x3465a4, 0x75507b, 0x06989a, 0xd3d7cf,
     0x555753, 0xef2929, 0x8ae234, 0xfce94f, 0x729fcf, 0xad7fa8, 0x34e2e2, 0xeeeeec,
   ]
 
-  Palette {
-    foreground: rgb(foreground),
-    background: rgb(background),
-    theme: arrays.map(theme, rgb),
-  }
+  var theme = [rgb(0); 16]
+  for index, code in codes { theme[index] = rgb(code) }
+  Palette { foreground: rgb(foreground), background: rgb(background), theme }
 }
 
 fn dark() -> Palette { tango(0xffffff, 0x300a24) }
