@@ -29,18 +29,28 @@ pub type Failure = not_found | not_runnable | system(Literal, system.FsError)
 
 // Runs the viewer until it exits or this task is canceled, and returns how it ended.
 pub fn run(viewer: Command, edit filter: Filter) -> exec.StopResult {
+  sockets.receive_signals(
+    [:winch, :cont],
+    signals => run_with_signals(viewer, signals, edit filter),
+  )
+}
+
+fn run_with_signals(
+  viewer: Command,
+  signals: sockets.SignalQueue,
+  edit filter: Filter,
+) -> exec.StopResult {
   keyboard = find_keyboard()
   _raw_mode = if keyboard.is_present { some(RawMode.enter()) } else { none }
-  (survey, typed_ahead) = if keyboard.is_present {
-    ask_terminal()
-  } else {
-    (Survey.not_asked(), [])
-  }
+  var survey = if keyboard.is_present { ask_terminal() } else { Survey.not_asked() }
+  typed_ahead = await_replies(edit survey)
 
+  (columns, rows) = window_size()
+  filter.resize(columns, rows)
   filter.set_palette(survey.palette())
   if survey.cursor is some((row, column)) { filter.set_cursor(row, column) }
 
-  child = start(viewer, keyboard.viewer_input)
+  child = start(viewer, keyboard.viewer_input, columns, rows)
   first_on_terminal: exec.Stream = if keyboard.viewer_input is :terminal { :input } else { :output }
   var session = Session {
     viewer: Exec.stream(child, first_on_terminal) else panic("the viewer has a terminal"),
@@ -49,15 +59,15 @@ pub fn run(viewer: Command, edit filter: Filter) -> exec.StopResult {
   }
 
   session.handle_keys(typed_ahead, edit filter)
-
-  ending = sockets.receive_signals([:winch, :cont], signals => {
-    session.relay(child, signals, edit filter)
-  }) catch e {
+  ending = session.relay(child, signals, edit filter) catch e {
     finish(edit filter)
     fail e
   }
 
   finish(edit filter)
+
+  // Replies that are still on their way would be typed into the editor's shell.
+  _ = await_replies(edit session.survey)
   ending
 }
 
@@ -99,17 +109,21 @@ fn find_keyboard() -> Keyboard {
   Keyboard { is_present: true, viewer_input: :conn(original.stream) }
 }
 
-// Also returns the keys that were typed meanwhile.
-fn ask_terminal() -> (Survey, List<u8>) {
+fn ask_terminal() -> Survey {
   io.write_stdout(survey.questions)
-  var replies = Survey.asked(), keys = List<u8>()
+  Survey.asked()
+}
+
+// Returns the keys that were typed meanwhile.
+fn await_replies(edit survey: Survey) -> List<u8> {
+  var keys = List<u8>()
   tasks.limit_waits(survey_time, () => {
-    while replies.is_waiting and Stdin.read(read_bytes) is :ok(bytes) {
-      keys.append(replies.keys_in(bytes, false))
+    while survey.is_waiting and Stdin.read(read_bytes) is :ok(bytes) {
+      keys.append(survey.keys_in(bytes, false))
     }
   })
 
-  (replies, keys)
+  keys
 }
 
 // Returns the columns and rows of the real terminal, or the usual ones if there's none.
@@ -121,8 +135,7 @@ pub fn window_size() -> (Length, Length) {
   }
 }
 
-fn start(viewer: Command, input: exec.Stdio) -> exec.Child {
-  (columns, rows) = window_size()
+fn start(viewer: Command, input: exec.Stdio, columns: Length, rows: Length) -> exec.Child {
   options = exec.Start {
     input,
     output: :terminal,

@@ -1,9 +1,11 @@
 #!/usr/bin/env python3
 """Tests what only a real kernel shows: terminals, signals, pipes and full buffers."""
+import fcntl
 import os
 import signal
 import subprocess
 import sys
+import termios
 
 sys.dont_write_bytecode = True
 from fake_terminal import PROGRAM, REPLIES, Terminal, run_tests
@@ -88,6 +90,15 @@ def test_late_replies_are_not_taken_for_keys():
     terminal.type(REPLIES + b"late\r")
     terminal.expect(b"<early late>")
     terminal.finish()
+
+
+def test_replies_that_come_after_the_viewer_are_not_left_for_the_shell():
+    terminal = Terminal("sh", "-c", "printf done", replies=b"")
+    terminal.expect(b"done\r\n")
+    terminal.type(REPLIES)
+    terminal.read_until(lambda: terminal.process.poll() is not None)
+    assert fcntl.ioctl(terminal.slave, termios.FIONREAD, bytes(4)) == bytes(4)
+    assert b"rgb" not in terminal.finish()
 
 
 def test_a_viewer_that_stops_itself_is_resumed():
