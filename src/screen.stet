@@ -27,13 +27,19 @@ pub type Screen {
 }
 
 pub fn Screen.new(columns: Length, rows: Length) -> Screen {
-  Screen { rows, columns, bottom: rows - 1, unread: Unread.new(rows), covered: Unread.new(rows) }
+  Screen {
+    rows,
+    columns,
+    bottom: rows - 1,
+    unread: Unread.new(columns, rows),
+    covered: Unread.new(columns, rows),
+  }
 }
 
 pub fn Screen.resize(edit self, columns: Length, rows: Length) {
   if (columns, rows) == (@columns, @rows) { return }
   (@columns, @rows, @top, @bottom) = (columns, rows, 0, rows - 1)
-  (@unread, @covered) = (Unread.new(rows), Unread.new(rows))
+  (@unread, @covered) = (Unread.new(columns, rows), Unread.new(columns, rows))
   @move_to(@cursor.row, @cursor.column)
 }
 
@@ -122,7 +128,7 @@ pub fn Screen.print(edit self, character: Char) {
   }
 
   (row, column) = (@cursor.row, @cursor.column)
-  if @is_on(:inserting) { @unread.insert_blanks(row, column, width, @columns) }
+  if @is_on(:inserting) { @unread.insert_blanks(row, column, width) }
   @unread.write(row, column, character, width)
   @is_line_full = column + width == @columns
   @cursor.column = min(column + width, @columns - 1)
@@ -168,7 +174,7 @@ fn Screen.reverse_line_feed(edit self) {
 fn Screen.change(edit self, change: Change, count: Count) {
   (row, column) = (@cursor.row, @cursor.column)
   match change {
-    :insert_blanks => @unread.insert_blanks(row, column, count, @columns)
+    :insert_blanks => @unread.insert_blanks(row, column, count)
     :delete_characters => @unread.delete(row, column, count)
     :erase_characters => @unread.erase(row, column, column + count)
     :insert_lines => @unread.scroll_down(row, @bottom, count)
@@ -219,10 +225,10 @@ fn Screen.switch(edit self, mode: Mode, is_on: Bool) {
   @saved = none
   if is_on {
     @main_cursor = @cursor
-    @covered = replace(edit @unread, Unread.new(@rows))
+    @covered = replace(edit @unread, Unread.new(@columns, @rows))
   } else {
     @move_to(@main_cursor.row, @main_cursor.column)
     @unread.erase_rows(0, @rows)
-    @unread.uncover(replace(edit @covered, Unread.new(@rows)))
+    @unread.uncover(replace(edit @covered, Unread.new(@columns, @rows)))
   }
 }

@@ -5,11 +5,14 @@
 const continuation = '\u{0}'
 
 pub type Unread {
+  columns: Size,
   rows: List<List<Char>>,  // A space, or a cell past the end of its row, has nothing unread.
   erased: List<Text> = [],
 }
 
-pub fn Unread.new(rows: Size) -> Unread { Unread { rows: List.filled(rows, List<Char>()) } }
+pub fn Unread.new(columns: Size, rows: Size) -> Unread {
+  Unread { columns, rows: List.filled(rows, List<Char>()) }
+}
 
 pub fn Unread.has_erased(self) -> Bool { not @erased.is_empty() }
 
@@ -42,6 +45,7 @@ pub fn Unread.write(edit self, row: Size, column: Size, character: Char, width: 
 }
 
 pub fn Unread.erase(edit self, row: Size, start: Size, end: Size) {
+  if start == 0 and @only_repeats_the_row_above(row) { @rows[row].clear() }
   edit cells = @rows[row]
   if start >= cells.size or cells[start..min(end, cells.size)].all(cell => cell == ' ') { return }
   var text = ""
@@ -53,20 +57,27 @@ pub fn Unread.erase(edit self, row: Size, start: Size, end: Size) {
   cells.clear()
 }
 
+// To make the terminal wrap a long line, vim prints a full row's last character a second time, and
+// then writes over it.
+fn Unread.only_repeats_the_row_above(self, row: Size) -> Bool {
+  first = @rows[row].first() else return false
+  row > 0 and @rows[row - 1].get(@columns - 1) == first and @rows[row][1..].all(cell => cell == ' ')
+}
+
 pub fn Unread.erase_rows(edit self, start: Size, end: Size) {
   for row in start..end { @erase(row, 0, @rows[row].size) }
 }
 
-// What's pushed past `columns` is lost, and so is a wide character that's split.
-pub fn Unread.insert_blanks(edit self, row: Size, column: Size, count: Size, columns: Size) {
+// What's pushed past the edge is lost, and so is a wide character that's split.
+pub fn Unread.insert_blanks(edit self, row: Size, column: Size, count: Size) {
   if @rows[row].get(column) == continuation { @erase(row, column, column + 1) }
-  @erase(row, max(column, columns - count), columns)
+  @erase(row, max(column, @columns - count), @columns)
   edit cells = @rows[row]
   if column >= cells.size { return }
   rest = cells.split_off(column)
-  cells.grow_by(min(count, columns - column), ' ')
+  cells.grow_by(min(count, @columns - column), ' ')
   cells.append(rest)
-  cells.truncate(columns)
+  cells.truncate(@columns)
 }
 
 pub fn Unread.delete(edit self, row: Size, column: Size, count: Size) {

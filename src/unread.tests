@@ -41,6 +41,13 @@ test "text that can still be read isn't reported" {
   expect erased("\u{1b}[?7l{"long line ".repeat(5)}").is_empty()
 }
 
+test "vim's way of wrapping a line isn't taken for erasing" {
+  expect erased("a row of twenty chars\u{1b}[2;1Hmore") == ["s"]
+  expect erased("a row of twenty charr\u{1b}[2;1Hmore").is_empty()
+  expect erased("\n   \u{1b}[Ha row of twenty charr\u{1b}[2;1Hmore").is_empty()
+  expect erased("100\r\n0\r ") == ["0"]
+}
+
 test "a page that the editor has had time to read may be erased" {
   var filter = Filter.new(20, 4, 20)
   filter.push("\u{1b}[?1049hpage one")

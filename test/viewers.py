@@ -21,7 +21,7 @@ ENVIRONMENT = {"PATH": os.environ["PATH"], "HOME": os.getcwd(), "LANG": "C.UTF-8
 with open("story.txt", "w") as story:
     story.writelines(f"line {number} is \033[32mgreen\033[m\n" for number in range(1, 201))
 with open("plain.txt", "w") as story:
-    story.writelines(f"line {number} is plain\n" for number in range(1, 201))
+    story.writelines(f"line {number} is plain{' and long' * 12 * (number == 2)}\n" for number in range(1, 201))
 with open("hostile.txt", "w") as story:
     story.write("He said \033]52;c;aGk=\007nothing\033[6n\033[c.\nShe paid \033[8mtwice\033[m.\n")
 
@@ -89,7 +89,7 @@ def test_less_pages_in_color():
 
 def test_vim_pages():
     with Window('"$PROGRAM" vim --clean -n -R plain.txt') as window:
-        window.expect("line 23 ", "Top")
+        window.expect("line 22 ", "Top")
         window.press("G", "line 200 ", "Bot")
         window.press(":", "\n:")
         window.press("q", "\n:q")
