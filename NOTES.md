@@ -1,11 +1,7 @@
 # Notes
 
 ## Open questions
-- **Is erasing text a way of hiding it?** The spec says both that a file can't hide text and that
-  ordinary drawing passes, and a relay can't tell a file's cursor movement from its viewer's. So the
-  drawing passes, and text that's erased before the editor could read it is quoted in the report.
-- **How close do colors have to be to match?** One step apart hides text as well as equal colors do,
-  so colors that are nearly the same count too.
+There are none.
 
 ## Rules that must always hold
 1. Only complete, permitted control sequences reach my terminal, and removing one never lets its
@@ -17,6 +13,8 @@
 5. A character that reverses the reading order is shown to me, and never obeyed.
 6. Afterward I see what was blocked and the words around it, and that report is safe to print.
 7. Ordinary paging and color still work, and I get my terminal back as it was.
+8. Erasing passes as ordinary drawing, but words that are erased before I've had any chance to read
+   them are quoted in the report.
 
 ## Other rules
 - A blocked sequence leaves no mark on the screen, so the viewer's layout is kept. Invisible
@@ -24,8 +22,8 @@
   which may make a line longer than the viewer expects.
 - A sequence is given up on after 1,024 bytes, at a control character such as a line's end, or when
   the viewer has been silent for a second. It's then shown as `<ESC>` and its text.
-- Colors match if 3, 4 and 2 times their differences in red, green and blue add up to less than 320.
-  Spaces in matching colors aren't reported.
+- Nearly equal colors count as matching: 3, 4 and 2 times their differences in red, green and blue
+  add up to less than 320. Spaces in matching colors aren't reported.
 - The terminal gets a second to say what its colors are. Those that it doesn't give are taken to be a
   dark theme's, and are replaced by fixed colors wherever the pair could otherwise match unnoticed.
   If it hasn't replied when the viewer ends, it gets another second, so that the shell isn't typed at.
