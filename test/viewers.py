@@ -87,6 +87,15 @@ def test_less_pages_in_color():
         assert "line" not in window.press("q", "before", CLEAN)
 
 
+def test_changing_files_in_less_is_not_suspicious():
+    with Window('"$PROGRAM" less -R story.txt plain.txt') as window:
+        window.expect("file 1 of 2")
+        for key, prompt in ("n", "file 2 of 2"), ("p", "file 1 of 2"):
+            window.press(":", "\n :")
+            window.press(key, prompt)
+        window.press("q", CLEAN)
+
+
 def test_vim_pages():
     with Window('"$PROGRAM" vim --clean -n -R plain.txt') as window:
         window.expect("line 22 ", "Top")
