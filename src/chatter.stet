@@ -57,3 +57,19 @@ test "only notices, rulers and echoes are explained" {
   expect chatter.explains(each("(END)", "ESC[6~", "^F", ":/of", "of 200,17 Bot", "3,0-1 5%"))
   expect not chatter.explains(each("off", "paid 200,17 Bot", "(END) note", "up 5%"))
 }
+
+test "any echo and any notice are explained together, but not with a word that wasn't typed" (
+  earlier: Text,
+  letters: List<u8>,
+) {
+  var chatter = Chatter.new(), echo = ""
+  for letter in letters.first_items(20) { echo.push('a' + letter % 26) }
+  chatter.note_keys(earlier)
+  chatter.note_keys(echo)
+  untyped = "{earlier}{echo} secret"
+  for notice in notices {
+    expect chatter.explains("{echo}{notice}") and chatter.explains(":{echo}{notice}")
+    expect not chatter.explains("{echo}{untyped}{notice}")
+    expect not chatter.explains("{echo}{notice}{untyped}")
+  }
+}
