@@ -32,8 +32,9 @@ There are none.
 - Text counts as read once a key is pressed, the window is resized or the viewer has been silent for
   a second. Text that scrolls into the scrollback isn't erased. Typing ahead of a slow viewer can get
   a page reported that was only skipped.
-- A viewer's own notices, rulers and echoes of keys aren't reported as erased, and nor is the doubled
-  character with which vim wraps a line. A row that vim covers with `@@@` is, since a file could too.
+- A viewer's own notices, rulers and echoes of keys aren't reported as erased, even where they share
+  a row, as when less changes files. Nor is the doubled character with which vim wraps a line. A row
+  that vim covers with `@@@` is, since a file could too.
 - With wrapping turned off, a long line wraps anyway, so that its end isn't lost.
 - One joiner or emoji selector is let through after a character that it can shape. A byte-order mark
   at the start, and NUL bytes, are dropped without a report.

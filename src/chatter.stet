@@ -31,10 +31,14 @@ pub fn Chatter.note_keys(edit self, keys: [u8]) {
   @typed = copy @typed.last_bytes(remembered_bytes)
 }
 
+// A row may have an echo, a notice and a ruler, in that order, and any of them may be missing.
 pub fn Chatter.explains(self, erased: Str) -> Bool {
   rest = without_ruler(erased)
-  notices.has(rest) or @typed.contains(rest.trim_prefix(":"))
+  @is_echo(rest)
+    or notices.any(notice => rest.strip_suffix(notice) is some(start) and @is_echo(start))
 }
+
+fn Chatter.is_echo(self, text: Str) -> Bool { @typed.contains(text.trim_prefix(":")) }
 
 const position_characters = ascii_set("0123456789,-")
 
