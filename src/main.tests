@@ -25,6 +25,26 @@ test "the viewer gets its arguments, and its exit code is passed on" {
   })
 }
 
+const clear = "\u{1b}[H\u{1b}[2J"
+const clear_as_sent = "\u{1b}[1;1H\u{1b}[2J"
+
+test "a page that's drawn again and erased is reported only if it wasn't read" {
+  (first, wait, second, verdict) = each(
+    ("one\r\ntwo", 2s, "one\r\ntwo", "nothing suspicious"),
+    ("paid 100 to him", 2s, "paid \u{1b}[7m100\u{1b}[0m to him", "nothing suspicious"),
+    ("one\r\ntwo", 2s, "one\r\nsecret", "safeview: 1 thing was"),
+    ("paid 1000", 2s, "paid 100", "safeview: 1 thing was"),
+    ("secret", 0s, "secret", "erased"),
+  )
+
+  rest = "{clear}{second}\r\n{clear}three\r\n"
+  with_viewer([:stdout("{first}\r\n"), :sleep(wait), :stdout(rest)], 0, () => {
+    result = run_command("viewer")
+    expect result.stdout == "{first}\r\n{clear_as_sent}{second}\r\n{clear_as_sent}three\r\n"
+    expect result.exit_code == 0 and result.stderr.contains(verdict)
+  })
+}
+
 test "a viewer that's missing is named" {
   with_viewer([], 0, () => {
     result = run_command("absent")

@@ -22,6 +22,8 @@ with open("story.txt", "w") as story:
     story.writelines(f"line {number} is \033[32mgreen\033[m\n" for number in range(1, 201))
 with open("plain.txt", "w") as story:
     story.writelines(f"line {number} is plain{' and long' * 12 * (number == 2)}\n" for number in range(1, 201))
+with open("numbers.txt", "w") as story:
+    story.writelines(f"line {number}\n" for number in range(1, 301))
 with open("hostile.txt", "w") as story:
     story.write("He said \033]52;c;aGk=\007nothing\033[6n\033[c.\nShe paid \033[8mtwice\033[m.\n")
 
@@ -85,6 +87,17 @@ def test_less_pages_in_color():
         window.press("G", "line 200 ", "(END)")
         window.press("b", "line 155 ", "\n:")
         assert "line" not in window.press("q", "before", CLEAN)
+
+
+def test_a_search_in_less_is_not_suspicious():
+    for search, found in ("/line 200", "line 222"), ("/line 10", "line 32"), ("?line 20", "line 231"):
+        with Window('"$PROGRAM" less numbers.txt') as window:
+            window.expect("line 23", "numbers.txt")
+            if search[0] == "?":
+                window.press("G", "(END)")
+            window.press(search, "\n" + search)
+            window.press("Enter", found + "\n:")
+            window.press("q", CLEAN)
 
 
 def test_changing_files_in_less_is_not_suspicious():
