@@ -1,5 +1,6 @@
 import extra/tui
 import ./filter { Filter }
+import ./screen { Length }
 
 fn erased_by(filter: Filter) -> List<Text> {
   filter.journal.findings.keys().filter(each => each.kind is :erased).map(each => each.what)
@@ -57,6 +58,70 @@ test "a page that the editor has had time to read may be erased" {
   filter.push("\r\u{1b}[K ESCOB\r\u{1b}[K...skipping...\r\u{1b}[K")
   filter.finish()
   expect erased_by(filter).is_empty()
+}
+
+// Some of these have the same words, and the rest very nearly do.
+table Line | drawn: Str                  | words: Str {
+  plain    | "paid 100"                  | "paid 100"
+  colored  | "paid \u{1b}[7m100\u{1b}[m" | "paid 100"
+  spaced   | " paid\t100 "               | "paid 100"
+  longer   | "paid 1000"                 | "paid 1000"
+  split    | "paid 10 0"                 | "paid 10 0"
+  accented | "pai\u{308}d 100"           | "pai\u{308}d 100"
+  wide     | "日本 100"                  | "日本 100"
+}
+
+table Wipe    | text: Str {
+  screen      | "\u{1b}[2J"
+  below       | "\u{1b}[H\u{1b}[J"
+  each_line   | "\u{1b}[H\u{1b}[K\n\u{1b}[K\n\u{1b}[K"
+  delete      | "\u{1b}[H\u{1b}[3M"
+  scroll_up   | "\u{1b}[4H\n\n\n"
+  scroll_down | "\u{1b}[H\u{1b}M\u{1b}M\u{1b}M\u{1b}M"
+  spaces      | "\u{1b}[H \u{1b}[18b\r\n \u{1b}[18b\r\n \u{1b}[18b"
+  leave       | "\u{1b}[?1049l\u{1b}[?1049h"
+}
+
+type Lines = List<Line> where it.size <= 3
+type Turn = show(Lines, Wipe) | repaint | key | pause | resize
+
+test "a row is quoted exactly when it's erased unread and wasn't on the page last read" (
+  turns: List<Turn>,
+) {
+  var filter = Filter.new(20, 4, 100_000), columns: Length = 20
+  var page = List<Line>(), is_unread = false, last_read = List<Text>(), expected = List<Text>()
+  filter.push("\u{1b}[?1049h")
+  for turn in turns.first_items(30) + [Turn.show([], :screen)] {
+    match turn {
+      :show(next, wipe) => {
+        filter.push(wipe.text)
+        for line in page {
+          if is_unread and not last_read.has(line.words) { expected.push(line.words) }
+        }
+
+        page = next
+      }
+      :repaint => {}
+      :key => filter.note_keys("j")
+      :pause => filter.note_pause()
+      :resize => {
+        columns = if columns == 20 { 19 } else { 20 }
+        filter.resize(columns, 4)
+      }
+    }
+
+    is_unread = turn is :show(_, _) | :repaint
+    if is_unread {
+      for row, line in page { filter.push("\u{1b}[{row + 1}H{line.drawn}") }
+    } else {
+      last_read = page.map(line => "{line.words}")
+    }
+  }
+
+  filter.finish()
+  var quoted = List<Text>()
+  for finding, count in filter.journal.findings { quoted.append(List.filled(count, finding.what)) }
+  expect quoted.sorted() == expected.sorted()
 }
 
 type Small = Int where 1 <= it <= 9
