@@ -1,8 +1,8 @@
-// Follows the real terminal's cursor, modes and unread text, and keeps it from doing what can't be
+// Follows the real terminal's cursor, modes and text, and keeps it from doing what can't be
 // followed.
 import unicode
 import ./drawing { Change, Command, Count, Mode, Motion, Part }
-import ./unread { Unread }
+import ./page { Page }
 
 pub type Length = Int where 1 <= it <= 0xffff
 pub type Offset = Int where 0 <= it < 0xffff
@@ -22,33 +22,26 @@ pub type Screen {
   saved: Position? = none,
   main_cursor: Position = Position {},  // where the cursor was before the alternate screen
   changed_modes: List<Mode> = [],
-  unread: Unread,
-  covered: Unread,  // the screen that isn't showing
+  page: Page,
 }
 
 pub fn Screen.new(columns: Length, rows: Length) -> Screen {
-  Screen {
-    rows,
-    columns,
-    bottom: rows - 1,
-    unread: Unread.new(columns, rows),
-    covered: Unread.new(columns, rows),
-  }
+  Screen { rows, columns, bottom: rows - 1, page: Page.new(columns, rows) }
 }
 
 pub fn Screen.resize(edit self, columns: Length, rows: Length) {
   if (columns, rows) == (@columns, @rows) { return }
   (@columns, @rows, @top, @bottom) = (columns, rows, 0, rows - 1)
-  (@unread, @covered) = (Unread.new(columns, rows), Unread.new(columns, rows))
+  @page = Page.new(columns, rows)
   @move_to(@cursor.row, @cursor.column)
 }
 
-pub fn Screen.mark_read(edit self) { @unread.mark_read() }
+pub fn Screen.mark_read(edit self) { @page.mark_read() }
 
-pub fn Screen.has_erased(self) -> Bool { @unread.has_erased() }
+pub fn Screen.has_erased(self) -> Bool { @page.has_erased() }
 
 // Returns the rows of unread text that have been erased since the last call.
-pub fn Screen.take_erased(edit self) -> List<Text> { @unread.take_erased() }
+pub fn Screen.take_erased(edit self) -> List<Text> { @page.take_erased() }
 
 // A terminal stops its cursor at the edges.
 pub fn Screen.move_to(edit self, row: Int, column: Int) {
@@ -99,7 +92,7 @@ pub fn Screen.restoring_commands(self) -> List<Command> {
 
 // Returns the commands that put the cursor on a fresh line, where nothing will cover unread text.
 pub fn Screen.leaving_commands(self) -> List<Command> {
-  last = @unread.last_row() else -1
+  last = @page.last_unread_row() else -1
   if last < @cursor.row and @cursor.column == 0 { return [] }
   line_feeds = List.filled(max(last - @cursor.row, 0) + 1, Command.control(:line_feed))
   [Command.control(:carriage_return)] + line_feeds
@@ -118,18 +111,26 @@ fn Screen.width(self, character: Char) -> Size {
   if character <= '~' { 1 } else { min(unicode.char_width(character), @columns) }
 }
 
+fn Screen.column_before_cursor(self) -> Size? {
+  if @is_line_full { @cursor.column } else { Size.of(@cursor.column - 1) }
+}
+
 // Takes a character that wouldn't pile up.
 pub fn Screen.print(edit self, character: Char) {
   width = @width(character)
-  if width == 0 { return }
+  if width == 0 {
+    if @column_before_cursor() is some(column) { @page.add_accent(@cursor.row, column, character) }
+    return
+  }
+
   if @is_past_edge(width) {
     @move(:to_column, 1)
     @line_feed()
   }
 
   (row, column) = (@cursor.row, @cursor.column)
-  if @is_on(:inserting) { @unread.insert_blanks(row, column, width) }
-  @unread.write(row, column, character, width)
+  if @is_on(:inserting) { @page.insert_blanks(row, column, width) }
+  @page.write(row, column, character, width)
   @is_line_full = column + width == @columns
   @cursor.column = min(column + width, @columns - 1)
 }
@@ -161,39 +162,39 @@ pub fn Screen.apply(edit self, command: Command) {
 fn Screen.line_feed(edit self) {
   if @cursor.row != @bottom { return @move(:down, 1) }
   if @has_region() or @is_on(:alternate_screen) {
-    @unread.scroll_up(@top, @bottom, 1)
+    @page.scroll_up(@top, @bottom, 1)
   } else {
-    @unread.scroll_into_history()
+    @page.scroll_into_history()
   }
 }
 
 fn Screen.reverse_line_feed(edit self) {
-  if @cursor.row == @top { @unread.scroll_down(@top, @bottom, 1) } else { @move(:up, 1) }
+  if @cursor.row == @top { @page.scroll_down(@top, @bottom, 1) } else { @move(:up, 1) }
 }
 
 fn Screen.change(edit self, change: Change, count: Count) {
   (row, column) = (@cursor.row, @cursor.column)
   match change {
-    :insert_blanks => @unread.insert_blanks(row, column, count)
-    :delete_characters => @unread.delete(row, column, count)
-    :erase_characters => @unread.erase(row, column, column + count)
-    :insert_lines => @unread.scroll_down(row, @bottom, count)
-    :delete_lines => @unread.scroll_up(row, @bottom, count)
-    :scroll_up => @unread.scroll_up(@top, @bottom, count)
-    :scroll_down => @unread.scroll_down(@top, @bottom, count)
+    :insert_blanks => @page.insert_blanks(row, column, count)
+    :delete_characters => @page.delete(row, column, count)
+    :erase_characters => @page.erase(row, column, column + count)
+    :insert_lines => @page.scroll_down(row, @bottom, count)
+    :delete_lines => @page.scroll_up(row, @bottom, count)
+    :scroll_up => @page.scroll_up(@top, @bottom, count)
+    :scroll_down => @page.scroll_down(@top, @bottom, count)
   }
 }
 
 fn Screen.erase_line(edit self, part: Part) {
   start = if part is :to_end { @cursor.column } else { 0 }
   end = if part is :from_start { @cursor.column + 1 } else { @columns }
-  @unread.erase(@cursor.row, start, end)
+  @page.erase(@cursor.row, start, end)
 }
 
 fn Screen.erase_screen(edit self, part: Part) {
-  if part is not :to_end { @unread.erase_rows(0, @cursor.row) }
+  if part is not :to_end { @page.erase_rows(0, @cursor.row) }
   @erase_line(part)
-  if part is not :from_start { @unread.erase_rows(@cursor.row + 1, @rows) }
+  if part is not :from_start { @page.erase_rows(@cursor.row + 1, @rows) }
 }
 
 fn Screen.move(edit self, motion: Motion, count: Count) {
@@ -225,10 +226,10 @@ fn Screen.switch(edit self, mode: Mode, is_on: Bool) {
   @saved = none
   if is_on {
     @main_cursor = @cursor
-    @covered = replace(edit @unread, Unread.new(@columns, @rows))
   } else {
     @move_to(@main_cursor.row, @main_cursor.column)
-    @unread.erase_rows(0, @rows)
-    @unread.uncover(replace(edit @covered, Unread.new(@columns, @rows)))
+    @page.erase_rows(0, @rows)
   }
+
+  @page.swap_screens()
 }

@@ -1,0 +1,105 @@
+// The text on the screen, kept so that it can be quoted if it's erased before the editor has had a
+// chance to read it. Losing any unread text gives up the whole row, which has the words around it.
+import ./row { Row }
+
+pub type Page {
+  columns: Size,
+  rows: List<Row>,
+  covered: List<Row>,  // the screen that isn't showing
+  erased: List<Text> = [],
+}
+
+pub fn Page.new(columns: Size, rows: Size) -> Page {
+  Page { columns, rows: List.filled(rows, Row.new()), covered: List.filled(rows, Row.new()) }
+}
+
+pub fn Page.has_erased(self) -> Bool { not @erased.is_empty() }
+
+// Returns the rows that have been lost since the last call.
+pub fn Page.take_erased(edit self) -> List<Text> { replace(edit @erased, []) }
+
+pub fn Page.last_unread_row(self) -> Size? {
+  @rows.find_last_where(row => row.has_unread(0, @columns))
+}
+
+pub fn Page.mark_read(edit self) {
+  for edit row in @rows { row.mark_read() }
+}
+
+// Changes places with the screen that isn't showing.
+pub fn Page.swap_screens(edit self) { swap(edit @rows, edit @covered) }
+
+pub fn Page.write(edit self, row: Size, column: Size, character: Char, width: Size) {
+  // Manual pages print a letter over itself for bold, and over an underscore to underline it.
+  match @rows[row].unread_at(column) {
+    some(earlier) if earlier == character => {}
+    some('_') => @give_up(row, column + 1, column + width)
+    else => @give_up(row, column, column + width)
+  }
+
+  @rows[row].write(column, character, width)
+}
+
+pub fn Page.add_accent(edit self, row: Size, column: Size, accent: Char) {
+  @rows[row].add_accent(column, accent)
+}
+
+pub fn Page.erase(edit self, row: Size, start: Size, end: Size) {
+  @give_up(row, start, end)
+  @rows[row].blank(start, end)
+}
+
+// Quotes the row if these cells, which are about to be lost, have unread text.
+fn Page.give_up(edit self, row: Size, start: Size, end: Size) {
+  if not @rows[row].has_unread(start, end) { return }
+  if not (start == 0 and @only_repeats_the_row_above(row)) {
+    @erased.push(@rows[row].unread_words())
+  }
+
+  @rows[row].mark_read()
+}
+
+// To make the terminal wrap a long line, vim prints a full row's last character a second time, and
+// then writes over it.
+fn Page.only_repeats_the_row_above(self, row: Size) -> Bool {
+  first = @rows[row].unread_at(0) else return false
+  row > 0
+    and @rows[row - 1].unread_at(@columns - 1) == first
+    and not @rows[row].has_unread(1, @columns)
+}
+
+pub fn Page.erase_rows(edit self, start: Size, end: Size) {
+  for row in start..end { @erase(row, 0, @columns) }
+}
+
+// What's pushed past the edge is lost, and so is a wide character that's split.
+pub fn Page.insert_blanks(edit self, row: Size, column: Size, count: Size) {
+  if @rows[row].is_continued_at(column) { @erase(row, column, column + 1) }
+  @erase(row, max(column, @columns - count), @columns)
+  @rows[row].insert_blanks(column, count)
+}
+
+pub fn Page.delete(edit self, row: Size, column: Size, count: Size) {
+  @erase(row, column, column + count)
+  @rows[row].remove(column, count)
+}
+
+// Moves the top row into the terminal's scrollback, where it can still be read.
+pub fn Page.scroll_into_history(edit self) {
+  @rows[0].blank(0, @columns)
+  @scroll_up(0, @rows.size - 1, 1)
+}
+
+pub fn Page.scroll_up(edit self, top: Size, bottom: Size, count: Size) {
+  for _ in 0..min(count, bottom - top + 1) { @recycle(top, bottom) }
+}
+
+pub fn Page.scroll_down(edit self, top: Size, bottom: Size, count: Size) {
+  for _ in 0..min(count, bottom - top + 1) { @recycle(bottom, top) }
+}
+
+fn Page.recycle(edit self, from: Size, to: Size) {
+  @erase(from, 0, @columns)
+  row = @rows.remove(from)
+  @rows.insert(to, row)
+}

@@ -1,0 +1,98 @@
+// One row of the screen: what its cells show, and which of them the editor has had no chance to
+// read.
+
+// Stands for the second cell of a wide character.
+const continuation = '\u{0}'
+
+// Terminals keep far fewer accents on one character than this, and a file could send millions.
+const max_spelling_bytes = 64
+
+data Cell {
+  character: Char = ' ',
+  spelling: Text = "",  // the character with its accents, if it has any
+  is_unread: Bool = false,
+}
+
+fn Cell.has_unread_text(self) -> Bool { @is_unread and @character != ' ' }
+
+fn Cell.add_to(self, edit text: Text) {
+  if not @spelling.is_empty() {
+    text.add(@spelling)
+  } else if @character != continuation {
+    text.push_char(@character)
+  }
+}
+
+pub type Row { cells: List<Cell> = [] }  // The cells past the end are blank.
+
+pub fn Row.new() -> Row { Row {} }
+
+pub fn Row.mark_read(edit self) {
+  for edit cell in @cells { cell.is_unread = false }
+}
+
+pub fn Row.has_unread(self, start: Size, end: Size) -> Bool {
+  start < min(end, @cells.size)
+    and @cells[start..min(end, @cells.size)].any(cell => cell.has_unread_text())
+}
+
+pub fn Row.unread_at(self, column: Size) -> Char? {
+  cell = try @cells.get(column)
+  if cell.has_unread_text() { cell.character } else { none }
+}
+
+pub fn Row.unread_words(self) -> Text {
+  var text = ""
+  for cell in @cells {
+    if cell.is_unread { cell.add_to(edit text) } else { text.push(' ') }
+  }
+
+  text.words().list().join(" ")
+}
+
+// Whether the column is the second one of a wide character.
+pub fn Row.is_continued_at(self, column: Size) -> Bool {
+  @cells.get(column)?.character == continuation
+}
+
+pub fn Row.write(edit self, column: Size, character: Char, width: Size) {
+  if column < @cells.size { @blank(column, column + width) }
+  @put(column, character)
+  if width == 2 { @put(column + 1, continuation) }
+}
+
+fn Row.put(edit self, column: Size, character: Char) {
+  if column > @cells.size { @cells.grow_to(column, Cell {}) }
+  cell = Cell { character, is_unread: true }
+  if column == @cells.size { @cells.push(cell) } else { @cells[column] = cell }
+}
+
+// Adds a character that has no width to the one that takes up this column.
+pub fn Row.add_accent(edit self, column: Size, accent: Char) {
+  @cells.grow_to(column + 1, Cell {})
+  edit cell = @cells[if @is_continued_at(column) { column - 1 } else { column }]
+  if cell.spelling.is_empty() { cell.spelling.push_char(cell.character) }
+  if cell.spelling.size < max_spelling_bytes { cell.spelling.push_char(accent) }
+}
+
+// A wide character that loses either half is lost altogether.
+pub fn Row.blank(edit self, start: Size, end: Size) {
+  from = if @is_continued_at(start) { start - 1 } else { start }
+  to = if @is_continued_at(end) { end + 1 } else { end }
+  if to >= @cells.size { return @cells.truncate(from) }
+  for edit cell in @cells[from..to] { cell = Cell {} }
+}
+
+pub fn Row.insert_blanks(edit self, column: Size, count: Size) {
+  if column >= @cells.size { return }
+  rest = @cells.split_off(column)
+  @cells.grow_by(count, Cell {})
+  @cells.append(rest)
+}
+
+// Takes cells that have been blanked.
+pub fn Row.remove(edit self, column: Size, count: Size) {
+  if column < @cells.size {
+    @cells.remove_range(column, min(column + count, @cells.size))
+  }
+}
