@@ -32,6 +32,10 @@ There are none.
 - Text counts as read once a key is pressed, the window is resized or the viewer has been silent for
   a second. Text that scrolls into the scrollback isn't erased. Typing ahead of a slow viewer can get
   a page reported that was only skipped.
+- A row that was on the screen when the screen last counted as read isn't reported if the same words
+  are drawn again and erased, in any colors, at any place and with any spacing between them. Any
+  other difference makes a row new, even an accent or a space inside a word. Drawing a row twice
+  doesn't make it read.
 - A viewer's own notices, rulers and echoes of keys aren't reported as erased, even where they share
   a row, as when less changes files. Nor is the doubled character with which vim wraps a line. A row
   that vim covers with `@@@` is, since a file could too.

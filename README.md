@@ -58,4 +58,6 @@ That no control character is ever printed as text is also checked at run time.
 ## What it can't do
 - It sees only what the viewer prints, so it can't expose what the viewer itself leaves out. For
   example, less applies a file's backspaces itself unless you give it `-U`.
+- It can't tell skipping from hiding. Lines that fly past unread, as after `50j` in less, may be
+  reported as erased. A page that you've read and that's only drawn again, as in a search, isn't.
 - It isn't a sandbox. The viewer runs with your rights.

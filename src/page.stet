@@ -5,7 +5,8 @@ import ./row { Row }
 pub type Page {
   columns: Size,
   rows: List<Row>,
-  covered: List<Row>,  // the screen that isn't showing
+  covered: List<Row>,            // the screen that isn't showing
+  last_read: Set<Text> = Set(),  // the words of each row when the screen last counted as read
   erased: List<Text> = [],
 }
 
@@ -24,12 +25,42 @@ pub fn Page.last_unread_row(self) -> Size? {
 
 pub fn Page.mark_read(edit self) {
   for edit row in @rows { row.mark_read() }
+  @last_read = Set.of(@rows.map(row => row.words()))
+}
+
+// Whether the row's unread text only makes up what the editor has just read.
+fn Page.is_drawn_again(self, row: Size) -> Bool {
+  not @last_read.is_empty()
+    and @rows[row].has_unread(0, @columns)
+    and @last_read.has(@rows[row].words())
+}
+
+// Both screens count as read. A terminal keeps what still fits, and drops rows from the top only to
+// keep the cursor's.
+pub fn Page.resize(edit self, columns: Size, rows: Size, cursor_row: Size) {
+  @mark_read()
+  @rows.remove_range(0, max(cursor_row + 1 - rows, 0))
+  crop(edit @rows, columns, rows)
+  crop(edit @covered, columns, rows)
+  @columns = columns
+}
+
+fn crop(edit screen: List<Row>, columns: Size, rows: Size) {
+  screen.truncate(rows)
+  screen.grow_to(rows, Row.new())
+  for edit row in screen {
+    row.mark_read()
+    row.crop(columns)
+  }
 }
 
 // Changes places with the screen that isn't showing.
 pub fn Page.swap_screens(edit self) { swap(edit @rows, edit @covered) }
 
 pub fn Page.write(edit self, row: Size, column: Size, character: Char, width: Size) {
+  // What's printed over such a row is new text, even where it begins the same way.
+  if column == 0 and @is_drawn_again(row) { @rows[row].mark_read() }
+
   // Manual pages print a letter over itself for bold, and over an underscore to underline it.
   match @rows[row].unread_at(column) {
     some(earlier) if earlier == character => {}
@@ -52,10 +83,8 @@ pub fn Page.erase(edit self, row: Size, start: Size, end: Size) {
 // Quotes the row if these cells, which are about to be lost, have unread text.
 fn Page.give_up(edit self, row: Size, start: Size, end: Size) {
   if not @rows[row].has_unread(start, end) { return }
-  if not (start == 0 and @only_repeats_the_row_above(row)) {
-    @erased.push(@rows[row].unread_words())
-  }
-
+  is_known = @is_drawn_again(row) or start == 0 and @only_repeats_the_row_above(row)
+  if not is_known { @erased.push(@rows[row].unread_words()) }
   @rows[row].mark_read()
 }
 

@@ -60,6 +60,41 @@ test "a page that the editor has had time to read may be erased" {
   expect erased_by(filter).is_empty()
 }
 
+// Takes a page that the editor reads, and what's printed after it.
+fn erased_after(page: Str, printed: Str) -> List<Text> {
+  var filter = Filter.new(20, 4, 20)
+  filter.push("\u{1b}[?1049h{page}")
+  filter.note_pause()
+  filter.push(printed)
+  filter.finish()
+  erased_by(filter)
+}
+
+test "a row that's drawn again may be erased a piece at a time" {
+  cover = each("\u{8} \u{8}\u{8} ", "\u{8}\u{1b}[K", "\r\u{1b}[2P", "\r\u{1b}[14@", "\rpay 日 10")
+  expect erased_after("pay 日 10", "\rpay 日 10{cover}").is_empty()
+}
+
+test "it's the whole row that has to be the same, and not the part that's drawn again" {
+  expect erased_after("paid 100 to him", "\u{1b}[1;6H\u{1b}[7m100").is_empty()
+  expect erased_after("paid 100\r\n900", "\u{1b}[1;6H900") == ["900"]
+}
+
+test "new words are quoted even if they're printed over a row that was drawn again" {
+  expect erased_after("paid 100 to him", "\rpaid 100 to him\rpaid 900 to her")
+    == ["paid 900 to her"]
+  expect erased_after("paid 1000", "\rpaid 1000\rpaid 100\u{1b}[K") == ["paid 100"]
+}
+
+test "a row that the alternate screen covered wasn't read with it" {
+  var filter = Filter.new(20, 4, 20)
+  filter.push("secret\u{1b}[?1049h")
+  filter.note_pause()
+  filter.push("\u{1b}[?1049l\u{1b}[2J")
+  filter.finish()
+  expect erased_by(filter) == ["secret"]
+}
+
 // Some of these have the same words, and the rest very nearly do.
 table Line | drawn: Str                  | words: Str {
   plain    | "paid 100"                  | "paid 100"

@@ -15,13 +15,7 @@ data Cell {
 
 fn Cell.has_unread_text(self) -> Bool { @is_unread and @character != ' ' }
 
-fn Cell.add_to(self, edit text: Text) {
-  if not @spelling.is_empty() {
-    text.add(@spelling)
-  } else if @character != continuation {
-    text.push_char(@character)
-  }
-}
+fn is_between_words(text: Str) -> Bool { text.is_empty() or text.ends_with(" ") }
 
 pub type Row { cells: List<Cell> = [] }  // The cells past the end are blank.
 
@@ -41,13 +35,26 @@ pub fn Row.unread_at(self, column: Size) -> Char? {
   if cell.has_unread_text() { cell.character } else { none }
 }
 
-pub fn Row.unread_words(self) -> Text {
-  var text = ""
+pub fn Row.words(self) -> Text { @words_where(_ => true) }
+
+pub fn Row.unread_words(self) -> Text { @words_where(cell => cell.is_unread) }
+
+// Returns the words in some of the cells, with one space between them.
+fn Row.words_where(self, is_included: fn(Cell) -> Bool) -> Text {
+  var words = ""
+  words.reserve(@cells.size)
   for cell in @cells {
-    if cell.is_unread { cell.add_to(edit text) } else { text.push(' ') }
+    if not is_included(cell) or cell.character == ' ' and cell.spelling.is_empty() {
+      if not is_between_words(words) { words.push(' ') }
+    } else if not cell.spelling.is_empty() {
+      words.add(if is_between_words(words) { cell.spelling.trim_start() } else { cell.spelling })
+    } else if cell.character != continuation {
+      words.push_char(cell.character)
+    }
   }
 
-  text.words().list().join(" ")
+  words.truncate(words.trim_end().size)
+  words
 }
 
 // Whether the column is the second one of a wide character.
@@ -82,6 +89,8 @@ pub fn Row.blank(edit self, start: Size, end: Size) {
   if to >= @cells.size { return @cells.truncate(from) }
   for edit cell in @cells[from..to] { cell = Cell {} }
 }
+
+pub fn Row.crop(edit self, columns: Size) { @blank(columns, max(columns, @cells.size)) }
 
 pub fn Row.insert_blanks(edit self, column: Size, count: Size) {
   if column >= @cells.size { return }

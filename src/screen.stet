@@ -32,7 +32,7 @@ pub fn Screen.new(columns: Length, rows: Length) -> Screen {
 pub fn Screen.resize(edit self, columns: Length, rows: Length) {
   if (columns, rows) == (@columns, @rows) { return }
   (@columns, @rows, @top, @bottom) = (columns, rows, 0, rows - 1)
-  @page = Page.new(columns, rows)
+  @page.resize(columns, rows, @cursor.row)
   @move_to(@cursor.row, @cursor.column)
 }
 
