@@ -62,6 +62,14 @@ test "only notices, rulers and echoes are explained" {
   expect not chatter.explains(each("off", "paid 200,17 Bot", "(END) note", "up 5%"))
 }
 
+test "a search that's repeated in either direction is explained" {
+  (prompt, pattern, key) = (each("/", "?"), each("", "line 2"), each("", " N"))
+  var chatter = Chatter.new()
+  chatter.note_keys("{each("/", "?")}line 2\rN")
+  expect chatter.explains("{prompt}{pattern}{key}")
+  expect not chatter.explains(each("{prompt}secret{key}", "{prompt}{pattern} secret", "l i e"))
+}
+
 test "any echo and any notice are explained together, but not with a word that wasn't typed" (
   earlier: Text,
   letters: List<u8>,

@@ -100,6 +100,22 @@ def test_a_search_in_less_is_not_suspicious():
             window.press("q", CLEAN)
 
 
+def test_repeating_a_search_is_not_suspicious():
+    with Window('"$PROGRAM" less numbers.txt') as window:
+        window.expect("numbers.txt")
+        window.press("/00", "\n/00")
+        for key, last in ("Enter", 122), ("n", 222), ("N", 122):
+            window.press(key, f"line {last}\n:")
+        window.press("q", CLEAN)
+    with Window('"$PROGRAM" vim --clean -n -R numbers.txt') as window:
+        window.expect("Top")
+        window.press("/00", "\n/00")
+        for key, line in ("Enter", 100), ("n", 200), ("N", 100):
+            window.press(key, f" {line},6 ")
+        window.press(":q", "\n:q")
+        window.press("Enter", CLEAN)
+
+
 def test_changing_files_in_less_is_not_suspicious():
     with Window('"$PROGRAM" less -R story.txt plain.txt') as window:
         window.expect("file 1 of 2")
