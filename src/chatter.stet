@@ -38,7 +38,16 @@ pub fn Chatter.explains(self, erased: Str) -> Bool {
     or notices.any(notice => rest.strip_suffix(notice) is some(start) and @is_echo(start))
 }
 
-fn Chatter.is_echo(self, text: Str) -> Bool { @typed.contains(text.trim_prefix(":")) }
+// vim shows the last key to the right of the command that it repeats.
+fn Chatter.is_echo(self, text: Str) -> Bool {
+  @is_command(text)
+    or text.cut_last(' ') is (start, some(key)) and @typed.ends_with(key) and @is_command(start)
+}
+
+// The prompt may not have been typed, as when a search is repeated in the other direction.
+fn Chatter.is_command(self, text: Str) -> Bool {
+  @typed.contains(if text.get(0) is some(':' | '/' | '?') { text[1..] } else { text })
+}
 
 const position_characters = ascii_set("0123456789,-")
 

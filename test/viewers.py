@@ -111,7 +111,7 @@ def test_repeating_a_search_is_not_suspicious():
         window.expect("Top")
         window.press("/00", "\n/00")
         for key, line in ("Enter", 100), ("n", 200), ("N", 100):
-            window.press(key, f" {line},6 ")
+            window.press(key, f" {line},7 ")
         window.press(":q", "\n:q")
         window.press("Enter", CLEAN)
 
