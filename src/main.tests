@@ -45,6 +45,16 @@ test "a page that's drawn again and erased is reported only if it wasn't read" {
   })
 }
 
+test "markers are spelled out for a viewer that hasn't taken over the screen" {
+  with_viewer([:stdout("pay \u{202e}001\u{202c} now\r\n")], 0, () => {
+    result = run_command("viewer")
+    highlight = "\u{1b}[38;5;16m\u{1b}[48;5;226m"
+    expect result.stdout
+      == "pay {highlight}<U+202E>\u{1b}[0m001{highlight}<U+202C>\u{1b}[0m now\r\n"
+    expect result.exit_code == 0 and result.stderr.contains("safeview: 2 things were")
+  })
+}
+
 test "a viewer that's missing is named" {
   with_viewer([], 0, () => {
     result = run_command("absent")

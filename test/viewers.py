@@ -1,6 +1,7 @@
 #!/usr/bin/env python3
 """Runs real viewers through the relay, with tmux as the real terminal."""
 import os
+import re
 import shutil
 import subprocess
 import sys
@@ -16,6 +17,7 @@ if missing:
     sys.exit(0)
 
 CLEAN = "nothing suspicious was found"
+HIGHLIGHT = "\033[48;5;226m"
 ENVIRONMENT = {"PATH": os.environ["PATH"], "HOME": os.getcwd(), "LANG": "C.UTF-8", "PROGRAM": PROGRAM}
 
 with open("story.txt", "w") as story:
@@ -24,6 +26,15 @@ with open("plain.txt", "w") as story:
     story.writelines(f"line {number} is plain{' and long' * 12 * (number == 2)}\n" for number in range(1, 201))
 with open("numbers.txt", "w") as story:
     story.writelines(f"line {number}\n" for number in range(1, 301))
+with open("marks.txt", "w") as story:
+    story.writelines(
+        f"Line {number} \u200fthe minister\u200e said that the \u200fbudget\u200e would pass by Friday night.\n"
+        for number in range(1, 100)
+    )
+with open("total.txt", "w") as story:
+    story.write("The real total was 900.\nx" + "\u200b" * 400 + "y\nThe total was 100.\n")
+with open("edges.txt", "w") as story:
+    story.write("\u202e\n\u202estart\nend\u202e\n日本\u202e\n" + "f" * 80 + "\u202e\n" + "w" * 80 + "\u202eraps\n")
 with open("hostile.txt", "w") as story:
     story.write("He said \033]52;c;aGk=\007nothing\033[6n\033[c.\nShe paid \033[8mtwice\033[m.\n")
 
@@ -57,6 +68,15 @@ class Window:
         self.tmux("send-keys", key)
         return self.expect(*texts)
 
+    def rows(self):
+        """Returns the text of each row, without the hidden characters that these tests use."""
+        screen = re.sub("[\u200b\u200e\u200f\u202e]", "", self.tmux("capture-pane", "-p"))
+        return [row.rstrip() for row in screen.splitlines()]
+
+    def highlights(self):
+        """Returns the first character of each highlighted stretch."""
+        return "".join(re.findall(re.escape(HIGHLIGHT) + "(.)", self.tmux("capture-pane", "-p", "-e", "-N")))
+
     def __enter__(self):
         return self
 
@@ -87,6 +107,29 @@ def test_less_pages_in_color():
         window.press("G", "line 200 ", "(END)")
         window.press("b", "line 155 ", "\n:")
         assert "line" not in window.press("q", "before", CLEAN)
+
+
+def test_hidden_characters_cost_no_text_in_less():
+    pages = ((" ", "Line 46 "), (" ", "Line 69 "), ("b", "Line 24 "), ("g", "Line 1 "), ("/Line 70\r", "Line 92 "))
+    for name, turns, highlights, marker in (
+        ("marks.txt", pages, " r t" * 23, "<U+200F>"),
+        ("total.txt", (), "x", "<U+200B>" * 3),
+        ("edges.txt", (), " sd fw", "<U+202E>"),
+    ):
+        command = f'"$PROGRAM" less -R {name} 2> report; echo ended'
+        with Window(f"less -R {name}") as bare, Window(command) as window:
+            for each in bare, window:
+                each.expect(name)
+            assert window.rows() == bare.rows(), window.rows()
+            assert window.highlights() == highlights, window.highlights()
+            for keys, text in turns:
+                for each in bare, window:
+                    each.press(keys, text, "night.\n:")
+                assert window.rows() == bare.rows(), window.rows()
+                assert window.highlights() == highlights, window.highlights()
+            window.press("q", "ended")
+        report = open("report").read()
+        assert marker in report and "erased" not in report, report
 
 
 def test_a_search_in_less_is_not_suspicious():
