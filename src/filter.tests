@@ -1,3 +1,4 @@
+import unicode
 import extra/tui
 import ./report
 
@@ -201,3 +202,126 @@ test "another emulator never draws a letter in its background's color" (steps: L
 }
 
 fn is_red(color: tui.Color) -> Bool { color is :red | :numbered(1 | 160 | 196) | :rgb(255, 0, 0) }
+
+// `stand_in` takes up as many columns as a terminal gives the hidden character.
+table Hidden  | text: Str                   | stand_in: Str {
+  override    | "\u{202e}"                  | ""
+  run         | "\u{200b}\u{200b}\u{e0068}" | ""
+  control     | "\u{1}"                     | ""
+  soft_hyphen | "\u{ad}"                    | " "
+  filler      | "\u{3164}"                  | "\u{3000}"
+}
+
+table Writing | text: Str {
+  letter      | "a"
+  word        | "word"
+  space       | " "
+  colored     | "\u{1b}[31mr\u{1b}[m"
+  accented    | "e\u{301}"
+  wide        | "日"
+}
+
+table Action        | text: Str {
+  backspace         | "\u{8}"
+  tab               | "\t"
+  return_           | "\r"
+  line_feed         | "\n"
+  reverse_line_feed | "\u{1b}M"
+  home              | "\u{1b}[H"
+  last_column       | "\u{1b}[8G"
+  save              | "\u{1b}7"
+  restore           | "\u{1b}8"
+  erase_right       | "\u{1b}[K"
+  erase_left        | "\u{1b}[1K"
+  erase_below       | "\u{1b}[J"
+  blank             | "\u{1b}[X"
+  insert            | "\u{1b}[@"
+  delete            | "\u{1b}[P"
+  insert_line       | "\u{1b}[L"
+  delete_line       | "\u{1b}[M"
+  inserting         | "\u{1b}[4h"
+  replacing         | "\u{1b}[4l"
+  no_wrap           | "\u{1b}[?7l"
+}
+
+type Stroke = hidden(Hidden) | write(Writing) | act(Action)
+
+// A full-screen viewer's page of 8 columns and 3 rows, as another emulator shows it.
+type FullScreen { filter: Filter = Filter.new(8, 3, 20), pane: tui.Pane = tui.Pane.new(8, 3, 0) }
+
+fn FullScreen.new() -> FullScreen {
+  var screen = FullScreen {}
+  screen.push("\u{1b}[?1049h")
+  screen
+}
+
+fn FullScreen.push(edit self, printed: [u8]) {
+  @filter.push(printed)
+  _ = @pane.push(@filter.take_output())
+}
+
+fn FullScreen.rows(self) -> List<Text> {
+  @pane.frame(0).text().lines().map(line => "{line.trim_end()}")
+}
+
+fn FullScreen.highlighted_columns(self, row: Size) -> List<Size> {
+  var columns = List<Size>(), at = 0
+  for run in @pane.row(row) {
+    end = at + unicode.display_width(run.text)
+    if run.style.background == :numbered(226) {
+      for column in at..end { columns.push(column) }
+    }
+
+    at = end
+  }
+
+  columns
+}
+
+test "whatever a full-screen viewer draws, hidden characters change none of its text" (
+  strokes: List<Stroke>,
+) {
+  var page = FullScreen.new(), without = FullScreen.new()
+  for stroke in strokes {
+    (text, plain) = match stroke {
+      :hidden(hidden) => (hidden.text, hidden.stand_in)
+      :write(writing) => (writing.text, writing.text)
+      :act(action) => (action.text, action.text)
+    }
+
+    page.push(text)
+    without.push(plain)
+    expect page.rows() == without.rows()
+    expect page.pane.push("\u{1b}[6n") == without.pane.push("\u{1b}[6n")
+  }
+}
+
+type Word = hidden(Hidden) | write(Writing)
+
+test "a full-screen row is highlighted beside each hidden character, and nowhere else" (
+  words: List<Word>,
+) {
+  var line = "", width = 0, places = List<Size>()
+  for word in words {
+    (text, plain) = match word {
+      :hidden(hidden) => (hidden.text, hidden.stand_in)
+      :write(:colored) => (Writing.colored.text, "r")
+      :write(writing) => (writing.text, writing.text)
+    }
+
+    if width + unicode.display_width(plain) > 8 { break }
+    if word is :hidden(_) { places.push(width) }
+    line.add(text)
+    width += unicode.display_width(plain)
+  }
+
+  // vim may move the cursor to where it is already, and less draws a row over itself to search.
+  in_place = if width < 8 { "\u{1b}[1;{width + 1}H\u{1b}[J" } else { "" }
+  ending = each("", "\r\nnext", "\u{1b}[m\u{1b}[K\r\n", in_place, "\r{line}\r\n")
+  var page = FullScreen.new()
+  page.push("{line}{ending}")
+  columns = page.highlighted_columns(0)
+  for place in places { expect columns.has(place) or columns.has(place - 1) }
+  for column in columns { expect places.any(place => place - 2 <= column <= place + 1) }
+  expect page.highlighted_columns(1).is_empty()
+}
