@@ -41,7 +41,10 @@ pub fn Chatter.explains(self, erased: Str) -> Bool {
 // vim shows the last key to the right of the command that it repeats.
 fn Chatter.is_echo(self, text: Str) -> Bool {
   @is_command(text)
-    or text.cut_last(' ') is (start, some(key)) and @typed.ends_with(key) and @is_command(start)
+    or text.cut_last(' ') is (start, some(key))
+      and key.size == 1
+      and @typed.ends_with(key)
+      and @is_command(start)
 }
 
 // The prompt may not have been typed, as when a search is repeated in the other direction.
@@ -77,6 +80,12 @@ test "a search that's repeated in either direction is explained" {
   chatter.note_keys("{each("/", "?")}line 2\rN")
   expect chatter.explains("{prompt}{pattern}{key}")
   expect not chatter.explains(each("{prompt}secret{key}", "{prompt}{pattern} secret", "l i e"))
+}
+
+test "only one key is explained beside a command" {
+  var chatter = Chatter.new()
+  chatter.note_keys("secret")
+  expect not chatter.explains("secret secret")
 }
 
 test "any echo and any notice are explained together, but not with a word that wasn't typed" (
