@@ -1,7 +1,10 @@
 # Notes
 
 ## Open questions
-There are none.
+- **May an overlong sequence's text go only to the report, on a full-screen viewer's page?** `less -R`
+  passes on a color or a link of any length, and gives it no room. Past 1,024 bytes the relay shows
+  it as text, as rule 3 asks, and that can push rows off the page, against rule 9. Rule 3 wins for
+  now, and the rows that were pushed off unread are quoted in the report.
 
 ## Rules that must always hold
 1. Only complete, permitted control sequences reach my terminal, and removing one never lets its
@@ -10,18 +13,24 @@ There are none.
    never has a file's words or presses Enter.
 3. A sequence that never ends can't swallow unlimited text.
 4. Text whose color matches its background, or that's marked as concealed, is always made visible.
-5. A character that reverses the reading order is shown to me, and never obeyed.
+5. A character that reverses the reading order is always pointed out, and never obeyed.
 6. Afterward I see what was blocked and the words around it, and that report is safe to print.
 7. Ordinary paging and color still work, and I get my terminal back as it was.
 8. Erasing passes as ordinary drawing, but words that are erased before I've had any chance to read
    them are quoted in the report.
+9. Pointing out a hidden character never costs me any other text on a full-screen viewer's page.
 
 ## Other rules
 - A blocked sequence leaves no mark on the screen, so the viewer's layout is kept. Invisible
   characters, stray control characters and bytes that aren't UTF-8 are shown as `<U+202E>` or `<9B>`,
-  which may make a line longer than the viewer expects.
+  which may make a line longer than the viewer expects, unless the viewer has taken over the screen.
+- A viewer has taken over the screen while it uses the terminal's alternate screen. There, a hidden
+  character's sign is the highlight on the character before it. At the start of a row, or just after
+  an emoji, a wide character or a script from Devanagari on, it's on the cell after, even a blank
+  one, unless the row is full. One that takes up room, such as a soft hyphen, becomes a highlighted
+  blank of its width. Control characters and bytes that aren't UTF-8 take up none.
 - A sequence is given up on after 1,024 bytes, at a control character such as a line's end, or when
-  the viewer has been silent for a second. It's then shown as `<ESC>` and its text.
+  the viewer has been silent for a second. It's then shown as `<ESC>`, or its sign, and its text.
 - Nearly equal colors count as matching: 3, 4 and 2 times their differences in red, green and blue
   add up to less than 320. Spaces in matching colors aren't reported.
 - The terminal gets a second to say what its colors are. Those that it doesn't give are taken to be a
@@ -34,8 +43,8 @@ There are none.
   a page reported that was only skipped.
 - A row that was on the screen when the screen last counted as read isn't reported if the same words
   are drawn again and erased, in any colors, at any place and with any spacing between them. Any
-  other difference makes a row new, even an accent or a space inside a word. Drawing a row twice
-  doesn't make it read.
+  other difference makes a row new, even an accent, a hidden character or a space inside a
+  word. Drawing a row twice doesn't make it read.
 - A viewer's own notices, rulers and echoes of keys aren't reported as erased, even where they share
   a row, as when less changes files or a search is repeated. Nor is the doubled character with which
   vim wraps a line. A row that vim covers with `@@@` is, since a file could too.

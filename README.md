@@ -25,6 +25,15 @@ Here is a hostile file, and what you see of it:
 
     safeview: 2 things were blocked or exposed.
 
+An invisible character, or one that changes the reading order, is spelled out as a marker such as
+`<U+202E>`. While a viewer has taken over the screen, as less and vim do, there's no room for that.
+The character or the blank beside it is highlighted instead, so each row keeps its text, and the
+report spells it out.
+
+`more` and `less -X` don't take over the screen, so they get markers, as cat does. They don't know
+that those make a line longer. So the top of a page may scroll away, and you have to look for it in
+your terminal's scrollback, and paging back may garble rows. Use plain `less` for such a file.
+
 The report goes to standard error, and lists 20 findings of each kind and counts the rest. For more,
 put `--limit 1000` before the viewer. The exit code is the viewer's, or 128 plus a signal's number.
 It's 2 for a wrong option, 125 if safeview itself failed, 126 if the viewer can't be run and 127 if
@@ -49,9 +58,14 @@ it wasn't found.
 - That paging and color work, with less and vim in tmux, and that keys, resizing, signals and piped
   input work on real pseudo-terminals.
 - That the report has each finding and its words, and that invisible characters get their markers.
-- That text which is erased before you could read it is quoted in the report. This rests on a model
-  of the screen, which is compared with another emulator. A terminal that measures a character's
-  width differently, or rewraps its lines after a resize, can get out of step with it.
+- That on a full-screen viewer's page, hidden characters are highlighted where they stand, and
+  change no row's text.
+- That text which is erased before you could read it is quoted in the report, and that a row you've
+  just read isn't.
+
+Those last two rest on a model of the screen, which is compared with another emulator. A terminal
+that measures a character's width differently, or rewraps its lines after a resize, can get out of
+step with it.
 
 That no control character is ever printed as text is also checked at run time.
 
@@ -60,4 +74,6 @@ That no control character is ever printed as text is also checked at run time.
   example, less applies a file's backspaces itself unless you give it `-U`.
 - It can't tell skipping from hiding. Lines that fly past unread, as after `50j` in less, may be
   reported as erased. A page that you've read and that's only drawn again, as in a search, isn't.
+- A sequence that goes on for over 1,024 bytes is shown as text even in a full-screen viewer, where
+  it can push rows off the page. Those that you hadn't read are quoted in the report.
 - It isn't a sandbox. The viewer runs with your rights.

@@ -1,4 +1,5 @@
 // Turns what a viewer prints into what the real terminal is sent.
+import unicode
 import ./answers { Question }
 import ./characters
 import ./charsets { Charsets }
@@ -12,12 +13,14 @@ import ./output { Output, Printable }
 import ./palette { Palette }
 import ./policy
 import ./scanner
-import ./screen { Length, Screen }
+import ./screen { Length, Screen, Sign }
 import ./styles { Pen }
 
 // A pager may take an answer for a command to redraw, and so ask again without end. This is how
 // many answers it gets before the editor presses a key or the viewer stops.
 const max_answers_in_a_row = 16
+
+const wide_space = '\u{3000}'
 
 pub type Filter {
   output: Output = Output.new(),
@@ -121,7 +124,8 @@ fn Filter.handle_character(edit self, character: Char) {
     :print(printable) => @show_text(@charsets.translate(printable))
     :obey(control) => @draw(:control(control))
     :shift(to_second) => @charsets.apply(:shift(to_second))
-    :mark(kind) => @show_marker(kind, markers.for_character(character))
+    :mark(kind) =>
+      @show_marker(kind, markers.for_character(character), unicode.char_width(character))
     :drop => {}
   }
 }
@@ -175,6 +179,7 @@ fn Filter.draw(edit self, command: Command) {
   @output.draw(command)
   @screen.apply(command)
   @note_erased()
+  if @screen.waiting_sign() is some(sign) { @draw_sign(sign) }
   match command {
     :save_cursor | :switch(:alternate_screen, true) => @saved_pen = @ink.pen
     :restore_cursor | :switch(:alternate_screen, false) => @set_pen(@saved_pen)
@@ -191,21 +196,53 @@ fn Filter.show_text(edit self, character: Printable) {
   }
 }
 
-fn Filter.show_marker(edit self, kind: Kind, marker: Str) {
-  marker_ink = Ink.new(@ink.palette, Pen { style: highlight })
-  for character in marker.chars { @print(character, marker_ink) }
+// `width` is how many columns a terminal would have given to what's hidden. On a full-screen
+// viewer's page it gets just as many.
+fn Filter.show_marker(edit self, kind: Kind, marker: Str, width: Size = 0) {
+  if @screen.is_taken_over() {
+    @show_sign(marker, width)
+  } else {
+    ink = @highlight_ink()
+    for character in marker.chars { @print(character, ink) }
+  }
+
   @journal.add_exposed(kind, marker)
 }
 
-fn Filter.print(edit self, character: Printable, ink: Ink) {
+fn Filter.show_sign(edit self, marker: Str, width: Size) {
+  if width > 0 {
+    @print(if width == 1 { ' ' } else { wide_space }, @highlight_ink(), marker)
+  } else if @screen.point_out(marker) is some(sign) {
+    @draw_sign(sign)
+  }
+
+  @previous = '\u{0}'  // A joiner can't shape this, and repeating it prints nothing.
+}
+
+fn Filter.highlight_ink(self) -> Ink { Ink.new(@ink.palette, Pen { style: highlight }) }
+
+// This changes only a cell's colors, so the screen has nothing to follow.
+fn Filter.draw_sign(edit self, sign: Sign) {
+  ink = @highlight_ink()
+  for command in sign.before { @output.draw(command) }
+  for character in sign.text.chars { @output.print(character, ink) }
+  for command in sign.after { @output.draw(command) }
+}
+
+fn Filter.print(edit self, character: Printable, ink: Ink, marker: Str = "") {
   if @screen.would_pile_up(character) {
     @draw(:control(:carriage_return))
     @draw(:control(:line_feed))
   }
 
   @previous = character
-  @output.print(character, ink)
-  @screen.print(character)
+  if @screen.is_sign_waiting() {
+    @output.print(character, @highlight_ink())
+  } else {
+    @output.print(character, ink)
+  }
+
+  @screen.print(character, marker)
   @note_erased()
 }
 

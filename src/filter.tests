@@ -203,6 +203,27 @@ test "another emulator never draws a letter in its background's color" (steps: L
 
 fn is_red(color: tui.Color) -> Bool { color is :red | :numbered(1 | 160 | 196) | :rgb(255, 0, 0) }
 
+// Returns what's sent for a full-screen viewer's page, with each highlighted stretch between ⟦ and
+// ⟧.
+fn signed(text: [u8]) -> Text {
+  var filter = Filter.new(80, 24, 20)
+  filter.push("\u{1b}[?1049h")
+  _ = filter.take_output()
+  filter.push(text)
+  with_brackets(filter.take_output().utf8_lossy()).replace("\u{1b}[1D", "←")
+}
+
+test signed {
+  "a\u{202e}\u{200b}b"  => "a←⟦a⟧b"
+  "e\u{301}\u{202e}b"   => "e\u{301}←⟦e\u{301}⟧b"
+  "\u{202e}ab"          => "⟦ ←a⟧b"
+  "❤\u{fe0f}\u{200e}ab" => "❤\u{fe0f}⟦ ←a⟧b"
+  "a\u{ad}b"            => "a⟦ ⟧b"
+  ['a', 0xff, 'b']      => "a←⟦a⟧b"
+  "é\u{200b}\u{200d}b"  => "é←⟦é⟧b"
+  "\u{1b}]0;one\r\n"    => "⟦ ←]⟧0;one\r\n"
+}
+
 // `stand_in` takes up as many columns as a terminal gives the hidden character.
 table Hidden  | text: Str                   | stand_in: Str {
   override    | "\u{202e}"                  | ""

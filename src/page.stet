@@ -71,9 +71,8 @@ pub fn Page.write(edit self, row: Size, column: Size, character: Char, width: Si
   @rows[row].write(column, character, width)
 }
 
-pub fn Page.add_accent(edit self, row: Size, column: Size, accent: Char) {
-  @rows[row].add_accent(column, accent)
-}
+// This is only for changes that lose no text.
+pub fn Page.row(self, row: Size) -> edit Row { @rows[row] }
 
 pub fn Page.erase(edit self, row: Size, start: Size, end: Size) {
   @give_up(row, start, end)

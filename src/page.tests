@@ -86,6 +86,13 @@ test "new words are quoted even if they're printed over a row that was drawn aga
   expect erased_after("paid 1000", "\rpaid 1000\rpaid 100\u{1b}[K") == ["paid 100"]
 }
 
+test "a full-screen row's hidden characters are part of its words, and are quoted as markers" {
+  line = "\u{200f}a\u{202e}\u{200b} 日\u{200e}b\u{ad}c"
+  expect erased_after(line, "\r{line}\r{line}").is_empty()
+  expect erased_after("a 日b c", "\r{line}") == ["<U+200F>a<U+202E><U+200B> 日<U+200E>b<U+00AD>c"]
+  expect erased_after("a\u{200b}b", "\ra\u{202e}b") == ["a<U+202E>b"]
+}
+
 test "a row that the alternate screen covered wasn't read with it" {
   var filter = Filter.new(20, 4, 20)
   filter.push("secret\u{1b}[?1049h")

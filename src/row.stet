@@ -4,13 +4,19 @@
 // Stands for the second cell of a wide character.
 const continuation = '\u{0}'
 
-// Terminals keep far fewer accents on one character than this, and a file could send millions.
-const max_spelling_bytes = 64
+// Terminals keep fewer accents on one character than this, and a file could send millions. Markers
+// past the limit are still in the report, under their own heading.
+pub const max_spelling_bytes = 64
+
+// Latin, Greek, Cyrillic, Hebrew and Arabic come before this. The scripts of India, wide
+// characters, joiners and emoji don't.
+const first_joining = '\u{900}'
 
 data Cell {
   character: Char = ' ',
-  spelling: Text = "",  // the character with its accents, if it has any
+  spelling: Text = "",  // the character with its accents and markers, if it has any
   is_unread: Bool = false,
+  has_sign: Bool = false,  // whether it's highlighted for a hidden character, as it is with markers
 }
 
 fn Cell.has_unread_text(self) -> Bool { @is_unread and @character != ' ' }
@@ -74,17 +80,54 @@ fn Row.put(edit self, column: Size, character: Char) {
   if column == @cells.size { @cells.push(cell) } else { @cells[column] = cell }
 }
 
+// Returns the column in which the character that takes up this one begins.
+fn Row.start_of(self, column: Size) -> Size {
+  if @is_continued_at(column) { column - 1 } else { column }
+}
+
 // Adds a character that has no width to the one that takes up this column.
 pub fn Row.add_accent(edit self, column: Size, accent: Char) {
   @cells.grow_to(column + 1, Cell {})
-  edit cell = @cells[if @is_continued_at(column) { column - 1 } else { column }]
+  edit cell = @cells[@start_of(column)]
   if cell.spelling.is_empty() { cell.spelling.push_char(cell.character) }
   if cell.spelling.size < max_spelling_bytes { cell.spelling.push_char(accent) }
 }
 
+// Takes a cell that has its sign, since a marker mustn't be printed with the cell's text.
+pub fn Row.add_marker(edit self, column: Size, marker: Str) {
+  edit cell = @cells[@start_of(column)]
+  if cell.spelling.is_empty() { cell.spelling.push_char(cell.character) }
+  if cell.spelling.size < max_spelling_bytes { cell.spelling.add(marker) }
+}
+
+// Returns the columns and the text that have to be printed in the highlight, unless they have been.
+pub fn Row.add_sign(edit self, column: Size) -> (Size, Size, Text)? {
+  @cells.grow_to(column + 1, Cell {})
+  start = @start_of(column)
+  end = if @is_continued_at(start + 1) { start + 2 } else { start + 1 }
+  edit cell = @cells[start]
+  if cell.has_sign { return none }
+  cell.has_sign = true
+  (start, end, if cell.spelling.is_empty() { "{cell.character}" } else { copy cell.spelling })
+}
+
+// Takes a cell that has just been printed in the highlight.
+pub fn Row.note_sign(edit self, column: Size, take spelling: Text) {
+  @cells[column].spelling = spelling
+  @cells[column].has_sign = true
+}
+
+// Whether every terminal gives this cell's character one column of its own.
+pub fn Row.stands_alone(self, column: Size) -> Bool {
+  [column - 1, column].all(at => {
+    cell = @cells.get(at) else return true
+    cell.character < first_joining and cell.spelling.chars.all(each => each < first_joining)
+  })
+}
+
 // A wide character that loses either half is lost altogether.
 pub fn Row.blank(edit self, start: Size, end: Size) {
-  from = if @is_continued_at(start) { start - 1 } else { start }
+  from = @start_of(start)
   to = if @is_continued_at(end) { end + 1 } else { end }
   if to >= @cells.size { return @cells.truncate(from) }
   for edit cell in @cells[from..to] { cell = Cell {} }

@@ -1,8 +1,11 @@
 // Follows the real terminal's cursor, modes and text, and keeps it from doing what can't be
 // followed.
+part signs
+
 import unicode
 import ./drawing { Change, Command, Count, Mode, Motion, Part }
 import ./page { Page }
+import ./row
 
 pub type Length = Int where 1 <= it <= 0xffff
 pub type Offset = Int where 0 <= it < 0xffff
@@ -11,6 +14,7 @@ pub type Offset = Int where 0 <= it < 0xffff
 pub data Position { row: Offset = 0, column: Offset = 0 }
 
 const tab_width = 8
+const to_last_column = Command.move(:to_column, 9999)
 
 pub type Screen {
   pub readonly rows: Length,
@@ -23,6 +27,7 @@ pub type Screen {
   main_cursor: Position = Position {},  // where the cursor was before the alternate screen
   changed_modes: List<Mode> = [],
   page: Page,
+  waiting_markers: Text = "",  // of the hidden characters whose sign is on the cursor's cell
 }
 
 pub fn Screen.new(columns: Length, rows: Length) -> Screen {
@@ -34,6 +39,7 @@ pub fn Screen.resize(edit self, columns: Length, rows: Length) {
   (@columns, @rows, @top, @bottom) = (columns, rows, 0, rows - 1)
   @page.resize(columns, rows, @cursor.row)
   @move_to(@cursor.row, @cursor.column)
+  @waiting_markers.clear()
 }
 
 pub fn Screen.mark_read(edit self) { @page.mark_read() }
@@ -74,7 +80,7 @@ pub fn Screen.preparation(self, command: Command) -> Command? {
     :change(:insert_lines | :delete_lines, _) => :control(:carriage_return)
     :control(:bell | :carriage_return) | :move_to(_, _) | :move(:to_column, _) => none
     :switch(:cursor_keys | :keypad | :visible_cursor | :bracketed_paste | :inserting, _) => none
-    else => if @is_line_full { :move(:to_column, 9999) } else { none }
+    else => if @is_line_full { to_last_column } else { none }
   }
 }
 
@@ -115,11 +121,15 @@ fn Screen.column_before_cursor(self) -> Size? {
   if @is_line_full { @cursor.column } else { Size.of(@cursor.column - 1) }
 }
 
-// Takes a character that wouldn't pile up.
-pub fn Screen.print(edit self, character: Char) {
+// Takes a character that wouldn't pile up. If it's a blank in place of a hidden character, `marker`
+// is that one's.
+pub fn Screen.print(edit self, character: Char, marker: Str = "") {
   width = @width(character)
   if width == 0 {
-    if @column_before_cursor() is some(column) { @page.add_accent(@cursor.row, column, character) }
+    if @column_before_cursor() is some(column) {
+      @page.row(@cursor.row).add_accent(column, character)
+    }
+
     return
   }
 
@@ -131,12 +141,19 @@ pub fn Screen.print(edit self, character: Char) {
   (row, column) = (@cursor.row, @cursor.column)
   if @is_on(:inserting) { @page.insert_blanks(row, column, width) }
   @page.write(row, column, character, width)
+  if @is_sign_waiting() or not marker.is_empty() {
+    var spelling = replace(edit @waiting_markers, "")
+    if marker.is_empty() { spelling.push_char(character) } else { spelling.add(marker) }
+    @page.row(row).note_sign(column, spelling)
+  }
+
   @is_line_full = column + width == @columns
   @cursor.column = min(column + width, @columns - 1)
 }
 
 // Takes a command that isn't ignored, after its preparation.
 pub fn Screen.apply(edit self, command: Command) {
+  start = @cursor
   match command {
     :control(:bell) => {}
     :control(:backspace) => @move(:left, 1)
@@ -157,6 +174,8 @@ pub fn Screen.apply(edit self, command: Command) {
     }
     :switch(mode, is_on) => @switch(mode, is_on)
   }
+
+  if @cursor != start or not spares_hidden_character(command) { @waiting_markers.clear() }
 }
 
 fn Screen.line_feed(edit self) {

@@ -33,5 +33,10 @@ view(b"".join(generator.choices(pieces, k=SIZE // 2)))
 shown, _ = view(b"\x1b]52;c;" + b"a" * SIZE + b"\x07")
 assert shown.count("a") == SIZE
 
+# On a full-screen page, a flood of accents and hidden characters gets its cell printed only once more.
+shown, report = view(("\x1b[?1049hx" + "\u0301\u200b" * (SIZE // 5) + "y").encode())
+assert shown.replace("\u0301", "").strip() == "xxy" and "<U+200B>" in report
+view(b"\x1b[?1049h" + b"".join(generator.choices(pieces, k=SIZE // 4)))
+
 shown, report = view(b"".join(b"\x1b]0;%d\x07word " % number for number in range(300000)))
 assert shown.count("word") == 300000 and "300,000 things" in report

@@ -75,7 +75,9 @@ class Window:
 
     def highlights(self):
         """Returns the first character of each highlighted stretch."""
-        return "".join(re.findall(re.escape(HIGHLIGHT) + "(.)", self.tmux("capture-pane", "-p", "-e", "-N")))
+        # Within one capture, tmux doesn't repeat a color that carries on from the row before.
+        rows = [self.tmux("capture-pane", "-p", "-e", "-N", "-S", str(row), "-E", str(row)) for row in range(24)]
+        return "".join(re.findall(re.escape(HIGHLIGHT) + "(.)", "".join(rows)))
 
     def __enter__(self):
         return self
