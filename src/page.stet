@@ -58,6 +58,11 @@ fn crop(edit screen: List<Row>, columns: Size, rows: Size) {
 pub fn Page.swap_screens(edit self) { swap(edit @rows, edit @covered) }
 
 pub fn Page.write(edit self, row: Size, column: Size, character: Char, width: Size) {
+  if column < @rows[row].size() { @make_room(row, column, character, width) }
+  @rows[row].write(column, character, width)
+}
+
+fn Page.make_room(edit self, row: Size, column: Size, character: Char, width: Size) {
   // What's printed over such a row is new text, even where it begins the same way.
   if column == 0 and @is_drawn_again(row) { @rows[row].mark_read() }
 
@@ -68,7 +73,7 @@ pub fn Page.write(edit self, row: Size, column: Size, character: Char, width: Si
     else => @give_up(row, column, column + width)
   }
 
-  @rows[row].write(column, character, width)
+  @rows[row].blank(column, column + width)
 }
 
 // This is only for changes that lose no text.

@@ -27,6 +27,8 @@ pub type Row { cells: List<Cell> = [] }  // The cells past the end are blank.
 
 pub fn Row.new() -> Row { Row {} }
 
+pub fn Row.size(self) -> Size { @cells.size }
+
 pub fn Row.mark_read(edit self) {
   for edit cell in @cells { cell.is_unread = false }
 }
@@ -68,8 +70,8 @@ pub fn Row.is_continued_at(self, column: Size) -> Bool {
   @cells.get(column)?.character == continuation
 }
 
+// Takes columns that are blank.
 pub fn Row.write(edit self, column: Size, character: Char, width: Size) {
-  if column < @cells.size { @blank(column, column + width) }
   @put(column, character)
   if width == 2 { @put(column + 1, continuation) }
 }
