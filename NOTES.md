@@ -25,8 +25,8 @@
   characters, stray control characters and bytes that aren't UTF-8 are shown as `<U+202E>` or `<9B>`,
   which may make a line longer than the viewer expects, unless the viewer has taken over the screen.
 - A viewer has taken over the screen while it uses the terminal's alternate screen. There, a hidden
-  character's sign is the highlight on the character before it. At the start of a row, or just after
-  an emoji, a wide character or a script from Devanagari on, it's on the cell after, even a blank
+  character's sign is the highlight on the character before it. At the start of a row, or within two
+  columns after a character from U+0900 on, such as an emoji, it's on the cell after, even a blank
   one, unless the row is full. One that takes up room, such as a soft hyphen, becomes a highlighted
   blank of its width. Control characters and bytes that aren't UTF-8 take up none.
 - A sequence is given up on after 1,024 bytes, at a control character such as a line's end, or when
@@ -43,8 +43,9 @@
   a page reported that was only skipped.
 - A row that was on the screen when the screen last counted as read isn't reported if the same words
   are drawn again and erased, in any colors, at any place and with any spacing between them. Any
-  other difference makes a row new, even an accent, a hidden character or a space inside a
-  word. Drawing a row twice doesn't make it read.
+  other difference makes a row new, even an accent, a hidden character or a space inside a word.
+  Drawing a row twice doesn't make it read. Only about 64 bytes of the accents and markers on one
+  character are compared and quoted.
 - A viewer's own notices, rulers and echoes of keys aren't reported as erased, even where they share
   a row, as when less changes files or a search is repeated. Nor is the doubled character with which
   vim wraps a line. A row that vim covers with `@@@` is, since a file could too.
