@@ -4,7 +4,9 @@ import exec
 import io
 import sockets
 import system
+import terminal
 import ./filter { Filter }
+import ./markers
 import ./permitted { is_safe }
 import ./relay
 import ./report
@@ -16,7 +18,36 @@ claim before io.write_stdout(bytes) {
   is_safe(bytes) or bytes == survey.questions.bytes and not exec.start called
 }
 
-claim never uses Stdout except [io.write_stdout, cli.read, cli.report]  // These print the help.
+// Standard error is the terminal too.
+claim before Stderr.write(bytes) { is_safe(bytes) }
+
+// The help and a wrong option's message are the library's, and come before any file is read.
+claim before cli.read { not exec.start called }
+claim before cli.report { not exec.start called }
+
+// There's no other way to reach the terminal, such as the log, /dev/tty or another program.
+claim never uses Stdout except [io.write_stdout, cli.read, cli.report]
+claim never uses Log except [Stderr.write, cli.report]
+claim never uses files except [exec.start]
+claim never uses Terminal.set_exit_sequence
+claim never uses Exec.standard_stream except [terminal.take_over_input]
+claim never uses Exec.spawn except [exec.start]
+
+// The viewer prints only to a terminal of its own. It gets the relay's input only if that isn't the
+// terminal, which it could write to.
+claim before exec.start(_, options) {
+  options.output is :terminal and options.error is :terminal and options.extra_fds.is_empty()
+}
+
+claim before exec.start(_, options) {
+  match options.input {
+    :terminal | :discard => true
+    :inherit =>
+      Terminal.is_terminal(:input) returned false and terminal.take_over_input never returned _
+    :conn(_) => Terminal.is_terminal(:input) returned false
+    else => false
+  }
+}
 
 // Runs a viewer, such as `less -R story.txt`, and keeps the files that it shows from controlling
 // the terminal.
@@ -36,10 +67,7 @@ const not_found: u8 = 127
 fn main() -> u8 {
   options = cli.read<Options>("safeview") catch e { return cli.report(e) }
   if not expects_utf8(locale()) {
-    return io.report(
-      relay_failed,
-      "safeview: this needs a UTF-8 terminal, and the locale isn't one",
-    )
+    return complain(relay_failed, "safeview: this needs a UTF-8 terminal, and the locale isn't one")
   }
 
   viewer = exec.any_program(options.viewer.setting(), options.arguments.texts())
@@ -50,11 +78,11 @@ fn main() -> u8 {
   }) catch e {
     name = options.viewer.text()
     return match e {
-      relay.Failure(:not_found) => io.report(not_found, "safeview: can't find {name}")
-      relay.Failure(:not_runnable) => io.report(not_runnable, "safeview: can't run {name}")
+      relay.Failure(:not_found) => complain(not_found, "safeview: can't find {name}")
+      relay.Failure(:not_runnable) => complain(not_runnable, "safeview: can't run {name}")
       relay.Failure(:system(task, cause)) =>
-        io.report(relay_failed, "safeview: can't {task}: {cause}")
-      io.Error(cause) => io.report(relay_failed, "safeview: output was lost: {cause}")
+        complain(relay_failed, "safeview: can't {task}: {cause}")
+      io.Error(cause) => complain(relay_failed, "safeview: output was lost: {cause}")
     }
   }
 
@@ -63,7 +91,7 @@ fn main() -> u8 {
   match ending {
     :exited(code) => u8(code)
     :killed(number) => u8(128 + number)
-    :gone | :timed_out => io.report(relay_failed, "safeview: the viewer didn't end")
+    :gone | :timed_out => complain(relay_failed, "safeview: the viewer didn't end")
   }
 }
 
@@ -84,8 +112,11 @@ fn expects_utf8(locale_name: Str) -> Bool {
 }
 
 fn print_report(filter: Filter) {
-  claim before Stderr.write(bytes) { is_safe(bytes) }
-
   // If this fails, there's nowhere left to say so.
   _ = Stderr.write(report.render(filter.journal).bytes)
+}
+
+fn complain(exit_code: u8, message: LogLine) -> u8 {
+  _ = Stderr.write(report.render_lines([markers.spell_out("{message}")]).bytes)
+  exit_code
 }

@@ -63,6 +63,14 @@ test "a viewer that's missing is named" {
   })
 }
 
+test "an error doesn't pass on the control characters in a name" {
+  with_viewer([], 0, () => {
+    result = run_command("a\u{1b}[21t\u{202e}\u{200b}")
+    expect result.exit_code == 127 and result.stderr.starts_with("safeview: can't find \"a")
+    expect result.stderr.trim_end().bytes.all(byte => byte is ' '..='~')
+  })
+}
+
 test "text isn't held back while the viewer waits for a key" {
   with_viewer([:stdout("\u{1b}]0;--More--"), :read_until("q")], 0, () => {
     process = start_command("viewer", has_terminal: true)

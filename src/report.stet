@@ -4,10 +4,13 @@ import ./ink { Ink }
 import ./journal { Journal }
 import ./output { Output }
 
-pub fn render(journal: Journal) -> Output {
+pub fn render(journal: Journal) -> Output { render_lines(lines(journal)) }
+
+// Takes lines that have no control characters.
+pub fn render_lines(texts: [Text]) -> Output {
   var output = Output.new()
   ink = Ink.plain()
-  for line in lines(journal) {
+  for line in texts {
     for character in line.chars { output.print(character, ink) }
     output.draw(:control(:line_feed))
   }
