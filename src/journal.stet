@@ -29,6 +29,9 @@ pub fn Journal.new(limit_per_kind: Size) -> Journal {
 
 pub fn Journal.omitted(self, kind: Kind) -> Int { @tallies[Int(kind)].omitted }
 
+// Whether nothing has been found.
+pub fn Journal.is_empty(self) -> Bool { @tallies.all(tally => tally == Tally {}) }
+
 // Notes a character that was shown.
 pub fn Journal.add_character(edit self, character: Char) {
   if character == ' ' and (@recent.is_empty() or @recent.ends_with(" ")) { return }

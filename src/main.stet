@@ -76,6 +76,8 @@ fn main() -> u8 {
   (ending, signal) = sockets.until_signal([:term, :int, :hup, :quit], 5s, () => {
     relay.run(viewer, edit filter)
   }) catch e {
+    // The viewer didn't get to the end, so a file in which nothing was found isn't called clean.
+    if not filter.journal.is_empty() { print_report(filter) }
     name = options.viewer.text()
     return match e {
       relay.Failure(:not_found) => complain(not_found, "safeview: can't find {name}")

@@ -136,6 +136,17 @@ def test_it_works_without_a_terminal():
     assert (result.returncode, result.stdout) == (0, text.replace(b"\n", b"\r\n"))
 
 
+def test_what_was_blocked_is_reported_even_if_the_output_is_cut_off():
+    script = r"""printf 'a\033]52;c;aGk=\007b\n%s' "$(seq 100000)" | "$PROGRAM" cat | head -1"""
+    result = subprocess.run(["bash", "-c", script], capture_output=True, timeout=30)
+    assert result.stdout == b"ab\r\n"
+    assert b"<ESC>]52;c;aGk=<BEL>" in result.stderr and b"output was lost" in result.stderr
+
+    # Most of this file is never seen, so it mustn't be called clean.
+    result = subprocess.run(["bash", "-c", '"$PROGRAM" seq 100000 | head -1'], capture_output=True, timeout=30)
+    assert result.stderr.startswith(b"safeview: output was lost") and b"suspicious" not in result.stderr
+
+
 def test_a_viewer_that_cannot_start():
     open("plain", "w").close()
     assert b"can't find" in Terminal("./absent").finish(127)
