@@ -137,13 +137,8 @@ fn put_escape(edit bytes: List<u8>, byte: u8) {
 }
 
 fn put_number(edit bytes: List<u8>, number: Number) {
-  claim if parser_after(old bytes) is :in_parameters(before) and before.last == 0 {
-    parser_after(bytes) == :in_parameters(Parameters {
-      ..before,
-      count: max(before.count, 1),
-      first: if before.count <= 1 { number } else { before.first },
-      last: number,
-    })
+  claim if parser_after(old bytes) is :in_parameters(before) and before.current is none {
+    parser_after(bytes) == :in_parameters(Parameters { ..before, current: number })
   }
 
   if number >= 1000 { put(edit bytes, '0' + u8(number / 1000)) }

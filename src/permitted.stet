@@ -8,8 +8,11 @@ pub spec type Parser =
   | in_parameters(Parameters)
   | refused  // it has been sent something that isn't permitted
 
-// The numbers of a control sequence so far, of which only the first and the last matter.
-pub spec data Parameters { is_private: Bool, count: Int, first: Int, last: Int }
+// The numbers of a control sequence so far. `current` is none until its first digit.
+pub spec data Parameters { is_private: Bool = false, earlier: List<Int> = [], current: Int? = none }
+
+// A number that's left out counts as 0.
+pub spec fn Parameters.numbers(self) -> [Int] { @earlier + [@current else 0] }
 
 // Whether the bytes are all whole characters and whole, permitted sequences.
 pub spec fn is_safe(bytes: [u8]) -> Bool { parser_after(bytes) is :ready }
@@ -40,9 +43,7 @@ pub spec fn step(parser: Parser, byte: Int) -> Parser {
       if missing > 1 { :in_character(code, missing - 1) } else { after_character(code) }
     }
     :after_escape => {
-      if byte == '[' {
-        return :in_parameters(Parameters { is_private: false, count: 0, first: 0, last: 0 })
-      }
+      if byte == '[' { return :in_parameters(Parameters {}) }
 
       // These save and restore the cursor, set the keypad's mode, and move up a line.
       if byte is '7' | '8' | '=' | '>' | 'M' { :ready } else { :refused }
@@ -60,45 +61,50 @@ spec fn after_character(code: Int) -> Parser {
 }
 
 spec fn step_in_parameters(so_far: Parameters, byte: Int) -> Parser {
-  if byte == '?' and so_far.count == 0 and not so_far.is_private {
-    return :in_parameters(Parameters { ..so_far, is_private: true })
+  if byte == '?' and so_far == Parameters {} {
+    return :in_parameters(Parameters { is_private: true })
   }
 
   if '0' <= byte <= '9' {
-    last = so_far.last * 10 + byte - '0'
-    first = if so_far.count <= 1 { last } else { so_far.first }
-    return :in_parameters(Parameters { ..so_far, count: max(so_far.count, 1), first, last })
+    return :in_parameters(Parameters {
+      ..so_far,
+      current: (so_far.current else 0) * 10 + byte - '0',
+    })
   }
 
   if byte == ';' {
-    return :in_parameters(Parameters { ..so_far, count: max(so_far.count, 1) + 1, last: 0 })
+    return :in_parameters(Parameters { ..so_far, earlier: so_far.numbers(), current: none })
   }
 
-  if is_permitted(so_far, byte) { :ready } else { :refused }
+  if so_far.current is not none and is_permitted(so_far, byte) { :ready } else { :refused }
 }
 
 // None of these makes a terminal reply, or reaches its clipboard, title, palette or scrollback.
-spec fn is_permitted(numbers: Parameters, final: Int) -> Bool {
-  (count, first) = (numbers.count, numbers.first)
+spec fn is_permitted(parameters: Parameters, final: Int) -> Bool {
+  numbers = parameters.numbers()
 
   // These are the cursor keys, wrapping, the cursor, the alternate screen and bracketed paste.
-  if numbers.is_private {
-    return final is 'h' | 'l' and count == 1 and first is 1 | 7 | 25 | 1049 | 2004
+  if parameters.is_private {
+    return final is 'h' | 'l' and numbers is [1 | 7 | 25 | 1049 | 2004]
   }
 
   match final {
-    'A'..='G' | 'd' | 'I' | 'Z' => count == 1              // moving the cursor
-    '@' | 'P' | 'X' | 'L' | 'M' | 'S' | 'T' => count == 1  // inserting, deleting and scrolling
-    'H' | 'r' => count <= 2                                // a position, and the scrolling region
-    'J' | 'K' => count == 1 and first <= 2                 // erasing, but not the scrollback
-    'h' | 'l' => count == 1 and first == 4                 // insert mode
-    'm' => is_permitted_style(count, first)
+    'A'..='G' | 'd' | 'I' | 'Z' => numbers.size == 1              // moving the cursor
+    '@' | 'P' | 'X' | 'L' | 'M' | 'S' | 'T' => numbers.size == 1  // inserting, deleting, scrolling
+    'H' | 'r' => numbers.size <= 2                                // a position, a scrolling region
+    'J' | 'K' => numbers is [0..=2]                               // erasing, but not the scrollback
+    'h' | 'l' => numbers is [4]                                   // insert mode
+    'm' => is_permitted_style(numbers)
     else => false
   }
 }
 
-// Each sequence sets one effect or one color, and 8, which conceals text, isn't among them.
-spec fn is_permitted_style(count: Int, first: Int) -> Bool {
-  if first is 38 | 48 { return count is 3 | 5 }
-  count == 1 and first is 0..=4 | 7 | 9 | 30..=37 | 40..=47 | 90..=97 | 100..=107
+// Each sequence sets one effect or one color, and 8, which conceals text, isn't among them. A color
+// has to be exact, since a terminal takes any number that's left over for an effect.
+spec fn is_permitted_style(numbers: [Int]) -> Bool {
+  match numbers {
+    [0..=4 | 7 | 9 | 30..=37 | 40..=47 | 90..=97 | 100..=107] => true
+    [38 | 48, 5, 0..=255] | [38 | 48, 2, 0..=255, 0..=255, 0..=255] => true
+    else => false
+  }
 }
