@@ -164,7 +164,7 @@ test "another emulator finds nothing to answer in the output or the report" (
   }
 
   filter.finish()
-  expect pane.push(filter.take_output() + report.render(filter.journal).bytes) == ""
+  expect pane.push(filter.take_output() + report.render(filter.journal)) == ""
   expect pane.push("\u{1b}[5n") == "\u{1b}[0n"
 }
 

@@ -115,10 +115,10 @@ fn expects_utf8(locale_name: Str) -> Bool {
 
 fn print_report(filter: Filter) {
   // If this fails, there's nowhere left to say so.
-  _ = Stderr.write(report.render(filter.journal).bytes)
+  _ = Stderr.write(report.render(filter.journal))
 }
 
 fn complain(exit_code: u8, message: LogLine) -> u8 {
-  _ = Stderr.write(report.render_lines([markers.spell_out("{message}")]).bytes)
+  _ = Stderr.write(report.render_lines([markers.spell_out("{message}")]))
   exit_code
 }

@@ -1,7 +1,7 @@
 fn drawn(command: Command) -> Text {
   var output = Output.new()
   output.draw(command)
-  output.bytes.utf8_lossy()
+  output.take_bytes().utf8_lossy()
 }
 
 expect drawn(:control(:line_feed)) == "\n"
@@ -18,7 +18,7 @@ test "a character is written as UTF-8" (generated: Char) {
     if character.is_unsafe_to_print() { continue }
     var output = Output.new()
     output.print(character, Ink.plain())
-    expect output.bytes.utf8() == "{character}"
+    expect output.take_bytes().utf8() == "{character}"
   }
 }
 
@@ -26,7 +26,7 @@ test "a style reads back as itself, whatever came before" (earlier: Style, style
   var output = Output.new(), pen = styles.Pen {}
   output.set_style(earlier)
   output.set_style(style)
-  for sequence in output.bytes.split('m') {
+  for sequence in output.take_bytes().split('m') {
     parameters = sequence.strip_prefix("\u{1b}[") else continue
     for change in styles.parse_changes(parameters) else [] { pen.apply(change) }
   }

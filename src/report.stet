@@ -4,10 +4,10 @@ import ./ink { Ink }
 import ./journal { Journal }
 import ./output { Output }
 
-pub fn render(journal: Journal) -> Output { render_lines(lines(journal)) }
+pub fn render(journal: Journal) -> List<u8> { render_lines(lines(journal)) }
 
 // Takes lines that have no control characters.
-pub fn render_lines(texts: [Text]) -> Output {
+pub fn render_lines(texts: [Text]) -> List<u8> {
   var output = Output.new()
   ink = Ink.plain()
   for line in texts {
@@ -15,7 +15,7 @@ pub fn render_lines(texts: [Text]) -> Output {
     output.draw(:control(:line_feed))
   }
 
-  output
+  output.take_bytes()
 }
 
 // The summary comes last, where a file can't print a false one below it.

@@ -4,7 +4,7 @@ fn report_for(printed: [u8], limit: Size = 20) -> Text {
   var filter = Filter.new(80, 24, limit)
   filter.push(printed)
   filter.finish()
-  render(filter.journal).bytes.utf8_lossy()
+  render(filter.journal).utf8_lossy()
 }
 
 expect report_for("plain text") == "safeview: nothing suspicious was found.\n"
