@@ -4,9 +4,10 @@ import ./answers { Question }
 import ./characters
 import ./charsets { Charsets }
 import ./chatter { Chatter }
+import ./display { Glyph }
 import ./drawing { Command }
 import ./findings { Kind }
-import ./ink { Ink, highlight }
+import ./ink { Ink, highlight, is_visible }
 import ./journal { Journal }
 import ./markers
 import ./output { Output, Printable }
@@ -35,12 +36,22 @@ pub type Filter {
   answers: List<u8> = [],
   answers_in_a_row: Int = 0,
 }
+  // Every character that the terminal has printed, apart from spaces, was in a visible style.
+  claim every glyph in @output.glyphs() {
+    glyph.code == ' ' or glyph.style is some(style) and is_visible(@ink.palette, style)
+  }
+
+pub spec fn Filter.glyphs(self) -> [Glyph] { @output.glyphs() }
 
 pub fn Filter.new(columns: Length, rows: Length, limit_per_kind: Size) -> Filter {
   Filter { journal: Journal.new(limit_per_kind), screen: Screen.new(columns, rows) }
 }
 
-pub fn Filter.set_palette(edit self, palette: Palette) { @ink = Ink.new(palette, @ink.pen) }
+pub fn Filter.set_palette(edit self, palette: Palette) {
+  proved require @glyphs().is_empty()
+
+  @ink = Ink.new(palette, @ink.pen)
+}
 
 // The row and the column count from 1.
 pub fn Filter.set_cursor(edit self, row: u16, column: u16) {
@@ -170,6 +181,8 @@ fn Filter.answer(edit self, question: Question, sequence: [u8]) {
 fn Filter.set_pen(edit self, pen: Pen) { @ink = Ink.new(@ink.palette, pen) }
 
 fn Filter.draw(edit self, command: Command) {
+  claim @ink.palette == old @ink.palette
+
   if @screen.ignores(command) { return }
   if @screen.preparation(command) is some(first) { @draw(first) }
   if command.separates_words() { @journal.add_character(' ') }
@@ -230,6 +243,8 @@ fn Filter.draw_sign(edit self, sign: Sign) {
 }
 
 fn Filter.print(edit self, character: Printable, ink: Ink, marker: Str = "") {
+  proved require ink.palette == @ink.palette
+
   if @screen.would_pile_up(character) {
     @draw(:control(:carriage_return))
     @draw(:control(:line_feed))

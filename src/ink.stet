@@ -112,7 +112,7 @@ pub proof fn text_never_matches_its_background(ink: Ink, is_brightened: Bool) {
   }
 }
 
-spec fn is_visible(palette: Palette, style: Style) -> Bool {
+pub spec fn is_visible(palette: Palette, style: Style) -> Bool {
   (text, behind) = (style.foreground, style.background)
   are_apart(palette, text, behind)
     and (not style.bold or are_apart(palette, bright(text), behind))

@@ -7,6 +7,7 @@ import system
 import terminal
 import ./filter { Filter }
 import ./markers
+import ./output
 import ./permitted { is_safe }
 import ./relay
 import ./report
@@ -17,6 +18,11 @@ import ./survey
 claim before io.write_stdout(bytes) {
   is_safe(bytes) or bytes == survey.questions.bytes and not exec.start called
 }
+
+// The terminal gets all of the filter's output, with nothing in between.
+claim never uses io.write_stdout except [relay.send, relay.ask_terminal]
+claim never uses Filter.take_output except [relay.send]
+claim never uses output.Output.take_bytes except [Filter.take_output, report.render_lines]
 
 // Standard error is the terminal too.
 claim before Stderr.write(bytes) { is_safe(bytes) }

@@ -29,6 +29,8 @@ pub type Failure = not_found | not_runnable | system(Literal, system.FsError)
 
 // Runs the viewer until it exits or this task is canceled, and returns how it ended.
 pub fn run(viewer: Command, edit filter: Filter) -> exec.StopResult {
+  proved require filter.glyphs().is_empty()
+
   sockets.receive_signals(
     [:winch, :cont],
     signals => run_with_signals(viewer, signals, edit filter),
@@ -40,6 +42,8 @@ fn run_with_signals(
   signals: sockets.SignalQueue,
   edit filter: Filter,
 ) -> exec.StopResult {
+  proved require filter.glyphs().is_empty()
+
   keyboard = find_keyboard()
   _raw_mode = if keyboard.is_present { some(RawMode.enter()) } else { none }
   var survey = if keyboard.is_present { ask_terminal() } else { Survey.not_asked() }
@@ -155,6 +159,14 @@ fn start(viewer: Command, input: exec.Stdio, columns: Length, rows: Length) -> e
 
 // Writes even in a canceled task, since the filter counts on all of its output arriving.
 fn send(edit filter: Filter) {
+  claim Filter.take_output.calls.size == 1 and io.write_stdout.calls.size <= 1
+  claim before io.write_stdout(bytes) { Filter.take_output returned bytes }
+  claim if succeeds {
+    after Filter.take_output(_) returned output {
+      output.is_empty() or io.write_stdout(output) returned _
+    }
+  }
+
   output = filter.take_output()
   if not output.is_empty() { tasks.uncanceled(forever, () => io.write_stdout(output)) }
 }
