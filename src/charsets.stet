@@ -22,9 +22,14 @@ pub fn Charsets.apply(edit self, change: CharsetChange) {
   }
 }
 
+pub fn Charsets.draws_lines(self) -> Bool {
+  if @is_shifted { @second_draws_lines } else { @first_draws_lines }
+}
+
 pub fn Charsets.translate(self, character: Printable) -> Printable {
-  draws_lines = if @is_shifted { @second_draws_lines } else { @first_draws_lines }
-  if draws_lines { line_for(character) else character } else { character }
+  claim result == character or @draws_lines() and character is 'j'..='x' and result is '─'..='┼'
+
+  if @draws_lines() { line_for(character) else character } else { character }
 }
 
 table line_for(letter: Char) -> Printable? {

@@ -13,7 +13,7 @@ import ./markers
 import ./output { Output, Printable }
 import ./palette { Palette }
 import ./policy
-import ./scanner
+import ./scanner { Token }
 import ./screen { Length, Screen, Sign }
 import ./styles { Pen }
 
@@ -35,11 +35,20 @@ pub type Filter {
   chatter: Chatter = Chatter.new(),
   answers: List<u8> = [],
   answers_in_a_row: Int = 0,
+  handled: ProofOnly<List<u8>> = proof_only([]),  // the bytes of each token so far
 }
   // Every character that the terminal has printed, apart from spaces, was in a visible style.
   claim every glyph in @output.glyphs() {
     glyph.code == ' ' or glyph.style is some(style) and is_visible(@ink.palette, style)
   }
+
+  // Nothing that has been printed is taken back.
+  claim every method { (old self).glyphs().is_prefix_of(@glyphs()) }
+
+  // Each byte that's pushed is held until it's handled, once and in order.
+  claim every method except [push, scan, handle] { @received() == (old self).received() }
+
+spec fn Filter.received(self) -> [u8] { @handled + @held }
 
 pub spec fn Filter.glyphs(self) -> [Glyph] { @output.glyphs() }
 
@@ -63,6 +72,7 @@ pub fn Filter.resize(edit self, columns: Length, rows: Length) { @screen.resize(
 pub fn Filter.push(edit self, bytes: [u8]) {
   // However long a sequence goes on, only this much of the viewer's output is still held back.
   claim @held.size < 1024
+  claim @received() == (old self).received() + bytes
 
   input = concat([@held, bytes])
   @held = copy input[@scan(input, false)..]
@@ -94,6 +104,8 @@ fn Filter.release(edit self) {
 
 // Shows what's held back, and undoes the viewer's changes to the terminal.
 pub fn Filter.finish(edit self) {
+  claim @held.is_empty()
+
   @release()
   for command in @screen.restoring_commands() { @draw(command) }
   @set_pen(Pen {})
@@ -110,27 +122,61 @@ pub fn Filter.take_answers(edit self) -> List<u8> { replace(edit @answers, []) }
 
 // Handles each token of `input`, and returns how many bytes they took.
 fn Filter.scan(edit self, input: [u8], is_final: Bool) -> Size {
+  claim @handled == old @handled + input[..result]
   claim result <= input.size
   claim if is_final { result == input.size }
   claim input.size - result < scanner.max_sequence_bytes
 
   var at = 0
   while at < input.size {
-    (token, size) = scanner.first_token(input[at..], is_final) else break
-    match token {
-      :character(character) => @handle_character(character)
-      :sequence => @handle_sequence(input[at..at + size])
-      :unfinished => @show_marker(:unfinished, markers.for_byte(input[at]))
-      :invalid => @show_marker(:stray, markers.for_byte(input[at]))
-    }
+    invariant at <= input.size and @handled == old @handled + input[..at]
+    invariant (old self).glyphs().is_prefix_of(@glyphs())
 
+    (token, size) = scanner.first_token(input[at..], is_final) else break
+    @handle(token, input[at..at + size])
     at += size
   }
 
   at
 }
 
+// Only this adds to `handled`, so its claims are about all of the viewer's output.
+fn Filter.handle(edit self, token: Token, bytes: [u8]) {
+  proved require scanner.is_token(token, bytes)
+  claim @handled == old @handled + bytes
+
+  claim if token is :character(character) and is_text(character) { @has_shown(character, old self) }
+
+  match token {
+    :character(character) => @handle_character(character)
+    :sequence => @handle_sequence(bytes)
+    :unfinished => @show_marker(:unfinished, markers.for_byte(bytes[0]))
+    :invalid => @show_marker(:stray, markers.for_byte(bytes[0]))
+  }
+
+  @handled = proof_only(@handled + bytes)
+}
+
+// This is all of ASCII that can be printed, and any other character that Unicode says is drawn.
+spec fn is_text(character: Char) -> Bool {
+  character is ' '..='~'
+    or not (character.is_unsafe_to_print()
+      or unicode.is_default_ignorable(character)
+      or character is '\u{fff9}'..='\u{fffb}')
+}
+
+// Whether the terminal has just printed the character. Only a request for boxes can turn one of its
+// letters into a line.
+spec fn Filter.has_shown(self, character: Char, earlier: Filter) -> Bool {
+  glyph = @glyphs().last() else return false
+  is_box =
+    earlier.charsets.draws_lines() and character is 'j'..='x' and glyph.code is 0x2500..=0x253c
+  @glyphs().size > earlier.glyphs().size and (glyph.code == Int(character) or is_box)
+}
+
 fn Filter.handle_character(edit self, character: Char) {
+  claim if is_text(character) { @has_shown(character, old self) }
+
   match characters.treatment(character, @previous) {
     :print(printable) => @show_text(@charsets.translate(printable))
     :obey(control) => @draw(:control(control))
@@ -244,6 +290,7 @@ fn Filter.draw_sign(edit self, sign: Sign) {
 
 fn Filter.print(edit self, character: Printable, ink: Ink, marker: Str = "") {
   proved require ink.palette == @ink.palette
+  claim @glyphs().size > (old self).glyphs().size and @glyphs().last()?.code == Int(character)
 
   if @screen.would_pile_up(character) {
     @draw(:control(:carriage_return))

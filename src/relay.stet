@@ -44,6 +44,19 @@ fn run_with_signals(
 ) -> exec.StopResult {
   proved require filter.glyphs().is_empty()
 
+  // All that's read from the viewer goes to the filter, which is made to show what it still holds.
+  claim after Net.read(_, printed, _) returned _ {
+    printed.is_empty() or Filter.push(bytes: printed) called
+  }
+
+  claim after Net.read_some(_, printed, _) returned :ok(count) {
+    count == 0 or Filter.push(bytes: printed) called
+  }
+
+  claim after Filter.push returned _ { Filter.finish called }
+  claim after Filter.finish returned _ { send called }
+  claim after Filter.note_pause returned _ { send called }
+
   keyboard = find_keyboard()
   _raw_mode = if keyboard.is_present { some(RawMode.enter()) } else { none }
   var survey = if keyboard.is_present { ask_terminal() } else { Survey.not_asked() }

@@ -12,6 +12,36 @@ pub type Token =
   | unfinished  // the ESC of a sequence that never ends. What follows it is scanned as text
   | invalid     // one byte that isn't UTF-8
 
+// Whether these bytes, and no others, make up such a token.
+pub spec fn is_token(token: Token, bytes: [u8]) -> Bool {
+  match token {
+    :character(character) => bytes.decode_char(0) == (character, bytes.size) and bytes[0] != 0x1b
+    :sequence => is_complete_sequence(bytes)
+    :unfinished => bytes is [0x1b]
+    :invalid => bytes is [0x80..=0xff]
+  }
+}
+
+// A complete sequence is short, has its terminator, and doesn't run past it or past a line's end.
+spec fn is_complete_sequence(bytes: [u8]) -> Bool {
+  if not 2 <= bytes.size <= 1024 or bytes[0] != 0x1b { return false }
+  last = bytes.size - 1
+  match bytes[1] {
+    ']' | 'P' | 'X' | '^' | '_' => bytes[last] == 0x07 and are_within(bytes, 2, last, ' ', 0xff)
+      or bytes[last] == '\\'
+        and bytes[last - 1] == 0x1b
+        and are_within(bytes, 2, last - 1, ' ', 0xff)
+    '[' => last >= 2 and bytes[last] is '@'..='~' and are_within(bytes, 2, last, ' ', '?')
+    else => bytes[last] is '0'..='~' and are_within(bytes, 1, last, ' ', '/')
+  }
+}
+
+spec fn are_within(bytes: [u8], start: Int, end: Int, lowest: u8, highest: u8) -> Bool {
+  require 0 <= start and end <= bytes.size
+
+  every at in start..end { lowest <= bytes[at] <= highest }
+}
+
 // How far a sequence goes.
 type Extent = ends(Size) | broken | needs_more
 
@@ -23,6 +53,13 @@ pub fn first_token(bytes: [u8], is_final: Bool) -> (Token, Size)? {
   // Little is held back while more may come, and nothing at the end.
   claim if result is none { not is_final and bytes.size < max_sequence_bytes }
   claim if result is some((_, size)) { 1 <= size <= min(bytes.size, max_sequence_bytes) }
+
+  claim if result is some((token, size)) { is_token(token, bytes[..size]) }
+
+  // A character is never taken for stray bytes, even if only its start has come.
+  claim if result is some((:invalid, _)) {
+    bytes.decode_char(0) is none and (is_final or not bytes.trim_partial_char().is_empty())
+  }
 
   // Giving up on a sequence takes its ESC, and none of the text after it.
   claim if result is some((:unfinished | :invalid, size)) { size == 1 }
