@@ -6,6 +6,8 @@ import ./styles { Color, Rgb, Style }
 // A character that the terminal has printed. Its style is none if that could have been any.
 pub spec data Glyph { code: Int, style: Style? }
 
+pub spec fn codes(glyphs: [Glyph]) -> [Int] { glyphs.map(glyph => glyph.code) }
+
 // The terminal is taken to start in the plain style.
 pub spec data Display {
   parser: Parser = :ready,

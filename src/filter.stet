@@ -104,7 +104,7 @@ fn Filter.release(edit self) {
 
 // Shows what's held back, and undoes the viewer's changes to the terminal.
 pub fn Filter.finish(edit self) {
-  claim @held.is_empty()
+  claim @held.is_empty() and @journal.is_finished()
 
   @release()
   for command in @screen.restoring_commands() { @draw(command) }

@@ -22,6 +22,32 @@ pub type Journal {
   open: Deque<Finding> = Deque(),
   recent: Text = "",  // the latest words on the screen, with one space between them
 }
+  claim @tallies.size == Kind.all.size and every tally in @tallies { tally.omitted >= 0 }
+  claim every _, count in @findings { count > 0 }
+
+  // No finding is ever forgotten.
+  claim every method { @keeps_all_of(old self) }
+
+// Whether the text is quoted under this kind, or the kind has more findings than are listed.
+pub spec fn Journal.has(self, kind: Kind, text: Str) -> Bool {
+  @omitted(kind) > 0
+    or (any finding, _ in @findings { finding.quotes(kind, text) })
+    or (any finding in @open { finding.quotes(kind, text) })
+}
+
+pub spec fn Finding.quotes(self, kind: Kind, text: Str) -> Bool {
+  @kind == kind and @what.contains(text)
+}
+
+pub spec fn Journal.keeps_all_of(self, earlier: Journal) -> Bool {
+  every kind: Kind {
+    every text: Text {
+      if earlier.has(kind, text) { @has(kind, text) }
+    }
+  }
+}
+
+pub spec fn Journal.is_finished(self) -> Bool { @open.is_empty() }
 
 pub fn Journal.new(limit_per_kind: Size) -> Journal {
   Journal { limit_per_kind, tallies: List.filled(Kind.all.size, Tally {}) }
@@ -29,8 +55,17 @@ pub fn Journal.new(limit_per_kind: Size) -> Journal {
 
 pub fn Journal.omitted(self, kind: Kind) -> Int { @tallies[Int(kind)].omitted }
 
+// Returns how many findings there have been, once the journal is finished.
+pub fn Journal.total(self) -> Int {
+  claim if @is_finished() { (result == 0) == @is_empty() }
+
+  @findings.values().sum() + @tallies.sum(tally => tally.omitted)
+}
+
 // Whether nothing has been found.
-pub fn Journal.is_empty(self) -> Bool { @tallies.all(tally => tally == Tally {}) }
+pub fn Journal.is_empty(self) -> Bool {
+  @findings.is_empty() and @open.is_empty() and @tallies.all(tally => tally.omitted == 0)
+}
 
 // Notes a character that was shown.
 pub fn Journal.add_character(edit self, character: Char) {
@@ -44,10 +79,16 @@ pub fn Journal.add_character(edit self, character: Char) {
 pub fn Journal.add_routine(edit self, routine: Routine) { @routines.push_unique(routine) }
 
 // Notes something that isn't on the screen.
-pub fn Journal.add_removed(edit self, kind: Kind, what: Str) { @begin(kind, what, @words_before()) }
+pub fn Journal.add_removed(edit self, kind: Kind, what: Str) {
+  claim @has(kind, what)
+
+  @begin(kind, what, @words_before())
+}
 
 // Notes text that was put on the screen to expose it. It joins a run of the same kind.
 pub fn Journal.add_exposed(edit self, kind: Kind, text: Str) {
+  claim @has(kind, text)
+
   var run: Finding? = none
   if @open.last() is some(last)
       and last.kind == kind
@@ -67,10 +108,14 @@ pub fn Journal.add_exposed(edit self, kind: Kind, text: Str) {
 
 // Stops waiting for the words after the latest findings.
 pub fn Journal.finish(edit self) {
+  claim @is_finished()
+
   while not @open.is_empty() { @close_oldest() }
 }
 
 fn Journal.begin(edit self, kind: Kind, what: Str, take before: Text) {
+  claim @has(kind, what)
+
   edit tally = @tallies[Int(kind)]
 
   // Findings only pile up like this when there are no words between them.

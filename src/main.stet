@@ -71,6 +71,8 @@ const not_runnable: u8 = 126
 const not_found: u8 = 127
 
 fn main() -> u8 {
+  claim after relay.run returned _ { print_report called }
+
   options = cli.read<Options>("safeview") catch e { return cli.report(e) }
   if not expects_utf8(locale()) {
     return complain(relay_failed, "safeview: this needs a UTF-8 terminal, and the locale isn't one")
@@ -120,6 +122,9 @@ fn expects_utf8(locale_name: Str) -> Bool {
 }
 
 fn print_report(filter: Filter) {
+  proved require filter.journal.is_finished()
+  claim Stderr.write(report.render(filter.journal)) called
+
   // If this fails, there's nowhere left to say so.
   _ = Stderr.write(report.render(filter.journal))
 }

@@ -21,6 +21,8 @@ pub spec fn Output.glyphs(self) -> [Glyph] { @wire.display.glyphs }
 
 pub spec fn Output.terminal_style(self) -> Style? { @wire.display.style }
 
+pub spec fn Output.is_all_untaken(self) -> Bool { @wire.is_all_untaken() }
+
 pub fn Output.new() -> Output { Output {} }
 
 // Returns the bytes that have built up since the last call.

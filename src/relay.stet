@@ -30,6 +30,7 @@ pub type Failure = not_found | not_runnable | system(Literal, system.FsError)
 // Runs the viewer until it exits or this task is canceled, and returns how it ended.
 pub fn run(viewer: Command, edit filter: Filter) -> exec.StopResult {
   proved require filter.glyphs().is_empty()
+  claim if (old filter).journal.is_finished() { filter.journal.is_finished() }
 
   sockets.receive_signals(
     [:winch, :cont],

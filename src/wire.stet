@@ -10,6 +10,8 @@ pub type Wire {
   claim is_safe(@taken)
   claim @display == display_after(@taken + @bytes)
 
+pub spec fn Wire.is_all_untaken(self) -> Bool { @taken.is_empty() }
+
 pub fn Wire.new() -> Wire { Wire {} }
 
 pub fn Wire.put(edit self, byte: u8) {
