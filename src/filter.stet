@@ -12,6 +12,7 @@ import ./journal { Journal }
 import ./markers
 import ./output { Output, Printable }
 import ./palette { Palette }
+import ./permitted { sets_direction }
 import ./policy
 import ./scanner { Token }
 import ./screen { Length, Screen, Sign }
@@ -42,11 +43,17 @@ pub type Filter {
     glyph.code == ' ' or glyph.style is some(style) and is_visible(@ink.palette, style)
   }
 
-  // Nothing that has been printed is taken back.
-  claim every method { (old self).glyphs().is_prefix_of(@glyphs()) }
+  // Nothing that has been printed or found is taken back.
+  claim every method { @extends(old self) }
+
+  claim not @screen.is_sign_waiting() or @screen.is_taken_over()
 
   // Each byte that's pushed is held until it's handled, once and in order.
   claim every method except [push, scan, handle] { @received() == (old self).received() }
+
+spec fn Filter.extends(self, earlier: Filter) -> Bool {
+  earlier.glyphs().is_prefix_of(@glyphs()) and @journal.keeps_all_of(earlier.journal)
+}
 
 spec fn Filter.received(self) -> [u8] { @handled + @held }
 
@@ -130,7 +137,7 @@ fn Filter.scan(edit self, input: [u8], is_final: Bool) -> Size {
   var at = 0
   while at < input.size {
     invariant at <= input.size and @handled == old @handled + input[..at]
-    invariant (old self).glyphs().is_prefix_of(@glyphs())
+    invariant @extends(old self)
 
     (token, size) = scanner.first_token(input[at..], is_final) else break
     @handle(token, input[at..at + size])
@@ -146,6 +153,16 @@ fn Filter.handle(edit self, token: Token, bytes: [u8]) {
   claim @handled == old @handled + bytes
 
   claim if token is :character(character) and is_text(character) { @has_shown(character, old self) }
+
+  // What isn't text is pointed out, both on the screen and in the report.
+  claim if token is :character(character) and sets_direction(Int(character)) {
+    @has_pointed_out(:direction, markers.for_character(character), old self)
+  }
+
+  claim if token is :unfinished { @has_pointed_out(:unfinished, "<ESC>", old self) }
+  claim if token is :invalid {
+    @has_pointed_out(:stray, markers.for_byte(bytes[0]), old self)
+  }
 
   match token {
     :character(character) => @handle_character(character)
@@ -174,7 +191,28 @@ spec fn Filter.has_shown(self, character: Char, earlier: Filter) -> Bool {
   @glyphs().size > earlier.glyphs().size and (glyph.code == Int(character) or is_box)
 }
 
+// Whether the report has the marker, and the terminal has just printed it in the highlight. On a
+// full-screen page it prints a sign instead, unless there's one beside the cursor already.
+spec fn Filter.has_pointed_out(self, kind: Kind, marker: Str, earlier: Filter) -> Bool {
+  @journal.has(kind, marker)
+    and if earlier.screen.is_taken_over() {
+      @has_drawn_sign(earlier) or earlier.screen.has_sign_beside_cursor()
+    } else {
+      @glyphs() == earlier.glyphs() + highlighted(utf8_chars(marker))
+    }
+}
+
+spec fn Filter.has_drawn_sign(self, earlier: Filter) -> Bool {
+  @glyphs().size > earlier.glyphs().size and @glyphs().last()?.style == highlight
+}
+
+spec fn highlighted(text: [Int]) -> [Glyph] { text.map(code => Glyph { code, style: highlight }) }
+
 fn Filter.handle_character(edit self, character: Char) {
+  claim if sets_direction(Int(character)) {
+    @has_pointed_out(:direction, markers.for_character(character), old self)
+  }
+
   claim if is_text(character) { @has_shown(character, old self) }
 
   match characters.treatment(character, @previous) {
@@ -227,6 +265,10 @@ fn Filter.answer(edit self, question: Question, sequence: [u8]) {
 fn Filter.set_pen(edit self, pen: Pen) { @ink = Ink.new(@ink.palette, pen) }
 
 fn Filter.draw(edit self, command: Command) {
+  claim if command is not :switch(_, _) and not (old @screen).is_taken_over() {
+    @glyphs() == (old self).glyphs() and not @screen.is_taken_over()
+  }
+
   claim @ink.palette == old @ink.palette
 
   if @screen.ignores(command) { return }
@@ -258,17 +300,30 @@ fn Filter.show_text(edit self, character: Printable) {
 // `width` is how many columns a terminal would have given to what's hidden. On a full-screen
 // viewer's page it gets just as many.
 fn Filter.show_marker(edit self, kind: Kind, marker: Str, width: Size = 0) {
+  proved require not marker.is_empty()
+  claim @has_pointed_out(kind, marker, old self)
+
   if @screen.is_taken_over() {
     @show_sign(marker, width)
   } else {
     ink = @highlight_ink()
-    for character in marker.chars { @print(character, ink) }
+    for character in marker.chars {
+      invariant not @screen.is_taken_over() and @extends(old self)
+      invariant @glyphs() + highlighted(utf8_chars(_rest))
+        == (old self).glyphs() + highlighted(utf8_chars(marker))
+
+      @print(character, ink)
+    }
   }
 
   @journal.add_exposed(kind, marker)
 }
 
 fn Filter.show_sign(edit self, marker: Str, width: Size) {
+  proved require not marker.is_empty()
+  proved require @screen.is_taken_over()
+  claim @has_drawn_sign(old self) or (old @screen).has_sign_beside_cursor()
+
   if width > 0 {
     @print(if width == 1 { ' ' } else { wide_space }, @highlight_ink(), marker)
   } else if @screen.point_out(marker) is some(sign) {
@@ -278,17 +333,49 @@ fn Filter.show_sign(edit self, marker: Str, width: Size) {
   @previous = '\u{0}'  // A joiner can't shape this, and repeating it prints nothing.
 }
 
-fn Filter.highlight_ink(self) -> Ink { Ink.new(@ink.palette, Pen { style: highlight }) }
+fn Filter.highlight_ink(self) -> Ink {
+  claim result.text_style == highlight and result.space_style == highlight
+  claim result.palette == @ink.palette
+
+  Ink.new(@ink.palette, Pen { style: highlight })
+}
 
 // This changes only a cell's colors, so the screen has nothing to follow.
 fn Filter.draw_sign(edit self, sign: Sign) {
+  claim @glyphs() == (old self).glyphs() + highlighted(utf8_chars(sign.text))
+
   ink = @highlight_ink()
-  for command in sign.before { @output.draw(command) }
-  for character in sign.text.chars { @output.print(character, ink) }
-  for command in sign.after { @output.draw(command) }
+  for command in sign.before {
+    invariant @glyphs() == (old self).glyphs()
+
+    @output.draw(command)
+  }
+
+  for character in sign.text.chars {
+    invariant @extends(old self)
+      and @glyphs() + highlighted(utf8_chars(_rest))
+        == (old self).glyphs() + highlighted(utf8_chars(sign.text))
+
+    @output.print(character, ink)
+  }
+
+  for command in sign.after {
+    invariant @glyphs() == (old self).glyphs() + highlighted(utf8_chars(sign.text))
+
+    @output.draw(command)
+  }
 }
 
 fn Filter.print(edit self, character: Printable, ink: Ink, marker: Str = "") {
+  claim if not (old @screen).is_taken_over() {
+    @glyphs() == (old self).glyphs() + [output.glyph_of(character, ink)]
+      and not @screen.is_taken_over()
+  }
+
+  claim if ink.text_style == highlight and ink.space_style == highlight {
+    @has_drawn_sign(old self)
+  }
+
   proved require ink.palette == @ink.palette
   claim @glyphs().size > (old self).glyphs().size and @glyphs().last()?.code == Int(character)
 

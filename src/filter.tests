@@ -60,6 +60,25 @@ test "characters that reverse the reading order are shown" {
   expect marked("pay \u{202e}001\u{202c} now\r\n") == "pay ⟦<U+202E>⟧001⟦<U+202C>⟧ now\r\n"
 }
 
+test "each of them is named by its number" {
+  number = each(
+    "061C",
+    "200E",
+    "200F",
+    "202A",
+    "202B",
+    "202C",
+    "202D",
+    "202E",
+    "2066",
+    "2067",
+    "2068",
+    "2069",
+  )
+  character = Char.of(u32(number.parse_digits(16) else 0)) else panic("it's a character")
+  expect marked("a{character}b\r\n") == "a⟦<U+{number}>⟧b\r\n"
+}
+
 test "invisible characters are shown" {
   expect marked("a\u{200b}b\u{200d}c\u{feff}\r\n") == "a⟦<U+200B>⟧b⟦<U+200D>⟧c⟦<U+FEFF>⟧\r\n"
   expect marked("😀\u{e0068}\u{e0100}\r\n") == "😀⟦<U+E0068><U+E0100>⟧\r\n"
@@ -287,7 +306,7 @@ fn FullScreen.rows(self) -> List<Text> {
 
 fn FullScreen.highlighted_columns(self, row: Size) -> List<Size> {
   var columns = List<Size>(), at = 0
-  for run in @pane.row(row) {
+  for run in @pane.frame(0).runs()[row] {
     end = at + unicode.display_width(run.text)
     if run.style.background == :numbered(226) {
       for column in at..end { columns.push(column) }
@@ -314,6 +333,26 @@ test "whatever a full-screen viewer draws, hidden characters change none of its 
     without.push(plain)
     expect page.rows() == without.rows()
     expect page.pane.push("\u{1b}[6n") == without.pane.push("\u{1b}[6n")
+  }
+}
+
+// The proof takes the screen's word for it that a cell has a sign already.
+test "whatever has been drawn, a hidden character has a sign beside the cursor" (
+  strokes: List<Stroke>,
+) {
+  var page = FullScreen.new()
+  for stroke in strokes + [Stroke.hidden(:override)] {
+    page.push(match stroke {
+      :hidden(hidden) => hidden.text
+      :write(writing) => writing.text
+      :act(action) => action.text
+    })
+
+    if stroke is :hidden(_) {
+      cursor = page.filter.screen.cursor
+      columns = page.highlighted_columns(cursor.row)
+      expect columns.has(cursor.column) or columns.has(cursor.column - 1)
+    }
   }
 }
 

@@ -1,5 +1,6 @@
 // Visible stand-ins, such as <ESC> and <U+202E>, for what can't be shown as itself.
 import ./characters
+import ./permitted
 import ./scanner
 
 pub fn for_byte(byte: u8) -> Text {
@@ -11,6 +12,10 @@ pub fn for_byte(byte: u8) -> Text {
 }
 
 pub fn for_character(character: Char) -> Text {
+  claim if permitted.sets_direction(Int(character)) {
+    result.size == 8 and result.starts_with("<U+") and result.ends_with(">")
+  }
+
   code = Int(character)
   if code < 0x80 { for_byte(u8(code)) } else { "<U+{code.hex(4).upper_ascii()}>" }
 }

@@ -14,6 +14,10 @@ pub fn Page.new(columns: Size, rows: Size) -> Page {
   Page { columns, rows: List.filled(rows, Row.new()), covered: List.filled(rows, Row.new()) }
 }
 
+pub spec fn Page.has_sign(self, row: Int, column: Int) -> Bool {
+  @rows.get(row) is some(found) and found.has_sign(column)
+}
+
 pub fn Page.has_erased(self) -> Bool { not @erased.is_empty() }
 
 // Returns the rows that have been lost since the last call.

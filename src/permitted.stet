@@ -56,8 +56,12 @@ pub spec fn step(parser: Parser, byte: Int) -> Parser {
 spec fn after_character(code: Int) -> Parser {
   is_layout = code is 0x07 | 0x08 | 0x09 | 0x0a | 0x0d
   is_control = code < 0x20 or 0x7f <= code <= 0x9f
-  sets_direction = code is 0x061c | 0x200e | 0x200f | 0x202a..=0x202e | 0x2066..=0x2069
-  if is_layout or not (is_control or sets_direction) { :ready } else { :refused }
+  if is_layout or not (is_control or sets_direction(code)) { :ready } else { :refused }
+}
+
+// These are Unicode's Bidi_Control characters.
+pub spec fn sets_direction(code: Int) -> Bool {
+  code is 0x061c | 0x200e | 0x200f | 0x202a..=0x202e | 0x2066..=0x2069
 }
 
 spec fn step_in_parameters(so_far: Parameters, byte: Int) -> Parser {

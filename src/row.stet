@@ -102,6 +102,15 @@ pub fn Row.add_marker(edit self, column: Size, marker: Str) {
   if cell.spelling.size < max_spelling_bytes { cell.spelling.add(marker) }
 }
 
+pub spec fn Row.has_sign(self, column: Int) -> Bool {
+  cell = @cells.get(column) else return false
+  if cell.character == continuation {
+    @cells.get(column - 1)?.has_sign == true
+  } else {
+    cell.has_sign
+  }
+}
+
 // Returns the columns and the text that have to be printed in the highlight, unless they have been.
 pub fn Row.add_sign(edit self, column: Size) -> (Size, Size, Text)? {
   @cells.grow_to(column + 1, Cell {})

@@ -10,10 +10,21 @@ pub fn Screen.is_taken_over(self) -> Bool { @is_on(:alternate_screen) }
 // Whether the next character has to be highlighted, for a hidden one that stands before it.
 pub fn Screen.is_sign_waiting(self) -> Bool { not @waiting_markers.is_empty() }
 
+// Whether the cursor's cell, or the one before it, is noted as having been given a sign.
+pub spec fn Screen.has_sign_beside_cursor(self) -> Bool {
+  @page.has_sign(@cursor.row, @cursor.column) or @page.has_sign(@cursor.row, @cursor.column - 1)
+}
+
 // Notes a hidden character of no width at the cursor, and returns its sign unless that's showing.
 // The sign goes on the cell before, as an accent would, so that it lasts as long as that cell does.
 // But terminals join some characters with their neighbors, and printing one again could split them.
 pub fn Screen.point_out(edit self, marker: Str) -> Sign? {
+  claim if result is some(sign) {
+    not sign.text.is_empty()
+  } else {
+    (old self).has_sign_beside_cursor() or marker.is_empty()
+  }
+
   if @column_before_cursor() is some(column)
       and (@is_line_full or @page.row(@cursor.row).stands_alone(column)) {
     sign = @sign_on(column)
