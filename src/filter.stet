@@ -164,6 +164,18 @@ fn Filter.handle(edit self, token: Token, bytes: [u8]) {
     @has_pointed_out(:stray, markers.for_byte(bytes[0]), old self)
   }
 
+  // Text that the pen would have hidden is reported.
+  claim if token is :character(character)
+      and character is '!'..='~'
+      and not (old @charsets).draws_lines() {
+    if old @ink.exposes is some(kind) { @journal.has(kind, "{character}") }
+  }
+
+  // A string for the terminal is reported if it has room for any words.
+  claim if token is :sequence and scanner.begins_string(bytes[1]) and bytes.size > 7 {
+    any kind: Kind { @journal.has(kind, markers.spell_out(bytes)) }
+  }
+
   match token {
     :character(character) => @handle_character(character)
     :sequence => @handle_sequence(bytes)
@@ -226,6 +238,10 @@ fn Filter.handle_character(edit self, character: Char) {
 }
 
 fn Filter.handle_sequence(edit self, sequence: [u8]) {
+  claim every verdict in policy.judge(sequence) {
+    if verdict is :block(kind) { @journal.has(kind, markers.spell_out(sequence)) }
+  }
+
   for verdict in policy.judge(sequence) {
     match verdict {
       :draw(command) => @draw(command)
@@ -270,6 +286,7 @@ fn Filter.draw(edit self, command: Command) {
   }
 
   claim @ink.palette == old @ink.palette
+  claim if command is :control(_) | :move(_, _) { @ink == old @ink }
 
   if @screen.ignores(command) { return }
   if @screen.preparation(command) is some(first) { @draw(first) }
@@ -289,6 +306,8 @@ fn Filter.draw(edit self, command: Command) {
 }
 
 fn Filter.show_text(edit self, character: Printable) {
+  claim if character != ' ' and old @ink.exposes is some(kind) { @journal.has(kind, "{character}") }
+
   @print(character, @ink)
   if character != ' ' and @ink.exposes is some(kind) {
     @journal.add_exposed(kind, "{character}")
@@ -377,6 +396,7 @@ fn Filter.print(edit self, character: Printable, ink: Ink, marker: Str = "") {
   }
 
   proved require ink.palette == @ink.palette
+  claim @ink == old @ink
   claim @glyphs().size > (old self).glyphs().size and @glyphs().last()?.code == Int(character)
 
   if @screen.would_pile_up(character) {

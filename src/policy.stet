@@ -19,6 +19,11 @@ pub type Verdict =
 pub fn judge(sequence: [u8]) -> List<Verdict> {
   require sequence.size >= 2 and sequence[1..] != "[".bytes
 
+  // A string, such as one for the clipboard, is blocked unless it's a few fixed bytes.
+  claim if scanner.begins_string(sequence[1]) {
+    result is [:block(_)] or result is [:skip(_)] and sequence.size <= 7
+  }
+
   if routine_request(sequence) is some(routine) { return [:skip(routine)] }
   if sequence[1] == '[' { return judge_control_sequence(sequence[2..]) }
   if scanner.begins_string(sequence[1]) { return [:block(kind_of_string(sequence[1..]))] }
