@@ -3,6 +3,7 @@
 import ./palette { Palette }
 import ./scanner
 import ./styles { Rgb }
+import ./subsequences { is_subsequence, joining, keeping_all }
 
 // Terminals reply in order, and all of them answer the last question, so its reply marks the end.
 pub const questions: Text = all_questions()
@@ -20,7 +21,10 @@ pub type Survey {
   background: Rgb? = none,
   theme: [Rgb?; 16] = [none; 16],
   held: List<u8> = [],
+  pub readonly handled: ProofOnly<List<u8>> = proof_only([]),  // all the input that isn't held
 }
+
+pub spec fn Survey.received(self) -> [u8] { @handled + @held }
 
 pub fn Survey.asked() -> Survey { Survey { is_waiting: true } }
 
@@ -39,10 +43,25 @@ fn Survey.whole_theme(self) -> [Rgb; 16]? {
 // Takes the replies out of the terminal's input, and returns the rest, which was typed. With
 // `is_final`, the start of a sequence isn't kept for the next call, since it may be the Escape key.
 pub fn Survey.keys_in(edit self, bytes: [u8], is_final: Bool) -> List<u8> {
+  claim @received() == (old self).received() + bytes
+  claim (old @handled).is_prefix_of(@handled)
+
+  // No key is made up, repeated or moved, and none is taken out once the replies have all come.
+  claim is_subsequence(result, @handled[old @handled.size..])
+  claim if not old @is_waiting { result == old @held + bytes }
+
   input = concat([@held, bytes])
   var keys = List<u8>(), at = 0
   while @is_waiting and at < input.size {
+    invariant at <= input.size and is_subsequence(keys, input[..at])
+
     (token, size) = scanner.first_token(input[at..], is_final) else break
+    proof {
+      keeping_all(input[at..at + size])
+      joining(keys, input[..at], input[at..at + size], input[at..at + size])
+      joining(keys, input[..at], [], input[at..at + size])
+    }
+
     if not (token is :sequence and @read_reply(input[at + 1..at + size])) {
       keys.extend(input[at..at + size])
     }
@@ -51,7 +70,13 @@ pub fn Survey.keys_in(edit self, bytes: [u8], is_final: Bool) -> List<u8> {
   }
 
   @held = copy input[at..]
+  proof {
+    keeping_all(@held)
+    joining(keys, input[..at], @held, @held)
+  }
+
   if not @is_waiting { keys.append(replace(edit @held, [])) }
+  @handled = proof_only(@handled + input[..input.size - @held.size])
   keys
 }
 
