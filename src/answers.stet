@@ -15,19 +15,28 @@ pub fn question_in(body: [u8]) -> Question? {
   }
 }
 
-// The relay says that it's a plain VT100, so that a viewer doesn't try anything fancier.
-pub fn answer(question: Question, screen: Screen) -> List<u8> {
-  // An answer is one short sequence of numbers, so it has no room for words or for Enter.
-  claim 3 <= result.size <= 20 and result[0] == 0x1b and result[1] == '['
-  claim every at in 2..result.size - 1 { result[at] is '0'..='9' | ';' | '?' | '>' }
-  claim result[result.size - 1] is 'n' | 'c' | 'R' | 't'
+pub type Answer { pub readonly bytes: List<u8> }
+  claim is_harmless(@bytes)
 
+// An answer is one short sequence of numbers, so it has no room for words or for Enter.
+pub spec fn is_harmless(bytes: [u8]) -> Bool {
+  3 <= bytes.size <= 20
+    and bytes[0] == 0x1b
+    and bytes[1] == '['
+    and bytes[bytes.size - 1] is 'n' | 'c' | 'R' | 't'
+    and every at in 2..bytes.size - 1 { bytes[at] is '0'..='9' | ';' | '?' | '>' }
+}
+
+// The relay says that it's a plain VT100, so that a viewer doesn't try anything fancier.
+pub fn answer(question: Question, screen: Screen) -> Answer {
   (row, column) = (screen.cursor.row + 1, screen.cursor.column + 1)
-  match question {
+  bytes = match question {
     :status => concat(["\u{1b}[0n"])
     :identity => concat(["\u{1b}[?1;2c"])
     :version => concat(["\u{1b}[>0;0;0c"])
     :cursor_position => concat(["\u{1b}[{row};{column}R"])
     :window_size => concat(["\u{1b}[8;{screen.rows};{screen.columns}t"])
   }
+
+  Answer { bytes }
 }

@@ -1,6 +1,6 @@
 // Turns what a viewer prints into what the real terminal is sent.
 import unicode
-import ./answers { Question }
+import ./answers { Answer, Question }
 import ./characters
 import ./charsets { Charsets }
 import ./chatter { Chatter }
@@ -34,7 +34,7 @@ pub type Filter {
   previous: Char? = none,  // the last character that was printed
   screen: Screen,
   chatter: Chatter = Chatter.new(),
-  answers: List<u8> = [],
+  answers: List<Answer> = [],
   answers_in_a_row: Int = 0,
   handled: ProofOnly<List<u8>> = proof_only([]),  // the bytes of each token so far
 }
@@ -125,7 +125,7 @@ pub fn Filter.finish(edit self) {
 pub fn Filter.take_output(edit self) -> List<u8> { @output.take_bytes() }
 
 // Returns the answers for the viewer that have built up since the last call.
-pub fn Filter.take_answers(edit self) -> List<u8> { replace(edit @answers, []) }
+pub fn Filter.take_answers(edit self) -> List<Answer> { replace(edit @answers, []) }
 
 // Handles each token of `input`, and returns how many bytes they took.
 fn Filter.scan(edit self, input: [u8], is_final: Bool) -> Size {
@@ -274,7 +274,7 @@ fn Filter.answer(edit self, question: Question, sequence: [u8]) {
   }
 
   @answers_in_a_row += 1
-  @answers.append(answers.answer(question, @screen))
+  @answers.push(answers.answer(question, @screen))
   @journal.add_routine(:harmless_question)
 }
 

@@ -112,11 +112,14 @@ test "nothing that an earlier program saved is brought back" {
   expect sent("\u{1b}8\u{1b}[?1049l") == ""
 }
 
+fn Filter.answered(edit self) -> Text {
+  @take_answers().flat_map(answer => copy answer.bytes).utf8_lossy()
+}
+
 test "harmless questions are answered, and never reach the terminal" {
   var filter = Filter.new(80, 24, 20)
   filter.push("one\r\ntwo\u{1b}[6n\u{1b}[5n\u{1b}[c\u{1b}[>c\u{1b}[18t\u{1b}[21t\u{5}")
-  expect filter.take_answers().utf8()
-    == "\u{1b}[2;4R\u{1b}[0n\u{1b}[?1;2c\u{1b}[>0;0;0c\u{1b}[8;24;80t"
+  expect filter.answered() == "\u{1b}[2;4R\u{1b}[0n\u{1b}[?1;2c\u{1b}[>0;0;0c\u{1b}[8;24;80t"
   expect with_brackets(filter.take_output().utf8_lossy()) == "one\r\ntwo⟦<05>"
 }
 
@@ -124,7 +127,7 @@ test "a flood of questions gets few answers until a key is pressed" {
   var filter = Filter.new(80, 24, 20)
   for _ in 0..2 {
     filter.push("\u{1b}[5n".repeat(1000))
-    expect filter.take_answers().utf8() == "\u{1b}[0n".repeat(16)
+    expect filter.answered() == "\u{1b}[0n".repeat(16)
     filter.note_keys("j")
   }
 }

@@ -6,6 +6,8 @@ import sockets
 import system
 import terminal
 import ./filter { Filter }
+import ./inbox { Inbox }
+import ./keyboard
 import ./markers
 import ./output
 import ./permitted { is_safe }
@@ -53,6 +55,15 @@ claim before exec.start(_, options) {
     :conn(_) => Terminal.is_terminal(:input) returned false
     else => false
   }
+}
+
+// The viewer is sent only what's in its inbox, which takes keys only from the keyboard.
+claim never uses Net.write except [Inbox.write_to]
+claim never uses Stdin except [keyboard.Keyboard.read]
+
+// A viewer that reads whole lines would take an answer for the start of one.
+claim before Inbox.release_answers {
+  last Exec.modes returned :ok(modes) and not modes.has(:icanon)
 }
 
 // Runs a viewer, such as `less -R story.txt`, and keeps the files that it shows from controlling

@@ -5,9 +5,10 @@ import net
 import sockets
 import system
 import tasks
-import terminal
 import unix
 import ./filter { Filter }
+import ./inbox { Inbox }
+import ./keyboard { Keyboard, Typed }
 import ./screen { Length }
 import ./survey { Survey }
 
@@ -58,25 +59,28 @@ fn run_with_signals(
   claim after Filter.finish returned _ { send called }
   claim after Filter.note_pause returned _ { send called }
 
-  keyboard = find_keyboard()
-  _raw_mode = if keyboard.is_present { some(RawMode.enter()) } else { none }
-  var survey = if keyboard.is_present { ask_terminal() } else { Survey.not_asked() }
-  typed_ahead = await_replies(edit survey)
+  (keyboard, viewer_input) = Keyboard.find() catch cause {
+    fail Failure.system("read the keyboard", cause)
+  }
+
+  _raw_mode = if keyboard is not none { some(RawMode.enter()) } else { none }
+  var inbox = Inbox.new(if keyboard is not none { ask_terminal() } else { Survey.not_asked() })
+  typed_ahead = await_replies(keyboard, edit inbox)
 
   (columns, rows) = window_size()
   filter.resize(columns, rows)
-  filter.set_palette(survey.palette())
-  if survey.cursor is some((row, column)) { filter.set_cursor(row, column) }
+  filter.set_palette(inbox.survey.palette())
+  if inbox.survey.cursor is some((row, column)) { filter.set_cursor(row, column) }
 
-  child = start(viewer, keyboard.viewer_input, columns, rows)
-  first_on_terminal: exec.Stream = if keyboard.viewer_input is :terminal { :input } else { :output }
+  child = start(viewer, viewer_input, columns, rows)
+  first_on_terminal: exec.Stream = if viewer_input is :terminal { :input } else { :output }
   var session = Session {
     viewer: Exec.stream(child, first_on_terminal) else panic("the viewer has a terminal"),
-    has_keyboard: keyboard.is_present,
-    survey,
+    keyboard,
+    inbox,
   }
 
-  session.handle_keys(typed_ahead, edit filter)
+  note_keys(typed_ahead, edit filter)
   ending = session.relay(child, signals, edit filter) catch e {
     finish(edit filter)
     fail e
@@ -85,7 +89,7 @@ fn run_with_signals(
   finish(edit filter)
 
   // Replies that are still on their way would be typed into the editor's shell.
-  _ = await_replies(edit session.survey)
+  _ = await_replies(keyboard, edit session.inbox)
   ending
 }
 
@@ -105,39 +109,20 @@ fn RawMode.enter() -> RawMode {
   RawMode {}
 }
 
-data Keyboard { is_present: Bool, viewer_input: exec.Stdio }
-
-// Piped input may be a stranger's, so the viewer gets it as data and never as keys. None of the
-// viewer's streams is the real terminal, since it could write to that.
-fn find_keyboard() -> Keyboard {
-  is_piped = not Terminal.is_terminal(:input)
-  absent = Keyboard { is_present: false, viewer_input: if is_piped { :inherit } else { :discard } }
-  if not Terminal.is_terminal(:output) { return absent }
-  if not is_piped {
-    return Keyboard { is_present: true, viewer_input: :terminal }
-  }
-
-  original = terminal.take_over_input() catch e {
-    match e {
-      terminal.NoTerminal(_) => return absent
-      system.FsError(cause) => fail Failure.system("read the keyboard", cause)
-    }
-  }
-
-  Keyboard { is_present: true, viewer_input: :conn(original.stream) }
-}
-
 fn ask_terminal() -> Survey {
   io.write_stdout(survey.questions)
   Survey.asked()
 }
 
 // Returns the keys that were typed meanwhile.
-fn await_replies(edit survey: Survey) -> List<u8> {
+fn await_replies(keyboard: Keyboard?, edit inbox: Inbox) -> List<u8> {
+  present = keyboard else return []
   var keys = List<u8>()
   tasks.limit_waits(survey_time, () => {
-    while survey.is_waiting and Stdin.read(read_bytes) is :ok(bytes) {
-      keys.append(survey.keys_in(bytes, false))
+    while inbox.survey.is_waiting {
+      typed = present.read(read_bytes) else break
+      if typed.bytes.is_empty() { break }
+      keys.append(inbox.add_typed(typed, false))
     }
   })
 
@@ -186,13 +171,11 @@ fn send(edit filter: Filter) {
 }
 
 type Session {
-  survey: Survey,  // It goes on taking out replies that come late.
+  inbox: Inbox,
   viewer: net.ConnId,
-  has_keyboard: Bool,
+  keyboard: Keyboard?,
   is_open: Bool = true,             // whether the viewer may print more
   quiet_at: MonotonicTime? = none,  // when the viewer will count as having stopped
-  unsent: List<u8> = [],            // input that the viewer hasn't had room for
-  answers: List<u8> = [],           // answers that the viewer hasn't been ready for
 }
 
 fn Session.relay(
@@ -214,10 +197,10 @@ fn Session.relay(
 
     @is_open = is_open
     @handle_output(printed, edit filter)
-    match keys {
-      some([]) => {}
-      some(bytes) => @handle_keys(@survey.keys_in(bytes, true), edit filter)
-      none => @has_keyboard = false
+    match take keys {
+      some(typed) if typed.bytes.is_empty() => {}
+      some(typed) => note_keys(@inbox.add_typed(typed, true), edit filter)
+      none => @keyboard = none
     }
 
     if signal is some(kind) { @handle_signal(kind, edit filter) }
@@ -249,20 +232,18 @@ fn wait_for_exit(child: exec.Child) -> exec.StopResult {
 }
 
 fn Session.time_to_wait(self) -> Duration {
-  if not (@unsent.is_empty() and @answers.is_empty()) { return retry_time }
+  if not @inbox.is_empty() { return retry_time }
   if @quiet_at is some(time) { time - Clock.monotonic() } else { forever }
 }
 
-fn Session.handle_keys(edit self, keys: [u8], edit filter: Filter) {
-  if keys.is_empty() { return }
-  filter.note_keys(keys)
-  @unsent.extend(keys)
+fn note_keys(keys: [u8], edit filter: Filter) {
+  if not keys.is_empty() { filter.note_keys(keys) }
 }
 
 fn Session.handle_output(edit self, printed: [u8], edit filter: Filter) {
   if not printed.is_empty() {
     filter.push(printed)
-    @answers.append(filter.take_answers())
+    @inbox.hold_answers(filter.take_answers())
     send(edit filter)
 
     // The wait begins now, since a slow terminal mustn't make the viewer seem silent.
@@ -270,7 +251,7 @@ fn Session.handle_output(edit self, printed: [u8], edit filter: Filter) {
   } else if @quiet_at is some(time) and Clock.monotonic() >= time {
     filter.note_pause()
     send(edit filter)
-    @answers.clear()
+    @inbox.drop_answers()
     @quiet_at = none
   }
 }
@@ -286,39 +267,33 @@ fn Session.read_viewer(self, edit printed: List<u8>) -> Bool {
 }
 
 // Returns none once the keyboard has gone. Keys stay unread while the viewer is far behind.
-fn Session.read_keys(self) -> List<u8>? {
-  if not @has_keyboard or @unsent.size >= read_bytes {
-    _ = tasks.sleep(forever)
-    return []
+fn Session.read_keys(self) -> Typed? {
+  if @keyboard is some(keyboard) and @inbox.unsent_size() < read_bytes {
+    return keyboard.read(read_bytes)
   }
 
-  match Stdin.read(read_bytes) {
-    :ok(keys) => keys
-    :timed_out | :canceled => []
-    :closed | :failed(_) | :malformed => none
-  }
+  _ = tasks.sleep(forever)
+  Typed.nothing()
 }
 
-// This never waits, since the viewer may itself be waiting for its output to be read.
 fn Session.write_viewer(edit self) {
-  if not @answers.is_empty() and @is_listening() { @unsent.append(replace(edit @answers, [])) }
-  if @unsent.is_empty() { return }
-  match Net.write_some(@viewer, @unsent) {
-    :sent(count) => @unsent.remove_range(0, count)
-    :closed | :secured => @unsent.clear()
-  }
+  if @inbox.has_answers() and @is_listening() { @inbox.release_answers() }
+  @inbox.write_to(@viewer)
 }
 
 // A program that expects an answer reads its input key by key. Given to one such as cat, an answer
 // would be echoed, and would become the start of the next line that's typed.
 fn Session.is_listening(self) -> Bool {
-  @unsent.size < read_bytes and Exec.modes(@viewer) is :ok(modes) and not modes.has(:icanon)
+  @inbox.unsent_size() < read_bytes and Exec.modes(@viewer) is :ok(modes) and not modes.has(:icanon)
 }
 
 fn Session.handle_signal(edit self, kind: unix.SignalKind, edit filter: Filter) {
   // The shell resets the terminal when it stops a job, and the size may have changed meanwhile.
   // A terminal that hangs up sends this signal too, and then has no mode to set.
-  if kind is :cont and @has_keyboard { @has_keyboard = Terminal.set_input_mode(:raw) is :done(_) }
+  if kind is :cont and @keyboard is not none and Terminal.set_input_mode(:raw) is not :done(_) {
+    @keyboard = none
+  }
+
   (columns, rows) = window_size()
   filter.resize(columns, rows)
   if Exec.resize(@viewer, rows, columns) is :failed(cause) and @is_open {
