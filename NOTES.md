@@ -49,6 +49,7 @@
 - A viewer's own notices, rulers and echoes of keys aren't reported as erased, even where they share
   a row, as when less changes files or a search is repeated. Nor is the doubled character with which
   vim wraps a line. A row that vim covers with `@@@` is, since a file could too.
+- Resizing the window undoes the viewer's scrolling region, on any terminal.
 - With wrapping turned off, a long line wraps anyway, so that its end isn't lost.
 - One joiner or emoji selector is let through after a character that it can shape. A byte-order mark
   at the start, and NUL bytes, are dropped without a report.

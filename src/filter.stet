@@ -74,7 +74,11 @@ pub fn Filter.set_cursor(edit self, row: u16, column: u16) {
   @screen.move_to(Int(row) - 1, Int(column) - 1)
 }
 
-pub fn Filter.resize(edit self, columns: Length, rows: Length) { @screen.resize(columns, rows) }
+pub fn Filter.resize(edit self, columns: Length, rows: Length) {
+  claim @glyphs() == (old self).glyphs()
+
+  for command in @screen.resize(columns, rows) { @output.draw(command) }
+}
 
 pub fn Filter.push(edit self, bytes: [u8]) {
   // However long a sequence goes on, only this much of the viewer's output is still held back.
@@ -112,6 +116,7 @@ fn Filter.release(edit self) {
 // Shows what's held back, and undoes the viewer's changes to the terminal.
 pub fn Filter.finish(edit self) {
   claim @held.is_empty() and @journal.is_finished()
+  claim @output.terminal_style() == styles.Style {}
 
   @release()
   for command in @screen.restoring_commands() { @draw(command) }

@@ -388,3 +388,57 @@ test "a full-screen row is highlighted beside each hidden character, and nowhere
   for column in columns { expect places.any(place => place - 2 <= column <= place + 1) }
   expect page.highlighted_columns(1).is_empty()
 }
+
+// What a viewer may set, and the sequences that last have to undo it.
+table Setting      | sets: Str | undoes: Str {
+  alternate_screen | "[?1049h" | "[?1049l"
+  cursor_keys      | "[?1h"    | "[?1l"
+  keypad           | "="       | ">"
+  no_wrap          | "[?7l"    | "[?7h"
+  hidden_cursor    | "[?25l"   | "[?25h"
+  bracketed_paste  | "[?2004h" | "[?2004l"
+  inserting        | "[4h"     | "[4l"
+  region           | "[2;3r"   | "[1r"
+  style            | "[4m"     | "[0m"
+}
+
+type Event =
+  | set(Setting)
+  | undo(Setting)
+  | stroke(Stroke)
+  | bytes(Piece)
+  | resize(Tiny, Tiny)
+  | pause
+
+fn Filter.play(edit self, event: Event) {
+  match event {
+    :set(setting) => @push("\u{1b}{setting.sets}")
+    :undo(setting) => @push("\u{1b}{setting.undoes}")
+    :stroke(:hidden(hidden)) => @push(hidden.text)
+    :stroke(:write(writing)) => @push(writing.text)
+    :stroke(:act(action)) => @push(action.text)
+    :bytes(piece) => @push(joined([piece]))
+    :resize(columns, rows) => @resize(columns, rows)
+    :pause => @note_pause()
+  }
+}
+
+test "each setting reaches the terminal" {
+  sequence = "\u{1b}{each(Setting.all).sets}"
+  expect sent("{sequence}x").starts_with("{sequence}x")
+}
+
+// This counts on nothing being reset by a resize, since terminals differ on that.
+test "whatever happens, each setting is undone at the end" (events: List<Event>) {
+  var filter = Filter.new(8, 4, 20)
+  for event in events { filter.play(event) }
+  filter.finish()
+  output = filter.take_output().utf8_lossy()
+  for setting in Setting.all {
+    if output.split_text("\u{1b}{setting.sets}").list() is [_, .., rest] {
+      expect rest.contains("\u{1b}{setting.undoes}")
+    }
+  }
+
+  expect report.render(filter.journal).utf8_lossy().ends_with(".\n")
+}

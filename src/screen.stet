@@ -34,12 +34,17 @@ pub fn Screen.new(columns: Length, rows: Length) -> Screen {
   Screen { rows, columns, bottom: rows - 1, page: Page.new(columns, rows) }
 }
 
-pub fn Screen.resize(edit self, columns: Length, rows: Length) {
-  if (columns, rows) == (@columns, @rows) { return }
+// Returns the commands to send, which the screen has followed already. They undo any scrolling
+// region, since some terminals would keep it and others wouldn't.
+pub fn Screen.resize(edit self, columns: Length, rows: Length) -> List<Command> {
+  if (columns, rows) == (@columns, @rows) { return [] }
+  commands = @undoing_region()
   (@columns, @rows, @top, @bottom) = (columns, rows, 0, rows - 1)
   @page.resize(columns, rows, @cursor.row)
   @move_to(@cursor.row, @cursor.column)
   @waiting_markers.clear()
+  if commands.has(:save_cursor) and @saved is not none { @saved = @cursor }
+  commands
 }
 
 pub fn Screen.mark_read(edit self) { @page.mark_read() }
@@ -86,14 +91,12 @@ pub fn Screen.preparation(self, command: Command) -> Command? {
 
 // Returns the commands that undo the viewer's settings.
 pub fn Screen.restoring_commands(self) -> List<Command> {
-  var commands = @changed_modes.map(mode => Command.switch(mode, mode.starts_on))
+  @changed_modes.map(mode => Command.switch(mode, mode.starts_on)) + @undoing_region()
+}
 
-  // Setting the region moves the cursor.
-  if @has_region() {
-    commands.append([:save_cursor, :scroll_within(1, none), :restore_cursor])
-  }
-
-  commands
+// Setting the region moves the cursor.
+fn Screen.undoing_region(self) -> List<Command> {
+  if @has_region() { [:save_cursor, :scroll_within(1, none), :restore_cursor] } else { [] }
 }
 
 // Returns the commands that put the cursor on a fresh line, where nothing will cover unread text.

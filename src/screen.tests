@@ -69,7 +69,7 @@ test "the cursor is where another terminal emulator puts it" (steps: List<Step>)
 test "a smaller window keeps the cursor inside" {
   var screen = Screen.new(80, 24)
   screen.apply(:move_to(24, 80))
-  screen.resize(1, 1)
+  expect screen.resize(1, 1).is_empty()
   screen.print('日')
   expect screen.cursor == Position {}
 }

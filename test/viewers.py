@@ -170,6 +170,15 @@ def test_changing_files_in_less_is_not_suspicious():
         window.press("q", CLEAN)
 
 
+def test_a_scrolling_region_is_undone_even_if_the_window_changed_its_width():
+    viewer = r"""trap exit WINCH; printf "\033[2;5rready\n"; while sleep 0.1; do :; done"""
+    with Window(f""" "$PROGRAM" sh -c '{viewer}' """) as window:
+        window.expect("ready")
+        window.tmux("resize-window", "-x", "70", "-y", "24")
+        window.expect(CLEAN)
+        assert window.tmux("display", "-p", "#{scroll_region_upper} #{scroll_region_lower}") == "0 23\n"
+
+
 def test_vim_pages():
     with Window('"$PROGRAM" vim --clean -n -R plain.txt') as window:
         window.expect("line 22 ", "Top")
