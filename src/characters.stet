@@ -15,6 +15,18 @@ pub fn treatment(character: Char, previous: Char?) -> Treatment {
     result == :mark(:direction)
   }
 
+  // Nothing else that's invisible is printed but a joiner or a selector, and that never
+  // after an ASCII letter or a space.
+  claim if result is :print(_)
+      and character > '~'
+      and (unicode.is_default_ignorable(character) or character is '\u{fff9}'..='\u{fffb}') {
+    character is '\u{200c}' | '\u{200d}' | '\u{fe0e}' | '\u{fe0f}'
+      and previous is some(base)
+      and (base > '~' or base is '0'..='9' | '#' | '*')
+  }
+
+  claim (result is :obey(_) | :shift(_)) == (character is '\u{7}'..='\u{f}')
+
   match character {
     ' '..='~' => :print(character)
     '\n' | '\u{b}' | '\u{c}' => :obey(:line_feed)

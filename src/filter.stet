@@ -164,6 +164,11 @@ fn Filter.handle(edit self, token: Token, bytes: [u8]) {
     @has_pointed_out(:direction, markers.for_character(character), old self)
   }
 
+  claim if token is :character(character)
+      and characters.treatment(character, old @previous) is :mark(kind) {
+    @has_pointed_out(kind, markers.for_character(character), old self)
+  }
+
   claim if token is :unfinished { @has_pointed_out(:unfinished, "<ESC>", old self) }
   claim if token is :invalid {
     @has_pointed_out(:stray, markers.for_byte(bytes[0]), old self)
@@ -226,8 +231,8 @@ spec fn Filter.has_drawn_sign(self, earlier: Filter) -> Bool {
 spec fn highlighted(text: [Int]) -> [Glyph] { text.map(code => Glyph { code, style: highlight }) }
 
 fn Filter.handle_character(edit self, character: Char) {
-  claim if sets_direction(Int(character)) {
-    @has_pointed_out(:direction, markers.for_character(character), old self)
+  claim if characters.treatment(character, old @previous) is :mark(kind) {
+    @has_pointed_out(kind, markers.for_character(character), old self)
   }
 
   claim if is_text(character) { @has_shown(character, old self) }

@@ -35,6 +35,11 @@ const stand_ins: [u8; 16] = [
 // Indexes from 16 up are a cube of six levels of each primary, and then 24 grays.
 fn standard_shade(index: u8) -> Rgb {
   require index >= 16
+  claim if index >= 232 {
+    result.red == 10 * index - 2312 and result.green == result.red and result.blue == result.red
+  } else {
+    index == 16 + 36 * place(result.red) + 6 * place(result.green) + place(result.blue)
+  }
 
   if index >= 232 {
     gray = 8 + 10 * (index - 232)
@@ -43,6 +48,19 @@ fn standard_shade(index: u8) -> Rgb {
 
   cell = index - 16
   Rgb { red: level(cell / 36), green: level(cell / 6 % 6), blue: level(cell % 6) }
+}
+
+// These are xterm's levels. No index comes out right with any other.
+spec fn place(shade: u8) -> Int {
+  match shade {
+    0 => 0
+    95 => 1
+    135 => 2
+    175 => 3
+    215 => 4
+    255 => 5
+    else => 256
+  }
 }
 
 fn level(step: u8) -> u8 {
