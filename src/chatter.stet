@@ -72,6 +72,7 @@ test "only notices, rulers and echoes are explained" {
   chatter.note_keys("\u{1b}[6~\u{6}/of")
   expect chatter.explains(each("(END)", "ESC[6~", "^F", ":/of", "of 200,17 Bot", "3,0-1 5%"))
   expect not chatter.explains(each("off", "paid 200,17 Bot", "(END) note", "up 5%"))
+  expect not chatter.explains(each("900 5%", "1,2 secret%"))
 }
 
 test "a search that's repeated in either direction is explained" {

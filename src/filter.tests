@@ -24,6 +24,20 @@ test "text and drawing pass" {
   expect sent(text) == text
 }
 
+expect sent("a\u{b}b\u{c}c\r\n") == "a\nb\nc\r\n"
+
+test "the cursor is left below all that hasn't been read, so that the report can't cover it" {
+  expect sent("one\r\ntwo\u{1b}[H") == "one\r\ntwo\u{1b}[1;1H\r\n\n"
+}
+
+test "a cursor that was saved is followed through the undoing of a region" {
+  var filter = Filter.new(8, 4, 20), pane = tui.Pane.new(8, 4, 0)
+  filter.push("\u{1b}7\u{1b}[2;3r\u{1b}[3;4H")
+  filter.resize(7, 4)
+  filter.push("\u{1b}[H\u{1b}8\u{1b}[6n")
+  expect pane.push(filter.take_output() + "\u{1b}[6n".bytes) == filter.answered()
+}
+
 test "colors pass, and are turned off at the end" {
   expect sent("\u{1b}[1;31mred\u{1b}[m plain \u{1b}[32mgreen\r\n")
     == "\u{1b}[1m\u{1b}[31mred\u{1b}[0m plain \u{1b}[32mgreen\r\n\u{1b}[0m"
@@ -123,12 +137,13 @@ test "harmless questions are answered, and never reach the terminal" {
   expect with_brackets(filter.take_output().utf8_lossy()) == "one\r\ntwo⟦<05>"
 }
 
-test "a flood of questions gets few answers until a key is pressed" {
+test "a flood of questions gets few answers until a key is pressed or the viewer stops" {
+  is_key = each(true, false)
   var filter = Filter.new(80, 24, 20)
   for _ in 0..2 {
     filter.push("\u{1b}[5n".repeat(1000))
     expect filter.answered() == "\u{1b}[0n".repeat(16)
-    filter.note_keys("j")
+    if is_key { filter.note_keys("j") } else { filter.note_pause() }
   }
 }
 

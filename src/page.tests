@@ -49,6 +49,21 @@ test "vim's way of wrapping a line isn't taken for erasing" {
   expect erased("100\r\n0\r ") == ["0"]
 }
 
+test "words can't hide behind underlining, or behind vim's way of wrapping" {
+  expect erased("_x\r日") == ["_x"]
+  expect erased("a row of twenty charr secret\r\u{1b}[K") == ["r secret"]
+}
+
+test "a shorter window keeps the rows that are nearest the cursor" {
+  var filter = Filter.new(20, 4, 20)
+  filter.push("one\r\ntwo\r\nthree\r\nfour")
+  filter.resize(20, 2)
+  filter.note_pause()
+  filter.push("\u{1b}[2J\u{1b}[Hone\r\nfour\u{1b}[2J")
+  filter.finish()
+  expect erased_by(filter) == ["one"]
+}
+
 test "a page that the editor has had time to read may be erased" {
   var filter = Filter.new(20, 4, 20)
   filter.push("\u{1b}[?1049hpage one")

@@ -1,3 +1,5 @@
+import ./output { Output }
+
 fn verdicts(after_escape: Str) -> List<Verdict> { judge("\u{1b}{after_escape}") }
 
 test "ordinary drawing is permitted" {
@@ -9,6 +11,21 @@ test "ordinary drawing is permitted" {
   expect verdicts("[2;r") == [:draw(:scroll_within(2, none))]
   expect verdicts("[?47h") == [:draw(:switch(:alternate_screen, true))]
 }
+
+test "every command is read as it's written" (command: Command) {
+  var output = Output.new()
+  output.draw(command)
+  bytes = output.take_bytes()
+  if command is not :control(_) { expect judge(bytes) == [:draw(command)] }
+}
+
+test "other spellings of a command mean the same" {
+  (other, usual) = each(("[s", "7"), ("[u", "8"), ("[5`", "[5G"), ("[?1047l", "[?1049l"))
+  expect verdicts(other) == verdicts(usual)
+}
+
+expect verdicts("D") == [:draw(:control(:line_feed))]
+expect verdicts("E") == [:draw(:control(:carriage_return)), :draw(:control(:line_feed))]
 
 test "each mode in a list is judged by itself" {
   expect verdicts("[?12;25;1000;3h") == [

@@ -27,6 +27,31 @@ test "long surroundings are cut at a word" {
   )
 }
 
+test "the words before a finding are kept, wherever it falls in a long text" {
+  words = "word ".repeat(each(610..630))
+  expect report_for("{words}\u{1b}[21t").contains("at: …{"word ".repeat(9)}[HERE]")
+}
+
+test "findings of different kinds aren't joined" {
+  report = report_for("a\u{202e}\u{200b}b")
+  expect report.contains("reading order\n  <U+202E>\n")
+    and report.contains("characters\n  <U+200B>\n")
+}
+
+test "repeats of one finding don't push out the next" {
+  same = "\u{1b}]0;same\u{7}".repeat(30)
+  expect report_for("{same}\u{1b}]0;other\u{7}").contains("<ESC>]0;other<BEL>")
+}
+
+test "a question or a repeat that's refused is reported" {
+  expect report_for("\u{1b}[5n".repeat(17)).contains("type a reply\n  <ESC>[5n\n")
+  expect report_for("a\u{1b}[9999b").contains("  <ESC>[9999b\n")
+}
+
+test "a line that's written over is reported where that happened" {
+  expect report_for("pay 10\rpay 900 now\r\n").contains("at: pay 10 pay [HERE]900 now\n")
+}
+
 test "a page that's drawn again isn't listed again" {
   page = "{"word ".repeat(12)}\u{1b}[21t{"text ".repeat(12)}\r\n"
   expect report_for(page.repeat(3)).contains("<ESC>[21t  (3 times)\n")

@@ -17,6 +17,7 @@ test "an 8 conceals, unless it's part of a color" {
 }
 
 expect pen_after("1;2;3;4:3;7;8;9;31;42;22;23;4:0;27;28;29;39;49") == Pen {}
+expect pen_after("21") == pen_after("4")
 expect pen_after("1;31;") == Pen {}
 
 test "malformed parameters are refused" {

@@ -70,6 +70,42 @@ def test_a_question_is_answered_by_the_relay():
     assert b"abE[1;3R" in received
 
 
+def test_the_answers_follow_the_real_cursor_and_window():
+    script = r"""stty raw -echo; ask() { printf "$1"; head -c $2 | tr '\033' E; }; ask '\033[6n' 6
+        trap 'ask "\033[18t" 11; exit' WINCH; echo ready; while sleep 0.1; do :; done"""
+    terminal = Terminal("sh", "-c", script, replies=REPLIES.replace(b"[1;1R", b"[7;3R"))
+    terminal.expect(b"E[7;3Rready")
+    terminal.resize(50, 132)
+    terminal.expect(b"E[8;50;132t")
+    terminal.finish()
+
+
+def test_an_answer_is_not_kept_for_a_program_that_starts_listening_later():
+    script = r"""printf '\033[c\033]0;'; read line; stty raw -echo; sleep 0.1; echo ready; head -c 1 | tr k K"""
+    terminal = Terminal("sh", "-c", script)
+    terminal.expect(b"]0;")  # This is shown once the viewer counts as having stopped.
+    terminal.type(b"\r")
+    terminal.expect(b"ready")
+    terminal.type(b"k")
+    terminal.expect(b"K")
+    terminal.finish()
+
+
+def test_keys_are_read_one_by_one_again_after_the_relay_is_resumed():
+    terminal = Terminal("sh", "-c", "stty raw -echo; echo ready; head -c 1")
+    terminal.expect(b"ready")
+    termios.tcsetattr(terminal.slave, termios.TCSANOW, terminal.modes_at_start)  # The shell does this.
+    terminal.process.send_signal(signal.SIGCONT)
+    terminal.read_until(lambda: not termios.tcgetattr(terminal.slave)[3] & termios.ICANON)
+    terminal.type(b"q")
+    terminal.finish()
+
+
+def test_the_echo_of_keys_that_were_typed_ahead_is_not_suspicious():
+    terminal = Terminal("sh", "-c", r"read line; printf '\033[H\033[2J'", replies=b"early\r" + REPLIES)
+    assert b"nothing suspicious" in terminal.finish()
+
+
 def test_a_viewer_that_is_not_listening_gets_no_answer():
     terminal = Terminal("sh", "-c", r"""printf 'a\033[cb\n'; read line; echo "<$line>" """)
     terminal.expect(b"ab\r\n")
