@@ -141,9 +141,6 @@ fn Filter.scan(edit self, input: [u8], is_final: Bool) -> Size {
 
   var at = 0
   while at < input.size {
-    invariant at <= input.size and @handled == old @handled + input[..at]
-    invariant @extends(old self)
-
     (token, size) = scanner.first_token(input[at..], is_final) else break
     @handle(token, input[at..at + size])
     at += size
@@ -374,11 +371,7 @@ fn Filter.draw_sign(edit self, sign: Sign) {
   claim @glyphs() == (old self).glyphs() + highlighted(utf8_chars(sign.text))
 
   ink = @highlight_ink()
-  for command in sign.before {
-    invariant @glyphs() == (old self).glyphs()
-
-    @output.draw(command)
-  }
+  for command in sign.before { @output.draw(command) }
 
   for character in sign.text.chars {
     invariant @extends(old self)
@@ -388,11 +381,7 @@ fn Filter.draw_sign(edit self, sign: Sign) {
     @output.print(character, ink)
   }
 
-  for command in sign.after {
-    invariant @glyphs() == (old self).glyphs() + highlighted(utf8_chars(sign.text))
-
-    @output.draw(command)
-  }
+  for command in sign.after { @output.draw(command) }
 }
 
 fn Filter.print(edit self, character: Printable, ink: Ink, marker: Str = "") {

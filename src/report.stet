@@ -27,7 +27,6 @@ pub fn render_lines(texts: [Text]) -> List<u8> {
     invariant output.is_all_untaken() and codes(output.glyphs()) == characters_of(texts[..at])
 
     for character in line.chars {
-      invariant output.is_all_untaken()
       invariant codes(output.glyphs()) + utf8_chars(_rest)
         == characters_of(texts[..at]) + utf8_chars(line)
 

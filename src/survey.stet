@@ -53,11 +53,8 @@ pub fn Survey.keys_in(edit self, bytes: [u8], is_final: Bool) -> List<u8> {
   input = concat([@held, bytes])
   var keys = List<u8>(), at = 0
   while @is_waiting and at < input.size {
-    invariant at <= input.size and is_subsequence(keys, input[..at])
-
     (token, size) = scanner.first_token(input[at..], is_final) else break
     proof {
-      keeping_all(input[at..at + size])
       joining(keys, input[..at], input[at..at + size], input[at..at + size])
       joining(keys, input[..at], [], input[at..at + size])
     }
@@ -70,10 +67,7 @@ pub fn Survey.keys_in(edit self, bytes: [u8], is_final: Bool) -> List<u8> {
   }
 
   @held = copy input[at..]
-  proof {
-    keeping_all(@held)
-    joining(keys, input[..at], @held, @held)
-  }
+  proof { keeping_all(@held) }
 
   if not @is_waiting { keys.append(replace(edit @held, [])) }
   @handled = proof_only(@handled + input[..input.size - @held.size])

@@ -1,6 +1,6 @@
 // The bytes on their way to the terminal. Proofs also get what the terminal makes of them all.
 import ./display { Display, display_after }
-import ./permitted { is_safe, safe_writes_stay_safe }
+import ./permitted { is_safe }
 
 pub type Wire {
   pub readonly bytes: List<u8> = [],
@@ -27,7 +27,6 @@ pub fn Wire.take_bytes(edit self) -> List<u8> {
   claim is_safe(result)
   claim result == old @bytes and @taken == old @taken + result and @bytes.is_empty()
 
-  proof safe_writes_stay_safe(@taken, @bytes)
   @taken = proof_only(@taken + @bytes)
   replace(edit @bytes, [])
 }
