@@ -46,6 +46,7 @@ pub type Filter {
   // Nothing that has been printed or found is taken back.
   claim every method { @extends(old self) }
 
+  // Signs are only for a full-screen page, so nothing comes between a marker's characters.
   claim not @screen.is_sign_waiting() or @screen.is_taken_over()
 
   // Each byte that's pushed is held until it's handled, once and in order.
@@ -127,7 +128,11 @@ pub fn Filter.finish(edit self) {
 }
 
 // Returns the bytes for the terminal that have built up since the last call.
-pub fn Filter.take_output(edit self) -> List<u8> { @output.take_bytes() }
+pub fn Filter.take_output(edit self) -> List<u8> {
+  claim Output.take_bytes.calls.size == 1 and Output.take_bytes returned result
+
+  @output.take_bytes()
+}
 
 // Returns the answers for the viewer that have built up since the last call.
 pub fn Filter.take_answers(edit self) -> List<Answer> { replace(edit @answers, []) }
@@ -385,6 +390,7 @@ fn Filter.draw_sign(edit self, sign: Sign) {
 }
 
 fn Filter.print(edit self, character: Printable, ink: Ink, marker: Str = "") {
+  proved require ink.palette == @ink.palette
   claim if not (old @screen).is_taken_over() {
     @glyphs() == (old self).glyphs() + [output.glyph_of(character, ink)]
       and not @screen.is_taken_over()
@@ -394,7 +400,6 @@ fn Filter.print(edit self, character: Printable, ink: Ink, marker: Str = "") {
     @has_drawn_sign(old self)
   }
 
-  proved require ink.palette == @ink.palette
   claim @ink == old @ink
   claim @glyphs().size > (old self).glyphs().size and @glyphs().last()?.code == Int(character)
 

@@ -27,7 +27,7 @@ pub fn Output.new() -> Output { Output {} }
 
 // Returns the bytes that have built up since the last call.
 pub fn Output.take_bytes(edit self) -> List<u8> {
-  claim is_safe(result)
+  claim is_safe(result) and result == old @wire.bytes and @wire.bytes.is_empty()
   claim @glyphs() == (old self).glyphs()
 
   @wire.take_bytes()

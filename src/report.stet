@@ -9,8 +9,8 @@ import ./permitted { is_safe }
 const all_clear = "safeview: nothing suspicious was found."
 
 pub fn render(journal: Journal) -> List<u8> {
-  claim is_safe(result)
   proved require journal.is_finished()
+  claim is_safe(result)
   claim codes(display_after(result).glyphs) == characters_of(lines(journal))
 
   render_lines(lines(journal))
