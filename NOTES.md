@@ -1,6 +1,9 @@
 # Notes
 
 ## Open questions
+- **Should letters that are turned into lines be reported?** A file can ask for the character set
+  that draws boxes, and "not" is then shown as `┼o├`. That's plain to see, and ordinary viewers draw
+  their boxes that way, so for now it isn't reported.
 - **May an overlong sequence's text go only to the report, on a full-screen viewer's page?** `less -R`
   passes on a color or a link of any length, and gives it no room. Past 1,024 bytes the relay shows
   it as text, as rule 3 asks, and that can push rows off the page, against rule 9. Rule 3 wins for
@@ -55,6 +58,8 @@
   at the start, and NUL bytes, are dropped without a report.
 - The relay answers questions about status, identity, the cursor's position and the window's size,
   only to a viewer that reads key by key, and only 16 times between keys or pauses.
+- While the viewer has asked for the character set that draws boxes, the letters j to n, q and t to x
+  are shown as lines, and that isn't reported.
 - Links, titles, mouse reports and cursor shapes never reach the terminal. Requests that ordinary
   viewers make are named in one line of the report, and don't count as suspicious.
 - Piped input is the viewer's data, and keys then come from the terminal. If the output isn't a

@@ -40,24 +40,52 @@ It's 2 for a wrong option, 125 if safeview itself failed, 126 if the viewer can'
 it wasn't found.
 
 ## What's proved
-- Whatever the viewer prints, your terminal gets only whole characters and whole sequences from the
-  short list in src/permitted.stet. None of them reaches the clipboard, asks for a reply, conceals
-  text or overrides the reading order. The same goes for the report. The exceptions are safeview's
-  own words: fixed questions to the terminal before the viewer starts, its help and its errors.
-- After each read, less than 1,024 bytes of the viewer's output are held back. A sequence never takes
-  text from a second line, and one that doesn't end takes only its ESC. That the rest is then shown
-  is only tested.
-- Every character but a space is printed in a style whose two colors are clearly apart. If your
-  terminal hasn't said what its colors are, its default text and six hues are trusted on its default
-  background. If it has, colors that are clearly visible are left alone. Reading the terminal's
-  colors, looking up a color's shade and writing a style as bytes are only tested.
-- An answer to a question is one sequence of numbers, of 20 bytes at most, with no words and no
-  Enter. That it's the right answer, and is all that a file can send to the viewer, is only tested.
+The proofs are about a model of your terminal, in src/permitted.stet and src/display.stet. It starts
+in the plain style, and follows which characters are printed and in what style, but not where.
+
+- **Nothing controls your terminal.** Whatever the viewer prints, standard output and standard error
+  get only whole characters and whole sequences from a short list. None of them reaches the
+  clipboard, asks for a reply, conceals text or overrides the reading order. That covers the report
+  and safeview's errors, and safeview has no other way to write there. None of the viewer's three
+  streams is your terminal. The exceptions are safeview's fixed questions to the terminal, its help
+  and its message for a wrong option, which all come before the viewer starts, and the runtime's
+  message if safeview crashes.
+- **A file can't type.** The viewer is sent only what your terminal sent, in order and at most once,
+  and safeview's answers. An answer is one sequence of numbers, of 20 bytes at most, with no words
+  and no Enter. It's passed on only if the viewer was reading key by key when safeview last looked.
+  Piped input is never read as keys. That the answers are right and few, that all your keys arrive,
+  and that the terminal's replies about its colors don't, is only tested.
+- **No text is swallowed.** Each byte that's read from the viewer is handled once, in order. Less
+  than 1,024 bytes are held back after each read, and none after a pause or at the end. A sequence
+  takes text only if it's complete, within 1,024 bytes and on one line. One that isn't takes only
+  its ESC. Every character outside a sequence is printed, unless it's a control character or an
+  invisible one, though letters from j to x may become lines while the viewer is drawing boxes.
+  Noticing a pause, and reading what's left when the viewer exits, are only tested.
+- **Text is visible.** The bytes that are written make the terminal print every character of the
+  viewer's, apart from spaces, in two colors that are clearly apart, and leave it in the plain style
+  at the end. If your terminal hasn't said what its colors are, its default text and six hues are
+  trusted on its default background. If it has, colors that are clearly visible are left alone. The
+  240 fixed colors are taken to be xterm's. Reading the viewer's requests for colors, and reading
+  and looking up the terminal's own colors, are only tested.
+- **Hidden characters are pointed out.** Outside a sequence, each character that changes the reading
+  order is a finding, and its marker is printed in black on yellow. So is any other invisible
+  character, a stray byte and the ESC of an unfinished sequence, apart from the joiners, selectors
+  and padding that NOTES.md lists. On a full-screen page a highlighted sign is printed instead,
+  unless safeview has noted one beside the cursor already. That the sign is in the right place and
+  is still showing, and that a marker has the right number, is only tested.
+- **The report has what was found.** Each blocked sequence is a finding, and so is each ASCII
+  character but a space that colors or concealing would have hidden, outside boxes. A string for the
+  terminal, such as one for the clipboard, is always blocked, unless it's a routine one of 7 bytes
+  at most. Unless the relay itself fails, the report is written. It quotes each finding, or else has
+  the heading of its kind and some that it left out. It says that nothing suspicious was found only
+  if there's no finding. Which findings are left out, the counts, how a sequence is spelled out and
+  the words around it are only tested.
 
 ## What's only tested
 - That paging and color work, with less and vim in tmux, and that keys, resizing, signals and piped
   input work on real pseudo-terminals.
-- That the report has each finding and its words, and that invisible characters get their markers.
+- That you get your terminal's modes and scrolling region back.
+- That what has been found is reported even if the relay fails partway.
 - That on a full-screen viewer's page, hidden characters are highlighted where they stand, and
   change no row's text.
 - That text which is erased before you could read it is quoted in the report, and that a row you've
@@ -67,7 +95,8 @@ Those last two rest on a model of the screen, which is compared with another emu
 that measures a character's width differently, or rewraps its lines after a resize, can get out of
 step with it.
 
-That no control character is ever printed as text is also checked at run time.
+That no control character is ever printed as text is also checked at run time. safeview isn't proved
+never to crash, and the proofs of what's shown and reported are about runs in which it doesn't.
 
 ## What it can't do
 - It sees only what the viewer prints, so it can't expose what the viewer itself leaves out. For
