@@ -49,6 +49,16 @@ test "hidden text is highlighted, even if its colors come back with the cursor" 
   expect sent("\u{1b}[8m\u{1b}[?1049h\u{1b}[m\u{1b}[?1049lhid").contains(highlighted)
 }
 
+test "an accent isn't left to take the colors of a blank that would hide it" {
+  expect marked("\u{1b}[31;41m \u{1b}[m\u{363}").contains("⟦<U+0363>")
+}
+
+test "an accent that a terminal would drop is shown" {
+  expect marked("a\r\n\u{363}\r\n") == "a\r\n⟦<U+0363>⟧\r\n"
+  stack = "a{"\u{301}".repeat(8)}"
+  expect marked("{stack}\u{363}\r\n") == "{stack}⟦<U+0363>⟧\r\n"
+}
+
 test "boxes are drawn without switching the terminal's character set" {
   expect sent("\u{1b}(0lq\u{1b}[2bk\u{1b}(B ok\r\n") == "┌───┐ ok\r\n"
   expect sent("\u{1b})0x\u{e}x fiords\u{f}x\r\n") == "x│ fiordsx\r\n"
