@@ -384,6 +384,34 @@ test "whatever has been drawn, a hidden character has a sign beside the cursor" 
   }
 }
 
+type Touch = accent | write(Writing) | act(Action) | red_on_red | plain
+
+// The proofs give each character its own style, but a terminal only has one for each cell.
+test "whatever has been drawn, an accent or its marker can be seen" (touches: List<Touch>) {
+  var filter = Filter.new(400, 3, 20), pane = tui.Pane.new(400, 3, 0)
+  for at, touch in touches.first_items(40) {
+    accent = Char.of(u32(0x300 + at)) else panic("it's an accent")
+    filter.push(match touch {
+      :accent => "{accent}"
+      :write(writing) => writing.text
+      :act(action) => action.text
+      :red_on_red => "\u{1b}[31;41m"
+      :plain => "\u{1b}[m"
+    })
+
+    _ = pane.push(filter.take_output())
+    if touch is not :accent { continue }
+    var visible = ""
+    for runs in pane.frame(0).runs() {
+      for run in runs {
+        if not (is_red(run.style.color) and is_red(run.style.background)) { visible.add(run.text) }
+      }
+    }
+
+    expect visible.contains("{accent}") or visible.contains(markers.for_character(accent))
+  }
+}
+
 type Word = hidden(Hidden) | write(Writing)
 
 test "a full-screen row is highlighted beside each hidden character, and nowhere else" (
