@@ -54,6 +54,8 @@
   vim wraps a line. A row that vim covers with `@@@` is, since a file could too.
 - Resizing the window undoes the viewer's scrolling region, on any terminal.
 - With wrapping turned off, a long line wraps anyway, so that its end isn't lost.
+- An accent, or any other character of no width, counts as invisible unless it follows a character
+  or a space in visible colors. So do those past 16 bytes on one character.
 - One joiner or emoji selector is let through after a character that it can shape. A byte-order mark
   at the start, and NUL bytes, are dropped without a report.
 - The relay answers questions about status, identity, the cursor's position and the window's size,

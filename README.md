@@ -58,15 +58,17 @@ in the plain style, and follows which characters are printed and in what style, 
 - **No text is swallowed.** Each byte that's read from the viewer is handled once, in order. Less
   than 1,024 bytes are held back after each read, and none after a pause or at the end. A sequence
   takes text only if it's complete, within 1,024 bytes and on one line. One that isn't takes only
-  its ESC. Every character outside a sequence is printed, unless it's a control character or an
-  invisible one, though letters from j to x may become lines while the viewer is drawing boxes.
+  its ESC. Every character outside a sequence is printed, unless it's a control character, an
+  invisible one or an accent that's pointed out instead, though letters from j to x may become lines
+  while the viewer is drawing boxes.
   Noticing a pause, and reading what's left when the viewer exits, are only tested.
 - **Text is visible.** The bytes that are written make the terminal print every character of the
   viewer's, apart from spaces, in two colors that are clearly apart, and leave it in the plain style
   at the end. If your terminal hasn't said what its colors are, its default text and six hues are
   trusted on its default background. If it has, colors that are clearly visible are left alone. The
   240 fixed colors are taken to be xterm's. Reading the viewer's requests for colors, and reading
-  and looking up the terminal's own colors, are only tested.
+  and looking up the terminal's own colors, are only tested. So is that an accent can be seen, since
+  a real terminal draws it in the colors of the cell before it, and the model doesn't.
 - **Hidden characters are pointed out.** Outside a sequence, each character that changes the reading
   order is a finding, and its marker is printed in black on yellow. So is any other invisible
   character, a stray byte and the ESC of an unfinished sequence, apart from the joiners, selectors

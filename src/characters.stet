@@ -6,8 +6,12 @@ import ./output { Printable }
 
 pub type Treatment = print(Printable) | obey(Control) | shift(to_second: Bool) | mark(Kind) | drop
 
-// `previous` is the last character that was printed, if there has been one.
-pub fn treatment(character: Char, previous: Char?) -> Treatment {
+// tmux keeps this much beside any character, and drops the rest.
+pub const max_accent_bytes = 16
+
+// `previous` is the last character that was printed, if there has been one. `accent_room` is how
+// many more bytes of accents would be seen in the cell before the cursor.
+pub fn treatment(character: Char, previous: Char?, accent_room: Int) -> Treatment {
   claim if result is :print(printed) { printed == character }
   claim if ' ' <= character <= '~' { result is :print(_) }
   claim if result is :drop { character is '\u{0}' | '\u{feff}' }
@@ -41,7 +45,8 @@ pub fn treatment(character: Char, previous: Char?) -> Treatment {
       :mark(:direction)
     else => {
       printable = Printable.of(character) else return :mark(:stray)
-      if is_invisible(character) and not shapes(character, previous) {
+      would_be_lost = is_accent(character) and character.utf8_size() > accent_room
+      if would_be_lost or is_invisible(character) and not shapes(character, previous) {
         :mark(:invisible)
       } else {
         :print(printable)
@@ -49,6 +54,9 @@ pub fn treatment(character: Char, previous: Char?) -> Treatment {
     }
   }
 }
+
+// Whether a terminal draws this character in the cell before it, and in that cell's colors.
+pub fn is_accent(character: Char) -> Bool { character > '~' and unicode.char_width(character) == 0 }
 
 // Whether a terminal draws nothing for this character, though it isn't a control character.
 pub fn is_invisible(character: Char) -> Bool {

@@ -32,6 +32,7 @@ pub type Filter {
   saved_pen: Pen = Pen {},
   charsets: Charsets = Charsets {},
   previous: Char? = none,  // the last character that was printed
+  accent_room: Int = 0,    // how many more bytes of accents would be seen on it
   screen: Screen,
   chatter: Chatter = Chatter.new(),
   answers: List<Answer> = [],
@@ -159,7 +160,9 @@ fn Filter.handle(edit self, token: Token, bytes: [u8]) {
   proved require scanner.is_token(token, bytes)
   claim @handled == old @handled + bytes
 
-  claim if token is :character(character) and is_text(character) { @has_shown(character, old self) }
+  claim if token is :character(character) and is_text(character) {
+    @has_shown(character, old self) or @has_marked_accent(character, old self)
+  }
 
   // What isn't text is pointed out, both on the screen and in the report.
   claim if token is :character(character) and sets_direction(Int(character)) {
@@ -167,7 +170,7 @@ fn Filter.handle(edit self, token: Token, bytes: [u8]) {
   }
 
   claim if token is :character(character)
-      and characters.treatment(character, old @previous) is :mark(kind) {
+      and characters.treatment(character, old @previous, old @accent_room) is :mark(kind) {
     @has_pointed_out(kind, markers.for_character(character), old self)
   }
 
@@ -215,6 +218,12 @@ spec fn Filter.has_shown(self, character: Char, earlier: Filter) -> Bool {
   @glyphs().size > earlier.glyphs().size and (glyph.code == Int(character) or is_box)
 }
 
+spec fn Filter.has_marked_accent(self, character: Char, earlier: Filter) -> Bool {
+  character > '~'
+    and unicode.char_width(character) == 0
+    and @has_pointed_out(:invisible, markers.for_character(character), earlier)
+}
+
 // Whether the report has the marker, and the terminal has just printed it in the highlight. On a
 // full-screen page it prints a sign instead, unless there's one beside the cursor already.
 spec fn Filter.has_pointed_out(self, kind: Kind, marker: Str, earlier: Filter) -> Bool {
@@ -233,13 +242,15 @@ spec fn Filter.has_drawn_sign(self, earlier: Filter) -> Bool {
 spec fn highlighted(text: [Int]) -> [Glyph] { text.map(code => Glyph { code, style: highlight }) }
 
 fn Filter.handle_character(edit self, character: Char) {
-  claim if characters.treatment(character, old @previous) is :mark(kind) {
+  claim if characters.treatment(character, old @previous, old @accent_room) is :mark(kind) {
     @has_pointed_out(kind, markers.for_character(character), old self)
   }
 
-  claim if is_text(character) { @has_shown(character, old self) }
+  claim if is_text(character) {
+    @has_shown(character, old self) or @has_marked_accent(character, old self)
+  }
 
-  match characters.treatment(character, @previous) {
+  match characters.treatment(character, @previous, @accent_room) {
     :print(printable) => @show_text(@charsets.translate(printable))
     :obey(control) => @draw(:control(control))
     :shift(to_second) => @charsets.apply(:shift(to_second))
@@ -303,6 +314,9 @@ fn Filter.draw(edit self, command: Command) {
   if @screen.ignores(command) { return }
   if @screen.preparation(command) is some(first) { @draw(first) }
   if command.separates_words() { @journal.add_character(' ') }
+
+  // grep erases the rest of the line after each match, even between a letter and its accent.
+  if command is not :erase_line(:to_end) { @accent_room = 0 }
 
   // Erasing and scrolling fill cells with the background's color.
   @output.set_style(@ink.pen.style)
@@ -409,6 +423,14 @@ fn Filter.print(edit self, character: Printable, ink: Ink, marker: Str = "") {
   }
 
   @previous = character
+  @accent_room = if characters.is_accent(character) {
+    @accent_room - character.utf8_size()
+  } else if character == ' ' and ink.exposes is not none {
+    0
+  } else {
+    characters.max_accent_bytes
+  }
+
   if @screen.is_sign_waiting() {
     @output.print(character, @highlight_ink())
   } else {
