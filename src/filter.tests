@@ -109,6 +109,14 @@ test "invisible characters are shown" {
   expect marked("é\u{200c}\u{200d}\r\n") == "é\u{200c}⟦<U+200D>⟧\r\n"
 }
 
+test "characters that a terminal leaves out are shown" {
+  expect marked("a\u{13430}\u{378}\u{ffff}b\r\n") == "a⟦<U+13430><U+0378><U+FFFF>⟧b\r\n"
+}
+
+test "joiners and selectors are shown where they shape nothing" {
+  expect marked("д\u{200c}а\u{fe0e}’\u{200d}\r\n") == "д⟦<U+200C>⟧а⟦<U+FE0E>⟧’⟦<U+200D>⟧\r\n"
+}
+
 test "writing that needs invisible characters keeps them" {
   text = each("می\u{200c}خواهم", "❤\u{fe0f}\u{200d}🔥", "1\u{fe0f}\u{20e3}", "שלום", "e\u{301}")
   expect sent("\u{feff}{text}\r\n") == "{text}\r\n"
