@@ -56,8 +56,9 @@
 - With wrapping turned off, a long line wraps anyway, so that its end isn't lost.
 - An accent, or any other character of no width, counts as invisible unless it follows a character
   or a space in visible colors. So do those past 16 bytes on one character.
-- One joiner or emoji selector is let through after a character that it can shape. A byte-order mark
-  at the start, and NUL bytes, are dropped without a report.
+- One joiner is let through after an emoji or in a script that uses them, such as Arabic or those of
+  India, and one emoji selector after an emoji. Code points that Unicode 17 hasn't assigned count as
+  invisible. A byte-order mark at the start, and NUL bytes, are dropped without a report.
 - The relay answers questions about status, identity, the cursor's position and the window's size,
   only to a viewer that reads key by key, and only 16 times between keys or pauses.
 - While the viewer has asked for the character set that draws boxes, the letters j to n, q and t to x

@@ -23,7 +23,9 @@ pub fn treatment(character: Char, previous: Char?, accent_room: Int) -> Treatmen
   // after an ASCII letter or a space.
   claim if result is :print(_)
       and character > '~'
-      and (unicode.is_default_ignorable(character) or character is '\u{fff9}'..='\u{fffb}') {
+      and (unicode.is_default_ignorable(character)
+        or unicode.category(character) is :unassigned
+        or character is '\u{fff9}'..='\u{fffb}' | '\u{13430}'..='\u{1343f}') {
     character is '\u{200c}' | '\u{200d}' | '\u{fe0e}' | '\u{fe0f}'
       and previous is some(base)
       and (base > '~' or base is '0'..='9' | '#' | '*')
@@ -58,19 +60,43 @@ pub fn treatment(character: Char, previous: Char?, accent_room: Int) -> Treatmen
 // Whether a terminal draws this character in the cell before it, and in that cell's colors.
 pub fn is_accent(character: Char) -> Bool { character > '~' and unicode.char_width(character) == 0 }
 
-// Whether a terminal draws nothing for this character, though it isn't a control character.
+// Whether a terminal may draw nothing for this character, though it isn't a control character.
 pub fn is_invisible(character: Char) -> Bool {
-  unicode.is_default_ignorable(character) or character is '\u{fff9}'..='\u{fffb}'
+  unicode.is_default_ignorable(character)
+    or character is '\u{fff9}'..='\u{fffb}' | '\u{13430}'..='\u{1343f}'
+    or unicode.category(character) is :unassigned
 }
 
 // Persian, the scripts of India and emoji all need invisible characters that shape the one before.
 // They're only let through there, since a run of them could spell a message.
 fn shapes(character: Char, previous: Char?) -> Bool {
   base = previous else return false
-  is_foreign = base > '~' and not is_invisible(base)
+  if base <= '~' {
+    return base is '0'..='9' | '#' | '*' and character is '\u{fe0e}' | '\u{fe0f}'
+  }
+
   match character {
-    '\u{200c}' | '\u{200d}' => is_foreign or base == '\u{fe0f}'
-    '\u{fe0e}' | '\u{fe0f}' => is_foreign or base is '0'..='9' | '#' | '*'
+    '\u{200c}' => uses_joiners(base)
+    '\u{200d}' => uses_joiners(base) or is_emoji(base) or base == '\u{fe0f}'
+    '\u{fe0e}' | '\u{fe0f}' => is_emoji(base)
     else => false
   }
+}
+
+// Arabic's vowels and its stretching stroke are in its block, though not in its script.
+fn uses_joiners(base: Char) -> Bool {
+  if is_invisible(base) { return false }
+  match unicode.script(base) {
+    :latin | :greek | :cyrillic | :armenian | :georgian | :ethiopic | :ogham => false
+    :han | :hiragana | :katakana | :hangul | :unknown => false
+    :common | :inherited => base is '\u{600}'..='\u{6ff}'
+    else => true
+  }
+}
+
+// The first and the last code point of each range, in order.
+const emoji_ranges: List<Int> = unicode.property_ranges("Emoji") else panic("Unicode has emoji")
+
+fn is_emoji(character: Char) -> Bool {
+  emoji_ranges.chunks(2).any(range => range[0] <= Int(character) <= range[1])
 }

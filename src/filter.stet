@@ -206,7 +206,8 @@ spec fn is_text(character: Char) -> Bool {
   character is ' '..='~'
     or not (character.is_unsafe_to_print()
       or unicode.is_default_ignorable(character)
-      or character is '\u{fff9}'..='\u{fffb}')
+      or unicode.category(character) is :unassigned
+      or character is '\u{fff9}'..='\u{fffb}' | '\u{13430}'..='\u{1343f}')
 }
 
 // Whether the terminal has just printed the character. Only a request for boxes can turn one of its

@@ -106,7 +106,7 @@ test "each of them is named by its number" {
 test "invisible characters are shown" {
   expect marked("a\u{200b}b\u{200d}c\u{feff}\r\n") == "a⟦<U+200B>⟧b⟦<U+200D>⟧c⟦<U+FEFF>⟧\r\n"
   expect marked("😀\u{e0068}\u{e0100}\r\n") == "😀⟦<U+E0068><U+E0100>⟧\r\n"
-  expect marked("é\u{200c}\u{200d}\r\n") == "é\u{200c}⟦<U+200D>⟧\r\n"
+  expect marked("\u{647}\u{200c}\u{200d}\r\n") == "\u{647}\u{200c}⟦<U+200D>⟧\r\n"
 }
 
 test "characters that a terminal leaves out are shown" {
@@ -269,14 +269,14 @@ fn signed(text: [u8]) -> Text {
 }
 
 test signed {
-  "a\u{202e}\u{200b}b"  => "a←⟦a⟧b"
-  "e\u{301}\u{202e}b"   => "e\u{301}←⟦e\u{301}⟧b"
-  "\u{202e}ab"          => "⟦ ←a⟧b"
-  "❤\u{fe0f}\u{200e}ab" => "❤\u{fe0f}⟦ ←a⟧b"
-  "a\u{ad}b"            => "a⟦ ⟧b"
-  ['a', 0xff, 'b']      => "a←⟦a⟧b"
-  "é\u{200b}\u{200d}b"  => "é←⟦é⟧b"
-  "\u{1b}]0;one\r\n"    => "⟦ ←]⟧0;one\r\n"
+  "a\u{202e}\u{200b}b"       => "a←⟦a⟧b"
+  "e\u{301}\u{202e}b"        => "e\u{301}←⟦e\u{301}⟧b"
+  "\u{202e}ab"               => "⟦ ←a⟧b"
+  "❤\u{fe0f}\u{200e}ab"      => "❤\u{fe0f}⟦ ←a⟧b"
+  "a\u{ad}b"                 => "a⟦ ⟧b"
+  ['a', 0xff, 'b']           => "a←⟦a⟧b"
+  "\u{647}\u{200b}\u{200d}b" => "\u{647}←⟦\u{647}⟧b"
+  "\u{1b}]0;one\r\n"         => "⟦ ←]⟧0;one\r\n"
 }
 
 // `stand_in` takes up as many columns as a terminal gives the hidden character.
