@@ -54,6 +54,16 @@ test "words can't hide behind underlining, or behind vim's way of wrapping" {
   expect erased("a row of twenty charr secret\r\u{1b}[K") == ["r secret"]
 }
 
+test "accents can't be erased unnoticed" {
+  expect erased("ไม\u{e48}\u{8}ม") == ["ไม\u{e48}"]
+  expect erased("_\u{363}\u{8}a") == ["_\u{363}"]
+  expect erased(" \u{363} \u{364}\r\u{1b}[K") == ["\u{363} \u{364}"]
+}
+
+test "a letter that's printed over itself with its accents isn't reported" {
+  expect erased("ท\u{e35}\u{e48}\u{8}ท\u{e35}\u{e48}").is_empty()
+}
+
 test "a shorter window keeps the rows that are nearest the cursor" {
   var filter = Filter.new(20, 4, 20)
   filter.push("one\r\ntwo\r\nthree\r\nfour")
