@@ -227,7 +227,14 @@ table Fixed         | text: Str {
   no_wrap           | "\u{1b}[?7l"
 }
 
-type Step = narrow(Small) | wide | trick(Trick, Small) | fixed(Fixed)
+// These may be printed over without a report, so only their accents are looked for.
+table Base   | text: Str {
+  letter     | "e"
+  underscore | "_"
+  space      | " "
+}
+
+type Step = narrow(Small) | wide | bare(Base) | accented(Base) | trick(Trick, Small) | fixed(Fixed)
 
 // Each character is printed only once, so that it can be looked for.
 test "whatever is drawn, each character ends up on the terminal or in the report" (
@@ -237,7 +244,7 @@ test "whatever is drawn, each character ends up on the terminal or in the report
   var printed = List<Char>()
   var narrow: u32 = 0x100
   var wide: u32 = 0x4e00
-  for step in steps.first_items(60) {
+  for at, step in steps.first_items(60) {
     match step {
       :narrow(count) => for _ in 0..count {
         narrow = if narrow == 0x2af { 0x400 } else { narrow + 1 }
@@ -248,6 +255,11 @@ test "whatever is drawn, each character ends up on the terminal or in the report
         wide += 1
         printed.push(Char.of(wide) else panic("it's an ideograph"))
         filter.push("{printed[printed.size - 1]}")
+      }
+      :bare(base) => filter.push(base.text)
+      :accented(base) => {
+        printed.push(Char.of(u32(0x300 + at)) else panic("it's an accent"))
+        filter.push("{base.text}{printed[printed.size - 1]}")
       }
       :trick(trick, count) => filter.push("\u{1b}[{count}{trick.final}")
       :fixed(fixed) => filter.push(fixed.text)
