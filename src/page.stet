@@ -2,12 +2,16 @@
 // chance to read it. Losing any unread text gives up the whole row, which has the words around it.
 import ./row { Row }
 
+// The accents that a letter lost when it was printed over, and its row's words before that.
+data Overstrike { accents: List<Char>, words: Text }
+
 pub type Page {
   columns: Size,
   rows: List<Row>,
   covered: List<Row>,            // the screen that isn't showing
   last_read: Set<Text> = Set(),  // the words of each row when the screen last counted as read
   erased: List<Text> = [],
+  overstrike: Overstrike? = none,  // while its accents may still be printed again
 }
 
 pub fn Page.new(columns: Size, rows: Size) -> Page {
@@ -77,7 +81,22 @@ fn Page.make_room(edit self, row: Size, column: Size, character: Char, width: Si
     else => @give_up(row, column, column + width)
   }
 
+  accents = @rows[row].unread_accents_at(column)
+  if not accents.is_empty() and not @is_drawn_again(row) {
+    @overstrike = Overstrike { accents, words: @rows[row].unread_words() }
+  }
+
   @rows[row].blank(column, column + width)
+}
+
+pub fn Page.add_accent(edit self, row: Size, column: Size, accent: Char) {
+  @rows[row].add_accent(column, accent)
+  if edit @overstrike is some(lost) { lost.accents.retain(each => each != accent) }
+}
+
+// The last letter can get no more accents, so any that it hasn't got back are lost.
+pub fn Page.end_letter(edit self) {
+  if @overstrike.take() is some(lost) and not lost.accents.is_empty() { @erased.push(lost.words) }
 }
 
 // This is only for changes that lose no text.
@@ -102,6 +121,7 @@ fn Page.only_repeats_the_row_above(self, row: Size) -> Bool {
   first = @rows[row].unread_at(0) else return false
   row > 0
     and @rows[row - 1].unread_at(@columns - 1) == first
+    and @rows[row].unread_accents_at(0).is_empty()
     and not @rows[row].has_unread(1, @columns)
 }
 

@@ -57,6 +57,7 @@ test "words can't hide behind underlining, or behind vim's way of wrapping" {
 test "accents can't be erased unnoticed" {
   expect erased("ไม\u{e48}\u{8}ม") == ["ไม\u{e48}"]
   expect erased("_\u{363}\u{8}a") == ["_\u{363}"]
+  expect erased("_\u{363}\u{8}a\u{8}b") == ["_\u{363}", "a"]
   expect erased(" \u{363} \u{364}\r\u{1b}[K") == ["\u{363} \u{364}"]
 }
 

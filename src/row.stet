@@ -1,5 +1,6 @@
 // One row of the screen: what its cells show, and which of them the editor has had no chance to
 // read.
+import ./characters { is_accent }
 
 // Stands for the second cell of a wide character.
 const continuation = '\u{0}'
@@ -19,7 +20,11 @@ data Cell {
   has_sign: Bool = false,  // whether it's highlighted for a hidden character, as it is with markers
 }
 
-fn Cell.has_unread_text(self) -> Bool { @is_unread and @character != ' ' }
+fn Cell.accents(self) -> List<Char> { @spelling.char_list().filter(is_accent) }
+
+fn Cell.is_blank(self) -> Bool { @character == ' ' and not @spelling.chars.any(is_accent) }
+
+fn Cell.has_unread_text(self) -> Bool { @is_unread and not @is_blank() }
 
 fn is_between_words(text: Str) -> Bool { text.is_empty() or text.ends_with(" ") }
 
@@ -41,6 +46,10 @@ pub fn Row.has_unread(self, start: Size, end: Size) -> Bool {
 pub fn Row.unread_at(self, column: Size) -> Char? {
   cell = try @cells.get(column)
   if cell.has_unread_text() { cell.character } else { none }
+}
+
+pub fn Row.unread_accents_at(self, column: Size) -> List<Char> {
+  if @cells.get(column) is some(cell) and cell.is_unread { cell.accents() } else { [] }
 }
 
 pub fn Row.words(self) -> Text { @words_where(_ => true) }
@@ -90,7 +99,9 @@ fn Row.start_of(self, column: Size) -> Size {
 // Adds a character that has no width to the one that takes up this column.
 pub fn Row.add_accent(edit self, column: Size, accent: Char) {
   @cells.grow_to(column + 1, Cell {})
-  edit cell = @cells[@start_of(column)]
+  start = @start_of(column)
+  for edit half in @cells[start..column + 1] { half.is_unread = true }
+  edit cell = @cells[start]
   if cell.spelling.is_empty() { cell.spelling.push_char(cell.character) }
   if cell.spelling.size < max_spelling_bytes { cell.spelling.push_char(accent) }
 }

@@ -129,13 +129,12 @@ fn Screen.column_before_cursor(self) -> Size? {
 pub fn Screen.print(edit self, character: Char, marker: Str = "") {
   width = @width(character)
   if width == 0 {
-    if @column_before_cursor() is some(column) {
-      @page.row(@cursor.row).add_accent(column, character)
-    }
+    if @column_before_cursor() is some(column) { @page.add_accent(@cursor.row, column, character) }
 
     return
   }
 
+  @page.end_letter()
   if @is_past_edge(width) {
     @move(:to_column, 1)
     @line_feed()
@@ -156,6 +155,7 @@ pub fn Screen.print(edit self, character: Char, marker: Str = "") {
 
 // Takes a command that isn't ignored, after its preparation.
 pub fn Screen.apply(edit self, command: Command) {
+  @page.end_letter()
   start = @cursor
   match command {
     :control(:bell) => {}
