@@ -179,6 +179,34 @@ def test_a_scrolling_region_is_undone_even_if_the_window_changed_its_width():
         assert window.tmux("display", "-p", "#{scroll_region_upper} #{scroll_region_lower}") == "0 23\n"
 
 
+def lost_in_tmux(drawings):
+    """Returns each drawing that has a letter which is neither in a window of 10 by 5 nor quoted as erased."""
+    lost = []
+    with Window("true") as window:
+        for drawing in drawings:
+            with open("drawing.txt", "w") as story:
+                story.write(drawing)
+            # The reply to the question shows that tmux has drawn all that came before it.
+            command = (r""" "$PROGRAM" --limit 999 cat drawing.txt 2> report; stty raw -echo; printf '\033[5n';"""
+                       f"head -c 4 > /dev/null; tmux -S {window.socket} wait -S drawn; sleep 60")
+            shown = window.tmux("new", "-d", "-s", "small", "-x", "10", "-y", "5", command, ";", "wait", "drawn", ";",
+                                "capture-pane", "-t", "small", "-p", "-S", "-", ";", "kill-session", "-t", "small")
+            quoted = "".join(re.findall(r"^  (\S.*?)(?:  \(\d+ times\))?$", open("report").read(), re.MULTILINE))
+            text = re.sub("\033(\\[[ -?]*)?.", "", drawing)
+            if any(letter.isalpha() and letter not in shown + quoted for letter in text):
+                lost.append(drawing)
+    return lost
+
+
+def test_what_tmux_does_differently_erases_nothing_unreported():
+    lost = lost_in_tmux([
+        "\033[Ino\r\033[2X",  # It ignores a request for the next tab stop.
+        "\nn\033[H\033[4h0123456789x",  # It doesn't insert the character that wraps.
+        "日\r\033[Xжы",  # It keeps the second half of a wide character, and later blanks the cell before.
+    ])
+    assert not lost, lost
+
+
 def test_vim_pages():
     with Window('"$PROGRAM" vim --clean -n -R plain.txt') as window:
         window.expect("line 22 ", "Top")
