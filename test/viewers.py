@@ -1,8 +1,10 @@
 #!/usr/bin/env python3
 """Runs real viewers through the relay, with tmux as the real terminal."""
 import os
+import random
 import re
 import shutil
+import string
 import subprocess
 import sys
 import time
@@ -205,6 +207,27 @@ def test_what_tmux_does_differently_erases_nothing_unreported():
         "日\r\033[Xжы",  # It keeps the second half of a wide character, and later blanks the cell before.
     ])
     assert not lost, lost
+
+
+def random_drawing(generator):
+    """Prints each letter only once, so that it can be looked for."""
+    narrow = [*string.ascii_letters, *map(chr, range(0x100, 0x1a0))]
+    wide = [*map(chr, range(0x4e00, 0x4f00))]
+    generator.shuffle(narrow)
+    escapes = "M 7 8 [K [1K [J [1J [H [2;3r [1;3r [r [4h [4l [?7l [?7h [?1049h [?1049l".split()
+    steps = (
+        lambda: "".join(generator.choice((narrow, narrow, wide)).pop() for _ in range(generator.randint(1, 10))),
+        lambda: f"\033[{generator.choice((1, 1, 2, 3, 5, 9, 12))}{generator.choice('ABCDEFGdIZ@PXLMST')}",
+        lambda: "\033" + generator.choice(escapes),
+        lambda: generator.choice(" \b\t\r\n\v"),
+    )
+    return "".join(step() for step in generator.choices(steps, (3, 3, 2, 1), k=generator.randint(3, 20)))
+
+
+def test_whatever_is_drawn_each_letter_ends_up_in_tmux_or_in_the_report():
+    generator = random.Random(1)
+    lost = lost_in_tmux(random_drawing(generator) for _ in range(800))
+    assert not lost, (len(lost), min(lost, key=len))
 
 
 def test_vim_pages():
