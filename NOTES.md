@@ -54,6 +54,7 @@
   vim wraps a line. A row that vim covers with `@@@` is, since a file could too.
 - Resizing the window undoes the viewer's scrolling region, on any terminal.
 - With wrapping turned off, a long line wraps anyway, so that its end isn't lost.
+- `ESC [ I`, which asks for the next tab stop, is blocked, since some terminals ignore it.
 - An accent, or any other character of no width, counts as invisible unless it follows a character
   or a space in visible colors. So do those past 16 bytes on one character.
 - One joiner is let through after an emoji or in a script that uses them, such as Arabic or those of

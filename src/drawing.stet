@@ -29,6 +29,7 @@ pub table Control | byte: u8 {
   carriage_return | 0x0d
 }
 
+// There's none to the next tab stop, since tmux ignores that. Viewers print a tab instead.
 pub table Motion | final: u8 {
   up             | 'A'
   down           | 'B'
@@ -38,7 +39,6 @@ pub table Motion | final: u8 {
   previous_line  | 'F'
   to_column      | 'G'
   to_row         | 'd'
-  next_tab       | 'I'
   previous_tab   | 'Z'
 }
 

@@ -268,7 +268,10 @@ fn Filter.handle_sequence(edit self, sequence: [u8]) {
 
   for verdict in policy.judge(sequence) {
     match verdict {
-      :draw(command) => @draw(command)
+      :draw(command) => {
+        for first in @screen.clearing_commands(command) { @draw(first) }
+        @draw(command)
+      }
       :restyle(change) => {
         var pen = copy @ink.pen
         pen.apply(change)
@@ -310,7 +313,7 @@ fn Filter.draw(edit self, command: Command) {
   }
 
   claim @ink.palette == old @ink.palette
-  claim if command is :control(_) | :move(_, _) { @ink == old @ink }
+  claim if command is :control(_) | :move(_, _) | :change(_, _) { @ink == old @ink }
 
   if @screen.ignores(command) { return }
   if @screen.preparation(command) is some(first) { @draw(first) }
@@ -421,6 +424,8 @@ fn Filter.print(edit self, character: Printable, ink: Ink, marker: Str = "") {
   if @screen.would_pile_up(character) {
     @draw(:control(:carriage_return))
     @draw(:control(:line_feed))
+  } else if @screen.would_split(character) {
+    @draw(:change(:erase_characters, 1))
   }
 
   @previous = character

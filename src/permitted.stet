@@ -93,7 +93,7 @@ spec fn is_permitted(parameters: Parameters, final: Int) -> Bool {
   }
 
   match final {
-    'A'..='G' | 'd' | 'I' | 'Z' => numbers.size == 1              // moving the cursor
+    'A'..='G' | 'd' | 'Z' => numbers.size == 1                    // moving the cursor
     '@' | 'P' | 'X' | 'L' | 'M' | 'S' | 'T' => numbers.size == 1  // inserting, deleting, scrolling
     'H' | 'r' => numbers.size <= 2                                // a position, a scrolling region
     'J' | 'K' => numbers is [0..=2]                               // erasing, but not the scrollback

@@ -89,6 +89,26 @@ pub fn Screen.preparation(self, command: Command) -> Command? {
   }
 }
 
+// Returns commands to send first, which erase any wide character that this one would split. tmux
+// would keep its second half, and later blank whatever had been printed before that.
+pub fn Screen.clearing_commands(self, command: Command) -> List<Command> {
+  match command {
+    :erase_line(:from_start) | :erase_screen(:from_start) => @erasing_half(1)
+    :change(:erase_characters | :delete_characters, count) => @erasing_half(count)
+    :change(:insert_blanks, count) =>
+      @erasing_half(0) + @erasing_half(max(@columns - count - @cursor.column, 0))
+    else => []
+  }
+}
+
+// Takes how far the cell is to the right of the cursor.
+fn Screen.erasing_half(self, distance: Size) -> List<Command> {
+  if not @page.row(@cursor.row).is_continued_at(@cursor.column + distance) { return [] }
+  erase = Command.change(:erase_characters, 1)
+  count = Count.of(distance) else return [erase]
+  [:move(:right, count), erase, :move(:left, count)]
+}
+
 // Returns the commands that undo the viewer's settings.
 pub fn Screen.restoring_commands(self) -> List<Command> {
   @changed_modes.map(mode => Command.switch(mode, mode.starts_on)) + @undoing_region()
@@ -107,9 +127,17 @@ pub fn Screen.leaving_commands(self) -> List<Command> {
   [Command.control(:carriage_return)] + line_feeds
 }
 
-// Whether the character would land on the one before it, since the viewer has turned wrapping off.
+// Whether a character past the line's end would land on another. It does if wrapping is off, and
+// tmux doesn't insert one that wraps.
 pub fn Screen.would_pile_up(self, character: Char) -> Bool {
-  not @is_on(:wrapping) and @is_past_edge(@width(character))
+  (not @is_on(:wrapping) or @is_on(:inserting)) and @is_past_edge(@width(character))
+}
+
+// Whether the character would be inserted between the halves of a wide one.
+pub fn Screen.would_split(self, character: Char) -> Bool {
+  @is_on(:inserting)
+    and @width(character) > 0
+    and @page.row(@cursor.row).is_continued_at(@cursor.column)
 }
 
 fn Screen.is_past_edge(self, width: Size) -> Bool {
@@ -160,7 +188,7 @@ pub fn Screen.apply(edit self, command: Command) {
   match command {
     :control(:bell) => {}
     :control(:backspace) => @move(:left, 1)
-    :control(:tab) => @move(:next_tab, 1)
+    :control(:tab) => @move(:right, tab_width - @cursor.column % tab_width)
     :control(:line_feed) => @line_feed()
     :control(:carriage_return) => @move(:to_column, 1)
     :move(motion, count) => @move(motion, count)
@@ -234,7 +262,6 @@ fn Screen.move(edit self, motion: Motion, count: Count) {
     :previous_line => @move_to(above, 0)
     :to_column => @move_to(row, count - 1)
     :to_row => @move_to(count - 1, column)
-    :next_tab => @move_to(row, (column / tab_width + count) * tab_width)
     :previous_tab => @move_to(row, (column.ceil_div(tab_width) - count) * tab_width)
   }
 }

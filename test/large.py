@@ -8,7 +8,7 @@ import subprocess
 SIZE = 4 << 20
 
 PERMITTED = re.compile(
-    r"\x1b(?:[78=>M]|\[(?:\d+[A-GdIZ@PXLMST]|\d+(?:;\d+)?[Hr]|[012][JK]|(?:4|\?(?:1|7|25|1049|2004))[hl]"
+    r"\x1b(?:[78=>M]|\[(?:\d+[A-GdZ@PXLMST]|\d+(?:;\d+)?[Hr]|[012][JK]|(?:4|\?(?:1|7|25|1049|2004))[hl]"
     r"|(?:[0-479]|(?:3|4|9|10)[0-7]|[34]8;5;\d+|[34]8;2;\d+;\d+;\d+)m))"
 )
 FORBIDDEN = re.compile("[\x00-\x06\x0b\x0c\x0e-\x1f\x7f-\x9f\u061c\u200e\u200f\u202a-\u202e\u2066-\u2069]")

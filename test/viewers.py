@@ -205,6 +205,7 @@ def test_what_tmux_does_differently_erases_nothing_unreported():
         "\033[Ino\r\033[2X",  # It ignores a request for the next tab stop.
         "\nn\033[H\033[4h0123456789x",  # It doesn't insert the character that wraps.
         "日\r\033[Xжы",  # It keeps the second half of a wide character, and later blanks the cell before.
+        "\033[4h日\bж\033[4lы",
     ])
     assert not lost, lost
 
