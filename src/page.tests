@@ -54,6 +54,11 @@ test "words can't hide behind underlining, or behind vim's way of wrapping" {
   expect erased("a row of twenty charr secret\r\u{1b}[K") == ["r secret"]
 }
 
+test "figures can't pass for vim's ruler" {
+  figures = each("1,500,000 25%", "900,000 5%", "2024-01-05,90 no%")
+  expect erased("{figures}\r\u{1b}[K") == [figures]
+}
+
 test "accents can't be erased unnoticed" {
   expect erased("ไม\u{e48}\u{8}ม") == ["ไม\u{e48}"]
   expect erased("_\u{363}\u{8}a") == ["_\u{363}"]
