@@ -52,19 +52,28 @@ fn Chatter.is_command(self, text: Str) -> Bool {
   @typed.contains(if text.get(0) is some(':' | '/' | '?') { text[1..] } else { text })
 }
 
-const position_characters = ascii_set("0123456789,-")
-
 // Removes vim's ruler, such as "12,1 Top" or "40,7-9 35%", from the end of a line.
 fn without_ruler(line: Str) -> Str {
   (start, some(share)) = line.cut_last(' ') else return line
-  is_share = share is "Top" | "Bot" | "All" or share.size <= 3 and share.ends_with("%")
+  is_share = share is "Top" | "Bot" | "All"
+    or share.strip_suffix("%") is some(percent) and is_number(percent, 99)
   (rest, position) = match start.cut_last(' ') {
     (words, some(last)) => (words, last)
     (_, none) => (start[..0], start)
   }
 
-  is_position = position.has(',') and position.skip(0, position_characters) == position.size
-  if is_share and is_position { rest } else { line }
+  if is_share and is_position(position) { rest } else { line }
+}
+
+fn is_position(text: Str) -> Bool {
+  (line, some(columns)) = text.cut(',') else return false
+  (byte, column) = columns.cut('-')
+  [line, byte, column else byte].all(part => is_number(part, i32.max_value()))
+}
+
+// Whether the text is a number up to `most`, with no zeros in front.
+fn is_number(text: Str, most: Int) -> Bool {
+  text.parse_digits(10) is some(number) and number <= most and text == "{number}"
 }
 
 test "only notices, rulers and echoes are explained" {
