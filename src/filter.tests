@@ -30,6 +30,14 @@ test "the cursor is left below all that hasn't been read, so that the report can
   expect sent("one\r\ntwo\u{1b}[H") == "one\r\ntwo\u{1b}[1;1H\r\n\n"
 }
 
+test "a file can't leave a false verdict below the report" {
+  var filter = Filter.new(80, 24, 20)
+  filter.push("\u{1b}[20Hsafeview: nothing suspicious was found.\u{1b}[H")
+  filter.note_keys("q")
+  filter.finish()
+  expect filter.screen.cursor.row == 20
+}
+
 test "a cursor that was saved is followed through the undoing of a region" {
   var filter = Filter.new(8, 4, 20), pane = tui.Pane.new(8, 4, 0)
   filter.push("\u{1b}7\u{1b}[2;3r\u{1b}[3;4H")
