@@ -511,3 +511,13 @@ test "whatever happens, each setting is undone at the end" (events: List<Event>)
 
   expect report.render(filter.journal).utf8_lossy().ends_with(".\n")
 }
+
+test "whatever happens, the report begins below all of the viewer's text" (events: List<Event>) {
+  var filter = Filter.new(8, 4, 20), pane = tui.Pane.new(8, 4, 0)
+
+  // Terminals differ on where text is after a resize.
+  for event in events.filter(event => event is not :resize(_, _)) { filter.play(event) }
+  filter.finish()
+  _ = pane.push(filter.take_output() + "report".bytes)
+  expect pane.frame(0).text().trim_end().lines().last() == "report"
+}
