@@ -68,6 +68,7 @@
   viewers make are named in one line of the report, and don't count as suspicious.
 - Piped input is the viewer's data, and keys then come from the terminal. If the output isn't a
   terminal, the viewer gets 80 columns, 24 rows and no keys, and its lines end with CR LF.
+- The report begins below all of the viewer's text that's still on the screen.
 - If the relay fails partway, as when its output is cut off by `| head`, what it has found so far is
   reported before the error. If that's nothing, there's only the error.
 - Ctrl-Z doesn't suspend the viewer. When the viewer exits, so does the relay, even if the viewer

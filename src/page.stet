@@ -27,9 +27,7 @@ pub fn Page.has_erased(self) -> Bool { not @erased.is_empty() }
 // Returns the rows that have been lost since the last call.
 pub fn Page.take_erased(edit self) -> List<Text> { replace(edit @erased, []) }
 
-pub fn Page.last_unread_row(self) -> Size? {
-  @rows.find_last_where(row => row.has_unread(0, @columns))
-}
+pub fn Page.last_row_with_text(self) -> Size? { @rows.find_last_where(row => not row.is_blank()) }
 
 pub fn Page.mark_read(edit self) {
   for edit row in @rows { row.mark_read() }

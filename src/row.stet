@@ -34,6 +34,8 @@ pub fn Row.new() -> Row { Row {} }
 
 pub fn Row.size(self) -> Size { @cells.size }
 
+pub fn Row.is_blank(self) -> Bool { @cells.all(cell => cell.is_blank()) }
+
 pub fn Row.mark_read(edit self) {
   for edit cell in @cells { cell.is_unread = false }
 }

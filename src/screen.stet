@@ -119,9 +119,9 @@ fn Screen.undoing_region(self) -> List<Command> {
   if @has_region() { [:save_cursor, :scroll_within(1, none), :restore_cursor] } else { [] }
 }
 
-// Returns the commands that put the cursor on a fresh line, where nothing will cover unread text.
+// Returns the commands that put the cursor on a fresh line, below all of the viewer's text.
 pub fn Screen.leaving_commands(self) -> List<Command> {
-  last = @page.last_unread_row() else -1
+  last = @page.last_row_with_text() else -1
   if last < @cursor.row and @cursor.column == 0 { return [] }
   line_feeds = List.filled(max(last - @cursor.row, 0) + 1, Command.control(:line_feed))
   [Command.control(:carriage_return)] + line_feeds
