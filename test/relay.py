@@ -183,6 +183,12 @@ def test_what_was_blocked_is_reported_even_if_the_output_is_cut_off():
     assert result.stderr.startswith(b"safeview: output was lost") and b"suspicious" not in result.stderr
 
 
+def test_a_report_that_cannot_be_written_is_a_failure():
+    with open("/dev/full", "w") as full:
+        result = subprocess.run([PROGRAM, "printf", r"\033]52;c;aGk=\007"], stdout=subprocess.PIPE, stderr=full)
+    assert result.returncode == 125, result.returncode
+
+
 def test_a_viewer_that_cannot_start():
     open("plain", "w").close()
     assert b"can't find" in Terminal("./absent").finish(127)
