@@ -84,6 +84,9 @@ const not_found: u8 = 127
 fn main() -> u8 {
   claim after relay.run returned _ { print_report called }
 
+  // Once the viewer has run, nothing that safeview had to say is lost without a sign.
+  claim if relay.run returned _ and Stderr.write returned :failed(_) { result == 125 }
+
   options = cli.read<Options>("safeview") catch e { return cli.report(e) }
   if not expects_utf8(locale()) {
     return complain(relay_failed, "safeview: this needs a UTF-8 terminal, and the locale isn't one")
