@@ -78,7 +78,8 @@ in the plain style, and follows which characters are printed and in what style, 
 - **The report has what was found.** Each blocked sequence is a finding, and so is each ASCII
   character but a space that colors or concealing would have hidden, outside boxes. A string for the
   terminal, such as one for the clipboard, is always blocked, unless it's a routine one of 7 bytes
-  at most. Unless the relay itself fails, the report is written. It quotes each finding, or else has
+  at most. Unless the relay itself fails, the report is written, or else
+  the exit code is 125 or a signal's. It quotes each finding, or else has
   the heading of its kind and some that it left out. It says that nothing suspicious was found only
   if there's no finding. Which findings are left out, the counts, how a sequence is spelled out and
   the words around it are only tested.

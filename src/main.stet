@@ -84,8 +84,10 @@ const not_found: u8 = 127
 fn main() -> u8 {
   claim after relay.run returned _ { print_report called }
 
-  // Once the viewer has run, nothing that safeview had to say is lost without a sign.
-  claim if relay.run returned _ and Stderr.write returned :failed(_) { result == 125 }
+  // A report that's lost is a failure, though a signal's exit code comes first.
+  claim if relay.run returned _ and Stderr.write returned :failed(_) {
+    result == 125 or result > 128
+  }
 
   options = cli.read<Options>("safeview") catch e { return cli.report(e) }
   if not expects_utf8(locale()) {
@@ -99,7 +101,7 @@ fn main() -> u8 {
     relay.run(viewer, edit filter)
   }) catch e {
     // The viewer didn't get to the end, so a file in which nothing was found isn't called clean.
-    if not filter.journal.is_empty() { print_report(filter) }
+    if not filter.journal.is_empty() { _ = print_report(filter) }
     name = options.viewer.text()
     return match e {
       relay.Failure(:not_found) => complain(not_found, "safeview: can't find {name}")
@@ -110,8 +112,9 @@ fn main() -> u8 {
     }
   }
 
-  print_report(filter)
+  is_reported = print_report(filter)
   if signal is some(kind) { return kind.exit_code() }
+  if not is_reported { return relay_failed }
   match ending {
     :exited(code) => u8(code)
     :killed(number) => u8(128 + number)
@@ -135,12 +138,12 @@ fn expects_utf8(locale_name: Str) -> Bool {
   encoding.lower_ascii() is "utf-8" | "utf8"
 }
 
-fn print_report(filter: Filter) {
+// Returns whether it was written. If it wasn't, only the exit code can say so.
+fn print_report(filter: Filter) -> Bool {
   proved require filter.journal.is_finished()
   claim Stderr.write(report.render(filter.journal)) called
 
-  // If this fails, there's nowhere left to say so.
-  _ = Stderr.write(report.render(filter.journal))
+  Stderr.write(report.render(filter.journal)) is :done
 }
 
 fn complain(exit_code: u8, message: LogLine) -> u8 {
