@@ -26,6 +26,12 @@ test "what isn't answered, or can't be read, stays unknown" {
   expect survey.palette() == Palette {}
 }
 
+test "a late reply that's divided isn't taken for keys" {
+  var survey = Survey.asked()
+  expect survey.keys_in("\u{1b}]10;rgb:0", true).is_empty()
+  expect survey.keys_in("/0/0\u{1b}\\", true).is_empty()
+}
+
 test "the Escape key isn't held once the viewer has started" {
   var survey = Survey.asked()
   expect survey.keys_in("\u{1b}", true) == [0x1b]
