@@ -90,6 +90,18 @@ test "a signal stops the viewer and restores the terminal" {
   })
 }
 
+test "however the run ends, a slow terminal's replies aren't left for the shell" {
+  (viewer, run_time, exit_code) = each(("viewer", 0s, 0), ("absent", 0s, 127), ("viewer", 1h, 143))
+  with_viewer([:sleep(run_time)], 0, () => {
+    process = start_command(viewer, has_terminal: true)
+    expect process.wait_for_exit(1200ms) is none
+    if run_time > 0s { process.signal(:term) }
+    expect process.wait_for_exit(500ms) is none
+    process.type_text("\u{1b}[1;1R\u{1b}[?62c")
+    expect process.wait_for_exit(100ms) == exit_code
+  })
+}
+
 test "only a locale that names another encoding is refused" {
   expect expects_utf8(each("C", "C.UTF-8", "en_GB.utf8", "ca_ES.UTF-8@valencia"))
   expect not expects_utf8(each("de_DE.ISO-8859-1", "ja_JP.eucJP"))

@@ -32,6 +32,19 @@ test "a late reply that's divided isn't taken for keys" {
   expect survey.keys_in("/0/0\u{1b}\\", true).is_empty()
 }
 
+// An ESC that comes by itself, before any reply, is the Escape key.
+test "late replies are taken out wherever they're divided" {
+  input = "\u{1b}]10;rgb:f/8/0\u{1b}\\j\u{1b}]11;rgb:0/0/0\u{7}\u{1b}[B\u{1b}[12;3R{last_reply}q"
+  (first, second) = (each(2..input.size), each(2..input.size))
+  (start, end) = (min(first, second), max(first, second))
+  var survey = Survey.asked(), keys = List<u8>()
+  for piece in [input[..start], input[start..end], input[end..]] {
+    keys.append(survey.keys_in(piece, true))
+  }
+
+  expect keys.utf8() == "j\u{1b}[Bq" and not survey.is_waiting
+}
+
 test "the Escape key isn't held once the viewer has started" {
   var survey = Survey.asked()
   expect survey.keys_in("\u{1b}", true) == [0x1b]
