@@ -38,7 +38,7 @@
   add up to less than 320. Spaces in matching colors aren't reported.
 - The terminal gets a second to say what its colors are. Those that it doesn't give are taken to be a
   dark theme's, and are replaced by fixed colors wherever the pair could otherwise match unnoticed.
-  If it hasn't replied when the viewer ends, it gets another second, so that the shell isn't typed at.
+  If it hasn't replied when the run ends, it gets another second, so that the shell isn't typed at.
 - Blinking and underline colors are dropped. So is faint, except in the default colors, and so is
   bold in the default color on any other background.
 - Text counts as read once a key is pressed, the window is resized or the viewer has been silent for

@@ -72,7 +72,11 @@ fn run_with_signals(
   filter.set_palette(inbox.survey.palette())
   if inbox.survey.cursor is some((row, column)) { filter.set_cursor(row, column) }
 
-  child = start(viewer, viewer_input, columns, rows)
+  child = start(viewer, viewer_input, columns, rows) catch e {
+    _ = await_replies(keyboard, edit inbox)
+    fail e
+  }
+
   first_on_terminal: exec.Stream = if viewer_input is :terminal { :input } else { :output }
   var session = Session {
     viewer: Exec.stream(child, first_on_terminal) else panic("the viewer has a terminal"),
@@ -83,12 +87,11 @@ fn run_with_signals(
   note_keys(typed_ahead, edit filter)
   ending = session.relay(child, signals, edit filter) catch e {
     finish(edit filter)
+    _ = await_replies(keyboard, edit session.inbox)
     fail e
   }
 
   finish(edit filter)
-
-  // Replies that are still on their way would be typed into the editor's shell.
   _ = await_replies(keyboard, edit session.inbox)
   ending
 }
@@ -114,11 +117,12 @@ fn ask_terminal() -> Survey {
   Survey.asked()
 }
 
-// Returns the keys that were typed meanwhile.
+// Returns the keys that were typed meanwhile. It waits even in a canceled task, since replies that
+// come after the relay has ended are typed into the editor's shell.
 fn await_replies(keyboard: Keyboard?, edit inbox: Inbox) -> List<u8> {
   present = keyboard else return []
   var keys = List<u8>()
-  tasks.limit_waits(survey_time, () => {
+  tasks.uncanceled(survey_time, () => {
     while inbox.survey.is_waiting {
       typed = present.read(read_bytes) else break
       if typed.bytes.is_empty() { break }

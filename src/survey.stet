@@ -20,6 +20,7 @@ pub type Survey {
   foreground: Rgb? = none,
   background: Rgb? = none,
   theme: [Rgb?; 16] = [none; 16],
+  has_replied: Bool = false,
   held: List<u8> = [],
   pub readonly handled: ProofOnly<List<u8>> = proof_only([]),  // all the input that isn't held
 }
@@ -41,7 +42,7 @@ fn Survey.whole_theme(self) -> [Rgb; 16]? {
 }
 
 // Takes the replies out of the terminal's input, and returns the rest, which was typed. With
-// `is_final`, the start of a sequence isn't kept for the next call, since it may be the Escape key.
+// `is_final`, only the start of a reply is kept for the next call, so that the Escape key isn't.
 pub fn Survey.keys_in(edit self, bytes: [u8], is_final: Bool) -> List<u8> {
   claim @received() == (old self).received() + bytes
   claim (old @handled).is_prefix_of(@handled)
@@ -53,7 +54,8 @@ pub fn Survey.keys_in(edit self, bytes: [u8], is_final: Bool) -> List<u8> {
   input = concat([@held, bytes])
   var keys = List<u8>(), at = 0
   while @is_waiting and at < input.size {
-    (token, size) = scanner.first_token(input[at..], is_final) else break
+    is_whole = is_final and not @may_begin_reply(input[at..])
+    (token, size) = scanner.first_token(input[at..], is_whole) else break
     proof {
       joining(keys, input[..at], input[at..at + size], input[at..at + size])
       joining(keys, input[..at], [], input[at..at + size])
@@ -74,6 +76,11 @@ pub fn Survey.keys_in(edit self, bytes: [u8], is_final: Bool) -> List<u8> {
   keys
 }
 
+// Once one reply has come, the rest are close behind, so even the Escape key can wait for them.
+fn Survey.may_begin_reply(self, input: [u8]) -> Bool {
+  @has_replied or input is [scanner.escape, '[' | ']', ..]
+}
+
 // Takes a sequence without its ESC, and returns whether it was a reply.
 fn Survey.read_reply(edit self, sequence: [u8]) -> Bool {
   if sequence.starts_with("[?") and sequence.ends_with("c") {
@@ -90,6 +97,7 @@ fn Survey.read_reply(edit self, sequence: [u8]) -> Bool {
     return false
   }
 
+  @has_replied = true
   true
 }
 
