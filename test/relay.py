@@ -137,6 +137,15 @@ def test_replies_that_come_after_the_viewer_are_not_left_for_the_shell():
     assert b"rgb" not in terminal.finish()
 
 
+def test_a_viewer_can_close_its_terminal_and_open_it_again():
+    script = 'exec <&- >&- 2>&-; sleep 0.3; exec < /dev/tty > /dev/tty; echo ready; read line; echo "<$line>"'
+    terminal = Terminal("sh", "-c", script)
+    terminal.expect(b"ready")
+    terminal.type(b"typed\r")
+    terminal.expect(b"<typed>")
+    terminal.finish()
+
+
 def test_a_viewer_that_stops_itself_is_resumed():
     assert b"resumed" in Terminal("sh", "-c", "kill -STOP 0; echo resumed").finish()
 
