@@ -262,6 +262,9 @@ fn Session.handle_output(edit self, printed: [u8], edit filter: Filter) {
 
 // Returns whether the viewer may print more.
 fn Session.read_viewer(self, edit printed: List<u8>) -> Bool {
+  // Whatever came before, the viewer is never left unread.
+  claim Net.read called
+
   if @is_open {
     return not Net.read(@viewer, edit printed, read_bytes) is :closed | :malformed
   }
