@@ -20,6 +20,9 @@ const quiet_time = 1s
 // How soon to offer input again to a viewer that couldn't take it.
 const retry_time = 10ms
 
+// How soon to look again at a terminal that the viewer has closed, since it may open /dev/tty.
+const reopen_time = 100ms
+
 // How long the real terminal gets to say what its colors are.
 const survey_time = 1s
 
@@ -178,7 +181,7 @@ type Session {
   inbox: Inbox,
   viewer: net.ConnId,
   keyboard: Keyboard?,
-  is_open: Bool = true,             // whether the viewer may print more
+  is_open: Bool = true,             // whether the viewer has its terminal open
   quiet_at: MonotonicTime? = none,  // when the viewer will count as having stopped
 }
 
@@ -260,16 +263,13 @@ fn Session.handle_output(edit self, printed: [u8], edit filter: Filter) {
   }
 }
 
-// Returns whether the viewer may print more.
+// Returns whether the viewer has its terminal open.
 fn Session.read_viewer(self, edit printed: List<u8>) -> Bool {
   // Whatever came before, the viewer is never left unread.
   claim Net.read called
 
-  if @is_open {
-    return not Net.read(@viewer, edit printed, read_bytes) is :closed | :malformed
-  }
-
-  _ = tasks.sleep(forever)
+  if Net.read(@viewer, edit printed, read_bytes) is not :closed | :malformed { return true }
+  _ = tasks.sleep(reopen_time)
   false
 }
 
