@@ -75,8 +75,8 @@ in the plain style, and follows which characters are printed and in what style, 
   and padding that NOTES.md lists. On a full-screen page a highlighted sign is printed instead,
   unless safeview has noted one beside the cursor already. That the sign is in the right place and
   is still showing, and that a marker has the right number, is only tested.
-- **The report has what was found.** Each blocked sequence is a finding, and so is each ASCII
-  character but a space that colors or concealing would have hidden, outside boxes. A string for the
+- **The report has what was found.** Each blocked sequence is a finding, and so is each printed
+  character but a space, a joiner or a selector that colors or concealing would have hidden, outside boxes. A string for the
   terminal, such as one for the clipboard, is always blocked, unless it's a routine one of 7 bytes
   at most. Unless the relay itself fails, the report is written, or else
   the exit code is 125 or a signal's. It quotes each finding, or else has

@@ -181,9 +181,11 @@ fn Filter.handle(edit self, token: Token, bytes: [u8]) {
 
   // Text that the pen would have hidden is reported.
   claim if token is :character(character)
-      and character is '!'..='~'
-      and not (old @charsets).draws_lines() {
-    if old @ink.exposes is some(kind) { @journal.has(kind, "{character}") }
+      and is_text(character)
+      and character != ' '
+      and not (old @charsets).draws_lines()
+      and old @ink.exposes is some(kind) {
+    @journal.has(kind, "{character}") or @has_marked_accent(character, old self)
   }
 
   // A string for the terminal is reported if it has room for any words.
