@@ -1,6 +1,22 @@
 # Notes
 
 ## Open questions
+- **Should the relay answer a question that may be a file's?** `more` and `less -r` pass a file's
+  `ESC [ c` on, and take the answer for keys: `more` shows its help, which pushes the page away. The
+  spec asks both for answers and for no typed replies. For now they're answered. The alternative is
+  to answer none, or only with an option, and a viewer that waits for one would then stall.
+- **Should the relay place the cursor itself after each character whose width terminals differ on?**
+  In tmux, a file can print U+0600 a few times, then a word, and erase the word unreported, against
+  rule 8. Placing the cursor would stop that, but could break up joined letters and emoji, so for
+  now it doesn't.
+- **Should an erased row that looks just like vim's ruler be reported?** A file can erase figures
+  such as `250,500 5%` unreported. Reporting them could make ordinary paging in vim look hostile.
+- **Should a locale that names no encoding be refused?** `C` and `en_US` are accepted. If the terminal
+  then isn't UTF-8, it may take part of a letter such as `Ý` for the start of a clipboard request,
+  against rule 1. Refusing would turn away UTF-8 terminals whose locale just isn't set.
+- **May a signal cut off a write that nothing is reading?** For now the write goes on, so safeview is
+  killed after 5 seconds with no report, against rule 6. Cutting it off could leave half a sequence,
+  against rule 1.
 - **Should letters that are turned into lines be reported?** A file can ask for the character set
   that draws boxes, and "not" is then shown as `┼o├`. That's plain to see, and ordinary viewers draw
   their boxes that way, so for now it isn't reported.

@@ -50,18 +50,18 @@ in the plain style, and follows which characters are printed and in what style, 
   streams is your terminal. The exceptions are safeview's fixed questions to the terminal, its help
   and its message for a wrong option, which all come before the viewer starts, and the runtime's
   message if safeview crashes.
-- **A file can't type.** The viewer is sent only what your terminal sent, in order and at most once,
-  and safeview's answers. An answer is one sequence of numbers, of 20 bytes at most, with no words
-  and no Enter. It's passed on only if the viewer was reading key by key when safeview last looked.
-  Piped input is never read as keys. That the answers are right and few, that all your keys arrive,
-  and that the terminal's replies about its colors don't, is only tested.
+- **A file can't type words or press Enter.** The viewer is sent only what your terminal sent, in
+  order and at most once, and safeview's answers. An answer is one sequence of numbers, of 20 bytes
+  at most, with no words and no Enter. It's passed on only if the viewer was reading key by key when
+  safeview last looked. Piped input is never read as keys. That the answers are right and few, that
+  all your keys arrive, and that the terminal's replies about its colors don't, is only tested.
 - **No text is swallowed.** Each byte that's read from the viewer is handled once, in order. Less
   than 1,024 bytes are held back after each read, and none after a pause or at the end. A sequence
   takes text only if it's complete, within 1,024 bytes and on one line. One that isn't takes only
   its ESC. Every character outside a sequence is printed, unless it's a control character, an
   invisible one or an accent that's pointed out instead, though letters from j to x may become lines
-  while the viewer is drawing boxes.
-  Noticing a pause, and reading what's left when the viewer exits, are only tested.
+  while the viewer is drawing boxes. Noticing a pause, and reading what's left when the viewer
+  exits, are only tested.
 - **Text is visible.** The bytes that are written make the terminal print every character of the
   viewer's, apart from spaces, in two colors that are clearly apart, and leave it in the plain style
   at the end. If your terminal hasn't said what its colors are, its default text and six hues are
@@ -73,16 +73,17 @@ in the plain style, and follows which characters are printed and in what style, 
   order is a finding, and its marker is printed in black on yellow. So is any other invisible
   character, a stray byte and the ESC of an unfinished sequence, apart from the joiners, selectors
   and padding that NOTES.md lists. On a full-screen page a highlighted sign is printed instead,
-  unless safeview has noted one beside the cursor already. That the sign is in the right place and
-  is still showing, and that a marker has the right number, is only tested.
-- **The report has what was found.** Each blocked sequence is a finding, and so is each printed
-  character but a space, a joiner or a selector that colors or concealing would have hidden, outside boxes. A string for the
-  terminal, such as one for the clipboard, is always blocked, unless it's a routine one of 7 bytes
-  at most. Unless the relay itself fails, the report is written, or else
-  the exit code is 125 or a signal's. It quotes each finding, or else has
-  the heading of its kind and some that it left out. It says that nothing suspicious was found only
-  if there's no finding. Which findings are left out, the counts, how a sequence is spelled out and
-  the words around it are only tested.
+  unless safeview has noted one beside the cursor already. That a joiner or a selector passes only
+  where it shapes something, that the sign is in the right place and is still showing, and that a
+  marker has the right number, is only tested.
+- **The report has what was found.** Each blocked sequence is a finding, and so is each character
+  that colors or concealing would have hidden, apart from spaces, joiners, selectors and text in
+  boxes. A string for the terminal, such as one for the clipboard, is always blocked, unless it's a
+  routine one of 7 bytes at most. Unless the relay itself fails, the report is written, or else the
+  exit code is 125 or a signal's. It quotes each finding, or else has the heading of its kind and
+  some that it left out. It says that nothing suspicious was found only if there's no finding. Which
+  findings are left out, the counts, how a sequence is spelled out and the words around it are only
+  tested.
 
 ## What's only tested
 - That paging and color work, with less and vim in tmux, and that keys, resizing, signals and piped
@@ -94,9 +95,9 @@ in the plain style, and follows which characters are printed and in what style, 
 - That text which is erased before you could read it is quoted in the report, and that a row you've
   just read isn't.
 
-Those last two rest on a model of the screen, which is compared with another emulator. A terminal
-that measures a character's width differently, or rewraps its lines after a resize, can get out of
-step with it.
+Those last two rest on a model of the screen, which is compared with tmux and another emulator. A
+terminal that measures a character's width differently, draws differently or rewraps its lines after
+a resize can get out of step with it. A file can use that on purpose, to erase text unreported.
 
 That no control character is ever printed as text is also checked at run time. safeview isn't proved
 never to crash, and the proofs of what's shown and reported are about runs in which it doesn't.
@@ -108,4 +109,8 @@ never to crash, and the proofs of what's shown and reported are about runs in wh
   reported as erased. A page that you've read and that's only drawn again, as in a search, isn't.
 - A sequence that goes on for over 1,024 bytes is shown as text even in a full-screen viewer, where
   it can push rows off the page. Those that you hadn't read are quoted in the report.
+- It can't tell a file's question from the viewer's own. `more` and `less -r` pass a file's on, and
+  take the answer for keys. `less -R` doesn't.
+- If a signal comes while nothing is reading its output, it's killed after 5 seconds, with no
+  report.
 - It isn't a sandbox. The viewer runs with your rights.
