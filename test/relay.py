@@ -70,6 +70,18 @@ def test_a_question_is_answered_by_the_relay():
     assert b"abE[1;3R" in received
 
 
+def test_only_a_viewer_that_waits_is_answered():
+    for printed, shown in (
+        (r"He said \033[cno.\nShe \033[6npaid.\nkeys:", b"He said no.\r\nShe paid.\r\nkeys:\r\n"),
+        (r"ready\033[5n\033[c  ", b"ready  E[0nE[?1;2c\r\n"),
+        (r"\033[cpage\033[5n", b"pageE[0n\r\n"),
+    ):
+        script = rf"exec < /dev/tty; stty -icanon -echo min 0 time 20; printf '{printed}'; cat | tr '\033' E; echo"
+        result = subprocess.run([PROGRAM, "sh", "-c", script], input=b"", capture_output=True, timeout=30)
+        assert (result.returncode, result.stdout) == (0, shown), result
+        assert b"harmless questions" in result.stderr and b"nothing suspicious" in result.stderr
+
+
 def test_the_answers_follow_the_real_cursor_and_window():
     script = r"""stty raw -echo; ask() { printf "$1"; head -c $2 | tr '\033' E; }; ask '\033[6n' 6
         trap 'ask "\033[18t" 11; exit' WINCH; echo ready; while sleep 0.1; do :; done"""

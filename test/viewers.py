@@ -12,7 +12,7 @@ import time
 sys.dont_write_bytecode = True
 from fake_terminal import PROGRAM, run_tests
 
-missing = [name for name in ("tmux", "less", "vim") if not shutil.which(name)]
+missing = [name for name in ("tmux", "less", "more", "vim") if not shutil.which(name)]
 if missing:
     with open(os.environ["SKIP_FILE"], "w") as reason:
         reason.write(f"this needs {', '.join(missing)}")
@@ -111,6 +111,19 @@ def test_less_pages_in_color():
         window.press("G", "line 200 ", "(END)")
         window.press("b", "line 155 ", "\n:")
         assert "line" not in window.press("q", "before", CLEAN)
+
+
+def test_a_question_in_a_file_presses_no_keys_in_a_pager():
+    for pager, question, prompt in ("more", "\033[c", "--More--"), ("less -r", "\033[6n", "asks.txt"):
+        lines = [f"line {number}" for number in range(2, 201)]
+        with open("asks.txt", "w") as story:
+            story.write("\n".join([f"He said {question}no.", *lines, ""]))
+        with Window(f'"$PROGRAM" {pager} asks.txt') as window:
+            window.expect(prompt)
+            time.sleep(0.5)  # An answer would have come by now.
+            assert window.rows()[:23] == ["He said no.", *lines[:22]], window.rows()
+            window.press(" ", "line 46\n")
+            window.press("q", CLEAN)
 
 
 def test_hidden_characters_cost_no_text_in_less():
