@@ -80,6 +80,75 @@ test "text isn't held back while the viewer waits for a key" {
   })
 }
 
+// What a viewer may print, and what that asks for.
+table Printing | text: Str          | is_text: Bool | answer: Str {
+  status       | "\u{1b}[5n"        | false         | "\u{1b}[0n"
+  identity     | "\u{1b}[c"         | false         | "\u{1b}[?1;2c"
+  spaces       | "  \t\r\n"         | false         | ""
+  drawing      | "\u{1b}[m\u{1b}[K" | false         | ""
+  prompt       | ":"                | true          | ""
+  wide         | "日"               | true          | ""
+  concealed    | "\u{1b}[8m:"       | true          | ""
+  line         | "\u{1b}(0q"        | true          | ""
+  invisible    | "\u{200b}"         | true          | ""
+}
+
+// Runs a viewer that reads key by key, and that waits once it has taken its steps.
+fn expect_answers(steps: List<ScriptStep>, expected: Str) {
+  with_viewer(steps + [ScriptStep.read_to_end], 0, () => {
+    var modes = exec.TerminalModes {}
+    modes.set([:icanon, :echo], false)
+    Exec.terminal = modes
+    process = start_command("viewer", has_terminal: true)
+    process.type_text("\u{1b}[1;1R\u{1b}[?62c")
+    var run_time = 0s
+    for step in steps {
+      if step is :sleep(time) { run_time += time }
+    }
+
+    expect process.wait_for_exit(run_time + 130ms) is none
+    expect Exec.stdin_of(0) == expected
+  })
+}
+
+// No sum of these is close to a tenth of a second.
+table Gap | ms: Int {
+  instant | 0
+  short   | 40
+  long    | 150
+}
+
+type Printings = List<(Printing, Gap)> where it.size <= 12
+
+test "a question is answered exactly when no text follows it for a tenth of a second" (
+  printings: Printings,
+) {
+  var steps = List<ScriptStep>(), expected = ""
+  for at, (printing, gap) in printings {
+    steps.append([:stdout(printing.text), :sleep(Duration.from_ms(gap.ms))])
+    next_text = printings[at..].find_where(((later, _)) => later.is_text)
+    if next_text is some(count) and printings[at..at + count].sum(each => each.1.ms) < 100 {
+      continue
+    }
+
+    expected.add(printing.answer)
+  }
+
+  expect_answers(steps, expected)
+}
+
+// The second page leaves a sequence open, so that its prompt is held back for a second.
+test "a pager gets no answer, however its page is divided into reads" {
+  page = each("a\u{1b}[cb\u{1b}[6n \r\n\u{1b}[7m:", "a\u{1b}[c\u{1b}[6n\u{1b}]0;More")
+  at = each(1..17)
+  expect_answers([:stdout(page[..at]), :sleep(80ms), :stdout(page[at..]), :sleep(2s)], "")
+}
+
+test "questions that are left unanswered don't use up the answers" {
+  printed = "{"\u{1b}[ca".repeat(20)}{"\u{1b}[5n".repeat(20)}"
+  expect_answers([:stdout(printed)], "\u{1b}[0n".repeat(16))
+}
+
 test "a signal stops the viewer and restores the terminal" {
   with_viewer([:stdout("\u{1b}[?1049hpage"), :sleep(1h)], 0, () => {
     process = start_command("viewer", has_terminal: true)

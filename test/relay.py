@@ -6,6 +6,7 @@ import signal
 import subprocess
 import sys
 import termios
+import time
 
 sys.dont_write_bytecode = True
 from fake_terminal import PROGRAM, REPLIES, Terminal, run_tests
@@ -80,6 +81,17 @@ def test_only_a_viewer_that_waits_is_answered():
         result = subprocess.run([PROGRAM, "sh", "-c", script], input=b"", capture_output=True, timeout=30)
         assert (result.returncode, result.stdout) == (0, shown), result
         assert b"harmless questions" in result.stderr and b"nothing suspicious" in result.stderr
+
+
+def test_a_slow_terminal_does_not_make_a_pager_seem_to_wait():
+    script = r"stty raw -echo; printf '\033[c%300000s:' ''; head -c 1 | tr 'k\033' KE"
+    terminal = Terminal("sh", "-c", script)
+    terminal.expect(b" ")
+    time.sleep(0.5)  # The relay is stuck in a write, and the prompt is still unread.
+    terminal.expect(b":")
+    time.sleep(0.3)
+    terminal.type(b"k")
+    assert b":K" in terminal.finish()
 
 
 def test_the_answers_follow_the_real_cursor_and_window():
