@@ -1,10 +1,6 @@
 # Notes
 
 ## Open questions
-- **Should the relay answer a question that may be a file's?** `more` and `less -r` pass a file's
-  `ESC [ c` on, and take the answer for keys: `more` shows its help, which pushes the page away. The
-  spec asks both for answers and for no typed replies. For now they're answered. The alternative is
-  to answer none, or only with an option, and a viewer that waits for one would then stall.
 - **Should the relay place the cursor itself after each character whose width terminals differ on?**
   In tmux, a file can print U+0600 a few times, then a word, and erase the word unreported, against
   rule 8. Placing the cursor would stop that, but could break up joined letters and emoji, so for
@@ -29,7 +25,9 @@
 1. Only complete, permitted control sequences reach my terminal, and removing one never lets its
    neighbors form another. So no file can touch my clipboard.
 2. A file can't make my terminal type. The relay answers harmless questions itself, and an answer
-   never has a file's words or presses Enter.
+   never has a file's words or presses Enter. Only a viewer that waits is answered, so a question in
+   a file never reaches more or less as keys, however their output is divided into reads. The
+   exception is a pager that stalls for a tenth of a second between the question and its next text.
 3. A sequence that never ends can't swallow unlimited text.
 4. Text whose color matches its background, or that's marked as concealed, is always made visible.
 5. A character that reverses the reading order is always pointed out, and never obeyed.
@@ -78,6 +76,12 @@
   invisible. A byte-order mark at the start, and NUL bytes, are dropped without a report.
 - The relay answers questions about status, identity, the cursor's position and the window's size,
   only to a viewer that reads key by key, and only 16 times between keys or pauses.
+- A question gets no answer if any text but spaces follows it within a tenth of a second. Whatever
+  gets a marker counts as text, and time spent writing to a slow terminal doesn't count as waiting.
+  Such a question is routine, and gives back its place among the 16. One that finds all 16 taken is
+  reported.
+- Answers go in order once that tenth has passed, at the viewer's next silence of a hundredth of a
+  second, unless it's partway through a sequence.
 - While the viewer has asked for the character set that draws boxes, the letters j to n, q and t to x
   are shown as lines, and that isn't reported.
 - Links, titles, mouse reports and cursor shapes never reach the terminal. Requests that ordinary

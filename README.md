@@ -109,8 +109,11 @@ never to crash, and the proofs of what's shown and reported are about runs in wh
   reported as erased. A page that you've read and that's only drawn again, as in a search, isn't.
 - A sequence that goes on for over 1,024 bytes is shown as text even in a full-screen viewer, where
   it can push rows off the page. Those that you hadn't read are quoted in the report.
-- It can't tell a file's question from the viewer's own. `more` and `less -r` pass a file's on, and
-  take the answer for keys. `less -R` doesn't.
+- It can't tell a file's question from the viewer's own, so it answers only a viewer that waits: one
+  that prints no text but spaces for a tenth of a second. `more` and `less -r` go on to print their
+  prompt, and get no answer. But if one stalls for that long just after a question, as it may on a
+  slow pipe or on a line of many megabytes, it takes the answer for keys. `less -R` passes no
+  question on. A viewer that asks, goes on drawing and only then waits gets no answer.
 - If a signal comes while nothing is reading its output, it's killed after 5 seconds, with no
   report.
 - It isn't a sandbox. The viewer runs with your rights.

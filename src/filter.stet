@@ -22,7 +22,13 @@ import ./styles { Pen }
 // many answers it gets before the editor presses a key or the viewer stops.
 const max_answers_in_a_row = 16
 
+// A pager would take the answer to a file's question for keys. It always goes on to print its
+// prompt, so a viewer is answered only once it has waited this long without printing text.
+const answer_delay = 100ms
+
 const wide_space = '\u{3000}'
+
+data PendingAnswer { answer: Answer, waited: Duration = 0s }
 
 pub type Filter {
   output: Output = Output.new(),
@@ -35,7 +41,7 @@ pub type Filter {
   accent_room: Int = 0,    // how many more bytes of accents would be seen on it
   screen: Screen,
   chatter: Chatter = Chatter.new(),
-  answers: List<Answer> = [],
+  answers: List<PendingAnswer> = [],  // to the questions since the last text, oldest first
   answers_in_a_row: Int = 0,
   handled: ProofOnly<List<u8>> = proof_only([]),  // the bytes of each token so far
 }
@@ -135,8 +141,25 @@ pub fn Filter.take_output(edit self) -> List<u8> {
   @output.take_bytes()
 }
 
-// Returns the answers for the viewer that have built up since the last call.
-pub fn Filter.take_answers(edit self) -> List<Answer> { replace(edit @answers, []) }
+pub fn Filter.has_answers(self) -> Bool { not @answers.is_empty() }
+
+// The viewer has had this much more time to print, and all that it printed before has been pushed.
+pub fn Filter.note_wait(edit self, time: Duration) {
+  for edit pending in @answers { pending.waited += time }
+}
+
+// Returns the answers that the viewer has waited for.
+pub fn Filter.take_answers(edit self) -> List<Answer> {
+  // A sequence that a file left open may be holding the pager's prompt.
+  if not @held.is_empty() { return [] }
+  var due = List<Answer>()
+  while @answers.first() is some(oldest) and oldest.waited >= answer_delay {
+    due.push(@answers.remove(0).answer)
+  }
+
+  @answers_in_a_row += due.size
+  due
+}
 
 // Handles each token of `input`, and returns how many bytes they took.
 fn Filter.scan(edit self, input: [u8], is_final: Bool) -> Size {
@@ -186,6 +209,11 @@ fn Filter.handle(edit self, token: Token, bytes: [u8]) {
       and not (old @charsets).draws_lines()
       and old @ink.exposes is some(kind) {
     @journal.has(kind, "{character}") or @has_marked_accent(character, old self)
+  }
+
+  // Text leaves no earlier question to be answered.
+  claim if token is :character(character) and is_text(character) and character != ' ' {
+    not @has_answers()
   }
 
   // A string for the terminal is reported if it has room for any words.
@@ -298,12 +326,11 @@ fn Filter.repeat(edit self, count: Size, sequence: [u8]) {
 }
 
 fn Filter.answer(edit self, question: Question, sequence: [u8]) {
-  if @answers_in_a_row >= max_answers_in_a_row {
+  if @answers_in_a_row + @answers.size >= max_answers_in_a_row {
     return @journal.add_removed(:question, markers.spell_out(sequence))
   }
 
-  @answers_in_a_row += 1
-  @answers.push(answers.answer(question, @screen))
+  @answers.push(PendingAnswer { answer: answers.answer(question, @screen) })
   @journal.add_routine(:harmless_question)
 }
 
@@ -340,6 +367,7 @@ fn Filter.draw(edit self, command: Command) {
 fn Filter.show_text(edit self, character: Printable) {
   claim if character != ' ' and old @ink.exposes is some(kind) { @journal.has(kind, "{character}") }
 
+  if character != ' ' { @answers.clear() }
   @print(character, @ink)
   if character != ' ' and @ink.exposes is some(kind) {
     @journal.add_exposed(kind, "{character}")
@@ -354,6 +382,7 @@ fn Filter.show_marker(edit self, kind: Kind, marker: Str, width: Size = 0) {
   proved require not marker.is_empty()
   claim @has_pointed_out(kind, marker, old self)
 
+  @answers.clear()
   if @screen.is_taken_over() {
     @show_sign(marker, width)
   } else {

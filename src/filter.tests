@@ -153,13 +153,15 @@ test "nothing that an earlier program saved is brought back" {
 }
 
 fn Filter.answered(edit self) -> Text {
+  @note_wait(100ms)
   @take_answers().flat_map(answer => copy answer.bytes).utf8_lossy()
 }
 
 test "harmless questions are answered, and never reach the terminal" {
   var filter = Filter.new(80, 24, 20)
-  filter.push("one\r\ntwo\u{1b}[6n\u{1b}[5n\u{1b}[c\u{1b}[>c\u{1b}[18t\u{1b}[21t\u{5}")
+  filter.push("one\r\ntwo\u{1b}[6n\u{1b}[5n\u{1b}[c\u{1b}[>c\u{1b}[18t\u{1b}[21t")
   expect filter.answered() == "\u{1b}[2;4R\u{1b}[0n\u{1b}[?1;2c\u{1b}[>0;0;0c\u{1b}[8;24;80t"
+  filter.push("\u{5}")
   expect with_brackets(filter.take_output().utf8_lossy()) == "one\r\ntwo⟦<05>"
 }
 

@@ -17,7 +17,7 @@ const read_bytes = 16 << 10
 // How long the viewer has to be silent to count as having stopped.
 const quiet_time = 1s
 
-// How soon to offer input again to a viewer that couldn't take it.
+// How soon to offer input again to a viewer that couldn't take it, or that isn't due its answer.
 const retry_time = 10ms
 
 // How soon to look again at a terminal that the viewer has closed, since it may open /dev/tty.
@@ -194,16 +194,30 @@ fn Session.relay(
   var printed = List<u8>()
   while not tasks.is_canceled() {
     printed.clear()
+    (began, time_to_wait) = (Clock.monotonic(), @time_to_wait(filter))
     (is_open, keys, signal, ending, _) = tasks.race(
       () => @read_viewer(edit printed),
       () => @read_keys(),
       () => signals.next(),
       () => wait_for_exit(child),
-      () => tasks.sleep(@time_to_wait()),
+      () => tasks.sleep(time_to_wait),
     )
 
+    // Only this time counts as waiting, since a slow terminal holds the viewer up.
+    filter.note_wait(Clock.monotonic() - began)
     @is_open = is_open
-    @handle_output(printed, edit filter)
+
+    // Another wait may have won though there was output, and that mustn't pass for silence.
+    if printed.is_empty() and filter.has_answers() {
+      _ = Net.read_some(@viewer, edit printed, read_bytes)
+    }
+
+    if printed.is_empty() {
+      @handle_silence(edit filter)
+    } else {
+      @handle_output(printed, edit filter)
+    }
+
     match take keys {
       some(typed) if typed.bytes.is_empty() => {}
       some(typed) => note_keys(@inbox.add_typed(typed, true), edit filter)
@@ -238,8 +252,8 @@ fn wait_for_exit(child: exec.Child) -> exec.StopResult {
   }
 }
 
-fn Session.time_to_wait(self) -> Duration {
-  if not @inbox.is_empty() { return retry_time }
+fn Session.time_to_wait(self, filter: Filter) -> Duration {
+  if filter.has_answers() or not @inbox.is_empty() { return retry_time }
   if @quiet_at is some(time) { time - Clock.monotonic() } else { forever }
 }
 
@@ -248,16 +262,19 @@ fn note_keys(keys: [u8], edit filter: Filter) {
 }
 
 fn Session.handle_output(edit self, printed: [u8], edit filter: Filter) {
-  if not printed.is_empty() {
-    filter.push(printed)
-    @inbox.hold_answers(filter.take_answers())
-    send(edit filter)
+  filter.push(printed)
+  send(edit filter)
 
-    // The wait begins now, since a slow terminal mustn't make the viewer seem silent.
-    @quiet_at = Clock.monotonic() + quiet_time
-  } else if @quiet_at is some(time) and Clock.monotonic() >= time {
+  // The wait begins now, since a slow terminal mustn't make the viewer seem silent.
+  @quiet_at = Clock.monotonic() + quiet_time
+}
+
+fn Session.handle_silence(edit self, edit filter: Filter) {
+  @inbox.hold_answers(filter.take_answers())
+  if @quiet_at is some(time) and Clock.monotonic() >= time {
     filter.note_pause()
     send(edit filter)
+    @write_viewer()  // If the relay was held up, its answers have only just come due.
     @inbox.drop_answers()
     @quiet_at = none
   }
