@@ -55,6 +55,28 @@ test "markers are spelled out for a viewer that hasn't taken over the screen" {
   })
 }
 
+test "words that are turned into lines are reported" {
+  (printed, shown, quoted) = each(
+    ("He did \u{1b}(0not\u{1b}(B pay.", "He did ┼o├ pay.", "not\n    at: He did [HERE] pay."),
+    ("They sold \u{1b})0\u{e}junk\u{f} bonds.", "They sold ┘┤┼┐ bonds.", "junk"),
+  )
+
+  with_viewer([:stdout("{printed}\r\n")], 0, () => {
+    result = run_command("viewer")
+    expect (result.exit_code, result.stdout) == (0, "{shown}\r\n")
+    expect result.stderr.contains("\n  {quoted}\n")
+    expect result.stderr.contains("safeview: 1 thing was")
+  })
+}
+
+test "text in the box-drawing set isn't reported if none of it became a line" {
+  with_viewer([:stdout("Page \u{1b}(012\u{1b}(B ends\u{1b}(B\u{1b}[m.\r\n")], 0, () => {
+    result = run_command("viewer")
+    expect (result.exit_code, result.stdout) == (0, "Page 12 ends.\r\n")
+    expect result.stderr.contains("nothing suspicious")
+  })
+}
+
 test "a viewer that's missing is named" {
   with_viewer([], 0, () => {
     result = run_command("absent")
