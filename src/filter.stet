@@ -211,6 +211,14 @@ fn Filter.handle(edit self, token: Token, bytes: [u8]) {
     @journal.has(kind, "{character}") or @has_marked_accent(character, old self)
   }
 
+  // So is a character that's shown as any other, unless a viewer has taken over the screen.
+  claim if token is :character(character)
+      and is_text(character)
+      and not (old @screen).is_taken_over()
+      and @glyphs().last()?.code != Int(character) {
+    @journal.has(:boxes, "{character}") or @has_marked_accent(character, old self)
+  }
+
   // Text leaves no earlier question to be answered.
   claim if token is :character(character) and is_text(character) and character != ' ' {
     not @has_answers()

@@ -72,6 +72,50 @@ test "boxes are drawn without switching the terminal's character set" {
   expect sent("\u{1b})0x\u{e}x fiords\u{f}x\r\n") == "x│ fiordsx\r\n"
 }
 
+// No text here has a line of its own.
+table Boxing | text: Str {
+  first_on   | "\u{1b}(0"
+  first_off  | "\u{1b}(B"
+  second_on  | "\u{1b})0"
+  second_off | "\u{1b})B"
+  shift_out  | "\u{e}"
+  shift_in   | "\u{f}"
+  take_over  | "\u{1b}[?1049h"
+  leave      | "\u{1b}[?1049l"
+  word       | "not"
+  alphabet   | "abcdefghijklmnopqrstuvwxyz"
+  figures    | "12"
+  space      | " "
+  new_line   | "\r\n"
+  repeat     | "\u{1b}[2b"
+  conceal    | "\u{1b}[8m"
+  blocked    | "\u{1b}[21t"
+  invisible  | "\u{200b}"
+}
+
+test "the letters that are quoted are just those shown as lines, away from a full-screen page" (
+  steps: List<Boxing>,
+) {
+  lines = "┘┐┌└┼─├┤┴┬│".char_list()
+  letters = "jklmnqtuvwx".char_list()
+  var filter = Filter.new(80, 24, 100_000), is_taken_over = false, expected = List<Char>()
+  for step in steps {
+    filter.push(step.text)
+    if step is :take_over | :leave { is_taken_over = step is :take_over }
+    for shown in filter.take_output().utf8_lossy().chars {
+      if not is_taken_over and lines.find(shown) is some(at) { expected.push(letters[at]) }
+    }
+  }
+
+  filter.finish()
+  var quoted = ""
+  for finding, count in filter.journal.findings {
+    if finding.kind is :boxes { quoted.add(finding.what.repeat(count)) }
+  }
+
+  expect quoted.char_list().filter(each => letters.has(each)).sorted() == expected.sorted()
+}
+
 test "a repeat can't fill the screen" { expect sent("a\u{1b}[9999b\r\n") == "a\r\n" }
 
 test "a blocked sequence is removed" {

@@ -10,6 +10,7 @@ pub table Kind    | heading: Str {
   other_sequence  | "Blocked: a control sequence that isn't ordinary drawing"
   concealed       | "Exposed: text that was marked as concealed"
   matching_colors | "Exposed: text in the color of its background"
+  boxes           | "Exposed: letters that were turned into box-drawing lines"
   erased          | "Exposed: lines that were erased or written over before you could read them"
   direction       | "Exposed: characters that change the reading order"
   invisible       | "Exposed: invisible characters"
