@@ -13,9 +13,6 @@
 - **May a signal cut off a write that nothing is reading?** For now the write goes on, so safeview is
   killed after 5 seconds with no report, against rule 6. Cutting it off could leave half a sequence,
   against rule 1.
-- **Should letters that are turned into lines be reported?** A file can ask for the character set
-  that draws boxes, and "not" is then shown as `┼o├`. That's plain to see, and ordinary viewers draw
-  their boxes that way, so for now it isn't reported.
 - **May an overlong sequence's text go only to the report, on a full-screen viewer's page?** `less -R`
   passes on a color or a link of any length, and gives it no room. Past 1,024 bytes the relay shows
   it as text, as rule 3 asks, and that can push rows off the page, against rule 9. Rule 3 wins for
@@ -36,6 +33,7 @@
 8. Erasing passes as ordinary drawing, but words that are erased before I've had any chance to read
    them are quoted in the report.
 9. Pointing out a hidden character never costs me any other text on a full-screen viewer's page.
+10. Unless a viewer has taken over the screen, every letter that's shown as a line is a finding.
 
 ## Other rules
 - A blocked sequence leaves no mark on the screen, so the viewer's layout is kept. Invisible
@@ -83,7 +81,9 @@
 - Answers go in order once that tenth has passed, at the viewer's next silence of a hundredth of a
   second, unless it's partway through a sequence.
 - While the viewer has asked for the character set that draws boxes, the letters j to n, q and t to x
-  are shown as lines, and that isn't reported.
+  are shown as lines. A run in that set goes on until any text, space or move of the cursor comes
+  outside it, or the screen is taken over. A repeated line is quoted as its letter. Past 1,024 bytes
+  a run is continued in another finding, as concealed text is.
 - Links, titles, mouse reports and cursor shapes never reach the terminal. Requests that ordinary
   viewers make are named in one line of the report, and don't count as suspicious.
 - Piped input is the viewer's data, and keys then come from the terminal. If the output isn't a

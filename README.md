@@ -107,6 +107,9 @@ never to crash, and the proofs of what's shown and reported are about runs in wh
   example, less applies a file's backspaces itself unless you give it `-U`.
 - It can't tell skipping from hiding. Lines that fly past unread, as after `50j` in less, may be
   reported as erased. A page that you've read and that's only drawn again, as in a search, isn't.
+- It can't tell a viewer's boxes from a file's. Letters that are shown as lines, such as `┼o├` for
+  "not", are reported unless a viewer has taken over the screen. So under `less -r` a file's go
+  unreported, and so do those of a file that takes over the screen itself, under cat or `more`.
 - A sequence that goes on for over 1,024 bytes is shown as text even in a full-screen viewer, where
   it can push rows off the page. Those that you hadn't read are quoted in the report.
 - It can't tell a file's question from the viewer's own, so it answers only a viewer that waits: one

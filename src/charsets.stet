@@ -32,7 +32,7 @@ pub fn Charsets.translate(self, character: Printable) -> Printable {
   if @draws_lines() { line_for(character) else character } else { character }
 }
 
-table line_for(letter: Char) -> Printable? {
+pub table line_for(letter: Char) -> Printable? {
   'j'  => '┘'
   'k'  => '┐'
   'l'  => '┌'

@@ -37,8 +37,9 @@ pub type Filter {
   ink: Ink = Ink.plain(),
   saved_pen: Pen = Pen {},
   charsets: Charsets = Charsets {},
-  previous: Char? = none,  // the last character that was printed
-  accent_room: Int = 0,    // how many more bytes of accents would be seen on it
+  previous: Char? = none,         // the last character that was printed
+  last_spelled: Printable = ' ',  // the viewer's last text, before any change to a line
+  accent_room: Int = 0,           // how many more bytes of accents would be seen on it
   screen: Screen,
   chatter: Chatter = Chatter.new(),
   answers: List<PendingAnswer> = [],  // to the questions since the last text, oldest first
@@ -289,8 +290,24 @@ fn Filter.handle_character(edit self, character: Char) {
     @has_shown(character, old self) or @has_marked_accent(character, old self)
   }
 
+  spec is_printed = characters.treatment(character, old @previous, old @accent_room) is :print(_)
+  claim if is_printed
+      and character != ' '
+      and not (old @charsets).draws_lines()
+      and old @ink.exposes is some(kind) {
+    @journal.has(kind, "{character}")
+  }
+
+  claim if is_printed
+      and not (old @screen).is_taken_over()
+      and @glyphs().last()?.code != Int(character) {
+    @journal.has(:boxes, "{character}")
+  }
+
+  claim if is_text(character) and not is_printed { @has_marked_accent(character, old self) }
+
   match characters.treatment(character, @previous, @accent_room) {
-    :print(printable) => @show_text(@charsets.translate(printable))
+    :print(printable) => @show_text(@charsets.translate(printable), printable)
     :obey(control) => @draw(:control(control))
     :shift(to_second) => @charsets.apply(:shift(to_second))
     :mark(kind) =>
@@ -327,7 +344,11 @@ fn Filter.handle_sequence(edit self, sequence: [u8]) {
 // Prints the last character again. A viewer only does that within one line.
 fn Filter.repeat(edit self, count: Size, sequence: [u8]) {
   if @previous is some(character) and count < @screen.columns {
-    for _ in 0..count { @handle_character(character) }
+    if charsets.line_for(@last_spelled) is some(line) and line == character {
+      for _ in 0..count { @show_text(line, @last_spelled) }
+    } else {
+      for _ in 0..count { @handle_character(character) }
+    }
   } else {
     @journal.add_removed(:other_sequence, markers.spell_out(sequence))
   }
@@ -354,7 +375,10 @@ fn Filter.draw(edit self, command: Command) {
 
   if @screen.ignores(command) { return }
   if @screen.preparation(command) is some(first) { @draw(first) }
-  if command.separates_words() { @journal.add_character(' ') }
+  if command.separates_words() {
+    @note_spelling(" ")
+    @journal.add_character(' ')
+  }
 
   // grep erases the rest of the line after each match, even between a letter and its accent.
   if command is not :erase_line(:to_end) { @accent_room = 0 }
@@ -372,15 +396,38 @@ fn Filter.draw(edit self, command: Command) {
   }
 }
 
-fn Filter.show_text(edit self, character: Printable) {
+// `spelled` is what the viewer printed, which differs if a letter is shown as a line.
+fn Filter.show_text(edit self, character: Printable, spelled: Printable) {
   claim if character != ' ' and old @ink.exposes is some(kind) { @journal.has(kind, "{character}") }
+  claim if character != spelled and not (old @screen).is_taken_over() {
+    @journal.has(:boxes, "{spelled}")
+  }
+
+  claim if character != ' ' { not @has_answers() }
+  claim @glyphs().size > (old self).glyphs().size and @glyphs().last()?.code == Int(character)
 
   if character != ' ' { @answers.clear() }
   @print(character, @ink)
+  @last_spelled = spelled
+
+  // Most text is nowhere near a box, and isn't worth making a string of.
+  if character != spelled or @charsets.draws_lines() or @journal.is_in_box_run() {
+    @note_spelling("{spelled}", is_line: character != spelled)
+  }
+
   if character != ' ' and @ink.exposes is some(kind) {
     @journal.add_exposed(kind, "{character}")
   } else {
     @journal.add_character(character)
+  }
+}
+
+// Only a viewer that has taken over the screen may draw boxes unreported.
+fn Filter.note_spelling(edit self, text: Str, is_line: Bool = false) {
+  if (is_line or @charsets.draws_lines()) and not @screen.is_taken_over() {
+    @journal.add_to_box_run(text, is_line)
+  } else {
+    @journal.end_box_run()
   }
 }
 
@@ -404,6 +451,7 @@ fn Filter.show_marker(edit self, kind: Kind, marker: Str, width: Size = 0) {
     }
   }
 
+  @note_spelling(marker)
   @journal.add_exposed(kind, marker)
 }
 

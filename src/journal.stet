@@ -10,6 +10,9 @@ const max_run_bytes = 1024
 // `before` and `after` begin and end with an ellipsis if there was more.
 pub data Finding { kind: Kind, what: Text, before: Text, after: Text }
 
+// Text in the box-drawing set. It's a finding once any of its letters has become a line.
+data BoxRun { finding: Finding, has_line: Bool = false }
+
 // How many findings of a kind are listed, waiting for the words after them, and only counted.
 data Tally { listed: Int = 0, open: Int = 0, omitted: Int = 0 }
 
@@ -20,10 +23,12 @@ pub type Journal {
   pub readonly routines: List<Routine> = [],
   tallies: List<Tally>,
   open: Deque<Finding> = Deque(),
-  recent: Text = "",  // the latest words on the screen, with one space between them
+  box_run: BoxRun? = none,  // the one that hasn't ended
+  recent: Text = "",        // the latest words on the screen, with one space between them
 }
   claim @tallies.size == Kind.all.size and every tally in @tallies { tally.omitted >= 0 }
   claim every _, count in @findings { count > 0 }
+  claim if @box_run is some(run) { run.finding.kind is :boxes }
 
   // No finding is ever forgotten.
   claim every method { @keeps_all_of(old self) }
@@ -33,6 +38,7 @@ pub spec fn Journal.has(self, kind: Kind, text: Str) -> Bool {
   @omitted(kind) > 0
     or (any finding, _ in @findings { finding.quotes(kind, text) })
     or (any finding in @open { finding.quotes(kind, text) })
+    or @box_run is some(run) and run.has_line and run.finding.quotes(kind, text)
 }
 
 pub spec fn Finding.quotes(self, kind: Kind, text: Str) -> Bool {
@@ -47,7 +53,7 @@ pub spec fn Journal.keeps_all_of(self, earlier: Journal) -> Bool {
   }
 }
 
-pub spec fn Journal.is_finished(self) -> Bool { @open.is_empty() }
+pub spec fn Journal.is_finished(self) -> Bool { @open.is_empty() and @box_run is none }
 
 pub fn Journal.new(limit_per_kind: Size) -> Journal {
   Journal { limit_per_kind, tallies: List.filled(Kind.all.size, Tally {}) }
@@ -64,7 +70,10 @@ pub fn Journal.total(self) -> Int {
 
 // Whether nothing has been found.
 pub fn Journal.is_empty(self) -> Bool {
-  @findings.is_empty() and @open.is_empty() and @tallies.all(tally => tally.omitted == 0)
+  @findings.is_empty()
+    and @open.is_empty()
+    and @box_run?.has_line != true
+    and @tallies.all(tally => tally.omitted == 0)
 }
 
 // Notes a character that was shown.
@@ -82,7 +91,7 @@ pub fn Journal.add_routine(edit self, routine: Routine) { @routines.push_unique(
 pub fn Journal.add_removed(edit self, kind: Kind, what: Str) {
   claim @has(kind, what)
 
-  @begin(kind, what, @words_before())
+  @begin(Finding { kind, what, before: @words_before(), after: "" }, @open.size)
 }
 
 // Notes text that was put on the screen to expose it. It joins a run of the same kind.
@@ -102,21 +111,53 @@ pub fn Journal.add_exposed(edit self, kind: Kind, text: Str) {
   match take run {
     some(earlier) =>
       @open.push_back(Finding { ..earlier, what: "{earlier.what}{earlier.after}{text}", after: "" })
-    none => @begin(kind, text, before)
+    none => @begin(Finding { kind, what: text, before, after: "" }, @open.size)
   }
+}
+
+// Notes how the viewer spelled a character in the box-drawing set, before it's noted as shown.
+pub fn Journal.add_to_box_run(edit self, text: Str, is_line: Bool) {
+  claim if is_line { @has(:boxes, text) }
+
+  if text == " " and not is_line {
+    if edit @box_run is some(run) { run.finding.after = " " }
+    return
+  }
+
+  if @box_run is some(full) and full.finding.what.size >= max_run_bytes { @end_box_run() }
+  var run = @box_run.take()
+    else BoxRun { finding: Finding { kind: :boxes, what: "", before: @words_before(), after: "" } }
+
+  run.finding.what.add(replace(edit run.finding.after, ""))
+  run.finding.what.add(text)
+  if is_line { run.has_line = true }
+  @box_run = run
+}
+
+pub fn Journal.is_in_box_run(self) -> Bool { @box_run is not none }
+
+pub fn Journal.end_box_run(edit self) {
+  run = @box_run.take() else return
+  if not run.has_line { return }
+
+  // Concealed text may go on past the boxes, and can only be joined while it's last.
+  is_joinable = @open.last() is some(last) and last.kind is not :boxes and last.after.is_blank()
+  @begin(run.finding, if is_joinable { @open.size - 1 } else { @open.size })
 }
 
 // Stops waiting for the words after the latest findings.
 pub fn Journal.finish(edit self) {
   claim @is_finished()
 
+  @end_box_run()
   while not @open.is_empty() { @close_oldest() }
 }
 
-fn Journal.begin(edit self, kind: Kind, what: Str, take before: Text) {
-  claim @has(kind, what)
+// `at` is its place among the open findings.
+fn Journal.begin(edit self, take finding: Finding, at: Size) {
+  claim @has(finding.kind, finding.what)
 
-  edit tally = @tallies[Int(kind)]
+  edit tally = @tallies[Int(finding.kind)]
 
   // Findings only pile up like this when there are no words between them.
   if tally.open - context_bytes >= @limit_per_kind {
@@ -125,7 +166,7 @@ fn Journal.begin(edit self, kind: Kind, what: Str, take before: Text) {
   }
 
   tally.open += 1
-  @open.push_back(Finding { kind, what, before, after: "" })
+  @open.insert(at, finding)
 }
 
 fn Journal.close_oldest(edit self) {

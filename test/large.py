@@ -40,3 +40,6 @@ view(b"\x1b[?1049h" + b"".join(generator.choices(pieces, k=SIZE // 4)))
 
 shown, report = view(b"".join(b"\x1b]0;%d\x07word " % number for number in range(300000)))
 assert shown.count("word") == 300000 and "300,000 things" in report
+
+shown, report = view(b"\x1b(0" + b"q" * SIZE)
+assert shown.count("─") == SIZE and "4,096 things" in report
