@@ -77,6 +77,25 @@ test "text in the box-drawing set isn't reported if none of it became a line" {
   })
 }
 
+test "erased figures are reported even if they look just like a ruler" {
+  printed = "250,500 5%\r          \rnone\r\n"
+  with_viewer([:stdout(printed)], 0, () => {
+    result = run_command("viewer")
+    expect (result.exit_code, result.stdout) == (0, printed)
+    expect result.stderr.contains("before you could read them\n  250,500 5%\n")
+  })
+}
+
+test "a full-screen viewer's boxes and ruler aren't reported" {
+  page = "\u{1b}[?1049h\u{1b}(0lqqk\u{1b}(B\r\n250,500 5%\r          \rdone"
+  with_viewer([:stdout(page), :sleep(2s), :stdout("\u{1b}[?1049l")], 0, () => {
+    result = run_command("viewer")
+    expect result.stdout
+      == "\u{1b}[?1049h┌──┐\r\n250,500 5%\r          \rdone\u{1b}[?1049l\u{1b}[0m"
+    expect result.exit_code == 0 and result.stderr.contains("nothing suspicious")
+  })
+}
+
 test "a viewer that's missing is named" {
   with_viewer([], 0, () => {
     result = run_command("absent")
