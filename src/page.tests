@@ -59,6 +59,20 @@ test "figures can't pass for vim's ruler" {
   expect erased("{figures}\r\u{1b}[K") == [figures]
 }
 
+// The steps may take over the screen and leave it again, but the figures stay on the other page.
+test "away from a full-screen page, a ruler is quoted just as other figures are" (
+  steps: List<Fixed>,
+  wipe: Wipe,
+) {
+  rest = "{steps.map(step => step.text).join("")}{wipe.text}"
+  expect erased("250,500 5%{rest}") == erased("250.500 5%{rest}").map(row => row.replace(".", ","))
+}
+
+test "on a full-screen page, a ruler is let off however it's erased" {
+  expect erased("\u{1b}[?1049h250,500 5%{each(Wipe.all).text}").is_empty()
+  expect erased("\u{1b}[?1049h250,500 5%").is_empty()
+}
+
 test "accents can't be erased unnoticed" {
   expect erased("ไม\u{e48}\u{8}ม") == ["ไม\u{e48}"]
   expect erased("_\u{363}\u{8}a") == ["_\u{363}"]
