@@ -5,8 +5,6 @@
   In tmux, a file can print U+0600 a few times, then a word, and erase the word unreported, against
   rule 8. Placing the cursor would stop that, but could break up joined letters and emoji, so for
   now it doesn't.
-- **Should an erased row that looks just like vim's ruler be reported?** A file can erase figures
-  such as `250,500 5%` unreported. Reporting them could make ordinary paging in vim look hostile.
 - **Should a locale that names no encoding be refused?** `C` and `en_US` are accepted. If the terminal
   then isn't UTF-8, it may take part of a letter such as `Ý` for the start of a clipboard request,
   against rule 1. Refusing would turn away UTF-8 terminals whose locale just isn't set.
@@ -61,9 +59,11 @@
   other difference makes a row new, even an accent, a hidden character or a space inside a word.
   Drawing a row twice doesn't make it read. Only about 64 bytes of the accents and markers on one
   character are compared and quoted.
-- A viewer's own notices, rulers and echoes of keys aren't reported as erased, even where they share
-  a row, as when less changes files or a search is repeated. Nor is the doubled character with which
-  vim wraps a line. A row that vim covers with `@@@` is, since a file could too.
+- A viewer's own notices and echoes of keys aren't reported as erased, even where they share a row,
+  as when less changes files or a search is repeated. A ruler is let off with them only on the page
+  of a viewer that has taken over the screen, including when it leaves that page. The doubled
+  character with which vim wraps a line isn't reported either. A row that vim covers with `@@@` is,
+  since a file could too.
 - Resizing the window undoes the viewer's scrolling region, on any terminal.
 - With wrapping turned off, a long line wraps anyway, so that its end isn't lost.
 - `ESC [ I`, which asks for the next tab stop, is blocked, since some terminals ignore it.

@@ -110,6 +110,9 @@ never to crash, and the proofs of what's shown and reported are about runs in wh
 - It can't tell a viewer's boxes from a file's. Letters that are shown as lines, such as `┼o├` for
   "not", are reported unless a viewer has taken over the screen. So under `less -r` a file's go
   unreported, and so do those of a file that takes over the screen itself, under cat or `more`.
+- It can't tell vim's ruler from figures such as `250,500 5%`. Those can be erased unreported on the
+  page of a viewer that has taken over the screen, or of a file that has. On a terminal with no
+  alternate screen, vim's own ruler is reported if it's erased before you could read it.
 - A sequence that goes on for over 1,024 bytes is shown as text even in a full-screen viewer, where
   it can push rows off the page. Those that you hadn't read are quoted in the report.
 - It can't tell a file's question from the viewer's own, so it answers only a viewer that waits: one

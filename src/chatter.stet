@@ -32,8 +32,9 @@ pub fn Chatter.note_keys(edit self, keys: [u8]) {
 }
 
 // A row may have an echo, a notice and a ruler, in that order, and any of them may be missing.
-pub fn Chatter.explains(self, erased: Str) -> Bool {
-  rest = without_ruler(erased)
+// Only the page of a viewer that has taken over the screen has a ruler.
+pub fn Chatter.explains(self, erased: Str, is_taken_over: Bool) -> Bool {
+  rest = if is_taken_over { without_ruler(erased) } else { erased }
   @is_echo(rest)
     or notices.any(notice => rest.strip_suffix(notice) is some(start) and @is_echo(start))
 }
@@ -79,23 +80,32 @@ fn is_number(text: Str, most: Int) -> Bool {
 test "only notices, rulers and echoes are explained" {
   var chatter = Chatter.new()
   chatter.note_keys("\u{1b}[6~\u{6}/of")
-  expect chatter.explains(each("(END)", "ESC[6~", "^F", ":/of", "of 200,17 Bot", "3,0-1 5%"))
-  expect not chatter.explains(each("off", "paid 200,17 Bot", "(END) note", "up 5%"))
-  expect not chatter.explains(each("900 5%", "1,2 secret%"))
+  expect chatter.explains(
+    each("(END)", "ESC[6~", "^F", ":/of", "of 200,17 Bot", "3,0-1 5%"),
+    is_taken_over: true,
+  )
+  expect not chatter.explains(
+    each("off", "paid 200,17 Bot", "(END) note", "up 5%"),
+    is_taken_over: true,
+  )
+  expect not chatter.explains(each("900 5%", "1,2 secret%"), is_taken_over: true)
 }
 
 test "a search that's repeated in either direction is explained" {
   (prompt, pattern, key) = (each("/", "?"), each("", "line 2"), each("", " N"))
   var chatter = Chatter.new()
   chatter.note_keys("{each("/", "?")}line 2\rN")
-  expect chatter.explains("{prompt}{pattern}{key}")
-  expect not chatter.explains(each("{prompt}secret{key}", "{prompt}{pattern} secret", "l i e"))
+  expect chatter.explains("{prompt}{pattern}{key}", is_taken_over: true)
+  expect not chatter.explains(
+    each("{prompt}secret{key}", "{prompt}{pattern} secret", "l i e"),
+    is_taken_over: true,
+  )
 }
 
 test "only one key is explained beside a command" {
   var chatter = Chatter.new()
   chatter.note_keys("secret")
-  expect not chatter.explains("secret secret")
+  expect not chatter.explains("secret secret", is_taken_over: true)
 }
 
 test "any echo and any notice are explained together, but not with a word that wasn't typed" (
@@ -108,8 +118,9 @@ test "any echo and any notice are explained together, but not with a word that w
   chatter.note_keys(echo)
   untyped = "{earlier}{echo} secret"
   for notice in notices {
-    expect chatter.explains("{echo}{notice}") and chatter.explains(":{echo}{notice}")
-    expect not chatter.explains("{echo}{untyped}{notice}")
-    expect not chatter.explains("{echo}{notice}{untyped}")
+    expect chatter.explains("{echo}{notice}", is_taken_over: true)
+      and chatter.explains(":{echo}{notice}", is_taken_over: true)
+    expect not chatter.explains("{echo}{untyped}{notice}", is_taken_over: true)
+    expect not chatter.explains("{echo}{notice}{untyped}", is_taken_over: true)
   }
 }

@@ -18,6 +18,6 @@ test "the only figures that are explained are those that vim could show as its r
   share = each("Top", "0%", "25%", "05%", "100%", "%", "no%")
   for position in positions {
     is_ruler = as_vim_prints(position) == position and share is "Top" | "0%" | "25%"
-    expect Chatter.new().explains("{position} {share}") == is_ruler
+    expect Chatter.new().explains("{position} {share}", is_taken_over: true) == is_ruler
   }
 }

@@ -386,8 +386,9 @@ fn Filter.draw(edit self, command: Command) {
   // Erasing and scrolling fill cells with the background's color.
   @output.set_style(@ink.pen.style)
   @output.draw(command)
+  was_taken_over = @screen.is_taken_over()  // Leaving a full-screen page erases it.
   @screen.apply(command)
-  @note_erased()
+  if @screen.has_erased() { @note_erased(was_taken_over) }
   if @screen.waiting_sign() is some(sign) { @draw_sign(sign) }
   match command {
     :save_cursor | :switch(:alternate_screen, true) => @saved_pen = @ink.pen
@@ -531,12 +532,11 @@ fn Filter.print(edit self, character: Printable, ink: Ink, marker: Str = "") {
   }
 
   @screen.print(character, marker)
-  @note_erased()
+  if @screen.has_erased() { @note_erased(@screen.is_taken_over()) }
 }
 
-fn Filter.note_erased(edit self) {
-  if not @screen.has_erased() { return }
+fn Filter.note_erased(edit self, is_taken_over: Bool) {
   for line in @screen.take_erased() {
-    if not @chatter.explains(line) { @journal.add_removed(:erased, line) }
+    if not @chatter.explains(line, is_taken_over) { @journal.add_removed(:erased, line) }
   }
 }
