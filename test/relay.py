@@ -234,4 +234,17 @@ def test_another_encoding_is_refused():
     assert (result.returncode, result.stdout) == (125, b"")
 
 
+def test_a_locale_that_names_no_encoding_is_refused_before_the_viewer_starts():
+    command = [PROGRAM, "sh", "-c", r"touch started; printf '\303\23552;c;aGk=\007'"]
+    for variable in "LANG", "LC_CTYPE", "LC_ALL":
+        env = {"PATH": os.environ["PATH"], "LANG": "C.UTF-8", variable: "en_US"}
+        result = subprocess.run(command, env=env, capture_output=True, timeout=30)
+        assert (result.returncode, result.stdout) == (125, b"") and not os.path.exists("started"), result
+        assert b"LC_ALL=C.UTF-8" in result.stderr
+
+    for settings in {"LANG": "en_US", "LC_ALL": "C.UTF-8"}, {"LANG": ""}, {}:
+        result = subprocess.run(command, env={"PATH": os.environ["PATH"], **settings}, capture_output=True, timeout=30)
+        assert (result.returncode, result.stdout) == (0, "Ý52;c;aGk=\a\r\n".encode()), result
+
+
 run_tests(globals())
