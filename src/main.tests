@@ -212,7 +212,16 @@ test "however the run ends, a slow terminal's replies aren't left for the shell"
   })
 }
 
-test "only a locale that names another encoding is refused" {
+test "a locale that names another encoding is refused" {
   expect expects_utf8(each("C", "C.UTF-8", "en_GB.utf8", "ca_ES.UTF-8@valencia"))
   expect not expects_utf8(each("de_DE.ISO-8859-1", "ja_JP.eucJP"))
 }
+
+test "a locale is accepted only if it names UTF-8, or is C or POSIX" {
+  language = each("C", "POSIX", "c", "en", "en_US", "german")
+  encoding = each("", ".", ".UTF-8", ".utf8", ".UTF-16", ".ISO-8859-15")
+  name = "{language}{encoding}{each("", "@euro", "@utf8")}"
+  expect expects_utf8(name) == (encoding is ".UTF-8" | ".utf8" or name is "C" | "POSIX")
+}
+
+expect expects_utf8("UTF-8") and not expects_utf8("ISO-8859-1")
