@@ -5,9 +5,6 @@
   In tmux, a file can print U+0600 a few times, then a word, and erase the word unreported, against
   rule 8. Placing the cursor would stop that, but could break up joined letters and emoji, so for
   now it doesn't.
-- **Should a locale that names no encoding be refused?** `C` and `en_US` are accepted. If the terminal
-  then isn't UTF-8, it may take part of a letter such as `Ý` for the start of a clipboard request,
-  against rule 1. Refusing would turn away UTF-8 terminals whose locale just isn't set.
 - **May a signal cut off a write that nothing is reading?** For now the write goes on, so safeview is
   killed after 5 seconds with no report, against rule 6. Cutting it off could leave half a sequence,
   against rule 1.
@@ -93,4 +90,4 @@
   reported before the error. If that's nothing, there's only the error.
 - Ctrl-Z doesn't suspend the viewer. When the viewer exits, so does the relay, even if the viewer
   left other processes running.
-- A locale that names an encoding other than UTF-8 is refused.
+- The locale is the first of `LC_ALL`, `LC_CTYPE` and `LANG` that isn't empty.

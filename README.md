@@ -120,6 +120,10 @@ never to crash, and the proofs of what's shown and reported are about runs in wh
   prompt, and get no answer. But if one stalls for that long just after a question, as it may on a
   slow pipe or on a line of many megabytes, it takes the answer for keys. `less -R` passes no
   question on. A viewer that asks, goes on drawing and only then waits gets no answer.
+- It has only the locale's word that your terminal is UTF-8. It accepts one that names UTF-8, or is
+  `C`, `POSIX` or unset. Any other, such as `en_US`, is refused with exit code 125: if your terminal
+  really is UTF-8, set `LC_ALL=C.UTF-8`. A terminal that isn't, under a locale that's accepted, could
+  take part of a letter such as `Ý` for a clipboard request.
 - If a signal comes while nothing is reading its output, it's killed after 5 seconds, with no
   report.
 - It isn't a sandbox. The viewer runs with your rights.

@@ -91,7 +91,10 @@ fn main() -> u8 {
 
   options = cli.read<Options>("safeview") catch e { return cli.report(e) }
   if not expects_utf8(locale()) {
-    return complain(relay_failed, "safeview: this needs a UTF-8 terminal, and the locale isn't one")
+    return complain(
+      relay_failed,
+      "safeview: the locale isn't UTF-8. If your terminal really is, set LC_ALL=C.UTF-8",
+    )
   }
 
   viewer = exec.any_program(options.viewer.setting(), options.arguments.texts())
@@ -131,10 +134,12 @@ fn locale() -> Text {
 }
 
 // In another encoding, a terminal may take a part of a character for a control code. A locale that
-// names no encoding, such as C, says nothing about the terminal.
+// names no encoding, such as en_US, means an old one. Only C and POSIX say nothing about the
+// terminal.
 fn expects_utf8(locale_name: Str) -> Bool {
-  (_, some(rest)) = locale_name.cut('.') else return true
-  (encoding, _) = rest.cut('@')
+  if locale_name is "C" | "POSIX" { return true }
+  (_, rest) = locale_name.cut('.')
+  (encoding, _) = (rest else locale_name).cut('@')
   encoding.lower_ascii() is "utf-8" | "utf8"
 }
 
