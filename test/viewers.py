@@ -113,6 +113,14 @@ def test_less_pages_in_color():
         assert "line" not in window.press("q", "before", CLEAN)
 
 
+def test_more_pages():
+    with Window('"$PROGRAM" more numbers.txt') as window:
+        window.expect("line 23\n--More--")
+        for key, last in (" ", 46), ("Enter", 47), (" ", 70), ("b", 46):
+            window.press(key, f"line {last}\n--More--")
+        window.press("q", CLEAN)
+
+
 def test_a_question_in_a_file_presses_no_keys_in_a_pager():
     for pager, question, prompt in ("more", "\033[c", "--More--"), ("less -r", "\033[6n", "asks.txt"):
         lines = [f"line {number}" for number in range(2, 201)]
@@ -245,12 +253,13 @@ def test_whatever_is_drawn_each_letter_ends_up_in_tmux_or_in_the_report():
 
 
 def test_vim_pages():
-    with Window('"$PROGRAM" vim --clean -n -R plain.txt') as window:
-        window.expect("line 22 ", "Top")
-        window.press("G", "line 200 ", "Bot")
-        window.press(":", "\n:")
-        window.press("q", "\n:q")
-        window.press("Enter", CLEAN)
+    for setting in "", "TERM=xterm", "TERM=vt100":  # vim asks questions of xterm. vt100 has no alternate screen.
+        with Window(f'{setting} "$PROGRAM" vim --clean -n -R plain.txt') as window:
+            window.expect("line 22 ", "Top")
+            window.press("G", "line 200 ", "Bot")
+            window.press(":", "\n:")
+            window.press("q", "\n:q")
+            window.press("Enter", CLEAN)
 
 
 run_tests(globals())
