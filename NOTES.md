@@ -1,21 +1,9 @@
 # Notes
 
-## Open questions
-- **Should the relay place the cursor itself after each character whose width terminals differ on?**
-  In tmux, a file can print U+0600 a few times, then a word, and erase the word unreported, against
-  rule 8. Placing the cursor would stop that, but could break up joined letters and emoji, so for
-  now it doesn't.
-- **May a signal cut off a write that nothing is reading?** For now the write goes on, so safeview is
-  killed after 5 seconds with no report, against rule 6. Cutting it off could leave half a sequence,
-  against rule 1.
-- **May an overlong sequence's text go only to the report, on a full-screen viewer's page?** `less -R`
-  passes on a color or a link of any length, and gives it no room. Past 1,024 bytes the relay shows
-  it as text, as rule 3 asks, and that can push rows off the page, against rule 9. Rule 3 wins for
-  now, and the rows that were pushed off unread are quoted in the report.
-
 ## Rules that must always hold
 1. Only complete, permitted control sequences reach my terminal, and removing one never lets its
-   neighbors form another. So no file can touch my clipboard.
+   neighbors form another. So no file can touch my clipboard. The exception is a terminal that isn't
+   UTF-8, though its locale names UTF-8, or is `C`, `POSIX` or unset.
 2. A file can't make my terminal type. The relay answers harmless questions itself, and an answer
    never has a file's words or presses Enter. Only a viewer that waits is answered, so a question in
    a file never reaches more or less as keys, however their output is divided into reads. The
@@ -24,10 +12,16 @@
 4. Text whose color matches its background, or that's marked as concealed, is always made visible.
 5. A character that reverses the reading order is always pointed out, and never obeyed.
 6. Afterward I see what was blocked and the words around it, and that report is safe to print.
+   The exception is a signal while nothing is reading the output. A signal never cuts off a write,
+   since rule 1 outranks this one.
 7. Ordinary paging and color still work, and I get my terminal back as it was.
 8. Erasing passes as ordinary drawing, but words that are erased before I've had any chance to read
-   them are quoted in the report.
+   them are quoted in the report. This holds where the terminal measures characters as the relay
+   does. The exception is a row that's just like a viewer's own, such as a ruler on the page of a
+   viewer that has taken over the screen.
 9. Pointing out a hidden character never costs me any other text on a full-screen viewer's page.
+   The exception is a sequence of over 1,024 bytes, which is shown as text there too, since rule 3
+   outranks this one.
 10. Unless a viewer has taken over the screen, every letter that's shown as a line is a finding.
 
 ## Other rules

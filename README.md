@@ -53,8 +53,10 @@ in the plain style, and follows which characters are printed and in what style, 
 - **A file can't type words or press Enter.** The viewer is sent only what your terminal sent, in
   order and at most once, and safeview's answers. An answer is one sequence of numbers, of 20 bytes
   at most, with no words and no Enter. It's passed on only if the viewer was reading key by key when
-  safeview last looked. Piped input is never read as keys. That the answers are right and few, that
-  all your keys arrive, and that the terminal's replies about its colors don't, is only tested.
+  safeview last looked. Piped input is never read as keys. Any visible character but a space cancels
+  the answers that haven't come due yet. That they come due only after a tenth of a second, and so
+  that a pager gets none, is only tested. So is that the answers are right and few, that all your
+  keys arrive, and that the terminal's replies about its colors don't.
 - **No text is swallowed.** Each byte that's read from the viewer is handled once, in order. Less
   than 1,024 bytes are held back after each read, and none after a pause or at the end. A sequence
   takes text only if it's complete, within 1,024 bytes and on one line. One that isn't takes only
@@ -78,17 +80,20 @@ in the plain style, and follows which characters are printed and in what style, 
   marker has the right number, is only tested.
 - **The report has what was found.** Each blocked sequence is a finding, and so is each character
   that colors or concealing would have hidden, apart from spaces, joiners, selectors and text in
-  boxes. A string for the terminal, such as one for the clipboard, is always blocked, unless it's a
-  routine one of 7 bytes at most. Unless the relay itself fails, the report is written, or else the
-  exit code is 125 or a signal's. It quotes each finding, or else has the heading of its kind and
-  some that it left out. It says that nothing suspicious was found only if there's no finding. Which
-  findings are left out, the counts, how a sequence is spelled out and the words around it are only
-  tested.
+  boxes. Unless a viewer has taken over the screen, so is each letter in the text that's
+  shown as a line. A string for the terminal, such as one for the clipboard, is always blocked,
+  unless it's a routine one of 7 bytes at most. Unless the relay itself fails, the report is
+  written, or else the exit code is 125 or a signal's. It quotes each finding, or else has the
+  heading of its kind and some that it left out. It says that nothing suspicious was found only if
+  there's no finding. Which findings are left out, the counts, how a sequence is spelled out, where
+  a run of boxes begins and ends, lines that a sequence repeats, and the words around a finding are
+  only tested.
 
 ## What's only tested
-- That paging and color work, with less and vim in tmux, and that keys, resizing, signals and piped
-  input work on real pseudo-terminals.
+- That paging and color work, with less, more and vim in tmux, and that keys, resizing, signals and
+  piped input work on real pseudo-terminals.
 - That you get your terminal's modes and scrolling region back.
+- Which locales are refused.
 - That what has been found is reported even if the relay fails partway.
 - That on a full-screen viewer's page, hidden characters are highlighted where they stand, and
   change no row's text.
@@ -97,7 +102,9 @@ in the plain style, and follows which characters are printed and in what style, 
 
 Those last two rest on a model of the screen, which is compared with tmux and another emulator. A
 terminal that measures a character's width differently, draws differently or rewraps its lines after
-a resize can get out of step with it. A file can use that on purpose, to erase text unreported.
+a resize can get out of step with it. A file can use that on purpose, to erase text unreported, as
+with U+0600 in tmux. safeview doesn't place the cursor itself after characters whose width terminals
+differ on, since joined letters and emoji must stay whole.
 
 That no control character is ever printed as text is also checked at run time. safeview isn't proved
 never to crash, and the proofs of what's shown and reported are about runs in which it doesn't.
@@ -112,7 +119,7 @@ never to crash, and the proofs of what's shown and reported are about runs in wh
   unreported, and so do those of a file that takes over the screen itself, under cat or `more`.
 - It can't tell vim's ruler from figures such as `250,500 5%`. Those can be erased unreported on the
   page of a viewer that has taken over the screen, or of a file that has. On a terminal with no
-  alternate screen, vim's own ruler is reported if it's erased before you could read it.
+  alternate screen, vim's own ruler is reported if it's erased unread, as in a search.
 - A sequence that goes on for over 1,024 bytes is shown as text even in a full-screen viewer, where
   it can push rows off the page. Those that you hadn't read are quoted in the report.
 - It can't tell a file's question from the viewer's own, so it answers only a viewer that waits: one
@@ -125,5 +132,5 @@ never to crash, and the proofs of what's shown and reported are about runs in wh
   really is UTF-8, set `LC_ALL=C.UTF-8`. A terminal that isn't, under a locale that's accepted, could
   take part of a letter such as `Ý` for a clipboard request.
 - If a signal comes while nothing is reading its output, it's killed after 5 seconds, with no
-  report.
+  report. A signal never cuts off a write, since that could leave your terminal half a sequence.
 - It isn't a sandbox. The viewer runs with your rights.
