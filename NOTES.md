@@ -1,5 +1,11 @@
 # Notes
 
+## Open questions
+- **May a very high `--limit` cost memory in a check?** A finding is printed with the words after
+  it, so sequences with no words between them all have to wait for those words. That can't be done
+  in fixed memory. For now the list is exact, and no more of them wait than `--limit` allows, so
+  memory is bounded by the limit and not by the file.
+
 ## Rules that must always hold
 1. Only complete, permitted control sequences reach my terminal, and removing one never lets its
    neighbors form another. So no file can touch my clipboard. The exception is a terminal that isn't
@@ -23,6 +29,14 @@
    The exception is a sequence of over 1,024 bytes, which is shown as text there too, since rule 3
    outranks this one.
 10. Unless a viewer has taken over the screen, every letter that's shown as a line is a finding.
+11. A check calls a file clean only if all of it was read, and it has nothing but visible text and
+    what README.md says passes. Exit code 0 means that every file was clean.
+12. A file's findings in a check depend only on its bytes: not on my terminal, the files before it,
+    or how its bytes arrive.
+13. All that a check prints is safe to print, and no file's contents or name can add a line of its
+    own.
+14. A check starts no viewer, changes no file and asks the terminal nothing. It never opens a link,
+    a pipe or a device that it finds in a folder.
 
 ## Other rules
 - A blocked sequence leaves no mark on the screen, so the viewer's layout is kept. Invisible
@@ -85,3 +99,17 @@
 - Ctrl-Z doesn't suspend the viewer. When the viewer exits, so does the relay, even if the viewer
   left other processes running.
 - The locale is the first of `LC_ALL`, `LC_CTYPE` and `LANG` that isn't empty.
+
+## Other rules of a check
+- A byte-order mark passes only as a file's very first character. Any other is `invisible`.
+- Bold text is also `color` if the bright version of its color matches its background in either
+  theme, as on a terminal that has said what its colors are.
+- Only a line feed begins a line. A tab, a vertical tab or a form feed is quoted as a space. Colors
+  and concealing carry on from one line to the next.
+- The bell's marker is `<BEL>`. Every invisible character in a name gets a marker, even a joiner
+  that would pass in text, and so does a byte that isn't UTF-8.
+- A file whose size or time changes while it's being read is "not checked", unless it's standard
+  input. If a read fails, a sequence or a line end that it cut short isn't a finding.
+- A folder has a line of its own only if it can't be read, so an empty one adds nothing. A path
+  that's named twice is checked twice, and a second `-` gets what's left of standard input.
+- If output is lost, the check stops there.
