@@ -1,8 +1,6 @@
 // Keeps what was blocked or exposed, with the words around it.
 import ./findings { Kind, Routine }
-
-// How much of the text on each side of a finding is kept.
-const context_bytes = 48
+import ./words { Words, context_bytes }
 
 // A run of exposed text that's longer than this is continued in another finding.
 const max_run_bytes = 1024
@@ -23,8 +21,8 @@ pub type Journal {
   pub readonly routines: List<Routine> = [],
   tallies: List<Tally>,
   open: Deque<Finding> = Deque(),
-  box_run: BoxRun? = none,  // the one that hasn't ended
-  recent: Text = "",        // the latest words on the screen, with one space between them
+  box_run: BoxRun? = none,      // the one that hasn't ended
+  recent: Words = Words.new(),  // the latest on the screen
 }
   claim @tallies.size == Kind.all.size and every tally in @tallies { tally.omitted >= 0 }
   claim every _, count in @findings { count > 0 }
@@ -78,9 +76,7 @@ pub fn Journal.is_empty(self) -> Bool {
 
 // Notes a character that was shown.
 pub fn Journal.add_character(edit self, character: Char) {
-  if character == ' ' and (@recent.is_empty() or @recent.ends_with(" ")) { return }
-  if @recent.size > 64 * context_bytes { @recent = copy @recent.last_bytes(2 * context_bytes) }
-  @recent.push_char(character)
+  if not @recent.add(character) { return }
   for at in 0..@open.size { @open[at].after.push_char(character) }
   while @open.first() is some(oldest) and oldest.after.size > context_bytes { @close_oldest() }
 }
@@ -91,7 +87,7 @@ pub fn Journal.add_routine(edit self, routine: Routine) { @routines.push_unique(
 pub fn Journal.add_removed(edit self, kind: Kind, what: Str) {
   claim @has(kind, what)
 
-  @begin(Finding { kind, what, before: @words_before(), after: "" }, @open.size)
+  @begin(Finding { kind, what, before: @recent.before(), after: "" }, @open.size)
 }
 
 // Notes text that was put on the screen to expose it. It joins a run of the same kind.
@@ -106,7 +102,7 @@ pub fn Journal.add_exposed(edit self, kind: Kind, text: Str) {
     run = @open.pop_back()
   }
 
-  before = if run is none { @words_before() } else { "" }
+  before = if run is none { @recent.before() } else { "" }
   for character in text.chars { @add_character(character) }
   match take run {
     some(earlier) =>
@@ -126,7 +122,7 @@ pub fn Journal.add_to_box_run(edit self, text: Str, is_line: Bool) {
 
   if @box_run is some(full) and full.finding.what.size >= max_run_bytes { @end_box_run() }
   var run = @box_run.take()
-    else BoxRun { finding: Finding { kind: :boxes, what: "", before: @words_before(), after: "" } }
+    else BoxRun { finding: Finding { kind: :boxes, what: "", before: @recent.before(), after: "" } }
 
   run.finding.what.add(replace(edit run.finding.after, ""))
   run.finding.what.add(text)
@@ -171,10 +167,7 @@ fn Journal.begin(edit self, take finding: Finding, at: Size) {
 
 fn Journal.close_oldest(edit self) {
   var finding = @open.pop_front() else panic("a finding is open")
-  if finding.after.size > context_bytes {
-    (whole_words, _) = finding.after.cut_last(' ')
-    finding.after = "{if whole_words.is_blank() { finding.after } else { whole_words }}…"
-  }
+  finding.after = words.shortened(take finding.after)
 
   edit tally = @tallies[Int(finding.kind)]
   tally.open -= 1
@@ -185,15 +178,5 @@ fn Journal.close_oldest(edit self) {
     @findings.put(finding, 1)
   } else {
     tally.omitted += 1
-  }
-}
-
-fn Journal.words_before(self) -> Text {
-  if @recent.size <= context_bytes { return @recent }
-  tail = @recent.last_bytes(context_bytes)
-  if tail.cut(' ') is (_, some(whole_words)) and not whole_words.is_empty() {
-    "…{whole_words}"
-  } else {
-    "…{tail}"
   }
 }
