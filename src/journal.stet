@@ -3,7 +3,7 @@ import ./findings { Kind, Routine }
 import ./words { Words, context_bytes }
 
 // A run of exposed text that's longer than this is continued in another finding.
-const max_run_bytes = 1024
+pub const max_run_bytes = 1024
 
 // `before` and `after` begin and end with an ellipsis if there was more.
 pub data Finding { kind: Kind, what: Text, before: Text, after: Text }
