@@ -57,6 +57,13 @@ pub fn treatment(character: Char, previous: Char?, accent_room: Int) -> Treatmen
   }
 }
 
+// Returns the `accent_room` once a character has been printed. `is_hidden` is whether its pen hides
+// text, as a space's would hide an accent.
+pub fn accent_room_after(character: Char, accent_room: Int, is_hidden: Bool) -> Int {
+  if is_accent(character) { return accent_room - character.utf8_size() }
+  if character == ' ' and is_hidden { 0 } else { max_accent_bytes }
+}
+
 // Whether a terminal draws this character in the cell before it, and in that cell's colors.
 pub fn is_accent(character: Char) -> Bool { character > '~' and unicode.char_width(character) == 0 }
 

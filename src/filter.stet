@@ -517,14 +517,7 @@ fn Filter.print(edit self, character: Printable, ink: Ink, marker: Str = "") {
   }
 
   @previous = character
-  @accent_room = if characters.is_accent(character) {
-    @accent_room - character.utf8_size()
-  } else if character == ' ' and ink.exposes is not none {
-    0
-  } else {
-    characters.max_accent_bytes
-  }
-
+  @accent_room = characters.accent_room_after(character, @accent_room, ink.exposes is not none)
   if @screen.is_sign_waiting() {
     @output.print(character, @highlight_ink())
   } else {

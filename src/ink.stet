@@ -1,6 +1,6 @@
 // Chooses the style that text is really drawn in, so that it never matches its background.
 import ./findings { Kind }
-import ./palette { Palette }
+import ./palette { Palette, dark_theme, light_theme }
 import ./styles { Color, Pen, Rgb, Style }
 
 pub type Ink {
@@ -51,6 +51,11 @@ pub fn Ink.new(palette: Palette, pen: Pen) -> Ink {
 }
 
 pub fn Ink.plain() -> Ink { Ink.new(Palette {}, Pen {}) }
+
+// Returns how the pen would hide text in either of the themes that a check tries.
+pub fn hiding_in_either_theme(pen: Pen) -> Kind? {
+  Ink.new(dark_theme, pen).exposes else Ink.new(light_theme, pen).exposes
+}
 
 // Terminals differ on what color faint text is, and bold text of the default color. So those are
 // only kept where the theme chose both colors.

@@ -59,3 +59,24 @@ test "on an unknown terminal, any other color is paired with a known one" {
     == Style { foreground: :indexed(252), background: :indexed(21) }
   expect ink_for(Palette {}, "30").exposes == :matching_colors
 }
+
+fn hiding_for(parameters: Str) -> Kind? {
+  hiding_in_either_theme(ink_for(Palette {}, parameters).pen)
+}
+
+test "a check finds text that's hidden in the dark theme or the light one" {
+  in_dark = ["30", "47", "38;5;232", "7;30"]
+  in_light = ["97", "37", "40", "38;2;250;250;250"]
+  expect hiding_for(each(in_dark[..] + in_light + ["31;41", "1;34;104"])) == :matching_colors
+  expect hiding_for("8;30") == :concealed
+}
+
+expect hiding_for(each("0", "1", "2", "7", "1;31", "33", "93", "90", "30;47", "97;40")) is none
+
+test "the dark theme is the one that's assumed of an unknown terminal" (
+  color: Color,
+  layer: palette.Layer,
+) {
+  unknown = Palette {}
+  expect dark_theme.shade(color, layer) == unknown.shade(unknown.certain(color, layer), layer)
+}

@@ -1,4 +1,5 @@
 // What each color looks like on the real terminal, as far as that's known.
+import arrays
 import ./styles { Color, Rgb }
 
 pub data Palette { foreground: Rgb? = none, background: Rgb? = none, theme: [Rgb; 16]? = none }
@@ -31,6 +32,20 @@ pub fn Palette.certain(self, color: Color, layer: Layer) -> Color {
 const stand_ins: [u8; 16] = [
   16, 160, 40, 184, 21, 164, 44, 254, 244, 196, 46, 226, 63, 201, 51, 231,
 ]
+
+// A check asks no terminal, so it tries the theme that `certain` assumes, and that with black text
+// on white.
+pub const dark_theme = Palette {
+  foreground: standard_shade(252),
+  background: standard_shade(16),
+  theme: arrays.map(stand_ins, index => standard_shade(index)),
+}
+
+pub const light_theme = Palette {
+  ..dark_theme,
+  foreground: standard_shade(16),
+  background: standard_shade(231),
+}
 
 // Indexes from 16 up are a cube of six levels of each primary, and then 24 grays.
 fn standard_shade(index: u8) -> Rgb {

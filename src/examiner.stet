@@ -1,0 +1,131 @@
+// Finds what's hidden in one file. It follows the filter's rules, but obeys nothing except colors
+// and styles, and lets nothing off as a viewer's.
+import ./characters
+import ./findings { Kind }
+import ./ink
+import ./listing { Listing }
+import ./markers
+import ./policy
+import ./scanner { Token }
+import ./styles { Pen }
+
+pub type Examiner {
+  pub readonly listing: Listing,
+  held: List<u8> = [],  // the start of a sequence or a character that hasn't ended
+  returns: Size = 0,    // carriage returns that are a line's end if a line feed comes next
+  pen: Pen = Pen {},
+  hiding: Kind? = none,    // how the pen hides text, if it does
+  previous: Char? = none,  // what a joiner would shape. It's none only at the very start
+  accent_room: Int = 0,    // how many more bytes of accents would be seen on it
+}
+
+// `name` is the file's, as it's printed.
+pub fn Examiner.new(name: Str, limit_per_kind: Size) -> Examiner {
+  Examiner { listing: Listing.new(name, limit_per_kind) }
+}
+
+pub fn Examiner.push(edit self, bytes: [u8]) {
+  input = concat([@held, bytes])
+  @held = copy input[@scan(input, false)..]
+}
+
+// The file has been read to its end.
+pub fn Examiner.finish(edit self) {
+  input = replace(edit @held, [])
+  @held = copy input[@scan(input, true)..]
+  @mark_returns()
+  @listing.end_line()
+}
+
+// The rest of the file can't be read, so what's held back can't be judged.
+pub fn Examiner.abandon(edit self) { @listing.end_line() }
+
+// Returns the lines of output that have built up since the last call.
+pub fn Examiner.take_lines(edit self) -> List<Text> { @listing.take_lines() }
+
+// Handles each token of `input`, and returns how many bytes they took.
+fn Examiner.scan(edit self, input: [u8], is_final: Bool) -> Size {
+  var at = 0
+  while at < input.size {
+    (token, size) = scanner.first_token(input[at..], is_final) else break
+    @handle(token, input[at..at + size])
+    at += size
+  }
+
+  at
+}
+
+fn Examiner.handle(edit self, token: Token, bytes: [u8]) {
+  if token is not :character('\r' | '\n') { @mark_returns() }
+  match token {
+    :character(character) => @handle_character(character)
+    :sequence => @handle_sequence(bytes)
+    :unfinished => @mark(:unfinished, markers.for_byte(bytes[0]))
+    :invalid => @mark(:stray, markers.for_byte(bytes[0]))
+  }
+
+  if @previous is none { @previous = ' ' }
+}
+
+fn Examiner.handle_character(edit self, character: Char) {
+  match character {
+    '\r' => @returns += 1
+    '\n' => {
+      (@returns, @accent_room) = (0, 0)
+      @listing.end_line()
+    }
+    '\t' | '\u{b}' | '\u{c}' => {
+      @accent_room = 0
+      @listing.add_character(' ')
+    }
+    '\u{8}' => @mark(:overwrite, markers.for_character(character))
+    else => match characters.treatment(character, @previous, @accent_room) {
+      :print(_) => @add_text(character)
+      :mark(kind) => @mark(kind, markers.for_character(character))
+      :drop if character == '\u{feff}' => {}
+      :drop | :obey(_) | :shift(_) => @mark(:stray, markers.for_character(character))
+    }
+  }
+}
+
+// A sequence is one finding, however many things it asks for.
+fn Examiner.handle_sequence(edit self, sequence: [u8]) {
+  verdicts = policy.judge(sequence)
+  if verdicts.all(verdict => verdict is :restyle(_)) { return @restyle(verdicts) }
+  kind: Kind = match verdicts {
+    [:charset(:first(false))] => return  // This is ESC ( B.
+    [:answer(_)] => :question
+    [:block(blocked)] => blocked
+    else => :other_sequence
+  }
+
+  @listing.add_sequence(kind, markers.spell_out(sequence))
+}
+
+fn Examiner.restyle(edit self, verdicts: [policy.Verdict]) {
+  for verdict in verdicts {
+    if verdict is :restyle(change) { @pen.apply(change) }
+  }
+
+  @hiding = ink.hiding_in_either_theme(@pen)
+}
+
+fn Examiner.add_text(edit self, character: Char) {
+  @previous = character
+  @accent_room = characters.accent_room_after(character, @accent_room, @hiding is not none)
+  if character != ' ' and @hiding is some(kind) {
+    @listing.add_exposed(kind, "{character}")
+  } else {
+    @listing.add_character(character)
+  }
+}
+
+fn Examiner.mark_returns(edit self) {
+  for _ in 0..replace(edit @returns, 0) { @mark(:overwrite, markers.for_byte('\r')) }
+}
+
+// As in a viewer, an accent may follow a marker's last character.
+fn Examiner.mark(edit self, kind: Kind, marker: Str) {
+  (@previous, @accent_room) = ('>', characters.max_accent_bytes)
+  @listing.add_exposed(kind, marker)
+}
