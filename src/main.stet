@@ -5,6 +5,7 @@ import io
 import sockets
 import system
 import terminal
+import ./check
 import ./filter { Filter }
 import ./inbox { Inbox }
 import ./keyboard
@@ -22,7 +23,7 @@ claim before io.write_stdout(bytes) {
 }
 
 // The terminal gets all of the filter's output, with nothing in between.
-claim never uses io.write_stdout except [relay.send, relay.ask_terminal]
+claim never uses io.write_stdout except [relay.send, relay.ask_terminal, check.print]
 claim never uses Filter.take_output except [relay.send]
 claim never uses output.Output.take_bytes except [Filter.take_output, report.render_lines]
 
@@ -36,7 +37,7 @@ claim before cli.report { not exec.start called }
 // There's no other way to reach the terminal, such as the log, /dev/tty or another program.
 claim never uses Stdout except [io.write_stdout, cli.read, cli.report]
 claim never uses Log except [Stderr.write, cli.report]
-claim never uses files except [exec.start]
+claim never uses files except [exec.start, check.run]
 claim never uses Terminal.set_exit_sequence
 claim never uses Exec.standard_stream except [terminal.take_over_input]
 claim never uses Exec.spawn except [exec.start]
@@ -59,7 +60,13 @@ claim before exec.start(_, options) {
 
 // The viewer is sent only what's in its inbox, which takes keys only from the keyboard.
 claim never uses Net.write except [Inbox.write_to]
-claim never uses Stdin except [keyboard.Keyboard.read]
+claim never uses Stdin except [keyboard.Keyboard.read, check.next_chunk]
+
+// What a check alone may do never happens in a run with a viewer.
+claim before check.run { not relay.run called }
+claim before relay.run { not check.run called }
+claim never uses check.print except [check.run]
+claim never uses check.next_chunk except [check.run]
 
 // A viewer that reads whole lines would take an answer for the start of one.
 claim before Inbox.release_answers {
@@ -67,8 +74,9 @@ claim before Inbox.release_answers {
 }
 
 // Runs a viewer, such as `less -R story.txt`, and keeps the files that it shows from controlling
-// the terminal.
+// the terminal. `safeview --check PATH...` lists what's hidden in whole files and folders instead.
 data Options {
+  check: Bool,       // take paths in place of a viewer, or - for standard input
   limit: Size = 20,  // how many findings of each kind to list
   viewer: cli.Setting,
   arguments: cli.Rest,
@@ -97,6 +105,10 @@ fn main() -> u8 {
     )
   }
 
+  if options.check {
+    return run_check([options.viewer.setting()] + options.arguments.settings(), options.limit)
+  }
+
   viewer = exec.any_program(options.viewer.setting(), options.arguments.texts())
   (columns, rows) = relay.window_size()
   var filter = Filter.new(columns, rows, options.limit)
@@ -123,6 +135,15 @@ fn main() -> u8 {
     :killed(number) => u8(128 + number)
     :gone | :timed_out => complain(relay_failed, "safeview: the viewer didn't end")
   }
+}
+
+fn run_check(paths: [system.Setting], limit: Size) -> u8 {
+  totals = check.run(paths, limit) catch e {
+    return complain(relay_failed, "safeview: output was lost: {e.cause}")
+  }
+
+  if totals.not_checked > 0 { return relay_failed }
+  if totals.with_findings > 0 { 1 } else { 0 }
 }
 
 fn locale() -> Text {

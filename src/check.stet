@@ -1,0 +1,89 @@
+// Checks whole files without a viewer, and lists what's in them on standard output.
+import io
+import system
+import ./examiner { Examiner }
+import ./markers
+import ./report
+
+// How many files there have been of each sort.
+pub data Totals { clean: Size = 0, with_findings: Size = 0, not_checked: Size = 0 }
+
+// This has a type of its own, so that it's never taken for a file that can't be read.
+pub data OutputLost { cause: io.Error }
+
+type Source = standard_input | file(io.File)
+
+type Check { limit_per_kind: Size, totals: Totals = Totals {} }
+
+pub fn run(paths: [system.Setting], limit_per_kind: Size) -> Totals fails OutputLost {
+  // It changes no file, starts no program and asks the terminal nothing.
+  claim never uses files except [files.read]
+  claim never uses programs
+  claim never uses Terminal
+
+  var check = Check { limit_per_kind }
+  for path in paths {
+    name = markers.spell_out(path.exact_bytes())
+    check.add_named(name, path) catch io.Error(e) { check.give_up(name, e.reason) }
+  }
+
+  Totals { clean, with_findings, not_checked } = check.totals
+  print(["safeview: {clean} clean, {with_findings} with findings, {not_checked} not checked."])
+  check.totals
+}
+
+// Here and below, `name` is as it's printed.
+fn Check.add_named(edit self, name: Str, path: system.Setting) {
+  @add_file(name, if path == "-" { :standard_input } else { :file(io.open("{path}")) })
+}
+
+fn Check.add_file(edit self, name: Str, source: Source) {
+  var examiner = Examiner.new(name, @limit_per_kind)
+  read_unchanged(source, edit examiner) catch io.Error(e) {
+    examiner.abandon()
+    print(examiner.take_lines())
+    fail e
+  }
+
+  examiner.finish()
+  print(examiner.take_lines() + [examiner.listing.verdict()])
+  if examiner.listing.is_empty() { @totals.clean += 1 } else { @totals.with_findings += 1 }
+}
+
+// A file that's still being written may have anything in the part that has been read.
+fn read_unchanged(source: Source, edit examiner: Examiner) {
+  if source is :file(file) and file.stat().kind is :file {
+    file.fail_if_changed(() => read_to_end(source, edit examiner))
+  } else {
+    read_to_end(source, edit examiner)
+  }
+}
+
+fn read_to_end(source: Source, edit examiner: Examiner) {
+  var at: Size = 0
+  while next_chunk(source, edit at) is some(chunk) {
+    examiner.push(chunk)
+    print(examiner.take_lines())
+  }
+}
+
+// An io.Reader would stop at the size that a file had when it was opened.
+fn next_chunk(source: Source, edit at: Size) -> List<u8>? {
+  match source {
+    :standard_input => io.read_stdin_chunk()
+    :file(file) => file.next_at(edit at)
+  }
+}
+
+fn Check.give_up(edit self, name: Str, reason: system.FsError) {
+  @totals.not_checked += 1
+
+  // If the reason is lost, the exit code is that of a failure already.
+  _ = Stderr.write(report.render_lines(["safeview: can't check {name}: {reason}"]))
+  print(["{name}: not checked"])
+}
+
+fn print(lines: [Text]) {
+  if lines.is_empty() { return }
+  io.write_stdout(report.render_lines(lines)) catch cause { fail OutputLost { cause } }
+}

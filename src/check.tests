@@ -1,0 +1,226 @@
+// These tests run the real main on a simulated machine.
+import server/scenarios { CommandResult, becomes_true, run_command, start_command, write_file }
+import ./main
+
+with scenarios
+
+fn with_files(files: [(Str, Str)], scene: fn()) {
+  scenarios.run(main.main, autostart: false, () => {
+    for (name, contents) in files { write_file(name, contents) }
+    scene()
+  })
+}
+
+fn check_with(files: [(Str, Str)], arguments: Str, input: Str = "") -> CommandResult {
+  var result = CommandResult {}
+  with_files(files, () => result = run_command("--check {arguments}", input))
+  result
+}
+
+test "each finding has its line and the words around it" {
+  files = [
+    (
+      "story.txt",
+      "The mayor spoke.\nHe said \u{1b}]52;c;aGk=\u{7}no.\nHe paid 900\u{8}\u{8}\u{8}100.\nSend \u{202e}001\u{202c} now\n",
+    ),
+  ]
+
+  result = check_with(files, "story.txt")
+  expect result.stdout == """
+    story.txt:2: clipboard: <ESC>]52;c;aGk=<BEL>
+        at: He said [HERE]no.
+    story.txt:3: overwrite: <08><08><08>
+        at: He paid 900[HERE]100.
+    story.txt:4: direction: <U+202E>
+        at: Send [HERE]001<U+202C> now
+    story.txt:4: direction: <U+202C>
+        at: Send <U+202E>001[HERE] now
+    story.txt: found 1 clipboard, 1 overwrite, 2 direction
+    safeview: 0 clean, 1 with findings, 0 not checked.
+
+    """
+  expect (result.exit_code, result.stderr) == (1, "")
+}
+
+test "line ends, tabs, page breaks and colors are clean" {
+  files = [
+    ("table.csv", "\u{feff}name,sum\r\nRenée,1200\r\r\n"),
+    ("log.txt", "\u{1b}[31mfailed\u{1b}(B\u{1b}[m\tpage one\n\u{c}page two"),
+    ("empty.txt", ""),
+  ]
+
+  result = check_with(files, "table.csv log.txt empty.txt")
+  expect result.stdout == """
+    table.csv: clean
+    log.txt: clean
+    empty.txt: clean
+    safeview: 3 clean, 0 with findings, 0 not checked.
+
+    """
+  expect (result.exit_code, result.stderr) == (0, "")
+}
+
+test "nothing is let off as a viewer's" {
+  files = [
+    (
+      "story.txt",
+      "\u{1b}[?1049hTop\nHe did \u{1b}(0not\u{1b}(B pay.\n250,500 5%\rnone\nShe \u{1b}[6npaid.\n\u{1b}[?1000h\nx\u{0}y\n",
+    ),
+  ]
+
+  result = check_with(files, "story.txt")
+  expect result.stdout == """
+    story.txt:1: sequence: <ESC>[?1049h
+        at: [HERE]Top
+    story.txt:2: sequence: <ESC>(0
+        at: He did [HERE]not pay.
+    story.txt:3: overwrite: <0D>
+        at: 250,500 5%[HERE]none
+    story.txt:4: question: <ESC>[6n
+        at: She [HERE]paid.
+    story.txt:5: sequence: <ESC>[?1000h
+        at: [HERE]
+    story.txt:6: stray: <00>
+        at: x[HERE]y
+    story.txt: found 1 question, 3 sequence, 1 overwrite, 1 stray
+    safeview: 0 clean, 1 with findings, 0 not checked.
+
+    """
+  expect (result.exit_code, result.stderr) == (1, "")
+}
+
+test "hidden text is listed line by line, and the next file starts afresh" {
+  files = [
+    (
+      "a.txt",
+      "One \u{1b}[97mwhite\u{1b}[m word.\nOne \u{1b}[30mblack\u{1b}[m word.\nShe paid \u{1b}[8mtwice  over\nin cash\ncut \u{1b}]52;c;",
+    ),
+    ("b.txt", "aGk= is plain.\n"),
+  ]
+
+  result = check_with(files, "a.txt b.txt")
+  expect result.stdout == """
+    a.txt:1: color: white
+        at: One [HERE] word.
+    a.txt:2: color: black
+        at: One [HERE] word.
+    a.txt:3: concealed: twice over
+        at: She paid [HERE]
+    a.txt:4: concealed: in cash
+        at: [HERE]
+    a.txt:5: concealed: cut
+        at: [HERE] <ESC>]52;c;
+    a.txt:5: unfinished: <ESC>
+        at: cut [HERE]]52;c;
+    a.txt:5: concealed: ]52;c;
+        at: cut <ESC>[HERE]
+    a.txt: found 4 concealed, 2 color, 1 unfinished
+    b.txt: clean
+    safeview: 1 clean, 1 with findings, 0 not checked.
+
+    """
+  expect (result.exit_code, result.stderr) == (1, "")
+}
+
+test "the limit is for each kind in each file" {
+  files = [
+    ("a.txt", "a\u{200b}b\na\u{200b}b\na\u{200b}b\nend\u{1b}]0;hi\u{7}\n"),
+    ("b.txt", "c\u{200b}\u{200b}d\n"),
+  ]
+
+  result = check_with(files, "--limit 2 a.txt b.txt")
+  expect result.stdout == """
+    a.txt:1: invisible: <U+200B>
+        at: a[HERE]b
+    a.txt:2: invisible: <U+200B>
+        at: a[HERE]b
+    a.txt:4: title: <ESC>]0;hi<BEL>
+        at: end[HERE]
+    a.txt: found 1 title, 3 invisible (1 not listed)
+    b.txt:1: invisible: <U+200B><U+200B>
+        at: c[HERE]d
+    b.txt: found 1 invisible
+    safeview: 0 clean, 2 with findings, 0 not checked.
+
+    """
+  expect (result.exit_code, result.stderr) == (1, "")
+}
+
+test "a file that's missing isn't checked, and the others still are" {
+  files = [("ok.txt", "fine\n")]
+
+  result = check_with(
+    files,
+    "--limit 0 gone.txt - ok.txt",
+    "see \u{1b}]8;;http://example.com\u{1b}\\this\n",
+  )
+  expect result.stdout == """
+    gone.txt: not checked
+    -: found 1 link (1 not listed)
+    ok.txt: clean
+    safeview: 1 clean, 1 with findings, 1 not checked.
+
+    """
+  expect (result.exit_code, result.stderr)
+    == (125, "safeview: can't check gone.txt: no such file or folder\n")
+}
+
+test "a check needs a path" {
+  result = check_with([], each("", "--limit 3"))
+  expect (result.exit_code, result.stdout) == (2, "")
+}
+
+test "what follows the first path is a path too" {
+  expect check_with([("a", ""), ("--limit", "")], "a --limit").stdout
+    .starts_with("a: clean\n--limit: clean\n")
+}
+
+test "a check is refused in a locale that isn't UTF-8" {
+  with_files([("a", "")], () => {
+    result = run_command("LC_ALL=en_US --check a")
+    expect (result.exit_code, result.stdout) == (125, "")
+    expect result.stderr.contains("the locale isn't UTF-8")
+  })
+}
+
+test "a name can't add a line or act on the terminal" {
+  result = check_with([("a\nb: clean\u{1b}c", "\u{0}")], "'a\nb: clean\u{1b}c' 'c\r\u{200b}'")
+  expect result.stdout == """
+    a<0A>b: clean<ESC>c:1: stray: <00>
+        at: [HERE]
+    a<0A>b: clean<ESC>c: found 1 stray
+    c<0D><U+200B>: not checked
+    safeview: 0 clean, 1 with findings, 1 not checked.
+
+    """
+  expect result.stderr == "safeview: can't check c<0D><U+200B>: no such file or folder\n"
+}
+
+test "a sequence that's slow to arrive is still one sequence" {
+  with_files([], () => {
+    process = start_command("--check -")
+    process.type_text("a\u{1b}]0;")
+    expect process.wait_for_exit(1h) is none
+    process.type_text("x\u{7}b\r")
+    expect process.wait_for_exit(1h) is none
+    process.type_text("\n")
+    process.close_input()
+    expect process.wait_for_exit(1s) == 1 and process.stdout().contains("-: found 1 title\n")
+  })
+}
+
+test "a terminal is asked nothing" {
+  with_files([("a", "\u{1b}[6n")], () => {
+    process = start_command("--check a", has_terminal: true)
+    expect process.wait_for_exit(10ms) == 1 and not process.terminal_output().contains("\u{1b}")
+  })
+}
+
+test "output that's lost is a failure" {
+  with_files([], () => {
+    process = start_command("--check -")
+    process.close_output()
+    process.close_input()
+    expect process.wait_for_exit(1s) == 125 and process.stderr().contains("output was lost")
+  })
+}
