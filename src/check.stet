@@ -1,4 +1,4 @@
-// Checks whole files without a viewer, and lists what's in them on standard output.
+// Checks whole files and folders without a viewer, and lists what's in them on standard output.
 import io
 import system
 import ./examiner { Examiner }
@@ -12,6 +12,16 @@ pub data Totals { clean: Size = 0, with_findings: Size = 0, not_checked: Size = 
 pub data OutputLost { cause: io.Error }
 
 type Source = standard_input | file(io.File)
+
+// An open folder. `waiting` has the names in it that are still to be checked, with the next one
+// last.
+type Level { folder: io.Folder, prefix: Text, waiting: List<Text> }
+
+fn Level.new(name: Str, take folder: io.Folder) -> Level {
+  // A name that isn't UTF-8 has a different place as text than as bytes.
+  waiting = folder.list_names().sorted_by(entry => system.raw_name_bytes(entry)).reversed()
+  Level { folder, prefix: if name.ends_with("/") { "{name}" } else { "{name}/" }, waiting }
+}
 
 type Check { limit_per_kind: Size, totals: Totals = Totals {} }
 
@@ -34,7 +44,42 @@ pub fn run(paths: [system.Setting], limit_per_kind: Size) -> Totals fails Output
 
 // Here and below, `name` is as it's printed.
 fn Check.add_named(edit self, name: Str, path: system.Setting) {
-  @add_file(name, if path == "-" { :standard_input } else { :file(io.open("{path}")) })
+  if path == "-" { return @add_file(name, :standard_input) }
+  if io.stat("{path}")?.kind == :folder {
+    @add_folder(Level.new(name, io.Folder.open_to_read("{path}")))
+  } else {
+    @add_file(name, :file(io.open("{path}")))
+  }
+}
+
+// A walk of std/file_trees would pass over a folder that's renamed meanwhile, without a word.
+fn Check.add_folder(edit self, take top: Level) {
+  var levels: List<Level> = [top]
+  loop {
+    var level = levels.pop() else return
+    entry = level.waiting.pop() else continue
+    name = "{level.prefix}{markers.spell_out(system.raw_name_bytes(entry))}"
+    below = @add_found(name, level.folder, entry) catch io.Error(e) {
+      @give_up(name, e.reason)
+      none
+    }
+
+    if not level.waiting.is_empty() { levels.push(level) }
+    if take below is some(inner) { levels.push(inner) }
+  }
+}
+
+// Returns a folder, whose entries are still to be checked.
+fn Check.add_found(edit self, name: Str, folder: io.Folder, entry: Str) -> Level? {
+  stat = folder.stat(entry) else fail folder.error(entry, :missing)
+  match stat.kind {
+    :folder => return Level.new(name, folder.subfolder(entry))
+    :file => @add_file(name, :file(folder.open(entry)))
+    :link => @give_up(name, :link)
+    :pipe | :socket | :char_device | :block_device | :unknown => @give_up(name, :not_file)
+  }
+
+  none
 }
 
 fn Check.add_file(edit self, name: Str, source: Source) {

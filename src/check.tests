@@ -1,5 +1,8 @@
 // These tests run the real main on a simulated machine.
-import server/scenarios { CommandResult, becomes_true, run_command, start_command, write_file }
+import file_details
+import io
+import system
+import server/scenarios { CommandResult, main_host, run_command, start_command, write_file }
 import ./main
 
 with scenarios
@@ -223,4 +226,106 @@ test "output that's lost is a failure" {
     process.close_input()
     expect process.wait_for_exit(1s) == 125 and process.stderr().contains("output was lost")
   })
+}
+
+test "a folder is checked depth first, in byte order" {
+  files = [
+    ("in/b.txt", "fine\n"),
+    ("in/a/z.txt", "x\u{2066}y\n"),
+    ("in/a.txt", "fine\n"),
+    ("in/.note", "fine\n"),
+    ("in/Z\u{202e}txt.csv", "fine\n"),
+  ]
+
+  result = check_with(files, "in")
+  expect result.stdout == """
+    in/.note: clean
+    in/Z<U+202E>txt.csv: clean
+    in/a/z.txt:1: direction: <U+2066>
+        at: x[HERE]y
+    in/a/z.txt: found 1 direction
+    in/a.txt: clean
+    in/b.txt: clean
+    safeview: 4 clean, 1 with findings, 0 not checked.
+
+    """
+  expect (result.exit_code, result.stderr) == (1, "")
+}
+
+test "a folder's name is printed as it was given" {
+  (given, printed) = each(("in/", "in/a"), ("./in", "./in/a"), (".", "./in/a"))
+  expect check_with([("in/a", "")], given).stdout.starts_with("{printed}: clean\n")
+}
+
+test "names that aren't UTF-8 are in byte order too, and are spelled out" {
+  with_files([("in/é", ""), ("in/z", "")], () => {
+    main_host().run_function(() => io.save("in/{system.decode_file_name([0x80])}", ""))
+    expect run_command("--check in").stdout
+      .starts_with("in/z: clean\nin/<80>: clean\nin/é: clean\n")
+  })
+}
+
+test "an empty folder adds nothing" {
+  with_files([], () => {
+    main_host().run_function(() => io.make_folders("in/empty"))
+    expect run_command("--check in")
+      == CommandResult { stdout: "safeview: 0 clean, 0 with findings, 0 not checked.\n" }
+  })
+}
+
+test "a link is followed only if it's named" {
+  with_files([("in/z", ""), ("out/a", "")], () => {
+    main_host().run_function(() => {
+      file_details.make_symlink("../out/a", "in/file")
+      file_details.make_symlink("../out", "in/folder")
+    })
+
+    result = run_command("--check in in/file in/folder")
+    expect result.exit_code == 125 and result.stderr.lines().size == 2
+    expect result.stdout == """
+      in/file: not checked
+      in/folder: not checked
+      in/z: clean
+      in/file: clean
+      in/folder/a: clean
+      safeview: 3 clean, 0 with findings, 2 not checked.
+
+      """
+  })
+}
+
+test "a file or a folder that can't be read isn't checked, and the rest are" {
+  with_files([("in/a", ""), ("in/b/c", ""), ("in/d", "")], () => {
+    main_host().edit_disk(disk => disk.denied = ["in/a", "in/b"])
+    result = run_command("--check in in/b")
+    expect result.exit_code == 125 and result.stderr.contains("in/b: access is denied\n")
+    expect result.stdout == """
+      in/a: not checked
+      in/b: not checked
+      in/d: clean
+      in/b: not checked
+      safeview: 1 clean, 0 with findings, 3 not checked.
+
+      """
+  })
+}
+
+test "whichever call of the disk fails, what it was for isn't checked" {
+  var unchecked = Set<Text>()
+  for failing in 0..60 {
+    with_files([("in/a", "a"), ("in/b/c", "c")], () => {
+      main_host().edit_disk(disk => disk.failing_calls = [failing])
+      result = run_command("--check in")
+      if result.exit_code == 0 {
+        expect result.stdout.starts_with("in/a: clean\nin/b/c: clean\nsafeview: 2 clean")
+      } else {
+        expect result.exit_code == 125 and result.stdout.ends_with(" 1 not checked.\n")
+        unchecked.extend(
+          result.stdout.lines().filter_map(line => "{try line.strip_suffix(": not checked")}")
+        )
+      }
+    })
+  }
+
+  expect unchecked == Set.of(["in", "in/a", "in/b", "in/b/c"].map(name => "{name}"))
 }
