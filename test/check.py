@@ -1,0 +1,133 @@
+#!/usr/bin/env python3
+"""Tests --check with what only a real kernel shows: pipes, devices, changing files and large input."""
+import os
+import random
+import re
+import signal
+import socket
+import subprocess
+import sys
+import tempfile
+
+sys.dont_write_bytecode = True
+from fake_terminal import PROGRAM, run_tests
+
+SIZE = 8 << 20
+
+
+def start(*arguments, **options):
+    return subprocess.Popen(
+        [PROGRAM, "--check", *arguments],
+        stdout=subprocess.PIPE,
+        stderr=subprocess.PIPE,
+        env={"LANG": "C.UTF-8"},
+        **options,
+    )
+
+
+def finish(process, exit_code, data=None):
+    """Returns the lines of standard output, and standard error."""
+    try:
+        output, errors = process.communicate(data, timeout=60)
+    finally:
+        process.kill()
+    assert process.returncode == exit_code, (process.returncode, errors)
+    return output.decode().split("\n")[:-1], errors.decode()
+
+
+def write(path, data):
+    with open(path, "wb") as file:
+        file.write(data)
+
+
+def test_a_pipe_or_a_device_is_opened_only_if_it_is_named():
+    os.mkdir("odd")
+    os.mkfifo("odd/pipe")
+    os.symlink("/dev/null", "odd/null")
+    with socket.socket(socket.AF_UNIX) as listener:
+        listener.bind("odd/socket")
+    writer = subprocess.Popen(["timeout", "60", "sh", "-c", r"printf 'a\0' > odd/pipe"])
+    lines, errors = finish(start("odd"), 125)
+    assert lines[:3] == ["odd/null: not checked", "odd/pipe: not checked", "odd/socket: not checked"]
+    assert errors.count("\n") == 3 and writer.poll() is None
+    lines, _ = finish(start("odd/pipe", "odd/null"), 1)
+    assert lines[2:4] == ["odd/pipe: found 1 stray", "odd/null: clean"] and writer.wait() == 0
+
+
+def test_a_file_that_changes_is_not_checked_and_keeps_its_findings():
+    # The check has to stop early in the file, until its findings are read.
+    for size in (10, 2 * SIZE):
+        write("changing", b"a\0\n" * 50000 + b"a" * SIZE)
+        process = start("--limit", "50000", "changing", bufsize=0)
+        assert process.stdout.read(11) == b"changing:1:"
+        os.truncate("changing", size)
+        lines, errors = finish(process, 125)
+        assert lines[-3:-1] == ["    at: a[HERE]", "changing: not checked"] and "changing" in errors
+
+
+def test_a_folder_that_is_renamed_meanwhile_is_not_passed_over():
+    os.makedirs("moving/b")
+    write("moving/a", b"a\0\n" * 50000)
+    process = start("--limit", "50000", "moving", bufsize=0)
+    process.stdout.read(1)
+    os.rename("moving/b", "moving/c")
+    assert finish(process, 125)[0][-2] == "moving/b: not checked"
+
+
+def test_lost_output_is_a_failure():
+    reader, writer = os.pipe()
+    os.close(reader)
+    for output in (writer, os.open("/dev/full", os.O_WRONLY)):
+        result = subprocess.run([PROGRAM, "--check", "/dev/null"], stdout=output, stderr=subprocess.PIPE)
+        assert result.returncode == 125 and b"output was lost" in result.stderr
+
+
+def test_a_signal_does_not_make_a_file_clean():
+    process = start("--limit", "1", "-", stdin=subprocess.PIPE, bufsize=0)
+    process.stdin.write(b"\0\n")
+    process.stdout.read(1)
+    process.terminate()
+    assert not any("safeview" in line for line in finish(process, -signal.SIGTERM)[0])
+
+
+def test_a_folder_can_be_deeper_than_any_path():
+    top = os.getcwd()
+    for _ in range(200):
+        os.mkdir("d" * 50)
+        os.chdir("d" * 50)
+    write("last", b"\0")
+    os.chdir(top)
+    assert finish(start("d" * 50), 1)[0][-2].endswith("/last: found 1 stray")
+
+
+def test_hostile_input_gives_only_safe_lines_however_it_arrives():
+    generator = random.Random(1)
+    pieces = [b"\x1b", b"\x1b[", b"\x1b]", b"\x07", b"\n", b"\r", b"\b", b"52;", b"8", b"30", b"m", b"n",
+              b"\xe2\x80", b"\xae", b"\xa8", b"\xcc\x81", b"word "]
+    line = re.compile(r"(\./)?-:\d+: [a-z]+: .+\n    at: .*\[HERE\].*")
+    unsafe = re.compile("[\x00-\x1f\x7f-\x9f\u061c\u200e\u200f\u2028-\u202e\u2066-\u2069]")
+    for data in (generator.randbytes(SIZE), b"".join(generator.choices(pieces, k=SIZE // 4))):
+        write("-", data)
+        lines, _ = finish(start("--limit", "5000", "-", stdin=subprocess.PIPE), 1, data)
+        from_file, _ = finish(start("--limit", "5000", "./-"), 1)
+        assert [each.removeprefix("./") for each in from_file] == lines
+        assert not unsafe.search("".join(lines))
+        assert all(line.fullmatch("\n".join(lines[at : at + 2])) for at in range(0, len(lines) - 2, 2))
+
+
+def test_floods_are_counted_in_full():
+    for data, verdict in (
+        (b"word " * SIZE + b"\0", "found 1 stray"),
+        (b"\r" * SIZE + b"\n\0", "found 1 stray"),
+        (b"\r" * SIZE, "found 32768 overwrite (32748 not listed)"),
+        (b"\x1b7" * (SIZE // 2), "found 4194304 sequence (4194284 not listed)"),
+        (b"\x1b[8m" + b"a" * SIZE, "found 8192 concealed (8172 not listed)"),
+        (b"\x1b]52;c;" + b"a" * SIZE + b"\x07", "found 1 unfinished, 1 stray"),
+    ):
+        write("flood", data)
+        assert finish(start("flood"), 1)[0][-2] == f"flood: {verdict}"
+
+
+with tempfile.TemporaryDirectory() as folder:
+    os.chdir(folder)
+    run_tests(globals())
