@@ -1,6 +1,7 @@
 // Finds what's hidden in one file. It follows the filter's rules, but obeys nothing except colors
 // and styles, and lets nothing off as a viewer's.
 import ./characters
+import ./filter { is_text }
 import ./findings { Kind }
 import ./ink
 import ./listing { Listing }
@@ -14,10 +15,24 @@ pub type Examiner {
   held: List<u8> = [],  // the start of a sequence or a character that hasn't ended
   returns: Size = 0,    // carriage returns that are a line's end if a line feed comes next
   pen: Pen = Pen {},
-  hiding: Kind? = none,    // how the pen hides text, if it does
+  hiding: Kind? = none,  // how the pen hides text, if it does
   previous: Char? = none,  // what a joiner would shape. It's none only at the very start
-  accent_room: Int = 0,    // how many more bytes of accents would be seen on it
+  accent_room: Int = 0,  // how many more bytes of accents would be seen on it
+  handled: ProofOnly<List<u8>> = proof_only([]),  // the bytes of each token so far
 }
+  claim if @hiding is none { ink.is_visible_in_both_themes(@pen) }
+  claim if @previous is none { @handled.is_empty() }
+  claim if @listing.is_empty() and @handled.last() == '\r' { @returns > 0 }
+
+  // No finding is ever forgotten.
+  claim every method {
+    if @listing.is_empty() { (old @listing).is_empty() }
+  }
+
+  // Each byte that's pushed is held until it's handled, once and in order.
+  claim every method except [push, scan, handle] { @received() == (old self).received() }
+
+spec fn Examiner.received(self) -> [u8] { @handled + @held }
 
 // `name` is the file's, as it's printed.
 pub fn Examiner.new(name: Str, limit_per_kind: Size) -> Examiner {
@@ -25,12 +40,20 @@ pub fn Examiner.new(name: Str, limit_per_kind: Size) -> Examiner {
 }
 
 pub fn Examiner.push(edit self, bytes: [u8]) {
+  claim @held.size < 1024
+  claim @received() == (old self).received() + bytes
+
   input = concat([@held, bytes])
   @held = copy input[@scan(input, false)..]
 }
 
 // The file has been read to its end.
 pub fn Examiner.finish(edit self) {
+  claim @held.is_empty()
+
+  // A carriage return at the very end is a finding too.
+  claim if @listing.is_empty() { @handled.last() != '\r' }
+
   input = replace(edit @held, [])
   @held = copy input[@scan(input, true)..]
   @mark_returns()
@@ -45,6 +68,11 @@ pub fn Examiner.take_lines(edit self) -> List<Text> { @listing.take_lines() }
 
 // Handles each token of `input`, and returns how many bytes they took.
 fn Examiner.scan(edit self, input: [u8], is_final: Bool) -> Size {
+  claim @handled == old @handled + input[..result]
+  claim result <= input.size
+  claim if is_final { result == input.size }
+  claim input.size - result < scanner.max_sequence_bytes
+
   var at = 0
   while at < input.size {
     (token, size) = scanner.first_token(input[at..], is_final) else break
@@ -55,7 +83,24 @@ fn Examiner.scan(edit self, input: [u8], is_final: Bool) -> Size {
   at
 }
 
+// Only this adds to `handled`, so its claims are about all of the file.
 fn Examiner.handle(edit self, token: Token, bytes: [u8]) {
+  proved require scanner.is_token(token, bytes)
+  claim @handled == old @handled + bytes
+
+  // A file that's still clean has had nothing but what passes.
+  claim if @listing.is_empty() {
+    match token {
+      :character(character) => passes(character, old @pen, (old @handled).is_empty())
+      :sequence => is_style(bytes) or bytes is [0x1b, '(', 'B']
+      :unfinished | :invalid => false
+    }
+  }
+
+  claim if @listing.is_empty() and (old @handled).last() == '\r' {
+    token is :character('\r' | '\n')
+  }
+
   if token is not :character('\r' | '\n') { @mark_returns() }
   match token {
     :character(character) => @handle_character(character)
@@ -64,14 +109,27 @@ fn Examiner.handle(edit self, token: Token, bytes: [u8]) {
     :invalid => @mark(:stray, markers.for_byte(bytes[0]))
   }
 
+  @returns = if token is :character('\r') { @returns + 1 } else { 0 }
   if @previous is none { @previous = ' ' }
+  @handled = proof_only(@handled + bytes)
 }
+
+spec fn passes(character: Char, pen: Pen, is_first: Bool) -> Bool {
+  match character {
+    ' ' | '\t' | '\n' | '\u{b}' | '\u{c}' | '\r' => true
+    '\u{feff}' => is_first
+    '\u{200c}' | '\u{200d}' | '\u{fe0e}' | '\u{fe0f}' => ink.is_visible_in_both_themes(pen)
+    else => is_text(character) and ink.is_visible_in_both_themes(pen)
+  }
+}
+
+spec fn is_style(sequence: [u8]) -> Bool { sequence is [0x1b, '[', .., 'm'] }
 
 fn Examiner.handle_character(edit self, character: Char) {
   match character {
-    '\r' => @returns += 1
+    '\r' => {}  // It's judged by what comes next.
     '\n' => {
-      (@returns, @accent_room) = (0, 0)
+      @accent_room = 0
       @listing.end_line()
     }
     '\t' | '\u{b}' | '\u{c}' => {
@@ -90,6 +148,10 @@ fn Examiner.handle_character(edit self, character: Char) {
 
 // A sequence is one finding, however many things it asks for.
 fn Examiner.handle_sequence(edit self, sequence: [u8]) {
+  claim if @listing.is_empty() and sequence[0] == 0x1b {
+    is_style(sequence) or sequence is [0x1b, '(', 'B']
+  }
+
   verdicts = policy.judge(sequence)
   if verdicts.all(verdict => verdict is :restyle(_)) { return @restyle(verdicts) }
   kind: Kind = match verdicts {
@@ -121,7 +183,9 @@ fn Examiner.add_text(edit self, character: Char) {
 }
 
 fn Examiner.mark_returns(edit self) {
-  for _ in 0..replace(edit @returns, 0) { @mark(:overwrite, markers.for_byte('\r')) }
+  claim if @listing.is_empty() { old @returns == 0 }
+
+  for _ in 0..@returns { @mark(:overwrite, markers.for_byte('\r')) }
 }
 
 // As in a viewer, an accent may follow a marker's last character.

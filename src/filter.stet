@@ -241,7 +241,7 @@ fn Filter.handle(edit self, token: Token, bytes: [u8]) {
 }
 
 // This is all of ASCII that can be printed, and any other character that Unicode says is drawn.
-spec fn is_text(character: Char) -> Bool {
+pub spec fn is_text(character: Char) -> Bool {
   character is ' '..='~'
     or not (character.is_unsafe_to_print()
       or unicode.is_default_ignorable(character)

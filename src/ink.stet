@@ -54,6 +54,8 @@ pub fn Ink.plain() -> Ink { Ink.new(Palette {}, Pen {}) }
 
 // Returns how the pen would hide text in either of the themes that a check tries.
 pub fn hiding_in_either_theme(pen: Pen) -> Kind? {
+  claim if result is none { is_visible_in_both_themes(pen) }
+
   Ink.new(dark_theme, pen).exposes else Ink.new(light_theme, pen).exposes
 }
 
@@ -124,6 +126,13 @@ pub spec fn is_visible(palette: Palette, style: Style) -> Bool {
     and (not (style.bold and style.reverse) or are_apart(palette, text, bright(behind)))
     and (not style.faint or text is :default and behind is :default)
     and (not (style.bold and text is :default) or behind is :default)
+}
+
+pub spec fn is_visible_in_both_themes(pen: Pen) -> Bool {
+  (text, behind) = (pen.style.foreground, pen.style.background)
+  not pen.is_concealed
+    and are_apart(dark_theme, text, behind)
+    and are_apart(light_theme, text, behind)
 }
 
 spec fn bright(color: Color) -> Color {

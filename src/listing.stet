@@ -14,6 +14,13 @@ pub type Listing {
   open: Deque<Finding> = Deque(),  // earlier findings, which are waiting for the words after them
   ready: List<Text> = [],
 }
+  claim @counts.size == Kind.all.size and every count in @counts { count >= 0 }
+  claim if @run is some(run) { @counts[Int(run.kind)] > 0 }
+
+  // No finding is ever forgotten.
+  claim every method {
+    if @is_empty() { (old self).is_empty() }
+  }
 
 pub fn Listing.new(take name: Text, limit_per_kind: Size) -> Listing {
   Listing { name, limit_per_kind, counts: List.filled(Kind.all.size, 0) }
@@ -32,12 +39,16 @@ pub fn Listing.add_character(edit self, character: Char) {
 
 // Notes a sequence, which isn't among the line's words.
 pub fn Listing.add_sequence(edit self, kind: Kind, what: Str) {
+  claim not @is_empty()
+
   @begin_run(kind, what)
   @end_run()
 }
 
 // Notes hidden text or a marker. It joins a run of the same kind.
 pub fn Listing.add_exposed(edit self, kind: Kind, text: Str) {
+  claim not @is_empty()
+
   if edit @run is some(run) and run.kind == kind and run.what.size < max_run_bytes {
     run.what.add(replace(edit run.after, ""))
     run.what.add(text)
@@ -60,6 +71,8 @@ pub fn Listing.take_lines(edit self) -> List<Text> { replace(edit @ready, []) }
 
 // Returns the last line for a file that has been read to its end.
 pub fn Listing.verdict(self) -> Text {
+  claim (result == "{@name}: clean") == @is_empty()
+
   if @is_empty() { return "{@name}: clean" }
   found = Kind.all.filter(kind => @counts[Int(kind)] > 0)
   totals = found.map(kind => "{@counts[Int(kind)]} {kind.label}").join(", ")

@@ -24,6 +24,10 @@ pub fn judge(sequence: [u8]) -> List<Verdict> {
     result is [:block(_)] or result is [:skip(_)] and sequence.size <= 7
   }
 
+  // Nothing else is taken for a style, or for a return to the usual character set.
+  claim if result.all(verdict => verdict is :restyle(_)) { sequence is [_, '[', .., 'm'] }
+  claim if result is [:charset(:first(false))] { sequence is [_, '(', 'B'] }
+
   if routine_request(sequence) is some(routine) { return [:skip(routine)] }
   if sequence[1] == '[' { return judge_control_sequence(sequence[2..]) }
   if scanner.begins_string(sequence[1]) { return [:block(kind_of_string(sequence[1..]))] }
@@ -91,6 +95,8 @@ fn judge_control_sequence(body: [u8]) -> List<Verdict> {
 
 // Reads numbers such as "5;;12", where a missing one is 0.
 fn numbers_in(parameters: [u8]) -> List<Number>? {
+  claim if result is some(all) { not all.is_empty() }
+
   var numbers = List<Number>()
   for part in parameters.split(';') {
     numbers.push(if part.is_empty() { 0 } else { try Number.of(try part.parse_digits(10)) })
@@ -127,6 +133,8 @@ fn counted_command(final: u8, count: Count) -> Command? {
 }
 
 fn judge_modes(parameters: [u8], is_on: Bool) -> List<Verdict> {
+  claim result is [:draw(_) | :skip(_) | :block(_), ..]
+
   if parameters == "4".bytes { return [:draw(:switch(:inserting, is_on))] }
   listed = parameters.strip_prefix("?") else return [:block(:other_sequence)]
   numbers = numbers_in(listed) else return [:block(:other_sequence)]
