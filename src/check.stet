@@ -2,6 +2,7 @@
 import io
 import system
 import ./examiner { Examiner }
+import ./listing { Listing }
 import ./markers
 import ./report
 
@@ -31,8 +32,13 @@ pub fn run(paths: [system.Setting], limit_per_kind: Size) -> Totals fails Output
   claim never uses programs
   claim never uses Terminal
 
+  // Whatever goes wrong, and whatever is found, shows in the totals.
+  claim if succeeds { result.follows(Totals {}) and print never failed }
+
   var check = Check { limit_per_kind }
   for path in paths {
+    invariant check.totals.follows(Totals {}) and print never failed
+
     name = markers.spell_out(path.exact_bytes())
     check.add_named(name, path) catch io.Error(e) { check.give_up(name, e.reason) }
   }
@@ -40,6 +46,22 @@ pub fn run(paths: [system.Setting], limit_per_kind: Size) -> Totals fails Output
   Totals { clean, with_findings, not_checked } = check.totals
   print(["safeview: {clean} clean, {with_findings} with findings, {not_checked} not checked."])
   check.totals
+}
+
+// Whether these totals keep the earlier ones, and show what has happened in this call.
+spec fn Totals.follows(self, earlier: Totals) -> Bool {
+  @not_checked >= earlier.not_checked
+    and @with_findings >= earlier.with_findings
+    and (@not_checked > 0 or has_read_everything())
+    and (@with_findings > 0 or has_found_nothing())
+}
+
+pub spec fn has_read_everything() -> Bool {
+  Check.give_up never called and Check.add_named never failed and Check.add_found never failed
+}
+
+pub spec fn has_found_nothing() -> Bool {
+  every Listing.verdict(listing) returned _ { listing.is_empty() }
 }
 
 // Here and below, `name` is as it's printed.
@@ -54,8 +76,12 @@ fn Check.add_named(edit self, name: Str, path: system.Setting) {
 
 // A walk of std/file_trees would pass over a folder that's renamed meanwhile, without a word.
 fn Check.add_folder(edit self, take top: Level) {
+  claim if succeeds { @totals.follows(old @totals) and print never failed }
+
   var levels: List<Level> = [top]
   loop {
+    invariant @totals.follows(old @totals) and print never failed
+
     var level = levels.pop() else return
     entry = level.waiting.pop() else continue
     name = "{level.prefix}{markers.spell_out(system.raw_name_bytes(entry))}"
@@ -83,6 +109,15 @@ fn Check.add_found(edit self, name: Str, folder: io.Folder, entry: Str) -> Level
 }
 
 fn Check.add_file(edit self, name: Str, source: Source) {
+  // A file gets a verdict only once all of it has been examined.
+  claim before Listing.verdict {
+    last next_chunk returned none and next_chunk never failed and Examiner.finish called
+  }
+
+  claim before Examiner.finish { last next_chunk returned none }
+  claim if succeeds { Listing.verdict called }
+  claim if not fails OutputLost { @totals.follows(old @totals) and print never failed }
+
   var examiner = Examiner.new(name, @limit_per_kind)
   read_unchanged(source, edit examiner) catch io.Error(e) {
     examiner.abandon()
@@ -97,6 +132,8 @@ fn Check.add_file(edit self, name: Str, source: Source) {
 
 // A file that's still being written may have anything in the part that has been read.
 fn read_unchanged(source: Source, edit examiner: Examiner) {
+  claim if succeeds { last next_chunk returned none and next_chunk never failed }
+
   if source is :file(file) and file.stat().kind is :file {
     file.fail_if_changed(() => read_to_end(source, edit examiner))
   } else {
@@ -105,6 +142,10 @@ fn read_unchanged(source: Source, edit examiner: Examiner) {
 }
 
 fn read_to_end(source: Source, edit examiner: Examiner) {
+  claim if succeeds { last next_chunk returned none and next_chunk never failed }
+  claim if print failed _ { fails OutputLost }
+  claim after next_chunk returned some(chunk) { Examiner.push(bytes: chunk) called }
+
   var at: Size = 0
   while next_chunk(source, edit at) is some(chunk) {
     examiner.push(chunk)

@@ -92,6 +92,8 @@ const not_found: u8 = 127
 fn main() -> u8 {
   claim after relay.run returned _ { print_report called }
 
+  claim if run_check called { run_check returned result }
+
   // A report that's lost is a failure, though a signal's exit code comes first.
   claim if relay.run returned _ and Stderr.write returned :failed(_) {
     result == 125 or result > 128
@@ -138,6 +140,10 @@ fn main() -> u8 {
 }
 
 fn run_check(paths: [system.Setting], limit: Size) -> u8 {
+  claim if result == 0 {
+    check.has_read_everything() and check.has_found_nothing() and check.print never failed
+  }
+
   totals = check.run(paths, limit) catch e {
     return complain(relay_failed, "safeview: output was lost: {e.cause}")
   }
@@ -173,6 +179,8 @@ fn print_report(filter: Filter) -> Bool {
 }
 
 fn complain(exit_code: u8, message: LogLine) -> u8 {
+  claim result == exit_code
+
   _ = Stderr.write(report.render_lines([markers.spell_out("{message}")]))
   exit_code
 }
