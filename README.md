@@ -3,7 +3,7 @@
 Shows strangers' files in a terminal viewer without letting them touch your clipboard, type into
 your terminal or hide text. It runs the viewer on a pseudo-terminal of its own, and passes on only
 ordinary drawing and color. Hidden text is shown in black on yellow. When the viewer ends, it lists
-what it blocked, with the words around it.
+what it blocked, with the words around it. With `--check`, it examines whole files and folders instead.
 
 It needs Linux and a UTF-8 terminal. Build it with `stet release -o out/safeview`.
 
@@ -39,17 +39,53 @@ put `--limit 1000` before the viewer. The exit code is the viewer's, or 128 plus
 It's 2 for a wrong option, 125 if safeview itself failed, 126 if the viewer can't be run and 127 if
 it wasn't found.
 
+## Checking files before you open them
+`safeview --check PATH...` reads each file to its end, with no viewer, and says which lines are
+wrong. Options go before the paths, and `-` is standard input.
+
+    $ printf 'The mayor spoke.\nHe paid 900\b\b\b100.\n' > story.txt
+    $ out/safeview --check story.txt
+    story.txt:2: overwrite: <08><08><08>
+        at: He paid 900[HERE]100.
+    story.txt: found 1 overwrite
+    safeview: 0 clean, 1 with findings, 0 not checked.
+
+A folder stands for everything below it, dot files too, depth first and in byte order. A symbolic
+link, pipe or device in it is "not checked", though one that you name is read. Anything that can't
+be read to its end is "not checked" too, and the reason goes to standard error.
+
+Visible text passes, and so do colors, styles, `ESC(B`, tabs, vertical tabs, form feeds and line
+ends. A line ends at a line feed, with any carriage returns just before it. A byte-order mark at the
+start passes too, as does a joiner or a selector that shapes the character before it. Everything
+else is a finding, even what a viewer would be allowed:
+
+| Kind | What it is |
+|-|-|
+| `clipboard`, `title`, `link`, `palette`, `message` | a sequence for the clipboard, the window's title, a link or the terminal's colors, or another message for it |
+| `question` | a sequence that asks the terminal for a reply, unless it's a viewer's routine test |
+| `sequence` | any other complete one, such as drawing, another character set or a routine request |
+| `concealed` | text that's marked as concealed |
+| `color` | text that matches its background in a dark theme, or in that theme with black on white |
+| `overwrite` | a backspace, or a carriage return that isn't part of a line's end |
+| `direction`, `invisible` | characters that change the reading order, or can't be seen |
+| `unfinished` | the ESC of a sequence that never ends |
+| `stray` | any other control character, or a byte that isn't UTF-8 |
+
+It lists 20 findings of each kind in each file, and counts them all. `--limit 0` leaves just one line
+for each file. The exit code is 125 if anything wasn't checked, output was lost or the locale was
+refused, else 1 if anything was found, else 0. With no path it's 2.
+
 ## What's proved
 The proofs are about a model of your terminal, in src/permitted.stet and src/display.stet. It starts
 in the plain style, and follows which characters are printed and in what style, but not where.
 
 - **Nothing controls your terminal.** Whatever the viewer prints, standard output and standard error
   get only whole characters and whole sequences from a short list. None of them reaches the
-  clipboard, asks for a reply, conceals text or overrides the reading order. That covers the report
-  and safeview's errors, and safeview has no other way to write there. None of the viewer's three
-  streams is your terminal. The exceptions are safeview's fixed questions to the terminal, its help
-  and its message for a wrong option, which all come before the viewer starts, and the runtime's
-  message if safeview crashes.
+  clipboard, asks for a reply, conceals text or overrides the reading order. That covers the
+  report, all that a check prints and safeview's errors, and safeview has no other way to write
+  there. None of the viewer's three streams is your terminal. The exceptions are safeview's fixed
+  questions to the terminal, its help and its message for a wrong option, which all come before the
+  viewer starts, and the runtime's message if safeview crashes or runs out of open files.
 - **A file can't type words or press Enter.** The viewer is sent only what your terminal sent, in
   order and at most once, and safeview's answers. An answer is one sequence of numbers, of 20 bytes
   at most, with no words and no Enter. It's passed on only if the viewer was reading key by key when
@@ -88,12 +124,24 @@ in the plain style, and follows which characters are printed and in what style, 
   there's no finding. Which findings are left out, the counts, how a sequence is spelled out, where
   a run of boxes begins and ends, lines that a sequence repeats, and the words around a finding are
   only tested.
+- **A check calls a file clean only if it is.** A file gets its verdict only once a read has found
+  its end and none has failed, and each byte that's examined is handled once, in order. It's called
+  clean only if each character passes as above, and each sequence is `ESC(B` or begins with `ESC[`
+  and ends with `m`. Apart from spaces, its text isn't concealed, and is in colors that are clearly
+  apart in both themes. Reading a style's numbers, the themes' colors, where an accent, a joiner or
+  a selector passes, and that a harmless file is called clean, are only tested.
+- **A check's exit code is 0 only if** nothing that it came to failed to be read or had a finding,
+  and no write failed. That it comes to everything below a folder is only tested. It changes no
+  file, starts no viewer and doesn't touch the terminal's modes.
 
 ## What's only tested
 - That paging and color work, with less, more and vim in tmux, and that keys, resizing, signals and
   piped input work on real pseudo-terminals.
 - That you get your terminal's modes and scrolling region back.
 - Which locales are refused.
+- A check's kinds, line numbers, counts, order and words, and that they don't depend on how a file's
+  bytes arrive.
+- That a check opens no link, pipe or device that it finds, and notices a file that changes.
 - That what has been found is reported even if the relay fails partway.
 - That on a full-screen viewer's page, hidden characters are highlighted where they stand, and
   change no row's text.
@@ -106,12 +154,13 @@ a resize can get out of step with it. A file can use that on purpose, to erase t
 with U+0600 in tmux. safeview doesn't place the cursor itself after characters whose width terminals
 differ on, since joined letters and emoji must stay whole.
 
-That no control character is ever printed as text is also checked at run time. safeview isn't proved
-never to crash, and the proofs of what's shown and reported are about runs in which it doesn't.
+That no control character is ever printed as text is also checked at run time, and that's what keeps
+a file's name or contents from adding a line to a check. safeview isn't proved never to crash, and
+the proofs of what's shown and reported are about runs in which it doesn't.
 
 ## What it can't do
 - It sees only what the viewer prints, so it can't expose what the viewer itself leaves out. For
-  example, less applies a file's backspaces itself unless you give it `-U`.
+  example, less applies a file's backspaces itself unless you give it `-U`. Use `--check` for that.
 - It can't tell skipping from hiding. Lines that fly past unread, as after `50j` in less, may be
   reported as erased. A page that you've read and that's only drawn again, as in a search, isn't.
 - It can't tell a viewer's boxes from a file's. Letters that are shown as lines, such as `┼o├` for
@@ -133,4 +182,7 @@ never to crash, and the proofs of what's shown and reported are about runs in wh
   take part of a letter such as `Ý` for a clipboard request.
 - If a signal comes while nothing is reading its output, it's killed after 5 seconds, with no
   report. A signal never cuts off a write, since that could leave your terminal half a sequence.
+- A check can't know your theme, so text that matches only your own colors is called clean.
+- A check's memory doesn't grow with the file, but can with `--limit`: sequences with no words
+  between them are all kept, up to the limit, until the words after them come.
 - It isn't a sandbox. The viewer runs with your rights.
