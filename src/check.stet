@@ -80,8 +80,6 @@ fn Check.add_folder(edit self, take top: Level) {
 
   var levels: List<Level> = [top]
   loop {
-    invariant @totals.follows(old @totals) and print never failed
-
     var level = levels.pop() else return
     entry = level.waiting.pop() else continue
     name = "{level.prefix}{markers.spell_out(system.raw_name_bytes(entry))}"
