@@ -1,5 +1,4 @@
 // What each color looks like on the real terminal, as far as that's known.
-import arrays
 import ./styles { Color, Rgb }
 
 pub data Palette { foreground: Rgb? = none, background: Rgb? = none, theme: [Rgb; 16]? = none }
@@ -38,13 +37,19 @@ const stand_ins: [u8; 16] = [
 pub const dark_theme = Palette {
   foreground: standard_shade(252),
   background: standard_shade(16),
-  theme: arrays.map(stand_ins, index => standard_shade(index)),
+  theme: stand_in_shades(),
 }
 
 pub const light_theme = Palette {
   ..dark_theme,
   foreground: standard_shade(16),
   background: standard_shade(231),
+}
+
+fn stand_in_shades() -> [Rgb; 16] {
+  var shades = [standard_shade(16); 16]
+  for at, index in stand_ins { shades[at] = standard_shade(index) }
+  shades
 }
 
 // Indexes from 16 up are a cube of six levels of each primary, and then 24 grays.
