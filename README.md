@@ -41,7 +41,8 @@ it wasn't found.
 
 ## Checking files before you open them
 `safeview --check PATH...` reads each file to its end, with no viewer, and says which lines are
-wrong. Options go before the paths, and `-` is standard input.
+wrong. Options go before the paths, and `-` is standard input. In a script, write
+`--check -- *` or name the folder, so that a file called `--help` isn't taken for an option.
 
     $ printf 'The mayor spoke.\nHe paid 900\b\b\b100.\n' > story.txt
     $ out/safeview --check story.txt
