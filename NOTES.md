@@ -4,7 +4,8 @@
 - **May a very high `--limit` cost memory in a check?** A finding is printed with the words after
   it, so sequences with no words between them all have to wait for those words. That can't be done
   in fixed memory. For now the list is exact, and no more of them wait than `--limit` allows, so
-  memory is bounded by the limit and not by the file.
+  memory is bounded by the limit and not by the file. The same bound holds for the findings of one
+  run of carriage returns, which are all made when it turns out not to be a line's end.
 
 ## Rules that must always hold
 1. Only complete, permitted control sequences reach my terminal, and removing one never lets its

@@ -185,5 +185,6 @@ the proofs of what's shown and reported are about runs in which it doesn't.
   report. A signal never cuts off a write, since that could leave your terminal half a sequence.
 - A check can't know your theme, so text that matches only your own colors is called clean.
 - A check's memory doesn't grow with the file, but can with `--limit`: sequences with no words
-  between them are all kept, up to the limit, until the words after them come.
+  between them are all kept, up to the limit, until the words after them come. The findings of one
+  long run of carriage returns are kept together too.
 - It isn't a sandbox. The viewer runs with your rights.
