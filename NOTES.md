@@ -1,11 +1,13 @@
 # Notes
 
 ## Open questions
-- **May a very high `--limit` cost memory in a check?** A finding is printed with the words after
-  it, so sequences with no words between them all have to wait for those words. That can't be done
-  in fixed memory. For now the list is exact, and no more of them wait than `--limit` allows, so
-  memory is bounded by the limit and not by the file. The same bound holds for the findings of one
-  run of carriage returns, which are all made when it turns out not to be a line's end.
+- **With `--windows-1252`, what if a viewer falls silent for a second inside a UTF-8 character?**
+  Nothing is held back past such a pause, and until more comes, the start of that character can't be
+  told from a Windows-1252 letter such as the `é` of `café`. So rules 15 and 16 can't both be kept.
+  For now the start is shown as Windows-1252. If the rest does come, the last byte is a `stray`
+  finding, as in `Ã<A9>`, where without the option all of its bytes are. That keeps rule 5, and the
+  garbled text is never called clean. The other choice is to keep up to three bytes off the screen
+  for as long as the viewer is silent. A check waits, so this doesn't affect it.
 
 ## Rules that must always hold
 1. Only complete, permitted control sequences reach my terminal, and removing one never lets its
@@ -38,16 +40,26 @@
     own.
 14. A check starts no viewer, changes no file and asks the terminal nothing. It never opens a link,
     a pipe or a device that it finds in a folder.
+15. With `--windows-1252`, a Windows-1252 file's letters and punctuation read just as they would if
+    it had been saved as UTF-8. The exception is bytes that happen to form a UTF-8 character.
+16. That option changes nothing for text that's all valid UTF-8, and without it no byte is read as
+    Windows-1252. The exception is a character that a viewer's pause cuts in two, as above.
 
 ## Other rules
 - A blocked sequence leaves no mark on the screen, so the viewer's layout is kept. Invisible
-  characters, stray control characters and bytes that aren't UTF-8 are shown as `<U+202E>` or `<9B>`,
-  which may make a line longer than the viewer expects, unless the viewer has taken over the screen.
+  characters, stray control characters and stray bytes are shown as `<U+202E>` or `<9B>`, which may
+  make a line longer than the viewer expects, unless the viewer has taken over the screen.
+- A stray byte is one that isn't UTF-8, and isn't read as Windows-1252. The five bytes that
+  Windows-1252 leaves undefined, 81, 8D, 8F, 90 and 9D, are stray even with `--windows-1252`. Its
+  soft hyphen is the invisible character `<U+00AD>`, and its no-break space is text, as in UTF-8.
+- A Windows-1252 letter that could begin a UTF-8 character, such as `é`, is shown only once a later
+  byte settles it, or the viewer has ended or been silent for a second. After such a silence it's
+  new text, which doesn't count as read yet.
 - A viewer has taken over the screen while it uses the terminal's alternate screen. There, a hidden
   character's sign is the highlight on the character before it. At the start of a row, or within two
   columns after a character from U+0900 on, such as an emoji, it's on the cell after, even a blank
   one, unless the row is full. One that takes up room, such as a soft hyphen, becomes a highlighted
-  blank of its width. Control characters and bytes that aren't UTF-8 take up none.
+  blank of its width. Control characters and stray bytes take up none.
 - A sequence is given up on after 1,024 bytes, at a control character such as a line's end, or when
   the viewer has been silent for a second. It's then shown as `<ESC>`, or its sign, and its text.
 - Nearly equal colors count as matching: 3, 4 and 2 times their differences in red, green and blue
