@@ -85,7 +85,7 @@ fn Examiner.scan(edit self, input: [u8], is_final: Bool) -> Size {
 
 // Only this adds to `handled`, so its claims are about all of the file.
 fn Examiner.handle(edit self, token: Token, bytes: [u8]) {
-  proved require scanner.is_token(token, bytes)
+  proved require scanner.is_token(token, bytes, :stray)
   claim @handled == old @handled + bytes
 
   // A file that's still clean has had nothing but what passes.

@@ -181,7 +181,7 @@ fn Filter.scan(edit self, input: [u8], is_final: Bool) -> Size {
 
 // Only this adds to `handled`, so its claims are about all of the viewer's output.
 fn Filter.handle(edit self, token: Token, bytes: [u8]) {
-  proved require scanner.is_token(token, bytes)
+  proved require scanner.is_token(token, bytes, :stray)
   claim @handled == old @handled + bytes
 
   claim if token is :character(character) and is_text(character) {

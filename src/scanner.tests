@@ -42,3 +42,21 @@ test "characters are decoded, and other bytes are invalid" {
   expect first_token([0x9b, '6', 'n'], false) == (:invalid, 1)
   expect first_token([0xc0, 0x9b], false) == (:invalid, 1)  // This is an overlong ESC.
 }
+
+test "with Windows-1252, a byte that isn't part of a UTF-8 character is a character of its own" {
+  expect first_token([0xe9, '!'], false, :windows_1252) == (:character('é'), 1)
+  expect first_token([0x9b, '6', 'n'], false, :windows_1252) == (:character('›'), 1)
+  expect first_token([0xc0, 0x9b], false, :windows_1252) == (:character('À'), 1)
+  expect first_token([0xc3, 0xa9], false, :windows_1252) == (:character('é'), 2)
+}
+
+test "a Windows-1252 letter waits while it could begin a UTF-8 character" {
+  expect first_token([0xe9, 0x94], false, :windows_1252) is none
+  expect first_token([0xe9, 0x94], true, :windows_1252) == (:character('é'), 1)
+  expect first_token([0x94], false, :windows_1252) == (:character('”'), 1)
+}
+
+test "a byte that Windows-1252 leaves undefined is still invalid" {
+  expect first_token([u8(each(0x81, 0x8d, 0x8f, 0x90, 0x9d))], false, :windows_1252)
+    == (:invalid, 1)
+}
