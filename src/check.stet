@@ -5,6 +5,7 @@ import ./examiner { Examiner }
 import ./listing { Listing }
 import ./markers
 import ./report
+import ./scanner { Fallback }
 
 // How many files there have been of each sort.
 pub data Totals { clean: Size = 0, with_findings: Size = 0, not_checked: Size = 0 }
@@ -24,9 +25,10 @@ fn Level.new(name: Str, take folder: io.Folder) -> Level {
   Level { folder, prefix: if name.ends_with("/") { "{name}" } else { "{name}/" }, waiting }
 }
 
-type Check { limit_per_kind: Size, totals: Totals = Totals {} }
+type Check { limit_per_kind: Size, fallback: Fallback, totals: Totals = Totals {} }
 
-pub fn run(paths: [system.Setting], limit_per_kind: Size) -> Totals fails OutputLost {
+pub fn run(paths: [system.Setting], limit_per_kind: Size, fallback: Fallback) -> Totals
+    fails OutputLost {
   // It changes no file, starts no program and asks the terminal nothing.
   claim never uses files except [files.read]
   claim never uses programs
@@ -35,7 +37,7 @@ pub fn run(paths: [system.Setting], limit_per_kind: Size) -> Totals fails Output
   // Whatever goes wrong, and whatever is found, shows in the totals.
   claim if succeeds { result.follows(Totals {}) and print never failed }
 
-  var check = Check { limit_per_kind }
+  var check = Check { limit_per_kind, fallback }
   for path in paths {
     invariant check.totals.follows(Totals {}) and print never failed
 
@@ -116,7 +118,7 @@ fn Check.add_file(edit self, name: Str, source: Source) {
   claim if succeeds { Listing.verdict called }
   claim if not fails OutputLost { @totals.follows(old @totals) and print never failed }
 
-  var examiner = Examiner.new(name, @limit_per_kind)
+  var examiner = Examiner.new(name, @limit_per_kind, @fallback)
   read_unchanged(source, edit examiner) catch io.Error(e) {
     examiner.abandon()
     print(examiner.take_lines())

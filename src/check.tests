@@ -329,3 +329,73 @@ test "whichever call of the disk fails, what it was for isn't checked" {
 
   expect unchecked == Set.of(["in", "in/a", "in/b", "in/b/c"].map(name => "{name}"))
 }
+
+test "a story from Windows is clean only with --windows-1252" {
+  story = concat([
+    "The caf",
+    [0xe9],
+    " owner said ",
+    [0x93, 'n', 'o', 0x94, ' ', 0x96],
+    " it",
+    [0x92, 's', ' ', 0x80],
+    "5.\n",
+  ])
+  with_files([], () => {
+    write_file("story.txt", story)
+    expect run_command("--check --windows-1252 story.txt") == CommandResult {
+      stdout: "story.txt: clean\nsafeview: 1 clean, 0 with findings, 0 not checked.\n",
+    }
+
+    expect run_command("--check --limit 0 story.txt") == CommandResult {
+      exit_code: 1,
+      stdout: "story.txt: found 5 stray (5 not listed)\nsafeview: 0 clean, 1 with findings, 0 not checked.\n",
+    }
+  })
+}
+
+test "one run checks a folder that has both Windows-1252 and UTF-8" {
+  with_files([("in/c.txt", "naïve\n")], () => {
+    write_file("in/a.txt", concat([
+      "Ren",
+      [0xe9],
+      "e said \u{1b}]52;c;aGk=\u{7}",
+      [0x93, 'n', 'o', 0x94],
+      ".\n",
+    ]))
+    write_file("in/b.txt", concat([
+      "Se",
+      [0xf1],
+      "or Mu",
+      [0xf1],
+      "oz paid ",
+      [0xa3],
+      "900\u{8}\u{8}\u{8}100 ",
+      [0x97],
+      " voil",
+      [0xe0],
+      ".\n",
+    ]))
+    result = run_command("--windows-1252 --check in")
+    expect result.stdout == """
+      in/a.txt:1: clipboard: <ESC>]52;c;aGk=<BEL>
+          at: Renée said [HERE]“no”.
+      in/a.txt: found 1 clipboard
+      in/b.txt:1: overwrite: <08><08><08>
+          at: Señor Muñoz paid £900[HERE]100 — voilà.
+      in/b.txt: found 1 overwrite
+      in/c.txt: clean
+      safeview: 1 clean, 2 with findings, 0 not checked.
+
+      """
+    expect (result.exit_code, result.stderr) == (1, "")
+  })
+}
+
+test "names and the quotes of sequences aren't read as Windows-1252" {
+  with_files([("in/z", "")], () => {
+    contents = concat([[0xe9], "\u{1b}]0;", [0xe9], "\u{7}"])
+    main_host().run_function(() => io.save("in/{system.decode_file_name([0xe9])}", contents))
+    expect run_command("--check --windows-1252 in").stdout
+      .contains("in/<E9>:1: title: <ESC>]0;<E9><BEL>\n    at: é[HERE]\n")
+  })
+}

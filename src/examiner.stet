@@ -7,11 +7,12 @@ import ./ink
 import ./listing { Listing }
 import ./markers
 import ./policy
-import ./scanner { Token }
+import ./scanner { Fallback, Token }
 import ./styles { Pen }
 
 pub type Examiner {
   pub readonly listing: Listing,
+  fallback: Fallback,
   held: List<u8> = [],  // the start of a sequence or a character that hasn't ended
   returns: Size = 0,    // carriage returns that are a line's end if a line feed comes next
   pen: Pen = Pen {},
@@ -24,6 +25,9 @@ pub type Examiner {
   claim if @previous is none { @handled.is_empty() }
   claim if @listing.is_empty() and @handled.last() == '\r' { @returns > 0 }
 
+  // Nothing in a file can change how its bytes are read.
+  claim every method { @fallback == old @fallback }
+
   // No finding is ever forgotten.
   claim every method {
     if @listing.is_empty() { (old @listing).is_empty() }
@@ -35,8 +39,8 @@ pub type Examiner {
 spec fn Examiner.received(self) -> [u8] { @handled + @held }
 
 // `name` is the file's, as it's printed.
-pub fn Examiner.new(name: Str, limit_per_kind: Size) -> Examiner {
-  Examiner { listing: Listing.new(name, limit_per_kind) }
+pub fn Examiner.new(name: Str, limit_per_kind: Size, fallback: Fallback = :stray) -> Examiner {
+  Examiner { listing: Listing.new(name, limit_per_kind), fallback }
 }
 
 pub fn Examiner.push(edit self, bytes: [u8]) {
@@ -75,7 +79,7 @@ fn Examiner.scan(edit self, input: [u8], is_final: Bool) -> Size {
 
   var at = 0
   while at < input.size {
-    (token, size) = scanner.first_token(input[at..], is_final) else break
+    (token, size) = scanner.first_token(input[at..], is_final, @fallback) else break
     @handle(token, input[at..at + size])
     at += size
   }
@@ -85,7 +89,7 @@ fn Examiner.scan(edit self, input: [u8], is_final: Bool) -> Size {
 
 // Only this adds to `handled`, so its claims are about all of the file.
 fn Examiner.handle(edit self, token: Token, bytes: [u8]) {
-  proved require scanner.is_token(token, bytes, :stray)
+  proved require scanner.is_token(token, bytes, @fallback)
   claim @handled == old @handled + bytes
 
   // A file that's still clean has had nothing but what passes.

@@ -1,8 +1,9 @@
 import ./filter { Filter }
+import ./windows_1252 { HighByte, as_utf8 }
 
 // Returns all that's printed for a file that arrives in these reads.
-fn lines_for(chunks: [[u8]]) -> List<Text> {
-  var examiner = Examiner.new("f", 100_000), lines = List<Text>()
+fn lines_for(chunks: [[u8]], fallback: Fallback = :stray) -> List<Text> {
+  var examiner = Examiner.new("f", 100_000, fallback), lines = List<Text>()
   for chunk in chunks {
     examiner.push(chunk)
     lines.append(examiner.take_lines())
@@ -134,8 +135,37 @@ test "it makes no difference how a file's bytes arrive" (pieces: List<Piece>, si
 }
 
 test "nothing in a file can add a line, or act on a terminal" (pieces: List<Piece>) {
-  for line in lines_for([joined(pieces)]) {
+  for line in lines_for([joined(pieces)], each(Fallback.all)) {
     expect line.starts_with("f:") or line.starts_with("    at: ")
     expect not line.char_list().any(character => character.is_unsafe_to_print())
   }
+}
+
+test "with Windows-1252, only its undefined bytes and its soft hyphen are findings" {
+  byte = u8(each(0x80..=0xff))
+  expect lines_for([['a', byte]], :windows_1252).last() == match byte {
+    0x81 | 0x8d | 0x8f | 0x90 | 0x9d => "f: found 1 stray"
+    0xad => "f: found 1 invisible"
+    else => "f: clean"
+  }
+}
+
+type Mixed = high(HighByte) | common(Common) | line_feed
+
+test "Windows-1252 has the findings and the words that its UTF-8 would, however it arrives" (
+  parts: List<Mixed>,
+  size: ReadSize,
+) {
+  bytes = parts.flat_map(part => match part {
+    :high(byte) => concat([[byte]])
+    :common(common) => concat([common.text])
+    :line_feed => concat(["\n"])
+  })
+
+  expect lines_for(bytes.chunks(size).list(), :windows_1252) == lines_for([as_utf8(bytes)])
+}
+
+test "Windows-1252 changes nothing for UTF-8" (pieces: List<Piece>, size: ReadSize) {
+  bytes = concat([joined(pieces).utf8_lossy()])
+  expect lines_for(bytes.chunks(size).list(), :windows_1252) == lines_for([bytes])
 }

@@ -14,7 +14,7 @@ import ./output { Output, Printable }
 import ./palette { Palette }
 import ./permitted { sets_direction }
 import ./policy
-import ./scanner { Token }
+import ./scanner { Fallback, Token }
 import ./screen { Length, Screen, Sign }
 import ./styles { Pen }
 
@@ -33,6 +33,7 @@ data PendingAnswer { answer: Answer, waited: Duration = 0s }
 pub type Filter {
   output: Output = Output.new(),
   pub readonly journal: Journal,
+  fallback: Fallback,
   pub readonly held: List<u8> = [],  // the start of a sequence or a character that hasn't ended
   ink: Ink = Ink.plain(),
   saved_pen: Pen = Pen {},
@@ -54,6 +55,9 @@ pub type Filter {
   // Nothing that has been printed or found is taken back.
   claim every method { @extends(old self) }
 
+  // Nothing that a viewer prints can change how its bytes are read.
+  claim every method { @fallback == old @fallback }
+
   // Signs are only for a full-screen page, so nothing comes between a marker's characters.
   claim not @screen.is_sign_waiting() or @screen.is_taken_over()
 
@@ -68,8 +72,13 @@ spec fn Filter.received(self) -> [u8] { @handled + @held }
 
 pub spec fn Filter.glyphs(self) -> [Glyph] { @output.glyphs() }
 
-pub fn Filter.new(columns: Length, rows: Length, limit_per_kind: Size) -> Filter {
-  Filter { journal: Journal.new(limit_per_kind), screen: Screen.new(columns, rows) }
+pub fn Filter.new(
+  columns: Length,
+  rows: Length,
+  limit_per_kind: Size,
+  fallback: Fallback = :stray,
+) -> Filter {
+  Filter { journal: Journal.new(limit_per_kind), fallback, screen: Screen.new(columns, rows) }
 }
 
 pub fn Filter.set_palette(edit self, palette: Palette) {
@@ -171,7 +180,7 @@ fn Filter.scan(edit self, input: [u8], is_final: Bool) -> Size {
 
   var at = 0
   while at < input.size {
-    (token, size) = scanner.first_token(input[at..], is_final) else break
+    (token, size) = scanner.first_token(input[at..], is_final, @fallback) else break
     @handle(token, input[at..at + size])
     at += size
   }
@@ -181,7 +190,7 @@ fn Filter.scan(edit self, input: [u8], is_final: Bool) -> Size {
 
 // Only this adds to `handled`, so its claims are about all of the viewer's output.
 fn Filter.handle(edit self, token: Token, bytes: [u8]) {
-  proved require scanner.is_token(token, bytes, :stray)
+  proved require scanner.is_token(token, bytes, @fallback)
   claim @handled == old @handled + bytes
 
   claim if token is :character(character) and is_text(character) {

@@ -1,10 +1,11 @@
 import unicode
 import extra/tui
 import ./report
+import ./windows_1252 { HighByte, as_utf8 }
 
 // Returns what the terminal is sent for these reads of the viewer's output.
-fn sent_for(chunks: [[u8]]) -> Text {
-  var filter = Filter.new(80, 24, 20)
+fn sent_for(chunks: [[u8]], fallback: Fallback = :stray) -> Text {
+  var filter = Filter.new(80, 24, 20, fallback)
   for chunk in chunks { filter.push(chunk) }
   filter.finish()
   filter.take_output().utf8_lossy()
@@ -265,7 +266,7 @@ test "it makes no difference how the output is divided into reads" (pieces: List
 test "another emulator finds nothing to answer in the output or the report" (
   pages: List<(List<Piece>, Tiny, Tiny)>,
 ) {
-  var filter = Filter.new(80, 24, 20), pane = tui.Pane.new(80, 24, 0)
+  var filter = Filter.new(80, 24, 20, each(Fallback.all)), pane = tui.Pane.new(80, 24, 0)
   for (pieces, columns, rows) in pages {
     filter.push(joined(pieces))
     expect pane.push(filter.take_output()) == ""
@@ -566,4 +567,38 @@ test "whatever happens, the report begins below all of the viewer's text" (event
   filter.finish()
   _ = pane.push(filter.take_output() + "report".bytes)
   expect pane.frame(0).text().trim_end().lines().last() == "report"
+}
+
+test "with Windows-1252, what's hidden is still pointed out" {
+  printed =
+    concat([[0xe9, 0x81, 0xe9, 0xad], "\u{202e}\u{9b}", [0xc2], "\u{1b}[21t", [0x9b], "6n\r\n"])
+  expect with_brackets(sent_for([printed], :windows_1252))
+    == "é⟦<81>⟧é⟦<U+00AD><U+202E><U+009B>⟧Â›6n\r\n"
+}
+
+type Mixed = high(HighByte) | piece(Piece) | styling(Styling) | take_over
+
+test "Windows-1252 is shown just as its UTF-8 would be, however it's divided into reads" (
+  parts: List<Mixed>,
+) {
+  bytes = parts.flat_map(part => match part {
+    :high(byte) => concat([[byte]])
+    :piece(piece) => joined([piece])
+    :styling(styling) => concat(["\u{1b}{styling.text}"])
+    :take_over => concat(["\u{1b}[?1049h"])
+  })
+
+  expect sent_for(bytes.chunks(each(1, 1000)).list(), :windows_1252) == sent(as_utf8(bytes))
+}
+
+test "Windows-1252 changes nothing for UTF-8" (parts: List<(Fragment, Text)>) {
+  bytes = parts.flat_map(((fragment, text)) => concat([fragment.text, text]))
+  [with_it, without] = [Fallback.windows_1252, :stray].map(fallback => {
+    var filter = Filter.new(80, 24, 20, fallback)
+    for byte in bytes { filter.push([byte]) }
+    filter.finish()
+    filter.take_output() + report.render(filter.journal)
+  }) else panic("there are two")
+
+  expect with_it == without
 }

@@ -14,6 +14,7 @@ import ./output
 import ./permitted { is_safe }
 import ./relay
 import ./report
+import ./scanner { Fallback }
 import ./survey
 
 // Every write to the terminal is whole characters and whole, permitted sequences, apart from the
@@ -76,8 +77,9 @@ claim before Inbox.release_answers {
 // Runs a viewer, such as `less -R story.txt`, and keeps the files that it shows from controlling
 // the terminal. `safeview --check PATH...` lists what's hidden in whole files and folders instead.
 data Options {
-  check: Bool,       // take paths in place of a viewer, or - for standard input
-  limit: Size = 20,  // how many findings of each kind to list
+  check: Bool,         // take paths in place of a viewer, or - for standard input
+  limit: Size = 20,    // how many findings of each kind to list
+  windows_1252: Bool,  // read text that isn't UTF-8 as Windows-1252
   viewer: cli.Setting,
   arguments: cli.Rest,
 }
@@ -107,13 +109,15 @@ fn main() -> u8 {
     )
   }
 
+  fallback: Fallback = if options.windows_1252 { :windows_1252 } else { :stray }
   if options.check {
-    return run_check([options.viewer.setting()] + options.arguments.settings(), options.limit)
+    paths = [options.viewer.setting()] + options.arguments.settings()
+    return run_check(paths, options.limit, fallback)
   }
 
   viewer = exec.any_program(options.viewer.setting(), options.arguments.texts())
   (columns, rows) = relay.window_size()
-  var filter = Filter.new(columns, rows, options.limit)
+  var filter = Filter.new(columns, rows, options.limit, fallback)
   (ending, signal) = sockets.until_signal([:term, :int, :hup, :quit], 5s, () => {
     relay.run(viewer, edit filter)
   }) catch e {
@@ -139,12 +143,12 @@ fn main() -> u8 {
   }
 }
 
-fn run_check(paths: [system.Setting], limit: Size) -> u8 {
+fn run_check(paths: [system.Setting], limit: Size, fallback: Fallback) -> u8 {
   claim if result == 0 {
     check.has_read_everything() and check.has_found_nothing() and check.print never failed
   }
 
-  totals = check.run(paths, limit) catch e {
+  totals = check.run(paths, limit, fallback) catch e {
     return complain(relay_failed, "safeview: output was lost: {e.cause}")
   }
 
