@@ -35,6 +35,7 @@ pub type Filter {
   pub readonly journal: Journal,
   fallback: Fallback,
   pub readonly held: List<u8> = [],  // the start of a sequence or a character that hasn't ended
+  last_bytes: List<u8> = [],         // the last three before those
   ink: Ink = Ink.plain(),
   saved_pen: Pen = Pen {},
   charsets: Charsets = Charsets {},
@@ -180,17 +181,33 @@ fn Filter.scan(edit self, input: [u8], is_final: Bool) -> Size {
 
   var at = 0
   while at < input.size {
-    (token, size) = scanner.first_token(input[at..], is_final, @fallback) else break
+    (token, size) = scanner.first_token(input[at..], is_final, @fallback_at(input, at)) else break
     @handle(token, input[at..at + size])
     at += size
   }
 
+  @last_bytes = copy concat([@last_bytes, input[..at].last_items(3)]).last_items(3)
   at
+}
+
+// A pause may have cut a UTF-8 character in two, so that its start was shown as Windows-1252. Its
+// last byte is then stray, or even one that reverses the reading order would go unreported.
+fn Filter.fallback_at(self, input: [u8], at: Size) -> Fallback {
+  require at < input.size
+  claim if @fallback is :stray { result is :stray }
+
+  if at >= 3 { return @fallback }
+  bytes = concat([@last_bytes, input[..at + 1]])
+  for start in 0..@last_bytes.size {
+    if bytes.decode_char(start) is some((_, size)) and start + size == bytes.size { return :stray }
+  }
+
+  @fallback
 }
 
 // Only this adds to `handled`, so its claims are about all of the viewer's output.
 fn Filter.handle(edit self, token: Token, bytes: [u8]) {
-  proved require scanner.is_token(token, bytes, @fallback)
+  proved require scanner.is_token(token, bytes, @fallback) or scanner.is_token(token, bytes, :stray)
   claim @handled == old @handled + bytes
 
   claim if token is :character(character) and is_text(character) {

@@ -602,3 +602,31 @@ test "Windows-1252 changes nothing for UTF-8" (parts: List<(Fragment, Text)>) {
 
   expect with_it == without
 }
+
+// Returns what's sent with Windows-1252 if the viewer pauses after each of these.
+fn marked_with_pauses(chunks: [[u8]]) -> Text {
+  var filter = Filter.new(80, 24, 20, :windows_1252)
+  for chunk in chunks {
+    filter.push(chunk)
+    filter.note_pause()
+  }
+
+  with_brackets(filter.take_output().utf8_lossy())
+}
+
+test marked_with_pauses {
+  [['f', 0xe9]]                          => "fé"
+  [['f', 0xe9], [0x94, ' ']]             => "fé” "
+  [[0xc3, 0xa9], [0x94]]                 => "é”"
+  [['f', 0xc3], [0xa9, 0x94]]            => "fÃ⟦<A9>⟧”"
+  [[0xe2], [0x80], [0xae, '1']]          => "â€⟦<AE>⟧1"
+  [[0x1b, ']', 0xe2, 0x80], [0xae, '1']] => "⟦<ESC>⟧]â€⟦<AE>⟧1"
+}
+
+test "a UTF-8 character that pauses cut up never passes for Windows-1252" {
+  bytes = each("é", "\u{61c}", "\u{202e}", "\u{200b}", "😀", "\u{e0068}").bytes
+  (first, second) = (each(1..bytes.size), each(1..bytes.size))
+  cuts = (min(first, second), max(first, second))
+  expect marked_with_pauses([bytes[..cuts.0], bytes[cuts.0..cuts.1], bytes[cuts.1..]])
+    .ends_with(markers.for_byte(bytes[bytes.size - 1]))
+}

@@ -42,6 +42,13 @@ def test_each_byte_is_the_character_that_python_says():
     assert run("--windows-1252", "cat", data=text.encode("cp1252")) == run("cat", data=text.encode())
 
 
+def test_a_last_letter_is_shown_while_the_viewer_waits():
+    terminal = Terminal("--windows-1252", "sh", "-c", r"printf 'caf\351'; read reply")
+    terminal.expect("café".encode())
+    terminal.type(b"\r")
+    assert b"nothing suspicious" in terminal.finish()
+
+
 def test_without_the_option_they_are_stray():
     shown, report = run("cat", data=b"caf\xe9\n")
     assert "<E9>" in shown and "1 thing was" in report
