@@ -6,6 +6,7 @@ import sockets
 import system
 import terminal
 import ./check
+import ./examiner { Examiner }
 import ./filter { Filter }
 import ./inbox { Inbox }
 import ./keyboard
@@ -72,6 +73,15 @@ claim never uses check.next_chunk except [check.run]
 // A viewer that reads whole lines would take an answer for the start of one.
 claim before Inbox.release_answers {
   last Exec.modes returned :ok(modes) and not modes.has(:icanon)
+}
+
+// A viewer's output and a check's files are read as Windows-1252 just when the option says so.
+claim before Filter.new(fallback: fallback) {
+  last cli.read<Options> returned options and options.windows_1252 == (fallback is :windows_1252)
+}
+
+claim before Examiner.new(fallback: fallback) {
+  last cli.read<Options> returned options and options.windows_1252 == (fallback is :windows_1252)
 }
 
 // Runs a viewer, such as `less -R story.txt`, and keeps the files that it shows from controlling

@@ -74,7 +74,9 @@ pub fn first_token(bytes: [u8], is_final: Bool, fallback: Fallback = :stray) -> 
     result == (:character(character), size)
   }
 
-  claim if not is_final and bytes.trim_partial_char().is_empty() { result is none }
+  claim if result is some((:character(_), _)) and bytes.decode_char(0) is none {
+    is_final or not bytes.trim_partial_char().is_empty()
+  }
 
   // Giving up on a sequence takes its ESC, and none of the text after it.
   claim if result is some((:unfinished | :invalid, size)) { size == 1 }
