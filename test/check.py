@@ -115,6 +115,11 @@ def test_hostile_input_gives_only_safe_lines_however_it_arrives():
         assert all(line.fullmatch("\n".join(lines[at : at + 2])) for at in range(0, len(lines) - 2, 2))
 
 
+def test_a_long_file_from_windows_is_clean():
+    write("windows", b"\xe9\x94" * (SIZE // 2) + b"\xe9")
+    assert finish(start("--windows-1252", "windows"), 0)[0][0] == "windows: clean"
+
+
 def test_floods_are_counted_in_full():
     for data, verdict in (
         (b"word " * SIZE + b"\0", "found 1 stray"),

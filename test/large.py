@@ -14,9 +14,9 @@ PERMITTED = re.compile(
 FORBIDDEN = re.compile("[\x00-\x06\x0b\x0c\x0e-\x1f\x7f-\x9f\u061c\u200e\u200f\u202a-\u202e\u2066-\u2069]")
 
 
-def view(data):
+def view(data, *options):
     """Returns what's shown, without its permitted sequences, and the report."""
-    result = subprocess.run([os.environ["PROGRAM"], "cat"], input=data, capture_output=True, check=True)
+    result = subprocess.run([os.environ["PROGRAM"], *options, "cat"], input=data, capture_output=True, check=True)
     shown, report = PERMITTED.sub("", result.stdout.decode()), result.stderr.decode()
     assert not FORBIDDEN.search(shown) and not FORBIDDEN.search(report)
     assert len(report) < 1 << 20
@@ -43,3 +43,10 @@ assert shown.count("word") == 300000 and "300,000 things" in report
 
 shown, report = view(b"\x1b(0" + b"q" * SIZE)
 assert shown.count("─") == SIZE and "4,096 things" in report
+
+view(generator.randbytes(SIZE), "--windows-1252")
+view(b"".join(generator.choices(pieces, k=SIZE // 2)), "--windows-1252")
+
+# Reads end inside these characters, and after letters that could begin one.
+shown, report = view((b"\xe9\x94" + "é日😀".encode()) * (SIZE // 11), "--windows-1252")
+assert shown == "é”é日😀" * (SIZE // 11) + "\r\n" and "nothing suspicious" in report
