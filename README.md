@@ -70,11 +70,30 @@ else is a finding, even what a viewer would be allowed:
 | `overwrite` | a backspace, or a carriage return that isn't part of a line's end |
 | `direction`, `invisible` | characters that change the reading order, or can't be seen |
 | `unfinished` | the ESC of a sequence that never ends |
-| `stray` | any other control character, or a byte that isn't UTF-8 |
+| `stray` | any other control character, or a byte that isn't UTF-8 and isn't read as Windows-1252 |
 
 It lists 20 findings of each kind in each file, and counts them all. `--limit 0` leaves just one line
 for each file. The exit code is 125 if anything wasn't checked, output was lost or the locale was
 refused, else 1 if anything was found, else 0. With no path it's 2.
+
+## Files from Windows
+In a file that was saved as Windows-1252, each accent, curly quote and dash is a stray byte, such as
+`<E9>`. With `--windows-1252`, each byte of text that isn't part of a UTF-8 character is read in that
+encoding instead. The option goes before the viewer or the paths, and works with `--check` too.
+
+    $ printf 'The caf\351 owner said \223no\224.\n' | out/safeview --windows-1252 cat
+    The café owner said “no”.
+    safeview: nothing suspicious was found.
+
+- Whatever is valid UTF-8 is still read as UTF-8, even on the same line, so one run can check a
+  folder that has both. No file's encoding is guessed. So Windows-1252 bytes that happen to form a
+  UTF-8 character are read as that character: `É”` is read as `ɔ`.
+- A viewer that spells out such bytes itself, as less does, is left to do so. You still see its
+  `<E9>`, so use `cat` for such a file.
+- The five bytes that Windows-1252 leaves undefined are still stray, and its soft hyphen is an
+  invisible character, as it is in UTF-8.
+- Your terminal still has to be UTF-8. Files' names and the quotes of blocked sequences are still
+  spelled with markers, and your keys and piped input reach the viewer unchanged.
 
 ## What's proved
 The proofs are about a model of your terminal, in src/permitted.stet and src/display.stet. It starts
@@ -134,6 +153,10 @@ in the plain style, and follows which characters are printed and in what style, 
 - **A check's exit code is 0 only if** nothing that it came to failed to be read or had a finding,
   and no write failed. That it comes to everything below a folder is only tested. It changes no
   file, starts no viewer and doesn't touch the terminal's modes.
+- **Windows-1252 is read only if you ask,** and all of the above holds for its characters too. None
+  of them is a control character or changes the reading order. The scanner reads a byte that way
+  only if it would otherwise be stray, so never in place of a UTF-8 character that has arrived whole
+  or is still being waited for. Which character each byte stands for is only tested.
 
 ## What's only tested
 - That paging and color work, with less, more and vim in tmux, and that keys, resizing, signals and
@@ -142,6 +165,9 @@ in the plain style, and follows which characters are printed and in what style, 
 - Which locales are refused.
 - A check's kinds, line numbers, counts, order and words, and that they don't depend on how a file's
   bytes arrive.
+- That with `--windows-1252` a file gives the same screen, and the same findings and words in a
+  check, as it would in UTF-8, and that the option changes no output for a file that is UTF-8.
+- That a UTF-8 character which a viewer's pause cuts in two is reported, even with that option.
 - That a check opens no link, pipe or device that it finds, and notices a file that changes.
 - That what has been found is reported even if the relay fails partway.
 - That on a full-screen viewer's page, hidden characters are highlighted where they stand, and
@@ -181,6 +207,8 @@ the proofs of what's shown and reported are about runs in which it doesn't.
   `C`, `POSIX` or unset. Any other, such as `en_US`, is refused with exit code 125: if your terminal
   really is UTF-8, set `LC_ALL=C.UTF-8`. A terminal that isn't, under a locale that's accepted, could
   take part of a letter such as `Ý` for a clipboard request.
+- With `--windows-1252`, if a viewer falls silent for a second inside a UTF-8 character, the start
+  of it is shown as Windows-1252. Its last byte is then reported as stray, as in `Ã<A9>` for `é`.
 - If a signal comes while nothing is reading its output, it's killed after 5 seconds, with no
   report. A signal never cuts off a write, since that could leave your terminal half a sequence.
 - A check can't know your theme, so text that matches only your own colors is called clean.
