@@ -40,6 +40,8 @@ spec fn Examiner.received(self) -> [u8] { @handled + @held }
 
 // `name` is the file's, as it's printed.
 pub fn Examiner.new(name: Str, limit_per_kind: Size, fallback: Fallback = :stray) -> Examiner {
+  claim result.fallback == fallback
+
   Examiner { listing: Listing.new(name, limit_per_kind), fallback }
 }
 

@@ -79,6 +79,8 @@ pub fn Filter.new(
   limit_per_kind: Size,
   fallback: Fallback = :stray,
 ) -> Filter {
+  claim result.fallback == fallback
+
   Filter { journal: Journal.new(limit_per_kind), fallback, screen: Screen.new(columns, rows) }
 }
 
