@@ -42,8 +42,8 @@
     a pipe or a device that it finds in a folder.
 15. With `--windows-1252`, a Windows-1252 file's letters and punctuation read just as they would if
     it had been saved as UTF-8. The exception is bytes that happen to form a UTF-8 character.
-16. That option changes nothing for text that's all valid UTF-8, and without it no byte is read as
-    Windows-1252. The exception is a character that a viewer's pause cuts in two, as above.
+16. Without that option no byte is read as Windows-1252. With it, nothing changes for text that's
+    all valid UTF-8. The exception is a character that a viewer's pause cuts in two, as above.
 
 ## Other rules
 - A blocked sequence leaves no mark on the screen, so the viewer's layout is kept. Invisible
