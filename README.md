@@ -97,66 +97,76 @@ encoding instead. The option goes before the viewer or the paths, and works with
 
 ## What's proved
 The proofs are about a model of your terminal, in src/permitted.stet and src/display.stet. It starts
-in the plain style, and follows which characters are printed and in what style, but not where.
+in the plain style, and follows which characters are printed and in what style, but not where. So no
+proof says that text stays on the screen once it's printed.
 
+Two limits apply to all that's said here about colors and concealing:
+- Colors count as "apart" if they differ by about 36 steps of gray out of 255. Such text can still be
+  hard to see, as `#262626` is on black. The 240 fixed colors are taken to be xterm's.
+- The proofs start from safeview's own reading of a file's colors and styles, and of your terminal's
+  colors. That reading is only tested.
+
+The rules:
 - **Nothing controls your terminal.** Whatever the viewer prints, standard output and standard error
   get only whole characters and whole sequences from a short list. None of them reaches the
   clipboard, asks for a reply, conceals text or overrides the reading order. That covers the
   report, all that a check prints and safeview's errors, and safeview has no other way to write
-  there. None of the viewer's three streams is your terminal. The exceptions are safeview's fixed
-  questions to the terminal, its help and its message for a wrong option, which all come before the
-  viewer starts, and the runtime's message if safeview crashes or runs out of open files.
+  there. The viewer's input, output and errors are never connected straight to your terminal. The
+  exceptions are safeview's fixed questions to the terminal, its help and its message for a wrong
+  option, which all come before the viewer starts, and the runtime's message if safeview crashes or
+  runs out of open files.
 - **A file can't type words or press Enter.** The viewer is sent only what your terminal sent, in
-  order and at most once, and safeview's answers. An answer is one sequence of numbers, of 20 bytes
-  at most, with no words and no Enter. It's passed on only if the viewer was reading key by key when
-  safeview last looked. Piped input is never read as keys. Any visible character but a space cancels
-  the answers that haven't come due yet. That they come due only after a tenth of a second, and so
-  that a pager gets none, is only tested. So is that the answers are right and few, that all your
-  keys arrive, and that the terminal's replies about its colors don't.
-- **No text is swallowed.** Each byte that's read from the viewer is handled once, in order. Less
-  than 1,024 bytes are held back after each read, and none after a pause or at the end. A sequence
-  takes text only if it's complete, within 1,024 bytes and on one line. One that isn't takes only
-  its ESC. Every character outside a sequence is printed, unless it's a control character, an
-  invisible one or an accent that's pointed out instead, though letters from j to x may become lines
-  while the viewer is drawing boxes. Noticing a pause, and reading what's left when the viewer
-  exits, are only tested.
-- **Text is visible.** The bytes that are written make the terminal print every character of the
-  viewer's, apart from spaces, in two colors that are clearly apart, and leave it in the plain style
-  at the end. If your terminal hasn't said what its colors are, its default text and six hues are
-  trusted on its default background. If it has, colors that are clearly visible are left alone. The
-  240 fixed colors are taken to be xterm's. Reading the viewer's requests for colors, and reading
-  and looking up the terminal's own colors, are only tested. So is that an accent can be seen, since
-  a real terminal draws it in the colors of the cell before it, and the model doesn't.
+  order and at most once, and safeview's answers. Piped input is never read as keys. An answer is one
+  sequence of numbers, of 20 bytes at most, with no words and no Enter. It's passed on only if the
+  viewer was reading key by key when safeview last looked. Any visible character but a space cancels
+  the answers that are still waiting for their time.
+  Only tested: that they wait a tenth of a second, so that a pager gets none; that they're right and
+  few; that all your keys arrive; and that the terminal's replies about its colors don't.
+- **No text is swallowed.** All that's read from the viewer is handled. Less than 1,024 bytes are held
+  back after each read, and none after a pause or at the end. A sequence is removed only if it's
+  complete, within 1,024 bytes and on one line. Otherwise all that follows its ESC is treated as text.
+  Every character of text is printed, apart from control characters, invisible ones and accents that
+  are pointed out instead. Letters from j to x may become lines while the viewer is drawing boxes.
+  Only tested: noticing a pause, and reading what's left when the viewer exits.
+- **Text is visible.** Every character of the viewer's but a space is printed in two colors that are
+  apart, and the terminal is left in the plain style. If your terminal has said what its colors are,
+  colors that are apart already are left alone. If it hasn't, its default text and six hues are
+  trusted on its default background.
+  Only tested: that an accent can be seen, since a real terminal draws it in the colors of the
+  character before it.
 - **Hidden characters are pointed out.** Outside a sequence, each character that changes the reading
   order is a finding, and its marker is printed in black on yellow. So is any other invisible
-  character, a stray byte and the ESC of an unfinished sequence, apart from the joiners, selectors
-  and padding that NOTES.md lists. On a full-screen page a highlighted sign is printed instead,
-  unless safeview has noted one beside the cursor already. That a joiner or a selector passes only
-  where it shapes something, that the sign is in the right place and is still showing, and that a
-  marker has the right number, is only tested.
-- **The report has what was found.** Each blocked sequence is a finding, and so is each character
-  that colors or concealing would have hidden, apart from spaces, joiners, selectors and text in
-  boxes. Unless a viewer has taken over the screen, so is each letter in the text that's
-  shown as a line. A string for the terminal, such as one for the clipboard, is always blocked,
-  unless it's a routine one of 7 bytes at most. Unless the relay itself fails, the report is
-  written, or else the exit code is 125 or a signal's. It quotes each finding, or else has the
-  heading of its kind and some that it left out. It says that nothing suspicious was found only if
-  there's no finding. Which findings are left out, the counts, how a sequence is spelled out, where
-  a run of boxes begins and ends, lines that a sequence repeats, and the words around a finding are
-  only tested.
-- **A check calls a file clean only if it is.** A file gets its verdict only once a read has found
-  its end and none has failed, and each byte that's examined is handled once, in order. It's called
-  clean only if each character passes as above, and each sequence is `ESC(B` or begins with `ESC[`
-  and ends with `m`. Apart from spaces, its text isn't concealed, and is in colors that are clearly
-  apart in both themes. Reading a style's numbers, the themes' colors, where an accent, a joiner or
-  a selector passes, and that a harmless file is called clean, are only tested.
-- **A check's exit code is 0 only if** nothing that it came to failed to be read or had a finding,
-  and no write failed. That it comes to everything below a folder is only tested. It changes no
-  file, starts no viewer and doesn't touch the terminal's modes.
+  character, a stray byte and the ESC of an unfinished sequence. The exceptions are joiners, emoji
+  selectors, NUL and the byte-order mark. On a full-screen page a highlight takes the marker's place,
+  and hidden characters that are next to each other may share one.
+  Only tested: that a joiner or a selector passes only where it shapes something, and a byte-order
+  mark only at the start; that the highlight is in the right place and is still showing; and that a
+  marker has the right number.
+- **The report has what was found.** Each blocked sequence is a finding. A message for the terminal,
+  such as one for the clipboard, is always blocked, unless it's a routine one of 7 bytes at most.
+  Each character that colors or concealing would have hidden is a finding, apart from spaces,
+  joiners, selectors and text in boxes. So is each letter that's shown as a line, unless a viewer has
+  taken over the screen. The report quotes each finding, or else says that it left out some of that
+  kind. It says that nothing suspicious was found only if there's no finding. Unless safeview
+  itself fails first, the report is written, or else the exit code is 125 or a signal's.
+  Only tested: which other sequences are findings, and which are dropped as routine; which findings
+  are left out; the counts, the spelling of a sequence and the words around a finding; where a run of
+  boxes begins and ends; and lines that a sequence repeats.
+- **A check calls a file clean only if it found nothing but text and styles.** A file gets its verdict
+  only once it has been read to its end with no failure. It's clean only if each character is one that
+  passes, as listed above, and each sequence is `ESC(B` or begins with `ESC[` and ends with `m`. As
+  safeview reads those styles, no text but spaces is concealed, and its colors are apart in both
+  themes, leaving aside bold and faint. **Your terminal may read an odd style differently, so a clean
+  file can still hide text if you open it without safeview.** REVIEWS.md has examples.
+  Only tested: the themes' colors; where an accent, a joiner or a selector passes; and that a harmless
+  file is called clean.
+- **A check's exit code is 0 only if** each file that it tried was read and had no finding, and no
+  output was lost. It changes no file, starts no viewer and doesn't touch the terminal's modes.
+  Only tested: that it tries every path that you name, and everything below a folder.
 - **Windows-1252 is read only if you ask,** and all of the above holds for its characters too. None
-  of them is a control character or changes the reading order. The scanner reads a byte that way
-  only if it would otherwise be stray, so never in place of a UTF-8 character that has arrived whole
-  or is still being waited for. Which character each byte stands for is only tested.
+  of them is a control character or changes the reading order. A byte is read that way only if it
+  would otherwise be stray, so never in a UTF-8 character, unless a viewer's pause cuts that in two.
+  Only tested: which character each byte stands for.
 
 ## What's only tested
 - That paging and color work, with less, more and vim in tmux, and that keys, resizing, signals and
