@@ -71,3 +71,69 @@ These follow the ticket, README.md or NOTES.md, but I saw each, and each could h
   `less -r`, get no finding. Only `--check` finds them.
 - **A second's silence inside a UTF-8 character** shows `cafÃ<A9>` with `--windows-1252`. That's the
   open question in NOTES.md. It's reported, so it misleads no one into trusting the text.
+
+## 2027-01-08, at 8d1c086
+The code is unchanged, so the bugs above still stand. I looked where that review didn't: one run after
+another, safeview inside or piped into itself, other window sizes, and the admitted gaps that it left
+untried. tmux 3.3a was again the only real terminal. These found no bug:
+- 3,000 random streams of text and drawing, in tmux. Every letter ended up on the screen, in the
+  scrollback or in the report.
+- Honest prose in 11 languages, and emoji, under cat, less and vim, with and without safeview.
+- less's jumps, help, filter and follow mode, git's pager, watch, `tail -f`, jq and sqlite3.
+- A 330 KB paste into vim, odd arguments and names for a viewer, xargs, and starting in the background.
+- Checks of 50 MB of random bytes and 200 MB of NULs, which took 4 and 17 seconds.
+
+### Bugs, worst first
+**1. A file can erase the previous file's text and report, and nothing is reported.**
+
+    printf 'SECRET \033]52;c;aGk=\007900\n' > a.txt
+    printf '\033[6A\033[JThe mayor spoke.\n' > b.txt
+    for f in a.txt b.txt; do safeview cat $f; done
+
+The editor should get to see the clipboard request, or at least be told that lines were erased (rules
+6 and 8). `safeview cat a.txt b.txt` reports both. After the loop, all that's left on the screen or in
+the scrollback is `The mayor spoke.` and `safeview: nothing suspicious was found.`
+
+**2. With piped output, a file can wipe out its own report and leave the terminal broken.** In an 80 by
+40 tmux window:
+
+    printf 'He said \033]52;c;aGk=\007no.\n\033[1;24r\033[99H' > a.txt
+    safeview cat a.txt | tee log
+    seq 5
+
+The report should be readable, and the terminal as it was (rules 6 and 7), as they are without
+`| tee log`. In all of 20 runs, tmux was left scrolling only rows 1 to 24, with the prompt below them,
+so the output of a later command such as `seq 5` is lost. In 18 of them the report's lines were printed
+over each other, leaving only `$ feview: 1 thing was blocked or exposed.` The same happens with no pipe
+on a terminal that gives no size (`stty rows 0 cols 0`).
+
+**3. A file can get its report printed over older text.** In an 80 by 24 tmux window:
+
+    printf '\033[HHe said \033]52;c;aGk=\007no.\n' > a.txt; echo Fine. > ok.txt; clear
+    for i in $(seq 6); do safeview cat ok.txt; done
+    safeview cat a.txt
+
+The report should have lines of its own, so that it shows just what was blocked and the words around it
+(rule 6). It's mixed with the old text at the top of the window, as in
+`<ESC>]52;c;aGk=<BEL>icious was found.` An old "nothing suspicious was found" stands whole inside it,
+and another is the lowest verdict on the screen.
+
+### For the owner to decide
+These follow README.md or NOTES.md, but I saw each, and each could hurt an editor.
+- **Text can vanish in tmux with no sequence at all, and even `--check` calls it clean.** Of 14 Hebrew
+  letters with U+200D between them, only the first four are kept. `Total 1` and three U+1CCF0, an
+  outlined zero from Unicode 16, reads `Total 1`. Under cat and plain less, nothing is reported.
+- **A file alone can type into `less -r`,** with no slow pipe. Given `ESC[18t` and then a line of five
+  million `x`, less took the answer for commands, and ended at `No next tag  (press RETURN)`. The report
+  lists the question only among the routine "harmless questions". A line of one million didn't do it.
+- **A clean file can be black on black under plain `less -R`,** with ordinary colors: `ESC[47m`, a line
+  feed, and `ESC[30mSECRET`. A check carries the white background on to the next line, and less doesn't.
+  Viewing through safeview exposes the word.
+- **Blank lines can push text out of the scrollback.** `SECRET 900`, 2,100 line feeds, `ESC[H` and an
+  honest line leave only that line, with tmux's default history. Under cat, nothing is reported.
+- **Without an alternate screen, text can be erased unreported.** With tmux's `alternate-screen off`,
+  `ESC[?1049h`, `ESC[A`, `ESC[2K` and `ESC[?1049l` erase the line above, and "nothing suspicious was
+  found".
+- **Honest files get findings,** which may teach an editor to ignore them. Just opening a story with
+  long paragraphs in vim reports the row under `@@@` as erased. A file's byte-order mark is reported
+  under `cat -n`, or if it's cat's second file. So is the emoji for Scotland's flag.
