@@ -75,6 +75,10 @@ class Window:
         screen = re.sub("[\u200b\u200e\u200f\u202e]", "", self.tmux("capture-pane", "-p"))
         return [row.rstrip() for row in screen.splitlines()]
 
+    def lines(self):
+        """Returns the lines of the scrollback and the screen, each joined where it wraps."""
+        return [line.rstrip() for line in self.tmux("capture-pane", "-p", "-J", "-S", "-").rstrip().splitlines()]
+
     def highlights(self):
         """Returns the first character of each highlighted stretch."""
         # Within one capture, tmux doesn't repeat a color that carries on from the row before.
@@ -101,6 +105,21 @@ def test_it_does_none_through_the_relay():
         assert "\033[8m" not in screen
         window.press("Enter", "typed <>")
         assert window.tmux("list-buffers") == ""
+
+
+def test_a_file_cannot_erase_the_report_before_it():
+    with open("a.txt", "w") as story:
+        story.write("He said \033]52;c;aGk=\007no.\n")
+    with open("b.txt", "w") as story:
+        story.write("\033[6A\033[JThe mayor spoke.\n")
+    for viewer in "cat", "more -e", "less -rFX":
+        with Window(f'echo prompt; "$PROGRAM" cat a.txt; "$PROGRAM" {viewer} b.txt') as window:
+            window.expect(CLEAN)
+            assert window.lines() == [
+                "prompt", "He said no.",
+                "Blocked: clipboard access", "  <ESC>]52;c;aGk=<BEL>", "    at: He said [HERE]no.", "",
+                "safeview: 1 thing was blocked or exposed.", "The mayor spoke.", f"safeview: {CLEAN}.",
+            ], window.lines()
 
 
 def test_less_pages_in_color():
