@@ -1,5 +1,7 @@
 import extra/tui
+import ./drawing { Command }
 import ./filter { Filter }
+import ./output { Output }
 import ./screen { Length }
 
 fn erased_by(filter: Filter) -> List<Text> {
@@ -291,4 +293,58 @@ test "whatever is drawn, each character ends up on the terminal or in the report
   _ = pane.push(filter.take_output())
   for offset in 0..=pane.scrollback_size() { readable.add(pane.frame(offset).text()) }
   for character in printed { expect readable.contains("{character}") }
+}
+
+// Every line of the scrollback and the screen.
+fn lines_of(pane: tui.Pane) -> List<Text> {
+  List.filled_by(pane.lines_scrolled + pane.rows, number => {
+    "{pane.row(number).map(run => run.text).join("").trim_end()}"
+  })
+}
+
+type Deed = step(Step) | go(Small, Small) | any(Command) | height(Small)
+
+fn Deed.bytes(self) -> List<u8> {
+  match self {
+    :step(:narrow(count)) => concat(["x".repeat(count)])
+    :step(:wide) => concat(["日😀"])
+    :step(:bare(base)) => concat([base.text])
+    :step(:accented(_)) => concat(["\u{301}"])
+    :step(:trick(trick, count)) => concat(["\u{1b}[{count}{trick.final}"])
+    :step(:fixed(fixed)) => concat([fixed.text])
+    :go(row, column) => concat(["\u{1b}[{row};{column}H"])
+    :any(command) => {
+      var output = Output.new()
+      output.draw(command)
+      output.take_bytes()
+    }
+    :height(_) => []
+  }
+}
+
+test "whatever is drawn, all that was printed before the run is kept as it was" (
+  count: Small,
+  has_label: Bool,
+  is_late: Bool,
+  deeds: List<Deed>,
+) {
+  var filter = Filter.new(8, 6, 20), pane = tui.Pane.new(8, 6, 100_000)
+  earlier = List.filled_by(count - 1, number => "line {number}")
+  label = if has_label { "name:" } else { "" }
+  _ = pane.push((earlier + ["{label}"]).join("\r\n"))
+  if has_label or not is_late { filter.set_cursor(u16(min(count, 6)), u16(label.size + 1)) }
+  for deed in deeds {
+    if deed is :height(rows) {
+      pane.resize(8, rows)
+      filter.resize(8, rows)
+    }
+
+    filter.push(deed.bytes())
+    _ = pane.push(filter.take_output())
+  }
+
+  filter.finish()
+  _ = pane.push(filter.take_output() + "report".bytes)
+  lines = lines_of(pane)
+  expect lines[..earlier.size] == earlier and lines[earlier.size].starts_with(label)
 }

@@ -221,22 +221,29 @@ def test_a_scrolling_region_is_undone_even_if_the_window_changed_its_width():
         assert window.tmux("display", "-p", "#{scroll_region_upper} #{scroll_region_lower}") == "0 23\n"
 
 
-def lost_in_tmux(drawings):
-    """Returns each drawing that has a letter which is neither in a window of 10 by 5 nor quoted as erased."""
-    lost = []
+def drawn_in_tmux(drawings, earlier=""):
+    """Yields each drawing, what it leaves in a window of 10 by 5 that has the earlier text, and its report."""
     with Window("true") as window:
         for drawing in drawings:
             with open("drawing.txt", "w") as story:
                 story.write(drawing)
             # The reply to the question shows that tmux has drawn all that came before it.
-            command = (r""" "$PROGRAM" --limit 999 cat drawing.txt 2> report; stty raw -echo; printf '\033[5n';"""
+            command = (f"printf '{earlier}';"
+                       r""" "$PROGRAM" --limit 999 cat drawing.txt 2> report; stty raw -echo; printf '\033[5n';"""
                        f"head -c 4 > /dev/null; tmux -S {window.socket} wait -S drawn; sleep 60")
             shown = window.tmux("new", "-d", "-s", "small", "-x", "10", "-y", "5", command, ";", "wait", "drawn", ";",
                                 "capture-pane", "-t", "small", "-p", "-S", "-", ";", "kill-session", "-t", "small")
-            quoted = "".join(re.findall(r"^  (\S.*?)(?:  \(\d+ times\))?$", open("report").read(), re.MULTILINE))
-            text = re.sub("\033(\\[[ -?]*)?.", "", drawing)
-            if any(letter.isalpha() and letter not in shown + quoted for letter in text):
-                lost.append(drawing)
+            yield drawing, shown, open("report").read()
+
+
+def lost_in_tmux(drawings):
+    """Returns each drawing that has a letter which is neither in the window nor quoted as erased."""
+    lost = []
+    for drawing, shown, report in drawn_in_tmux(drawings):
+        quoted = "".join(re.findall(r"^  (\S.*?)(?:  \(\d+ times\))?$", report, re.MULTILINE))
+        text = re.sub("\033(\\[[ -?]*)?.", "", drawing)
+        if any(letter.isalpha() and letter not in shown + quoted for letter in text):
+            lost.append(drawing)
     return lost
 
 
@@ -269,6 +276,20 @@ def test_whatever_is_drawn_each_letter_ends_up_in_tmux_or_in_the_report():
     generator = random.Random(1)
     lost = lost_in_tmux(random_drawing(generator) for _ in range(800))
     assert not lost, (len(lost), min(lost, key=len))
+
+
+def test_whatever_is_drawn_tmux_keeps_what_was_printed_before():
+    generator = random.Random(2)
+
+    def drawing():
+        # tmux gives these fewer columns than the relay does.
+        narrower = generator.choice(("", "\U0001ccf0", "\u05d0\u200d")) * generator.randint(1, 25)
+        back = generator.choice(("", "\b", "\033[D", "\033[A", "\033M", "\b\033[A")) * generator.randint(1, 3)
+        return f"{'x' * generator.choice((0, 0, 11))}{narrower}{back}{random_drawing(generator)}"
+
+    for earlier in "one\ntwo\n", "one\nname:", "1\n2\n3\n4\n5\n6\n":
+        for drawn, shown, _ in drawn_in_tmux((drawing() for _ in range(200)), earlier):
+            assert shown.startswith(earlier), (drawn, shown)
 
 
 def test_vim_pages():
