@@ -44,6 +44,9 @@
     it had been saved as UTF-8. The exception is bytes that happen to form a UTF-8 character.
 16. Without that option no byte is read as Windows-1252. With it, nothing changes for text that's
     all valid UTF-8. The exception is a character that a viewer's pause cuts in two, as above.
+17. No file can erase or write over a report, or anything else that was before the cursor when its
+    run began. It's still on the screen or in the scrollback afterward, unchanged. This holds on a
+    terminal that gives its size, replies in time and has an alternate screen.
 
 ## Other rules
 - A blocked sequence leaves no mark on the screen, so the viewer's layout is kept. Invisible
@@ -106,6 +109,16 @@
   viewers make are named in one line of the report, and don't count as suspicious.
 - Piped input is the viewer's data, and keys then come from the terminal. If the output isn't a
   terminal, the viewer gets 80 columns, 24 rows and no keys, and its lines end with CR LF.
+- Earlier text stays where it is until the viewer does something that could reach it, such as moving
+  up to it, clearing the screen or setting a scrolling region. It's then scrolled into the scrollback
+  first, which isn't a finding. After a resize, or if the terminal hasn't said where its cursor is,
+  all that's above the cursor counts as earlier text, and any move to a row could reach it.
+- If the run begins partway along a row, a viewer that would draw over the start of that row gets
+  the next row instead.
+- While earlier text is on the screen, a long line is broken with a line end if the viewer has printed
+  a character that a terminal might drop or join. That's any but the usual ones of Latin, Greek,
+  Cyrillic, Chinese, Japanese and Korean, punctuation and boxes. Leaving the alternate screen for one
+  with earlier text undoes the viewer's scrolling region.
 - The report begins below all of the viewer's text that's still on the screen.
 - If the relay fails partway, as when its output is cut off by `| head`, what it has found so far is
   reported before the error. If that's nothing, there's only the error.

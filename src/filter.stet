@@ -90,9 +90,10 @@ pub fn Filter.set_palette(edit self, palette: Palette) {
   @ink = Ink.new(palette, @ink.pen)
 }
 
-// The row and the column count from 1.
-pub fn Filter.set_cursor(edit self, row: u16, column: u16) {
-  @screen.move_to(Int(row) - 1, Int(column) - 1)
+// Takes where the run begins, if the terminal has said. The row and the column count from 1.
+pub fn Filter.set_cursor(edit self, position: (u16, u16)?) {
+  (row, column) = position else return @screen.lose_place()
+  @screen.start_at(Int(row) - 1, Int(column) - 1)
 }
 
 pub fn Filter.resize(edit self, columns: Length, rows: Length) {
@@ -336,7 +337,7 @@ fn Filter.handle_character(edit self, character: Char) {
 
   match characters.treatment(character, @previous, @accent_room) {
     :print(printable) => @show_text(@charsets.translate(printable), printable)
-    :obey(control) => @draw(:control(control))
+    :obey(control) => @obey(:control(control))
     :shift(to_second) => @charsets.apply(:shift(to_second))
     :mark(kind) =>
       @show_marker(kind, markers.for_character(character), unicode.char_width(character))
@@ -351,10 +352,7 @@ fn Filter.handle_sequence(edit self, sequence: [u8]) {
 
   for verdict in policy.judge(sequence) {
     match verdict {
-      :draw(command) => {
-        for first in @screen.clearing_commands(command) { @draw(first) }
-        @draw(command)
-      }
+      :draw(command) => @obey(command)
       :restyle(change) => {
         var pen = copy @ink.pen
         pen.apply(change)
@@ -392,6 +390,13 @@ fn Filter.answer(edit self, question: Question, sequence: [u8]) {
 }
 
 fn Filter.set_pen(edit self, pen: Pen) { @ink = Ink.new(@ink.palette, pen) }
+
+// Draws a command of the viewer's, with whatever has to come before it.
+fn Filter.obey(edit self, command: Command) {
+  for first in @screen.sparing_commands(command) { @draw(first) }
+  for first in @screen.clearing_commands(command) { @draw(first) }
+  @draw(@screen.safer_form(command))
+}
 
 fn Filter.draw(edit self, command: Command) {
   claim if command is not :switch(_, _) and not (old @screen).is_taken_over() {
@@ -537,7 +542,7 @@ fn Filter.print(edit self, character: Printable, ink: Ink, marker: Str = "") {
   claim @ink == old @ink
   claim @glyphs().size > (old self).glyphs().size and @glyphs().last()?.code == Int(character)
 
-  if @screen.would_pile_up(character) {
+  if @screen.needs_new_line(character) {
     @draw(:control(:carriage_return))
     @draw(:control(:line_feed))
   } else if @screen.would_split(character) {

@@ -47,6 +47,21 @@ test "a cursor that was saved is followed through the undoing of a region" {
   expect pane.push(filter.take_output() + "\u{1b}[6n".bytes) == filter.answered()
 }
 
+test "earlier text stays on the screen unless the viewer reaches for it" {
+  text = each(
+    "_\u{8}u\tnaïve 😀\u{1b}[0K\r\n",
+    "{"a “long” line, 日本。".repeat(9)}\r\n",
+    "\r\none\r\n\u{1b}[1A\u{1b}[0Jtwo\u{1b}[24;1H",
+    "\u{1b}[?1049h\u{1b}[1;1H\u{1b}[2J",
+    "{"line\r\n".repeat(24)}\u{1b}[1;1H",
+  )
+
+  var filter = Filter.new(80, 24, 20)
+  filter.set_cursor((7, each(1, 6)))
+  filter.push(text)
+  expect filter.take_output().utf8() == text
+}
+
 test "colors pass, and are turned off at the end" {
   expect sent("\u{1b}[1;31mred\u{1b}[m plain \u{1b}[32mgreen\r\n")
     == "\u{1b}[1m\u{1b}[31mred\u{1b}[0m plain \u{1b}[32mgreen\r\n\u{1b}[0m"

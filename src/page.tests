@@ -332,7 +332,10 @@ test "whatever is drawn, all that was printed before the run is kept as it was" 
   earlier = List.filled_by(count - 1, number => "line {number}")
   label = if has_label { "name:" } else { "" }
   _ = pane.push((earlier + ["{label}"]).join("\r\n"))
-  if has_label or not is_late { filter.set_cursor(u16(min(count, 6)), u16(label.size + 1)) }
+
+  // Only the terminal's reply can show that there's a label.
+  reply = (u16(min(count, 6)), u16(label.size + 1))
+  filter.set_cursor(if has_label or not is_late { reply } else { none })
   for deed in deeds {
     if deed is :height(rows) {
       pane.resize(8, rows)

@@ -1,6 +1,6 @@
 // Follows the real terminal's cursor, modes and text, and keeps it from doing what can't be
 // followed.
-part signs
+part earlier, signs
 
 import unicode
 import ./drawing { Change, Command, Count, Mode, Motion, Part }
@@ -28,6 +28,8 @@ pub type Screen {
   changed_modes: List<Mode> = [],
   page: Page,
   waiting_markers: Text = "",  // of the hidden characters whose sign is on the cursor's cell
+  earlier: Earlier = Earlier {},
+  may_lag: Bool = false,  // whether the terminal may have given some character fewer columns
 }
 
 pub fn Screen.new(columns: Length, rows: Length) -> Screen {
@@ -41,7 +43,8 @@ pub fn Screen.resize(edit self, columns: Length, rows: Length) -> List<Command> 
   commands = @undoing_region()
   (@columns, @rows, @top, @bottom) = (columns, rows, 0, rows - 1)
   @page.resize(columns, rows, @cursor.row)
-  @move_to(@cursor.row, @cursor.column)
+  @lose_place()  // A terminal may rewrap its lines, or bring some back from its scrollback.
+  @fit_cursor(@cursor)
   @waiting_markers.clear()
   if commands.has(:save_cursor) and @saved is not none { @saved = @cursor }
   commands
@@ -55,9 +58,15 @@ pub fn Screen.has_erased(self) -> Bool { @page.has_erased() }
 pub fn Screen.take_erased(edit self) -> List<Text> { @page.take_erased() }
 
 // A terminal stops its cursor at the edges.
-pub fn Screen.move_to(edit self, row: Int, column: Int) {
+fn Screen.move_to(edit self, row: Int, column: Int) {
   @cursor = Position { row: row.clamp(0, @rows - 1), column: column.clamp(0, @columns - 1) }
   @is_line_full = false
+}
+
+// Takes a position from before a resize. A shorter window drops rows from the top to keep it.
+fn Screen.fit_cursor(edit self, position: Position) {
+  @move_to(position.row, position.column)
+  if not @is_taken_over() { @earlier.rows -= position.row - @cursor.row }
 }
 
 fn Screen.is_on(self, mode: Mode) -> Bool { @changed_modes.has(mode) != mode.starts_on }
@@ -122,15 +131,19 @@ fn Screen.undoing_region(self) -> List<Command> {
 // Returns the commands that put the cursor on a fresh line, below all of the viewer's text.
 pub fn Screen.leaving_commands(self) -> List<Command> {
   last = @page.last_row_with_text() else -1
-  if last < @cursor.row and @cursor.column == 0 { return [] }
+  if last < @cursor.row and @cursor.column == 0 and not @shares_row() { return [] }
   line_feeds = List.filled(max(last - @cursor.row, 0) + 1, Command.control(:line_feed))
   [Command.control(:carriage_return)] + line_feeds
 }
 
-// Whether a character past the line's end would land on another. It does if wrapping is off, and
-// tmux doesn't insert one that wraps.
-pub fn Screen.would_pile_up(self, character: Char) -> Bool {
-  (not @is_on(:wrapping) or @is_on(:inserting)) and @is_past_edge(@width(character))
+// Whether a line's end has to be sent first, since the character would land on earlier text or
+// might not wrap. It doesn't if wrapping is off, and tmux doesn't insert one that wraps.
+pub fn Screen.needs_new_line(self, character: Char) -> Bool {
+  if @is_on_earlier_text() { return true }
+
+  // Counting a wrap that didn't happen would make an earlier row seem to be the viewer's.
+  is_doubtful = @is_near_earlier_text() and (@may_lag or not has_settled_width(character))
+  (is_doubtful or not @is_on(:wrapping) or @is_on(:inserting)) and @is_past_edge(@width(character))
 }
 
 // Whether the character would be inserted between the halves of a wide one.
@@ -152,9 +165,10 @@ fn Screen.column_before_cursor(self) -> Size? {
   if @is_line_full { @cursor.column } else { Size.of(@cursor.column - 1) }
 }
 
-// Takes a character that wouldn't pile up. If it's a blank in place of a hidden character, `marker`
-// is that one's.
+// Takes a character that needs no new line. If it's a blank in place of a hidden character,
+// `marker` is that one's.
 pub fn Screen.print(edit self, character: Char, marker: Str = "") {
+  if not has_settled_width(character) { @may_lag = true }
   width = @width(character)
   if width == 0 {
     if @column_before_cursor() is some(column) { @page.add_accent(@cursor.row, column, character) }
@@ -210,6 +224,7 @@ pub fn Screen.apply(edit self, command: Command) {
 }
 
 fn Screen.line_feed(edit self) {
+  if @is_near_earlier_text() { @follow_earlier_text() }
   if @cursor.row != @bottom { return @move(:down, 1) }
   if @has_region() or @is_on(:alternate_screen) {
     @page.scroll_up(@top, @bottom, 1)
@@ -276,7 +291,7 @@ fn Screen.switch(edit self, mode: Mode, is_on: Bool) {
   if is_on {
     @main_cursor = @cursor
   } else {
-    @move_to(@main_cursor.row, @main_cursor.column)
+    @fit_cursor(@main_cursor)
     @page.erase_rows(0, @rows)
   }
 

@@ -50,7 +50,7 @@ test "the cursor is where another terminal emulator puts it" (steps: List<Step>)
     }
 
     for character in step.text().chars {
-      if screen.would_pile_up(character) {
+      if screen.needs_new_line(character) {
         for control in [drawing.Control.carriage_return, :line_feed] {
           screen.apply(:control(control))
           output.draw(:control(control))

@@ -140,6 +140,27 @@ def test_more_pages():
         window.press("q", CLEAN)
 
 
+def test_viewers_page_below_earlier_lines_as_they_do_without_the_relay():
+    start = "seq -f 'earlier %g' 9;"
+    for viewer, prompt, turns in (
+        ("less -X plain.txt", "plain.txt", (("j", "23 is plain\n:"), ("k", "22 is plain\n:"), ("G", "(END)"))),
+        ("less -X numbers.txt", "numbers.txt", (("/9", "\n/9"), ("Enter", "31\n:"), ("g", "23\n:"))),
+        ("less -Xc numbers.txt", "numbers.txt", ((" ", "46\n:"),)),
+        ("more -c numbers.txt", "--More--", ((" ", "46\n--More--"),)),
+        ("more -p numbers.txt", "--More--", ((" ", "46\n--More--"),)),
+    ):
+        with Window(f"{start} {viewer}") as bare, Window(f'{start} "$PROGRAM" {viewer}') as window:
+            for each in bare, window:
+                each.expect(prompt)
+            assert window.rows() == bare.rows(), window.rows()
+            for keys, text in turns:
+                for each in bare, window:
+                    each.press(keys, text)
+                assert window.rows() == bare.rows(), window.rows()
+            window.press("q", CLEAN)
+            assert window.lines()[:9] == [f"earlier {number}" for number in range(1, 10)], window.lines()
+
+
 def test_a_question_in_a_file_presses_no_keys_in_a_pager():
     for pager, question, prompt in ("more", "\033[c", "--More--"), ("less -r", "\033[6n", "asks.txt"):
         lines = [f"line {number}" for number in range(2, 201)]
@@ -278,6 +299,12 @@ def test_whatever_is_drawn_each_letter_ends_up_in_tmux_or_in_the_report():
     assert not lost, (len(lost), min(lost, key=len))
 
 
+def test_a_wrap_that_tmux_leaves_out_is_no_way_to_an_earlier_line():
+    drawings = "\U0001ccf0" * 11 + "\033[A\033[2K", "x" * 10 + "\U0001ccf0\033[A\033[2K"
+    for drawn, shown, _ in drawn_in_tmux(drawings, "one\ntwo\n"):
+        assert shown.startswith("one\ntwo\n"), (drawn, shown)
+
+
 def test_whatever_is_drawn_tmux_keeps_what_was_printed_before():
     generator = random.Random(2)
 
@@ -285,7 +312,7 @@ def test_whatever_is_drawn_tmux_keeps_what_was_printed_before():
         # tmux gives these fewer columns than the relay does.
         narrower = generator.choice(("", "\U0001ccf0", "\u05d0\u200d")) * generator.randint(1, 25)
         back = generator.choice(("", "\b", "\033[D", "\033[A", "\033M", "\b\033[A")) * generator.randint(1, 3)
-        return f"{'x' * generator.choice((0, 0, 11))}{narrower}{back}{random_drawing(generator)}"
+        return f"{'x' * generator.choice((0, 0, 10, 11))}{narrower}{back}{random_drawing(generator)}"
 
     for earlier in "one\ntwo\n", "one\nname:", "1\n2\n3\n4\n5\n6\n":
         for drawn, shown, _ in drawn_in_tmux((drawing() for _ in range(200)), earlier):
