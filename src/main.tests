@@ -45,6 +45,24 @@ test "a page that's drawn again and erased is reported only if it wasn't read" {
   })
 }
 
+test "with piped output, a file can't reach a report or set a scrolling region" {
+  (printed, shown, reported) = each(
+    ("\u{1b}[6A\u{1b}[JThe mayor spoke.\r\n", "The mayor spoke.\r\n", "<ESC>[6A"),
+    (
+      "He said \u{1b}]52;c;aGk=\u{7}no.\r\n\u{1b}[1;24r\u{1b}[99H",
+      "He said no.\r\n",
+      "safeview: 3 things were",
+    ),
+    ("The end.\r\n\u{1b}[?1049h", "The end.\r\n", "<ESC>[?1049h"),
+  )
+
+  with_viewer([:stdout(printed)], 0, () => {
+    result = run_command("viewer")
+    expect (result.exit_code, result.stdout) == (0, shown)
+    expect result.stderr.contains(reported)
+  })
+}
+
 test "markers are spelled out for a viewer that hasn't taken over the screen" {
   with_viewer([:stdout("pay \u{202e}001\u{202c} now\r\n")], 0, () => {
     result = run_command("viewer")

@@ -46,11 +46,11 @@ class Window:
 
     count = 0
 
-    def __init__(self, command):
+    def __init__(self, command, rows=24):
         Window.count += 1
         self.socket = f"socket{Window.count}"
         self.tmux("start", ";", "set", "-s", "set-clipboard", "on", ";",
-                  "new", "-d", "-x", "80", "-y", "24", f"{command}; sleep 60")
+                  "new", "-d", "-x", "80", "-y", str(rows), f"{command}; sleep 60")
 
     def tmux(self, *arguments):
         command = ["tmux", "-u", "-f", "/dev/null", "-S", self.socket, *arguments]
@@ -240,6 +240,16 @@ def test_a_scrolling_region_is_undone_even_if_the_window_changed_its_width():
         window.tmux("resize-window", "-x", "70", "-y", "24")
         window.expect(CLEAN)
         assert window.tmux("display", "-p", "#{scroll_region_upper} #{scroll_region_lower}") == "0 23\n"
+
+
+def test_no_scrolling_region_is_left_in_a_window_of_unknown_size():
+    with open("a.txt", "w") as story:
+        story.write("He said \033]52;c;aGk=\007no.\n\033[1;24r\033[99H")
+    for command in '"$PROGRAM" cat a.txt | tee log', 'stty rows 0 cols 0; "$PROGRAM" cat a.txt':
+        with Window(f"{command}; echo ended", rows=40) as window:
+            screen = window.expect("ended")
+            assert window.tmux("display", "-p", "#{scroll_region_upper} #{scroll_region_lower}") == "0 39\n"
+            assert "  <ESC>]52;c;aGk=<BEL>\n" in screen and "blocked or exposed.\n" in screen, screen
 
 
 def drawn_in_tmux(drawings, earlier=""):
