@@ -574,6 +574,21 @@ test "whatever happens, each setting is undone at the end" (events: List<Event>)
   expect report.render(filter.journal).utf8_lossy().ends_with(".\n")
 }
 
+test "whatever size the relay takes the window for, all of it scrolls afterward" (
+  rows: Tiny,
+  regions: List<(Tiny, Tiny, Event)>,
+) {
+  var filter = Filter.new(8, rows, 20), pane = tui.Pane.new(8, 9, 0)
+  for (top, bottom, event) in regions {
+    filter.push("\u{1b}[{top};{bottom}r")
+    filter.play(event)
+  }
+
+  filter.finish()
+  _ = pane.push(filter.take_output())
+  expect pane.push("\u{1b}[H\u{1b}[9B\u{1b}[6n\u{1b}[9A\u{1b}[6n") == "\u{1b}[9;1R\u{1b}[1;1R"
+}
+
 test "whatever happens, the report begins below all of the viewer's text" (events: List<Event>) {
   var filter = Filter.new(8, 4, 20), pane = tui.Pane.new(8, 4, 0)
 

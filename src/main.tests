@@ -1,6 +1,8 @@
 // These tests run the real main on a simulated machine, with a viewer that follows a script.
 import exec { Script, ScriptStep }
+import extra/tui
 import server/scenarios { HostProcess, becomes_true, run_command, start_command }
+import ./drawing
 
 with scenarios
 
@@ -60,6 +62,28 @@ test "with piped output, a file can't reach a report or set a scrolling region" 
     result = run_command("viewer")
     expect (result.exit_code, result.stdout) == (0, shown)
     expect result.stderr.contains(reported)
+  })
+}
+
+// A pipe may lead to a terminal of any size, at any time, with anything on its other rows.
+test "whatever is drawn, piped output leaves its row only at a line's end" (
+  commands: List<drawing.Command>,
+) {
+  var printed = output.Output.new()
+  for command in commands {
+    if command is not :control(:line_feed) { printed.draw(command) }
+  }
+
+  with_viewer([:stdout(printed.take_bytes().utf8_lossy())], 0, () => {
+    var pane = tui.Pane.new(100, 3, 0)
+    _ = pane.push("above\u{1b}7\r\n\r\nbelow\u{1b}[2H")
+    for byte in run_command("viewer").stdout.trim_suffix("\n").bytes {
+      _ = pane.push([byte])
+      expect [0, 2].map(row => "{pane.row(row).map(run => run.text).join("").trim_end()}")
+        == ["above", "below"]
+    }
+
+    expect pane.push("\r\u{1b}[6n\n\u{1b}[6n") == "\u{1b}[2;1R\u{1b}[3;1R"
   })
 }
 
