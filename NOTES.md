@@ -47,6 +47,9 @@
 17. No file can erase or write over a report, or anything else that was before the cursor when its
     run began. It's still on the screen or in the scrollback afterward, unchanged. This holds on a
     terminal that gives its size, replies in time and has an alternate screen.
+18. Output that isn't a terminal has no sequence that could reach or change another row, set a
+    scrolling region or switch screens. Each one that the viewer prints is one finding.
+19. No scrolling region is left set, even if the terminal gives no size or the wrong one.
 
 ## Other rules
 - A blocked sequence leaves no mark on the screen, so the viewer's layout is kept. Invisible
@@ -109,6 +112,8 @@
   viewers make are named in one line of the report, and don't count as suspicious.
 - Piped input is the viewer's data, and keys then come from the terminal. If the output isn't a
   terminal, the viewer gets 80 columns, 24 rows and no keys, and its lines end with CR LF.
+- In output that isn't a terminal, `ESC D`, `ESC E` and restoring the cursor count as reaching another
+  row. Saving the cursor doesn't. If a list of modes switches screens, its other modes still pass.
 - Earlier text stays where it is until the viewer does something that could reach it, such as moving
   up to it, clearing the screen or setting a scrolling region. It's then scrolled into the scrollback
   first, which isn't a finding. After a resize, or if the terminal hasn't said where its cursor is,

@@ -34,6 +34,7 @@ pub type Filter {
   output: Output = Output.new(),
   pub readonly journal: Journal,
   fallback: Fallback,
+  pub readonly is_piped: Bool,       // whether the output isn't a terminal
   pub readonly held: List<u8> = [],  // the start of a sequence or a character that hasn't ended
   last_bytes: List<u8> = [],         // the last three before those
   ink: Ink = Ink.plain(),
@@ -78,10 +79,16 @@ pub fn Filter.new(
   rows: Length,
   limit_per_kind: Size,
   fallback: Fallback = :stray,
+  is_piped: Bool = false,
 ) -> Filter {
   claim result.fallback == fallback
 
-  Filter { journal: Journal.new(limit_per_kind), fallback, screen: Screen.new(columns, rows) }
+  Filter {
+    journal: Journal.new(limit_per_kind),
+    fallback,
+    is_piped,
+    screen: Screen.new(columns, rows),
+  }
 }
 
 pub fn Filter.set_palette(edit self, palette: Palette) {
@@ -346,11 +353,11 @@ fn Filter.handle_character(edit self, character: Char) {
 }
 
 fn Filter.handle_sequence(edit self, sequence: [u8]) {
-  claim every verdict in policy.judge(sequence) {
+  claim every verdict in (old self).judge(sequence) {
     if verdict is :block(kind) { @journal.has(kind, markers.spell_out(sequence)) }
   }
 
-  for verdict in policy.judge(sequence) {
+  for verdict in @judge(sequence) {
     match verdict {
       :draw(command) => @obey(command)
       :restyle(change) => {
@@ -365,6 +372,14 @@ fn Filter.handle_sequence(edit self, sequence: [u8]) {
       :block(kind) => @journal.add_removed(kind, markers.spell_out(sequence))
     }
   }
+}
+
+fn Filter.judge(self, sequence: [u8]) -> List<policy.Verdict> {
+  // A pipe lets off nothing that's blocked on a terminal.
+  claim every verdict in policy.judge(sequence) { verdict is not :block(_) or result.has(verdict) }
+
+  verdicts = policy.judge(sequence)
+  if @is_piped { policy.for_pipe(verdicts) } else { verdicts }
 }
 
 // Prints the last character again. A viewer only does that within one line.

@@ -62,6 +62,27 @@ test "earlier text stays on the screen unless the viewer reaches for it" {
   expect filter.take_output().utf8() == text
 }
 
+// Returns what a pipe is sent for a sequence, and how many findings there are.
+fn piped(sequence: Str) -> (Text, Int) {
+  var filter = Filter.new(80, 24, 20, is_piped: true)
+  filter.push(sequence)
+  output = filter.take_output().utf8_lossy()
+  filter.finish()
+  (output, filter.journal.total())
+}
+
+test "in a pipe, each sequence that could reach another row is one finding" {
+  others = "8 D E M [u [A [B [E [F [d [H [f [J [1J [2J [L [M [S [T [r [?47h [?1049l [?1049;47;3h"
+  expect piped("\u{1b}{each(others.words().list())}") == ("", 1)
+  expect piped("\u{1b}[?1049;25l") == ("\u{1b}[?25l", 1)
+}
+
+test "in a pipe, drawing within the row passes" {
+  within = "7 = [2C [2D [2G [1Z [0K [1K [2K [2@ [2P [2X [4h [?7l [?25l"
+  sequence = "\u{1b}{each(within.words().list())}"
+  expect piped(sequence) == (sequence, 0)
+}
+
 test "colors pass, and are turned off at the end" {
   expect sent("\u{1b}[1;31mred\u{1b}[m plain \u{1b}[32mgreen\r\n")
     == "\u{1b}[1m\u{1b}[31mred\u{1b}[0m plain \u{1b}[32mgreen\r\n\u{1b}[0m"

@@ -127,7 +127,8 @@ fn main() -> u8 {
 
   viewer = exec.any_program(options.viewer.setting(), options.arguments.texts())
   (columns, rows) = relay.window_size()
-  var filter = Filter.new(columns, rows, options.limit, fallback)
+  is_piped = not Terminal.is_terminal(:output)
+  var filter = Filter.new(columns, rows, options.limit, fallback, is_piped)
   (ending, signal) = sockets.until_signal([:term, :int, :hup, :quit], 5s, () => {
     relay.run(viewer, edit filter)
   }) catch e {

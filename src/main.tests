@@ -27,6 +27,14 @@ test "the viewer gets its arguments, and its exit code is passed on" {
   })
 }
 
+// Returns what a terminal is sent after its replies, which ends with the report.
+fn shown_on_terminal() -> Text {
+  process = start_command("viewer", has_terminal: true)
+  process.type_text("\u{1b}[1;1R\u{1b}[?62c")
+  expect process.wait_for_exit(5s) == 0
+  "{process.terminal_output().trim_prefix(survey.questions)}"
+}
+
 const clear = "\u{1b}[H\u{1b}[2J"
 const clear_as_sent = "\u{1b}[1;1H\u{1b}[2J"
 
@@ -41,9 +49,14 @@ test "a page that's drawn again and erased is reported only if it wasn't read" {
 
   rest = "{clear}{second}\r\n{clear}three\r\n"
   with_viewer([:stdout("{first}\r\n"), :sleep(wait), :stdout(rest)], 0, () => {
-    result = run_command("viewer")
-    expect result.stdout == "{first}\r\n{clear_as_sent}{second}\r\n{clear_as_sent}three\r\n"
-    expect result.exit_code == 0 and result.stderr.contains(verdict)
+    drawn = "{first}\r\n{clear_as_sent}{second}\r\n{clear_as_sent}three\r\n"
+    expect shown_on_terminal().strip_prefix(drawn) is some(reported)
+      and reported.contains(verdict)
+      and not reported.contains("\u{1b}")
+
+    piped = run_command("viewer")
+    expect (piped.exit_code, piped.stdout) == (0, "{first}\r\n{second}\r\nthree\r\n")
+    expect piped.stderr.contains("safeview: 4 things were")
   })
 }
 
@@ -128,13 +141,16 @@ test "erased figures are reported even if they look just like a ruler" {
   })
 }
 
-test "a full-screen viewer's boxes and ruler aren't reported" {
+test "a full-screen viewer's boxes and ruler aren't reported, unless the output is piped" {
   page = "\u{1b}[?1049h\u{1b}(0lqqk\u{1b}(B\r\n250,500 5%\r          \rdone"
   with_viewer([:stdout(page), :sleep(2s), :stdout("\u{1b}[?1049l")], 0, () => {
-    result = run_command("viewer")
-    expect result.stdout
-      == "\u{1b}[?1049h┌──┐\r\n250,500 5%\r          \rdone\u{1b}[?1049l\u{1b}[0m"
-    expect result.exit_code == 0 and result.stderr.contains("nothing suspicious")
+    drawn = "┌──┐\r\n250,500 5%\r          \rdone"
+    expect shown_on_terminal().trim_end()
+      == "\u{1b}[?1049h{drawn}\u{1b}[?1049l\u{1b}[0msafeview: nothing suspicious was found."
+
+    piped = run_command("viewer")
+    expect (piped.exit_code, piped.stdout) == (0, "{drawn}\r\n")
+    expect piped.stderr.contains("safeview: 4 things were")
   })
 }
 

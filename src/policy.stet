@@ -46,6 +46,26 @@ pub fn judge(sequence: [u8]) -> List<Verdict> {
   }
 }
 
+// A pipe may lead to a terminal of any size, and get there after the report. So nothing can be
+// known of its other rows. Takes one sequence's verdicts, which make one finding at most.
+pub fn for_pipe(take verdicts: List<Verdict>) -> List<Verdict> {
+  if verdicts.all(keeps_to_row) { return verdicts }
+  verdicts.retain(keeps_to_row)
+  verdicts.push_unique(:block(:other_sequence))
+  verdicts
+}
+
+fn keeps_to_row(verdict: Verdict) -> Bool {
+  :draw(command) = verdict else return true
+  match command {
+    :move(motion, _) => motion is :right | :left | :to_column | :previous_tab
+    :change(change, _) => change is :insert_blanks | :delete_characters | :erase_characters
+    :switch(mode, _) => mode is not :alternate_screen
+    :erase_line(_) | :save_cursor => true
+    else => false
+  }
+}
+
 fn routine_request(sequence: [u8]) -> Routine? {
   match try sequence[1..].utf8() {
     "[22;0;0t" | "[22;0t" | "[22;1t" | "[22;2t" => :title_saving

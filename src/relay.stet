@@ -73,7 +73,7 @@ fn run_with_signals(
   (columns, rows) = window_size()
   filter.resize(columns, rows)
   filter.set_palette(inbox.survey.palette())
-  if Terminal.is_terminal(:output) { filter.set_cursor(inbox.survey.cursor) }
+  if not filter.is_piped { filter.set_cursor(inbox.survey.cursor) }
 
   child = start(viewer, viewer_input, columns, rows) catch e {
     _ = await_replies(keyboard, edit inbox)

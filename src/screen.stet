@@ -23,6 +23,7 @@ pub type Screen {
   is_line_full: Bool = false,  // whether the cursor is still on a last column that it has filled
   top: Size = 0,               // the first and last rows that scroll
   bottom: Size,
+  is_region_set: Bool = false,  // even one of all the rows, since the window may really be taller
   saved: Position? = none,
   main_cursor: Position = Position {},  // where the cursor was before the alternate screen
   changed_modes: List<Mode> = [],
@@ -42,6 +43,7 @@ pub fn Screen.resize(edit self, columns: Length, rows: Length) -> List<Command> 
   if (columns, rows) == (@columns, @rows) { return [] }
   commands = @undoing_region()
   (@columns, @rows, @top, @bottom) = (columns, rows, 0, rows - 1)
+  @is_region_set = false
   @page.resize(columns, rows, @cursor.row)
   @lose_place()  // A terminal may rewrap its lines, or bring some back from its scrollback.
   @fit_cursor(@cursor)
@@ -125,7 +127,7 @@ pub fn Screen.restoring_commands(self) -> List<Command> {
 
 // Setting the region moves the cursor.
 fn Screen.undoing_region(self) -> List<Command> {
-  if @has_region() { [:save_cursor, :scroll_within(1, none), :restore_cursor] } else { [] }
+  if @is_region_set { [:save_cursor, :scroll_within(1, none), :restore_cursor] } else { [] }
 }
 
 // Returns the commands that put the cursor on a fresh line, below all of the viewer's text.
@@ -215,6 +217,7 @@ pub fn Screen.apply(edit self, command: Command) {
     :erase_screen(part) => @erase_screen(part)
     :scroll_within(top, bottom) => {
       (@top, @bottom) = (top - 1, min(bottom else @rows, @rows) - 1)
+      @is_region_set = top > 1 or bottom is not none
       @move_to(0, 0)
     }
     :switch(mode, is_on) => @switch(mode, is_on)

@@ -22,7 +22,7 @@ class Terminal:
         self.master, self.slave = os.openpty()
         self.resize(24, 80)
         self.modes_at_start = termios.tcgetattr(self.slave)
-        self.received = b""
+        self.received = bytearray()
         self.matched = 0
         self.process = subprocess.Popen(
             [PROGRAM, *arguments],
