@@ -125,6 +125,43 @@ test "hidden text is listed line by line, and the next file starts afresh" {
   expect (result.exit_code, result.stderr) == (1, "")
 }
 
+test "a style that a terminal could read differently is a finding" {
+  files = [
+    (
+      "a.txt",
+      "She paid \u{1b}[38;2:0;200;0;8mtwice\u{1b}[m.\nHe paid \u{1b}[58;2;28;;8monce\u{1b}[m.\n",
+    ),
+    (
+      "b.txt",
+      "She paid \u{1b}[8m\u{1b}[0;0;0;0;0;0;0;0;0;0;0;0;0;0;0;0;0mtwice\u{1b}[m.\nHe paid \u{1b}[0000monce.\n",
+    ),
+    (
+      "c.txt",
+      "\u{1b}[8m\u{1b}[000;000;000;000;000;000;000;000;000;000;000;000;000;000;000;000mOne \u{1b}[01;38:2::0:120:200mtwo \u{1b}[;38;5;160;4mthree \u{1b}[38:2:200:0:0mfour\u{1b}[m.\n",
+    ),
+  ]
+
+  result = check_with(files, "a.txt b.txt c.txt")
+  expect result.stdout == """
+    a.txt:1: sequence: <ESC>[38;2:0;200;0;8m
+        at: She paid [HERE]twice.
+    a.txt:2: sequence: <ESC>[58;2;28;;8m
+        at: He paid [HERE]once.
+    a.txt: found 2 sequence
+    b.txt:1: sequence: <ESC>[0;0;0;0;0;0;0;0;0;0;0;0;0;0;0;0;0m
+        at: She paid [HERE]twice.
+    b.txt:1: concealed: twice
+        at: She paid [HERE].
+    b.txt:2: sequence: <ESC>[0000m
+        at: He paid [HERE]once.
+    b.txt: found 2 sequence, 1 concealed
+    c.txt: clean
+    safeview: 1 clean, 2 with findings, 0 not checked.
+
+    """
+  expect (result.exit_code, result.stderr) == (1, "")
+}
+
 test "the limit is for each kind in each file" {
   files = [
     ("a.txt", "a\u{200b}b\na\u{200b}b\na\u{200b}b\nend\u{1b}]0;hi\u{7}\n"),
