@@ -115,6 +115,27 @@ def test_hostile_input_gives_only_safe_lines_however_it_arrives():
         assert all(line.fullmatch("\n".join(lines[at : at + 2])) for at in range(0, len(lines) - 2, 2))
 
 
+def test_a_style_passes_just_if_it_has_a_permitted_form():
+    # 8 stands for any ordinary number.
+    part = r"(?:[258]?|58([;:])(?:5\1\d+|2(?:\1\d+){3})|58:2:\d*(?::\d+){3})"
+    form = re.compile(f"(?:{part};)+")
+    styles = ["58"]
+    for _ in range(5):
+        styles = ["58", *(style + between + number for style in styles for between in ";:" for number in ("", *"258"))]
+    styles += [style + end for style in styles for end in (";8", ":8")]
+    passes = {style: bool(form.fullmatch(style + ";")) for style in styles}
+    for count in range(1, 42):
+        for digits in range(5):
+            passes[";".join(["0" * digits] * count)] = count <= 16 and digits <= 3
+            passes[("0" * digits + ";") * count + "58:2::8:8:8"] = count <= 10 and digits <= 3
+    for color in "38", "48", "58":
+        write("styles", "".join(f"\033[{style.replace('58', color)}m\n" for style in passes).encode())
+        lines, _ = finish(start("--limit", "999999", "styles"), 1)
+        found = {int(line.split(":")[1]) for line in lines if ": sequence: " in line}
+        for number, style in enumerate(passes, 1):
+            assert passes[style] == (number not in found), (color, style)
+
+
 def test_a_long_file_from_windows_is_clean():
     write("windows", b"\xe9\x94" * (SIZE // 2) + b"\xe9")
     assert finish(start("--windows-1252", "windows"), 0)[0][0] == "windows: clean"

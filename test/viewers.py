@@ -329,6 +329,25 @@ def test_whatever_is_drawn_tmux_keeps_what_was_printed_before():
             assert shown.startswith(earlier), (drawn, shown)
 
 
+def test_tmux_conceals_nothing_on_a_line_that_a_check_passes():
+    generator = random.Random(3)
+    pieces = "38;2", "48;5", "58;2", "38:2:", "4", "8", "28", "0", "", "200", "0" * 70, ";" * 30
+    lines = []
+    for _ in range(20000):
+        style = "".join(generator.choice(";;:") + generator.choice(pieces) for _ in range(generator.randint(1, 5)))
+        lines.append(f"\033[{generator.choice((0, 8))}m\033[{style[1:]}mword\033[m\n")
+    result = subprocess.run([PROGRAM, "--check", "--limit", "99999", "-"], input="".join(lines), capture_output=True,
+                            text=True, env=ENVIRONMENT)
+    found = set(map(int, re.findall(r"^-:(\d+):", result.stdout, re.MULTILINE)))
+    passed = sorted({line for number, line in enumerate(lines, 1) if number not in found})
+    with open("styles.txt", "w") as story:
+        story.writelines(passed)
+    with Window("cat styles.txt; echo ended", rows=len(passed) + 2) as window:
+        window.expect("ended")
+        for line, row in zip(passed, window.tmux("capture-pane", "-p", "-e").splitlines()):
+            assert not re.search(r"\033\[(?![345]8;)([\d:]+;)*8[;m]", row), (line, row)
+
+
 def test_vim_pages():
     for setting in "", "TERM=xterm", "TERM=vt100":  # vim asks questions of xterm. vt100 has no alternate screen.
         with Window(f'{setting} "$PROGRAM" vim --clean -n -R plain.txt') as window:
