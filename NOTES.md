@@ -50,6 +50,9 @@
 18. Output that isn't a terminal has no sequence that could reach or change another row, set a
     scrolling region or switch screens. Each one that the viewer prints is one finding.
 19. No scrolling region is left set, even if the terminal gives no size or the wrong one.
+20. A style passes only if it has at most 16 numbers, counting empty ones, of at most three digits
+    each, and each color has all its numbers, with only semicolons or only colons between them.
+    `38:2::R:G:B` passes. Any other changes no style and is a finding, in a viewer and in a check.
 
 ## Other rules
 - A blocked sequence leaves no mark on the screen, so the viewer's layout is kept. Invisible

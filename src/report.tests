@@ -48,6 +48,12 @@ test "a question or a repeat that's refused is reported" {
   expect report_for("a\u{1b}[9999b").contains("  <ESC>[9999b\n")
 }
 
+test "a style that terminals differ on is reported, and changes nothing" {
+  style = each("38;2:0;200;0;28", "58;2;28;;0", "0;".repeat(16), "0000")
+  report = report_for("\u{1b}[8m\u{1b}[{style}mtwice")
+  expect report.contains("drawing\n  <ESC>[{style}m\n") and report.contains("concealed\n  twice\n")
+}
+
 test "a line that's written over is reported where that happened" {
   expect report_for("pay 10\rpay 900 now\r\n").contains("at: pay 10 pay [HERE]900 now\n")
 }

@@ -48,10 +48,16 @@ pub fn Pen.apply(edit self, change: PenChange) {
   }
 }
 
-// Reads parameters such as "1;38;5;208" or "38:2::255:0:0", or returns none if they're malformed.
+// Some terminals ignore a longer style, or its end.
+const max_numbers = 16
+const max_digits = 3
+
+// Reads parameters such as "1;38;5;208" or "38:2::255:0:0". It returns none if they're malformed,
+// or if terminals could differ on what they mean.
 pub fn parse_changes(parameters: [u8]) -> List<PenChange>? {
-  var groups = List<List<u8>>()
+  var groups = List<List<u8?>>()
   for group in parameters.split(';') { groups.push(try numbers_in(group)) }
+  if groups.sum(group => group.size) > max_numbers { return none }
 
   var changes = List<PenChange>(), at = 0
   while at < groups.size {
@@ -59,18 +65,22 @@ pub fn parse_changes(parameters: [u8]) -> List<PenChange>? {
     at += 1
 
     // The older form of a color has semicolons where the standard's has colons.
-    if group is [38 | 48 | 58] {
-      size = if (try groups.get(at)) is [5] { 2 } else { 4 }
-      for next in try groups.slice(at, at + size) { group.extend(next) }
+    if group is [some(38 | 48 | 58)] {
+      size = if (try groups.get(at)) is [some(5)] { 2 } else { 4 }
+      for next in try groups.slice(at, at + size) {
+        [number] = next else return none
+        group.push(number)
+      }
+
       at += size
     }
 
     match group {
-      [38, ..] => changes.push(:foreground(try color_from(group[1..])))
-      [48, ..] => changes.push(:background(try color_from(group[1..])))
-      [58, ..] => _ = try color_from(group[1..])  // This is the underline's color.
-      [4, shape] => changes.push(:code(if shape == 0 { 24 } else { 4 }))
-      [code] => changes.push(:code(code))
+      [some(38), ..] => changes.push(:foreground(try color_from(group[1..])))
+      [some(48), ..] => changes.push(:background(try color_from(group[1..])))
+      [some(58), ..] => _ = try color_from(group[1..])  // This is the underline's color.
+      [some(4), shape] => changes.push(:code(if shape is none | some(0) { 24 } else { 4 }))
+      [code] => changes.push(:code(code else 0))
       else => return none
     }
   }
@@ -78,19 +88,22 @@ pub fn parse_changes(parameters: [u8]) -> List<PenChange>? {
   changes
 }
 
-fn numbers_in(group: [u8]) -> List<u8>? {
-  var numbers = List<u8>()
+// A number that's left out is none.
+fn numbers_in(group: [u8]) -> List<u8?>? {
+  var numbers = List<u8?>()
   for part in group.split(':') {
-    numbers.push(if part.is_empty() { 0 } else { try u8.of(try part.parse_digits(10)) })
+    if part.size > max_digits { return none }
+    numbers.push(if part.is_empty() { none } else { try u8.of(try part.parse_digits(10)) })
   }
 
   numbers
 }
 
-fn color_from(numbers: [u8]) -> Color? {
+fn color_from(numbers: [u8?]) -> Color? {
   match numbers {
-    [5, index] => :indexed(index)
-    [2, red, green, blue] | [2, _, red, green, blue] => :direct(Rgb { red, green, blue })
+    [some(5), index] => :indexed(try index)
+    [some(2), red, green, blue] | [some(2), _, red, green, blue] =>
+      :direct(Rgb { red: try red, green: try green, blue: try blue })
     else => none
   }
 }
