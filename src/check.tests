@@ -215,6 +215,27 @@ test "what follows the first path is a path too" {
     .starts_with("a: clean\n--limit: clean\n")
 }
 
+const hostile = "He said \u{1b}]52;c;aGk=\u{7}no.\n"
+
+test "a check is refused if a file's name would be taken for something else" {
+  (name, arguments) = each(
+    ("--help", "--help ok.txt"),
+    ("--windows-1252", "--windows-1252 ok.txt"),
+    ("-", "-- - ok.txt"),
+  )
+
+  result = check_with([(name, hostile), ("ok.txt", "fine\n")], arguments)
+  expect (result.exit_code, result.stdout) == (2, "") and result.stderr.contains("./")
+}
+
+test "such a file is checked if it's named plainly" {
+  expect check_with([("-", hostile), ("--help", "fine\n")], "--limit 0 -- ./- --help")
+    == CommandResult {
+      exit_code: 1,
+      stdout: "./-: found 1 clipboard (1 not listed)\n--help: clean\nsafeview: 1 clean, 1 with findings, 0 not checked.\n",
+    }
+}
+
 test "a check is refused in a locale that isn't UTF-8" {
   with_files([("a", "")], () => {
     result = run_command("LC_ALL=en_US --check a")
