@@ -236,6 +236,20 @@ test "such a file is checked if it's named plainly" {
     }
 }
 
+const odd_names = "- -- -h --help --check --limit --limit=0 --windows-1252 -x 0 a"
+
+test "whatever files are named, a check that names them all reads each one or is refused" {
+  names = [each(odd_names.words().list()), each(odd_names.words().list()), "z"]
+  files = names.map(name => (name, hostile))
+  result = check_with(files, "{each("", "-- ", "--limit 1 ")}{names.join(" ")}")
+  if result.exit_code == 2 {
+    expect result.stdout == "" and result.stderr.contains("./")
+  } else {
+    expect result.exit_code == 1
+    expect result.stdout.ends_with("safeview: 0 clean, 3 with findings, 0 not checked.\n")
+  }
+}
+
 test "a check is refused in a locale that isn't UTF-8" {
   with_files([("a", "")], () => {
     result = run_command("LC_ALL=en_US --check a")
