@@ -53,6 +53,9 @@
 20. A style passes only if it has at most 16 numbers, counting empty ones, of at most three digits
     each, and each color has all its numbers, with only semicolons or only colons between them.
     `38:2::R:G:B` passes. Any other changes no style and is a finding, in a viewer and in a check.
+21. A check never exits with 0 because a file's name was taken for something else. If an argument
+    after `--check` would be taken as an option, `--` or standard input, and anything in the current
+    folder has that name, even a broken link, the check is refused.
 
 ## Other rules
 - A blocked sequence leaves no mark on the screen, so the viewer's layout is kept. Invisible
@@ -147,3 +150,5 @@
 - A folder has a line of its own only if it can't be read, so an empty one adds nothing. A path
   that's named twice is checked twice, and a second `-` gets what's left of standard input.
 - If output is lost, the check stops there.
+- The number after `--limit` is never taken for a file's name. If looking for a name in the current
+  folder fails, the exit code is 125, unless I may not look in that folder at all.

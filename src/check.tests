@@ -250,6 +250,26 @@ test "whatever files are named, a check that names them all reads each one or is
   }
 }
 
+test "a name is no reason to refuse unless it would be misread after --check" {
+  (name, arguments) = each(
+    ("--check", "--check a"),
+    ("--windows-1252", "--windows-1252 --check a"),
+    ("5", "--check --limit 5 a"),
+    ("--", "--check a --"),
+    ("--help", "--check -"),
+    ("-", "--check --help"),
+  )
+
+  with_files([(name, ""), ("a", "")], () => { expect run_command(arguments).exit_code == 0 })
+}
+
+test "a viewer's own --check is left to it" {
+  with_files([("-", "")], () => {
+    Exec.only_scripts = true
+    expect run_command("absent --check -").exit_code == 127
+  })
+}
+
 test "a check is refused in a locale that isn't UTF-8" {
   with_files([("a", "")], () => {
     result = run_command("LC_ALL=en_US --check a")

@@ -5,6 +5,7 @@ import io
 import sockets
 import system
 import terminal
+import ./arguments
 import ./check
 import ./examiner { Examiner }
 import ./filter { Filter }
@@ -36,10 +37,13 @@ claim before Stderr.write(bytes) { is_safe(bytes) }
 claim before cli.read { not exec.start called }
 claim before cli.report { not exec.start called }
 
+// No option is obeyed, not even --help, while it could be the name of a file that's to be checked.
+claim before cli.read { arguments.find_ambiguous returned none }
+
 // There's no other way to reach the terminal, such as the log, /dev/tty or another program.
 claim never uses Stdout except [io.write_stdout, cli.read, cli.report]
 claim never uses Log except [Stderr.write, cli.report]
-claim never uses files except [exec.start, check.run]
+claim never uses files except [exec.start, check.run, arguments.find_ambiguous]
 claim never uses Terminal.set_exit_sequence
 claim never uses Exec.standard_stream except [terminal.take_over_input]
 claim never uses Exec.spawn except [exec.start]
@@ -96,7 +100,9 @@ data Options {
 
 Options is cli.Cli { viewer as "VIEWER", arguments as "ARGUMENT" }
 
-// The exit codes are those of env and timeout, so that they're seldom taken for a viewer's.
+const wrong_usage: u8 = 2
+
+// These exit codes are those of env and timeout, so that they're seldom taken for a viewer's.
 const relay_failed: u8 = 125
 const not_runnable: u8 = 126
 const not_found: u8 = 127
@@ -109,6 +115,17 @@ fn main() -> u8 {
   // A report that's lost is a failure, though a signal's exit code comes first.
   claim if relay.run returned _ and Stderr.write returned :failed(_) {
     result == 125 or result > 128
+  }
+
+  ambiguous = arguments.find_ambiguous(Env.args()) catch e {
+    return complain(relay_failed, "safeview: can't tell whether an argument names a file: {e}")
+  }
+
+  if ambiguous is some(name) {
+    return complain(
+      wrong_usage,
+      "safeview: something here is named {name}, and wouldn't be checked. Put ./ before each path, as in ./*",
+    )
   }
 
   options = cli.read<Options>("safeview") catch e { return cli.report(e) }

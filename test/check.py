@@ -54,6 +54,16 @@ def test_a_pipe_or_a_device_is_opened_only_if_it_is_named():
     assert lines[2:4] == ["odd/pipe: found 1 stray", "odd/null: clean"] and writer.wait() == 0
 
 
+def test_anything_with_the_name_of_an_option_gets_a_check_refused():
+    makers = os.mkdir, os.mkfifo, *(lambda path, to=to: os.symlink(to, path) for to in ("gone", "/dev/null", "-"))
+    for make in makers:
+        for name in "-", "--", "-hh", "--help", "--limit=0":
+            with tempfile.TemporaryDirectory() as here:
+                make(f"{here}/{name}")
+                lines, errors = finish(start(name, "/dev/null", cwd=here, stdin=subprocess.DEVNULL), 2)
+                assert lines == [] and "./" in errors
+
+
 def test_a_file_that_changes_is_not_checked_and_keeps_its_findings():
     # The check has to stop early in the file, until its findings are read.
     for size in (10, 2 * SIZE):
@@ -107,9 +117,10 @@ def test_hostile_input_gives_only_safe_lines_however_it_arrives():
     line = re.compile(r"(\./)?-:\d+: [a-z]+: .+\n    at: .*\[HERE\].*")
     unsafe = re.compile("[\x00-\x1f\x7f-\x9f\u061c\u200e\u200f\u2028-\u202e\u2066-\u2069]")
     for data in (generator.randbytes(SIZE), b"".join(generator.choices(pieces, k=SIZE // 4))):
-        write("-", data)
         lines, _ = finish(start("--limit", "5000", "-", stdin=subprocess.PIPE), 1, data)
+        write("-", data)
         from_file, _ = finish(start("--limit", "5000", "./-"), 1)
+        os.remove("-")
         assert [each.removeprefix("./") for each in from_file] == lines
         assert not unsafe.search("".join(lines))
         assert all(line.fullmatch("\n".join(lines[at : at + 2])) for at in range(0, len(lines) - 2, 2))
