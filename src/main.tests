@@ -141,6 +141,34 @@ test "erased figures are reported even if they look just like a ruler" {
   })
 }
 
+test "more's prompt isn't reported, but other words are, and so is a search that nobody asked for" {
+  (printed, verdict) = each(
+    ("The mayor spoke.\r\n--More--\r\u{1b}[K(END)\r\u{1b}[Kdone\r\n", "nothing suspicious"),
+    ("--More-- paid 900\r\u{1b}[K/200\r\u{1b}[Kdone\r\n", "safeview: 2 things were"),
+  )
+
+  with_viewer([:stdout(printed)], 0, () => {
+    result = run_command("viewer a.txt")
+    expect (result.exit_code, result.stdout) == (0, printed.replace("[K", "[0K"))
+    expect result.stderr.contains(verdict)
+  })
+}
+
+test "a search in the viewer's arguments isn't reported, but other words are" {
+  (erased, verdict) = each(
+    ("/200", "nothing suspicious"),
+    ("/200 paid", "  /200 paid\n"),
+    ("paid /200", "  paid /200\n"),
+    ("200", "  200\n"),
+    ("/20", "  /20\n"),
+    ("/a.txt", "  /a.txt\n"),
+  )
+
+  with_viewer([:stdout("{erased}\r\u{1b}[K")], 0, () => {
+    expect run_command("viewer {each("+/200", "-p 200")} a.txt").stderr.contains(verdict)
+  })
+}
+
 test "a full-screen viewer's boxes and ruler aren't reported, unless the output is piped" {
   page = "\u{1b}[?1049h\u{1b}(0lqqk\u{1b}(B\r\n250,500 5%\r          \rdone"
   with_viewer([:stdout(page), :sleep(2s), :stdout("\u{1b}[?1049l")], 0, () => {
