@@ -140,6 +140,19 @@ def test_more_pages():
         window.press("q", CLEAN)
 
 
+def test_reading_to_the_end_in_more_is_not_suspicious():
+    for count in 0, 1, 22, 23, 24, 40:
+        with open("short.txt", "w") as story:
+            story.writelines(f"line {number}\n" for number in range(count))
+        for command in '"$PROGRAM" more short.txt', '"$PROGRAM" more -d short.txt', 'cat short.txt | "$PROGRAM" more':
+            with Window(command) as window:
+                if count > 23:
+                    window.expect("--More--")
+                    window.press(" ")
+                window.expect("(END)")
+                assert CLEAN in window.press("q", "safeview: "), (command, count)
+
+
 def test_viewers_page_below_earlier_lines_as_they_do_without_the_relay():
     start = "seq -f 'earlier %g' 9;"
     for viewer, prompt, turns in (
@@ -206,6 +219,15 @@ def test_a_search_in_less_is_not_suspicious():
             window.press(search, "\n" + search)
             window.press("Enter", found + "\n:")
             window.press("q", CLEAN)
+
+
+def test_no_way_of_starting_less_at_a_line_is_suspicious():
+    options = "+/", "++/", "+?", "-p ", "-p", "-Rp ", "-X -Np", "--pattern=", "--pattern ", "--pat "
+    patterns = "30", "'^line 30$'", "'line  *30'", "'30|é日'", "'!line 1'", "'@!line 1'"
+    for start in "+50", "+50g", "+50%", "+G", *(option + pattern for option in options for pattern in patterns):
+        with Window(f'"$PROGRAM" less {start} numbers.txt') as window:
+            window.expect("numbers.txt")
+            assert CLEAN in window.press("q", "safeview: "), (start, window.rows())
 
 
 def test_repeating_a_search_is_not_suspicious():
