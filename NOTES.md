@@ -94,6 +94,8 @@
   of a viewer that has taken over the screen, including when it leaves that page. The doubled
   character with which vim wraps a line isn't reported either. A row that vim covers with `@@@` is,
   since a file could too.
+- Nor is less's echo of a search or a line's number on its command line, as in `+/word`, `-p word` or
+  `+50`, if that's all that the row has. Those arguments count only after one that ends in `less`.
 - Resizing the window undoes the viewer's scrolling region, on any terminal.
 - With wrapping turned off, a long line wraps anyway, so that its end isn't lost.
 - `ESC [ I`, which asks for the next tab stop, is blocked, since some terminals ignore it.

@@ -1,9 +1,12 @@
 // Recognizes what viewers themselves print and at once erase, which isn't worth reporting. A file
-// that imitates it can hide only these fixed notices, a ruler, or what the editor has just typed.
+// that imitates it can hide only these fixed notices, a ruler, or what the editor has just typed or
+// told less to start with.
+import ./less_echoes
 
 const notices: List<Text> = [
   ":",
   "(END)",
+  "--More--",
   "...skipping...",
   "...back 1 page",
   "Calculating line numbers... (interrupt to abort)",
@@ -14,10 +17,16 @@ const notices: List<Text> = [
 
 const remembered_bytes = 256
 
-// The latest keys, spelled as less echoes them.
-pub type Chatter { typed: Text = "" }
+pub type Chatter {
+  typed: Text = "",               // the latest keys, spelled as less echoes them
+  first_echoes: List<Text> = [],  // the rows that less shows for its command line
+}
 
 pub fn Chatter.new() -> Chatter { Chatter {} }
+
+pub fn Chatter.note_command_line(edit self, words: [Text]) {
+  @first_echoes = less_echoes.rows_for(words)
+}
 
 pub fn Chatter.note_keys(edit self, keys: [u8]) {
   for key in keys.utf8_lossy().chars {
@@ -35,7 +44,8 @@ pub fn Chatter.note_keys(edit self, keys: [u8]) {
 // Only the page of a viewer that has taken over the screen has a ruler.
 pub fn Chatter.explains(self, erased: Str, is_taken_over: Bool) -> Bool {
   rest = if is_taken_over { without_ruler(erased) } else { erased }
-  @is_echo(rest)
+  @first_echoes.has(erased)
+    or @is_echo(rest)
     or notices.any(notice => rest.strip_suffix(notice) is some(start) and @is_echo(start))
 }
 

@@ -118,6 +118,9 @@ pub fn Filter.push(edit self, bytes: [u8]) {
   @held = copy input[@scan(input, false)..]
 }
 
+// Takes the viewer and its arguments.
+pub fn Filter.note_command_line(edit self, words: [Text]) { @chatter.note_command_line(words) }
+
 // The editor has typed, and so has had their chance to read the screen.
 pub fn Filter.note_keys(edit self, keys: [u8]) {
   @answers_in_a_row = 0

@@ -146,6 +146,7 @@ fn main() -> u8 {
   (columns, rows) = relay.window_size()
   is_piped = not Terminal.is_terminal(:output)
   var filter = Filter.new(columns, rows, options.limit, fallback, is_piped)
+  filter.note_command_line(["{options.viewer.text()}"] + options.arguments.texts())
   (ending, signal) = sockets.until_signal([:term, :int, :hup, :quit], 5s, () => {
     relay.run(viewer, edit filter)
   }) catch e {

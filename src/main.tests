@@ -9,7 +9,7 @@ with scenarios
 fn with_viewer(steps: List<ScriptStep>, code: Int, scene: fn()) {
   scenarios.run(main, autostart: false, () => {
     Exec.only_scripts = true
-    Exec.register("viewer", Script { steps, code })
+    for name in ["viewer", "less"] { Exec.register(name, Script { steps, code }) }
     scene()
   })
 }
@@ -154,7 +154,7 @@ test "more's prompt isn't reported, but other words are, and so is a search that
   })
 }
 
-test "a search in the viewer's arguments isn't reported, but other words are" {
+test "a search in less's arguments isn't reported, but other words are" {
   (erased, verdict) = each(
     ("/200", "nothing suspicious"),
     ("/200 paid", "  /200 paid\n"),
@@ -165,7 +165,10 @@ test "a search in the viewer's arguments isn't reported, but other words are" {
   )
 
   with_viewer([:stdout("{erased}\r\u{1b}[K")], 0, () => {
-    expect run_command("viewer {each("+/200", "-p 200")} a.txt").stderr.contains(verdict)
+    expect run_command("less {each("+/200", "-p 200")} a.txt").stderr.contains(verdict)
+
+    // Here it's only a file's name.
+    expect run_command(each("viewer +/200", "less -- +/200")).stderr.contains("  {erased}\n")
   })
 }
 

@@ -225,6 +225,8 @@ def test_no_way_of_starting_less_at_a_line_is_suspicious():
     options = "+/", "++/", "+?", "-p ", "-p", "-Rp ", "-X -Np", "--pattern=", "--pattern ", "--pat "
     patterns = "30", "'^line 30$'", "'line  *30'", "'30|é日'", "'!line 1'", "'@!line 1'"
     for start in "+50", "+50g", "+50%", "+G", *(option + pattern for option in options for pattern in patterns):
+        if start.startswith("++/'@"):
+            continue  # less itself opens the first file again and again, without end.
         with Window(f'"$PROGRAM" less {start} numbers.txt') as window:
             window.expect("numbers.txt")
             assert CLEAN in window.press("q", "safeview: "), (start, window.rows())
