@@ -97,12 +97,12 @@ fn Screen.follow_earlier_text(edit self) {
 }
 
 // Whether no terminal gives the character fewer columns than the relay does. They drop those that
-// are too new for them, and join others.
+// are too new for them, and join others. The rows here are for Latin, Greek and Cyrillic, for
+// punctuation and boxes, for kana and wide punctuation, and for ideographs and Hangul.
 fn has_settled_width(character: Char) -> Bool {
   match character {
-    '\u{0}'..='\u{4ff}' | '\u{1e00}'..='\u{1fff}' => true  // Latin, Greek and Cyrillic
-    '\u{2010}'..='\u{203e}' | '€' | '™' | '\u{2500}'..='\u{257f}' => true  // punctuation and boxes
-    // East Asian
+    '\u{0}'..='\u{4ff}' | '\u{1e00}'..='\u{1fff}' => true
+    '\u{2010}'..='\u{203e}' | '€' | '™' | '\u{2500}'..='\u{257f}' => true
     '\u{3000}'..='\u{301f}' | '\u{3041}'..='\u{30ff}' | '\u{ff01}'..='\u{ff60}' => true
     '\u{4e00}'..='\u{9fa5}' | '\u{ac00}'..='\u{d7a3}' => true
     else => false
