@@ -1,13 +1,7 @@
 # Notes
 
 ## Open questions
-- **With `--windows-1252`, what if a viewer falls silent for a second inside a UTF-8 character?**
-  Nothing is held back past such a pause, and until more comes, the start of that character can't be
-  told from a Windows-1252 letter such as the `é` of `café`. So rules 15 and 16 can't both be kept.
-  For now the start is shown as Windows-1252. If the rest does come, the last byte is a `stray`
-  finding, as in `Ã<A9>`, where without the option all of its bytes are. That keeps rule 5, and the
-  garbled text is never called clean. The other choice is to keep up to three bytes off the screen
-  for as long as the viewer is silent. A check waits, so this doesn't affect it.
+None.
 
 ## Rules that must always hold
 1. Only complete, permitted control sequences reach my terminal, and removing one never lets its
@@ -25,9 +19,9 @@
    since rule 1 outranks this one.
 7. Ordinary paging and color still work, and I get my terminal back as it was.
 8. Erasing passes as ordinary drawing, but words that are erased before I've had any chance to read
-   them are quoted in the report. This holds where the terminal measures characters as the relay
-   does. The exception is a row that's just like a viewer's own, such as a ruler on the page of a
-   viewer that has taken over the screen.
+   them are quoted in the report. This holds where the terminal has the size that the relay takes it
+   for, and measures characters as the relay does. The exception is a row that's just like a
+   viewer's own, such as a ruler on the page of a viewer that has taken over the screen.
 9. Pointing out a hidden character never costs me any other text on a full-screen viewer's page.
    The exception is a sequence of over 1,024 bytes, which is shown as text there too, since rule 3
    outranks this one.
@@ -43,7 +37,8 @@
 15. With `--windows-1252`, a Windows-1252 file's letters and punctuation read just as they would if
     it had been saved as UTF-8. The exception is bytes that happen to form a UTF-8 character.
 16. Without that option no byte is read as Windows-1252. With it, nothing changes for text that's
-    all valid UTF-8. The exception is a character that a viewer's pause cuts in two, as above.
+    all valid UTF-8. The exception is a character that a viewer's pause cuts in two. Its start is
+    shown as Windows-1252, and its last byte is a `stray` finding, as in `Ã<A9>`.
 17. No file can erase or write over a report, or anything else that was before the cursor when its
     run began. It's still on the screen or in the scrollback afterward, unchanged. This holds on a
     terminal that gives its size, replies in time and has an alternate screen.
@@ -148,7 +143,8 @@
 - The bell's marker is `<BEL>`. Every invisible character in a name gets a marker, even a joiner
   that would pass in text, and so does a byte that isn't UTF-8.
 - A file whose size or time changes while it's being read is "not checked", unless it's standard
-  input. If a read fails, a sequence or a line end that it cut short isn't a finding.
+  input. One that's replaced under its name meanwhile gets the verdict of the file that was opened.
+  If a read fails, a sequence or a line end that it cut short isn't a finding.
 - A folder has a line of its own only if it can't be read, so an empty one adds nothing. A path
   that's named twice is checked twice, and a second `-` gets what's left of standard input.
 - If output is lost, the check stops there.

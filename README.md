@@ -34,6 +34,14 @@ report spells it out.
 that those make a line longer. So the top of a page may scroll away, and you have to look for it in
 your terminal's scrollback, and paging back may garble rows. Use plain `less` for such a file.
 
+A file can't erase or write over what was printed before its run, such as the last file's report. If
+the viewer reaches for those rows, as `more -c` does, they're scrolled into your scrollback first. So
+after a loop over files, look there for the earlier reports.
+
+If the output isn't a terminal, as with `| tee log`, only text, styles, line ends and drawing within
+a row pass. Each sequence that could reach another row, set a scrolling region or switch screens is
+blocked and reported, even a viewer's own. So use cat there, and not less.
+
 The report goes to standard error, and lists 20 findings of each kind and counts the rest. For more,
 put `--limit 1000` before the viewer. The exit code is the viewer's, or 128 plus a signal's number.
 It's 2 for a wrong option, 125 if safeview itself failed, 126 if the viewer can't be run and 127 if
@@ -41,8 +49,11 @@ it wasn't found.
 
 ## Checking files before you open them
 `safeview --check PATH...` reads each file to its end, with no viewer, and says which lines are
-wrong. Options go before the paths, and `-` is standard input. In a script, write
-`--check -- *` or name the folder, so that a file called `--help` isn't taken for an option.
+wrong. Options go before the paths, and `-` is standard input.
+
+Write `--check ./*` or name the folder, since a stranger's file may be called `--help` or `-`. If an
+argument after `--check` would be taken as an option, `--` or standard input, and something in the
+current folder has that very name, the check is refused.
 
     $ printf 'The mayor spoke.\nHe paid 900\b\b\b100.\n' > story.txt
     $ out/safeview --check story.txt
@@ -72,9 +83,14 @@ else is a finding, even what a viewer would be allowed:
 | `unfinished` | the ESC of a sequence that never ends |
 | `stray` | any other control character, or a byte that isn't UTF-8 and isn't read as Windows-1252 |
 
+Terminals differ on odd styles. So in a check and in viewing, a style passes only if it has at most
+16 numbers, counting empty ones, of at most three digits each, and each color has all its numbers,
+with only semicolons or only colons between them. `38:2::R:G:B` passes too. Any other changes no
+style, and is a `sequence`.
+
 It lists 20 findings of each kind in each file, and counts them all. `--limit 0` leaves just one line
 for each file. The exit code is 125 if anything wasn't checked, output was lost or the locale was
-refused, else 1 if anything was found, else 0. With no path it's 2.
+refused, else 1 if anything was found, else 0. It's 2 with no path, or if a name was refused.
 
 ## Files from Windows
 In a file that was saved as Windows-1252, each accent, curly quote and dash is a stray byte, such as
@@ -156,13 +172,14 @@ The rules:
   only once it has been read to its end with no failure. It's clean only if each character is one that
   passes, as listed above, and each sequence is `ESC(B` or begins with `ESC[` and ends with `m`. As
   safeview reads those styles, no text but spaces is concealed, and its colors are apart in both
-  themes, leaving aside bold and faint. **Your terminal may read an odd style differently, so a clean
-  file can still hide text if you open it without safeview.** REVIEWS.md has examples.
-  Only tested: the themes' colors; where an accent, a joiner or a selector passes; and that a harmless
-  file is called clean.
+  themes, leaving aside bold and faint. **A clean file can still hide text if you open it without
+  safeview,** in the ways listed at the end.
+  Only tested: which forms of a style pass; the themes' colors; where an accent, a joiner or a selector
+  passes; and that a harmless file is called clean.
 - **A check's exit code is 0 only if** each file that it tried was read and had no finding, and no
   output was lost. It changes no file, starts no viewer and doesn't touch the terminal's modes.
-  Only tested: that it tries every path that you name, and everything below a folder.
+  Only tested: that it tries every path that you name, and everything below a folder; and that it's
+  refused if a name would be taken for something else.
 - **Windows-1252 is read only if you ask,** and all of the above holds for its characters too. None
   of them is a control character or changes the reading order. A byte is read that way only if it
   would otherwise be stray, so never in a UTF-8 character, unless a viewer's pause cuts that in two.
@@ -172,6 +189,9 @@ The rules:
 - That paging and color work, with less, more and vim in tmux, and that keys, resizing, signals and
   piped input work on real pseudo-terminals.
 - That you get your terminal's modes and scrolling region back.
+- That what was printed before a run stays on the screen or in the scrollback, unchanged.
+- That piped output has no sequence that could reach another row, and that each is one finding.
+- That more's prompt, and a search on less's command line, aren't findings.
 - Which locales are refused.
 - A check's kinds, line numbers, counts, order and words, and that they don't depend on how a file's
   bytes arrive.
@@ -198,8 +218,30 @@ the proofs of what's shown and reported are about runs in which it doesn't.
 ## What it can't do
 - It sees only what the viewer prints, so it can't expose what the viewer itself leaves out. For
   example, less applies a file's backspaces itself unless you give it `-U`. Use `--check` for that.
+- A file's own black on yellow looks just like a highlight, and can disguise one. The report still
+  lists what was hidden.
+- With a slow pipe, the report doesn't wait for the output to reach your terminal. It may come in the
+  middle of the text, in whatever colors and modes the file has set by then, even ones that hide it.
+  The rest of the file can then scroll it away, or print a false verdict below it. Add `2> report` to
+  keep it apart. A pipe is also taken to be 80 columns wide and to start on a fresh line. If it's
+  shown otherwise, drawing within a line can erase some of that line unreported.
+- A terminal that gives no size is taken to have 80 columns and 24 rows. If it doesn't, a file can
+  erase earlier lines or its own unreported, and can get its report printed over other text.
+- If the terminal takes over a second to reply, the run is taken to start at the top left, below any
+  earlier lines. Text before the cursor on its own row can then be written over, and a viewer that
+  asks where the cursor is may be told the wrong place.
+- On a terminal with no alternate screen, a file that asks for one can erase any text unreported,
+  even an earlier report.
+- It counts on your scrollback. Enough lines, even blank ones, push text and earlier reports out of
+  that unreported.
 - It can't tell skipping from hiding. Lines that fly past unread, as after `50j` in less, may be
   reported as erased. A page that you've read and that's only drawn again, as in a search, isn't.
+- Some other honest things get findings: a long paragraph that vim covers with `@@@`; a byte-order
+  mark that isn't the first thing printed, as under `cat -n`; flags such as Scotland's; and less's
+  first search, if it's wider than the window, has a control character, or comes from `LESS` or a
+  script and not from safeview's own command line.
+- It can't know which characters your terminal drops. tmux loses some that are new in Unicode 16, and
+  the end of a long run of letters with joiners between them. Neither viewing nor a check reports that.
 - It can't tell a viewer's boxes from a file's. Letters that are shown as lines, such as `┼o├` for
   "not", are reported unless a viewer has taken over the screen. So under `less -r` a file's go
   unreported, and so do those of a file that takes over the screen itself, under cat or `more`.
@@ -219,9 +261,15 @@ the proofs of what's shown and reported are about runs in which it doesn't.
   take part of a letter such as `Ý` for a clipboard request.
 - With `--windows-1252`, if a viewer falls silent for a second inside a UTF-8 character, the start
   of it is shown as Windows-1252. Its last byte is then reported as stray, as in `Ã<A9>` for `é`.
+- With `--windows-1252`, everyday text can happen to form UTF-8, and is then garbled with no finding.
+  `Spaß“` reads `Spaߓ`.
 - If a signal comes while nothing is reading its output, it's killed after 5 seconds, with no
   report. A signal never cuts off a write, since that could leave your terminal half a sequence.
-- A check can't know your theme, so text that matches only your own colors is called clean.
+- A check can't know your theme, so text that matches only your own colors is called clean. So is
+  text that only bold or faint makes hard to see, such as faint dark gray.
+- A check carries colors on from one line to the next, and plain `less -R` doesn't. So a clean file can
+  be black on black there. Viewing it through safeview exposes that text.
+- If another file is moved over one that's being checked, the verdict is still the old file's.
 - A check's memory doesn't grow with the file, but can with `--limit`: sequences with no words
   between them are all kept, up to the limit, until the words after them come. The findings of one
   long run of carriage returns are kept together too.
