@@ -162,6 +162,46 @@ test "a style that a terminal could read differently is a finding" {
   expect (result.exit_code, result.stderr) == (1, "")
 }
 
+test "a joiner, an accent or a byte-order mark passes only in its place" {
+  files = [
+    ("a.txt", "می\u{200c}خواهم ❤\u{fe0f}\u{200d}🔥\na\u{200d}b\n\u{301}c\n"),
+    ("b.txt", "\u{1b}[m\u{feff}x\n"),
+  ]
+
+  result = check_with(files, "a.txt b.txt")
+  expect result.stdout == """
+    a.txt:2: invisible: <U+200D>
+        at: a[HERE]b
+    a.txt:3: invisible: <U+0301>
+        at: [HERE]c
+    a.txt: found 2 invisible
+    b.txt:1: invisible: <U+FEFF>
+        at: [HERE]x
+    b.txt: found 1 invisible
+    safeview: 0 clean, 2 with findings, 0 not checked.
+
+    """
+  expect (result.exit_code, result.stderr) == (1, "")
+}
+
+test "the words around a finding in a long line are cut at a word" {
+  four = "alpha beta gamma delta"
+  side = "{four} ".repeat(3)
+  story = "{side}\u{1b}]11;red\u{7}{side}\nSee \u{1b}_note\u{1b}\\it.\n"
+
+  result = check_with([("a.txt", story[..])], "a.txt")
+  expect result.stdout == """
+    a.txt:1: palette: <ESC>]11;red<BEL>
+        at: …{four} {four} [HERE]{four} {four}…
+    a.txt:2: message: <ESC>_note<ESC>\\
+        at: See [HERE]it.
+    a.txt: found 1 palette, 1 message
+    safeview: 0 clean, 1 with findings, 0 not checked.
+
+    """
+  expect (result.exit_code, result.stderr) == (1, "")
+}
+
 test "the limit is for each kind in each file" {
   files = [
     ("a.txt", "a\u{200b}b\na\u{200b}b\na\u{200b}b\nend\u{1b}]0;hi\u{7}\n"),

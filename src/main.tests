@@ -6,6 +6,8 @@ import ./drawing
 
 with scenarios
 
+const highlight = "\u{1b}[38;5;16m\u{1b}[48;5;226m"
+
 fn with_viewer(steps: List<ScriptStep>, code: Int, scene: fn()) {
   scenarios.run(main, autostart: false, () => {
     Exec.only_scripts = true
@@ -103,10 +105,43 @@ test "whatever is drawn, piped output leaves its row only at a line's end" (
 test "markers are spelled out for a viewer that hasn't taken over the screen" {
   with_viewer([:stdout("pay \u{202e}001\u{202c} now\r\n")], 0, () => {
     result = run_command("viewer")
-    highlight = "\u{1b}[38;5;16m\u{1b}[48;5;226m"
     expect result.stdout
       == "pay {highlight}<U+202E>\u{1b}[0m001{highlight}<U+202C>\u{1b}[0m now\r\n"
     expect result.exit_code == 0 and result.stderr.contains("safeview: 2 things were")
+  })
+}
+
+test "the neighbors of a blocked sequence are shown as text" {
+  with_viewer([:stdout("He said \u{1b}\u{1b}[21t]52;c;aGk=\u{7}no.\r\n")], 0, () => {
+    result = run_command("viewer")
+    expect result.stdout == "He said {highlight}<ESC>\u{1b}[0m]52;c;aGk=\u{7}no.\r\n"
+    expect result.exit_code == 0 and result.stderr.contains("safeview: 2 things were")
+  })
+}
+
+test "findings past --limit are only counted" {
+  printed = "One \u{1b}]0;a\u{7}two \u{1b}]0;b\u{7}three \u{1b}]0;c\u{7}four.\r\n"
+  with_viewer([:stdout(printed)], 0, () => {
+    result = run_command("--limit 1 viewer")
+    expect (result.exit_code, result.stdout) == (0, "One two three four.\r\n")
+    expect result.stderr.contains("and 2 more")
+  })
+}
+
+test "a repeated character is among the words around a finding" {
+  with_viewer([:stdout("Sum: 10\u{1b}[2b, paid \u{1b}[8mtwice\u{1b}[m.\r\n")], 0, () => {
+    result = run_command("viewer")
+    expect result.stdout == "Sum: 1000, paid {highlight}twice\u{1b}[0m.\r\n"
+    expect result.exit_code == 0 and result.stderr.contains("at: Sum: 1000, paid [HERE].")
+  })
+}
+
+test "a full line loses nothing to an erasure at its end, or to wrapping being off" {
+  (first, second) = ("y".repeat(80), "x".repeat(80))
+  with_viewer([:stdout("{first}\u{1b}[K\r\n\u{1b}[?7l{second}end\r\n")], 0, () => {
+    result = run_command("viewer")
+    expect result.stdout == "{first}\r\n\u{1b}[?7l{second}\r\nend\r\n\u{1b}[?7h"
+    expect result.exit_code == 0 and result.stderr.contains("nothing suspicious")
   })
 }
 

@@ -187,6 +187,13 @@ def test_a_signal_restores_the_terminal():
     terminal.finish(143)
 
 
+def test_what_a_killed_viewer_left_unfinished_is_shown():
+    script = r"printf 'cut \033]52;c;'; kill -TERM $$"
+    result = subprocess.run([PROGRAM, "sh", "-c", script], input=b"", capture_output=True, timeout=30)
+    assert (result.returncode, result.stdout) == (143, b"cut \033[38;5;16m\033[48;5;226m<ESC>\033[0m]52;c;\r\n")
+    assert b"never ended" in result.stderr
+
+
 def test_closing_the_window_ends_the_relay_and_the_viewer():
     terminal = Terminal("sh", "-c", "echo $$ > pid; echo ready; exec sleep 60")
     terminal.expect(b"ready")

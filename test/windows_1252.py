@@ -49,6 +49,11 @@ def test_a_last_letter_is_shown_while_the_viewer_waits():
     assert b"nothing suspicious" in terminal.finish()
 
 
+def test_a_character_that_a_pause_cuts_in_two_is_reported():
+    shown, report = run("--windows-1252", "sh", "-c", r"printf 'caf\303'; sleep 3; printf '\251\n'")
+    assert shown == "cafÃ\033[38;5;16m\033[48;5;226m<A9>\033[0m\r\n" and "safeview: 1 thing was" in report
+
+
 def test_without_the_option_they_are_stray():
     shown, report = run("cat", data=b"caf\xe9\n")
     assert "<E9>" in shown and "1 thing was" in report
