@@ -1,9 +1,9 @@
-import ./filter { Filter }
+import ./harness { new_filter, no_limit, view }
 import ./windows_1252 { HighByte, as_utf8 }
 
 // Returns all that's printed for a file that arrives in these reads.
 fn lines_for(chunks: [[u8]], fallback: Fallback = :stray) -> List<Text> {
-  var examiner = Examiner.new("f", 100_000, fallback), lines = List<Text>()
+  var examiner = Examiner.new("f", no_limit, fallback), lines = List<Text>()
   for chunk in chunks {
     examiner.push(chunk)
     lines.append(examiner.take_lines())
@@ -103,13 +103,8 @@ type CommonParts = List<Common> where it.size <= 100
 
 test "a check finds in a line what a viewer's report does" (parts: CommonParts) {
   text = parts.map(part => part.text).join("")
-  var filter = Filter.new(2500, 2, 100_000), expected = List<Text>()
-  filter.push(text)
-  filter.finish()
-  for finding, count in filter.journal.findings {
-    expected.grow_by(count, "1: {finding.kind.label}: {finding.what}")
-  }
-
+  reported = view(text, new_filter(2500, 2, no_limit)).findings()
+  expected = reported.map(finding => "1: {finding.kind.label}: {finding.what}")
   expect found_in(text).sorted() == expected.sorted()
 }
 

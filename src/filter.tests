@@ -1,24 +1,7 @@
 import unicode
 import extra/tui
-import ./report
+import ./harness { Window, finish, marked, new_filter, no_limit, sent, view, with_brackets }
 import ./windows_1252 { HighByte, as_utf8 }
-
-// Returns what the terminal is sent for these reads of the viewer's output.
-fn sent_for(chunks: [[u8]], fallback: Fallback = :stray) -> Text {
-  var filter = Filter.new(80, 24, 20, fallback)
-  for chunk in chunks { filter.push(chunk) }
-  filter.finish()
-  filter.take_output().utf8_lossy()
-}
-
-fn sent(text: [u8]) -> Text { sent_for([text]) }
-
-// Returns what's sent with each highlighted stretch between ⟦ and ⟧.
-fn marked(text: [u8]) -> Text { with_brackets(sent(text)) }
-
-fn with_brackets(text: Str) -> Text {
-  text.replace("\u{1b}[38;5;16m\u{1b}[48;5;226m", "⟦").replace("\u{1b}[0m", "⟧")
-}
 
 test "text and drawing pass" {
   text = "naïve 日本\t\u{1b}[5;10Hthere\u{1b}[0K\r\n"
@@ -32,7 +15,7 @@ test "the cursor is left below all that hasn't been read, so that the report can
 }
 
 test "a file can't leave a false verdict below the report" {
-  var filter = Filter.new(80, 24, 20)
+  var filter = new_filter()
   filter.push("\u{1b}[20Hsafeview: nothing suspicious was found.\u{1b}[H")
   filter.note_keys("q")
   filter.finish()
@@ -40,7 +23,7 @@ test "a file can't leave a false verdict below the report" {
 }
 
 test "a cursor that was saved is followed through the undoing of a region" {
-  var filter = Filter.new(8, 4, 20), pane = tui.Pane.new(8, 4, 0)
+  var filter = new_filter(8, 4), pane = tui.Pane.new(8, 4, 0)
   filter.push("\u{1b}7\u{1b}[2;3r\u{1b}[3;4H")
   filter.resize(7, 4)
   filter.push("\u{1b}[H\u{1b}8\u{1b}[6n")
@@ -56,7 +39,7 @@ test "earlier text stays on the screen unless the viewer reaches for it" {
     "{"line\r\n".repeat(24)}\u{1b}[1;1H",
   )
 
-  var filter = Filter.new(80, 24, 20)
+  var filter = new_filter()
   filter.set_cursor((7, each(1, 6)))
   filter.push(text)
   expect filter.take_output().utf8() == text
@@ -64,11 +47,10 @@ test "earlier text stays on the screen unless the viewer reaches for it" {
 
 // Returns what a pipe is sent for a sequence, and how many findings there are.
 fn piped(sequence: Str) -> (Text, Int) {
-  var filter = Filter.new(80, 24, 20, is_piped: true)
+  var filter = new_filter(is_piped: true)
   filter.push(sequence)
   output = filter.take_output().utf8_lossy()
-  filter.finish()
-  (output, filter.journal.total())
+  (output, finish(filter).journal.total())
 }
 
 test "in a pipe, each sequence that could reach another row is one finding" {
@@ -135,7 +117,7 @@ test "the letters that are quoted are just those shown as lines, away from a ful
 ) {
   lines = "┘┐┌└┼─├┤┴┬│".char_list()
   letters = "jklmnqtuvwx".char_list()
-  var filter = Filter.new(80, 24, 100_000), is_taken_over = false, expected = List<Char>()
+  var filter = new_filter(limit: no_limit), is_taken_over = false, expected = List<Char>()
   for step in steps {
     filter.push(step.text)
     if step is :take_over | :leave { is_taken_over = step is :take_over }
@@ -144,12 +126,7 @@ test "the letters that are quoted are just those shown as lines, away from a ful
     }
   }
 
-  filter.finish()
-  var quoted = ""
-  for finding, count in filter.journal.findings {
-    if finding.kind is :boxes { quoted.add(finding.what.repeat(count)) }
-  }
-
+  quoted = finish(filter).quoted(:boxes).join("")
   expect quoted.char_list().filter(each => letters.has(each)).sorted() == expected.sorted()
 }
 
@@ -214,10 +191,10 @@ test "writing that needs invisible characters keeps them" {
 test "an unfinished sequence gives its text back" {
   expect marked("\u{1b}]0;one\r\ntwo\r\n") == "⟦<ESC>⟧]0;one\r\ntwo\r\n"
 
-  var filter = Filter.new(80, 24, 20)
+  var filter = new_filter()
   filter.push("\u{1b}P")
   for _ in 0..1022 { filter.push("a") }
-  expect with_brackets(filter.take_output().utf8_lossy()) == "⟦<ESC>⟧P{"a".repeat(1022)}"
+  expect with_brackets(filter.take_output()) == "⟦<ESC>⟧P{"a".repeat(1022)}"
 }
 
 test "the viewer's modes are undone at the end" {
@@ -239,16 +216,16 @@ fn Filter.answered(edit self) -> Text {
 }
 
 test "harmless questions are answered, and never reach the terminal" {
-  var filter = Filter.new(80, 24, 20)
+  var filter = new_filter()
   filter.push("one\r\ntwo\u{1b}[6n\u{1b}[5n\u{1b}[c\u{1b}[>c\u{1b}[18t\u{1b}[21t")
   expect filter.answered() == "\u{1b}[2;4R\u{1b}[0n\u{1b}[?1;2c\u{1b}[>0;0;0c\u{1b}[8;24;80t"
   filter.push("\u{5}")
-  expect with_brackets(filter.take_output().utf8_lossy()) == "one\r\ntwo⟦<05>"
+  expect with_brackets(filter.take_output()) == "one\r\ntwo⟦<05>"
 }
 
 test "a flood of questions gets few answers until a key is pressed or the viewer stops" {
   is_key = each(true, false)
-  var filter = Filter.new(80, 24, 20)
+  var filter = new_filter()
   for _ in 0..2 {
     filter.push("\u{1b}[5n".repeat(1000))
     expect filter.answered() == "\u{1b}[0n".repeat(16)
@@ -295,22 +272,22 @@ fn joined(pieces: [Piece]) -> List<u8> {
 
 test "it makes no difference how the output is divided into reads" (pieces: List<Piece>) {
   bytes = joined(pieces)
-  expect sent_for(bytes.chunks(1).list()) == sent(bytes)
+  expect view(bytes, read_size: 1).sent == sent(bytes)
 }
 
 // The last question shows that the emulator does answer, and wasn't left inside a sequence.
 test "another emulator finds nothing to answer in the output or the report" (
   pages: List<(List<Piece>, Tiny, Tiny)>,
 ) {
-  var filter = Filter.new(80, 24, 20, each(Fallback.all)), pane = tui.Pane.new(80, 24, 0)
+  var filter = new_filter(fallback: each(Fallback.all)), pane = tui.Pane.new(80, 24, 0)
   for (pieces, columns, rows) in pages {
     filter.push(joined(pieces))
     expect pane.push(filter.take_output()) == ""
     filter.resize(columns, rows)
   }
 
-  filter.finish()
-  expect pane.push(filter.take_output() + report.render(filter.journal)) == ""
+  viewing = finish(filter)
+  expect pane.push(viewing.sent + viewing.report()) == ""
   expect pane.push("\u{1b}[5n") == "\u{1b}[0n"
 }
 
@@ -335,11 +312,10 @@ table Styling  | text: Str {
 }
 
 test "another emulator never draws a letter in its background's color" (steps: List<Styling?>) {
-  var filter = Filter.new(80, 4, 20), pane = tui.Pane.new(80, 4, 0)
+  var window = Window.new(80, 4)
   for step in steps {
-    filter.push(if step is some(styling) { "\u{1b}{styling.text}" } else { "x" })
-    _ = pane.push(filter.take_output())
-    for run in pane.row(pane.lines_scrolled) {
+    window.push(if step is some(styling) { "\u{1b}{styling.text}" } else { "x" })
+    for run in window.pane.row(window.pane.lines_scrolled) {
       if not run.text.is_blank() {
         expect not is_red(run.style.color) or not is_red(run.style.background)
       }
@@ -352,11 +328,11 @@ fn is_red(color: tui.Color) -> Bool { color is :red | :numbered(1 | 160 | 196) |
 // Returns what's sent for a full-screen viewer's page, with each highlighted stretch between ⟦ and
 // ⟧.
 fn signed(text: [u8]) -> Text {
-  var filter = Filter.new(80, 24, 20)
+  var filter = new_filter()
   filter.push("\u{1b}[?1049h")
   _ = filter.take_output()
   filter.push(text)
-  with_brackets(filter.take_output().utf8_lossy()).replace("\u{1b}[1D", "←")
+  with_brackets(filter.take_output()).replace("\u{1b}[1D", "←")
 }
 
 test signed {
@@ -413,27 +389,20 @@ table Action        | text: Str {
 
 type Stroke = hidden(Hidden) | write(Writing) | act(Action)
 
-// A full-screen viewer's page of 8 columns and 3 rows, as another emulator shows it.
-type FullScreen { filter: Filter = Filter.new(8, 3, 20), pane: tui.Pane = tui.Pane.new(8, 3, 0) }
-
-fn FullScreen.new() -> FullScreen {
-  var screen = FullScreen {}
-  screen.push("\u{1b}[?1049h")
-  screen
+// Returns a window of 8 columns and 3 rows that a viewer has taken over.
+fn full_screen() -> Window {
+  var window = Window.new(8, 3)
+  window.push("\u{1b}[?1049h")
+  window
 }
 
-fn FullScreen.push(edit self, printed: [u8]) {
-  @filter.push(printed)
-  _ = @pane.push(@filter.take_output())
+fn rows_of(window: Window) -> List<Text> {
+  window.pane.frame(0).text().lines().map(line => "{line.trim_end()}")
 }
 
-fn FullScreen.rows(self) -> List<Text> {
-  @pane.frame(0).text().lines().map(line => "{line.trim_end()}")
-}
-
-fn FullScreen.highlighted_columns(self, row: Size) -> List<Size> {
+fn highlighted_columns(window: Window, row: Size) -> List<Size> {
   var columns = List<Size>(), at = 0
-  for run in @pane.frame(0).runs()[row] {
+  for run in window.pane.frame(0).runs()[row] {
     end = at + unicode.display_width(run.text)
     if run.style.background == :numbered(226) {
       for column in at..end { columns.push(column) }
@@ -448,7 +417,7 @@ fn FullScreen.highlighted_columns(self, row: Size) -> List<Size> {
 test "whatever a full-screen viewer draws, hidden characters change none of its text" (
   strokes: List<Stroke>,
 ) {
-  var page = FullScreen.new(), without = FullScreen.new()
+  var page = full_screen(), without = full_screen()
   for stroke in strokes {
     (text, plain) = match stroke {
       :hidden(hidden) => (hidden.text, hidden.stand_in)
@@ -458,7 +427,7 @@ test "whatever a full-screen viewer draws, hidden characters change none of its 
 
     page.push(text)
     without.push(plain)
-    expect page.rows() == without.rows()
+    expect rows_of(page) == rows_of(without)
     expect page.pane.push("\u{1b}[6n") == without.pane.push("\u{1b}[6n")
   }
 }
@@ -467,7 +436,7 @@ test "whatever a full-screen viewer draws, hidden characters change none of its 
 test "whatever has been drawn, a hidden character has a sign beside the cursor" (
   strokes: List<Stroke>,
 ) {
-  var page = FullScreen.new()
+  var page = full_screen()
   for stroke in strokes + [Stroke.hidden(:override)] {
     page.push(match stroke {
       :hidden(hidden) => hidden.text
@@ -477,7 +446,7 @@ test "whatever has been drawn, a hidden character has a sign beside the cursor" 
 
     if stroke is :hidden(_) {
       cursor = page.filter.screen.cursor
-      columns = page.highlighted_columns(cursor.row)
+      columns = highlighted_columns(page, cursor.row)
       expect columns.has(cursor.column) or columns.has(cursor.column - 1)
     }
   }
@@ -487,10 +456,10 @@ type Touch = accent | write(Writing) | act(Action) | red_on_red | plain
 
 // The proofs give each character its own style, but a terminal only has one for each cell.
 test "whatever has been drawn, an accent or its marker can be seen" (touches: List<Touch>) {
-  var filter = Filter.new(400, 3, 20), pane = tui.Pane.new(400, 3, 0)
+  var window = Window.new(400, 3)
   for at, touch in touches.first_items(40) {
     accent = Char.of(u32(0x300 + at)) else panic("it's an accent")
-    filter.push(match touch {
+    window.push(match touch {
       :accent => "{accent}"
       :write(writing) => writing.text
       :act(action) => action.text
@@ -498,10 +467,9 @@ test "whatever has been drawn, an accent or its marker can be seen" (touches: Li
       :plain => "\u{1b}[m"
     })
 
-    _ = pane.push(filter.take_output())
     if touch is not :accent { continue }
     var visible = ""
-    for runs in pane.frame(0).runs() {
+    for runs in window.pane.frame(0).runs() {
       for run in runs {
         if not (is_red(run.style.color) and is_red(run.style.background)) { visible.add(run.text) }
       }
@@ -533,12 +501,12 @@ test "a full-screen row is highlighted beside each hidden character, and nowhere
   // vim may move the cursor to where it is already, and less draws a row over itself to search.
   in_place = if width < 8 { "\u{1b}[1;{width + 1}H\u{1b}[J" } else { "" }
   ending = each("", "\r\nnext", "\u{1b}[m\u{1b}[K\r\n", in_place, "\r{line}\r\n")
-  var page = FullScreen.new()
+  var page = full_screen()
   page.push("{line}{ending}")
-  columns = page.highlighted_columns(0)
+  columns = highlighted_columns(page, 0)
   for place in places { expect columns.has(place) or columns.has(place - 1) }
   for column in columns { expect places.any(place => place - 2 <= column <= place + 1) }
-  expect page.highlighted_columns(1).is_empty()
+  expect highlighted_columns(page, 1).is_empty()
 }
 
 // What a viewer may set, and the sequences that last have to undo it.
@@ -582,48 +550,47 @@ test "each setting reaches the terminal" {
 
 // This counts on nothing being reset by a resize, since terminals differ on that.
 test "whatever happens, each setting is undone at the end" (events: List<Event>) {
-  var filter = Filter.new(8, 4, 20)
+  var filter = new_filter(8, 4)
   for event in events { filter.play(event) }
-  filter.finish()
-  output = filter.take_output().utf8_lossy()
+  viewing = finish(filter)
   for setting in Setting.all {
-    if output.split_text("\u{1b}{setting.sets}").list() is [_, .., rest] {
+    if viewing.sent.split_text("\u{1b}{setting.sets}").list() is [_, .., rest] {
       expect rest.contains("\u{1b}{setting.undoes}")
     }
   }
 
-  expect report.render(filter.journal).utf8_lossy().ends_with(".\n")
+  expect viewing.report().ends_with(".\n")
 }
 
 test "whatever size the relay takes the window for, all of it scrolls afterward" (
   rows: Tiny,
   regions: List<(Tiny, Tiny, Event)>,
 ) {
-  var filter = Filter.new(8, rows, 20), pane = tui.Pane.new(8, 9, 0)
+  var filter = new_filter(8, rows), pane = tui.Pane.new(8, 9, 0)
   for (top, bottom, event) in regions {
     filter.push("\u{1b}[{top};{bottom}r")
     filter.play(event)
   }
 
-  filter.finish()
-  _ = pane.push(filter.take_output())
+  _ = pane.push(finish(filter).sent)
   expect pane.push("\u{1b}[H\u{1b}[9B\u{1b}[6n\u{1b}[9A\u{1b}[6n") == "\u{1b}[9;1R\u{1b}[1;1R"
 }
 
 test "whatever happens, the report begins below all of the viewer's text" (events: List<Event>) {
-  var filter = Filter.new(8, 4, 20), pane = tui.Pane.new(8, 4, 0)
+  var window = Window.new(8, 4)
 
   // Terminals differ on where text is after a resize.
-  for event in events.filter(event => event is not :resize(_, _)) { filter.play(event) }
-  filter.finish()
-  _ = pane.push(filter.take_output() + "report".bytes)
-  expect pane.frame(0).text().trim_end().lines().last() == "report"
+  for event in events.filter(event => event is not :resize(_, _)) { window.filter.play(event) }
+  window.finish()
+  expect window.pane.frame(0).text().trim_end().lines().last() == "report"
 }
+
+fn windows_filter() -> Filter { new_filter(fallback: :windows_1252) }
 
 test "with Windows-1252, what's hidden is still pointed out" {
   printed =
     concat([[0xe9, 0x81, 0xe9, 0xad], "\u{202e}\u{9b}", [0xc2], "\u{1b}[21t", [0x9b], "6n\r\n"])
-  expect with_brackets(sent_for([printed], :windows_1252))
+  expect with_brackets(view(printed, windows_filter()).sent)
     == "é⟦<81>⟧é⟦<U+00AD><U+202E><U+009B>⟧Â›6n\r\n"
 }
 
@@ -639,30 +606,24 @@ test "Windows-1252 is shown just as its UTF-8 would be, however it's divided int
     :take_over => concat(["\u{1b}[?1049h"])
   })
 
-  expect sent_for(bytes.chunks(each(1, 1000)).list(), :windows_1252) == sent(as_utf8(bytes))
+  expect view(bytes, windows_filter(), read_size: each(1, 1000)).sent == sent(as_utf8(bytes))
 }
 
 test "Windows-1252 changes nothing for UTF-8" (parts: List<(Fragment, Text)>) {
   bytes = parts.flat_map(((fragment, text)) => concat([fragment.text, text]))
-  [with_it, without] = [Fallback.windows_1252, :stray].map(fallback => {
-    var filter = Filter.new(80, 24, 20, fallback)
-    for byte in bytes { filter.push([byte]) }
-    filter.finish()
-    filter.take_output() + report.render(filter.journal)
-  }) else panic("there are two")
-
-  expect with_it == without
+  (with_it, without) = (view(bytes, windows_filter(), read_size: 1), view(bytes, read_size: 1))
+  expect (with_it.sent, with_it.report()) == (without.sent, without.report())
 }
 
 // Returns what's sent with Windows-1252 if the viewer pauses after each of these.
 fn marked_with_pauses(chunks: [[u8]]) -> Text {
-  var filter = Filter.new(80, 24, 20, :windows_1252)
+  var filter = windows_filter()
   for chunk in chunks {
     filter.push(chunk)
     filter.note_pause()
   }
 
-  with_brackets(filter.take_output().utf8_lossy())
+  with_brackets(filter.take_output())
 }
 
 test marked_with_pauses {

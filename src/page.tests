@@ -1,18 +1,12 @@
 import extra/tui
 import ./drawing { Command }
 import ./filter { Filter }
+import ./harness { Window, finish, new_filter, no_limit, view }
 import ./output { Output }
 import ./screen { Length }
 
-fn erased_by(filter: Filter) -> List<Text> {
-  filter.journal.findings.keys().filter(each => each.kind is :erased).map(each => each.what)
-}
-
-fn erased(printed: Str) -> List<Text> {
-  var filter = Filter.new(20, 4, 20)
-  filter.push(printed)
-  filter.finish()
-  erased_by(filter)
+fn erased(printed: Str, take filter: Filter = new_filter(20, 4)) -> List<Text> {
+  view(printed, filter).quoted(:erased)
 }
 
 test "each way of erasing text is reported, with the rest of its line" {
@@ -87,34 +81,28 @@ test "a letter that's printed over itself with its accents isn't reported" {
 }
 
 test "a shorter window keeps the rows that are nearest the cursor" {
-  var filter = Filter.new(20, 4, 20)
+  var filter = new_filter(20, 4)
   filter.push("one\r\ntwo\r\nthree\r\nfour")
   filter.resize(20, 2)
   filter.note_pause()
-  filter.push("\u{1b}[2J\u{1b}[Hone\r\nfour\u{1b}[2J")
-  filter.finish()
-  expect erased_by(filter) == ["one"]
+  expect erased("\u{1b}[2J\u{1b}[Hone\r\nfour\u{1b}[2J", filter) == ["one"]
 }
 
 test "a page that the editor has had time to read may be erased" {
-  var filter = Filter.new(20, 4, 20)
+  var filter = new_filter(20, 4)
   filter.push("\u{1b}[?1049hpage one")
   filter.note_pause()
   filter.push("\u{1b}[2J\u{1b}[Hpage two")
   filter.note_keys("\u{1b}OB")
-  filter.push("\r\u{1b}[K ESCOB\r\u{1b}[K...skipping...\r\u{1b}[K")
-  filter.finish()
-  expect erased_by(filter).is_empty()
+  expect erased("\r\u{1b}[K ESCOB\r\u{1b}[K...skipping...\r\u{1b}[K", filter).is_empty()
 }
 
 // Takes a page that the editor reads, and what's printed after it.
 fn erased_after(page: Str, printed: Str) -> List<Text> {
-  var filter = Filter.new(20, 4, 20)
+  var filter = new_filter(20, 4)
   filter.push("\u{1b}[?1049h{page}")
   filter.note_pause()
-  filter.push(printed)
-  filter.finish()
-  erased_by(filter)
+  erased(printed, filter)
 }
 
 test "a row that's drawn again may be erased a piece at a time" {
@@ -141,12 +129,10 @@ test "a full-screen row's hidden characters are part of its words, and are quote
 }
 
 test "a row that the alternate screen covered wasn't read with it" {
-  var filter = Filter.new(20, 4, 20)
+  var filter = new_filter(20, 4)
   filter.push("secret\u{1b}[?1049h")
   filter.note_pause()
-  filter.push("\u{1b}[?1049l\u{1b}[2J")
-  filter.finish()
-  expect erased_by(filter) == ["secret"]
+  expect erased("\u{1b}[?1049l\u{1b}[2J", filter) == ["secret"]
 }
 
 // Some of these have the same words, and the rest very nearly do.
@@ -177,7 +163,7 @@ type Turn = show(Lines, Wipe) | repaint | key | pause | resize
 test "a row is quoted exactly when it's erased unread and wasn't on the page last read" (
   turns: List<Turn>,
 ) {
-  var filter = Filter.new(20, 4, 100_000), columns: Length = 20
+  var filter = new_filter(20, 4, no_limit), columns: Length = 20
   var page = List<Line>(), is_unread = false, last_read = List<Text>(), expected = List<Text>()
   filter.push("\u{1b}[?1049h")
   for turn in turns.first_items(30) + [Turn.show([], :screen)] {
@@ -207,9 +193,7 @@ test "a row is quoted exactly when it's erased unread and wasn't on the page las
     }
   }
 
-  filter.finish()
-  var quoted = List<Text>()
-  for finding, count in filter.journal.findings { quoted.append(List.filled(count, finding.what)) }
+  quoted = finish(filter).findings().map(finding => finding.what)
   expect quoted.sorted() == expected.sorted()
 }
 
@@ -262,7 +246,7 @@ type Step = narrow(Small) | wide | bare(Base) | accented(Base) | trick(Trick, Sm
 test "whatever is drawn, each character ends up on the terminal or in the report" (
   steps: List<Step>,
 ) {
-  var filter = Filter.new(8, 4, 100_000)
+  var filter = new_filter(8, 4, no_limit)
   var printed = List<Char>()
   var narrow: u32 = 0x100
   var wide: u32 = 0x4e00
@@ -288,9 +272,9 @@ test "whatever is drawn, each character ends up on the terminal or in the report
     }
   }
 
-  filter.finish()
-  var pane = tui.Pane.new(8, 4, 1000), readable = erased_by(filter).join("")
-  _ = pane.push(filter.take_output())
+  viewing = finish(filter)
+  var pane = tui.Pane.new(8, 4, 1000), readable = viewing.quoted(:erased).join("")
+  _ = pane.push(viewing.sent)
   for offset in 0..=pane.scrollback_size() { readable.add(pane.frame(offset).text()) }
   for character in printed { expect readable.contains("{character}") }
 }
@@ -328,26 +312,24 @@ test "whatever is drawn, all that was printed before the run is kept as it was" 
   is_late: Bool,
   deeds: List<Deed>,
 ) {
-  var filter = Filter.new(8, 6, 20), pane = tui.Pane.new(8, 6, 100_000)
+  var window = Window { filter: new_filter(8, 6), pane: tui.Pane.new(8, 6, 100_000) }
   earlier = List.filled_by(count - 1, number => "line {number}")
   label = if has_label { "name:" } else { "" }
-  _ = pane.push((earlier + ["{label}"]).join("\r\n"))
+  _ = window.pane.push((earlier + ["{label}"]).join("\r\n"))
 
   // Only the terminal's reply can show that there's a label.
   reply = (u16(min(count, 6)), u16(label.size + 1))
-  filter.set_cursor(if has_label or not is_late { reply } else { none })
+  window.filter.set_cursor(if has_label or not is_late { reply } else { none })
   for deed in deeds {
     if deed is :height(rows) {
-      pane.resize(8, rows)
-      filter.resize(8, rows)
+      window.pane.resize(8, rows)
+      window.filter.resize(8, rows)
     }
 
-    filter.push(deed.bytes())
-    _ = pane.push(filter.take_output())
+    window.push(deed.bytes())
   }
 
-  filter.finish()
-  _ = pane.push(filter.take_output() + "report".bytes)
-  lines = lines_of(pane)
+  window.finish()
+  lines = lines_of(window.pane)
   expect lines[..earlier.size] == earlier and lines[earlier.size].starts_with(label)
 }

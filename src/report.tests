@@ -1,11 +1,4 @@
-import ./filter { Filter }
-
-fn report_for(printed: [u8], limit: Size = 20) -> Text {
-  var filter = Filter.new(80, 24, limit)
-  filter.push(printed)
-  filter.finish()
-  render(filter.journal).utf8_lossy()
-}
+import ./harness { new_filter, report_for, view }
 
 expect report_for("plain text") == "safeview: nothing suspicious was found.\n"
 
@@ -79,7 +72,7 @@ test "a flood is counted in full, and doesn't push out another kind" {
   gap = each("", "word ")
   var flood = ""
   for number in 0..1000 { flood.add("\u{1b}]0;{number}\u{7}{gap}") }
-  report = report_for("{flood}\u{1b}]52;c;aGk=\u{7}", limit: 2)
+  report = view("{flood}\u{1b}]52;c;aGk=\u{7}", new_filter(limit: 2)).report()
   expect report.contains("<ESC>]52;c;aGk=<BEL>") and report.contains("<ESC>]0;1<BEL>")
   expect report.contains("and 998 more")
     and report.ends_with("1,001 things were blocked or exposed.\n")
@@ -95,10 +88,8 @@ expect report_for("\u{1b}[31;41m    \u{1b}[m") == "safeview: nothing suspicious 
 
 // Takes text in which « and » switch the box-drawing set on and off.
 fn boxes_in(text: Str) -> List<Text> {
-  var filter = Filter.new(80, 24, 20)
-  filter.push(text.replace("«", "\u{1b}(0").replace("»", "\u{1b}(B"))
-  filter.finish()
-  found = filter.journal.findings.keys().filter(finding => finding.kind is :boxes)
+  viewing = view(text.replace("«", "\u{1b}(0").replace("»", "\u{1b}(B"))
+  found = viewing.findings().filter(finding => finding.kind is :boxes)
   found.map(finding => "{finding.before}«{finding.what}»{finding.after.trim_end()}")
 }
 
