@@ -108,9 +108,9 @@ test "a check finds in a line what a viewer's report does" (parts: CommonParts) 
   expect found_in(text).sorted() == expected.sorted()
 }
 
-type Piece = common(Common) | byte(u8) | return_ | line_feed | mark | string_start | long_text
+type FilePiece = common(Common) | byte(u8) | return_ | line_feed | mark | string_start | long_text
 
-fn joined(pieces: [Piece]) -> List<u8> {
+fn file_from(pieces: [FilePiece]) -> List<u8> {
   pieces.flat_map(piece => match piece {
     :common(part) => concat([part.text])
     :byte(byte) => concat([[byte]])
@@ -124,13 +124,13 @@ fn joined(pieces: [Piece]) -> List<u8> {
 
 type ReadSize = Int where 1 <= it <= 9
 
-test "it makes no difference how a file's bytes arrive" (pieces: List<Piece>, size: ReadSize) {
-  bytes = joined(pieces)
+test "it makes no difference how a file's bytes arrive" (pieces: List<FilePiece>, size: ReadSize) {
+  bytes = file_from(pieces)
   expect lines_for(bytes.chunks(size).list()) == lines_for([bytes])
 }
 
-test "nothing in a file can add a line, or act on a terminal" (pieces: List<Piece>) {
-  for line in lines_for([joined(pieces)], each(Fallback.all)) {
+test "nothing in a file can add a line, or act on a terminal" (pieces: List<FilePiece>) {
+  for line in lines_for([file_from(pieces)], each(Fallback.all)) {
     expect line.starts_with("f:") or line.starts_with("    at: ")
     expect not line.char_list().any(character => character.is_unsafe_to_print())
   }
@@ -145,10 +145,10 @@ test "with Windows-1252, only its undefined bytes and its soft hyphen are findin
   }
 }
 
-type Mixed = high(HighByte) | common(Common) | line_feed
+type WindowsFilePiece = high(HighByte) | common(Common) | line_feed
 
 test "Windows-1252 has the findings and the words that its UTF-8 would, however it arrives" (
-  parts: List<Mixed>,
+  parts: List<WindowsFilePiece>,
   size: ReadSize,
 ) {
   bytes = parts.flat_map(part => match part {
@@ -160,7 +160,7 @@ test "Windows-1252 has the findings and the words that its UTF-8 would, however 
   expect lines_for(bytes.chunks(size).list(), :windows_1252) == lines_for([as_utf8(bytes)])
 }
 
-test "Windows-1252 changes nothing for UTF-8" (pieces: List<Piece>, size: ReadSize) {
-  bytes = concat([joined(pieces).utf8_lossy()])
+test "Windows-1252 changes nothing for UTF-8" (pieces: List<FilePiece>, size: ReadSize) {
+  bytes = concat([file_from(pieces).utf8_lossy()])
   expect lines_for(bytes.chunks(size).list(), :windows_1252) == lines_for([bytes])
 }

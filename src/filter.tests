@@ -1,6 +1,9 @@
 import unicode
 import extra/tui
 import ./harness { Window, finish, marked, new_filter, no_limit, sent, view, with_brackets }
+import ./samples {
+  Fragment, Hidden, OutputPiece, PageAction, SignStep, Styling, TinyLength, Writing, output_from,
+}
 import ./windows_1252 { HighByte, as_utf8 }
 
 test "text and drawing pass" {
@@ -233,55 +236,18 @@ test "a flood of questions gets few answers until a key is pressed or the viewer
   }
 }
 
-// Pieces from which many sequences can be made, both whole and broken.
-type Piece = known(Fragment) | byte(u8)
-
-table Fragment     | text: Str {
-  escape           | "\u{1b}"
-  control_sequence | "\u{1b}["
-  command          | "\u{1b}]"
-  device           | "\u{1b}P"
-  terminator       | "\u{1b}\\"
-  bell             | "\u{7}"
-  new_line         | "\r\n"
-  clipboard        | "52;c;"
-  alternate        | "?1049"
-  two              | "2"
-  eight            | "8"
-  separator        | ";"
-  set              | "h"
-  style            | "m"
-  status           | "6n"
-  position         | "H"
-  erase            | "J"
-  word             | "né 日"
-  override         | "\u{202e}"
-}
-
-fn joined(pieces: [Piece]) -> List<u8> {
-  var bytes = List<u8>()
-  for piece in pieces {
-    match piece {
-      :known(fragment) => bytes.extend(fragment.text)
-      :byte(byte) => bytes.push(byte)
-    }
-  }
-
-  bytes
-}
-
-test "it makes no difference how the output is divided into reads" (pieces: List<Piece>) {
-  bytes = joined(pieces)
+test "it makes no difference how the output is divided into reads" (pieces: List<OutputPiece>) {
+  bytes = output_from(pieces)
   expect view(bytes, read_size: 1).sent == sent(bytes)
 }
 
 // The last question shows that the emulator does answer, and wasn't left inside a sequence.
 test "another emulator finds nothing to answer in the output or the report" (
-  pages: List<(List<Piece>, Tiny, Tiny)>,
+  pages: List<(List<OutputPiece>, TinyLength, TinyLength)>,
 ) {
   var filter = new_filter(fallback: each(Fallback.all)), pane = tui.Pane.new(80, 24, 0)
   for (pieces, columns, rows) in pages {
-    filter.push(joined(pieces))
+    filter.push(output_from(pieces))
     expect pane.push(filter.take_output()) == ""
     filter.resize(columns, rows)
   }
@@ -289,26 +255,6 @@ test "another emulator finds nothing to answer in the output or the report" (
   viewing = finish(filter)
   expect pane.push(viewing.sent + viewing.report()) == ""
   expect pane.push("\u{1b}[5n") == "\u{1b}[0n"
-}
-
-type Tiny = Int where 1 <= it <= 5
-
-// Several of these are one color in different words.
-table Styling  | text: Str {
-  reset        | "[m"
-  conceal      | "[8m"
-  reverse      | "[7m"
-  red          | "[31m"
-  red_by_index | "[38:5:1m"
-  on_red       | "[41m"
-  bright       | "[38;5;196m"
-  on_bright    | "[48;2;255;0;0m"
-  on_default   | "[49m"
-  save         | "7"
-  restore      | "8"
-  alternate    | "[?1049h"
-  main         | "[?1049l"
-  repeat       | "[b"
 }
 
 test "another emulator never draws a letter in its background's color" (steps: List<Styling?>) {
@@ -346,49 +292,6 @@ test signed {
   "\u{1b}]0;one\r\n"         => "⟦ ←]⟧0;one\r\n"
 }
 
-// `stand_in` takes up as many columns as a terminal gives the hidden character.
-table Hidden  | text: Str                   | stand_in: Str {
-  override    | "\u{202e}"                  | ""
-  run         | "\u{200b}\u{200b}\u{e0068}" | ""
-  control     | "\u{1}"                     | ""
-  soft_hyphen | "\u{ad}"                    | " "
-  filler      | "\u{3164}"                  | "\u{3000}"
-}
-
-table Writing | text: Str {
-  letter      | "a"
-  word        | "word"
-  space       | " "
-  colored     | "\u{1b}[31mr\u{1b}[m"
-  accented    | "e\u{301}"
-  wide        | "日"
-}
-
-table Action        | text: Str {
-  backspace         | "\u{8}"
-  tab               | "\t"
-  return_           | "\r"
-  line_feed         | "\n"
-  reverse_line_feed | "\u{1b}M"
-  home              | "\u{1b}[H"
-  last_column       | "\u{1b}[8G"
-  save              | "\u{1b}7"
-  restore           | "\u{1b}8"
-  erase_right       | "\u{1b}[K"
-  erase_left        | "\u{1b}[1K"
-  erase_below       | "\u{1b}[J"
-  blank             | "\u{1b}[X"
-  insert            | "\u{1b}[@"
-  delete            | "\u{1b}[P"
-  insert_line       | "\u{1b}[L"
-  delete_line       | "\u{1b}[M"
-  inserting         | "\u{1b}[4h"
-  replacing         | "\u{1b}[4l"
-  no_wrap           | "\u{1b}[?7l"
-}
-
-type Stroke = hidden(Hidden) | write(Writing) | act(Action)
-
 // Returns a window of 8 columns and 3 rows that a viewer has taken over.
 fn full_screen() -> Window {
   var window = Window.new(8, 3)
@@ -415,18 +318,12 @@ fn highlighted_columns(window: Window, row: Size) -> List<Size> {
 }
 
 test "whatever a full-screen viewer draws, hidden characters change none of its text" (
-  strokes: List<Stroke>,
+  steps: List<SignStep>,
 ) {
   var page = full_screen(), without = full_screen()
-  for stroke in strokes {
-    (text, plain) = match stroke {
-      :hidden(hidden) => (hidden.text, hidden.stand_in)
-      :write(writing) => (writing.text, writing.text)
-      :act(action) => (action.text, action.text)
-    }
-
-    page.push(text)
-    without.push(plain)
+  for step in steps {
+    page.push(step.text())
+    without.push(if step is :hidden(hidden) { "{hidden.stand_in}" } else { step.text() })
     expect rows_of(page) == rows_of(without)
     expect page.pane.push("\u{1b}[6n") == without.pane.push("\u{1b}[6n")
   }
@@ -434,17 +331,12 @@ test "whatever a full-screen viewer draws, hidden characters change none of its 
 
 // The proof takes the screen's word for it that a cell has a sign already.
 test "whatever has been drawn, a hidden character has a sign beside the cursor" (
-  strokes: List<Stroke>,
+  steps: List<SignStep>,
 ) {
   var page = full_screen()
-  for stroke in strokes + [Stroke.hidden(:override)] {
-    page.push(match stroke {
-      :hidden(hidden) => hidden.text
-      :write(writing) => writing.text
-      :act(action) => action.text
-    })
-
-    if stroke is :hidden(_) {
+  for step in steps + [SignStep.hidden(:override)] {
+    page.push(step.text())
+    if step is :hidden(_) {
       cursor = page.filter.screen.cursor
       columns = highlighted_columns(page, cursor.row)
       expect columns.has(cursor.column) or columns.has(cursor.column - 1)
@@ -452,14 +344,15 @@ test "whatever has been drawn, a hidden character has a sign beside the cursor" 
   }
 }
 
-type Touch = accent | write(Writing) | act(Action) | red_on_red | plain
+// Drawing on one screen, among accents and colors that could hide them.
+type AccentStep = accent | write(Writing) | act(PageAction) | red_on_red | plain
 
 // The proofs give each character its own style, but a terminal only has one for each cell.
-test "whatever has been drawn, an accent or its marker can be seen" (touches: List<Touch>) {
+test "whatever has been drawn, an accent or its marker can be seen" (steps: List<AccentStep>) {
   var window = Window.new(400, 3)
-  for at, touch in touches.first_items(40) {
+  for at, step in steps.first_items(40) {
     accent = Char.of(u32(0x300 + at)) else panic("it's an accent")
-    window.push(match touch {
+    window.push(match step {
       :accent => "{accent}"
       :write(writing) => writing.text
       :act(action) => action.text
@@ -467,7 +360,7 @@ test "whatever has been drawn, an accent or its marker can be seen" (touches: Li
       :plain => "\u{1b}[m"
     })
 
-    if touch is not :accent { continue }
+    if step is not :accent { continue }
     var visible = ""
     for runs in window.pane.frame(0).runs() {
       for run in runs {
@@ -479,10 +372,10 @@ test "whatever has been drawn, an accent or its marker can be seen" (touches: Li
   }
 }
 
-type Word = hidden(Hidden) | write(Writing)
+type RowPiece = hidden(Hidden) | write(Writing)
 
 test "a full-screen row is highlighted beside each hidden character, and nowhere else" (
-  words: List<Word>,
+  words: List<RowPiece>,
 ) {
   var line = "", width = 0, places = List<Size>()
   for word in words {
@@ -522,22 +415,21 @@ table Setting      | sets: Str | undoes: Str {
   style            | "[4m"     | "[0m"
 }
 
-type Event =
+// Anything that can happen in a run, including pauses, resizes and broken sequences.
+type RunEvent =
   | set(Setting)
   | undo(Setting)
-  | stroke(Stroke)
-  | bytes(Piece)
-  | resize(Tiny, Tiny)
+  | step(SignStep)
+  | bytes(OutputPiece)
+  | resize(TinyLength, TinyLength)
   | pause
 
-fn Filter.play(edit self, event: Event) {
+fn Filter.play(edit self, event: RunEvent) {
   match event {
     :set(setting) => @push("\u{1b}{setting.sets}")
     :undo(setting) => @push("\u{1b}{setting.undoes}")
-    :stroke(:hidden(hidden)) => @push(hidden.text)
-    :stroke(:write(writing)) => @push(writing.text)
-    :stroke(:act(action)) => @push(action.text)
-    :bytes(piece) => @push(joined([piece]))
+    :step(step) => @push(step.text())
+    :bytes(piece) => @push(output_from([piece]))
     :resize(columns, rows) => @resize(columns, rows)
     :pause => @note_pause()
   }
@@ -549,7 +441,7 @@ test "each setting reaches the terminal" {
 }
 
 // This counts on nothing being reset by a resize, since terminals differ on that.
-test "whatever happens, each setting is undone at the end" (events: List<Event>) {
+test "whatever happens, each setting is undone at the end" (events: List<RunEvent>) {
   var filter = new_filter(8, 4)
   for event in events { filter.play(event) }
   viewing = finish(filter)
@@ -563,8 +455,8 @@ test "whatever happens, each setting is undone at the end" (events: List<Event>)
 }
 
 test "whatever size the relay takes the window for, all of it scrolls afterward" (
-  rows: Tiny,
-  regions: List<(Tiny, Tiny, Event)>,
+  rows: TinyLength,
+  regions: List<(TinyLength, TinyLength, RunEvent)>,
 ) {
   var filter = new_filter(8, rows), pane = tui.Pane.new(8, 9, 0)
   for (top, bottom, event) in regions {
@@ -576,7 +468,7 @@ test "whatever size the relay takes the window for, all of it scrolls afterward"
   expect pane.push("\u{1b}[H\u{1b}[9B\u{1b}[6n\u{1b}[9A\u{1b}[6n") == "\u{1b}[9;1R\u{1b}[1;1R"
 }
 
-test "whatever happens, the report begins below all of the viewer's text" (events: List<Event>) {
+test "whatever happens, the report begins below all of the viewer's text" (events: List<RunEvent>) {
   var window = Window.new(8, 4)
 
   // Terminals differ on where text is after a resize.
@@ -594,14 +486,14 @@ test "with Windows-1252, what's hidden is still pointed out" {
     == "é⟦<81>⟧é⟦<U+00AD><U+202E><U+009B>⟧Â›6n\r\n"
 }
 
-type Mixed = high(HighByte) | piece(Piece) | styling(Styling) | take_over
+type WindowsOutputPiece = high(HighByte) | piece(OutputPiece) | styling(Styling) | take_over
 
 test "Windows-1252 is shown just as its UTF-8 would be, however it's divided into reads" (
-  parts: List<Mixed>,
+  parts: List<WindowsOutputPiece>,
 ) {
   bytes = parts.flat_map(part => match part {
     :high(byte) => concat([[byte]])
-    :piece(piece) => joined([piece])
+    :piece(piece) => output_from([piece])
     :styling(styling) => concat(["\u{1b}{styling.text}"])
     :take_over => concat(["\u{1b}[?1049h"])
   })

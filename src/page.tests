@@ -3,6 +3,7 @@ import ./drawing { Command }
 import ./filter { Filter }
 import ./harness { Window, finish, new_filter, no_limit, view }
 import ./output { Output }
+import ./samples { Action, Digit, PageStep }
 import ./screen { Length }
 
 fn erased(printed: Str, take filter: Filter = new_filter(20, 4)) -> List<Text> {
@@ -57,7 +58,7 @@ test "figures can't pass for vim's ruler" {
 
 // The steps may take over the screen and leave it again, but the figures stay on the other page.
 test "away from a full-screen page, a ruler is quoted just as other figures are" (
-  steps: List<Fixed>,
+  steps: List<Action>,
   wipe: Wipe,
 ) {
   rest = "{steps.map(step => step.text).join("")}{wipe.text}"
@@ -197,54 +198,9 @@ test "a row is quoted exactly when it's erased unread and wasn't on the page las
   expect quoted.sorted() == expected.sorted()
 }
 
-type Small = Int where 1 <= it <= 9
-
-table Trick    | final: Str {
-  up           | "A"
-  down         | "B"
-  right        | "C"
-  left         | "D"
-  column       | "G"
-  insert       | "@"
-  delete       | "P"
-  blank        | "X"
-  insert_lines | "L"
-  delete_lines | "M"
-  scroll_up    | "S"
-  scroll_down  | "T"
-}
-
-table Fixed         | text: Str {
-  backspace         | "\u{8}"
-  tab               | "\t"
-  return_           | "\r"
-  line_feed         | "\n"
-  reverse_line_feed | "\u{1b}M"
-  save              | "\u{1b}7"
-  restore           | "\u{1b}8"
-  erase_right       | "\u{1b}[K"
-  erase_left        | "\u{1b}[1K"
-  erase_below       | "\u{1b}[J"
-  erase_above       | "\u{1b}[1J"
-  region            | "\u{1b}[2;3r"
-  alternate         | "\u{1b}[?1049h"
-  main              | "\u{1b}[?1049l"
-  inserting         | "\u{1b}[4h"
-  no_wrap           | "\u{1b}[?7l"
-}
-
-// These may be printed over without a report, so only their accents are looked for.
-table Base   | text: Str {
-  letter     | "e"
-  underscore | "_"
-  space      | " "
-}
-
-type Step = narrow(Small) | wide | bare(Base) | accented(Base) | trick(Trick, Small) | fixed(Fixed)
-
 // Each character is printed only once, so that it can be looked for.
 test "whatever is drawn, each character ends up on the terminal or in the report" (
-  steps: List<Step>,
+  steps: List<PageStep>,
 ) {
   var filter = new_filter(8, 4, no_limit)
   var printed = List<Char>()
@@ -268,7 +224,7 @@ test "whatever is drawn, each character ends up on the terminal or in the report
         filter.push("{base.text}{printed[printed.size - 1]}")
       }
       :trick(trick, count) => filter.push("\u{1b}[{count}{trick.final}")
-      :fixed(fixed) => filter.push(fixed.text)
+      :act(action) => filter.push(action.text)
     }
   }
 
@@ -286,16 +242,17 @@ fn lines_of(pane: tui.Pane) -> List<Text> {
   })
 }
 
-type Deed = step(Step) | go(Small, Small) | any(Command) | height(Small)
+// Adds the other ways to reach an earlier row: a jump, any command at all, or a change of height.
+type ReachingStep = step(PageStep) | go(Digit, Digit) | any(Command) | height(Digit)
 
-fn Deed.bytes(self) -> List<u8> {
+fn ReachingStep.bytes(self) -> List<u8> {
   match self {
     :step(:narrow(count)) => concat(["x".repeat(count)])
     :step(:wide) => concat(["日😀"])
     :step(:bare(base)) => concat([base.text])
     :step(:accented(_)) => concat(["\u{301}"])
     :step(:trick(trick, count)) => concat(["\u{1b}[{count}{trick.final}"])
-    :step(:fixed(fixed)) => concat([fixed.text])
+    :step(:act(action)) => concat([action.text])
     :go(row, column) => concat(["\u{1b}[{row};{column}H"])
     :any(command) => {
       var output = Output.new()
@@ -307,10 +264,10 @@ fn Deed.bytes(self) -> List<u8> {
 }
 
 test "whatever is drawn, all that was printed before the run is kept as it was" (
-  count: Small,
+  count: Digit,
   has_label: Bool,
   is_late: Bool,
-  deeds: List<Deed>,
+  steps: List<ReachingStep>,
 ) {
   var window = Window { filter: new_filter(8, 6), pane: tui.Pane.new(8, 6, 100_000) }
   earlier = List.filled_by(count - 1, number => "line {number}")
@@ -320,13 +277,13 @@ test "whatever is drawn, all that was printed before the run is kept as it was" 
   // Only the terminal's reply can show that there's a label.
   reply = (u16(min(count, 6)), u16(label.size + 1))
   window.filter.set_cursor(if has_label or not is_late { reply } else { none })
-  for deed in deeds {
-    if deed is :height(rows) {
+  for step in steps {
+    if step is :height(rows) {
       window.pane.resize(8, rows)
       window.filter.resize(8, rows)
     }
 
-    window.push(deed.bytes())
+    window.push(step.bytes())
   }
 
   window.finish()

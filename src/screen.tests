@@ -2,20 +2,22 @@ import extra/tui
 import ./ink { Ink }
 import ./output { Output }
 
-type Small = Int where 1 <= it <= 12
+// This goes a little past the edges of the test's window.
+type Distance = Int where 1 <= it <= 12
 
-type Step =
+// Anything that could move the cursor.
+type CursorStep =
   | letter
   | wide
   | accent
-  | line(Small)
-  | go(Small, Small)
-  | region(Small, Small)
-  | nudge(Motion, Small)
+  | line(Distance)
+  | go(Distance, Distance)
+  | region(Distance, Distance)
+  | nudge(Motion, Distance)
   | control(drawing.Control)
   | any(Command)
 
-fn Step.command(self) -> Command? {
+fn CursorStep.command(self) -> Command? {
   match self {
     :letter | :wide | :accent | :line(_) => none
     :go(row, column) => :move_to(row, column)
@@ -26,7 +28,7 @@ fn Step.command(self) -> Command? {
   }
 }
 
-fn Step.text(self) -> Text {
+fn CursorStep.text(self) -> Text {
   match self {
     :letter => "a"
     :wide => "日"
@@ -36,7 +38,7 @@ fn Step.text(self) -> Text {
   }
 }
 
-test "the cursor is where another terminal emulator puts it" (steps: List<Step>) {
+test "the cursor is where another terminal emulator puts it" (steps: List<CursorStep>) {
   var screen = Screen.new(10, 6), pane = tui.Pane.new(10, 6, 0), output = Output.new()
   for step in steps {
     if step.command() is some(command) and not screen.ignores(command) {
