@@ -79,3 +79,7 @@ pub fn Window.finish(edit self) {
   @filter.finish()
   _ = @pane.push(@filter.take_output() + "report".bytes)
 }
+
+pub fn is_red(color: tui.Color) -> Bool {
+  color is :red | :numbered(1 | 160 | 196) | :rgb(255, 0, 0)
+}

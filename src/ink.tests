@@ -1,3 +1,6 @@
+import ./harness { Window, is_red, sent }
+import ./samples { Styling }
+
 fn rgb(hex: Int) -> Rgb {
   Rgb { red: u8(hex >> 16), green: u8((hex >> 8) & 255), blue: u8(hex & 255) }
 }
@@ -79,4 +82,27 @@ test "the dark theme is the one that's assumed of an unknown terminal" (
 ) {
   unknown = Palette {}
   expect dark_theme.shade(color, layer) == unknown.shade(unknown.certain(color, layer), layer)
+}
+
+test "colors pass, and are turned off at the end" {
+  expect sent("\u{1b}[1;31mred\u{1b}[m plain \u{1b}[32mgreen\r\n")
+    == "\u{1b}[1m\u{1b}[31mred\u{1b}[0m plain \u{1b}[32mgreen\r\n\u{1b}[0m"
+}
+
+test "hidden text is highlighted, even if its colors come back with the cursor" {
+  highlighted = "\u{1b}[0m\u{1b}[38;5;16m\u{1b}[48;5;226mhid"
+  expect sent("\u{1b}[31;41m\u{1b}7\u{1b}[m\u{1b}8hid").contains(highlighted)
+  expect sent("\u{1b}[8m\u{1b}[?1049h\u{1b}[m\u{1b}[?1049lhid").contains(highlighted)
+}
+
+test "another emulator never draws a letter in its background's color" (steps: List<Styling?>) {
+  var window = Window.new(80, 4)
+  for step in steps {
+    window.push(if step is some(styling) { "\u{1b}{styling.text}" } else { "x" })
+    for run in window.pane.row(window.pane.lines_scrolled) {
+      if not run.text.is_blank() {
+        expect not is_red(run.style.color) or not is_red(run.style.background)
+      }
+    }
+  }
 }

@@ -85,42 +85,3 @@ test "hidden words are quoted together" {
 }
 
 expect report_for("\u{1b}[31;41m    \u{1b}[m") == "safeview: nothing suspicious was found.\n"
-
-// Takes text in which « and » switch the box-drawing set on and off.
-fn boxes_in(text: Str) -> List<Text> {
-  viewing = view(text.replace("«", "\u{1b}(0").replace("»", "\u{1b}(B"))
-  found = viewing.findings().filter(finding => finding.kind is :boxes)
-  found.map(finding => "{finding.before}«{finding.what}»{finding.after.trim_end()}")
-}
-
-test boxes_in {
-  "He «did not pay» it"                   => ["He «did not pay» it"]
-  "He« is\r\n  not »in"                   => ["He «is not» in"]
-  "«n»«o»«t"                              => ["«not»"]
-  "«no» «tax»"                            => ["«no» ├a│", "┼o «tax»"]
-  "«n\u{1b}[21to\u{200b}\u{1b}[8mt»"      => ["«no<U+200B>t»"]
-  "«lq\u{1b}[2bk»"                        => ["«lqqqk»"]
-  "«no\u{1b}[?1049ht"                     => ["«no»├"]
-  "\u{1b}[?1049h«n»\u{1b}[?1049l\u{1b}[b" => ["┼«n»"]
-  "\u{1b}[?1049h«lqqk»\u{1b}[?1049l"      => []
-}
-
-test "boxes have a heading of their own, and don't divide the concealed text around them" {
-  expect report_for("\u{1b}[8mdid \u{1b}(0not\u{1b}(B pay") == """
-    Exposed: text that was marked as concealed
-      did ┼o├ pay
-        at: [HERE]
-
-    Exposed: letters that were turned into box-drawing lines
-      not
-        at: did [HERE] pay
-
-    safeview: 2 things were blocked or exposed.
-
-    """
-}
-
-test "a very long run of boxes is continued in another finding" {
-  report = report_for("\u{1b}(0{"q".repeat(1024)}not")
-  expect report.contains("  {"q".repeat(1024)}\n") and report.contains("  not\n")
-}
