@@ -43,7 +43,7 @@ pub type Filter {
   previous: Char? = none,         // the last character that was printed
   last_spelled: Printable = ' ',  // the viewer's last text, before any change to a line
   accent_room: Int = 0,           // how many more bytes of accents would be seen on it
-  screen: Screen,
+  pub readonly screen: Screen,
   chatter: Chatter = Chatter.new(),
   answers: List<PendingAnswer> = [],  // to the questions since the last text, oldest first
   answers_in_a_row: Int = 0,

@@ -83,3 +83,9 @@ pub fn Window.finish(edit self) {
 pub fn is_red(color: tui.Color) -> Bool {
   color is :red | :numbered(1 | 160 | 196) | :rgb(255, 0, 0)
 }
+
+// Returns the answers that a viewer gets if it waits now.
+pub fn answered(edit filter: Filter) -> Text {
+  filter.note_wait(100ms)
+  filter.take_answers().flat_map(answer => copy answer.bytes).utf8_lossy()
+}

@@ -1,7 +1,7 @@
 // Decides what becomes of each complete control sequence. Whatever isn't named here is blocked.
 import ./answers { Question }
 import ./charsets { CharsetChange }
-import ./drawing { Command, Count, Mode, Number, Part }
+import ./drawing { Command, Count, Number, Part }
 import ./findings { Kind, Routine }
 import ./scanner
 import ./styles { PenChange }

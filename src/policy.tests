@@ -1,3 +1,4 @@
+import ./harness { finish, new_filter }
 import ./output { Output }
 
 fn verdicts(after_escape: Str) -> List<Verdict> { judge("\u{1b}{after_escape}") }
@@ -61,4 +62,24 @@ table Attack       | text: Str                      | kind: Kind {
 test "known attacks are blocked" {
   attack = each(Attack.all)
   expect verdicts(attack.text) == [:block(attack.kind)]
+}
+
+// Returns what a pipe is sent for a sequence, and how many findings there are.
+fn piped(sequence: Str) -> (Text, Int) {
+  var filter = new_filter(is_piped: true)
+  filter.push(sequence)
+  output = filter.take_output().utf8_lossy()
+  (output, finish(filter).journal.total())
+}
+
+test "in a pipe, each sequence that could reach another row is one finding" {
+  others = "8 D E M [u [A [B [E [F [d [H [f [J [1J [2J [L [M [S [T [r [?47h [?1049l [?1049;47;3h"
+  expect piped("\u{1b}{each(others.words().list())}") == ("", 1)
+  expect piped("\u{1b}[?1049;25l") == ("\u{1b}[?25l", 1)
+}
+
+test "in a pipe, drawing within the row passes" {
+  within = "7 = [2C [2D [2G [1Z [0K [1K [2K [2@ [2P [2X [4h [?7l [?25l"
+  sequence = "\u{1b}{each(within.words().list())}"
+  expect piped(sequence) == (sequence, 0)
 }

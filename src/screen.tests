@@ -1,4 +1,5 @@
 import extra/tui
+import ./harness { answered, new_filter, sent }
 import ./ink { Ink }
 import ./output { Output }
 
@@ -74,4 +75,16 @@ test "a smaller window keeps the cursor inside" {
   expect screen.resize(1, 1).is_empty()
   screen.print('日')
   expect screen.cursor == Position {}
+}
+
+test "a cursor that was saved is followed through the undoing of a region" {
+  var filter = new_filter(8, 4), pane = tui.Pane.new(8, 4, 0)
+  filter.push("\u{1b}7\u{1b}[2;3r\u{1b}[3;4H")
+  filter.resize(7, 4)
+  filter.push("\u{1b}[H\u{1b}8\u{1b}[6n")
+  expect pane.push(filter.take_output() + "\u{1b}[6n".bytes) == answered(edit filter)
+}
+
+test "nothing that an earlier program saved is brought back" {
+  expect sent("\u{1b}8\u{1b}[?1049l") == ""
 }
