@@ -10,34 +10,19 @@ import sys
 import tempfile
 
 sys.dont_write_bytecode = True
-from fake_terminal import PROGRAM, run_tests
+from harness import finish, run, run_tests, start, write
 
 SIZE = 8 << 20
 
 
-def start(*arguments, **options):
-    return subprocess.Popen(
-        [PROGRAM, "--check", *arguments],
-        stdout=subprocess.PIPE,
-        stderr=subprocess.PIPE,
-        env={"LANG": "C.UTF-8"},
-        **options,
-    )
+def lines_of(output):
+    return output.split("\n")[:-1]
 
 
-def finish(process, exit_code, data=None):
+def check(*arguments, **options):
     """Returns the lines of standard output, and standard error."""
-    try:
-        output, errors = process.communicate(data, timeout=60)
-    finally:
-        process.kill()
-    assert process.returncode == exit_code, (process.returncode, errors)
-    return output.decode().split("\n")[:-1], errors.decode()
-
-
-def write(path, data):
-    with open(path, "wb") as file:
-        file.write(data)
+    output, errors = run("--check", *arguments, **options)
+    return lines_of(output), errors
 
 
 def test_a_pipe_or_a_device_is_opened_only_if_it_is_named():
@@ -47,10 +32,10 @@ def test_a_pipe_or_a_device_is_opened_only_if_it_is_named():
     with socket.socket(socket.AF_UNIX) as listener:
         listener.bind("odd/socket")
     writer = subprocess.Popen(["timeout", "60", "sh", "-c", r"printf 'a\0' > odd/pipe"])
-    lines, errors = finish(start("odd"), 125)
+    lines, errors = check("odd", exit_code=125)
     assert lines[:3] == ["odd/null: not checked", "odd/pipe: not checked", "odd/socket: not checked"]
     assert errors.count("\n") == 3 and writer.poll() is None
-    lines, _ = finish(start("odd/pipe", "odd/null"), 1)
+    lines, _ = check("odd/pipe", "odd/null", exit_code=1)
     assert lines[2:4] == ["odd/pipe: found 1 stray", "odd/null: clean"] and writer.wait() == 0
 
 
@@ -60,7 +45,7 @@ def test_anything_with_the_name_of_an_option_gets_a_check_refused():
         for name in "-", "--", "-hh", "--help", "--limit=0":
             with tempfile.TemporaryDirectory() as here:
                 make(f"{here}/{name}")
-                lines, errors = finish(start(name, "/dev/null", cwd=here, stdin=subprocess.DEVNULL), 2)
+                lines, errors = check(name, "/dev/null", cwd=here, exit_code=2)
                 assert lines == [] and "./" in errors
 
 
@@ -68,36 +53,35 @@ def test_a_file_that_changes_is_not_checked_and_keeps_its_findings():
     # The check has to stop early in the file, until its findings are read.
     for size in (10, 2 * SIZE):
         write("changing", b"a\0\n" * 50000 + b"a" * SIZE)
-        process = start("--limit", "50000", "changing", bufsize=0)
+        process = start("--check", "--limit", "50000", "changing", bufsize=0)
         assert process.stdout.read(11) == b"changing:1:"
         os.truncate("changing", size)
-        lines, errors = finish(process, 125)
-        assert lines[-3:-1] == ["    at: a[HERE]", "changing: not checked"] and "changing" in errors
+        output, errors = finish(process, 125)
+        assert lines_of(output)[-3:-1] == ["    at: a[HERE]", "changing: not checked"] and "changing" in errors
 
 
 def test_a_folder_that_is_renamed_meanwhile_is_not_passed_over():
     os.makedirs("moving/b")
     write("moving/a", b"a\0\n" * 50000)
-    process = start("--limit", "50000", "moving", bufsize=0)
+    process = start("--check", "--limit", "50000", "moving", bufsize=0)
     process.stdout.read(1)
     os.rename("moving/b", "moving/c")
-    assert finish(process, 125)[0][-2] == "moving/b: not checked"
+    assert lines_of(finish(process, 125)[0])[-2] == "moving/b: not checked"
 
 
 def test_lost_output_is_a_failure():
     reader, writer = os.pipe()
     os.close(reader)
     for output in (writer, os.open("/dev/full", os.O_WRONLY)):
-        result = subprocess.run([PROGRAM, "--check", "/dev/null"], stdout=output, stderr=subprocess.PIPE)
-        assert result.returncode == 125 and b"output was lost" in result.stderr
+        assert "output was lost" in check("/dev/null", stdout=output, exit_code=125)[1]
 
 
 def test_a_signal_does_not_make_a_file_clean():
-    process = start("--limit", "1", "-", stdin=subprocess.PIPE, bufsize=0)
+    process = start("--check", "--limit", "1", "-", bufsize=0)
     process.stdin.write(b"\0\n")
     process.stdout.read(1)
     process.terminate()
-    assert not any("safeview" in line for line in finish(process, -signal.SIGTERM)[0])
+    assert "safeview" not in finish(process, -signal.SIGTERM)[0]
 
 
 def test_a_folder_can_be_deeper_than_any_path():
@@ -107,7 +91,7 @@ def test_a_folder_can_be_deeper_than_any_path():
         os.chdir("d" * 50)
     write("last", b"\0")
     os.chdir(top)
-    assert finish(start("d" * 50), 1)[0][-2].endswith("/last: found 1 stray")
+    assert check("d" * 50, exit_code=1)[0][-2].endswith("/last: found 1 stray")
 
 
 def test_hostile_input_gives_only_safe_lines_however_it_arrives():
@@ -117,9 +101,9 @@ def test_hostile_input_gives_only_safe_lines_however_it_arrives():
     line = re.compile(r"(\./)?-:\d+: [a-z]+: .+\n    at: .*\[HERE\].*")
     unsafe = re.compile("[\x00-\x1f\x7f-\x9f\u061c\u200e\u200f\u2028-\u202e\u2066-\u2069]")
     for data in (generator.randbytes(SIZE), b"".join(generator.choices(pieces, k=SIZE // 4))):
-        lines, _ = finish(start("--limit", "5000", "-", stdin=subprocess.PIPE), 1, data)
+        lines, _ = check("--limit", "5000", "-", data=data, exit_code=1)
         write("-", data)
-        from_file, _ = finish(start("--limit", "5000", "./-"), 1)
+        from_file, _ = check("--limit", "5000", "./-", exit_code=1)
         os.remove("-")
         assert [each.removeprefix("./") for each in from_file] == lines
         assert not unsafe.search("".join(lines))
@@ -141,7 +125,7 @@ def test_a_style_passes_just_if_it_has_a_permitted_form():
             passes[("0" * digits + ";") * count + "58:2::8:8:8"] = count <= 10 and digits <= 3
     for color in "38", "48", "58":
         write("styles", "".join(f"\033[{style.replace('58', color)}m\n" for style in passes).encode())
-        lines, _ = finish(start("--limit", "999999", "styles"), 1)
+        lines, _ = check("--limit", "999999", "styles", exit_code=1)
         found = {int(line.split(":")[1]) for line in lines if ": sequence: " in line}
         for number, style in enumerate(passes, 1):
             assert passes[style] == (number not in found), (color, style)
@@ -149,7 +133,7 @@ def test_a_style_passes_just_if_it_has_a_permitted_form():
 
 def test_a_long_file_from_windows_is_clean():
     write("windows", b"\xe9\x94" * (SIZE // 2) + b"\xe9")
-    assert finish(start("--windows-1252", "windows"), 0)[0][0] == "windows: clean"
+    assert check("--windows-1252", "windows", exit_code=0)[0][0] == "windows: clean"
 
 
 def test_floods_are_counted_in_full():
@@ -162,9 +146,7 @@ def test_floods_are_counted_in_full():
         (b"\x1b]52;c;" + b"a" * SIZE + b"\x07", "found 1 unfinished, 1 stray"),
     ):
         write("flood", data)
-        assert finish(start("flood"), 1)[0][-2] == f"flood: {verdict}"
+        assert check("flood", exit_code=1)[0][-2] == f"flood: {verdict}"
 
 
-with tempfile.TemporaryDirectory() as folder:
-    os.chdir(folder)
-    run_tests(globals())
+run_tests(globals())

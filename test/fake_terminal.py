@@ -3,11 +3,10 @@ import fcntl
 import os
 import select
 import struct
-import subprocess
 import termios
 import time
 
-PROGRAM = os.environ["PROGRAM"]
+from harness import ENVIRONMENT, start
 
 LAST_QUESTION = b"\033[6n\033[c"
 REPLIES = (
@@ -24,12 +23,12 @@ class Terminal:
         self.modes_at_start = termios.tcgetattr(self.slave)
         self.received = bytearray()
         self.matched = 0
-        self.process = subprocess.Popen(
-            [PROGRAM, *arguments],
+        self.process = start(
+            *arguments,
             stdin=self.slave if stdin is None else stdin,
             stdout=self.slave,
             stderr=self.slave,
-            env={"PATH": os.environ["PATH"], "TERM": "xterm-256color", "LANG": "C.UTF-8"},
+            env=ENVIRONMENT | {"TERM": "xterm-256color"},
             start_new_session=True,
             preexec_fn=lambda: fcntl.ioctl(1, termios.TIOCSCTTY, 0),
         )
@@ -72,10 +71,3 @@ class Terminal:
         os.close(self.master)
         os.close(self.slave)
         return self.received
-
-
-def run_tests(names):
-    for name, test in list(names.items()):
-        if name.startswith("test_"):
-            print(name, flush=True)
-            test()

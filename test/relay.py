@@ -3,13 +3,13 @@
 import fcntl
 import os
 import signal
-import subprocess
 import sys
 import termios
 import time
 
 sys.dont_write_bytecode = True
-from fake_terminal import PROGRAM, REPLIES, Terminal, run_tests
+from fake_terminal import REPLIES, Terminal
+from harness import ENVIRONMENT, run, run_tests, write
 
 
 def test_the_viewer_has_its_own_terminal():
@@ -73,14 +73,14 @@ def test_a_question_is_answered_by_the_relay():
 
 def test_only_a_viewer_that_waits_is_answered():
     for printed, shown in (
-        (r"He said \033[cno.\nShe \033[6npaid.\nkeys:", b"He said no.\r\nShe paid.\r\nkeys:\r\n"),
-        (r"ready\033[5n\033[c  ", b"ready  E[0nE[?1;2c\r\n"),
-        (r"\033[cpage\033[5n", b"pageE[0n\r\n"),
+        (r"He said \033[cno.\nShe \033[6npaid.\nkeys:", "He said no.\r\nShe paid.\r\nkeys:\r\n"),
+        (r"ready\033[5n\033[c  ", "ready  E[0nE[?1;2c\r\n"),
+        (r"\033[cpage\033[5n", "pageE[0n\r\n"),
     ):
         script = rf"exec < /dev/tty; stty -icanon -echo min 0 time 20; printf '{printed}'; cat | tr '\033' E; echo"
-        result = subprocess.run([PROGRAM, "sh", "-c", script], input=b"", capture_output=True, timeout=30)
-        assert (result.returncode, result.stdout) == (0, shown), result
-        assert b"harmless questions" in result.stderr and b"nothing suspicious" in result.stderr
+        output, report = run("sh", "-c", script)
+        assert output == shown, output
+        assert "harmless questions" in report and "nothing suspicious" in report
 
 
 def test_a_slow_terminal_does_not_make_a_pager_seem_to_wait():
@@ -175,8 +175,7 @@ def test_a_viewer_that_stops_itself_is_resumed():
 
 
 def test_a_file_from_process_substitution_can_be_read():
-    result = subprocess.run(["bash", "-c", '"$PROGRAM" cat <(echo text)'], capture_output=True, timeout=30)
-    assert result.stdout == b"text\r\n"
+    assert run("-c", '"$PROGRAM" cat <(echo text)', program="bash")[0] == "text\r\n"
 
 
 def test_a_signal_restores_the_terminal():
@@ -188,10 +187,8 @@ def test_a_signal_restores_the_terminal():
 
 
 def test_what_a_killed_viewer_left_unfinished_is_shown():
-    script = r"printf 'cut \033]52;c;'; kill -TERM $$"
-    result = subprocess.run([PROGRAM, "sh", "-c", script], input=b"", capture_output=True, timeout=30)
-    assert (result.returncode, result.stdout) == (143, b"cut \033[38;5;16m\033[48;5;226m<ESC>\033[0m]52;c;\r\n")
-    assert b"never ended" in result.stderr
+    output, report = run("sh", "-c", r"printf 'cut \033]52;c;'; kill -TERM $$", exit_code=143)
+    assert output == "cut \033[38;5;16m\033[48;5;226m<ESC>\033[0m]52;c;\r\n" and "never ended" in report
 
 
 def test_closing_the_window_ends_the_relay_and_the_viewer():
@@ -207,51 +204,46 @@ def test_a_process_left_behind_does_not_keep_the_relay():
 
 
 def test_it_works_without_a_terminal():
-    text = b"".join(b"%d\n" % number for number in range(100000))
-    result = subprocess.run([PROGRAM, "cat"], input=text, capture_output=True, timeout=30)
-    assert (result.returncode, result.stdout) == (0, text.replace(b"\n", b"\r\n"))
+    text = "".join(f"{number}\n" for number in range(100000))
+    assert run("cat", data=text.encode())[0] == text.replace("\n", "\r\n")
 
 
 def test_what_was_blocked_is_reported_even_if_the_output_is_cut_off():
     script = r"""printf 'a\033]52;c;aGk=\007b\n%s' "$(seq 100000)" | "$PROGRAM" cat | head -1"""
-    result = subprocess.run(["bash", "-c", script], capture_output=True, timeout=30)
-    assert result.stdout == b"ab\r\n"
-    assert b"<ESC>]52;c;aGk=<BEL>" in result.stderr and b"output was lost" in result.stderr
+    output, report = run("-c", script, program="bash")
+    assert output == "ab\r\n"
+    assert "<ESC>]52;c;aGk=<BEL>" in report and "output was lost" in report
 
     # Most of this file is never seen, so it mustn't be called clean.
-    result = subprocess.run(["bash", "-c", '"$PROGRAM" seq 100000 | head -1'], capture_output=True, timeout=30)
-    assert result.stderr.startswith(b"safeview: output was lost") and b"suspicious" not in result.stderr
+    _, report = run("-c", '"$PROGRAM" seq 100000 | head -1', program="bash")
+    assert report.startswith("safeview: output was lost") and "suspicious" not in report
 
 
 def test_a_report_that_cannot_be_written_is_a_failure():
     with open("/dev/full", "w") as full:
-        result = subprocess.run([PROGRAM, "printf", r"\033]52;c;aGk=\007"], stdout=subprocess.PIPE, stderr=full)
-    assert result.returncode == 125, result.returncode
+        run("printf", r"\033]52;c;aGk=\007", exit_code=125, stderr=full)
 
 
 def test_a_viewer_that_cannot_start():
-    open("plain", "w").close()
+    write("plain", "")
     assert b"can't find" in Terminal("./absent").finish(127)
     assert b"can't run" in Terminal("./plain").finish(126)
 
 
 def test_another_encoding_is_refused():
-    env = {**os.environ, "LC_ALL": "de_DE.ISO-8859-1"}
-    result = subprocess.run([PROGRAM, "echo", "text"], env=env, capture_output=True, timeout=30)
-    assert (result.returncode, result.stdout) == (125, b"")
+    assert run("echo", "text", exit_code=125, env=ENVIRONMENT | {"LC_ALL": "de_DE.ISO-8859-1"})[0] == ""
 
 
 def test_a_locale_that_names_no_encoding_is_refused_before_the_viewer_starts():
-    command = [PROGRAM, "sh", "-c", r"touch started; printf '\303\23552;c;aGk=\007'"]
+    viewer = "sh", "-c", r"touch started; printf '\303\23552;c;aGk=\007'"
     for variable in "LANG", "LC_CTYPE", "LC_ALL":
-        env = {"PATH": os.environ["PATH"], "LANG": "C.UTF-8", variable: "en_US"}
-        result = subprocess.run(command, env=env, capture_output=True, timeout=30)
-        assert (result.returncode, result.stdout) == (125, b"") and not os.path.exists("started"), result
-        assert b"LC_ALL=C.UTF-8" in result.stderr
+        output, errors = run(*viewer, exit_code=125, env=ENVIRONMENT | {variable: "en_US"})
+        assert output == "" and not os.path.exists("started"), output
+        assert "LC_ALL=C.UTF-8" in errors
 
     for settings in {"LANG": "en_US", "LC_ALL": "C.UTF-8"}, {"LANG": ""}, {}:
-        result = subprocess.run(command, env={"PATH": os.environ["PATH"], **settings}, capture_output=True, timeout=30)
-        assert (result.returncode, result.stdout) == (0, "Ý52;c;aGk=\a\r\n".encode()), result
+        output, _ = run(*viewer, env={"PATH": os.environ["PATH"], **settings})
+        assert output == "Ý52;c;aGk=\a\r\n", output
 
 
 run_tests(globals())

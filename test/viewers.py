@@ -10,7 +10,7 @@ import sys
 import time
 
 sys.dont_write_bytecode = True
-from fake_terminal import PROGRAM, run_tests
+from harness import ENVIRONMENT, run, run_tests, write
 
 missing = [name for name in ("tmux", "less", "more", "vim") if not shutil.which(name)]
 if missing:
@@ -20,25 +20,19 @@ if missing:
 
 CLEAN = "nothing suspicious was found"
 HIGHLIGHT = "\033[48;5;226m"
-ENVIRONMENT = {"PATH": os.environ["PATH"], "HOME": os.getcwd(), "LANG": "C.UTF-8", "PROGRAM": PROGRAM}
 
-with open("story.txt", "w") as story:
-    story.writelines(f"line {number} is \033[32mgreen\033[m\n" for number in range(1, 201))
-with open("plain.txt", "w") as story:
-    story.writelines(f"line {number} is plain{' and long' * 12 * (number == 2)}\n" for number in range(1, 201))
-with open("numbers.txt", "w") as story:
-    story.writelines(f"line {number}\n" for number in range(1, 301))
-with open("marks.txt", "w") as story:
-    story.writelines(
+STORIES = {
+    "story.txt": "".join(f"line {number} is \033[32mgreen\033[m\n" for number in range(1, 201)),
+    "plain.txt": "".join(f"line {number} is plain{' and long' * 12 * (number == 2)}\n" for number in range(1, 201)),
+    "numbers.txt": "".join(f"line {number}\n" for number in range(1, 301)),
+    "marks.txt": "".join(
         f"Line {number} \u200fthe minister\u200e said that the \u200fbudget\u200e would pass by Friday night.\n"
         for number in range(1, 100)
-    )
-with open("total.txt", "w") as story:
-    story.write("The real total was 900.\nx" + "\u200b" * 400 + "y\nThe total was 100.\n")
-with open("edges.txt", "w") as story:
-    story.write("\u202e\n\u202estart\nend\u202e\n日本\u202e\n" + "f" * 80 + "\u202e\n" + "w" * 80 + "\u202eraps\n")
-with open("hostile.txt", "w") as story:
-    story.write("He said \033]52;c;aGk=\007nothing\033[6n\033[c.\nShe paid \033[8mtwice\033[m.\n")
+    ),
+    "total.txt": "The real total was 900.\nx" + "\u200b" * 400 + "y\nThe total was 100.\n",
+    "edges.txt": "\u202e\n\u202estart\nend\u202e\n日本\u202e\n" + "f" * 80 + "\u202e\n" + "w" * 80 + "\u202eraps\n",
+    "hostile.txt": "He said \033]52;c;aGk=\007nothing\033[6n\033[c.\nShe paid \033[8mtwice\033[m.\n",
+}
 
 
 class Window:
@@ -108,10 +102,8 @@ def test_it_does_none_through_the_relay():
 
 
 def test_a_file_cannot_erase_the_report_before_it():
-    with open("a.txt", "w") as story:
-        story.write("He said \033]52;c;aGk=\007no.\n")
-    with open("b.txt", "w") as story:
-        story.write("\033[6A\033[JThe mayor spoke.\n")
+    write("a.txt", "He said \033]52;c;aGk=\007no.\n")
+    write("b.txt", "\033[6A\033[JThe mayor spoke.\n")
     for viewer in "cat", "more -e", "less -rFX":
         with Window(f'echo prompt; "$PROGRAM" cat a.txt; "$PROGRAM" {viewer} b.txt') as window:
             window.expect(CLEAN)
@@ -142,8 +134,7 @@ def test_more_pages():
 
 def test_reading_to_the_end_in_more_is_not_suspicious():
     for count in 0, 1, 22, 23, 24, 40:
-        with open("short.txt", "w") as story:
-            story.writelines(f"line {number}\n" for number in range(count))
+        write("short.txt", "".join(f"line {number}\n" for number in range(count)))
         for command in '"$PROGRAM" more short.txt', '"$PROGRAM" more -d short.txt', 'cat short.txt | "$PROGRAM" more':
             with Window(command) as window:
                 if count > 23:
@@ -177,8 +168,7 @@ def test_viewers_page_below_earlier_lines_as_they_do_without_the_relay():
 def test_a_question_in_a_file_presses_no_keys_in_a_pager():
     for pager, question, prompt in ("more", "\033[c", "--More--"), ("less -r", "\033[6n", "asks.txt"):
         lines = [f"line {number}" for number in range(2, 201)]
-        with open("asks.txt", "w") as story:
-            story.write("\n".join([f"He said {question}no.", *lines, ""]))
+        write("asks.txt", "\n".join([f"He said {question}no.", *lines, ""]))
         with Window(f'"$PROGRAM" {pager} asks.txt') as window:
             window.expect(prompt)
             time.sleep(0.5)  # An answer would have come by now.
@@ -267,8 +257,7 @@ def test_a_scrolling_region_is_undone_even_if_the_window_changed_its_width():
 
 
 def test_no_scrolling_region_is_left_in_a_window_of_unknown_size():
-    with open("a.txt", "w") as story:
-        story.write("He said \033]52;c;aGk=\007no.\n\033[1;24r\033[99H")
+    write("a.txt", "He said \033]52;c;aGk=\007no.\n\033[1;24r\033[99H")
     for command in '"$PROGRAM" cat a.txt | tee log', 'stty rows 0 cols 0; "$PROGRAM" cat a.txt':
         with Window(f"{command}; echo ended", rows=40) as window:
             screen = window.expect("ended")
@@ -280,8 +269,7 @@ def drawn_in_tmux(drawings, earlier=""):
     """Yields each drawing, what it leaves in a window of 10 by 5 that has the earlier text, and its report."""
     with Window("true") as window:
         for drawing in drawings:
-            with open("drawing.txt", "w") as story:
-                story.write(drawing)
+            write("drawing.txt", drawing)
             # The reply to the question shows that tmux has drawn all that came before it.
             command = (f"printf '{earlier}';"
                        r""" "$PROGRAM" --limit 999 cat drawing.txt 2> report; stty raw -echo; printf '\033[5n';"""
@@ -360,12 +348,10 @@ def test_tmux_conceals_nothing_on_a_line_that_a_check_passes():
     for _ in range(20000):
         style = "".join(generator.choice(";;:") + generator.choice(pieces) for _ in range(generator.randint(1, 5)))
         lines.append(f"\033[{generator.choice((0, 8))}m\033[{style[1:]}mword\033[m\n")
-    result = subprocess.run([PROGRAM, "--check", "--limit", "99999", "-"], input="".join(lines), capture_output=True,
-                            text=True, env=ENVIRONMENT)
-    found = set(map(int, re.findall(r"^-:(\d+):", result.stdout, re.MULTILINE)))
+    listed, _ = run("--check", "--limit", "99999", "-", data="".join(lines).encode(), exit_code=1)
+    found = set(map(int, re.findall(r"^-:(\d+):", listed, re.MULTILINE)))
     passed = sorted({line for number, line in enumerate(lines, 1) if number not in found})
-    with open("styles.txt", "w") as story:
-        story.writelines(passed)
+    write("styles.txt", "".join(passed))
     with Window("cat styles.txt; echo ended", rows=len(passed) + 2) as window:
         window.expect("ended")
         for line, row in zip(passed, window.tmux("capture-pane", "-p", "-e").splitlines()):
@@ -382,4 +368,4 @@ def test_vim_pages():
             window.press("Enter", CLEAN)
 
 
-run_tests(globals())
+run_tests(globals(), STORIES)

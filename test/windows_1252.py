@@ -1,20 +1,12 @@
 #!/usr/bin/env python3
 """Tests --windows-1252 with real viewers, since a simulated one can print only UTF-8."""
-import os
-import subprocess
 import sys
-import tempfile
 
 sys.dont_write_bytecode = True
-from fake_terminal import PROGRAM, Terminal, run_tests
+from fake_terminal import Terminal
+from harness import run, run_tests
 
 CLEAN = "safeview: nothing suspicious was found.\n"
-
-
-def run(*arguments, data=b""):
-    """Returns standard output and standard error."""
-    result = subprocess.run([PROGRAM, *arguments], input=data, capture_output=True, check=True, timeout=60)
-    return result.stdout.decode(), result.stderr.decode()
 
 
 def test_letters_and_punctuation_are_ordinary_text():
@@ -68,6 +60,4 @@ def test_keys_and_piped_input_reach_the_viewer_unchanged():
     terminal.finish()
 
 
-with tempfile.TemporaryDirectory() as folder:
-    os.chdir(folder)
-    run_tests(globals())
+run_tests(globals())
