@@ -4,8 +4,8 @@ import system
 import ./examiner { Examiner }
 import ./listing { Listing }
 import ./markers
-import ./report
-import ./scanner { Fallback }
+import ./plain_lines
+import ./scanner { Encoding }
 
 // How many files there have been of each sort.
 pub data Totals { clean: Size = 0, with_findings: Size = 0, not_checked: Size = 0 }
@@ -25,9 +25,9 @@ fn Level.new(name: Str, take folder: io.Folder) -> Level {
   Level { folder, prefix: if name.ends_with("/") { "{name}" } else { "{name}/" }, waiting }
 }
 
-type Check { limit_per_kind: Size, fallback: Fallback, totals: Totals = Totals {} }
+type Check { limit_per_kind: Size, encoding: Encoding, totals: Totals = Totals {} }
 
-pub fn run(paths: [system.Setting], limit_per_kind: Size, fallback: Fallback) -> Totals
+pub fn run(paths: [system.Setting], limit_per_kind: Size, encoding: Encoding) -> Totals
     fails OutputLost {
   // It changes no file, starts no program and asks the terminal nothing.
   claim never uses files except [files.read]
@@ -37,7 +37,7 @@ pub fn run(paths: [system.Setting], limit_per_kind: Size, fallback: Fallback) ->
   // Whatever goes wrong, and whatever is found, shows in the totals.
   claim if succeeds { result.follows(Totals {}) and print never failed }
 
-  var check = Check { limit_per_kind, fallback }
+  var check = Check { limit_per_kind, encoding }
   for path in paths {
     invariant check.totals.follows(Totals {}) and print never failed
 
@@ -118,7 +118,7 @@ fn Check.add_file(edit self, name: Str, source: Source) {
   claim if succeeds { Listing.verdict called }
   claim if not fails OutputLost { @totals.follows(old @totals) and print never failed }
 
-  var examiner = Examiner.new(name, @limit_per_kind, @fallback)
+  var examiner = Examiner.new(name, @limit_per_kind, @encoding)
   read_unchanged(source, edit examiner) catch io.Error(e) {
     examiner.abandon()
     print(examiner.take_lines())
@@ -165,11 +165,11 @@ fn Check.give_up(edit self, name: Str, reason: system.FsError) {
   @totals.not_checked += 1
 
   // If the reason is lost, the exit code is that of a failure already.
-  _ = Stderr.write(report.render_lines(["safeview: can't check {name}: {reason}"]))
+  _ = Stderr.write(plain_lines.render(["safeview: can't check {name}: {reason}"]))
   print(["{name}: not checked"])
 }
 
 fn print(lines: [Text]) {
   if lines.is_empty() { return }
-  io.write_stdout(report.render_lines(lines)) catch cause { fail OutputLost { cause } }
+  io.write_stdout(plain_lines.render(lines)) catch cause { fail OutputLost { cause } }
 }

@@ -7,12 +7,12 @@ import ./ink
 import ./listing { Listing }
 import ./markers
 import ./policy
-import ./scanner { Fallback, Token }
+import ./scanner { Encoding, Token }
 import ./styles { Pen }
 
 pub type Examiner {
   pub readonly listing: Listing,
-  fallback: Fallback,
+  encoding: Encoding,
   held: List<u8> = [],  // the start of a sequence or a character that hasn't ended
   returns: Size = 0,    // carriage returns that are a line's end if a line feed comes next
   pen: Pen = Pen {},
@@ -26,7 +26,7 @@ pub type Examiner {
   claim if @listing.is_empty() and @handled.last() == '\r' { @returns > 0 }
 
   // Nothing in a file can change how its bytes are read.
-  claim every method { @fallback == old @fallback }
+  claim every method { @encoding == old @encoding }
 
   // No finding is ever forgotten.
   claim every method {
@@ -39,10 +39,10 @@ pub type Examiner {
 spec fn Examiner.received(self) -> [u8] { @handled + @held }
 
 // `name` is the file's, as it's printed.
-pub fn Examiner.new(name: Str, limit_per_kind: Size, fallback: Fallback = :stray) -> Examiner {
-  claim result.fallback == fallback
+pub fn Examiner.new(name: Str, limit_per_kind: Size, encoding: Encoding = :utf8) -> Examiner {
+  claim result.encoding == encoding
 
-  Examiner { listing: Listing.new(name, limit_per_kind), fallback }
+  Examiner { listing: Listing.new(name, limit_per_kind), encoding }
 }
 
 pub fn Examiner.push(edit self, bytes: [u8]) {
@@ -81,7 +81,7 @@ fn Examiner.scan(edit self, input: [u8], is_final: Bool) -> Size {
 
   var at = 0
   while at < input.size {
-    (token, size) = scanner.first_token(input[at..], is_final, @fallback) else break
+    (token, size) = scanner.first_token(input[at..], is_final, @encoding) else break
     @handle(token, input[at..at + size])
     at += size
   }
@@ -91,7 +91,7 @@ fn Examiner.scan(edit self, input: [u8], is_final: Bool) -> Size {
 
 // Only this adds to `handled`, so its claims are about all of the file.
 fn Examiner.handle(edit self, token: Token, bytes: [u8]) {
-  proved require scanner.is_token(token, bytes, @fallback)
+  proved require scanner.is_token(token, bytes, @encoding)
   claim @handled == old @handled + bytes
 
   // A file that's still clean has had nothing but what passes.
@@ -99,7 +99,7 @@ fn Examiner.handle(edit self, token: Token, bytes: [u8]) {
     match token {
       :character(character) => passes(character, old @pen, (old @handled).is_empty())
       :sequence => is_style(bytes) or bytes is [0x1b, '(', 'B']
-      :unfinished | :invalid => false
+      :unfinished | :stray => false
     }
   }
 
@@ -112,7 +112,7 @@ fn Examiner.handle(edit self, token: Token, bytes: [u8]) {
     :character(character) => @handle_character(character)
     :sequence => @handle_sequence(bytes)
     :unfinished => @mark(:unfinished, markers.for_byte(bytes[0]))
-    :invalid => @mark(:stray, markers.for_byte(bytes[0]))
+    :stray => @mark(:stray, markers.for_byte(bytes[0]))
   }
 
   @returns = if token is :character('\r') { @returns + 1 } else { 0 }

@@ -2,8 +2,8 @@ import ./harness { new_filter, no_limit, view }
 import ./windows_1252 { HighByte, as_utf8 }
 
 // Returns all that's printed for a file that arrives in these reads.
-fn lines_for(chunks: [[u8]], fallback: Fallback = :stray) -> List<Text> {
-  var examiner = Examiner.new("f", no_limit, fallback), lines = List<Text>()
+fn lines_for(chunks: [[u8]], encoding: Encoding = :utf8) -> List<Text> {
+  var examiner = Examiner.new("f", no_limit, encoding), lines = List<Text>()
   for chunk in chunks {
     examiner.push(chunk)
     lines.append(examiner.take_lines())
@@ -130,7 +130,7 @@ test "it makes no difference how a file's bytes arrive" (pieces: List<FilePiece>
 }
 
 test "nothing in a file can add a line, or act on a terminal" (pieces: List<FilePiece>) {
-  for line in lines_for([file_from(pieces)], each(Fallback.all)) {
+  for line in lines_for([file_from(pieces)], each(Encoding.all)) {
     expect line.starts_with("f:") or line.starts_with("    at: ")
     expect not line.char_list().any(character => character.is_unsafe_to_print())
   }
@@ -138,7 +138,7 @@ test "nothing in a file can add a line, or act on a terminal" (pieces: List<File
 
 test "with Windows-1252, only its undefined bytes and its soft hyphen are findings" {
   byte = u8(each(0x80..=0xff))
-  expect lines_for([['a', byte]], :windows_1252).last() == match byte {
+  expect lines_for([['a', byte]], :utf8_or_windows_1252).last() == match byte {
     0x81 | 0x8d | 0x8f | 0x90 | 0x9d => "f: found 1 stray"
     0xad => "f: found 1 invisible"
     else => "f: clean"
@@ -157,10 +157,10 @@ test "Windows-1252 has the findings and the words that its UTF-8 would, however 
     :line_feed => concat(["\n"])
   })
 
-  expect lines_for(bytes.chunks(size).list(), :windows_1252) == lines_for([as_utf8(bytes)])
+  expect lines_for(bytes.chunks(size).list(), :utf8_or_windows_1252) == lines_for([as_utf8(bytes)])
 }
 
 test "Windows-1252 changes nothing for UTF-8" (pieces: List<FilePiece>, size: ReadSize) {
   bytes = concat([file_from(pieces).utf8_lossy()])
-  expect lines_for(bytes.chunks(size).list(), :windows_1252) == lines_for([bytes])
+  expect lines_for(bytes.chunks(size).list(), :utf8_or_windows_1252) == lines_for([bytes])
 }

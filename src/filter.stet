@@ -14,7 +14,7 @@ import ./output { Output, Printable }
 import ./palette { Palette }
 import ./permitted { sets_direction }
 import ./policy
-import ./scanner { Fallback, Token }
+import ./scanner { Encoding, Token }
 import ./screen { Length, Screen, Sign }
 import ./styles { Pen }
 
@@ -33,7 +33,7 @@ data PendingAnswer { answer: Answer, waited: Duration = 0s }
 pub type Filter {
   output: Output = Output.new(),
   pub readonly journal: Journal,
-  fallback: Fallback,
+  encoding: Encoding,
   pub readonly is_piped: Bool,       // whether the output isn't a terminal
   pub readonly held: List<u8> = [],  // the start of a sequence or a character that hasn't ended
   last_bytes: List<u8> = [],         // the last three before those
@@ -58,7 +58,7 @@ pub type Filter {
   claim every method { @extends(old self) }
 
   // Nothing that a viewer prints can change how its bytes are read.
-  claim every method { @fallback == old @fallback }
+  claim every method { @encoding == old @encoding }
 
   // Signs are only for a full-screen page, so nothing comes between a marker's characters.
   claim not @screen.is_sign_waiting() or @screen.is_taken_over()
@@ -78,14 +78,14 @@ pub fn Filter.new(
   columns: Length,
   rows: Length,
   limit_per_kind: Size,
-  fallback: Fallback = :stray,
+  encoding: Encoding = :utf8,
   is_piped: Bool = false,
 ) -> Filter {
-  claim result.fallback == fallback
+  claim result.encoding == encoding
 
   Filter {
     journal: Journal.new(limit_per_kind),
-    fallback,
+    encoding,
     is_piped,
     screen: Screen.new(columns, rows),
   }
@@ -194,7 +194,7 @@ fn Filter.scan(edit self, input: [u8], is_final: Bool) -> Size {
 
   var at = 0
   while at < input.size {
-    (token, size) = scanner.first_token(input[at..], is_final, @fallback_at(input, at)) else break
+    (token, size) = scanner.first_token(input[at..], is_final, @encoding_at(input, at)) else break
     @handle(token, input[at..at + size])
     at += size
   }
@@ -205,22 +205,22 @@ fn Filter.scan(edit self, input: [u8], is_final: Bool) -> Size {
 
 // A pause may have cut a UTF-8 character in two, so that its start was shown as Windows-1252. Its
 // last byte is then stray, or even one that reverses the reading order would go unreported.
-fn Filter.fallback_at(self, input: [u8], at: Size) -> Fallback {
+fn Filter.encoding_at(self, input: [u8], at: Size) -> Encoding {
   require at < input.size
-  claim if @fallback is :stray { result is :stray }
+  claim if @encoding is :utf8 { result is :utf8 }
 
-  if at >= 3 { return @fallback }
+  if at >= 3 { return @encoding }
   bytes = concat([@last_bytes, input[..at + 1]])
   for start in 0..@last_bytes.size {
-    if bytes.decode_char(start) is some((_, size)) and start + size == bytes.size { return :stray }
+    if bytes.decode_char(start) is some((_, size)) and start + size == bytes.size { return :utf8 }
   }
 
-  @fallback
+  @encoding
 }
 
 // Only this adds to `handled`, so its claims are about all of the viewer's output.
 fn Filter.handle(edit self, token: Token, bytes: [u8]) {
-  proved require scanner.is_token(token, bytes, @fallback) or scanner.is_token(token, bytes, :stray)
+  proved require scanner.is_token(token, bytes, @encoding) or scanner.is_token(token, bytes, :utf8)
   claim @handled == old @handled + bytes
 
   claim if token is :character(character) and is_text(character) {
@@ -238,7 +238,7 @@ fn Filter.handle(edit self, token: Token, bytes: [u8]) {
   }
 
   claim if token is :unfinished { @has_pointed_out(:unfinished, "<ESC>", old self) }
-  claim if token is :invalid {
+  claim if token is :stray {
     @has_pointed_out(:stray, markers.for_byte(bytes[0]), old self)
   }
 
@@ -273,7 +273,7 @@ fn Filter.handle(edit self, token: Token, bytes: [u8]) {
     :character(character) => @handle_character(character)
     :sequence => @handle_sequence(bytes)
     :unfinished => @show_marker(:unfinished, markers.for_byte(bytes[0]))
-    :invalid => @show_marker(:stray, markers.for_byte(bytes[0]))
+    :stray => @show_marker(:stray, markers.for_byte(bytes[0]))
   }
 
   @handled = proof_only(@handled + bytes)

@@ -41,7 +41,7 @@ test "it makes no difference how the output is divided into reads" (pieces: List
 test "another emulator finds nothing to answer in the output or the report" (
   pages: List<(List<OutputPiece>, TinyLength, TinyLength)>,
 ) {
-  var filter = new_filter(fallback: each(Fallback.all)), pane = tui.Pane.new(80, 24, 0)
+  var filter = new_filter(encoding: each(Encoding.all)), pane = tui.Pane.new(80, 24, 0)
   for (pieces, columns, rows) in pages {
     filter.push(output_from(pieces))
     expect pane.push(filter.take_output()) == ""

@@ -1,7 +1,8 @@
 // The things that the relay blocks or exposes, or that a check finds.
 
-// A check uses the labels. It obeys nothing, so it has `overwrite`, and no `boxes` or `erased`.
-pub table Kind    | label: Str   | heading: Str {
+// A check prints the labels, and a viewer's report prints the headings. A check obeys nothing, so
+// only it finds `overwrite`, and it finds no `boxes` or `erased`.
+pub table Kind    | label: Str   | heading: Str? {
   clipboard       | "clipboard"  | "Blocked: clipboard access"
   question        | "question"   | "Blocked: a question that makes the terminal type a reply"
   title           | "title"      | "Blocked: a change to the window's title"
@@ -13,7 +14,7 @@ pub table Kind    | label: Str   | heading: Str {
   matching_colors | "color"      | "Exposed: text in the color of its background"
   boxes           | "boxes"      | "Exposed: letters that were turned into box-drawing lines"
   erased          | "erased"     | "Exposed: lines that were erased or written over before you could read them"
-  overwrite       | "overwrite"  | "Exposed: characters that go back over text"
+  overwrite       | "overwrite"  | none
   direction       | "direction"  | "Exposed: characters that change the reading order"
   invisible       | "invisible"  | "Exposed: invisible characters"
   unfinished      | "unfinished" | "Exposed: a control sequence that never ended"

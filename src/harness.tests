@@ -4,7 +4,7 @@ import ./filter { Filter }
 import ./findings { Kind }
 import ./journal { Finding, Journal }
 import ./report
-import ./scanner { Fallback }
+import ./scanner { Encoding }
 import ./screen { Length }
 
 // No test has this many findings of one kind.
@@ -14,10 +14,10 @@ pub fn new_filter(
   columns: Length = 80,
   rows: Length = 24,
   limit: Size = 20,
-  fallback: Fallback = :stray,
+  encoding: Encoding = :utf8,
   is_piped: Bool = false,
 ) -> Filter {
-  Filter.new(columns, rows, limit, fallback, is_piped)
+  Filter.new(columns, rows, limit, encoding, is_piped)
 }
 
 // What the terminal was sent in a run, and what was found.

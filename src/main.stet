@@ -14,9 +14,10 @@ import ./keyboard
 import ./markers
 import ./output
 import ./permitted { is_safe }
+import ./plain_lines
 import ./relay
 import ./report
-import ./scanner { Fallback }
+import ./scanner { Encoding }
 import ./survey
 
 // Every write to the terminal is whole characters and whole, permitted sequences, apart from the
@@ -28,7 +29,7 @@ claim before io.write_stdout(bytes) {
 // The terminal gets all of the filter's output, with nothing in between.
 claim never uses io.write_stdout except [relay.send, relay.ask_terminal, check.print]
 claim never uses Filter.take_output except [relay.send]
-claim never uses output.Output.take_bytes except [Filter.take_output, report.render_lines]
+claim never uses output.Output.take_bytes except [Filter.take_output, plain_lines.render]
 
 // Standard error is the terminal too.
 claim before Stderr.write(bytes) { is_safe(bytes) }
@@ -80,12 +81,14 @@ claim before Inbox.release_answers {
 }
 
 // A viewer's output and a check's files are read as Windows-1252 just when the option says so.
-claim before Filter.new(fallback: fallback) {
-  last cli.read<Options> returned options and options.windows_1252 == (fallback is :windows_1252)
+claim before Filter.new(encoding: encoding) {
+  last cli.read<Options> returned options
+    and options.windows_1252 == (encoding is :utf8_or_windows_1252)
 }
 
-claim before Examiner.new(fallback: fallback) {
-  last cli.read<Options> returned options and options.windows_1252 == (fallback is :windows_1252)
+claim before Examiner.new(encoding: encoding) {
+  last cli.read<Options> returned options
+    and options.windows_1252 == (encoding is :utf8_or_windows_1252)
 }
 
 // Runs a viewer, such as `less -R story.txt`, and keeps the files that it shows from controlling
@@ -102,8 +105,9 @@ Options is cli.Cli { viewer as "VIEWER", arguments as "ARGUMENT" }
 
 const wrong_usage: u8 = 2
 
-// These exit codes are those of env and timeout, so that they're seldom taken for a viewer's.
-const relay_failed: u8 = 125
+// These exit codes are those of env and timeout, so that they're seldom taken for a viewer's. A
+// check uses the first one too.
+const safeview_failed: u8 = 125
 const not_runnable: u8 = 126
 const not_found: u8 = 127
 
@@ -118,7 +122,7 @@ fn main() -> u8 {
   }
 
   ambiguous = arguments.find_ambiguous(Env.args()) catch e {
-    return complain(relay_failed, "safeview: can't tell whether an argument names a file: {e}")
+    return complain(safeview_failed, "safeview: can't tell whether an argument names a file: {e}")
   }
 
   if ambiguous is some(name) {
@@ -131,21 +135,21 @@ fn main() -> u8 {
   options = cli.read<Options>("safeview") catch e { return cli.report(e) }
   if not expects_utf8(locale()) {
     return complain(
-      relay_failed,
+      safeview_failed,
       "safeview: the locale isn't UTF-8. If your terminal really is, set LC_ALL=C.UTF-8",
     )
   }
 
-  fallback: Fallback = if options.windows_1252 { :windows_1252 } else { :stray }
+  encoding: Encoding = if options.windows_1252 { :utf8_or_windows_1252 } else { :utf8 }
   if options.check {
     paths = [options.viewer.setting()] + options.arguments.settings()
-    return run_check(paths, options.limit, fallback)
+    return run_check(paths, options.limit, encoding)
   }
 
   viewer = exec.any_program(options.viewer.setting(), options.arguments.texts())
   (columns, rows) = relay.window_size()
   is_piped = not Terminal.is_terminal(:output)
-  var filter = Filter.new(columns, rows, options.limit, fallback, is_piped)
+  var filter = Filter.new(columns, rows, options.limit, encoding, is_piped)
   filter.note_command_line(["{options.viewer.text()}"] + options.arguments.texts())
   (ending, signal) = sockets.until_signal([:term, :int, :hup, :quit], 5s, () => {
     relay.run(viewer, edit filter)
@@ -157,31 +161,31 @@ fn main() -> u8 {
       relay.Failure(:not_found) => complain(not_found, "safeview: can't find {name}")
       relay.Failure(:not_runnable) => complain(not_runnable, "safeview: can't run {name}")
       relay.Failure(:system(task, cause)) =>
-        complain(relay_failed, "safeview: can't {task}: {cause}")
-      io.Error(cause) => complain(relay_failed, "safeview: output was lost: {cause}")
+        complain(safeview_failed, "safeview: can't {task}: {cause}")
+      io.Error(cause) => complain(safeview_failed, "safeview: output was lost: {cause}")
     }
   }
 
   is_reported = print_report(filter)
   if signal is some(kind) { return kind.exit_code() }
-  if not is_reported { return relay_failed }
+  if not is_reported { return safeview_failed }
   match ending {
     :exited(code) => u8(code)
     :killed(number) => u8(128 + number)
-    :gone | :timed_out => complain(relay_failed, "safeview: the viewer didn't end")
+    :gone | :timed_out => complain(safeview_failed, "safeview: the viewer didn't end")
   }
 }
 
-fn run_check(paths: [system.Setting], limit: Size, fallback: Fallback) -> u8 {
+fn run_check(paths: [system.Setting], limit: Size, encoding: Encoding) -> u8 {
   claim if result == 0 {
     check.has_read_everything() and check.has_found_nothing() and check.print never failed
   }
 
-  totals = check.run(paths, limit, fallback) catch e {
-    return complain(relay_failed, "safeview: output was lost: {e.cause}")
+  totals = check.run(paths, limit, encoding) catch e {
+    return complain(safeview_failed, "safeview: output was lost: {e.cause}")
   }
 
-  if totals.not_checked > 0 { return relay_failed }
+  if totals.not_checked > 0 { return safeview_failed }
   if totals.with_findings > 0 { 1 } else { 0 }
 }
 
@@ -214,6 +218,6 @@ fn print_report(filter: Filter) -> Bool {
 fn complain(exit_code: u8, message: LogLine) -> u8 {
   claim result == exit_code
 
-  _ = Stderr.write(report.render_lines([markers.spell_out("{message}")]))
+  _ = Stderr.write(plain_lines.render([markers.spell_out("{message}")]))
   exit_code
 }

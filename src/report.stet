@@ -1,51 +1,25 @@
 // Words the report that the editor sees once the viewer has ended.
 import ./display { codes, display_after }
 import ./findings { Kind }
-import ./ink { Ink }
 import ./journal { Finding, Journal }
-import ./output { Output }
 import ./permitted { is_safe }
+import ./plain_lines
 
 const all_clear = "safeview: nothing suspicious was found."
 
 pub fn render(journal: Journal) -> List<u8> {
   proved require journal.is_finished()
   claim is_safe(result)
-  claim codes(display_after(result).glyphs) == characters_of(lines(journal))
+  claim codes(display_after(result).glyphs) == plain_lines.characters_of(lines(journal))
 
-  render_lines(lines(journal))
+  plain_lines.render(lines(journal))
 }
-
-// Takes lines that have no control characters.
-pub fn render_lines(texts: [Text]) -> List<u8> {
-  claim is_safe(result)
-  claim codes(display_after(result).glyphs) == characters_of(texts)
-
-  var output = Output.new()
-  ink = Ink.plain()
-  for at, line in texts {
-    invariant output.is_all_untaken() and codes(output.glyphs()) == characters_of(texts[..at])
-
-    for character in line.chars {
-      invariant codes(output.glyphs()) + utf8_chars(_rest)
-        == characters_of(texts[..at]) + utf8_chars(line)
-
-      output.print(character, ink)
-    }
-
-    output.draw(:control(:line_feed))
-  }
-
-  output.take_bytes()
-}
-
-spec fn characters_of(texts: [Text]) -> [Int] { texts.flat_map(text => utf8_chars(text)) }
 
 // The summary comes last, where a file can't print a false one below it.
 fn lines(journal: Journal) -> List<Text> {
   // Each kind that was found has its heading, and each finding that's listed is quoted.
   claim every kind: Kind {
-    if journal.omitted(kind) > 0 { result.has(kind.heading) }
+    if journal.omitted(kind) > 0 { has_heading(result, kind) }
   }
 
   claim every finding, _ in journal.findings { lists(result, finding) }
@@ -64,7 +38,7 @@ fn lines(journal: Journal) -> List<Text> {
 }
 
 fn section(journal: Journal, kind: Kind) -> List<Text> {
-  claim if journal.omitted(kind) > 0 { result.has(kind.heading) }
+  claim if journal.omitted(kind) > 0 { has_heading(result, kind) }
   claim every finding, _ in journal.findings {
     if finding.kind == kind { lists(result, finding) }
   }
@@ -87,11 +61,17 @@ fn section(journal: Journal, kind: Kind) -> List<Text> {
     entries.push("  and {omitted.with_commas()} more, which a higher --limit would list")
   }
 
-  if entries.is_empty() { [] } else { [copy kind.heading] + entries + [""] }
+  if entries.is_empty() { return [] }
+  heading = kind.heading else panic("only a check finds a kind that has no heading")
+  [copy heading] + entries + [""]
+}
+
+spec fn has_heading(texts: [Text], kind: Kind) -> Bool {
+  kind.heading is some(heading) and texts.has(heading)
 }
 
 spec fn lists(texts: [Text], finding: Finding) -> Bool {
-  texts.has(finding.kind.heading) and any line in texts { quotes(line, finding) }
+  has_heading(texts, finding.kind) and any line in texts { quotes(line, finding) }
 }
 
 spec fn quotes(line: Str, finding: Finding) -> Bool {

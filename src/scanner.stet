@@ -1,4 +1,5 @@
-// Splits a viewer's output into characters and control sequences, without judging them.
+// Splits bytes into characters and control sequences, without judging them. The bytes may be a
+// viewer's output, a file that's being checked or the terminal's replies.
 import ./windows_1252
 
 // The most that one sequence may take, and so the most text that it can ever hold back.
@@ -7,26 +8,27 @@ pub const max_sequence_bytes = 1024
 pub const escape: u8 = 0x1b
 pub const bell: u8 = 0x07
 
-// What becomes of a byte of text that isn't part of a UTF-8 character.
-pub type Fallback = stray | windows_1252
+// How text is read. Whatever is valid UTF-8 is always read as that, so these differ only on the
+// other bytes.
+pub type Encoding = utf8 | utf8_or_windows_1252
 
 pub type Token =
   | character(Char)
   | sequence    // a complete sequence, from its ESC to its terminator
   | unfinished  // the ESC of a sequence that never ends. What follows it is scanned as text
-  | invalid     // one byte that isn't UTF-8, and that the fallback has no character for
+  | stray       // one byte that the encoding has no character for
 
 // Whether these bytes, and no others, make up such a token.
-pub spec fn is_token(token: Token, bytes: [u8], fallback: Fallback) -> Bool {
+pub spec fn is_token(token: Token, bytes: [u8], encoding: Encoding) -> Bool {
   match token {
     :character(character) => bytes.decode_char(0) == (character, bytes.size) and bytes[0] != 0x1b
       or bytes is [0x80..=0xff]
-        and fallback is :windows_1252
+        and encoding is :utf8_or_windows_1252
         and windows_1252.character_for(bytes[0]) == character
     :sequence => is_complete_sequence(bytes)
     :unfinished => bytes is [0x1b]
-    :invalid => bytes is [0x80..=0xff]
-      and (fallback is :stray or bytes[0] is 0x81 | 0x8d | 0x8f | 0x90 | 0x9d)
+    :stray =>
+      bytes is [0x80..=0xff] and (encoding is :utf8 or bytes[0] is 0x81 | 0x8d | 0x8f | 0x90 | 0x9d)
   }
 }
 
@@ -55,17 +57,17 @@ type Extent = ends(Size) | broken | needs_more
 
 // Returns the first token of `bytes` and its size, or none if that depends on bytes that are still
 // to come. With `is_final`, no more are coming.
-pub fn first_token(bytes: [u8], is_final: Bool, fallback: Fallback = :stray) -> (Token, Size)? {
+pub fn first_token(bytes: [u8], is_final: Bool, encoding: Encoding = :utf8) -> (Token, Size)? {
   require bytes.size > 0
 
   // Little is held back while more may come, and nothing at the end.
   claim if result is none { not is_final and bytes.size < max_sequence_bytes }
   claim if result is some((_, size)) { 1 <= size <= min(bytes.size, max_sequence_bytes) }
 
-  claim if result is some((token, size)) { is_token(token, bytes[..size], fallback) }
+  claim if result is some((token, size)) { is_token(token, bytes[..size], encoding) }
 
   // A character is never taken for stray bytes, even if only its start has come.
-  claim if result is some((:invalid, _)) {
+  claim if result is some((:stray, _)) {
     bytes.decode_char(0) is none and (is_final or not bytes.trim_partial_char().is_empty())
   }
 
@@ -79,7 +81,7 @@ pub fn first_token(bytes: [u8], is_final: Bool, fallback: Fallback = :stray) -> 
   }
 
   // Giving up on a sequence takes its ESC, and none of the text after it.
-  claim if result is some((:unfinished | :invalid, size)) { size == 1 }
+  claim if result is some((:unfinished | :stray, size)) { size == 1 }
 
   // A sequence never takes text from a second line.
   claim if result is some((:sequence, size)) {
@@ -96,20 +98,21 @@ pub fn first_token(bytes: [u8], is_final: Bool, fallback: Fallback = :stray) -> 
 
   if bytes.decode_char(0) is some((character, size)) { return (:character(character), size) }
   if not is_final and bytes.trim_partial_char().is_empty() { return none }
-  if fallback is :windows_1252 and windows_1252.character_for(bytes[0]) is some(character) {
+  if encoding is :utf8_or_windows_1252 and windows_1252.character_for(bytes[0]) is some(character) {
     return (:character(character), 1)
   }
 
-  (:invalid, 1)
+  (:stray, 1)
 }
 
 // Reading Windows-1252 changes no token but a stray byte, and never where a token ends.
 pub proof fn only_stray_bytes_are_read_differently(bytes: [u8], is_final: Bool) {
   require bytes.size > 0
 
-  claim match first_token(bytes, is_final, :stray) {
-    some((:invalid, _)) => first_token(bytes, is_final, :windows_1252) is some((_, 1))
-    else => first_token(bytes, is_final, :windows_1252) == first_token(bytes, is_final, :stray)
+  claim match first_token(bytes, is_final, :utf8) {
+    some((:stray, _)) => first_token(bytes, is_final, :utf8_or_windows_1252) is some((_, 1))
+    else =>
+      first_token(bytes, is_final, :utf8_or_windows_1252) == first_token(bytes, is_final, :utf8)
   }
 }
 

@@ -28,7 +28,7 @@ pub fn as_utf8(bytes: [u8]) -> List<u8> {
 
 expect as_utf8([0x93, 0xe9, 0xc3, 0xa9, 0x81]) == concat(["“éé", [0x81]])
 
-fn windows_filter() -> Filter { new_filter(fallback: :windows_1252) }
+fn windows_filter() -> Filter { new_filter(encoding: :utf8_or_windows_1252) }
 
 test "with Windows-1252, what's hidden is still pointed out" {
   printed =
