@@ -7,14 +7,14 @@ import ./ink
 import ./listing { Listing }
 import ./markers
 import ./policy
+import ./reader { Next, Reader }
 import ./scanner { Encoding, Token }
 import ./styles { Pen }
 
 pub type Examiner {
   pub readonly listing: Listing,
-  encoding: Encoding,
-  held: List<u8> = [],  // the start of a sequence or a character that hasn't ended
-  returns: Size = 0,    // carriage returns that are a line's end if a line feed comes next
+  reader: Reader,
+  returns: Size = 0,  // carriage returns that are a line's end if a line feed comes next
   pen: Pen = Pen {},
   hiding: Kind? = none,  // how the pen hides text, if it does
   previous: Char? = none,  // what a joiner would shape. It's none only at the very start
@@ -25,8 +25,9 @@ pub type Examiner {
   claim if @previous is none { @handled.is_empty() }
   claim if @listing.is_empty() and @handled.last() == '\r' { @returns > 0 }
 
-  // Nothing in a file can change how its bytes are read.
-  claim every method { @encoding == old @encoding }
+  // Nothing in a file, and no pause in it, can change how its bytes are read.
+  claim @reader.cut.is_empty()
+  claim every method { @reader.encoding == old @reader.encoding }
 
   // No finding is ever forgotten.
   claim every method {
@@ -34,34 +35,32 @@ pub type Examiner {
   }
 
   // Each byte that's pushed is held until it's handled, once and in order.
-  claim every method except [push, scan, handle] { @received() == (old self).received() }
+  claim every method except [push, read, handle] { @received() == (old self).received() }
 
-spec fn Examiner.received(self) -> [u8] { @handled + @held }
+spec fn Examiner.received(self) -> [u8] { @handled + @reader.held }
 
 // `name` is the file's, as it's printed.
 pub fn Examiner.new(name: Str, limit_per_kind: Size, encoding: Encoding = :utf8) -> Examiner {
-  claim result.encoding == encoding
+  claim result.reader.encoding == encoding
 
-  Examiner { listing: Listing.new(name, limit_per_kind), encoding }
+  Examiner { listing: Listing.new(name, limit_per_kind), reader: Reader.new(encoding) }
 }
 
 pub fn Examiner.push(edit self, bytes: [u8]) {
-  claim @held.size < 1024
+  claim @reader.held.size < 1024
   claim @received() == (old self).received() + bytes
 
-  input = concat([@held, bytes])
-  @held = copy input[@scan(input, false)..]
+  @read(bytes, :more)
 }
 
 // The file has been read to its end.
 pub fn Examiner.finish(edit self) {
-  claim @held.is_empty()
+  claim @reader.held.is_empty()
 
   // A carriage return at the very end is a finding too.
   claim if @listing.is_empty() { @handled.last() != '\r' }
 
-  input = replace(edit @held, [])
-  @held = copy input[@scan(input, true)..]
+  @read([], :end)
   @mark_returns()
   @listing.end_line()
 }
@@ -72,26 +71,21 @@ pub fn Examiner.abandon(edit self) { @listing.end_line() }
 // Returns the lines of output that have built up since the last call.
 pub fn Examiner.take_lines(edit self) -> List<Text> { @listing.take_lines() }
 
-// Handles each token of `input`, and returns how many bytes they took.
-fn Examiner.scan(edit self, input: [u8], is_final: Bool) -> Size {
-  claim @handled == old @handled + input[..result]
-  claim result <= input.size
-  claim if is_final { result == input.size }
-  claim input.size - result < scanner.max_sequence_bytes
+// Handles each token that these bytes settle.
+fn Examiner.read(edit self, bytes: [u8], next: Next) {
+  proved require next is not :pause
+  claim @received() == (old self).received() + bytes
+  claim @reader.held.size < 1024
+  claim if next is not :more { @reader.held.is_empty() }
 
-  var at = 0
-  while at < input.size {
-    (token, size) = scanner.first_token(input[at..], is_final, @encoding) else break
-    @handle(token, input[at..at + size])
-    at += size
-  }
-
-  at
+  var reader = copy @reader
+  reader.read(bytes, next, (token, token_bytes) => @handle(token, token_bytes))
+  @reader = reader
 }
 
 // Only this adds to `handled`, so its claims are about all of the file.
 fn Examiner.handle(edit self, token: Token, bytes: [u8]) {
-  proved require scanner.is_token(token, bytes, @encoding)
+  proved require scanner.is_token(token, bytes, @reader.encoding)
   claim @handled == old @handled + bytes
 
   // A file that's still clean has had nothing but what passes.

@@ -14,6 +14,7 @@ import ./output { Output, Printable }
 import ./palette { Palette }
 import ./permitted { sets_direction }
 import ./policy
+import ./reader { Next, Reader }
 import ./scanner { Encoding, Token }
 import ./screen { Length, Screen, Sign }
 import ./styles { Pen }
@@ -33,10 +34,8 @@ data PendingAnswer { answer: Answer, waited: Duration = 0s }
 pub type Filter {
   output: Output = Output.new(),
   pub readonly journal: Journal,
-  encoding: Encoding,
-  pub readonly is_piped: Bool,       // whether the output isn't a terminal
-  pub readonly held: List<u8> = [],  // the start of a sequence or a character that hasn't ended
-  last_bytes: List<u8> = [],         // the last three before those
+  reader: Reader,
+  pub readonly is_piped: Bool,  // whether the output isn't a terminal
   ink: Ink = Ink.plain(),
   saved_pen: Pen = Pen {},
   charsets: Charsets = Charsets {},
@@ -58,19 +57,19 @@ pub type Filter {
   claim every method { @extends(old self) }
 
   // Nothing that a viewer prints can change how its bytes are read.
-  claim every method { @encoding == old @encoding }
+  claim every method { @reader.encoding == old @reader.encoding }
 
   // Signs are only for a full-screen page, so nothing comes between a marker's characters.
   claim not @screen.is_sign_waiting() or @screen.is_taken_over()
 
   // Each byte that's pushed is held until it's handled, once and in order.
-  claim every method except [push, scan, handle] { @received() == (old self).received() }
+  claim every method except [push, read, handle] { @received() == (old self).received() }
 
 spec fn Filter.extends(self, earlier: Filter) -> Bool {
   earlier.glyphs().is_prefix_of(@glyphs()) and @journal.keeps_all_of(earlier.journal)
 }
 
-spec fn Filter.received(self) -> [u8] { @handled + @held }
+spec fn Filter.received(self) -> [u8] { @handled + @reader.held }
 
 pub spec fn Filter.glyphs(self) -> [Glyph] { @output.glyphs() }
 
@@ -81,11 +80,11 @@ pub fn Filter.new(
   encoding: Encoding = :utf8,
   is_piped: Bool = false,
 ) -> Filter {
-  claim result.encoding == encoding
+  claim result.reader.encoding == encoding
 
   Filter {
     journal: Journal.new(limit_per_kind),
-    encoding,
+    reader: Reader.new(encoding),
     is_piped,
     screen: Screen.new(columns, rows),
   }
@@ -111,11 +110,10 @@ pub fn Filter.resize(edit self, columns: Length, rows: Length) {
 
 pub fn Filter.push(edit self, bytes: [u8]) {
   // However long a sequence goes on, only this much of the viewer's output is still held back.
-  claim @held.size < 1024
+  claim @reader.held.size < 1024
   claim @received() == (old self).received() + bytes
 
-  input = concat([@held, bytes])
-  @held = copy input[@scan(input, false)..]
+  @read(bytes, :more)
 }
 
 // Takes the viewer and its arguments.
@@ -128,29 +126,22 @@ pub fn Filter.note_keys(edit self, keys: [u8]) {
   @chatter.note_keys(keys)
 }
 
-// The viewer has stopped printing for long enough that the screen can be read.
+// The viewer has stopped printing for long enough that the screen can be read. What's held back is
+// shown.
 pub fn Filter.note_pause(edit self) {
-  claim @held.is_empty()
+  claim @reader.held.is_empty()
 
   @answers_in_a_row = 0
   @screen.mark_read()
-  @release()
-}
-
-// Gives up on a sequence that hasn't ended, and shows its text.
-fn Filter.release(edit self) {
-  claim @held.is_empty()
-
-  input = replace(edit @held, [])
-  @held = copy input[@scan(input, true)..]
+  @read([], :pause)
 }
 
 // Shows what's held back, and undoes the viewer's changes to the terminal.
 pub fn Filter.finish(edit self) {
-  claim @held.is_empty() and @journal.is_finished()
+  claim @reader.held.is_empty() and @journal.is_finished()
   claim @output.terminal_style() == styles.Style {}
 
-  @release()
+  @read([], :end)
   for command in @screen.restoring_commands() { @draw(command) }
   @set_pen(Pen {})
   for command in @screen.leaving_commands() { @draw(command) }
@@ -175,7 +166,7 @@ pub fn Filter.note_wait(edit self, time: Duration) {
 // Returns the answers that the viewer has waited for.
 pub fn Filter.take_answers(edit self) -> List<Answer> {
   // A sequence that a file left open may be holding the pager's prompt.
-  if not @held.is_empty() { return [] }
+  if not @reader.held.is_empty() { return [] }
   var due = List<Answer>()
   while @answers.first() is some(oldest) and oldest.waited >= answer_delay {
     due.push(@answers.remove(0).answer)
@@ -185,42 +176,21 @@ pub fn Filter.take_answers(edit self) -> List<Answer> {
   due
 }
 
-// Handles each token of `input`, and returns how many bytes they took.
-fn Filter.scan(edit self, input: [u8], is_final: Bool) -> Size {
-  claim @handled == old @handled + input[..result]
-  claim result <= input.size
-  claim if is_final { result == input.size }
-  claim input.size - result < scanner.max_sequence_bytes
+// Handles each token that these bytes settle.
+fn Filter.read(edit self, bytes: [u8], next: Next) {
+  claim @received() == (old self).received() + bytes
+  claim @reader.held.size < 1024
+  claim if next is not :more { @reader.held.is_empty() }
 
-  var at = 0
-  while at < input.size {
-    (token, size) = scanner.first_token(input[at..], is_final, @encoding_at(input, at)) else break
-    @handle(token, input[at..at + size])
-    at += size
-  }
-
-  @last_bytes = copy concat([@last_bytes, input[..at].last_items(3)]).last_items(3)
-  at
-}
-
-// A pause may have cut a UTF-8 character in two, so that its start was shown as Windows-1252. Its
-// last byte is then stray, or even one that reverses the reading order would go unreported.
-fn Filter.encoding_at(self, input: [u8], at: Size) -> Encoding {
-  require at < input.size
-  claim if @encoding is :utf8 { result is :utf8 }
-
-  if at >= 3 { return @encoding }
-  bytes = concat([@last_bytes, input[..at + 1]])
-  for start in 0..@last_bytes.size {
-    if bytes.decode_char(start) is some((_, size)) and start + size == bytes.size { return :utf8 }
-  }
-
-  @encoding
+  var reader = copy @reader
+  reader.read(bytes, next, (token, token_bytes) => @handle(token, token_bytes))
+  @reader = reader
 }
 
 // Only this adds to `handled`, so its claims are about all of the viewer's output.
 fn Filter.handle(edit self, token: Token, bytes: [u8]) {
-  proved require scanner.is_token(token, bytes, @encoding) or scanner.is_token(token, bytes, :utf8)
+  proved require scanner.is_token(token, bytes, @reader.encoding)
+    or scanner.is_token(token, bytes, :utf8)
   claim @handled == old @handled + bytes
 
   claim if token is :character(character) and is_text(character) {
