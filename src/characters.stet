@@ -7,11 +7,46 @@ import ./output { Printable }
 pub type Treatment = print(Printable) | obey(Control) | shift(to_second: Bool) | mark(Kind) | drop
 
 // tmux keeps this much beside any character, and drops the rest.
-pub const max_accent_bytes = 16
+const max_accent_bytes = 16
 
-// `previous` is the last character that was printed, if there has been one. `accent_room` is how
-// many more bytes of accents would be seen in the cell before the cursor.
-pub fn treatment(character: Char, previous: Char?, accent_room: Int) -> Treatment {
+// What a joiner or a selector would shape, and what a viewer would repeat.
+pub type Previous =
+  | start  // A byte-order mark belongs only here.
+  | character(Char)
+  | not_text
+
+// What a character's treatment depends on, of all that has come before it.
+pub type Context {
+  pub readonly previous: Previous = :start,
+  accent_room: Int = 0,  // how many more bytes of accents would be seen in the cell before
+}
+
+pub fn Context.new() -> Context { Context {} }
+
+// `is_hidden` is whether the character's pen hides text, as a space's would hide an accent.
+pub fn Context.note_text(edit self, character: Char, is_hidden: Bool) {
+  @previous = :character(character)
+  if is_accent(character) {
+    @accent_room -= character.utf8_size()
+  } else {
+    @accent_room = if character == ' ' and is_hidden { 0 } else { max_accent_bytes }
+  }
+}
+
+// After a tab, a line's end or other drawing, an accent has no character to go on.
+pub fn Context.note_move(edit self) { @accent_room = 0 }
+
+// A hidden character got a sign on a full-screen page.
+pub fn Context.note_sign(edit self) { @previous = :not_text }
+
+// A check quoted a marker. As in a viewer, an accent may go on its last character.
+pub fn Context.note_marker(edit self) { (@previous, @accent_room) = (:not_text, max_accent_bytes) }
+
+pub fn Context.leave_start(edit self) {
+  if @previous is :start { @previous = :not_text }
+}
+
+pub fn treatment(character: Char, context: Context) -> Treatment {
   claim if result is :print(printed) { printed == character }
   claim if ' ' <= character <= '~' { result is :print(_) }
   claim if result is :drop { character is '\u{0}' | '\u{feff}' }
@@ -27,7 +62,7 @@ pub fn treatment(character: Char, previous: Char?, accent_room: Int) -> Treatmen
         or unicode.category(character) is :unassigned
         or character is '\u{fff9}'..='\u{fffb}' | '\u{13430}'..='\u{1343f}') {
     character is '\u{200c}' | '\u{200d}' | '\u{fe0e}' | '\u{fe0f}'
-      and previous is some(base)
+      and context.previous is :character(base)
       and (base > '~' or base is '0'..='9' | '#' | '*')
   }
 
@@ -41,27 +76,20 @@ pub fn treatment(character: Char, previous: Char?, accent_room: Int) -> Treatmen
     '\u{8}' => :obey(:backspace)
     '\u{7}' => :obey(:bell)
     '\u{e}' | '\u{f}' => :shift(character == '\u{e}')
-    '\u{0}' => :drop                         // This is padding.
-    '\u{feff}' if previous is none => :drop  // This is a file's byte-order mark.
+    '\u{0}' => :drop                                   // This is padding.
+    '\u{feff}' if context.previous is :start => :drop  // This is a file's byte-order mark.
     '\u{61c}' | '\u{200e}' | '\u{200f}' | '\u{202a}'..='\u{202e}' | '\u{2066}'..='\u{2069}' =>
       :mark(:direction)
     else => {
       printable = Printable.of(character) else return :mark(:stray)
-      would_be_lost = is_accent(character) and character.utf8_size() > accent_room
-      if would_be_lost or is_invisible(character) and not shapes(character, previous) {
+      would_be_lost = is_accent(character) and character.utf8_size() > context.accent_room
+      if would_be_lost or is_invisible(character) and not shapes(character, context.previous) {
         :mark(:invisible)
       } else {
         :print(printable)
       }
     }
   }
-}
-
-// Returns the `accent_room` once a character has been printed. `is_hidden` is whether its pen hides
-// text, as a space's would hide an accent.
-pub fn accent_room_after(character: Char, accent_room: Int, is_hidden: Bool) -> Int {
-  if is_accent(character) { return accent_room - character.utf8_size() }
-  if character == ' ' and is_hidden { 0 } else { max_accent_bytes }
 }
 
 // Whether a terminal draws this character in the cell before it, and in that cell's colors.
@@ -76,8 +104,8 @@ pub fn is_invisible(character: Char) -> Bool {
 
 // Persian, the scripts of India and emoji all need invisible characters that shape the one before.
 // They're only let through there, since a run of them could spell a message.
-fn shapes(character: Char, previous: Char?) -> Bool {
-  base = previous else return false
+fn shapes(character: Char, previous: Previous) -> Bool {
+  :character(base) = previous else return false
   if base <= '~' {
     return base is '0'..='9' | '#' | '*' and character is '\u{fe0e}' | '\u{fe0f}'
   }

@@ -10,8 +10,11 @@ fn all_in(name: Str) -> List<Char> {
   found
 }
 
+// `previous` follows a letter, since it may be an accent itself.
 fn is_marked(character: Char, previous: Char) -> Bool {
-  treatment(character, previous, max_accent_bytes) is :mark(_)
+  var context = Context.new()
+  for each in ['a', previous] { context.note_text(each, is_hidden: false) }
+  treatment(character, context) is :mark(_)
 }
 
 // These are the format characters that have a shape, such as the Arabic number sign.

@@ -1,5 +1,6 @@
 // Says what a terminal prints for the bytes that it's sent, and in which style. Only claims use
 // this module, and it shares no code with the writer that they judge.
+import unicode
 import ./permitted { Parameters, Parser, parser_after, step }
 import ./styles { Color, Rgb, Style }
 
@@ -7,6 +8,15 @@ import ./styles { Color, Rgb, Style }
 pub spec data Glyph { code: Int, style: Style? }
 
 pub spec fn codes(glyphs: [Glyph]) -> [Int] { glyphs.map(glyph => glyph.code) }
+
+// This is all of ASCII that can be printed, and any other character that Unicode says is drawn.
+pub spec fn is_text(character: Char) -> Bool {
+  character is ' '..='~'
+    or not (character.is_unsafe_to_print()
+      or unicode.is_default_ignorable(character)
+      or unicode.category(character) is :unassigned
+      or character is '\u{fff9}'..='\u{fffb}' | '\u{13430}'..='\u{1343f}')
+}
 
 // The terminal is taken to start in the plain style.
 pub spec data Display {

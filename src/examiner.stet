@@ -1,7 +1,7 @@
 // Finds what's hidden in one file. It follows the filter's rules, but obeys nothing except colors
 // and styles, and lets nothing off as a viewer's.
-import ./characters
-import ./filter { is_text }
+import ./characters { Context }
+import ./display { is_text }
 import ./findings { Kind }
 import ./ink
 import ./listing { Listing }
@@ -17,12 +17,11 @@ pub type Examiner {
   returns: Size = 0,  // carriage returns that are a line's end if a line feed comes next
   pen: Pen = Pen {},
   hiding: Kind? = none,  // how the pen hides text, if it does
-  previous: Char? = none,  // what a joiner would shape. It's none only at the very start
-  accent_room: Int = 0,  // how many more bytes of accents would be seen on it
+  context: Context = Context.new(),
   handled: ProofOnly<List<u8>> = proof_only([]),  // the bytes of each token so far
 }
   claim if @hiding is none { ink.is_visible_in_both_themes(@pen) }
-  claim if @previous is none { @handled.is_empty() }
+  claim if @context.previous is :start { @handled.is_empty() }
   claim if @listing.is_empty() and @handled.last() == '\r' { @returns > 0 }
 
   // Nothing in a file, and no pause in it, can change how its bytes are read.
@@ -110,7 +109,7 @@ fn Examiner.handle(edit self, token: Token, bytes: [u8]) {
   }
 
   @returns = if token is :character('\r') { @returns + 1 } else { 0 }
-  if @previous is none { @previous = ' ' }
+  @context.leave_start()
   @handled = proof_only(@handled + bytes)
 }
 
@@ -129,15 +128,15 @@ fn Examiner.handle_character(edit self, character: Char) {
   match character {
     '\r' => {}  // It's judged by what comes next.
     '\n' => {
-      @accent_room = 0
+      @context.note_move()
       @listing.end_line()
     }
     '\t' | '\u{b}' | '\u{c}' => {
-      @accent_room = 0
+      @context.note_move()
       @listing.add_character(' ')
     }
     '\u{8}' => @mark(:overwrite, markers.for_character(character))
-    else => match characters.treatment(character, @previous, @accent_room) {
+    else => match characters.treatment(character, @context) {
       :print(_) => @add_text(character)
       :mark(kind) => @mark(kind, markers.for_character(character))
       :drop if character == '\u{feff}' => {}
@@ -173,8 +172,7 @@ fn Examiner.restyle(edit self, verdicts: [policy.Verdict]) {
 }
 
 fn Examiner.add_text(edit self, character: Char) {
-  @previous = character
-  @accent_room = characters.accent_room_after(character, @accent_room, @hiding is not none)
+  @context.note_text(character, is_hidden: @hiding is not none)
   if character != ' ' and @hiding is some(kind) {
     @listing.add_exposed(kind, "{character}")
   } else {
@@ -188,8 +186,7 @@ fn Examiner.mark_returns(edit self) {
   for _ in 0..@returns { @mark(:overwrite, markers.for_byte('\r')) }
 }
 
-// As in a viewer, an accent may follow a marker's last character.
 fn Examiner.mark(edit self, kind: Kind, marker: Str) {
-  (@previous, @accent_room) = ('>', characters.max_accent_bytes)
+  @context.note_marker()
   @listing.add_exposed(kind, marker)
 }

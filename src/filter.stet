@@ -1,10 +1,10 @@
 // Turns what a viewer prints into what the real terminal is sent.
 import unicode
 import ./answers { Answer, Question }
-import ./characters
+import ./characters { Context }
 import ./charsets { Charsets }
 import ./chatter { Chatter }
-import ./display { Glyph }
+import ./display { Glyph, is_text }
 import ./drawing { Command }
 import ./findings { Kind }
 import ./ink { Ink, highlight, is_visible }
@@ -39,9 +39,8 @@ pub type Filter {
   ink: Ink = Ink.plain(),
   saved_pen: Pen = Pen {},
   charsets: Charsets = Charsets {},
-  previous: Char? = none,         // the last character that was printed
+  context: Context = Context.new(),
   last_spelled: Printable = ' ',  // the viewer's last text, before any change to a line
-  accent_room: Int = 0,           // how many more bytes of accents would be seen on it
   pub readonly screen: Screen,
   chatter: Chatter = Chatter.new(),
   answers: List<PendingAnswer> = [],  // to the questions since the last text, oldest first
@@ -203,7 +202,7 @@ fn Filter.handle(edit self, token: Token, bytes: [u8]) {
   }
 
   claim if token is :character(character)
-      and characters.treatment(character, old @previous, old @accent_room) is :mark(kind) {
+      and characters.treatment(character, old @context) is :mark(kind) {
     @has_pointed_out(kind, markers.for_character(character), old self)
   }
 
@@ -249,15 +248,6 @@ fn Filter.handle(edit self, token: Token, bytes: [u8]) {
   @handled = proof_only(@handled + bytes)
 }
 
-// This is all of ASCII that can be printed, and any other character that Unicode says is drawn.
-pub spec fn is_text(character: Char) -> Bool {
-  character is ' '..='~'
-    or not (character.is_unsafe_to_print()
-      or unicode.is_default_ignorable(character)
-      or unicode.category(character) is :unassigned
-      or character is '\u{fff9}'..='\u{fffb}' | '\u{13430}'..='\u{1343f}')
-}
-
 // Whether the terminal has just printed the character. Only a request for boxes can turn one of its
 // letters into a line.
 spec fn Filter.has_shown(self, character: Char, earlier: Filter) -> Bool {
@@ -291,7 +281,7 @@ spec fn Filter.has_drawn_sign(self, earlier: Filter) -> Bool {
 spec fn highlighted(text: [Int]) -> [Glyph] { text.map(code => Glyph { code, style: highlight }) }
 
 fn Filter.handle_character(edit self, character: Char) {
-  claim if characters.treatment(character, old @previous, old @accent_room) is :mark(kind) {
+  claim if characters.treatment(character, old @context) is :mark(kind) {
     @has_pointed_out(kind, markers.for_character(character), old self)
   }
 
@@ -299,7 +289,7 @@ fn Filter.handle_character(edit self, character: Char) {
     @has_shown(character, old self) or @has_marked_accent(character, old self)
   }
 
-  spec is_printed = characters.treatment(character, old @previous, old @accent_room) is :print(_)
+  spec is_printed = characters.treatment(character, old @context) is :print(_)
   claim if is_printed
       and character != ' '
       and not (old @charsets).draws_lines()
@@ -315,7 +305,7 @@ fn Filter.handle_character(edit self, character: Char) {
 
   claim if is_text(character) and not is_printed { @has_marked_accent(character, old self) }
 
-  match characters.treatment(character, @previous, @accent_room) {
+  match characters.treatment(character, @context) {
     :print(printable) => @show_text(@charsets.translate(printable), printable)
     :obey(control) => @obey(:control(control))
     :shift(to_second) => @charsets.apply(:shift(to_second))
@@ -357,7 +347,7 @@ fn Filter.judge(self, sequence: [u8]) -> List<policy.Verdict> {
 
 // Prints the last character again. A viewer only does that within one line.
 fn Filter.repeat(edit self, count: Size, sequence: [u8]) {
-  if @previous is some(character) and count < @screen.columns {
+  if @context.previous is :character(character) and count < @screen.columns {
     if charsets.line_for(@last_spelled) is some(line) and line == character {
       for _ in 0..count { @show_text(line, @last_spelled) }
     } else {
@@ -402,7 +392,7 @@ fn Filter.draw(edit self, command: Command) {
   }
 
   // grep erases the rest of the line after each match, even between a letter and its accent.
-  if command is not :erase_line(:to_end) { @accent_room = 0 }
+  if command is not :erase_line(:to_end) { @context.note_move() }
 
   // Erasing and scrolling fill cells with the background's color.
   @output.set_style(@ink.pen.style)
@@ -488,7 +478,7 @@ fn Filter.show_sign(edit self, marker: Str, width: Size) {
     @draw_sign(sign)
   }
 
-  @previous = '\u{0}'  // A joiner can't shape this, and repeating it prints nothing.
+  @context.note_sign()
 }
 
 fn Filter.highlight_ink(self) -> Ink {
@@ -537,8 +527,7 @@ fn Filter.print(edit self, character: Printable, ink: Ink, marker: Str = "") {
     @draw(:change(:erase_characters, 1))
   }
 
-  @previous = character
-  @accent_room = characters.accent_room_after(character, @accent_room, ink.exposes is not none)
+  @context.note_text(character, is_hidden: ink.exposes is not none)
   if @screen.is_sign_waiting() {
     @output.print(character, @highlight_ink())
   } else {
