@@ -1,5 +1,6 @@
 // Turns what a viewer prints into what the real terminal is sent.
 import unicode
+import ./answer_queue { AnswerQueue }
 import ./answers { Answer, Question }
 import ./characters { Context }
 import ./charsets { Charsets }
@@ -19,17 +20,7 @@ import ./scanner { Encoding, Token }
 import ./screen { Length, Screen, Sign }
 import ./styles { Pen }
 
-// A pager may take an answer for a command to redraw, and so ask again without end. This is how
-// many answers it gets before the editor presses a key or the viewer stops.
-const max_answers_in_a_row = 16
-
-// A pager would take the answer to a file's question for keys. It always goes on to print its
-// prompt, so a viewer is answered only once it has waited this long without printing text.
-const answer_delay = 100ms
-
 const wide_space = '\u{3000}'
-
-data PendingAnswer { answer: Answer, waited: Duration = 0s }
 
 pub type Filter {
   output: Output = Output.new(),
@@ -43,8 +34,7 @@ pub type Filter {
   last_spelled: Printable = ' ',  // the viewer's last text, before any change to a line
   pub readonly screen: Screen,
   chatter: Chatter = Chatter.new(),
-  answers: List<PendingAnswer> = [],  // to the questions since the last text, oldest first
-  answers_in_a_row: Int = 0,
+  answers: AnswerQueue = AnswerQueue.new(),
   handled: ProofOnly<List<u8>> = proof_only([]),  // the bytes of each token so far
 }
   // Every character that the terminal has printed, apart from spaces, was in a visible style.
@@ -120,7 +110,7 @@ pub fn Filter.note_command_line(edit self, words: [Text]) { @chatter.note_comman
 
 // The editor has typed, and so has had their chance to read the screen.
 pub fn Filter.note_keys(edit self, keys: [u8]) {
-  @answers_in_a_row = 0
+  @answers.renew_ration()
   @screen.mark_read()
   @chatter.note_keys(keys)
 }
@@ -130,7 +120,7 @@ pub fn Filter.note_keys(edit self, keys: [u8]) {
 pub fn Filter.note_pause(edit self) {
   claim @reader.held.is_empty()
 
-  @answers_in_a_row = 0
+  @answers.renew_ration()
   @screen.mark_read()
   @read([], :pause)
 }
@@ -158,21 +148,12 @@ pub fn Filter.take_output(edit self) -> List<u8> {
 pub fn Filter.has_answers(self) -> Bool { not @answers.is_empty() }
 
 // The viewer has had this much more time to print, and all that it printed before has been pushed.
-pub fn Filter.note_wait(edit self, time: Duration) {
-  for edit pending in @answers { pending.waited += time }
-}
+pub fn Filter.note_wait(edit self, time: Duration) { @answers.note_wait(time) }
 
 // Returns the answers that the viewer has waited for.
 pub fn Filter.take_answers(edit self) -> List<Answer> {
   // A sequence that a file left open may be holding the pager's prompt.
-  if not @reader.held.is_empty() { return [] }
-  var due = List<Answer>()
-  while @answers.first() is some(oldest) and oldest.waited >= answer_delay {
-    due.push(@answers.remove(0).answer)
-  }
-
-  @answers_in_a_row += due.size
-  due
+  if @reader.held.is_empty() { @answers.take_due() } else { [] }
 }
 
 // Handles each token that these bytes settle.
@@ -359,11 +340,11 @@ fn Filter.repeat(edit self, count: Size, sequence: [u8]) {
 }
 
 fn Filter.answer(edit self, question: Question, sequence: [u8]) {
-  if @answers_in_a_row + @answers.size >= max_answers_in_a_row {
+  if not @answers.has_room() {
     return @journal.add_removed(:question, markers.spell_out(sequence))
   }
 
-  @answers.push(PendingAnswer { answer: answers.answer(question, @screen) })
+  @answers.add(answers.answer(question, @screen))
   @journal.add_routine(:harmless_question)
 }
 
@@ -418,7 +399,7 @@ fn Filter.show_text(edit self, character: Printable, spelled: Printable) {
   claim if character != ' ' { not @has_answers() }
   claim @glyphs().size > (old self).glyphs().size and @glyphs().last()?.code == Int(character)
 
-  if character != ' ' { @answers.clear() }
+  if character != ' ' { @answers.cancel() }
   @print(character, @ink)
   @last_spelled = spelled
 
@@ -449,7 +430,7 @@ fn Filter.show_marker(edit self, kind: Kind, marker: Str, width: Size = 0) {
   proved require not marker.is_empty()
   claim @has_pointed_out(kind, marker, old self)
 
-  @answers.clear()
+  @answers.cancel()
   if @screen.is_taken_over() {
     @show_sign(marker, width)
   } else {
