@@ -328,14 +328,15 @@ fn Filter.judge(self, sequence: [u8]) -> List<policy.Verdict> {
 
 // Prints the last character again. A viewer only does that within one line.
 fn Filter.repeat(edit self, count: Size, sequence: [u8]) {
-  if @context.previous is :character(character) and count < @screen.columns {
-    if charsets.line_for(@last_spelled) is some(line) and line == character {
-      for _ in 0..count { @show_text(line, @last_spelled) }
-    } else {
-      for _ in 0..count { @handle_character(character) }
-    }
+  if @context.previous is :start or count >= @screen.columns {
+    return @journal.add_removed(:other_sequence, markers.spell_out(sequence))
+  }
+
+  :character(character) = @context.previous else return  // A sign has no text to repeat.
+  if charsets.line_for(@last_spelled) is some(line) and line == character {
+    for _ in 0..count { @show_text(line, @last_spelled) }
   } else {
-    @journal.add_removed(:other_sequence, markers.spell_out(sequence))
+    for _ in 0..count { @handle_character(character) }
   }
 }
 

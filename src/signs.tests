@@ -1,5 +1,5 @@
 import unicode
-import ./harness { Window, new_filter, with_brackets }
+import ./harness { Window, new_filter, view, with_brackets }
 import ./samples { Hidden, SignStep, Writing }
 
 // Returns what's sent for a full-screen viewer's page, with each highlighted stretch between ⟦ and
@@ -21,6 +21,12 @@ test signed {
   ['a', 0xff, 'b']           => "a←⟦a⟧b"
   "\u{647}\u{200b}\u{200d}b" => "\u{647}←⟦\u{647}⟧b"
   "\u{1b}]0;one\r\n"         => "⟦ ←]⟧0;one\r\n"
+}
+
+test "repeating a sign prints nothing, and isn't a finding" {
+  page = "\u{1b}[?1049ha\u{200b}"
+  (repeated, once) = (view("{page}\u{1b}[2b"), view(page))
+  expect (repeated.sent, repeated.report()) == (once.sent, once.report())
 }
 
 // Returns a window of 8 columns and 3 rows that a viewer has taken over.
