@@ -100,7 +100,7 @@ fn Examiner.handle(edit self, token: Token, bytes: [u8]) {
     token is :character('\r' | '\n')
   }
 
-  if token is not :character('\r' | '\n') { @mark_returns() }
+  if @returns > 0 and token is not :character('\r' | '\n') { @mark_returns() }
   match token {
     :character(character) => @handle_character(character)
     :sequence => @handle_sequence(bytes)

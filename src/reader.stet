@@ -16,21 +16,33 @@ pub fn Reader.new(encoding: Encoding) -> Reader { Reader { encoding } }
 // Calls `handle` with each token that's settled now, and its bytes.
 pub fn Reader.read(edit self, bytes: [u8], next: Next, handle: fn(Token, [u8])) {
   input = concat([@held, bytes])
-  end_of_cut = @end_of_cut(input)
   var at = 0
-  while at < input.size {
-    // A cut character's start may have been shown as Windows-1252. Its last byte has to be stray,
-    // or even one that reverses the reading order would go unreported.
-    encoding: Encoding = if end_of_cut == at { :utf8 } else { @encoding }
-    (token, size) = scanner.first_token(input[at..], next is not :more, encoding) else break
-    handle(token, input[at..at + size])
-    at += size
+
+  // A cut character's start may have been shown as Windows-1252. Its last byte has to be stray, or
+  // even one that reverses the reading order would go unreported.
+  if @end_of_cut(input) is some(last) {
+    at += scan(input[..last], :end, @encoding, handle)
+    at += scan(input[last..last + 1], :end, :utf8, handle)
   }
 
+  at += scan(input[at..], next, @encoding, handle)
   @held = copy input[at..]
   if next is :pause or not @cut.is_empty() {
     @cut = unfinished_character(concat([@cut, input[..at]]))
   }
+}
+
+// Handles each token of `input`, and returns how many bytes they took.
+fn scan(input: [u8], next: Next, encoding: Encoding, handle: fn(Token, [u8])) -> Size {
+  is_final = next is not :more
+  var at = 0
+  while at < input.size {
+    (token, size) = scanner.first_token(input[at..], is_final, encoding) else break
+    handle(token, input[at..at + size])
+    at += size
+  }
+
+  at
 }
 
 // Returns where the last byte of the cut character is, if the input completes it.
