@@ -32,7 +32,7 @@ pub fn Screen.sparing_commands(self, command: Command) -> List<Command> {
   if @is_taken_over() {
     // The two screens share a scrolling region.
     is_leaving = command is :switch(:alternate_screen, false)
-    return if is_leaving and @is_region_set { [:scroll_within(1, none)] } else { [] }
+    return if is_leaving and @must_undo_region { [:scroll_within(1, none)] } else { [] }
   }
 
   if @could_reach_earlier_rows(command) { return @scrolling_away() }

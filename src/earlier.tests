@@ -1,8 +1,7 @@
 import extra/tui
 import ./drawing { Command }
 import ./harness { Window, new_filter }
-import ./output { Output }
-import ./samples { Digit, PageStep }
+import ./samples { Digit, PageStep, bytes_for }
 
 test "earlier text stays on the screen unless the viewer reaches for it" {
   text = each(
@@ -38,11 +37,7 @@ fn ReachingStep.bytes(self) -> List<u8> {
     :step(:trick(trick, count)) => concat(["\u{1b}[{count}{trick.final}"])
     :step(:act(action)) => concat([action.text])
     :go(row, column) => concat(["\u{1b}[{row};{column}H"])
-    :any(command) => {
-      var output = Output.new()
-      output.draw(command)
-      output.take_bytes()
-    }
+    :any(command) => bytes_for(command)
     :height(_) => []
   }
 }

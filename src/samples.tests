@@ -1,4 +1,12 @@
 // The pieces from which the tests of several modules generate a viewer's output.
+import ./drawing { Command }
+import ./output { Output }
+
+pub fn bytes_for(command: Command) -> List<u8> {
+  var output = Output.new()
+  output.draw(command)
+  output.take_bytes()
+}
 
 // In a window of so few columns or rows, most drawing meets an edge.
 pub type TinyLength = Int where 1 <= it <= 5

@@ -23,7 +23,7 @@ pub type Screen {
   is_line_full: Bool = false,  // whether the cursor is still on a last column that it has filled
   top: Size = 0,               // the first and last rows that scroll
   bottom: Size,
-  is_region_set: Bool = false,  // even one of all the rows, since the window may really be taller
+  must_undo_region: Bool = false,  // even one of all the rows, since the window may be taller
   saved: Position? = none,
   main_cursor: Position = Position {},  // where the cursor was before the alternate screen
   changed_modes: List<Mode> = [],
@@ -43,7 +43,7 @@ pub fn Screen.resize(edit self, columns: Length, rows: Length) -> List<Command> 
   if (columns, rows) == (@columns, @rows) { return [] }
   commands = @undoing_region()
   (@columns, @rows, @top, @bottom) = (columns, rows, 0, rows - 1)
-  @is_region_set = false
+  @must_undo_region = false
   @page.resize(columns, rows, @cursor.row)
   @lose_place()  // A terminal may rewrap its lines, or bring some back from its scrollback.
   @fit_cursor(@cursor)
@@ -73,7 +73,10 @@ fn Screen.fit_cursor(edit self, position: Position) {
 
 fn Screen.is_on(self, mode: Mode) -> Bool { @changed_modes.has(mode) != mode.starts_on }
 
-fn Screen.has_region(self) -> Bool { (@top, @bottom) != (0, @rows - 1) }
+// A viewer has taken over the screen while it uses the alternate one.
+pub fn Screen.is_taken_over(self) -> Bool { @is_on(:alternate_screen) }
+
+fn Screen.scrolls_only_some_rows(self) -> Bool { (@top, @bottom) != (0, @rows - 1) }
 
 // Whether the command should do nothing, though some terminals would act on it. They might bring
 // back what an earlier program saved, or erase the character that has just filled a line.
@@ -127,7 +130,7 @@ pub fn Screen.restoring_commands(self) -> List<Command> {
 
 // Setting the region moves the cursor.
 fn Screen.undoing_region(self) -> List<Command> {
-  if @is_region_set { [:save_cursor, :scroll_within(1, none), :restore_cursor] } else { [] }
+  if @must_undo_region { [:save_cursor, :scroll_within(1, none), :restore_cursor] } else { [] }
 }
 
 // Returns the commands that put the cursor on a fresh line, below all of the viewer's text.
@@ -217,7 +220,7 @@ pub fn Screen.apply(edit self, command: Command) {
     :erase_screen(part) => @erase_screen(part)
     :scroll_within(top, bottom) => {
       (@top, @bottom) = (top - 1, min(bottom else @rows, @rows) - 1)
-      @is_region_set = top > 1 or bottom is not none
+      @must_undo_region = top > 1 or bottom is not none
       @move_to(0, 0)
     }
     :switch(mode, is_on) => @switch(mode, is_on)
@@ -229,7 +232,7 @@ pub fn Screen.apply(edit self, command: Command) {
 fn Screen.line_feed(edit self) {
   if @is_near_earlier_text() { @follow_earlier_text() }
   if @cursor.row != @bottom { return @move(:down, 1) }
-  if @has_region() or @is_on(:alternate_screen) {
+  if @scrolls_only_some_rows() or @is_taken_over() {
     @page.scroll_up(@top, @bottom, 1)
   } else {
     @page.scroll_into_history()

@@ -1,7 +1,6 @@
 import extra/tui
-import ./harness { answered, new_filter, sent }
-import ./ink { Ink }
-import ./output { Output }
+import ./harness { Window, answered, new_filter, sent }
+import ./samples { bytes_for }
 
 // This goes a little past the edges of the test's window.
 type Distance = Int where 1 <= it <= 12
@@ -40,32 +39,12 @@ fn CursorStep.text(self) -> Text {
 }
 
 test "the cursor is where another terminal emulator puts it" (steps: List<CursorStep>) {
-  var screen = Screen.new(10, 6), pane = tui.Pane.new(10, 6, 0), output = Output.new()
+  var window = Window.new(10, 6)
   for step in steps {
-    if step.command() is some(command) and not screen.ignores(command) {
-      if screen.preparation(command) is some(first) {
-        screen.apply(first)
-        output.draw(first)
-      }
-
-      screen.apply(command)
-      output.draw(command)
-    }
-
-    for character in step.text().chars {
-      if screen.needs_new_line(character) {
-        for control in [drawing.Control.carriage_return, :line_feed] {
-          screen.apply(:control(control))
-          output.draw(:control(control))
-        }
-      }
-
-      screen.print(character)
-      output.print(character, Ink.plain())
-    }
-
-    expect pane.push(output.take_bytes() + "\u{1b}[6n".bytes)
-      == "\u{1b}[{screen.cursor.row + 1};{screen.cursor.column + 1}R"
+    if step.command() is some(command) { window.push(bytes_for(command)) }
+    window.push(step.text())
+    cursor = window.filter.screen.cursor
+    expect window.pane.push("\u{1b}[6n") == "\u{1b}[{cursor.row + 1};{cursor.column + 1}R"
   }
 }
 

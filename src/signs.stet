@@ -5,8 +5,6 @@ part of screen
 // How to print a cell again and leave the cursor as it was.
 pub data Sign { before: List<Command>, text: Text, after: List<Command> }
 
-pub fn Screen.is_taken_over(self) -> Bool { @is_on(:alternate_screen) }
-
 // Whether the next character has to be highlighted, for a hidden one that stands before it.
 pub fn Screen.is_sign_waiting(self) -> Bool { not @waiting_markers.is_empty() }
 
