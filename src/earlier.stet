@@ -26,8 +26,8 @@ pub fn Screen.lose_place(edit self) {
   @earlier = Earlier { ..@earlier, rows: max(@earlier.rows, row), is_placed: false }
 }
 
-// Returns commands to send first, so that this one leaves the earlier text as it is.
-pub fn Screen.sparing_commands(self, command: Command) -> List<Command> {
+// Returns the commands that put the earlier text out of this one's reach.
+fn Screen.sparing_earlier_text(self, command: Command) -> List<Command> {
   if not @has_earlier_text() or @ignores(command) { return [] }
   if @is_taken_over() {
     // The two screens share a scrolling region.
@@ -40,7 +40,7 @@ pub fn Screen.sparing_commands(self, command: Command) -> List<Command> {
 }
 
 // If the real cursor has fallen behind to the first column, tmux takes a backspace up a row.
-pub fn Screen.safer_form(self, command: Command) -> Command {
+fn Screen.kept_to_its_row(self, command: Command) -> Command {
   if command is :control(:backspace) and @may_lag and @is_near_earlier_text() {
     :move(:left, 1)
   } else {

@@ -131,9 +131,9 @@ pub fn Filter.finish(edit self) {
   claim @output.terminal_style() == styles.Style {}
 
   @read([], :end)
-  for command in @screen.restoring_commands() { @draw(command) }
+  for command in @screen.restoring_commands() { screen.draw(edit self, command) }
   @set_pen(Pen {})
-  for command in @screen.leaving_commands() { @draw(command) }
+  for command in @screen.leaving_commands() { screen.draw(edit self, command) }
   @output.set_style(styles.Style {})
   @journal.finish()
 }
@@ -288,7 +288,7 @@ fn Filter.handle_character(edit self, character: Char) {
 
   match characters.treatment(character, @context) {
     :print(printable) => @show_text(@charsets.translate(printable), printable)
-    :obey(control) => @obey(:control(control))
+    :obey(control) => screen.obey(edit self, :control(control))
     :shift(to_second) => @charsets.apply(:shift(to_second))
     :mark(kind) =>
       @show_marker(kind, markers.for_character(character), unicode.char_width(character))
@@ -303,7 +303,7 @@ fn Filter.handle_sequence(edit self, sequence: [u8]) {
 
   for verdict in @judge(sequence) {
     match verdict {
-      :draw(command) => @obey(command)
+      :draw(command) => screen.obey(edit self, command)
       :restyle(change) => {
         var pen = copy @ink.pen
         pen.apply(change)
@@ -351,14 +351,13 @@ fn Filter.answer(edit self, question: Question, sequence: [u8]) {
 
 fn Filter.set_pen(edit self, pen: Pen) { @ink = Ink.new(@ink.palette, pen) }
 
-// Draws a command of the viewer's, with whatever has to come before it.
-fn Filter.obey(edit self, command: Command) {
-  for first in @screen.sparing_commands(command) { @draw(first) }
-  for first in @screen.clearing_commands(command) { @draw(first) }
-  @draw(@screen.safer_form(command))
+Filter is screen.Canvas {
+  fn current_screen(self) -> read Screen { @screen }
+  fn send(edit self, command: Command) { @carry_out(command) }
 }
 
-fn Filter.draw(edit self, command: Command) {
+// Sends a command that corrections.stet has chosen, and notes what comes of it.
+fn Filter.carry_out(edit self, command: Command) {
   claim if command is not :switch(_, _) and not (old @screen).is_taken_over() {
     @glyphs() == (old self).glyphs() and not @screen.is_taken_over()
   }
@@ -366,8 +365,6 @@ fn Filter.draw(edit self, command: Command) {
   claim @ink.palette == old @ink.palette
   claim if command is :control(_) | :move(_, _) | :change(_, _) { @ink == old @ink }
 
-  if @screen.ignores(command) { return }
-  if @screen.preparation(command) is some(first) { @draw(first) }
   if command.separates_words() {
     @note_spelling(" ")
     @journal.add_character(' ')
@@ -502,13 +499,7 @@ fn Filter.print(edit self, character: Printable, ink: Ink, marker: Str = "") {
   claim @ink == old @ink
   claim @glyphs().size > (old self).glyphs().size and @glyphs().last()?.code == Int(character)
 
-  if @screen.needs_new_line(character) {
-    @draw(:control(:carriage_return))
-    @draw(:control(:line_feed))
-  } else if @screen.would_split(character) {
-    @draw(:change(:erase_characters, 1))
-  }
-
+  screen.make_way_for(edit self, character)
   @context.note_text(character, is_hidden: ink.exposes is not none)
   if @screen.is_sign_waiting() {
     @output.print(character, @highlight_ink())

@@ -1,6 +1,6 @@
 // Follows the real terminal's cursor, modes and text, and keeps it from doing what can't be
 // followed.
-part earlier, signs
+part corrections, earlier, signs
 
 import unicode
 import ./drawing { Change, Command, Count, Mode, Motion, Part }
@@ -78,51 +78,6 @@ pub fn Screen.is_taken_over(self) -> Bool { @is_on(:alternate_screen) }
 
 fn Screen.scrolls_only_some_rows(self) -> Bool { (@top, @bottom) != (0, @rows - 1) }
 
-// Whether the command should do nothing, though some terminals would act on it. They might bring
-// back what an earlier program saved, or erase the character that has just filled a line.
-pub fn Screen.ignores(self, command: Command) -> Bool {
-  match command {
-    :switch(mode, is_on) => @is_on(mode) == is_on
-    :restore_cursor => @saved is none
-    :control(:backspace) => @cursor.column == 0
-    :control(:tab) | :erase_line(:to_end) => @is_line_full
-    :change(:insert_lines | :delete_lines, _) => not @top <= @cursor.row <= @bottom
-    :scroll_within(top, bottom) => top >= min(bottom else @rows, @rows)
-    else => false
-  }
-}
-
-// Returns a command to send first, where terminals would differ on where this one leaves the
-// cursor.
-pub fn Screen.preparation(self, command: Command) -> Command? {
-  match command {
-    :change(:insert_lines | :delete_lines, _) => :control(:carriage_return)
-    :control(:bell | :carriage_return) | :move_to(_, _) | :move(:to_column, _) => none
-    :switch(:cursor_keys | :keypad | :visible_cursor | :bracketed_paste | :inserting, _) => none
-    else => if @is_line_full { to_last_column } else { none }
-  }
-}
-
-// Returns commands to send first, which erase any wide character that this one would split. tmux
-// would keep its second half, and later blank whatever had been printed before that.
-pub fn Screen.clearing_commands(self, command: Command) -> List<Command> {
-  match command {
-    :erase_line(:from_start) | :erase_screen(:from_start) => @erasing_half(1)
-    :change(:erase_characters | :delete_characters, count) => @erasing_half(count)
-    :change(:insert_blanks, count) =>
-      @erasing_half(0) + @erasing_half(max(@columns - count - @cursor.column, 0))
-    else => []
-  }
-}
-
-// Takes how far the cell is to the right of the cursor.
-fn Screen.erasing_half(self, distance: Size) -> List<Command> {
-  if not @page.row(@cursor.row).is_continued_at(@cursor.column + distance) { return [] }
-  erase = Command.change(:erase_characters, 1)
-  count = Count.of(distance) else return [erase]
-  [:move(:right, count), erase, :move(:left, count)]
-}
-
 // Returns the commands that undo the viewer's settings.
 pub fn Screen.restoring_commands(self) -> List<Command> {
   @changed_modes.map(mode => Command.switch(mode, mode.starts_on)) + @undoing_region()
@@ -141,23 +96,6 @@ pub fn Screen.leaving_commands(self) -> List<Command> {
   [Command.control(:carriage_return)] + line_feeds
 }
 
-// Whether a line's end has to be sent first, since the character would land on earlier text or
-// might not wrap. It doesn't if wrapping is off, and tmux doesn't insert one that wraps.
-pub fn Screen.needs_new_line(self, character: Char) -> Bool {
-  if @is_on_earlier_text() { return true }
-
-  // Counting a wrap that didn't happen would make an earlier row seem to be the viewer's.
-  is_doubtful = @is_near_earlier_text() and (@may_lag or not has_settled_width(character))
-  (is_doubtful or not @is_on(:wrapping) or @is_on(:inserting)) and @is_past_edge(@width(character))
-}
-
-// Whether the character would be inserted between the halves of a wide one.
-pub fn Screen.would_split(self, character: Char) -> Bool {
-  @is_on(:inserting)
-    and @width(character) > 0
-    and @page.row(@cursor.row).is_continued_at(@cursor.column)
-}
-
 fn Screen.is_past_edge(self, width: Size) -> Bool {
   width > 0 and (@is_line_full or @cursor.column + width > @columns)
 }
@@ -170,7 +108,7 @@ fn Screen.column_before_cursor(self) -> Size? {
   if @is_line_full { @cursor.column } else { Size.of(@cursor.column - 1) }
 }
 
-// Takes a character that needs no new line. If it's a blank in place of a hidden character,
+// Takes a character after `make_way_for`. If it's a blank in place of a hidden character,
 // `marker` is that one's.
 pub fn Screen.print(edit self, character: Char, marker: Str = "") {
   if not has_settled_width(character) { @may_lag = true }
@@ -200,7 +138,7 @@ pub fn Screen.print(edit self, character: Char, marker: Str = "") {
   @cursor.column = min(column + width, @columns - 1)
 }
 
-// Takes a command that isn't ignored, after its preparation.
+// Takes a command from `draw`.
 pub fn Screen.apply(edit self, command: Command) {
   @page.end_letter()
   start = @cursor
