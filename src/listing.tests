@@ -1,7 +1,5 @@
-import ./journal { Journal }
-
 // Takes text in which capitals are concealed, ! is a stray marker and @ is a title.
-fn listed(text: Str, limit: Size = 20) -> List<Text> {
+pub fn listed(text: Str, limit: Size = 20) -> List<Text> {
   var listing = Listing.new("f", limit)
   for character in text.chars {
     match character {
@@ -62,37 +60,4 @@ test "a finding is handed over before its line ends" {
   listing.add_sequence(:title, "@")
   for character in "word ".repeat(10).chars { listing.add_character(character) }
   expect listing.take_lines() == ["f:1: title: @", "    at: [HERE]{"word ".repeat(8)}word…"]
-}
-
-table Part   | text: Str {
-  word       | "word"
-  long_word  | "ééééééééééééééééééééééééé"
-  space      | " "
-  hard_space | "\u{a0}"
-  wide_gap   | "\u{3000}\u{3000}\u{3000}\u{3000}\u{3000}\u{3000}\u{3000}\u{3000}"
-  hidden     | "HIDDEN"
-  marker     | "!"
-  sequence   | "@"
-}
-
-test "within a line, runs and their words are those of a viewer's report" (parts: List<Part>) {
-  text = parts.map(part => part.text).join("")
-  var journal = Journal.new(100_000), expected = List<Text>()
-  for character in text.chars {
-    match character {
-      'A'..='Z' => journal.add_exposed(:concealed, "{character}")
-      '!' => journal.add_exposed(:stray, "<01>")
-      '@' => journal.add_removed(:title, "@")
-      else => journal.add_character(character)
-    }
-  }
-
-  journal.finish()
-  for finding, count in journal.findings {
-    around = "{finding.before}[HERE]{finding.after.trim_end()}"
-    expected.grow_by(count, "f:1: {finding.kind.label}: {finding.what}    at: {around}")
-  }
-
-  lines = listed(text, 100_000)
-  expect lines[..lines.size - 1].chunks(2).map(pair => pair.join("")).sorted() == expected.sorted()
 }
