@@ -21,6 +21,16 @@ pub table Kind    | label: Str   | heading: Str? {
   stray           | "stray"      | "Exposed: control characters, or bytes that aren't UTF-8"
 }
 
+// `before` and `after` begin and end with an ellipsis if there was more.
+pub data Finding { kind: Kind, what: Text, before: Text, after: Text }
+
+pub spec fn Finding.quotes(self, kind: Kind, text: Str) -> Bool {
+  @kind == kind and @what.contains(text)
+}
+
+// Returns the line that shows where it was found.
+pub fn Finding.place_line(self) -> Text { "    at: {@before}[HERE]{@after.trim_end()}" }
+
 // Requests that ordinary viewers make and can do without. They have no room for a file's words.
 pub table Routine   | label: Str {
   mouse             | "mouse and focus reports"

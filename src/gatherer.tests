@@ -1,7 +1,6 @@
 // Compares a viewer's findings, and a check's, with a slow model that shares no code with them.
-import ./findings { Kind }
 import ./harness { no_limit }
-import ./journal { Finding, Journal }
+import ./journal { Journal }
 import ./listing { listed }
 
 // Capitals are concealed, ! is a stray marker and @ is a title.

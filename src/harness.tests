@@ -1,8 +1,8 @@
 // Makes, feeds and finishes filters, for the tests of all that a viewer's output goes through.
 import extra/tui
 import ./filter { Filter }
-import ./findings { Kind }
-import ./journal { Finding, Journal }
+import ./findings { Finding, Kind }
+import ./journal { Journal }
 import ./report
 import ./scanner { Encoding }
 import ./screen { Length }

@@ -1,18 +1,15 @@
 // Keeps what was blocked or exposed, with the words around it.
-import ./findings { Kind, Routine }
-import ./words { Words, context_bytes }
+import ./findings { Finding, Kind, Routine }
+import ./gatherer { Gatherer, Run }
+import ./words { context_bytes }
 
-// A run of exposed text that's longer than this is continued in another finding.
-pub const max_run_bytes = 1024
-
-// `before` and `after` begin and end with an ellipsis if there was more.
-pub data Finding { kind: Kind, what: Text, before: Text, after: Text }
-
-// Text in the box-drawing set. It's a finding once any of its letters has become a line.
-data BoxRun { finding: Finding, has_line: Bool = false }
+// Findings of one kind may wait for their words in greater numbers than the limit, since they may
+// turn out to be repeats, which don't count toward it. Each waits for `context_bytes` of text, so
+// with a byte of text after each, about this many are waiting at once.
+const usually_waiting = context_bytes
 
 // How many findings of a kind are listed, waiting for the words after them, and only counted.
-data Tally { listed: Int = 0, open: Int = 0, omitted: Int = 0 }
+data Tally { listed: Int = 0, waiting: Int = 0, omitted: Int = 0 }
 
 // Each kind has its own limit, so that a flood of one can't push another out of the report.
 pub type Journal {
@@ -20,13 +17,13 @@ pub type Journal {
   pub readonly findings: Map<Finding, Int> = Map(),  // how often each was seen
   pub readonly routines: List<Routine> = [],
   tallies: List<Tally>,
-  open: Deque<Finding> = Deque(),
-  box_run: BoxRun? = none,      // the one that hasn't ended
-  recent: Words = Words.new(),  // the latest on the screen
+  gatherer: Gatherer = Gatherer.new(),
+  box_run: Run? = none,  // text in the box-drawing set, which is kept once a letter becomes a line
 }
   claim @tallies.size == Kind.all.size and every tally in @tallies { tally.omitted >= 0 }
   claim every _, count in @findings { count > 0 }
-  claim if @box_run is some(run) { run.finding.kind is :boxes }
+  claim if @box_run is some(run) { run.kind is :boxes }
+  claim if @gatherer.latest is some(run) { run.is_kept }
 
   // No finding is ever forgotten.
   claim every method { @keeps_all_of(old self) }
@@ -35,12 +32,8 @@ pub type Journal {
 pub spec fn Journal.has(self, kind: Kind, text: Str) -> Bool {
   @omitted(kind) > 0
     or (any finding, _ in @findings { finding.quotes(kind, text) })
-    or (any finding in @open { finding.quotes(kind, text) })
-    or @box_run is some(run) and run.has_line and run.finding.quotes(kind, text)
-}
-
-pub spec fn Finding.quotes(self, kind: Kind, text: Str) -> Bool {
-  @kind == kind and @what.contains(text)
+    or @gatherer.has(kind, text)
+    or @box_run is some(run) and run.quotes(kind, text)
 }
 
 pub spec fn Journal.keeps_all_of(self, earlier: Journal) -> Bool {
@@ -51,7 +44,7 @@ pub spec fn Journal.keeps_all_of(self, earlier: Journal) -> Bool {
   }
 }
 
-pub spec fn Journal.is_finished(self) -> Bool { @open.is_empty() and @box_run is none }
+pub spec fn Journal.is_finished(self) -> Bool { @gatherer.is_empty() and @box_run is none }
 
 pub fn Journal.new(limit_per_kind: Size) -> Journal {
   Journal { limit_per_kind, tallies: List.filled(Kind.all.size, Tally {}) }
@@ -69,16 +62,15 @@ pub fn Journal.total(self) -> Int {
 // Whether nothing has been found.
 pub fn Journal.is_empty(self) -> Bool {
   @findings.is_empty()
-    and @open.is_empty()
-    and @box_run?.has_line != true
+    and @gatherer.is_empty()
+    and @box_run?.is_kept != true
     and @tallies.all(tally => tally.omitted == 0)
 }
 
 // Notes a character that was shown.
 pub fn Journal.add_character(edit self, character: Char) {
-  if not @recent.add(character) { return }
-  for at in 0..@open.size { @open[at].after.push_char(character) }
-  while @open.first() is some(oldest) and oldest.after.size > context_bytes { @close_oldest() }
+  @gatherer.add_character(character)
+  @record_complete()
 }
 
 pub fn Journal.add_routine(edit self, routine: Routine) { @routines.push_unique(routine) }
@@ -87,28 +79,16 @@ pub fn Journal.add_routine(edit self, routine: Routine) { @routines.push_unique(
 pub fn Journal.add_removed(edit self, kind: Kind, what: Str) {
   claim @has(kind, what)
 
-  @begin(Finding { kind, what, before: @recent.before(), after: "" }, @open.size)
+  if @admit(kind) { @gatherer.begin(@gatherer.new_run(kind, what)) }
 }
 
 // Notes text that was put on the screen to expose it. It joins a run of the same kind.
 pub fn Journal.add_exposed(edit self, kind: Kind, text: Str) {
   claim @has(kind, text)
 
-  var run: Finding? = none
-  if @open.last() is some(last)
-      and last.kind == kind
-      and last.after.is_blank()
-      and last.what.size < max_run_bytes {
-    run = @open.pop_back()
-  }
-
-  before = if run is none { @recent.before() } else { "" }
-  for character in text.chars { @add_character(character) }
-  match take run {
-    some(earlier) =>
-      @open.push_back(Finding { ..earlier, what: "{earlier.what}{earlier.after}{text}", after: "" })
-    none => @begin(Finding { kind, what: text, before, after: "" }, @open.size)
-  }
+  fresh = @gatherer.add_exposed(kind, text)
+  @record_complete()
+  if take fresh is some(run) and @admit(kind) { @gatherer.begin(run) }
 }
 
 // Notes how the viewer spelled a character in the box-drawing set, before it's noted as shown.
@@ -116,29 +96,23 @@ pub fn Journal.add_to_box_run(edit self, text: Str, is_line: Bool) {
   claim if is_line { @has(:boxes, text) }
 
   if text == " " and not is_line {
-    if edit @box_run is some(run) { run.finding.after = " " }
+    if edit @box_run is some(run) { run.gap = " " }
     return
   }
 
-  if @box_run is some(full) and full.finding.what.size >= max_run_bytes { @end_box_run() }
-  var run = @box_run.take()
-    else BoxRun { finding: Finding { kind: :boxes, what: "", before: @recent.before(), after: "" } }
-
-  run.finding.what.add(replace(edit run.finding.after, ""))
-  run.finding.what.add(text)
-  if is_line { run.has_line = true }
+  if @box_run is some(full) and not full.can_take(:boxes) { @end_box_run() }
+  var run = @box_run.take() else @gatherer.new_run(:boxes, "", is_kept: false)
+  run.extend(text)
+  if is_line { run.is_kept = true }
   @box_run = run
 }
 
 pub fn Journal.is_in_box_run(self) -> Bool { @box_run is not none }
 
+// This doesn't end the latest run, since concealed text may go on past the boxes.
 pub fn Journal.end_box_run(edit self) {
   run = @box_run.take() else return
-  if not run.has_line { return }
-
-  // Concealed text may go on past the boxes, and can only be joined while it's last.
-  is_joinable = @open.last() is some(last) and last.kind is not :boxes and last.after.is_blank()
-  @begin(run.finding, if is_joinable { @open.size - 1 } else { @open.size })
+  if run.is_kept and @admit(:boxes) { @gatherer.add_ended(run) }
 }
 
 // Stops waiting for the words after the latest findings.
@@ -146,31 +120,28 @@ pub fn Journal.finish(edit self) {
   claim @is_finished()
 
   @end_box_run()
-  while not @open.is_empty() { @close_oldest() }
+  while not @gatherer.is_empty() { @record_oldest() }
 }
 
-// `at` is its place among the open findings.
-fn Journal.begin(edit self, take finding: Finding, at: Size) {
-  claim @has(finding.kind, finding.what)
+// Counts a new finding, and returns whether it may wait for the words after it. A flood with no
+// words in it would otherwise pile up without end.
+fn Journal.admit(edit self, kind: Kind) -> Bool {
+  claim result or @omitted(kind) > 0
 
-  edit tally = @tallies[Int(finding.kind)]
-
-  // Findings only pile up like this when there are no words between them.
-  if tally.open - context_bytes >= @limit_per_kind {
-    tally.omitted += 1
-    return
-  }
-
-  tally.open += 1
-  @open.insert(at, finding)
+  edit tally = @tallies[Int(kind)]
+  has_room = tally.waiting < @limit_per_kind + usually_waiting
+  if has_room { tally.waiting += 1 } else { tally.omitted += 1 }
+  has_room
 }
 
-fn Journal.close_oldest(edit self) {
-  var finding = @open.pop_front() else panic("a finding is open")
-  finding.after = words.shortened(take finding.after)
+fn Journal.record_complete(edit self) {
+  while @gatherer.has_complete() { @record_oldest() }
+}
 
+fn Journal.record_oldest(edit self) {
+  finding = @gatherer.take_oldest() else panic("a finding is waiting")
   edit tally = @tallies[Int(finding.kind)]
-  tally.open -= 1
+  tally.waiting -= 1
   if edit @findings.get(finding) is some(count) {
     count += 1
   } else if tally.listed < @limit_per_kind {

@@ -1,7 +1,7 @@
 // Words the report that the editor sees once the viewer has ended.
 import ./display { codes, display_after }
-import ./findings { Kind }
-import ./journal { Finding, Journal }
+import ./findings { Finding, Kind }
+import ./journal { Journal }
 import ./permitted { is_safe }
 import ./plain_lines
 
@@ -53,7 +53,7 @@ fn section(journal: Journal, kind: Kind) -> List<Text> {
 
     if finding.kind != kind { continue }
     entries.push("  {finding.what}{if count > 1 { "  ({count} times)" } else { "" }}")
-    entries.push("    at: {finding.before}[HERE]{finding.after.trim_end()}")
+    entries.push(finding.place_line())
   }
 
   omitted = journal.omitted(kind)
