@@ -76,7 +76,7 @@ pub fn Gatherer.add_exposed(edit self, kind: Kind, text: Str) -> Run? {
 }
 
 // Adds a character that isn't part of the latest run to the words.
-pub fn Gatherer.add_character(edit self, character: Char) {
+pub inline fn Gatherer.add_character(edit self, character: Char) {
   if @add_to_words(character) and @latest is not none { @widen_gap(character) }
 }
 

@@ -50,7 +50,8 @@ pub fn Output.print(edit self, character: Printable, ink: Ink) {
 pub fn Output.set_style(edit self, style: Style) {
   claim @terminal_style() == style and @glyphs() == (old self).glyphs()
 
-  if @style != style { put_style(edit @wire, @style, style) }
+  if @style == style { return }
+  put_style(edit @wire, @style, style)
   @style = style
 }
 

@@ -94,6 +94,7 @@ pub fn Page.add_accent(edit self, row: Size, column: Size, accent: Char) {
 
 // The last letter can get no more accents, so any that it hasn't got back are lost.
 pub fn Page.end_letter(edit self) {
+  if @overstrike is none { return }
   if @overstrike.take() is some(lost) and not lost.accents.is_empty() { @erased.push(lost.words) }
 }
 

@@ -31,5 +31,7 @@ pub fn Words.before(self) -> Text {
 pub fn shortened(take after: Text) -> Text {
   if after.size <= context_bytes { return after }
   (whole_words, _) = after.cut_last(' ')
-  "{if whole_words.is_blank() { after } else { whole_words }}…"
+  if not whole_words.is_blank() { after.truncate(whole_words.size) }
+  after.add("…")
+  after
 }
