@@ -18,14 +18,13 @@ const notices: List<Text> = [
 const remembered_bytes = 256
 
 pub type Chatter {
-  typed: Text = "",               // the latest keys, spelled as less echoes them
-  first_echoes: List<Text> = [],  // the rows that less shows for its command line
+  typed: Text = "",          // the latest keys, spelled as less echoes them
+  first_echoes: List<Text>,  // the rows that less shows for its command line
 }
 
-pub fn Chatter.new() -> Chatter { Chatter {} }
-
-pub fn Chatter.note_command_line(edit self, words: [Text]) {
-  @first_echoes = less_echoes.rows_for(words)
+// Takes the viewer and its arguments.
+pub fn Chatter.new(command_line: [Text]) -> Chatter {
+  Chatter { first_echoes: less_echoes.rows_for(command_line) }
 }
 
 pub fn Chatter.note_keys(edit self, keys: [u8]) {

@@ -1,5 +1,5 @@
 test "only notices, rulers and echoes are explained" {
-  var chatter = Chatter.new()
+  var chatter = Chatter.new([])
   chatter.note_keys("\u{1b}[6~\u{6}/of")
   expect chatter.explains(
     each("(END)", "ESC[6~", "^F", ":/of", "of 200,17 Bot", "3,0-1 5%"),
@@ -14,7 +14,7 @@ test "only notices, rulers and echoes are explained" {
 
 test "a search that's repeated in either direction is explained" {
   (prompt, pattern, key) = (each("/", "?"), each("", "line 2"), each("", " N"))
-  var chatter = Chatter.new()
+  var chatter = Chatter.new([])
   chatter.note_keys("{each("/", "?")}line 2\rN")
   expect chatter.explains("{prompt}{pattern}{key}", is_taken_over: true)
   expect not chatter.explains(
@@ -24,7 +24,7 @@ test "a search that's repeated in either direction is explained" {
 }
 
 test "only one key is explained beside a command" {
-  var chatter = Chatter.new()
+  var chatter = Chatter.new([])
   chatter.note_keys("secret")
   expect not chatter.explains("secret secret", is_taken_over: true)
 }
@@ -33,7 +33,7 @@ test "any echo and any notice are explained together, but not with a word that w
   earlier: Text,
   letters: List<u8>,
 ) {
-  var chatter = Chatter.new(), echo = ""
+  var chatter = Chatter.new([]), echo = ""
   for letter in letters.first_items(20) { echo.push('a' + letter % 26) }
   chatter.note_keys(earlier)
   chatter.note_keys(echo)
@@ -66,6 +66,6 @@ test "the only figures that are explained are those that vim could show as its r
   share = each("Top", "0%", "25%", "05%", "100%", "%", "no%")
   for position in positions {
     is_ruler = as_vim_prints(position) == position and share is "Top" | "0%" | "25%"
-    expect Chatter.new().explains("{position} {share}", is_taken_over: true) == is_ruler
+    expect Chatter.new([]).explains("{position} {share}", is_taken_over: true) == is_ruler
   }
 }

@@ -12,8 +12,7 @@ test "earlier text stays on the screen unless the viewer reaches for it" {
     "{"line\r\n".repeat(24)}\u{1b}[1;1H",
   )
 
-  var filter = new_filter()
-  filter.set_cursor((7, each(1, 6)))
+  var filter = new_filter(destination: :terminal((7, each(1, 6))))
   filter.push(text)
   expect filter.take_output().utf8() == text
 }
@@ -48,14 +47,15 @@ test "whatever is drawn, all that was printed before the run is kept as it was" 
   is_late: Bool,
   steps: List<ReachingStep>,
 ) {
-  var window = Window { filter: new_filter(8, 6), pane: tui.Pane.new(8, 6, 100_000) }
+  var pane = tui.Pane.new(8, 6, 100_000)
   earlier = List.filled_by(count - 1, number => "line {number}")
   label = if has_label { "name:" } else { "" }
-  _ = window.pane.push((earlier + ["{label}"]).join("\r\n"))
+  _ = pane.push((earlier + ["{label}"]).join("\r\n"))
 
   // Only the terminal's reply can show that there's a label.
   reply = (u16(min(count, 6)), u16(label.size + 1))
-  window.filter.set_cursor(if has_label or not is_late { reply } else { none })
+  cursor: (u16, u16)? = if has_label or not is_late { reply } else { none }
+  var window = Window { filter: new_filter(8, 6, destination: :terminal(cursor)), pane }
   for step in steps {
     if step is :height(rows) {
       window.pane.resize(8, rows)

@@ -22,18 +22,31 @@ import ./styles { Pen }
 
 const wide_space = '\u{3000}'
 
+// A terminal may have said where its cursor is. The row and the column count from 1.
+pub type Destination = terminal(cursor: (u16, u16)?) | pipe
+
+// All that a filter has to know before the viewer starts.
+pub data Setup {
+  destination: Destination,
+  columns: Length,
+  rows: Length,
+  palette: Palette = Palette {},
+  encoding: Encoding,
+  command_line: List<Text> = [],  // the viewer and its arguments
+}
+
 pub type Filter {
   output: Output = Output.new(),
   pub readonly journal: Journal,
   reader: Reader,
-  pub readonly is_piped: Bool,  // whether the output isn't a terminal
-  ink: Ink = Ink.plain(),
+  is_piped: Bool,  // whether the output isn't a terminal
+  ink: Ink,
   saved_pen: Pen = Pen {},
   charsets: Charsets = Charsets {},
   context: Context = Context.new(),
   last_spelled: Printable = ' ',  // the viewer's last text, before any change to a line
   pub readonly screen: Screen,
-  chatter: Chatter = Chatter.new(),
+  chatter: Chatter,
   answers: AnswerQueue = AnswerQueue.new(),
   handled: ProofOnly<List<u8>> = proof_only([]),  // the bytes of each token so far
 }
@@ -62,33 +75,24 @@ spec fn Filter.received(self) -> [u8] { @handled + @reader.held }
 
 pub spec fn Filter.glyphs(self) -> [Glyph] { @output.glyphs() }
 
-pub fn Filter.new(
-  columns: Length,
-  rows: Length,
-  limit_per_kind: Size,
-  encoding: Encoding = :utf8,
-  is_piped: Bool = false,
-) -> Filter {
-  claim result.reader.encoding == encoding
+pub fn Filter.new(setup: Setup, take journal: Journal) -> Filter {
+  claim result.reader.encoding == setup.encoding
+
+  var screen = Screen.new(setup.columns, setup.rows)
+  match setup.destination {
+    :terminal(some((row, column))) => screen.start_at(Int(row) - 1, Int(column) - 1)
+    :terminal(none) => screen.lose_place()
+    :pipe => {}
+  }
 
   Filter {
-    journal: Journal.new(limit_per_kind),
-    reader: Reader.new(encoding),
-    is_piped,
-    screen: Screen.new(columns, rows),
+    journal,
+    reader: Reader.new(setup.encoding),
+    is_piped: setup.destination is :pipe,
+    ink: Ink.new(setup.palette, Pen {}),
+    screen,
+    chatter: Chatter.new(setup.command_line),
   }
-}
-
-pub fn Filter.set_palette(edit self, palette: Palette) {
-  proved require @glyphs().is_empty()
-
-  @ink = Ink.new(palette, @ink.pen)
-}
-
-// Takes where the run begins, if the terminal has said. The row and the column count from 1.
-pub fn Filter.set_cursor(edit self, position: (u16, u16)?) {
-  (row, column) = position else return @screen.lose_place()
-  @screen.start_at(Int(row) - 1, Int(column) - 1)
 }
 
 pub fn Filter.resize(edit self, columns: Length, rows: Length) {
@@ -104,9 +108,6 @@ pub fn Filter.push(edit self, bytes: [u8]) {
 
   @read(bytes, :more)
 }
-
-// Takes the viewer and its arguments.
-pub fn Filter.note_command_line(edit self, words: [Text]) { @chatter.note_command_line(words) }
 
 // The editor has typed, and so has had their chance to read the screen.
 pub fn Filter.note_keys(edit self, keys: [u8]) {

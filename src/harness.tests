@@ -1,6 +1,6 @@
 // Makes, feeds and finishes filters, for the tests of all that a viewer's output goes through.
 import extra/tui
-import ./filter { Filter }
+import ./filter { Destination, Filter, Setup }
 import ./findings { Finding, Kind }
 import ./journal { Journal }
 import ./report
@@ -15,9 +15,9 @@ pub fn new_filter(
   rows: Length = 24,
   limit: Size = 20,
   encoding: Encoding = :utf8,
-  is_piped: Bool = false,
+  destination: Destination = :terminal((1, 1)),
 ) -> Filter {
-  Filter.new(columns, rows, limit, encoding, is_piped)
+  Filter.new(Setup { destination, columns, rows, encoding }, Journal.new(limit))
 }
 
 // What the terminal was sent in a run, and what was found.

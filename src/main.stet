@@ -10,6 +10,7 @@ import ./check
 import ./examiner { Examiner }
 import ./filter { Filter }
 import ./inbox { Inbox }
+import ./journal { Journal }
 import ./keyboard
 import ./markers
 import ./output
@@ -81,9 +82,9 @@ claim before Inbox.release_answers {
 }
 
 // A viewer's output and a check's files are read as Windows-1252 just when the option says so.
-claim before Filter.new(encoding: encoding) {
+claim before Filter.new(setup: setup) {
   last cli.read<Options> returned options
-    and options.windows_1252 == (encoding is :utf8_or_windows_1252)
+    and options.windows_1252 == (setup.encoding is :utf8_or_windows_1252)
 }
 
 claim before Examiner.new(encoding: encoding) {
@@ -142,31 +143,35 @@ fn main() -> u8 {
 
   encoding: Encoding = if options.windows_1252 { :utf8_or_windows_1252 } else { :utf8 }
   if options.check {
-    paths = [options.viewer.setting()] + options.arguments.settings()
-    return run_check(paths, options.limit, encoding)
+    run_check([options.viewer.setting()] + options.arguments.settings(), options.limit, encoding)
+  } else {
+    run_viewer(options, encoding)
+  }
+}
+
+fn run_viewer(options: Options, encoding: Encoding) -> u8 {
+  name = options.viewer.text()
+  viewer = relay.Viewer {
+    command: exec.any_program(options.viewer.setting(), options.arguments.texts()),
+    command_line: ["{name}"] + options.arguments.texts(),
+    encoding,
   }
 
-  viewer = exec.any_program(options.viewer.setting(), options.arguments.texts())
-  (columns, rows) = relay.window_size()
-  is_piped = not Terminal.is_terminal(:output)
-  var filter = Filter.new(columns, rows, options.limit, encoding, is_piped)
-  filter.note_command_line(["{options.viewer.text()}"] + options.arguments.texts())
+  var journal = Journal.new(options.limit)
   (ending, signal) = sockets.until_signal([:term, :int, :hup, :quit], 5s, () => {
-    relay.run(viewer, edit filter)
-  }) catch e {
+    relay.run(viewer, edit journal)
+  }) catch failure {
     // The viewer didn't get to the end, so a file in which nothing was found isn't called clean.
-    if not filter.journal.is_empty() { _ = print_report(filter) }
-    name = options.viewer.text()
-    return match e {
-      relay.Failure(:not_found) => complain(not_found, "safeview: can't find {name}")
-      relay.Failure(:not_runnable) => complain(not_runnable, "safeview: can't run {name}")
-      relay.Failure(:system(task, cause)) =>
-        complain(safeview_failed, "safeview: can't {task}: {cause}")
-      io.Error(cause) => complain(safeview_failed, "safeview: output was lost: {cause}")
+    if not journal.is_empty() { _ = print_report(journal) }
+    return match failure {
+      :not_found => complain(not_found, "safeview: can't find {name}")
+      :not_runnable => complain(not_runnable, "safeview: can't run {name}")
+      :system(task, cause) => complain(safeview_failed, "safeview: can't {task}: {cause}")
+      :output_lost(cause) => complain(safeview_failed, "safeview: output was lost: {cause}")
     }
   }
 
-  is_reported = print_report(filter)
+  is_reported = print_report(journal)
   if signal is some(kind) { return kind.exit_code() }
   if not is_reported { return safeview_failed }
   match ending {
@@ -208,11 +213,11 @@ fn expects_utf8(locale_name: Str) -> Bool {
 }
 
 // Returns whether it was written. If it wasn't, only the exit code can say so.
-fn print_report(filter: Filter) -> Bool {
-  proved require filter.journal.is_finished()
-  claim Stderr.write(report.render(filter.journal)) called
+fn print_report(journal: Journal) -> Bool {
+  proved require journal.is_finished()
+  claim Stderr.write(report.render(journal)) called
 
-  Stderr.write(report.render(filter.journal)) is :done
+  Stderr.write(report.render(journal)) is :done
 }
 
 fn complain(exit_code: u8, message: LogLine) -> u8 {

@@ -66,7 +66,7 @@ test "known attacks are blocked" {
 
 // Returns what a pipe is sent for a sequence, and how many findings there are.
 fn piped(sequence: Str) -> (Text, Int) {
-  var filter = new_filter(is_piped: true)
+  var filter = new_filter(destination: :pipe)
   filter.push(sequence)
   output = filter.take_output().utf8_lossy()
   (output, finish(filter).journal.total())

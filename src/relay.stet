@@ -6,9 +6,11 @@ import sockets
 import system
 import tasks
 import unix
-import ./filter { Filter }
+import ./filter { Filter, Setup }
 import ./inbox { Inbox }
+import ./journal { Journal }
 import ./keyboard { Keyboard, Typed }
+import ./scanner { Encoding }
 import ./screen { Length }
 import ./survey { Survey }
 
@@ -29,26 +31,37 @@ const survey_time = 1s
 // This is far more than a pseudo-terminal can hold.
 const max_bytes_after_exit = 1 << 20
 
-pub type Failure = not_found | not_runnable | system(Literal, system.FsError)
+pub data Viewer {
+  command: Command,
+  command_line: List<Text>,  // the same, as words
+  encoding: Encoding,        // of its output
+}
 
-// Runs the viewer until it exits or this task is canceled, and returns how it ended.
-pub fn run(viewer: Command, edit filter: Filter) -> exec.StopResult {
-  proved require filter.glyphs().is_empty()
-  claim if (old filter).journal.is_finished() { filter.journal.is_finished() }
+pub type Failure =
+  | not_found
+  | not_runnable
+  | system(Literal, system.FsError)
+  | output_lost(io.Error)
+
+// A failure is kept as one of these until the run has been cleaned up.
+type Outcome = ended(exec.StopResult) | failed(Failure)
+
+// Runs the viewer until it exits or this task is canceled, and returns how it ended. What's found
+// goes in the journal, even if the run fails.
+pub fn run(viewer: Viewer, edit journal: Journal) -> exec.StopResult {
+  claim if (old journal).is_finished() { journal.is_finished() }
 
   sockets.receive_signals(
     [:winch, :cont],
-    signals => run_with_signals(viewer, signals, edit filter),
+    signals => run_with_signals(viewer, signals, edit journal),
   )
 }
 
 fn run_with_signals(
-  viewer: Command,
+  viewer: Viewer,
   signals: sockets.SignalQueue,
-  edit filter: Filter,
+  edit journal: Journal,
 ) -> exec.StopResult {
-  proved require filter.glyphs().is_empty()
-
   // All that's read from the viewer goes to the filter, which is made to show what it still holds.
   claim after Net.read(_, printed, _) returned _ {
     printed.is_empty() or Filter.push(bytes: printed) called
@@ -70,38 +83,29 @@ fn run_with_signals(
   var inbox = Inbox.new(if keyboard is not none { ask_terminal() } else { Survey.not_asked() })
   typed_ahead = await_replies(keyboard, edit inbox)
 
-  (columns, rows) = window_size()
-  filter.resize(columns, rows)
-  filter.set_palette(inbox.survey.palette())
-  if not filter.is_piped { filter.set_cursor(inbox.survey.cursor) }
+  setup = setup_for(viewer, inbox.survey)
+  var session = Session { keyboard, inbox, filter: Filter.new(setup, journal) }
+  outcome = session.run(viewer.command, viewer_input, typed_ahead, signals)
 
-  child = start(viewer, viewer_input, columns, rows) catch e {
-    _ = await_replies(keyboard, edit inbox)
-    fail e
-  }
-
-  first_on_terminal: exec.Stream = if viewer_input is :terminal { :input } else { :output }
-  var session = Session {
-    viewer: Exec.stream(child, first_on_terminal) else panic("the viewer has a terminal"),
-    keyboard,
-    inbox,
-  }
-
-  note_keys(typed_ahead, edit filter)
-  ending = session.relay(child, signals, edit filter) catch e {
-    finish(edit filter)
-    _ = await_replies(keyboard, edit session.inbox)
-    fail e
-  }
-
-  finish(edit filter)
+  journal = copy session.filter.journal
+  send(edit session.filter)
   _ = await_replies(keyboard, edit session.inbox)
-  ending
+  match take outcome {
+    :ended(ending) => ending
+    :failed(failure) => fail failure
+  }
 }
 
-fn finish(edit filter: Filter) {
-  filter.finish()
-  send(edit filter)
+fn setup_for(viewer: Viewer, replies: Survey) -> Setup {
+  (columns, rows) = window_size()
+  Setup {
+    destination: if Terminal.is_terminal(:output) { :terminal(replies.cursor) } else { :pipe },
+    columns,
+    rows,
+    palette: replies.palette(),
+    encoding: viewer.encoding,
+    command_line: viewer.command_line,
+  }
 }
 
 // Keys reach the viewer as they're typed, for as long as this lives.
@@ -116,7 +120,7 @@ fn RawMode.enter() -> RawMode {
 }
 
 fn ask_terminal() -> Survey {
-  io.write_stdout(survey.questions)
+  io.write_stdout(survey.questions) catch cause { fail Failure.output_lost(cause) }
   Survey.asked()
 }
 
@@ -137,7 +141,7 @@ fn await_replies(keyboard: Keyboard?, edit inbox: Inbox) -> List<u8> {
 }
 
 // Returns the columns and rows of the real terminal, or the usual ones if there's none.
-pub fn window_size() -> (Length, Length) {
+fn window_size() -> (Length, Length) {
   if Terminal.size(:output) is :ok(columns, rows) and columns > 0 and rows > 0 {
     (columns, rows)
   } else {
@@ -174,29 +178,53 @@ fn send(edit filter: Filter) {
   }
 
   output = filter.take_output()
-  if not output.is_empty() { tasks.uncanceled(forever, () => io.write_stdout(output)) }
+  if output.is_empty() { return }
+  tasks.uncanceled(forever, () => io.write_stdout(output)) catch cause {
+    fail Failure.output_lost(cause)
+  }
 }
 
 type Session {
   inbox: Inbox,
-  viewer: net.ConnId,
+  filter: Filter,
   keyboard: Keyboard?,
   is_open: Bool = true,             // whether the viewer has its terminal open
   quiet_at: MonotonicTime? = none,  // when the viewer will count as having stopped
 }
 
+// Starts the viewer and relays for it. Once it has started, the filter is finished whatever
+// happens.
+fn Session.run(
+  edit self,
+  command: Command,
+  input: exec.Stdio,
+  typed_ahead: [u8],
+  signals: sockets.SignalQueue,
+) -> Outcome {
+  child = start(command, input, @filter.screen.columns, @filter.screen.rows) catch failure {
+    return :failed(failure)
+  }
+
+  first_on_terminal: exec.Stream = if input is :terminal { :input } else { :output }
+  viewer = Exec.stream(child, first_on_terminal) else panic("the viewer has a terminal")
+  @note_keys(typed_ahead)
+  outcome = Outcome.ended(@relay(child, viewer, signals)) catch failure { Outcome.failed(failure) }
+  @filter.finish()
+  outcome
+}
+
 fn Session.relay(
   edit self,
   child: exec.Child,
+  viewer: net.ConnId,
   signals: sockets.SignalQueue,
-  edit filter: Filter,
 ) -> exec.StopResult {
   var printed = List<u8>()
   while not tasks.is_canceled() {
     printed.clear()
-    (began, time_to_wait) = (Clock.monotonic(), @time_to_wait(filter))
+    (began, time_to_wait) = (Clock.monotonic(), @time_to_wait())
     (is_open, keys, signal, ending, _) = tasks.race(
-      () => @read_viewer(edit printed),
+      () => @read_viewer(viewer, edit printed),
       () => @read_keys(),
       () => signals.next(),
       () => wait_for_exit(child),
@@ -204,33 +232,29 @@ fn Session.relay(
     )
 
     // Only this time counts as waiting, since a slow terminal holds the viewer up.
-    filter.note_wait(Clock.monotonic() - began)
+    @filter.note_wait(Clock.monotonic() - began)
     @is_open = is_open
 
     // Another wait may have won though there was output, and that mustn't pass for silence.
-    if printed.is_empty() and filter.has_answers() {
-      _ = Net.read_some(@viewer, edit printed, read_bytes)
+    if printed.is_empty() and @filter.has_answers() {
+      _ = Net.read_some(viewer, edit printed, read_bytes)
     }
 
-    if printed.is_empty() {
-      @handle_silence(edit filter)
-    } else {
-      @handle_output(printed, edit filter)
-    }
+    if printed.is_empty() { @handle_silence(viewer) } else { @handle_output(printed) }
 
     match take keys {
       some(typed) if typed.bytes.is_empty() => {}
-      some(typed) => note_keys(@inbox.add_typed(typed, true), edit filter)
+      some(typed) => @note_keys(@inbox.add_typed(typed, true))
       none => @keyboard = none
     }
 
-    if signal is some(kind) { @handle_signal(kind, edit filter) }
+    if signal is some(kind) { @handle_signal(kind, viewer) }
     if ending is not :timed_out {
-      @drain(edit filter)
+      @drain(viewer)
       return ending
     }
 
-    @write_viewer()
+    @write_viewer(viewer)
   }
 
   exec.stop(child, :hup, 1s)
@@ -252,40 +276,40 @@ fn wait_for_exit(child: exec.Child) -> exec.StopResult {
   }
 }
 
-fn Session.time_to_wait(self, filter: Filter) -> Duration {
-  if filter.has_answers() or not @inbox.is_empty() { return retry_time }
+fn Session.time_to_wait(self) -> Duration {
+  if @filter.has_answers() or not @inbox.is_empty() { return retry_time }
   if @quiet_at is some(time) { time - Clock.monotonic() } else { forever }
 }
 
-fn note_keys(keys: [u8], edit filter: Filter) {
-  if not keys.is_empty() { filter.note_keys(keys) }
+fn Session.note_keys(edit self, keys: [u8]) {
+  if not keys.is_empty() { @filter.note_keys(keys) }
 }
 
-fn Session.handle_output(edit self, printed: [u8], edit filter: Filter) {
-  filter.push(printed)
-  send(edit filter)
+fn Session.handle_output(edit self, printed: [u8]) {
+  @filter.push(printed)
+  send(edit @filter)
 
   // The wait begins now, since a slow terminal mustn't make the viewer seem silent.
   @quiet_at = Clock.monotonic() + quiet_time
 }
 
-fn Session.handle_silence(edit self, edit filter: Filter) {
-  @inbox.hold_answers(filter.take_answers())
+fn Session.handle_silence(edit self, viewer: net.ConnId) {
+  @inbox.hold_answers(@filter.take_answers())
   if @quiet_at is some(time) and Clock.monotonic() >= time {
-    filter.note_pause()
-    send(edit filter)
-    @write_viewer()  // If the relay was held up, its answers have only just come due.
+    @filter.note_pause()
+    send(edit @filter)
+    @write_viewer(viewer)  // If the relay was held up, its answers have only just come due.
     @inbox.drop_answers()
     @quiet_at = none
   }
 }
 
 // Returns whether the viewer has its terminal open.
-fn Session.read_viewer(self, edit printed: List<u8>) -> Bool {
+fn Session.read_viewer(self, viewer: net.ConnId, edit printed: List<u8>) -> Bool {
   // Whatever came before, the viewer is never left unread.
   claim Net.read called
 
-  if Net.read(@viewer, edit printed, read_bytes) is not :closed | :malformed { return true }
+  if Net.read(viewer, edit printed, read_bytes) is not :closed | :malformed { return true }
   _ = tasks.sleep(reopen_time)
   false
 }
@@ -300,18 +324,18 @@ fn Session.read_keys(self) -> Typed? {
   Typed.nothing()
 }
 
-fn Session.write_viewer(edit self) {
-  if @inbox.has_answers() and @is_listening() { @inbox.release_answers() }
-  @inbox.write_to(@viewer)
+fn Session.write_viewer(edit self, viewer: net.ConnId) {
+  if @inbox.has_answers() and @is_listening(viewer) { @inbox.release_answers() }
+  @inbox.write_to(viewer)
 }
 
 // A program that expects an answer reads its input key by key. Given to one such as cat, an answer
 // would be echoed, and would become the start of the next line that's typed.
-fn Session.is_listening(self) -> Bool {
-  @inbox.unsent_size() < read_bytes and Exec.modes(@viewer) is :ok(modes) and not modes.has(:icanon)
+fn Session.is_listening(self, viewer: net.ConnId) -> Bool {
+  @inbox.unsent_size() < read_bytes and Exec.modes(viewer) is :ok(modes) and not modes.has(:icanon)
 }
 
-fn Session.handle_signal(edit self, kind: unix.SignalKind, edit filter: Filter) {
+fn Session.handle_signal(edit self, kind: unix.SignalKind, viewer: net.ConnId) {
   // The shell resets the terminal when it stops a job, and the size may have changed meanwhile.
   // A terminal that hangs up sends this signal too, and then has no mode to set.
   if kind is :cont and @keyboard is not none and Terminal.set_input_mode(:raw) is not :done(_) {
@@ -319,21 +343,20 @@ fn Session.handle_signal(edit self, kind: unix.SignalKind, edit filter: Filter) 
   }
 
   (columns, rows) = window_size()
-  filter.resize(columns, rows)
-  if Exec.resize(@viewer, rows, columns) is :failed(cause) and @is_open {
+  @filter.resize(columns, rows)
+  if Exec.resize(viewer, rows, columns) is :failed(cause) and @is_open {
     fail Failure.system("resize the viewer's terminal", cause)
   }
 }
 
 // Reads what the viewer printed before it exited, without following a process that it left behind.
-fn Session.drain(self, edit filter: Filter) {
+fn Session.drain(edit self, viewer: net.ConnId) {
   var total = 0
   while total < max_bytes_after_exit {
     var printed = List<u8>()
-    :ok(count) = Net.read_some(@viewer, edit printed, read_bytes) else return
+    :ok(count) = Net.read_some(viewer, edit printed, read_bytes) else return
     if count == 0 { return }
     total += count
-    filter.push(printed)
-    send(edit filter)
+    @handle_output(printed)
   }
 }
