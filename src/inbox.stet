@@ -3,7 +3,7 @@ import net
 import ./answers { Answer, is_harmless }
 import ./keyboard { Typed }
 import ./subsequences { is_subsequence, joining }
-import ./survey { Survey }
+import ./survey { Phase, Survey }
 
 spec type Part = keys(List<u8>) | answer(List<u8>)
 
@@ -47,13 +47,13 @@ pub fn Inbox.unsent_size(self) -> Size { @unsent.size }
 
 pub fn Inbox.has_answers(self) -> Bool { not @answers.is_empty() }
 
-// Returns the keys that were in it. `is_final` is the survey's.
-pub fn Inbox.add_typed(edit self, take typed: Typed, is_final: Bool) -> List<u8> {
+// Returns the keys that were in it.
+pub fn Inbox.add_typed(edit self, take typed: Typed, phase: Phase) -> List<u8> {
   claim @survey.received() == (old @survey).received() + typed.bytes
   claim @unsent == old @unsent + result
 
   spec handled = @survey.handled
-  keys = @survey.keys_in(typed.bytes, is_final)
+  keys = @survey.keys_in(typed.bytes, phase)
   proof joining(
     @parts.flat_map(part => part.typed()),
     handled,

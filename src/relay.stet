@@ -133,7 +133,7 @@ fn await_replies(keyboard: Keyboard?, edit inbox: Inbox) -> List<u8> {
     while inbox.survey.is_waiting {
       typed = present.read(read_bytes) else break
       if typed.bytes.is_empty() { break }
-      keys.append(inbox.add_typed(typed, false))
+      keys.append(inbox.add_typed(typed, :awaiting_replies))
     }
   })
 
@@ -244,7 +244,7 @@ fn Session.relay(
 
     match take keys {
       some(typed) if typed.bytes.is_empty() => {}
-      some(typed) => @note_keys(@inbox.add_typed(typed, true))
+      some(typed) => @note_keys(@inbox.add_typed(typed, :viewing))
       none => @keyboard = none
     }
 

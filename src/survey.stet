@@ -14,6 +14,10 @@ fn all_questions() -> Text {
   text + "\u{1b}[6n\u{1b}[c"
 }
 
+// Keys can't wait while a viewer is running. So only the start of a reply is then kept for the next
+// read, and the Escape key isn't.
+pub type Phase = awaiting_replies | viewing
+
 pub type Survey {
   pub readonly is_waiting: Bool,
   pub readonly cursor: (u16, u16)? = none,  // the row and the column, which count from 1
@@ -41,9 +45,8 @@ fn Survey.whole_theme(self) -> [Rgb; 16]? {
   theme
 }
 
-// Takes the replies out of the terminal's input, and returns the rest, which was typed. With
-// `is_final`, only the start of a reply is kept for the next call, so that the Escape key isn't.
-pub fn Survey.keys_in(edit self, bytes: [u8], is_final: Bool) -> List<u8> {
+// Takes the replies out of the terminal's input, and returns the rest, which was typed.
+pub fn Survey.keys_in(edit self, bytes: [u8], phase: Phase) -> List<u8> {
   claim @received() == (old self).received() + bytes
   claim (old @handled).is_prefix_of(@handled)
 
@@ -54,8 +57,8 @@ pub fn Survey.keys_in(edit self, bytes: [u8], is_final: Bool) -> List<u8> {
   input = concat([@held, bytes])
   var keys = List<u8>(), at = 0
   while @is_waiting and at < input.size {
-    is_whole = is_final and not @may_begin_reply(input[at..])
-    (token, size) = scanner.first_token(input[at..], is_whole) else break
+    is_final = phase is :viewing and not @may_begin_reply(input[at..])
+    (token, size) = scanner.first_token(input[at..], is_final) else break
     proof {
       joining(keys, input[..at], input[at..at + size], input[at..at + size])
       joining(keys, input[..at], [], input[at..at + size])

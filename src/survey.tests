@@ -9,7 +9,10 @@ test "replies are read and keys are kept, however they're divided" {
   input.add("\u{1b}[12;3R{last_reply}\u{1b}[1;2R\u{1b}")
 
   var survey = Survey.asked(), keys = List<u8>()
-  for chunk in input.bytes.chunks(each(1, 7, 1000)) { keys.append(survey.keys_in(chunk, false)) }
+  for chunk in input.bytes.chunks(each(1, 7, 1000)) {
+    keys.append(survey.keys_in(chunk, :awaiting_replies))
+  }
+
   expect keys.utf8() == "j\u{1b}OB\u{1b}[1;2R\u{1b}"
   expect not survey.is_waiting and survey.cursor == (12, 3)
 
@@ -22,14 +25,14 @@ test "replies are read and keys are kept, however they're divided" {
 test "what isn't answered, or can't be read, stays unknown" {
   var survey = Survey.asked()
   replies = "\u{1b}]10;white\u{7}\u{1b}]4;0;rgb:0/0/0\u{7}\u{1b}]4;99;rgb:0/0/0\u{7}{last_reply}"
-  expect survey.keys_in(replies, false).is_empty()
+  expect survey.keys_in(replies, :awaiting_replies).is_empty()
   expect survey.palette() == Palette {}
 }
 
 test "a late reply that's divided isn't taken for keys" {
   var survey = Survey.asked()
-  expect survey.keys_in("\u{1b}]10;rgb:0", true).is_empty()
-  expect survey.keys_in("/0/0\u{1b}\\", true).is_empty()
+  expect survey.keys_in("\u{1b}]10;rgb:0", :viewing).is_empty()
+  expect survey.keys_in("/0/0\u{1b}\\", :viewing).is_empty()
 }
 
 // An ESC that comes by itself, before any reply, is the Escape key.
@@ -39,7 +42,7 @@ test "late replies are taken out wherever they're divided" {
   (start, end) = (min(first, second), max(first, second))
   var survey = Survey.asked(), keys = List<u8>()
   for piece in [input[..start], input[start..end], input[end..]] {
-    keys.append(survey.keys_in(piece, true))
+    keys.append(survey.keys_in(piece, :viewing))
   }
 
   expect keys.utf8() == "j\u{1b}[Bq" and not survey.is_waiting
@@ -47,5 +50,5 @@ test "late replies are taken out wherever they're divided" {
 
 test "the Escape key isn't held once the viewer has started" {
   var survey = Survey.asked()
-  expect survey.keys_in("\u{1b}", true) == [0x1b]
+  expect survey.keys_in("\u{1b}", :viewing) == [0x1b]
 }
