@@ -132,9 +132,9 @@ pub fn Filter.finish(edit self) {
   claim @output.terminal_style() == styles.Style {}
 
   @read([], :end)
-  for command in @screen.restoring_commands() { screen.draw(edit self, command) }
+  @draw_own(@screen.restoring_commands())
   @set_pen(Pen {})
-  for command in @screen.leaving_commands() { screen.draw(edit self, command) }
+  @draw_own(@screen.leaving_commands())
   @output.set_style(styles.Style {})
   @journal.finish()
 }
@@ -351,6 +351,15 @@ fn Filter.answer(edit self, question: Question, sequence: [u8]) {
 }
 
 fn Filter.set_pen(edit self, pen: Pen) { @ink = Ink.new(@ink.palette, pen) }
+
+// Draws commands that are the relay's, and not the viewer's.
+fn Filter.draw_own(edit self, commands: [Command]) {
+  for command in commands {
+    invariant @extends(old self)
+
+    screen.draw(edit self, command)
+  }
+}
 
 Filter is screen.Canvas {
   fn current_screen(self) -> read Screen { @screen }

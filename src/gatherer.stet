@@ -32,10 +32,28 @@ pub type Gatherer {
   waiting: Deque<Finding> = Deque(),  // for the words after them, oldest first
   pub readonly latest: Run? = none,   // It comes after all of those.
 }
+  // A finding that's kept leaves only by being taken.
+  claim every method except [take_oldest] { @keeps_all_of(old self) }
+
+  // Only a new run can change what the latest one is.
+  claim every method except [begin] { @continues(old self) }
 
 pub spec fn Gatherer.has(self, kind: Kind, text: Str) -> Bool {
   (any finding in @waiting { finding.quotes(kind, text) })
     or @latest is some(run) and run.quotes(kind, text)
+}
+
+spec fn Gatherer.keeps_all_of(self, earlier: Gatherer) -> Bool {
+  every kind: Kind {
+    every text: Text {
+      if earlier.has(kind, text) { @has(kind, text) }
+    }
+  }
+}
+
+spec fn Gatherer.continues(self, earlier: Gatherer) -> Bool {
+  run = @latest else return true
+  earlier.latest is some(was) and was.kind == run.kind and was.is_kept == run.is_kept
 }
 
 pub fn Gatherer.new() -> Gatherer { Gatherer {} }
@@ -64,6 +82,11 @@ pub fn Gatherer.add_ended(edit self, take run: Run) {
 // Adds hidden text or a marker to the words. If it can't join the latest run, it's returned as a
 // new one, for the caller to count and begin.
 pub fn Gatherer.add_exposed(edit self, kind: Kind, text: Str) -> Run? {
+  claim if result is some(run) { run.quotes(kind, text) }
+  claim if result is none {
+    @latest is some(run) and run.kind == kind and run.what.contains(text)
+  }
+
   if edit @latest is some(run) and run.can_take(kind) {
     run.extend(text)
     for character in text.chars { _ = @add_to_words(character) }
