@@ -13,7 +13,7 @@ test "a file can't leave a false verdict below the report" {
   var filter = new_filter()
   filter.push("\u{1b}[20Hsafeview: nothing suspicious was found.\u{1b}[H")
   filter.note_keys("q")
-  filter.finish()
+  _ = filter.finish()
   expect filter.screen.cursor.row == 20
 }
 

@@ -37,7 +37,7 @@ pub data Setup {
 
 pub type Filter {
   output: Output = Output.new(),
-  pub readonly journal: Journal,
+  journal: Journal,
   reader: Reader,
   is_piped: Bool,  // whether the output isn't a terminal
   ink: Ink,
@@ -126,8 +126,9 @@ pub fn Filter.note_pause(edit self) {
   @read([], :pause)
 }
 
-// Shows what's held back, and undoes the viewer's changes to the terminal.
-pub fn Filter.finish(edit self) {
+// Shows what's held back, undoes the viewer's changes to the terminal, and returns what was found.
+pub fn Filter.finish(edit self) -> Journal {
+  claim identical(result, @journal)
   claim @reader.held.is_empty() and @journal.is_finished()
   claim @output.terminal_style() == styles.Style {}
 
@@ -137,6 +138,7 @@ pub fn Filter.finish(edit self) {
   @draw_own(@screen.leaving_commands())
   @output.set_style(styles.Style {})
   @journal.finish()
+  @journal
 }
 
 // Returns the bytes for the terminal that have built up since the last call.

@@ -34,8 +34,8 @@ pub fn view(
 }
 
 pub fn finish(take filter: Filter) -> Viewing {
-  filter.finish()
-  Viewing { sent: filter.take_output().utf8_lossy(), journal: filter.journal }
+  journal = filter.finish()
+  Viewing { sent: filter.take_output().utf8_lossy(), journal }
 }
 
 pub fn Viewing.report(self) -> Text { report.render(@journal).utf8_lossy() }
@@ -76,7 +76,7 @@ pub fn Window.push(edit self, printed: [u8]) {
 
 // Ends the run, and prints the word "report" where the report would begin.
 pub fn Window.finish(edit self) {
-  @filter.finish()
+  _ = @filter.finish()
   _ = @pane.push(@filter.take_output() + "report".bytes)
 }
 

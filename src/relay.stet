@@ -75,6 +75,11 @@ fn run_with_signals(
   claim after Filter.finish returned _ { send called }
   claim after Filter.note_pause returned _ { send called }
 
+  // The caller gets all that the filter found.
+  claim if Filter.finish called {
+    last Filter.finish returned found and identical(journal, found)
+  }
+
   (keyboard, viewer_input) = Keyboard.find() catch cause {
     fail Failure.system("read the keyboard", cause)
   }
@@ -85,9 +90,8 @@ fn run_with_signals(
 
   setup = setup_for(viewer, inbox.survey)
   var session = Session { keyboard, inbox, filter: Filter.new(setup, journal) }
-  outcome = session.run(viewer.command, viewer_input, typed_ahead, signals)
+  outcome = session.run(viewer.command, viewer_input, typed_ahead, signals, edit journal)
 
-  journal = copy session.filter.journal
   send(edit session.filter)
   _ = await_replies(keyboard, edit session.inbox)
   match take outcome {
@@ -200,6 +204,7 @@ fn Session.run(
   input: exec.Stdio,
   typed_ahead: [u8],
   signals: sockets.SignalQueue,
+  edit journal: Journal,
 ) -> Outcome {
   child = start(command, input, @filter.screen.columns, @filter.screen.rows) catch failure {
     return :failed(failure)
@@ -209,7 +214,7 @@ fn Session.run(
   viewer = Exec.stream(child, first_on_terminal) else panic("the viewer has a terminal")
   @note_keys(typed_ahead)
   outcome = Outcome.ended(@relay(child, viewer, signals)) catch failure { Outcome.failed(failure) }
-  @filter.finish()
+  journal = @filter.finish()
   outcome
 }
 
