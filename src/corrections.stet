@@ -8,6 +8,7 @@
 part of screen
 
 // Takes the commands one at a time, since each changes the screen that the next is chosen by.
+// The functions that take one are inline, so that the filter's proofs can see through them.
 pub trait Canvas {
   current_screen(self) -> read Screen
 

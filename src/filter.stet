@@ -165,7 +165,7 @@ fn Filter.read(edit self, bytes: [u8], next: Next) {
   claim @reader.held.size < 1024
   claim if next is not :more { @reader.held.is_empty() }
 
-  var reader = copy @reader
+  var reader = copy @reader  // The closure edits all of self, so this can't be read in place.
   reader.read(bytes, next, (token, token_bytes) => @handle(token, token_bytes))
   @reader = reader
 }

@@ -122,6 +122,9 @@ pub fn Gatherer.forget_words(edit self) { @recent = Words.new() }
 fn Gatherer.widen_gap(edit self, character: Char) {
   edit run = @latest else return
   run.gap.push_char(character)
+
+  // Findings are handed over in order, so a wide gap ends a run only once the earlier ones are
+  // ready.
   is_too_wide = run.gap.size > context_bytes and @waiting.all(is_complete)
   if is_too_wide or not is_blank(character) { @end_latest() }
 }
@@ -142,6 +145,7 @@ fn Gatherer.add_to_words(edit self, character: Char) -> Bool {
 
 fn is_complete(finding: Finding) -> Bool { finding.after.size > context_bytes }
 
+// Most text is ASCII, and isn't worth making a string of.
 fn is_blank(character: Char) -> Bool {
   if character <= '~' { character == ' ' } else { "{character}".is_blank() }
 }
