@@ -17,7 +17,8 @@ None.
 5. A character that reverses the reading order is always pointed out, and never obeyed.
 6. Afterward I see what was blocked and the words around it. The exception is a signal while nothing
    is reading the output. A signal never cuts off a write, since rule 1 outranks this one.
-7. Ordinary paging and color still work, and I get my terminal back as it was. No scrolling region is
+7. Ordinary paging and color still work, and I get my terminal back as it was. No scrolling region
+is
    left set, even if the terminal gives no size or the wrong one.
 8. Erasing passes as ordinary drawing, but words that are erased before I've had any chance to read
    them are quoted in the report. This holds where the terminal has the size that safeview takes it
@@ -65,8 +66,8 @@ None.
 - A Windows-1252 letter that could begin a UTF-8 character, such as `é`, is shown only once a later
   byte settles it, or the viewer has ended or been silent for a second. After such a silence it's
   new text, which doesn't count as read yet.
-- While the viewer has asked for the character set that draws boxes, the letters j to n, q and t to x
-  are shown as lines. A run in that set goes on until any text, space or move of the cursor comes
+- While the viewer has asked for the character set that draws boxes, the letters j to n, q and t to
+  x are shown as lines. A run in that set goes on until any text, space or move of the cursor comes
   outside it, or the screen is taken over. A repeated line is quoted as its letter. Past 1,024 bytes
   a run is continued in another finding, as concealed text is.
 - With wrapping turned off, a long line wraps anyway, so that its end isn't lost.
@@ -75,16 +76,17 @@ None.
 ### Colors
 - Nearly equal colors count as matching: 3, 4 and 2 times their differences in red, green and blue
   add up to less than 320. Spaces in matching colors aren't reported.
-- The terminal gets a second to say what its colors are. Those that it doesn't give are taken to be a
-  dark theme's, and are replaced by fixed colors wherever the pair could otherwise match unnoticed.
-  If it hasn't replied when the run ends, it gets another second, so that the shell isn't typed at.
+- The terminal gets a second to say what its colors are. Those that it doesn't give are taken to be
+  a dark theme's, and are replaced by fixed colors wherever the pair could otherwise match
+  unnoticed. If it hasn't replied when the run ends, it gets another second, so that the shell isn't
+  typed at.
 - Blinking and underline colors are dropped. So is faint, except in the default colors, and so is
   bold in the default color on any other background.
 
 ### Erased and earlier text
 - Text counts as read once a key is pressed, the window is resized or the viewer has been silent for
-  a second. Text that scrolls into the scrollback isn't erased. Typing ahead of a slow viewer can get
-  a page reported that was only skipped.
+  a second. Text that scrolls into the scrollback isn't erased. Typing ahead of a slow viewer can
+  get a page reported that was only skipped.
 - A row that was on the screen when the screen last counted as read isn't reported if the same words
   are drawn again and erased, in any colors, at any place and with any spacing between them. Any
   other difference makes a row new, even an accent, a hidden character or a space inside a word.
@@ -92,9 +94,9 @@ None.
   character are compared and quoted.
 - A viewer's own notices and echoes of keys aren't reported as erased, even where they share a row,
   as when less changes files or a search is repeated. A ruler is let off with them on a full-screen
-  page, including when the viewer leaves it. So is the doubled character with which vim wraps a line.
-  So is less's echo of `+/word`, `-p word` or `+50`, if that's all that the row has and the argument
-  comes after one that ends in `less`.
+  page, including when the viewer leaves it. So is the doubled character with which vim wraps a
+  line. So is less's echo of `+/word`, `-p word` or `+50`, if that's all that the row has and the
+  argument comes after one that ends in `less`.
 - Earlier text stays where it is until the viewer does something that could reach it, such as moving
   up to it, clearing the screen or setting a scrolling region. Scrolling it away isn't a finding.
   - After a resize, or if the terminal hasn't said where its cursor is, all that's above the cursor
@@ -122,8 +124,8 @@ None.
 - The report begins below all of the viewer's text that's still on the screen.
 - If safeview fails partway, as when its output is cut off by `| head`, what it has found so far is
   reported before the error. If that's nothing, there's only the error.
-- Ctrl-Z doesn't suspend the viewer. When the viewer exits, so does safeview, even if the viewer left
-  other processes running.
+- Ctrl-Z doesn't suspend the viewer. When the viewer exits, so does safeview, even if the viewer
+  left other processes running.
 
 ## Other rules of a check
 - A byte-order mark passes only as a file's very first character. Any other is `invisible`.
