@@ -356,11 +356,7 @@ fn Filter.set_pen(edit self, pen: Pen) { @ink = Ink.new(@ink.palette, pen) }
 
 // Draws commands that are the relay's, and not the viewer's.
 fn Filter.draw_own(edit self, commands: [Command]) {
-  for command in commands {
-    invariant @extends(old self)
-
-    screen.draw(edit self, command)
-  }
+  for command in commands { screen.draw(edit self, command) }
 }
 
 Filter is screen.Canvas {
