@@ -18,8 +18,7 @@ None.
 6. Afterward I see what was blocked and the words around it. The exception is a signal while nothing
    is reading the output. A signal never cuts off a write, since rule 1 outranks this one.
 7. Ordinary paging and color still work, and I get my terminal back as it was. No scrolling region
-is
-   left set, even if the terminal gives no size or the wrong one.
+   is left set, even if the terminal gives no size or the wrong one.
 8. Erasing passes as ordinary drawing, but words that are erased before I've had any chance to read
    them are quoted in the report. This holds where the terminal has the size that safeview takes it
    for, and measures characters as safeview does. The exception is a row that's just like a viewer's
@@ -42,9 +41,9 @@ is
 16. A check starts no viewer, changes no file and asks the terminal nothing. It never opens a link,
     a pipe or a device that it finds in a folder.
 17. A byte is read as Windows-1252 only with `--windows-1252`, and only if it isn't part of a UTF-8
-    character. It then reads just as it would if it had been saved as UTF-8. The exception is a UTF-8
-    character that a viewer's pause cuts in two: its start is shown as Windows-1252, and its last
-    byte is a `stray` finding.
+    character. It then reads just as it would if it had been saved as UTF-8. The exception is a
+    UTF-8 character that a viewer's pause cuts in two: its start is shown as Windows-1252, and its
+    last byte is a `stray` finding.
 
 ## Other rules of viewing
 ### What's shown
@@ -94,9 +93,9 @@ is
   character are compared and quoted.
 - A viewer's own notices and echoes of keys aren't reported as erased, even where they share a row,
   as when less changes files or a search is repeated. A ruler is let off with them on a full-screen
-  page, including when the viewer leaves it. So is the doubled character with which vim wraps a
-  line. So is less's echo of `+/word`, `-p word` or `+50`, if that's all that the row has and the
-  argument comes after one that ends in `less`.
+  page, including when the viewer leaves it. On any page, so is the doubled character with which vim
+  wraps a line, and less's echo of `+/word`, `-p word` or `+50`, if that's all that the row has and
+  the argument comes after one that ends in `less`.
 - Earlier text stays where it is until the viewer does something that could reach it, such as moving
   up to it, clearing the screen or setting a scrolling region. Scrolling it away isn't a finding.
   - After a resize, or if the terminal hasn't said where its cursor is, all that's above the cursor
